@@ -1,0 +1,74 @@
+import ./helpers { profile_of }
+
+const square_meter = area_units_per_square_meter
+
+test "a beach that drops 10 cm over 10 m loses a square meter" {
+  before = profile_of([(0, 2000), (10, 1000)])
+  after = profile_of([(0, 1900), (4, 1500), (10, 900)])
+  expect section_change(before, after) == SectionChange { width: 1000, area: -square_meter }
+}
+
+test "a survey that stopped short isn't taken for a loss" {
+  long = profile_of([(0, 2000), (10, 1000), (20, 500)])
+  short = profile_of([(0, 2000), (5, 1500)])
+  expect section_change(long, short) == SectionChange { width: 500, area: 0 }
+}
+
+test "the ground in a gap between readings is left out" {
+  before = profile_of([(0, 0), (10, 0), (20, 0), (30, 0)])
+  after = profile_of([(0, 100), (5, 100), (16, 100), (26, 100)])
+  ground = shared_ground(before, after).map(piece => (piece.from(), piece.to()))
+  expect ground == [(0, 500), (1600, 2000), (2000, 2600)]
+  expect section_change(before, after)?.area == square_meter * 3 / 2
+}
+
+test "profiles that only touch, or have one reading, can't be compared" {
+  upper = profile_of([(0, 0), (10, 0)])
+  expect section_change(upper, profile_of([(10, 0), (20, 0)])) is none
+  expect section_change(upper, profile_of([(5, 0)])) is none
+  expect section_change(profile_of([]), upper) is none
+}
+
+type Stride = Int where 1 <= it <= 13
+
+fn walk(strides: [(Stride, i8)]) -> Profile {
+  var meters = 0, points = List<(Int, Int)>()
+  for (stride, height) in strides.first_items(12) {
+    meters += stride
+    points.push((meters, Int(height) * 20))
+  }
+
+  profile_of(points)
+}
+
+// The height at a distance, if that ground was measured, worked out the slow way.
+fn plain_height(profile: Profile, at: F64) -> F64? {
+  for next in 1..profile.readings.size {
+    (near, far) = (profile.readings[next - 1], profile.readings[next])
+    along = (at - F64(near.distance)) / F64(far.distance - near.distance)
+    if 0.0 < along < 1.0 and far.distance - near.distance <= 1000 {
+      return F64(near.height) + along * F64(far.height - near.height)
+    }
+  }
+
+  none
+}
+
+test "the area agrees with a sum meter by meter" (first: [(Stride, i8)], second: [(Stride, i8)]) {
+  (before, after) = (walk(first), walk(second))
+  var meters = 0, square_meters = 0.0
+  for meter in 0..160 {
+    at = F64(meter * 100 + 50)
+    was = plain_height(before, at) else continue
+    now = plain_height(after, at) else continue
+    meters += 1
+    square_meters += (now - was) / 1000.0
+  }
+
+  change = section_change(before, after) else SectionChange { width: 0, area: 0 }
+  expect change.width == meters * 100
+
+  // Heights between readings are kept to the millimeter.
+  expect (F64(change.area) / F64(square_meter) - square_meters).abs() <= 0.001 * F64(meters)
+  expect (section_change(after, before)?.area else 0) == -change.area
+}
