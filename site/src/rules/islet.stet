@@ -1,0 +1,100 @@
+// An islet's record: the lines that run out from its markers, and each survey of them.
+import json { Json }
+import time { Date }
+import ./profile { Profile }
+import ./stretch { Stretch }
+
+pub const fewest_lines = 3
+pub const most_lines = 100
+
+pub type Name = Text where 1 <= it.size <= 60
+pub type Spacing = Int where 1 <= it <= 5000
+pub type Bearing = Int where 0 <= it < 360
+
+// `to_next` is the meters of shore to the next marker clockwise. `bearing` is the compass direction
+// in which the line runs out, and is only used to sketch the islet.
+pub data Line { name: Name, to_next: Spacing, bearing: Bearing? = none }
+pub Line is Json
+
+pub type Lines = List<Line>
+  where fewest_lines <= it.size <= most_lines and every later in 0..it.size {
+    every earlier in 0..later { it[earlier].name != it[later].name }
+  }
+
+// `profiles` is by the line's name, and leaves out the lines that were missed that day.
+pub data Survey { key date: Date, profiles: Map<Text, Profile> }
+pub Survey is Json
+
+pub data Islet { name: Name, lines: Lines, surveys: List<Survey> = [] }
+  where every later in 0..surveys.size {
+    every earlier in 0..later {
+      surveys[earlier].date.day_number() < surveys[later].date.day_number()
+    }
+  }
+
+pub Islet is Json
+
+// Where a line's marker is, in meters from the first.
+pub fn Islet.position(self, line: Size) -> Size {
+  require line <= @lines.size
+
+  @lines[..line].sum(it => Int(it.to_next))
+}
+
+pub fn Islet.positions(self) -> List<Int> {
+  List.filled_by(@lines.size, line => Int(@position(line)))
+}
+
+pub fn Islet.lap(self) -> Size { @position(@lines.size) }
+
+pub fn Islet.next_line(self, line: Size) -> Size {
+  if line + 1 < @lines.size { line + 1 } else { 0 }
+}
+
+// The shore from a line to the next. The last sector closes the ring.
+pub fn Islet.sector(self, line: Size) -> Stretch {
+  Stretch { start: @position(line), length: @lines[line].to_next, lap: @lap() }
+}
+
+// The line at this position, or else the last one before it.
+pub fn Islet.line_before(self, position: Int) -> Size {
+  @positions().find_last_where(it => it <= position.floor_mod(@lap()))
+    else panic("the first is at 0")
+}
+
+pub fn Islet.survey_on(self, date: Date) -> read Survey? {
+  @surveys.first_where(survey => survey.date == date)
+}
+
+// Adds a line's readings to that day's survey, in place of any that it had.
+// allow(slow-guard): it compares a few dozen dates, once for each entry that someone saves.
+pub fn Islet.record(edit self, date: Date, line: Str, take profile: Profile) {
+  var surveys = @surveys
+  at = surveys.partition_point(survey => survey.date < date)
+  if surveys.get(at)?.date != date { surveys.insert(at, Survey { date, profiles: Map() }) }
+  surveys[at].profiles[line] = profile
+  @surveys = surveys
+}
+
+// Removes a line's readings from a survey, and the survey too if they were its last.
+pub fn Islet.erase(edit self, date: Date, line: Str) {
+  @keep_profiles((day, name) => day != date or name != line)
+}
+
+pub fn Islet.erase_survey(edit self, date: Date) { @keep_profiles((day, _) => day != date) }
+
+// Changes the markers. Readings stay with their line's name, and go if no line has it.
+pub fn Islet.set_lines(edit self, lines: Lines) {
+  @keep_profiles((_, name) => lines.any(line => line.name == name))
+  @lines = lines
+}
+
+fn Islet.keep_profiles(edit self, is_kept: fn(Date, Str) -> Bool) {
+  var surveys = @surveys
+  for edit survey in surveys {
+    date = survey.date
+    survey.profiles.retain((name, _) => is_kept(date, name))
+  }
+
+  @surveys = surveys.filter(survey => survey.profiles.size > 0)
+}

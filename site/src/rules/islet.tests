@@ -1,0 +1,35 @@
+import ./helpers { day, islet_of, profile_of }
+
+const level = profile_of([(0, 0), (10, 0)])
+
+fn contents(islet: Islet) -> List<Text> {
+  islet.surveys.map(survey => "{survey.date} {survey.profiles.keys().join("")}")
+}
+
+test "the markers' positions add up round the ring" {
+  islet = islet_of([100, 50, 70])
+  expect islet.positions() == [0, 100, 150] and islet.lap() == 220
+  expect islet.sector(2) == Stretch { start: 150, length: 70, lap: 220 }
+  expect [99, 100, 219, 220, -1].map(position => islet.line_before(position)) == [0, 1, 2, 0, 2]
+}
+
+test "surveys stay in order of date, however they're entered" {
+  var islet = islet_of([100, 50, 70])
+  islet.record(day("2025-02-01"), "A", level)
+  islet.record(day("2024-02-01"), "C", level)
+  islet.record(day("2025-02-01"), "B", level)
+  islet.record(day("2025-02-01"), "B", level)
+  expect contents(islet) == ["2024-02-01 C", "2025-02-01 AB"]
+
+  islet.erase(day("2025-02-01"), "A")
+  islet.erase(day("2024-02-01"), "C")
+  expect contents(islet) == ["2025-02-01 B"]
+}
+
+test "readings go with a line that's removed, and stay with the others" {
+  var islet = islet_of([100, 50, 70, 30])
+  islet.record(day("2025-02-01"), "B", level)
+  islet.record(day("2025-02-01"), "D", level)
+  islet.set_lines(islet_of([10, 20, 30]).lines)
+  expect contents(islet) == ["2025-02-01 B"] and islet.lap() == 60
+}
