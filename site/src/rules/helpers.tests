@@ -15,3 +15,13 @@ pub fn islet_of(spacings: [Int]) -> Islet {
     List.filled_by(spacings.size, i => Line { name: "{Char(u8(65 + i))}", to_next: spacings[i] })
   Islet { name: "Test islet", lines }
 }
+
+// Adds a survey in which each line is a level beach 10 m wide, at this height in centimeters. So
+// between lines 100 m apart, each centimeter at both ends is 10 m³.
+pub fn add_survey(edit islet: Islet, date: Str, heights: [Int?]) {
+  for line, height in heights {
+    centimeters = height else continue
+    name = copy islet.lines[line].name
+    islet.record(day(date), name, profile_of([(0, centimeters * 10), (10, centimeters * 10)]))
+  }
+}

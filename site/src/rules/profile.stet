@@ -107,7 +107,7 @@ pub fn shared_ground(before: Profile, after: Profile) -> List<Overlap> {
 
 // How a line's cross section changed. `width` is the shared ground in centimeters, and `area` is
 // what the section gained over it, in units that keep a trapezoid's area whole.
-pub data SectionChange { width: Int, area: Int }
+pub data SectionChange { width: Int, area: Int } where width > 0
 
 pub const area_units_per_square_meter = 200_000
 
@@ -118,6 +118,10 @@ fn Overlap.area(self) -> Int {
 
 // Returns none if the two profiles share no ground.
 pub fn section_change(before: Profile, after: Profile) -> SectionChange? {
+  claim (result is none) == not any distance: Int {
+    before.has_measured(distance) and after.has_measured(distance)
+  }
+
   pieces = shared_ground(before, after)
   if pieces.is_empty() { return none }
 

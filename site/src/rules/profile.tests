@@ -65,10 +65,11 @@ test "the area agrees with a sum meter by meter" (first: [(Stride, i8)], second:
     square_meters += (now - was) / 1000.0
   }
 
-  change = section_change(before, after) else SectionChange { width: 0, area: 0 }
-  expect change.width == meters * 100
+  change = section_change(before, after)
+  area = change?.area else 0
+  expect (change?.width else 0) == meters * 100
 
   // Heights between readings are kept to the millimeter.
-  expect (F64(change.area) / F64(square_meter) - square_meters).abs() <= 0.001 * F64(meters)
-  expect (section_change(after, before)?.area else 0) == -change.area
+  expect (F64(area) / F64(square_meter) - square_meters).abs() <= 0.001 * F64(meters)
+  expect (section_change(after, before)?.area else 0) == -area
 }

@@ -1,0 +1,131 @@
+// The sand that each sector of the shore gained or lost between two surveys.
+import time { Date }
+import ./islet { Islet, Spacing, Survey }
+import ./profile { SectionChange }
+import ./stretch { RunningTotal, Stretch }
+
+// A change that averages 3 cm of height or less could be the error of a hand survey.
+pub const survey_error_cm = 3
+
+// The limits on readings and spacings keep a sector's volume and area well inside this.
+pub type Amount = Int where -1_000_000_000 <= it <= 1_000_000_000
+
+// The shore from one line to the next, which is named after the first of them. `volume` is the
+// whole cubic meters that it gained, over `ground` square meters that both surveys measured.
+pub data Sector { name: Text, start: Size, width: Spacing, volume: Amount, ground: Amount }
+  where ground > 0 or (ground == 0 and volume == 0)
+
+pub fn Sector.is_compared(self) -> Bool { @ground > 0 }
+
+// The part of an amount that lies before a position, if it's spread evenly along the sector.
+pub fn Sector.share(self, amount: Amount, position: Int) -> Amount {
+  claim if position <= @start { result == 0 }
+  claim if position >= @start + @width { result == amount }
+
+  if position <= @start { return 0 }
+  if position >= @start + @width { return amount }
+  amount * (position - @start) / @width
+}
+
+// `sections` has each line's change, or none where the surveys share no ground.
+pub data Comparison {
+  from: Date,
+  to: Date,
+  lap: Size,
+  sections: List<SectionChange?>,
+  sectors: List<Sector>,
+} where sectors.size <= islet.most_lines
+
+fn line_change(before: Survey, after: Survey, line: Str) -> SectionChange? {
+  profile.section_change(try before.profiles.get(line), try after.profiles.get(line))
+}
+
+// Halves go away from zero, so that a loss and the same gain cancel.
+fn divide_rounded(amount: Int, by: Int) -> Int {
+  require by > 0
+
+  if amount < 0 { (amount - by / 2) / by } else { (amount + by / 2) / by }
+}
+
+// The average end area method: the mean of the two ends' sections, times the shore between them.
+fn sector_between(islet: Islet, line: Size, near: SectionChange?, far: SectionChange?) -> Sector {
+  claim result.is_compared() == (near is not none and far is not none)
+
+  (name, width) = (islet.lines[line].name, islet.lines[line].to_next)
+  blank = Sector { name, start: islet.position(line), width, volume: 0, ground: 0 }
+  (some(first), some(second)) = (near, far) else return blank
+  Sector {
+    ..blank,
+    volume: divide_rounded(
+      (first.area + second.area) * width,
+      2 * profile.area_units_per_square_meter,
+    ),
+    ground: ((first.width + second.width) * width).ceil_div(200),
+  }
+}
+
+pub fn compare(islet: Islet, before: Survey, after: Survey) -> Comparison {
+  claim result.from == before.date and result.to == after.date
+  claim result.sectors.size == islet.lines.size
+
+  // A line that was missed is never bridged: the sectors on both sides of it are left out.
+  claim every i, sector in result.sectors {
+    sector.is_compared()
+      == (line_change(before, after, islet.lines[i].name) is not none
+        and line_change(before, after, islet.lines[islet.next_line(i)].name) is not none)
+  }
+
+  sections = islet.lines.map(line => line_change(before, after, line.name))
+  sectors = List.filled_by(sections.size, line => {
+    sector_between(islet, line, sections[line], sections[islet.next_line(line)])
+  })
+
+  Comparison { from: before.date, to: after.date, lap: islet.lap(), sections, sectors }
+}
+
+// The whole cubic meters that a stretch gained. It's negative for a loss.
+pub fn Comparison.volume(self, stretch: Stretch) -> Int {
+  stretch.total(position => @volume_up_to(position))
+}
+
+fn Comparison.volume_up_to(self, position: Int) -> RunningTotal {
+  claim never panics
+
+  @sectors.sum(sector => sector.share(sector.volume, position))
+}
+
+// The square meters of a stretch that were compared.
+pub fn Comparison.ground(self, stretch: Stretch) -> Int {
+  stretch.total(position => @sectors.sum(sector => sector.share(sector.ground, position)))
+}
+
+// The meters of a stretch that were compared.
+pub fn Comparison.meters_compared(self, stretch: Stretch) -> Int {
+  @sectors.sum(sector => if sector.is_compared() { sector.meters_in(stretch) } else { 0 })
+}
+
+pub fn Sector.meters_in(self, stretch: Stretch) -> Int {
+  stretch.meters_of(@start, @start + @width)
+}
+
+// The cubic meters that survey error alone could account for.
+pub fn Comparison.margin(self, stretch: Stretch) -> Size {
+  @ground(stretch) * survey_error_cm / 100
+}
+
+pub proof fn volumes_add_up(
+  comparison: Comparison,
+  first: Stretch,
+  second: Stretch,
+  whole: Stretch,
+) {
+  require stretch.are_parts(first, second, whole)
+  claim comparison.volume(first) + comparison.volume(second) == comparison.volume(whole)
+}
+
+// Once round the islet is every sector's volume, wherever the lap begins.
+pub proof fn a_lap_has_every_sector(comparison: Comparison, lap: Stretch) {
+  require lap.length == lap.lap
+  require every sector in comparison.sectors { sector.start + sector.width <= lap.lap }
+  claim comparison.volume(lap) == comparison.sectors.sum(sector => sector.volume)
+}

@@ -1,0 +1,42 @@
+import ./helpers { add_survey, islet_of }
+
+fn changed_by(spacings: [Int], heights: [Int?]) -> Comparison {
+  var islet = islet_of(spacings)
+  add_survey(edit islet, "2024-02-01", spacings.map(_ => some(0)))
+  add_survey(edit islet, "2025-02-01", heights)
+  compare(islet, islet.surveys[0], islet.surveys[1])
+}
+
+test "a sector's volume is the mean of its ends' sections, times its width" {
+  comparison = changed_by([100, 50, 70], [10, -30, -5])
+
+  // The sections changed by 1, -3 and -0.5 m², and the last sector ends at the first line.
+  expect comparison.sectors.map(sector => sector.volume) == [-100, -88, 18]
+  expect comparison.sectors.map(sector => sector.ground) == [1000, 500, 700]
+  expect comparison.margin(Stretch.whole(220)) == 66
+}
+
+test "a missed line leaves out the sector on each side of it" {
+  comparison = changed_by([100, 100, 100, 100], [none, -10, -10, -10])
+  expect comparison.sectors.map(sector => sector.is_compared()) == [false, true, true, false]
+  expect comparison.volume(Stretch.whole(400)) == -200
+  expect comparison.meters_compared(Stretch { start: 250, length: 270, lap: 400 }) == 70
+}
+
+test "thirds of a sector add up, though none of them is a whole number" {
+  comparison = changed_by([3, 3, 3], [20, 27, 0])
+  thirds = [0, 1, 2].map(start => comparison.volume(Stretch { start, length: 1, lap: 9 }))
+  expect comparison.sectors[0].volume == 7 and thirds == [2, 2, 3]
+}
+
+test "the pieces of any stretch add up to it" (
+  heights: [i8; 4],
+  start: u8,
+  length: u8,
+  cuts: [u8],
+) {
+  comparison = changed_by([97, 13, 71, 75], heights.map(height => some(Int(height))))
+  whole = Stretch { start, length, lap: 256 }
+  pieces = whole.cut_at(cuts.map(cut => Int(cut)))
+  expect pieces.sum(piece => comparison.volume(piece)) == comparison.volume(whole)
+}
