@@ -1,0 +1,138 @@
+// Tells a seasonal swing from a lasting retreat, by comparing each season only with itself.
+import time { Date }
+import ./comparison { Comparison, compare }
+import ./islet { Islet, Survey }
+import ./season { is_same_season_later, months_between }
+import ./stretch { Stretch }
+
+pub table Verdict | label: Str {
+  lasting         | "Lasting retreat"
+  recovered       | "Retreat, since recovered"
+  seasonal        | "Seasonal swing"
+  steady          | "Steady"
+  building        | "Year-on-year gain"
+  mixed           | "Seasons disagree"
+  too_early       | "Too early to say"
+  unmeasured      | "Too little measured"
+}
+
+// What one comparison found on a stretch. `margin` is how much of it survey error could explain.
+pub data Finding { from: Date, to: Date, volume: Int, margin: Size }
+
+pub fn Finding.new(comparison: Comparison, stretch: Stretch) -> Finding {
+  Finding {
+    from: comparison.from,
+    to: comparison.to,
+    volume: comparison.volume(stretch),
+    margin: comparison.margin(stretch),
+  }
+}
+
+pub fn Finding.is_loss(self) -> Bool { @volume < -@margin }
+pub fn Finding.is_gain(self) -> Bool { @volume > @margin }
+pub fn Finding.is_level(self) -> Bool { not @is_loss() and not @is_gain() }
+
+// `checks` are the same-season comparisons that the verdict rests on. `follow_up` carries one of
+// them on to the latest survey of its season, if there has been one since.
+pub data Judgment { verdict: Verdict, checks: List<Finding> = [], follow_up: Finding? = none }
+
+// The comparison of two chosen surveys, and the same-season comparisons that bear on it.
+pub type Evidence { pub readonly chosen: Comparison, pub readonly yearly: List<Comparison> }
+  claim every it in @yearly { is_same_season_later(it.from, it.to) }
+
+pub fn Evidence.new(islet: Islet, from: Survey, to: Survey) -> Evidence {
+  var yearly = List<Comparison>()
+  for earlier in islet.surveys {
+    if earlier.date != from.date and not is_same_season_later(earlier.date, to.date) { continue }
+    for later in islet.surveys {
+      if is_same_season_later(earlier.date, later.date) {
+        yearly.push(compare(islet, earlier, later))
+      }
+    }
+  }
+
+  Evidence { chosen: compare(islet, from, to), yearly }
+}
+
+// A comparison can't speak for the chosen one if it missed a sector of the stretch, or covered
+// less than three quarters as much of one. The change might be on the ground that it left out.
+pub fn covers(other: Comparison, chosen: Comparison, stretch: Stretch) -> Bool {
+  for i, sector in chosen.sectors {
+    if other.sectors[i].ground * 4 < sector.ground * 3 and sector.meters_in(stretch) > 0 {
+      return false
+    }
+  }
+
+  true
+}
+
+// Takes the first date forward to its own season, and the second date back to its own. Each goes
+// just past the other date if it can, and otherwise has to come within a year of it.
+fn choose_checks(findings: [Finding], from: Date, to: Date) -> List<Finding> {
+  claim every check in result { findings.has(check) }
+
+  var checks = List<Finding>()
+  forward = findings.first_where(it => it.from == from and it.to >= to)
+    else findings.last_where(it => it.from == from and months_between(it.to, to) < 12)
+  backward = findings.last_where(it => it.to == to and it.from <= from)
+    else findings.first_where(it => it.to == to and months_between(from, it.from) < 12)
+  if forward is some(check) { checks.push(check) }
+  if backward is some(check) and not checks.has(check) { checks.push(check) }
+  checks
+}
+
+fn follow_up(findings: [Finding], checks: [Finding]) -> Finding? {
+  later = findings.filter(it => {
+    checks.any(check => it.from == check.from) and checks.all(check => it.to > check.to)
+  })
+
+  later.max_by(it => it.to)
+}
+
+fn weigh(change: Finding, checks: [Finding], latest: Finding?) -> Verdict {
+  spans_dates = checks.any(it => it.from <= change.from) and checks.any(it => it.to >= change.to)
+  if not spans_dates { return :too_early }
+
+  if checks.all(it => it.is_loss()) {
+    if latest is some(since) and not since.is_loss() { :recovered } else { :lasting }
+  } else if checks.all(it => it.is_gain()) {
+    :building
+  } else if checks.all(it => it.is_level()) {
+    if change.is_level() { :steady } else { :seasonal }
+  } else {
+    :mixed
+  }
+}
+
+pub fn Evidence.judge(self, stretch: Stretch) -> Judgment {
+  // Every check is a real comparison of this stretch, in the same season of different years.
+  claim every check in result.checks {
+    is_same_season_later(check.from, check.to)
+      and any it in @yearly { check == Finding(it, stretch) }
+  }
+
+  // Retreat is called lasting only if there are such checks, and each lost more than its margin.
+  claim if result.verdict == :lasting {
+    result.checks.size > 0 and every check in result.checks { check.volume < -check.margin }
+  }
+
+  // Nobody is told that a loss is only seasonal unless the checks span the dates and show no loss.
+  claim if result.verdict == :seasonal {
+    (any check in result.checks { check.from <= @chosen.from })
+      and (any check in result.checks { check.to >= @chosen.to })
+      and every check in result.checks { check.volume >= -check.margin }
+  }
+
+  if @chosen.meters_compared(stretch) * 2 < stretch.length {
+    return Judgment { verdict: :unmeasured }
+  }
+
+  var findings = List<Finding>()
+  for comparison in @yearly {
+    if covers(comparison, @chosen, stretch) { findings.push(Finding(comparison, stretch)) }
+  }
+
+  checks = choose_checks(findings, @chosen.from, @chosen.to)
+  latest = follow_up(findings, checks)
+  Judgment { verdict: weigh(Finding(@chosen, stretch), checks, latest), checks, follow_up: latest }
+}
