@@ -1,0 +1,1 @@
+.lane { display: block; width: 100% }

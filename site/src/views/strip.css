@@ -1,0 +1,12 @@
+.strip { display: grid; grid-template-columns: auto minmax(0, 1fr) auto }
+
+.gutter { display: flex; flex-direction: column; justify-content: end }
+
+/* A box that clips can't be scrolled, not even by the focus moving to something outside it. */
+.shore { position: relative; overflow: clip; user-select: none }
+
+.surface { cursor: grab; touch-action: pan-y; outline-offset: -2px }
+.surface:active { cursor: grabbing }
+
+.markers { position: relative; height: 30px }
+.marker { position: absolute; translate: -50% 0; font-size: 0.75rem }

@@ -1,0 +1,73 @@
+// The shore, unrolled.
+import page
+import extra/gestures
+import ../records
+import ../viewport
+import ./survey_rows { SurveyLabels, SurveyRows }
+
+pub view Strip() {
+  <div class="strip">
+    <div class="gutter"><SurveyLabels/></div>
+    <div class="shore" id="shore" on.mount={await watch_width()}>
+      <Markers/>
+      <Surface><SurveyRows/></Surface>
+    </div>
+  </div>
+}
+
+fn watch_width() {
+  await page.watch_rect("#shore", rect => viewport.resize(rect?.width else 0.0))
+}
+
+view Markers() {
+  live positions = records.islet.positions()
+
+  <div class="markers">
+    for i, line in records.islet.lines key line.name {
+      if viewport.lens.shows(@positions[i]) {
+        <span
+          class="marker"
+          class.seam={i == 0}
+          style.left="{viewport.lens.x_of(@positions[i]).round_to(1)}px"
+        >
+          {line.name}
+        </span>
+      }
+    }
+  </div>
+}
+
+// The part of the strip that pans and zooms.
+view Surface(children: view()) {
+  var pointers = gestures.Pointers.new()
+
+  // A plain turn of the wheel is left to scroll the page.
+  fn turn_wheel(event: PointerEvent) {
+    motion = gestures.wheel(event)
+    if motion.scale == 1.0 and motion.dx.abs() <= motion.dy.abs() { return }
+    event.prevent_default()
+    viewport.follow(motion)
+  }
+
+  fn press_key(event: KeyEvent) {
+    motion = gestures.key(event, viewport.lens.width, 0.0) else return
+    if event.key is "ArrowUp" | "ArrowDown" { return }
+    event.prevent_default()
+    viewport.follow(motion)
+  }
+
+  <div
+    class="surface"
+    role="group"
+    tabindex="0"
+    aria-label="The unrolled shore"
+    on.pointerdown={if event.button == 0 { @pointers.press(event) }}
+    on.pointermove={if @pointers.move(event) is some(motion) { viewport.follow(motion) }}
+    on.pointerup={@pointers.lift(event)}
+    on.pointercancel={@pointers.cancel(event)}
+    on.wheel={turn_wheel(event)}
+    on.keydown={press_key(event)}
+  >
+    children()
+  </div>
+}

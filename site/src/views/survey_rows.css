@@ -1,0 +1,31 @@
+.survey-labels { margin: 0; padding: 0; list-style: none; font-size: 0.82rem }
+
+.survey-labels li {
+  display: flex;
+  align-items: center;
+  gap: 6px;
+  height: var(--row-height);
+  margin: 0;
+  padding-right: 10px;
+  white-space: nowrap;
+}
+
+.survey-labels li::before {
+  content: "";
+  flex: none;
+  width: 8px;
+  height: 8px;
+  border-radius: 50%;
+  background: var(--season);
+}
+
+.date { flex: 1; font-variant-numeric: tabular-nums }
+
+.ribbon {
+  background: linear-gradient(var(--shallows) 50%, var(--sand) 50%);
+  box-shadow: inset 0 -1px var(--panel);
+}
+
+.gain { fill: var(--new-sand) }
+.loss { fill: var(--sea) }
+.gap { fill: var(--panel) }
