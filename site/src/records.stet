@@ -1,4 +1,7 @@
-// The islet that's being studied.
+// The islet that's being studied, which is kept in this browser.
+import storage
 import ./rules/sample { sample }
 
-pub live islet = sample
+live saved = storage.slot("islet", sample)
+
+pub live islet = @saved.value

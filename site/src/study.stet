@@ -1,7 +1,29 @@
 // What the person has chosen to compare, and all that follows from it.
+import time { Date }
 import ./records
 import ./rules/comparison { compare }
+import ./rules/islet { Survey }
+import ./rules/period { Period }
 
-// Each survey against the first.
-pub live rows =
-  records.islet.surveys.map(survey => { compare(records.islet, records.islet.surveys[0], survey) })
+var period = Period {}
+
+// An islet with no surveys is studied as if it had one that measured nothing.
+const blank_survey = Survey { date: Date.from_day_number(0), profiles: Map() }
+
+live surveys: List<Survey> = if records.islet.surveys.is_empty() {
+  [blank_survey]
+} else {
+  records.islet.surveys
+}
+
+live indexes = @period.indexes(@surveys)
+
+pub live from = @surveys[@indexes.0]
+pub live to = @surveys[@indexes.1]
+
+// Each survey against the one that the period begins with.
+pub live rows = records.islet.surveys.map(survey => compare(records.islet, @from, survey))
+
+pub fn start_on(date: Date) { @period = @period.starting(date) }
+pub fn end_on(date: Date) { @period = @period.ending(date) }
+pub fn is_chosen(date: Date) -> Bool { date == @from.date or date == @to.date }

@@ -25,7 +25,7 @@ pub type Lines = List<Line>
 pub data Survey { key date: Date, profiles: Map<Text, Profile> }
 pub Survey is Json
 
-pub data Islet { name: Name, lines: Lines, surveys: List<Survey> = [] }
+pub data Islet { name: Name, lines: Lines, surveys: List<Survey> = [], is_made_up: Bool = false }
   where every later in 0..surveys.size {
     every earlier in 0..later {
       surveys[earlier].date.day_number() < surveys[later].date.day_number()

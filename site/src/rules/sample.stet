@@ -56,7 +56,7 @@ fn build_islet() -> Islet {
   for visit in visits { surveys.push(build_survey(visit, edit rng)) }
   lines =
     Site.all.map(site => Line { name: site.label(), to_next: site.to_next, bearing: site.bearing })
-  Islet { name: "Sample islet", lines, surveys }
+  Islet { name: "Sample islet", lines, surveys, is_made_up: true }
 }
 
 fn Site.label(self) -> Text { @name.upper_ascii() }

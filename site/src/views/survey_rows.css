@@ -29,3 +29,24 @@
 .gain { fill: var(--new-sand) }
 .loss { fill: var(--sea) }
 .gap { fill: var(--panel) }
+
+.chosen { font-weight: 700 }
+
+.survey-labels button {
+  width: auto;
+  min-height: 24px;
+  padding: 0 7px;
+  border-radius: 12px;
+  color: var(--muted-foreground);
+  font-size: 0.75rem;
+  font-weight: 500;
+}
+
+.survey-labels button + button { margin-left: -4px }
+.survey-labels button:hover { background: var(--rule) }
+.survey-labels button:disabled { visibility: hidden }
+
+.survey-labels button[aria-pressed="true"] {
+  background: var(--foreground);
+  color: var(--panel);
+}

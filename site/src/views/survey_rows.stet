@@ -7,10 +7,29 @@ import ../words
 import ./lane { Lane }
 
 pub view SurveyLabels() {
-  <ol class="survey-labels">
-    for survey in records.islet.surveys {
-      <li data-season={season.season_of(survey.date)}>
-        <span class="date">{words.date(survey.date)}</span>
+  <ol class="survey-labels" aria-label="Surveys">
+    for i, survey in records.islet.surveys {
+      date = words.date(survey.date)
+      <li data-season={season.season_of(survey.date)} class.chosen={study.is_chosen(survey.date)}>
+        <span class="date">{date}</span>
+        <button
+          class="plain"
+          aria-label="From {date}"
+          aria-pressed={survey.date == study.from.date}
+          disabled={i + 1 == records.islet.surveys.size}
+          on.click={study.start_on(survey.date)}
+        >
+          "from"
+        </button>
+        <button
+          class="plain"
+          aria-label="To {date}"
+          aria-pressed={survey.date == study.to.date}
+          disabled={i == 0}
+          on.click={study.end_on(survey.date)}
+        >
+          "to"
+        </button>
       </li>
     }
   </ol>
