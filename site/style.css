@@ -14,10 +14,15 @@
   --new-sand: light-dark(#d9a441, #d9ac58);
   --westerly: light-dark(#6a55b8, #b2a3f2);
   --trades: light-dark(#0c8570, #55cdb5);
+  --shifted: light-dark(#e3b455, #d9ac58);
+  --left: light-dark(#cf4a32, #f07a60);
+  --arrived: light-dark(#4a9d6e, #63c08d);
+  --untraced: light-dark(#9a958a, #7f8c91);
+  --arrow: light-dark(#7a5512, #f3dca8);
   --row-height: 32px;
 }
 
-body { background: var(--paper) }
+html, body { background: var(--paper) }
 
 main {
   display: grid;
@@ -32,3 +37,16 @@ h1 { font-size: 1.6rem; margin: 0 }
 
 [data-season="westerly"] { --season: var(--westerly) }
 [data-season="trades"] { --season: var(--trades) }
+
+[data-fate="shifted_out"], [data-fate="shifted_in"] { --fate: var(--shifted) }
+[data-fate="left"] { --fate: var(--left) }
+[data-fate="arrived"] { --fate: var(--arrived) }
+[data-fate="untraced"] { --fate: var(--untraced) }
+
+.panel {
+  min-width: 0;
+  padding: 12px 16px;
+  border: 1px solid var(--rule);
+  border-radius: 12px;
+  background: var(--panel);
+}

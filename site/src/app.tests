@@ -1,5 +1,6 @@
 import test_tabs { BrowserTab, css, open_tab }
 import ./page_helpers { open_with, scale_of, small_islet }
+import ./rules/helpers { add_survey }
 
 with test_tabs
 
@@ -28,7 +29,7 @@ test "the first date always stays before the second" {
 }
 
 fn row_path(row: Int, kind: Str) -> Text {
-  css(".ribbon:nth-of-type({row}) [data-lap='0'] .{kind}")
+  css(".rows .ribbon:nth-of-type({row}) [data-lap='0'] .{kind}")
 }
 
 test "a row draws its survey's gains and losses, and leaves a gap round a missed line" {
@@ -45,4 +46,32 @@ test "a row draws its survey's gains and losses, and leaves a gap round a missed
   tab.click("From 1 Aug 2024")
   expect tab.attribute(row_path(5, "gain"), "d") == ""
   expect tab.bounding_box(row_path(5, "loss")).width.is_near(300.0 * scale, 0.2)
+}
+
+fn in_budget(selector: Str) -> Text { css(".budget [data-lap='0'] {selector}") }
+
+test "the bars show each sector's volume, and the arrows run from losses to gains" {
+  tab = open_with(small_islet())
+  scale = scale_of(tab)
+  expect tab.texts(in_budget("text")) == ["−200", "−200", "−300", "−150", "+100", "+200"]
+
+  // 2 m³ to the meter is the full 48 pixels.
+  heights = tab.bounding_boxes(in_budget("[data-fate=left]")).map(box => box.height.round())
+  expect heights == [48.0, 36.0, 12.0]
+
+  // The first arrow goes back over the seam, from the middle of A–B to the middle of F–A.
+  seam = tab.bounding_boxes(in_budget("[data-fate=shifted_out]"))[0].x
+  tips = tab.bounding_boxes(in_budget(".head"))
+    .map(box => ((box.x + box.width / 2.0 - seam) / scale).round())
+  expect tips == [-100.0, 550.0]
+}
+
+test "a longer reach pairs more of the losses" {
+  var islet = small_islet()
+  add_survey(edit islet, "2026-02-01", [0, -40, 0, 0, 20, 0])
+  tab = open_with(islet)
+  tab.type(css(".reach input"), "0")
+  expect tab.count(in_budget(".head")) == 0 and tab.count(in_budget("[data-fate=arrived]")) == 2
+  tab.type(css(".reach input"), "200")
+  expect tab.count(in_budget(".head")) == 2 and tab.count(in_budget("[data-fate=arrived]")) == 0
 }

@@ -1,11 +1,17 @@
 // What the person has chosen to compare, and all that follows from it.
 import time { Date }
 import ./records
+import ./rules/budget { Budget }
 import ./rules/comparison { compare }
 import ./rules/islet { Survey }
 import ./rules/period { Period }
 
+pub const longest_reach = 1000
+
 var period = Period {}
+
+// How far apart a loss and a gain may be, in meters, and still be paired.
+pub var reach: Size = 300
 
 // An islet with no surveys is studied as if it had one that measured nothing.
 const blank_survey = Survey { date: Date.from_day_number(0), profiles: Map() }
@@ -21,9 +27,13 @@ live indexes = @period.indexes(@surveys)
 pub live from = @surveys[@indexes.0]
 pub live to = @surveys[@indexes.1]
 
+pub live comparison = compare(records.islet, @from, @to)
+pub live budget = Budget(@comparison, @reach)
+
 // Each survey against the one that the period begins with.
 pub live rows = records.islet.surveys.map(survey => compare(records.islet, @from, survey))
 
+pub fn set_reach(meters: Size) { @reach = meters }
 pub fn start_on(date: Date) { @period = @period.starting(date) }
 pub fn end_on(date: Date) { @period = @period.ending(date) }
 pub fn is_chosen(date: Date) -> Bool { date == @from.date or date == @to.date }

@@ -10,3 +10,10 @@
 
 .markers { position: relative; height: 30px }
 .marker { position: absolute; translate: -50% 0; font-size: 0.75rem }
+
+.toolbar { display: flex; flex-wrap: wrap; align-items: center; gap: 4px 24px; margin-bottom: 4px }
+.zoom { display: flex; margin-left: auto }
+
+.definitions { position: absolute; width: 0; height: 0 }
+.paper { fill: var(--panel) }
+.ink { fill: var(--untraced) }

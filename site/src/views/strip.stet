@@ -1,18 +1,65 @@
 // The shore, unrolled.
+import icons { Icon }
 import page
 import extra/gestures
+import ../drawing/lens
 import ../records
 import ../viewport
+import ./budget_lane { BudgetKey, BudgetLane, ReachSlider }
 import ./survey_rows { SurveyLabels, SurveyRows }
 
 pub view Strip() {
-  <div class="strip">
-    <div class="gutter"><SurveyLabels/></div>
-    <div class="shore" id="shore" on.mount={await watch_width()}>
-      <Markers/>
-      <Surface><SurveyRows/></Surface>
+  <section class="panel" aria-label="The strip">
+    <Toolbar/>
+    <div class="strip">
+      <div class="gutter"><BudgetKey/><SurveyLabels/></div>
+      <div class="shore" id="shore" on.mount={await watch_width()}>
+        <Markers/>
+        <Surface><BudgetLane/><SurveyRows/></Surface>
+      </div>
+    </div>
+    <Hatch/>
+  </section>
+}
+
+view Toolbar() {
+  <div class="toolbar">
+    <ReachSlider/>
+    <div class="zoom">
+      <button
+        class="ghost icon small"
+        aria-label="Zoom out"
+        disabled={viewport.lens.zoom <= 1.0}
+        on.click={viewport.zoom_by(0.5)}
+      >
+        <Icon name={icons.zoom_out}/>
+      </button>
+      <button
+        class="ghost icon small"
+        aria-label="Zoom in"
+        disabled={viewport.lens.zoom >= lens.most_zoom}
+        on.click={viewport.zoom_by(2.0)}
+      >
+        <Icon name={icons.zoom_in}/>
+      </button>
     </div>
   </div>
+}
+
+// Every drawing fills the ground that wasn't compared with this.
+view Hatch() {
+  <svg class="definitions" aria-hidden="true">
+    <pattern
+      id="hatch"
+      width="6"
+      height="6"
+      patternUnits="userSpaceOnUse"
+      patternTransform="rotate(45)"
+    >
+      <rect class="paper" width="6" height="6"/>
+      <rect class="ink" width="1" height="6"/>
+    </pattern>
+  </svg>
 }
 
 fn watch_width() {

@@ -28,7 +28,7 @@
 
 .gain { fill: var(--new-sand) }
 .loss { fill: var(--sea) }
-.gap { fill: var(--panel) }
+.gap { fill: url(#hatch) }
 
 .chosen { font-weight: 700 }
 

@@ -38,9 +38,11 @@ pub view SurveyLabels() {
 pub view SurveyRows() {
   live largest = ribbon.largest_change(study.rows)
 
-  for row in study.rows key row.to {
-    <SurveyRow shape={Ribbon(row, viewport.scale, @largest)}/>
-  }
+  <div class="rows">
+    for row in study.rows key row.to {
+      <SurveyRow shape={Ribbon(row, viewport.scale, @largest)}/>
+    }
+  </div>
 }
 
 view SurveyRow(shape: Ribbon) {
