@@ -1,9 +1,11 @@
 // Beach surveys round an islet, laid out as one endless strip.
 import ./views/strip { Strip }
+import ./views/totals { Totals }
 
 view Page() {
   <main>
     <header class="masthead"><h1>"An Islet’s Shore Unrolled"</h1></header>
+    <div class="panel summary"><Totals/></div>
     <Strip/>
   </main>
 }

@@ -17,8 +17,9 @@ pub fn small_islet() -> Islet {
   islet
 }
 
-pub fn open_with(islet: Islet) -> BrowserTab {
+pub fn open_with(islet: Islet, has_touch: Bool = false) -> BrowserTab {
   tab = open_blank_tab()
+  if has_touch { tab.add_touch_screen() }
   tab.visit("/")
   tab.store(:local, "islet", json.encode(islet))
   tab.reload()
@@ -27,3 +28,24 @@ pub fn open_with(islet: Islet) -> BrowserTab {
 
 // Pixels to the meter, on the small islet before any zooming.
 pub fn scale_of(tab: BrowserTab) -> F64 { tab.bounding_box(css("#shore")).width / 800.0 }
+
+// Where a position is drawn, before any panning. The strip begins at 77% of a lap.
+pub fn x_of(tab: BrowserTab, position: Int) -> F64 {
+  F64((position - 616).floor_mod(800)) * scale_of(tab)
+}
+
+// Sweeps out a stretch on the rail. The cursors are first put at the seam, out of the way.
+pub fn select(tab: BrowserTab, from: Int, to: Int) {
+  if tab.is_enabled("Whole shore") { tab.click("Whole shore") }
+  tab.point_at(css(".rail"), x_of(tab, from), 10.0)
+  tab.pointer_down()
+  tab.point_at(css(".rail"), x_of(tab, from) + F64(to - from) * scale_of(tab), 10.0)
+  tab.pointer_up()
+}
+
+// Takes hold of something and moves it along the shore, without letting go.
+pub fn drag_by(tab: BrowserTab, target: Str, meters: F64) {
+  tab.point_at(target, 10.0, 10.0)
+  tab.pointer_down()
+  tab.point_at(target, 10.0 + meters * scale_of(tab), 10.0)
+}

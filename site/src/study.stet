@@ -5,10 +5,12 @@ import ./rules/budget { Budget }
 import ./rules/comparison { compare }
 import ./rules/islet { Survey }
 import ./rules/period { Period }
+import ./rules/stretch { Stretch }
 
 pub const longest_reach = 1000
 
 var period = Period {}
+var selected: Stretch? = none
 
 // How far apart a loss and a gain may be, in meters, and still be paired.
 pub var reach: Size = 300
@@ -30,9 +32,19 @@ pub live to = @surveys[@indexes.1]
 pub live comparison = compare(records.islet, @from, @to)
 pub live budget = Budget(@comparison, @reach)
 
+pub live whole_shore = Stretch.whole(records.islet.lap())
+
+// A selection is dropped if the shore is no longer the length that it was made on.
+pub live stretch = if @selected is some(it) and it.lap == @whole_shore.lap {
+  it
+} else {
+  @whole_shore
+}
+
 // Each survey against the one that the period begins with.
 pub live rows = records.islet.surveys.map(survey => compare(records.islet, @from, survey))
 
+pub fn select(next: Stretch) { @selected = next }
 pub fn set_reach(meters: Size) { @reach = meters }
 pub fn start_on(date: Date) { @period = @period.starting(date) }
 pub fn end_on(date: Date) { @period = @period.ending(date) }

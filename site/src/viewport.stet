@@ -28,3 +28,9 @@ pub fn zoom_by(factor: F64) { follow(Motion { x: @width / 2.0, y: 0.0, scale: fa
 pub fn resize(pixels: F64) {
   if pixels >= 1.0 { @width = pixels }
 }
+
+pub fn center_on(position: F64) { look_through(@lens.centered_on(position)) }
+
+pub fn bring_into_view(position: Int) {
+  if not @lens.shows(position) { center_on(F64(position)) }
+}

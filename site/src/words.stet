@@ -1,5 +1,8 @@
-// How numbers and dates are written on the page.
+// How numbers, dates and places are written on the page.
 import time { Date }
+import ./rules/budget { Fate }
+import ./rules/islet { Islet }
+import ./rules/stretch { Stretch }
 
 const months: List<Text> = [
   "Jan", "Feb", "Mar", "Apr", "May", "Jun", "Jul", "Aug", "Sep", "Oct", "Nov", "Dec",
@@ -10,4 +13,24 @@ pub fn date(day: Date) -> Text { "{day.day} {months[day.month - 1]} {day.year}" 
 pub fn signed(number: Int) -> Text {
   sign = if number < 0 { "−" } else if number > 0 { "+" } else { "" }
   sign + number.abs().with_commas()
+}
+
+// Names a position by the marker before it, as in "L9 + 20 m".
+pub fn place(islet: Islet, position: Int) -> Text {
+  line = islet.line_before(position)
+  (name, past) = (islet.lines[line].name, position - islet.position(line))
+  if past == 0 { name } else { "{name} + {past} m" }
+}
+
+pub fn stretch_name(islet: Islet, stretch: Stretch) -> Text {
+  if stretch.length == stretch.lap { return "The whole shore" }
+  "{place(islet, stretch.start)} to {place(islet, stretch.end())}"
+}
+
+pub table fate_name(fate: Fate) -> Str {
+  :shifted_out => "Lost to neighbors"
+  :left        => "Left the shore"
+  :untraced    => "Lost, untraced"
+  :shifted_in  => "Gained from neighbors"
+  :arrived     => "Arrived from elsewhere"
 }

@@ -6,6 +6,7 @@ import ../drawing/lens
 import ../records
 import ../viewport
 import ./budget_lane { BudgetKey, BudgetLane, ReachSlider }
+import ./cursor_rail { CursorRail, Selection }
 import ./survey_rows { SurveyLabels, SurveyRows }
 
 pub view Strip() {
@@ -14,8 +15,10 @@ pub view Strip() {
     <div class="strip">
       <div class="gutter"><BudgetKey/><SurveyLabels/></div>
       <div class="shore" id="shore" on.mount={await watch_width()}>
+        <CursorRail/>
         <Markers/>
         <Surface><BudgetLane/><SurveyRows/></Surface>
+        <Selection/>
       </div>
     </div>
     <Hatch/>

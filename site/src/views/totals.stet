@@ -1,0 +1,69 @@
+// What the stretch between the cursors gained and lost.
+import ../records
+import ../rules/budget { Fate }
+import ../study
+import ../words
+
+pub view Totals() {
+  live compared = study.comparison.meters_compared(study.stretch)
+  live is_whole = study.stretch.length == study.stretch.lap
+
+  <section class="totals" aria-label="Totals">
+    <header>
+      <h2>{words.stretch_name(records.islet, study.stretch)}</h2>
+      <button class="link" disabled={@is_whole} on.click={study.select(study.stretch.rest())}>
+        "The rest"
+      </button>
+      <button class="link" disabled={@is_whole} on.click={study.select(study.whole_shore)}>
+        "Whole shore"
+      </button>
+    </header>
+    <p class="span">
+      "{study.stretch.length.with_commas()} m of shore, {words.date(study.from.date)} to {words.date(study.to.date)}"
+    </p>
+    if @compared == 0 {
+      <p class="uncompared">
+        "These two surveys share no measured ground here, so there’s no total."
+      </p>
+    } else {
+      <div class="figures"><Net/><Fates/></div>
+      if @compared < study.stretch.length {
+        <p class="uncompared">
+          "This leaves out {(study.stretch.length - @compared).with_commas()} m that couldn’t be compared."
+        </p>
+      }
+      if not @is_whole { <Sum/> }
+    }
+  </section>
+}
+
+view Net() {
+  <div>
+    <p class="net">"{words.signed(study.comparison.volume(study.stretch))} m³"</p>
+    <p class="margin">"give or take {study.comparison.margin(study.stretch).with_commas()}"</p>
+  </div>
+}
+
+view Fates() {
+  live volumes = Fate.all.map(fate => study.budget.total(fate, study.stretch))
+  live largest = max(@volumes.max() else 0, 1)
+
+  <dl class="fates">
+    for i, fate in Fate.all key i {
+      if fate == :untraced and @volumes[i] == 0 { continue }
+      <div data-fate={fate}>
+        <dt>{words.fate_name(fate)}</dt>
+        <dd>{words.signed(fate.sign * @volumes[i])}</dd>
+        <dd class="bar" aria-hidden="true" style.width="{@volumes[i] * 100 / @largest}%"></dd>
+      </div>
+    }
+  </dl>
+}
+
+view Sum() {
+  live here = words.signed(study.comparison.volume(study.stretch))
+  live rest = words.signed(study.comparison.volume(study.stretch.rest()))
+  live whole = words.signed(study.comparison.volume(study.whole_shore))
+
+  <p class="sum">"{@here} here and {@rest} on the rest make {@whole} m³ round the islet."</p>
+}

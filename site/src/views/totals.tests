@@ -1,0 +1,37 @@
+import test_tabs { BrowserTab, css }
+import ../page_helpers { open_with, select, small_islet }
+
+with test_tabs
+
+fn net(tab: BrowserTab) -> List<Text> { tab.texts(css(".net")) }
+fn fates(tab: BrowserTab) -> List<Text> { tab.texts(css(".fates dd:not(.bar)")) }
+
+test "a stretch over the seam is totaled, and split by what became of its sand" {
+  tab = open_with(small_islet())
+
+  // This is half of F–A, all of A–B and a quarter of B–C.
+  select(tab, 700, 925)
+  expect tab.is_visible("225 m of shore, 1 Feb 2024 to 1 Aug 2025")
+  expect net(tab) == ["−150 m³"] and tab.is_visible("give or take 67")
+  expect tab.texts(css(".fates dt"))
+    == ["Lost to neighbors", "Left the shore", "Gained from neighbors", "Arrived from elsewhere"]
+  expect fates(tab) == ["−200", "−50", "+100", "0"]
+  expect tab.is_visible("−150 here and −400 on the rest make −550 m³ round the islet.")
+
+  tab.click("The rest")
+  expect tab.is_visible("B + 25 m to F + 100 m") and net(tab) == ["−400 m³"]
+  tab.click("Whole shore")
+  expect net(tab) == ["−550 m³"] and fates(tab) == ["−300", "−550", "+300", "0"]
+}
+
+test "shore that one survey missed is left out, and isn't shown as no change" {
+  tab = open_with(small_islet())
+  tab.click("To 15 Nov 2024")
+  select(tab, 200, 500)
+  expect tab.is_visible("This leaves out 200 m that couldn’t be compared.")
+  expect net(tab) == ["−70 m³"] and fates(tab) == ["−50", "0", "−20", "0", "0"]
+
+  select(tab, 100, 400)
+  expect net(tab) == []
+  expect tab.is_visible("These two surveys share no measured ground here, so there’s no total.")
+}
