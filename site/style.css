@@ -51,3 +51,12 @@ h2 { font-size: 1.25rem; margin: 0 }
   border-radius: 12px;
   background: var(--panel);
 }
+
+[data-verdict] { --verdict: var(--untraced) }
+[data-verdict="lasting"] { --verdict: var(--left) }
+[data-verdict="seasonal"] { --verdict: light-dark(#3f7fd0, #7fb0f0) }
+[data-verdict="building"] { --verdict: var(--arrived) }
+[data-verdict="recovered"] { --verdict: light-dark(#b5629f, #dc9bcb) }
+[data-verdict="mixed"] { --verdict: light-dark(#d98324, #eda657) }
+
+.summary { display: grid; grid-template-columns: minmax(0, 5fr) minmax(0, 4fr); gap: 12px 28px }

@@ -1,11 +1,12 @@
 // Beach surveys round an islet, laid out as one endless strip.
 import ./views/strip { Strip }
 import ./views/totals { Totals }
+import ./views/verdict_card { VerdictCard }
 
 view Page() {
   <main>
     <header class="masthead"><h1>"An Islet’s Shore Unrolled"</h1></header>
-    <div class="panel summary"><Totals/></div>
+    <div class="panel summary"><Totals/><VerdictCard/></div>
     <Strip/>
   </main>
 }

@@ -5,7 +5,9 @@ import ./rules/budget { Budget }
 import ./rules/comparison { compare }
 import ./rules/islet { Survey }
 import ./rules/period { Period }
+import ./rules/runs { runs_of, worst_retreat }
 import ./rules/stretch { Stretch }
+import ./rules/verdict { Evidence }
 
 pub const longest_reach = 1000
 
@@ -29,8 +31,10 @@ live indexes = @period.indexes(@surveys)
 pub live from = @surveys[@indexes.0]
 pub live to = @surveys[@indexes.1]
 
-pub live comparison = compare(records.islet, @from, @to)
+pub live evidence = Evidence(records.islet, @from, @to)
+pub live comparison = @evidence.chosen
 pub live budget = Budget(@comparison, @reach)
+pub live runs = runs_of(@evidence)
 
 pub live whole_shore = Stretch.whole(records.islet.lap())
 
@@ -38,14 +42,21 @@ pub live whole_shore = Stretch.whole(records.islet.lap())
 pub live stretch = if @selected is some(it) and it.lap == @whole_shore.lap {
   it
 } else {
-  @whole_shore
+  worst_retreat(@runs, @evidence) else @whole_shore
 }
 
 // Each survey against the one that the period begins with.
 pub live rows = records.islet.surveys.map(survey => compare(records.islet, @from, survey))
 
+pub fn is_chosen(date: Date) -> Bool { date == @from.date or date == @to.date }
+
 pub fn select(next: Stretch) { @selected = next }
 pub fn set_reach(meters: Size) { @reach = meters }
-pub fn start_on(date: Date) { @period = @period.starting(date) }
-pub fn end_on(date: Date) { @period = @period.ending(date) }
-pub fn is_chosen(date: Date) -> Bool { date == @from.date or date == @to.date }
+pub fn start_on(date: Date) { set_period(@period.starting(date)) }
+pub fn end_on(date: Date) { set_period(@period.ending(date)) }
+
+// The cursors stay put, even if the page chose their places.
+fn set_period(next: Period) {
+  @selected = @stretch
+  @period = next
+}

@@ -8,7 +8,8 @@ const months: List<Text> = [
   "Jan", "Feb", "Mar", "Apr", "May", "Jun", "Jul", "Aug", "Sep", "Oct", "Nov", "Dec",
 ]
 
-pub fn date(day: Date) -> Text { "{day.day} {months[day.month - 1]} {day.year}" }
+pub fn month(day: Date) -> Text { "{months[day.month - 1]} {day.year}" }
+pub fn date(day: Date) -> Text { "{day.day} {month(day)}" }
 
 pub fn signed(number: Int) -> Text {
   sign = if number < 0 { "−" } else if number > 0 { "+" } else { "" }

@@ -97,3 +97,5 @@ pub fn Stretch.cut_at(self, positions: [Int]) -> List<Stretch> {
 
   pieces
 }
+
+pub fn Stretch.has(self, position: Int) -> Bool { (position - @start).floor_mod(@lap) < @length }

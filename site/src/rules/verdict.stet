@@ -5,15 +5,15 @@ import ./islet { Islet, Survey }
 import ./season { is_same_season_later, months_between }
 import ./stretch { Stretch }
 
-pub table Verdict | label: Str {
-  lasting         | "Lasting retreat"
-  recovered       | "Retreat, since recovered"
-  seasonal        | "Seasonal swing"
-  steady          | "Steady"
-  building        | "Year-on-year gain"
-  mixed           | "Seasons disagree"
-  too_early       | "Too early to say"
-  unmeasured      | "Too little measured"
+pub table Verdict | label: Str                 | short_label: Str {
+  lasting         | "Lasting retreat"          | "Retreat"
+  recovered       | "Retreat, since recovered" | "Recovered"
+  seasonal        | "Seasonal swing"           | "Swing"
+  steady          | "Steady"                   | "Steady"
+  building        | "Year-on-year gain"        | "Gain"
+  mixed           | "Seasons disagree"         | "Unclear"
+  too_early       | "Too early to say"         | "Too early"
+  unmeasured      | "Too little measured"      | "No data"
 }
 
 // What one comparison found on a stretch. `margin` is how much of it survey error could explain.

@@ -2,27 +2,42 @@
 import icons { Icon }
 import page
 import extra/gestures
+import ../drawing/bars
 import ../drawing/lens
 import ../records
+import ../study
 import ../viewport
 import ./budget_lane { BudgetKey, BudgetLane, ReachSlider }
 import ./cursor_rail { CursorRail, Selection }
 import ./survey_rows { SurveyLabels, SurveyRows }
+import ./verdict_band { BandLabel, VerdictBand }
 
 pub view Strip() {
   <section class="panel" aria-label="The strip">
     <Toolbar/>
     <div class="strip">
-      <div class="gutter"><BudgetKey/><SurveyLabels/></div>
+      <div class="gutter"><BudgetKey/><BandLabel/><SurveyLabels/></div>
       <div class="shore" id="shore" on.mount={await watch_width()}>
         <CursorRail/>
         <Markers/>
-        <Surface><BudgetLane/><SurveyRows/></Surface>
+        <Surface on.tap={tap(value)}><BudgetLane/><VerdictBand/><SurveyRows/></Surface>
         <Selection/>
       </div>
     </div>
     <Hatch/>
   </section>
+}
+
+// A tap on a bar selects its sector, and one on the band selects that run of sectors.
+fn tap(event: PointerEvent) {
+  position = viewport.lens.position_at(event.x).floor().to_int_clamped()
+  if event.y < bars.height {
+    study.select(records.islet.sector(records.islet.line_before(position)))
+  } else if event.y < bars.height + verdict_band.height {
+    if study.runs.first_where(run => run.stretch.has(position)) is some(run) {
+      study.select(run.stretch)
+    }
+  }
 }
 
 view Toolbar() {
@@ -88,7 +103,7 @@ view Markers() {
 }
 
 // The part of the strip that pans and zooms.
-view Surface(children: view()) {
+view Surface(children: view(), on.tap: PointerEvent) {
   var pointers = gestures.Pointers.new()
 
   // A plain turn of the wheel is left to scroll the page.
@@ -113,7 +128,7 @@ view Surface(children: view()) {
     aria-label="The unrolled shore"
     on.pointerdown={if event.button == 0 { @pointers.press(event) }}
     on.pointermove={if @pointers.move(event) is some(motion) { viewport.follow(motion) }}
-    on.pointerup={@pointers.lift(event)}
+    on.pointerup={if @pointers.lift(event) { on.tap(event) }}
     on.pointercancel={@pointers.cancel(event)}
     on.wheel={turn_wheel(event)}
     on.keydown={press_key(event)}

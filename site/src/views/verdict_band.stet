@@ -1,0 +1,29 @@
+// The band of the strip that gives each sector's verdict.
+import ../study
+import ../viewport
+import ./lane { Lane }
+
+pub const height = 30.0
+
+// A generous width for one letter of a label, in pixels.
+const letter_width = 6.6
+
+pub view VerdictBand() {
+  <Lane class="band" height={height} aria-hidden="true">
+    for run in study.runs key run.stretch.start {
+      (left, width) =
+        (F64(run.stretch.start) * viewport.scale, F64(run.stretch.length) * viewport.scale)
+      labels = [run.verdict.label, run.verdict.short_label]
+      <g data-verdict={run.verdict}>
+        <rect x={left} y="2" width={width} height="22" rx="6"/>
+        if labels.first_where(it => F64(it.size) * letter_width + 4.0 < width) is some(label) {
+          <text x={left + width / 2.0} y="17">{label}</text>
+        }
+      </g>
+    }
+  </Lane>
+}
+
+pub view BandLabel() {
+  <p style.height="{height}px">"Same-season verdict"</p>
+}

@@ -1,0 +1,46 @@
+// The verdict on the chosen stretch, and the comparisons that it rests on.
+import ../rules/runs
+import ../rules/season
+import ../rules/verdict { Finding, Verdict }
+import ../study
+import ../words
+
+table explanation(verdict: Verdict) -> Str {
+  :lasting    => "There’s less sand than in the same season of an earlier year, so this is more than a swing."
+  :recovered  => "The loss outlasted the seasons, but a later survey in the same season finds the sand back."
+  :seasonal   => "The sand comes and goes. Compared with itself in another year, the season is level."
+  :steady     => "Taken as a whole, it’s within survey error, between these dates and from year to year."
+  :building   => "There’s more sand than in the same season of an earlier year."
+  :mixed      => "The same-season comparisons point different ways. Try two dates in the same season."
+  :too_early  => "No surveys from the same time of year, in different years, span these dates and cover this ground. Until some do, a retreat can’t be told from a swing."
+  :unmeasured => "These two surveys share ground along less than half of this stretch."
+}
+
+pub view VerdictCard() {
+  live judgment = study.evidence.judge(study.stretch)
+  live retreating = runs.meters_in_retreat(study.runs, study.stretch)
+
+  <section class="verdict" data-verdict={@judgment.verdict} aria-label="Verdict">
+    <h2 aria-live="polite">{@judgment.verdict.label}</h2>
+    <p>{explanation(@judgment.verdict)}</p>
+    if @judgment.verdict != :lasting and @retreating > 0 {
+      <p class="caution">
+        "But {@retreating.with_commas()} m of this stretch is in lasting retreat."
+      </p>
+    }
+    <ul>
+      for i, check in @judgment.checks key i { <Check finding={check}/> }
+      if @judgment.follow_up is some(latest) { <Check finding={latest}/> }
+    </ul>
+  </section>
+}
+
+view Check(finding: Finding) {
+  <li data-season={season.season_of(finding.from)}>
+    <span>"{words.month(finding.from)} to {words.month(finding.to)}"</span>
+    " "
+    <b>"{words.signed(finding.volume)} m³"</b>
+    " "
+    <small>"±{finding.margin.with_commas()}"</small>
+  </li>
+}

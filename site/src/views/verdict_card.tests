@@ -1,0 +1,57 @@
+import test_tabs { BrowserTab, css }
+import ../page_helpers { open_with, select, small_islet, x_of }
+import ../rules/helpers { add_survey, islet_of }
+
+with test_tabs
+
+fn verdict_in(tab: BrowserTab) -> Text { tab.texts(css(".verdict h2"))[0] }
+fn checks_in(tab: BrowserTab) -> List<Text> { tab.texts(css(".verdict li")) }
+
+test "the page opens on the worst lasting retreat, and shows what that rests on" {
+  tab = open_with(small_islet())
+  expect tab.is_visible("C to E") and verdict_in(tab) == "Lasting retreat"
+  expect checks_in(tab) == ["Feb 2024 to Feb 2025 −300 m³ ±90", "Aug 2024 to Aug 2025 −300 m³ ±90"]
+
+  // The cursors stay where they are when the dates change.
+  tab.click("To 15 Nov 2024")
+  expect tab.is_visible("C to E") and verdict_in(tab) == "Too little measured"
+}
+
+test "a loss of the same size can be a seasonal swing" {
+  tab = open_with(small_islet())
+  select(tab, 100, 200)
+  expect tab.is_visible("−200 m³") and verdict_in(tab) == "Seasonal swing"
+  expect checks_in(tab) == ["Feb 2024 to Feb 2025 0 m³ ±30", "Aug 2024 to Aug 2025 0 m³ ±30"]
+}
+
+test "nothing is called lasting within the first year" {
+  var islet = small_islet()
+  islet.surveys.truncate(2)
+  tab = open_with(islet)
+  expect verdict_in(tab) == "Too early to say" and checks_in(tab) == []
+  expect tab.texts(css(".band [data-lap='0'] text")) == ["Too early to say"]
+}
+
+test "the band joins sectors over the seam, and a click on it totals the run" {
+  tab = open_with(small_islet())
+  expect tab.texts(css(".band [data-lap='0'] text")) == ["Lasting retreat", "Seasonal swing"]
+  tab.point_at(css(".band"), x_of(tab, 50), 10.0)
+  tab.pointer_down()
+  tab.pointer_up()
+  expect tab.is_visible("E to C") and tab.is_visible("−100 m³")
+
+  tab.point_at(css(".budget"), x_of(tab, 700), 60.0)
+  tab.pointer_down()
+  tab.pointer_up()
+  expect tab.is_visible("F to A") and tab.is_visible("+200 m³")
+}
+
+test "a stretch that's level as a whole doesn't hide a retreat inside it" {
+  var islet = islet_of([100, 100, 200, 100, 100, 200])
+  add_survey(edit islet, "2024-02-01", [0, 0, 0, 0, 0, 0])
+  add_survey(edit islet, "2025-02-01", [-30, 0, 0, 30, 0, 0])
+  tab = open_with(islet)
+  tab.click("Whole shore")
+  expect verdict_in(tab) == "Steady"
+  expect tab.is_visible("But 300 m of this stretch is in lasting retreat.")
+}
