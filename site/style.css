@@ -59,4 +59,8 @@ h2 { font-size: 1.25rem; margin: 0 }
 [data-verdict="recovered"] { --verdict: light-dark(#b5629f, #dc9bcb) }
 [data-verdict="mixed"] { --verdict: light-dark(#d98324, #eda657) }
 
-.summary { display: grid; grid-template-columns: minmax(0, 5fr) minmax(0, 4fr); gap: 12px 28px }
+.summary {
+  display: grid;
+  grid-template-columns: 250px minmax(0, 3fr) minmax(0, 2fr);
+  gap: 12px 24px;
+}

@@ -1,4 +1,5 @@
 // Beach surveys round an islet, laid out as one endless strip.
+import ./views/islet_map { IsletMap }
 import ./views/strip { Strip }
 import ./views/totals { Totals }
 import ./views/verdict_card { VerdictCard }
@@ -6,7 +7,7 @@ import ./views/verdict_card { VerdictCard }
 view Page() {
   <main>
     <header class="masthead"><h1>"An Islet’s Shore Unrolled"</h1></header>
-    <div class="panel summary"><Totals/><VerdictCard/></div>
+    <div class="panel summary"><IsletMap/><Totals/><VerdictCard/></div>
     <Strip/>
   </main>
 }

@@ -4,6 +4,16 @@ pub data Point { x: F64, y: F64 }
 
 pub fn Point.text(self) -> Text { "{@x.round_to(1)},{@y.round_to(1)}" }
 
+pub fn Point.between(self, other: Point, along: F64) -> Point {
+  Point { x: @x + along * (other.x - @x), y: @y + along * (other.y - @y) }
+}
+
+// Goes in a compass direction, with north at the top of the screen.
+pub fn Point.toward(self, bearing: F64, distance: F64) -> Point {
+  angle = bearing.to_radians()
+  Point { x: @x + distance * angle.sin(), y: @y - distance * angle.cos() }
+}
+
 pub fn line(points: [Point]) -> Text {
   if points.is_empty() { "" } else { "M" + points.map(point => point.text()).join(" ") }
 }
@@ -28,11 +38,7 @@ pub data Bands { above: Text = "", below: Text = "" }
 pub fn Bands.add(edit self, base: (Point, Point), edge: (Point, Point)) {
   (near_rise, far_rise) = (base.0.y - edge.0.y, base.1.y - edge.1.y)
   if near_rise * far_rise < 0.0 {
-    along = near_rise / (near_rise - far_rise)
-    crossing = Point {
-      x: base.0.x + along * (base.1.x - base.0.x),
-      y: base.0.y + along * (base.1.y - base.0.y),
-    }
+    crossing = base.0.between(base.1, near_rise / (near_rise - far_rise))
 
     @add_area(near_rise, [base.0, edge.0, crossing])
     @add_area(far_rise, [crossing, edge.1, base.1])

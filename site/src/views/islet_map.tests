@@ -1,0 +1,19 @@
+import test_tabs { css }
+import ../page_helpers { open_with, small_islet }
+
+with test_tabs
+
+test "the map marks the stretch, and a click on it brings that shore to the middle of the strip" {
+  tab = open_with(small_islet())
+  map = tab.bounding_box(css(".map"))
+
+  // On a plain ring, C is due east, D is due south, and the stretch from C to E is below them.
+  stretch = tab.bounding_box(css(".map .stretch"))
+  expect stretch.y.is_near(map.y + map.height / 2.0, 3.0) and stretch.x < map.x + map.width / 2.0
+
+  tab.point_at(css(".map"), 130.0, 175.0)
+  tab.pointer_down()
+  tab.pointer_up()
+  (shore, marker) = (tab.bounding_box(css("#shore")), tab.bounding_box(css(".marker", text: "D")))
+  expect (marker.x + marker.width / 2.0).is_near(shore.x + shore.width / 2.0, 8.0)
+}
