@@ -19,6 +19,7 @@
   --arrived: light-dark(#4a9d6e, #63c08d);
   --untraced: light-dark(#9a958a, #7f8c91);
   --arrow: light-dark(#7a5512, #f3dca8);
+  --hatching: repeating-linear-gradient(135deg, var(--untraced) 0 1px, transparent 1px 4px);
   --row-height: 32px;
 }
 
@@ -63,4 +64,23 @@ h2 { font-size: 1.25rem; margin: 0 }
   display: grid;
   grid-template-columns: 250px minmax(0, 3fr) minmax(0, 2fr);
   gap: 12px 24px;
+}
+
+.legend {
+  display: flex;
+  flex-wrap: wrap;
+  gap: 2px 16px;
+  margin: 8px 0 0;
+  padding: 0;
+  font-size: 0.8rem;
+  list-style: none;
+}
+
+.legend li { display: flex; align-items: center; gap: 6px; margin: 0 }
+
+:where(.legend li)::before {
+  content: "";
+  width: 16px;
+  height: 10px;
+  background: var(--swatch);
 }

@@ -1,4 +1,5 @@
 // Beach surveys round an islet, laid out as one endless strip.
+import ./views/cross_section { CrossSection }
 import ./views/islet_map { IsletMap }
 import ./views/strip { Strip }
 import ./views/totals { Totals }
@@ -9,5 +10,6 @@ view Page() {
     <header class="masthead"><h1>"An Islet’s Shore Unrolled"</h1></header>
     <div class="panel summary"><IsletMap/><Totals/><VerdictCard/></div>
     <Strip/>
+    <CrossSection/>
   </main>
 }

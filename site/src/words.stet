@@ -35,3 +35,6 @@ pub table fate_name(fate: Fate) -> Str {
   :shifted_in  => "Gained from neighbors"
   :arrived     => "Arrived from elsewhere"
 }
+
+// Writes a length that's kept in smaller units as meters, with no more decimals than it needs.
+pub fn meters(length: Int, units_per_meter: Int) -> Text { "{F64(length) / F64(units_per_meter)}" }

@@ -25,6 +25,11 @@ pub type Lines = List<Line>
 pub data Survey { key date: Date, profiles: Map<Text, Profile> }
 pub Survey is Json
 
+// A line that was missed has no readings.
+pub fn Survey.profile(self, line: Str) -> Profile {
+  @profiles.get(line) else Profile { readings: [] }
+}
+
 pub data Islet { name: Name, lines: Lines, surveys: List<Survey> = [], is_made_up: Bool = false }
   where every later in 0..surveys.size {
     every earlier in 0..later {
@@ -60,6 +65,12 @@ pub fn Islet.sector(self, line: Size) -> Stretch {
 pub fn Islet.line_before(self, position: Int) -> Size {
   @positions().find_last_where(it => it <= position.floor_mod(@lap()))
     else panic("the first is at 0")
+}
+
+pub fn Islet.nearest_line(self, position: Int) -> Size {
+  line = @line_before(position)
+  past = position.floor_mod(@lap()) - @position(line)
+  if past * 2 <= @lines[line].to_next { line } else { @next_line(line) }
 }
 
 pub fn Islet.survey_on(self, date: Date) -> read Survey? {

@@ -28,11 +28,20 @@ pub data Overlap { before: Slope, after: Slope }
   where before.near.distance == after.near.distance and before.far.distance == after.far.distance
 
 // The slope from a reading to the next, unless they're too far apart to count as measured.
-pub fn Profile.slope(self, index: Size) -> Slope? {
+fn Profile.slope(self, index: Size) -> Slope? {
   require index + 1 < @readings.size
 
   (near, far) = (@readings[index], @readings[index + 1])
   if far.distance - near.distance <= longest_step { Slope { near, far } } else { none }
+}
+
+pub fn Profile.slopes(self) -> List<Slope> {
+  var slopes = List<Slope>()
+  for next in 1..@readings.size {
+    if @slope(next - 1) is some(slope) { slopes.push(slope) }
+  }
+
+  slopes
 }
 
 // Whether the centimeter of ground that begins at this distance was measured.

@@ -33,9 +33,7 @@ text {
   background: var(--fate);
 }
 
-.key .unmeasured {
-  --fate: repeating-linear-gradient(135deg, var(--untraced) 0 1px, transparent 1px 4px);
-}
+.key .unmeasured { --fate: var(--hatching) }
 
 .key .units { margin-top: auto; color: var(--muted-foreground) }
 

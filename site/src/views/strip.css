@@ -8,8 +8,39 @@
 .surface { cursor: grab; touch-action: pan-y; outline-offset: -2px }
 .surface:active { cursor: grabbing }
 
-.markers { position: relative; height: 30px }
-.marker { position: absolute; translate: -50% 0; font-size: 0.75rem }
+.markers { height: 32px; padding-top: 5px }
+
+.marker {
+  position: absolute;
+  z-index: 1;
+  width: auto;
+  max-width: 6em;
+  min-height: 24px;
+  padding: 0 6px;
+  overflow: hidden;
+  border: 1px solid var(--rule);
+  border-radius: 12px;
+  background: var(--panel);
+  font-size: 0.75rem;
+  text-overflow: ellipsis;
+  white-space: nowrap;
+  translate: -50% 0;
+}
+
+.marker:hover, .marker:focus-visible {
+  z-index: 2;
+  border-color: var(--primary);
+  color: var(--primary-text);
+}
+
+.thread {
+  position: absolute;
+  inset-block: 50px 0;
+  border-left: 1px solid color-mix(in srgb, var(--foreground) 9%, transparent);
+  pointer-events: none;
+}
+
+.seam { border-left: 1px dashed var(--muted-foreground) }
 
 .toolbar { display: flex; flex-wrap: wrap; align-items: center; gap: 4px 24px; margin-bottom: 4px }
 .zoom { display: flex; margin-left: auto }

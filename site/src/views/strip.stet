@@ -8,6 +8,7 @@ import ../records
 import ../study
 import ../viewport
 import ./budget_lane { BudgetKey, BudgetLane, ReachSlider }
+import ./cross_section
 import ./cursor_rail { CursorRail, Selection }
 import ./survey_rows { SurveyLabels, SurveyRows }
 import ./verdict_band { BandLabel, VerdictBand }
@@ -28,7 +29,8 @@ pub view Strip() {
   </section>
 }
 
-// A tap on a bar selects its sector, and one on the band selects that run of sectors.
+// A tap on a bar selects its sector, one on the band selects that run of sectors, and one on a
+// survey's row opens the nearest line.
 fn tap(event: PointerEvent) {
   position = viewport.lens.position_at(event.x).floor().to_int_clamped()
   if event.y < bars.height {
@@ -37,6 +39,8 @@ fn tap(event: PointerEvent) {
     if study.runs.first_where(run => run.stretch.has(position)) is some(run) {
       study.select(run.stretch)
     }
+  } else {
+    cross_section.open(records.islet.nearest_line(position))
   }
 }
 
@@ -89,15 +93,17 @@ view Markers() {
 
   <div class="markers">
     for i, line in records.islet.lines key line.name {
-      if viewport.lens.shows(@positions[i]) {
-        <span
-          class="marker"
-          class.seam={i == 0}
-          style.left="{viewport.lens.x_of(@positions[i]).round_to(1)}px"
-        >
-          {line.name}
-        </span>
-      }
+      if not viewport.lens.shows(@positions[i]) { continue }
+      left = viewport.lens.x_of(@positions[i]).round_to(1)
+      <div class="thread" class.seam={i == 0} style.left="{left}px"></div>
+      <button
+        class="marker plain"
+        aria-label="Open line {line.name}"
+        style.left="{left}px"
+        on.click={cross_section.open(i)}
+      >
+        {line.name}
+      </button>
     }
   </div>
 }

@@ -1,0 +1,77 @@
+// A line's cross section, with the marker on the left and the sea on the right.
+import ../rules/profile { Overlap, Profile, Reading, Slope }
+import ./axis { Axis }
+import ./paths { Bands, Point }
+
+pub const width = 760.0
+pub const height = 330.0
+
+pub data Plot { across: Axis, up: Axis }
+
+// The axes fit all of a line's profiles, so they stay still when the dates change.
+pub fn Plot.new(profiles: [Profile]) -> Plot {
+  readings = profiles.flat_map(it => it.readings)
+  Plot {
+    across: Axis(readings.map(it => Int(it.distance)), 1000, 64.0, width - 24.0),
+    up: Axis(readings.map(it => Int(it.height)), 1000, height - 30.0, 12.0),
+  }
+}
+
+pub fn Plot.point(self, reading: Reading) -> Point {
+  Point { x: @across.pixel(reading.distance), y: @up.pixel(reading.height) }
+}
+
+fn Plot.ends(self, slope: Slope) -> (Point, Point) { (@point(slope.near), @point(slope.far)) }
+
+// The line breaks wherever the ground wasn't measured.
+pub fn Plot.surface(self, profile: Profile) -> Text {
+  profile.slopes().map(slope => paths.line([@point(slope.near), @point(slope.far)])).join("")
+}
+
+pub fn Plot.ground(self, profile: Profile) -> Text {
+  shapes = profile.slopes().map(slope => {
+    (near, far) = @ends(slope)
+    paths.polygon([
+      near,
+      far,
+      Point { ..far, y: @up.from_pixel },
+      Point { ..near, y: @up.from_pixel },
+    ])
+  })
+
+  shapes.join("")
+}
+
+pub fn Plot.changes(self, shared: [Overlap]) -> Bands {
+  var bands = Bands {}
+  for piece in shared { bands.add(@ends(piece.before), @ends(piece.after)) }
+  bands
+}
+
+// Everything across the plot that isn't shared ground.
+pub fn Plot.left_out(self, shared: [Overlap]) -> Text {
+  var path = "", from = @across.low
+  for (start, end) in spans_of(shared) + [(@across.high, @across.high)] {
+    if start > from {
+      path += paths.box(@across.pixel(from), @up.to_pixel, @across.pixel(start), @up.from_pixel)
+    }
+
+    from = end
+  }
+
+  path
+}
+
+// Joins the pieces that touch.
+pub fn spans_of(shared: [Overlap]) -> List<(Int, Int)> {
+  var spans = List<(Int, Int)>()
+  for piece in shared {
+    if edit spans.last() is some(last) and last.1 == piece.from() {
+      last.1 = piece.to()
+    } else {
+      spans.push((piece.from(), piece.to()))
+    }
+  }
+
+  spans
+}
