@@ -84,3 +84,6 @@ h2 { font-size: 1.25rem; margin: 0 }
   height: 10px;
   background: var(--swatch);
 }
+
+.details { display: grid; grid-template-columns: minmax(0, 5fr) minmax(0, 6fr); gap: 14px }
+.caption { margin: 2px 0 8px; color: var(--muted-foreground); font-size: 0.85rem }

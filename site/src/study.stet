@@ -46,7 +46,7 @@ pub live stretch = if @selected is some(it) and it.lap == @whole_shore.lap {
 }
 
 // Each survey against the one that the period begins with.
-pub live rows = records.islet.surveys.map(survey => compare(records.islet, @from, survey))
+pub live history = records.islet.surveys.map(survey => compare(records.islet, @from, survey))
 
 pub fn is_chosen(date: Date) -> Bool { date == @from.date or date == @to.date }
 

@@ -36,10 +36,10 @@ pub view SurveyLabels() {
 }
 
 pub view SurveyRows() {
-  live largest = ribbon.largest_change(study.rows)
+  live largest = ribbon.largest_change(study.history)
 
   <div class="rows">
-    for row in study.rows key row.to {
+    for row in study.history key row.to {
       <SurveyRow shape={Ribbon(row, viewport.scale, @largest)}/>
     }
   </div>

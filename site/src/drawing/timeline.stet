@@ -1,0 +1,60 @@
+// A stretch's volume at each survey, against the survey that the period begins with.
+import time { Date }
+import ../rules/comparison { Comparison }
+import ../rules/season { Season, season_of }
+import ../rules/stretch { Stretch }
+import ../rules/verdict
+import ./axis { Axis }
+import ./paths { Point }
+
+pub const width = 560.0
+pub const height = 290.0
+
+// A partial survey missed some of the stretch, so its volume isn't like the others'.
+pub data Dot { key date: Date, volume: Int, is_partial: Bool }
+
+pub data Timeline { dots: List<Dot>, across: Axis, up: Axis }
+
+// A survey that shares no ground with the first gets no dot, since its volume isn't known to be 0.
+pub fn Timeline.new(history: [Comparison], stretch: Stretch) -> Timeline {
+  first = history.first_where(it => it.from == it.to)
+  dots = history.filter(it => it.meters_compared(stretch) > 0).map(it => Dot {
+    date: it.to,
+    volume: it.volume(stretch),
+    is_partial: first is some(baseline) and not verdict.covers(it, baseline, stretch),
+  })
+
+  days = history.map(it => Int(it.to.day_number()))
+  across = Axis {
+    low: (days.min() else 0) - 60,
+    high: (days.max() else 0) + 60,
+    step: 1,
+    from_pixel: 58.0,
+    to_pixel: width - 12.0,
+  }
+
+  Timeline { dots, across, up: Axis(dots.map(dot => dot.volume) + [0], 10, height - 40.0, 22.0) }
+}
+
+pub fn Timeline.point(self, dot: Dot) -> Point {
+  Point { x: @across.pixel(dot.date.day_number()), y: @up.pixel(dot.volume) }
+}
+
+// Joins the full surveys of one season, or of both.
+pub fn Timeline.line(self, season: Season?) -> Text {
+  joined =
+    @dots.filter(dot => not dot.is_partial and (season is none or season_of(dot.date) == season))
+  paths.line(joined.map(dot => @point(dot)))
+}
+
+// The New Year's Days to label, of which there's room for eight.
+pub fn Timeline.new_years(self) -> List<Date> {
+  (first, last) = (@dots.first()?.date.year else return [], @dots.last()?.date.year else return [])
+  var days = List<Date>()
+  for year in Int(first)..=Int(last) by (Int(last) - first) / 8 + 1 {
+    day = Date.of(year, 1, 1) else continue
+    if day.day_number() >= @across.low { days.push(day) }
+  }
+
+  days
+}
