@@ -1,6 +1,7 @@
 // Beach surveys round an islet, laid out as one endless strip.
 import ./views/cross_section { CrossSection }
 import ./views/islet_map { IsletMap }
+import ./views/ledger { Ledger }
 import ./views/strip { Strip }
 import ./views/totals { Totals }
 import ./views/verdict_card { VerdictCard }
@@ -11,7 +12,7 @@ view Page() {
     <header class="masthead"><h1>"An Islet’s Shore Unrolled"</h1></header>
     <div class="panel summary"><IsletMap/><Totals/><VerdictCard/></div>
     <Strip/>
-    <div class="details"><YearsChart/></div>
+    <div class="details"><YearsChart/><Ledger/></div>
     <CrossSection/>
   </main>
 }
