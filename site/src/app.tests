@@ -29,7 +29,7 @@ test "the first date always stays before the second" {
 }
 
 fn row_path(row: Int, kind: Str) -> Text {
-  css(".rows .ribbon:nth-of-type({row}) [data-lap='0'] .{kind}")
+  css(".survey-row:nth-of-type({row}) [data-lap='0'] .{kind}")
 }
 
 test "a row draws its survey's gains and losses, and leaves a gap round a missed line" {
@@ -74,4 +74,21 @@ test "a longer reach pairs more of the losses" {
   expect tab.count(in_budget(".head")) == 0 and tab.count(in_budget("[data-fate=arrived]")) == 2
   tab.type(css(".reach input"), "200")
   expect tab.count(in_budget(".head")) == 2 and tab.count(in_budget("[data-fate=arrived]")) == 0
+}
+
+test "against its own season, a row keeps the retreat and loses the swing" {
+  tab = open_with(small_islet())
+  expect tab.count(css(".baseline")) == 1
+  tab.click("its season’s first")
+  expect tab.count(css(".baseline")) == 3
+  expect tab.attribute(row_path(5, "gain"), "d") == ""
+  loss = tab.bounding_box(row_path(5, "loss"))
+  expect loss.width.is_near(300.0 * scale_of(tab), 0.2) and loss.height.is_near(7.5, 0.1)
+}
+
+test "no arrow is drawn for a change that could be survey error" {
+  var islet = small_islet()
+  add_survey(edit islet, "2026-02-01", [0, -40, 0, 0, 4, 0])
+  tab = open_with(islet)
+  expect tab.count(in_budget("[data-fate=shifted_in]")) == 2 and tab.count(in_budget(".head")) == 0
 }

@@ -7,7 +7,7 @@ import ./rules/islet { Survey }
 import ./rules/period { Period }
 import ./rules/runs { runs_of, worst_retreat }
 import ./rules/stretch { Stretch }
-import ./rules/verdict { Evidence }
+import ./rules/verdict { Evidence, compare_in_season }
 
 pub const longest_reach = 1000
 
@@ -47,6 +47,8 @@ pub live stretch = if @selected is some(it) and it.lap == @whole_shore.lap {
 
 // Each survey against the one that the period begins with.
 pub live history = records.islet.surveys.map(survey => compare(records.islet, @from, survey))
+
+pub live history_by_season = records.islet.surveys.map(it => compare_in_season(records.islet, it))
 
 pub fn is_chosen(date: Date) -> Bool { date == @from.date or date == @to.date }
 

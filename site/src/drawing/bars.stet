@@ -27,7 +27,9 @@ pub fn Chart.new(budget: Budget, lap: Int, scale: F64) -> Chart {
 
   Chart {
     blocks: budget.entries.flat_map(entry => blocks_of(entry, scales)),
-    arrows: budget.shifts.map(shift => arrow_for(shift, budget, F64(lap), scales)),
+    arrows: budget.shifts
+      .filter(shift => is_clear(shift, budget))
+      .map(shift => arrow_for(shift, budget, F64(lap), scales)),
     gaps: gaps.join(""),
   }
 }
@@ -56,6 +58,11 @@ fn blocks_of(entry: Entry, scales: Scales) -> List<Block> {
   }
 
   blocks
+}
+
+// An arrow to or from a change that could be survey error would only be clutter.
+fn is_clear(shift: Shift, budget: Budget) -> Bool {
+  [shift.from, shift.to].all(i => budget.entries[i].sector.is_beyond_error())
 }
 
 // An arrow takes the shorter way round, so it may end on the lap before or after its own.

@@ -17,6 +17,8 @@ pub data Sector { name: Text, start: Size, width: Spacing, volume: Amount, groun
 
 pub fn Sector.is_compared(self) -> Bool { @ground > 0 }
 
+pub fn Sector.is_beyond_error(self) -> Bool { @volume.abs() * 100 > @ground * survey_error_cm }
+
 // The part of an amount that lies before a position, if it's spread evenly along the sector.
 pub fn Sector.share(self, amount: Amount, position: Int) -> Amount {
   claim if position <= @start { result == 0 }

@@ -54,6 +54,12 @@ pub fn Evidence.new(islet: Islet, from: Survey, to: Survey) -> Evidence {
   Evidence { chosen: compare(islet, from, to), yearly }
 }
 
+// Compares a survey with the earliest one from its time of year, which takes the swing out.
+pub fn compare_in_season(islet: Islet, survey: Survey) -> Comparison {
+  earliest = islet.surveys.first_where(it => is_same_season_later(it.date, survey.date))
+  compare(islet, earliest else survey, survey)
+}
+
 // A comparison can't speak for the chosen one if it missed a sector of the stretch, or covered
 // less than three quarters as much of one. The change might be on the ground that it left out.
 pub fn covers(other: Comparison, chosen: Comparison, stretch: Stretch) -> Bool {

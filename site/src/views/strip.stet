@@ -10,7 +10,7 @@ import ../viewport
 import ./budget_lane { BudgetKey, BudgetLane, ReachSlider }
 import ./cross_section
 import ./cursor_rail { CursorRail, Selection }
-import ./survey_rows { SurveyLabels, SurveyRows }
+import ./survey_rows { RowsChoice, RowsKey, SurveyLabels, SurveyRows }
 import ./verdict_band { BandLabel, VerdictBand }
 
 pub view Strip() {
@@ -25,6 +25,7 @@ pub view Strip() {
         <Selection/>
       </div>
     </div>
+    <RowsKey/>
     <Hatch/>
   </section>
 }
@@ -47,6 +48,7 @@ fn tap(event: PointerEvent) {
 view Toolbar() {
   <div class="toolbar">
     <ReachSlider/>
+    <RowsChoice/>
     <div class="zoom">
       <button
         class="ghost icon small"

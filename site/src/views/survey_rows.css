@@ -50,3 +50,23 @@
   background: var(--foreground);
   color: var(--panel);
 }
+
+.survey-row { position: relative }
+
+.baseline {
+  position: absolute;
+  top: 0;
+  left: 8px;
+  color: var(--muted-foreground);
+  font-size: 0.72rem;
+  font-style: italic;
+  line-height: 16px;
+}
+
+.choice { display: flex; flex-wrap: wrap; align-items: center; gap: 2px 8px; font-size: 0.85rem }
+
+.built { --swatch: var(--new-sand) }
+.cut { --swatch: var(--sea) }
+.seam::before { width: 0; height: 14px; border-left: 1px dashed }
+.legend .hint { margin-left: auto; color: var(--muted-foreground) }
+.hint::before { content: none }

@@ -6,6 +6,8 @@ import ../viewport
 import ../words
 import ./lane { Lane }
 
+var is_by_season = false
+
 pub view SurveyLabels() {
   <ol class="survey-labels" aria-label="Surveys">
     for i, survey in records.islet.surveys {
@@ -35,20 +37,52 @@ pub view SurveyLabels() {
   </ol>
 }
 
+pub view RowsChoice() {
+  <div class="choice">
+    <span id="rows-against">"Draw each survey against"</span>
+    <div class="segmented" role="group" aria-labelledby="rows-against">
+      <button class="small" aria-pressed={not @is_by_season} on.click={@is_by_season = false}>
+        {words.date(study.from.date)}
+      </button>
+      <button class="small" aria-pressed={@is_by_season} on.click={@is_by_season = true}>
+        "its season’s first"
+      </button>
+    </div>
+  </div>
+}
+
 pub view SurveyRows() {
-  live largest = ribbon.largest_change(study.history)
+  live rows = if @is_by_season { study.history_by_season } else { study.history }
+
+  // Both choices share a scale, so that what's left without the swing keeps its size.
+  live largest =
+    max(ribbon.largest_change(study.history), ribbon.largest_change(study.history_by_season))
 
   <div class="rows">
-    for row in study.history key row.to {
-      <SurveyRow shape={Ribbon(row, viewport.scale, @largest)}/>
+    for row in @rows key row.to {
+      <SurveyRow shape={Ribbon(row, viewport.scale, @largest)} is_baseline={row.from == row.to}/>
     }
   </div>
 }
 
-view SurveyRow(shape: Ribbon) {
-  <Lane class="ribbon" height={ribbon.height} aria-hidden="true">
-    <path class="gain" d={shape.bands.above}/>
-    <path class="loss" d={shape.bands.below}/>
-    <path class="gap" d={shape.gaps}/>
-  </Lane>
+view SurveyRow(shape: Ribbon, is_baseline: Bool) {
+  <div class="survey-row">
+    <Lane class="ribbon" height={ribbon.height} aria-hidden="true">
+      <path class="gain" d={shape.bands.above}/>
+      <path class="loss" d={shape.bands.below}/>
+      <path class="gap" d={shape.gaps}/>
+    </Lane>
+    if is_baseline { <span class="baseline">"baseline"</span> }
+  </div>
+}
+
+pub view RowsKey() {
+  <ul class="legend" aria-label="Key to the rows">
+    <li class="built">"Beach built out"</li>
+    <li class="cut">"Beach cut back"</li>
+    <li class="seam">"The seam, where the strip joins up"</li>
+    <li class="hint">
+      "Drag the strip to go round. Drag along its top to choose a stretch. Click a line to open it."
+    </li>
+  </ul>
 }
