@@ -7,7 +7,7 @@ import ./stretch { Stretch }
 pub const fewest_lines = 3
 pub const most_lines = 100
 
-pub type Name = Text where 1 <= it.size <= 60
+pub type Name = Text where 1 <= it.char_count() <= 60
 pub type Spacing = Int where 1 <= it <= 5000
 pub type Bearing = Int where 0 <= it < 360
 

@@ -1,0 +1,121 @@
+// Reads and writes the readings and markers that people type, a row of text for each.
+import time { Date }
+import unicode
+import ./islet { Bearing, Line, Lines, Name, Spacing }
+import ./profile { Distance, Height, Profile, Reading }
+
+// What's wrong with an entry, as a sentence for whoever made it.
+pub data Mistake { message: Text }
+
+pub fn mistake(message: Str) -> Mistake { Mistake { message } }
+
+pub fn Mistake.in_row(self, row: Int) -> Mistake { mistake("Row {row}: {@message}") }
+
+// Reads a number, and rounds it to the nearest of these parts of its unit.
+fn read_number(text: Str, parts: Int) -> Int? {
+  number = try text.trim().replace("−", "-").to_float()
+  (number * F64(parts)).round().to_int()
+}
+
+pub fn read_reading(distance: Str, height: Str) -> Reading {
+  Reading {
+    distance: Distance.of(read_number(distance, 100) else Int.max_value())
+      else fail mistake("“{distance}” isn’t a distance from −100 to 500 m."),
+    height: Height.of(read_number(height, 1000) else Int.max_value())
+      else fail mistake("“{height}” isn’t a height from −20 to 20 m."),
+  }
+}
+
+// A year outside these is a slip of the finger.
+pub fn is_plausible(date: Date) -> Bool { 1900 <= date.year <= 2200 }
+
+// The readings may be in any order, since some observers work up from the water.
+pub fn profile_from(readings: [Reading]) -> Profile {
+  sorted = readings.sorted_by(reading => reading.distance)
+  for next in 1..sorted.size {
+    if sorted[next - 1].distance == sorted[next].distance {
+      fail mistake("There are two readings at {distance_text(sorted[next])} m.")
+    }
+  }
+
+  Profile { readings: sorted }
+}
+
+pub fn read_profile(text: Str) -> Profile {
+  var readings = List<Reading>()
+  for index, row in text.lines() {
+    if row.is_blank() { continue }
+    spaced = row.replace(",", " ")
+    [distance, height] = spaced.words().list()
+      else fail mistake("Give a distance and a height, as in “4.5 2.31”.").in_row(index + 1)
+    readings.push(read_reading(distance, height) catch e { fail e.in_row(index + 1) })
+  }
+
+  profile_from(readings)
+}
+
+pub fn distance_text(reading: Reading) -> Text { "{F64(reading.distance) / 100.0}" }
+pub fn height_text(reading: Reading) -> Text { "{F64(reading.height) / 1000.0}" }
+
+pub fn write_profile(profile: Profile) -> Text {
+  profile.readings.map(reading => "{distance_text(reading)} {height_text(reading)}").join("\n")
+}
+
+pub fn read_name(text: Str) -> Name {
+  Name.of(unicode.trim(text)) else fail mistake("A name can’t be blank, or longer than 60 letters.")
+}
+
+pub fn read_line(name: Str, to_next: Str, bearing: Str) -> Line {
+  if name.bytes.any(byte => byte is ',' | '\t' | '\n' | '\r') {
+    fail mistake("A line’s name can’t have a comma, a tab or a line break in it.")
+  }
+
+  Line {
+    name: read_name(name),
+    to_next: Spacing.of(read_number(to_next, 1) else 0)
+      else fail mistake("“{to_next.trim()}” isn’t a distance from 1 to 5,000 m."),
+    bearing: if bearing.is_blank() { none } else { read_bearing(bearing) },
+  }
+}
+
+fn read_bearing(text: Str) -> Bearing {
+  degrees = read_number(text, 1) else -1
+  Bearing.of(if degrees == 360 { 0 } else { degrees })
+    else fail mistake("“{text.trim()}” isn’t a bearing from 0 to 360.")
+}
+
+pub fn lines_from(lines: [Line]) -> Lines {
+  for i, line in lines {
+    if lines[..i].any(it => it.name == line.name) {
+      fail mistake("Two lines are named {line.name}.")
+    }
+  }
+
+  Lines.of(lines.list())
+    else fail mistake("An islet needs from {islet.fewest_lines} to {islet.most_lines} lines.")
+}
+
+pub fn read_lines(text: Str) -> Lines {
+  var lines = List<Line>()
+  for index, row in text.lines() {
+    if row.is_blank() { continue }
+    lines.push(read_line_row(row.replace("\t", ",")) catch e { fail e.in_row(index + 1) })
+  }
+
+  lines_from(lines)
+}
+
+fn read_line_row(row: Str) -> Line {
+  match row.split(',').list() {
+    [name, to_next] => read_line(name, to_next, "")
+    [name, to_next, bearing] => read_line(name, to_next, bearing)
+    else =>
+      fail mistake("Give a name, the meters to the next marker and a bearing, as in “L1, 55, 290”.")
+  }
+}
+
+pub fn write_lines(lines: [Line]) -> Text {
+  rows =
+    lines.map(line => "{line.name}, {line.to_next}" + (line.bearing.map(it => ", {it}") else ""))
+  rows.join("\n")
+}

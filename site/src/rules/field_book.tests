@@ -1,0 +1,50 @@
+fn problem_in(read: fn() fails Mistake) -> Text {
+  read() catch e { return e.message }
+  ""
+}
+
+test "readings are taken in any order, between spaces, tabs or commas" {
+  expect read_profile("10.5, −0.07\n\n0\t2.315\r\n 4  1.15 ").readings == [
+    Reading { distance: 0, height: 2315 },
+    Reading { distance: 400, height: 1150 },
+    Reading { distance: 1050, height: -70 },
+  ]
+}
+
+test "a mistake in the readings is named, with its row" {
+  texts = ["0 2\n\n4", "0,5 2,3", "0 231", "x 1", "1e300 1", "4 1\n4.00 2"]
+  expect texts.map(text => problem_in(() => { _ = read_profile(text) })) == [
+    "Row 3: Give a distance and a height, as in “4.5 2.31”.",
+    "Row 1: Give a distance and a height, as in “4.5 2.31”.",
+    "Row 1: “231” isn’t a height from −20 to 20 m.",
+    "Row 1: “x” isn’t a distance from −100 to 500 m.",
+    "Row 1: “1e300” isn’t a distance from −100 to 500 m.",
+    "There are two readings at 4 m.",
+  ]
+}
+
+test "a profile reads back as it was written" (readings: [Reading]) {
+  profile = profile_from(readings) catch _ { return }
+  expect read_profile(write_profile(profile)) == profile
+}
+
+test "markers are read with or without their bearings" {
+  lines = read_lines("Church steps, 55.4, 360\nB\t60\nC, 70, 200")
+  expect write_lines(lines) == "Church steps, 55, 0\nB, 60\nC, 70, 200"
+}
+
+test "a mistake in the markers is named" {
+  texts = ["A, 5\nB, 5", "A, 5\nB, 5\nA, 5", "A, 0", "A, 5, 361", ", 5"]
+  expect texts.map(text => problem_in(() => { _ = read_lines(text) })) == [
+    "An islet needs from 3 to 100 lines.",
+    "Two lines are named A.",
+    "Row 1: “0” isn’t a distance from 1 to 5,000 m.",
+    "Row 1: “361” isn’t a bearing from 0 to 360.",
+    "Row 1: A name can’t be blank, or longer than 60 letters.",
+  ]
+}
+
+test "no text makes the readers panic" (text: Text) {
+  _ = problem_in(() => { _ = read_profile(text) })
+  _ = problem_in(() => { _ = read_lines(text) })
+}
