@@ -87,3 +87,9 @@ h2 { font-size: 1.25rem; margin: 0 }
 
 .details { display: grid; grid-template-columns: minmax(0, 5fr) minmax(0, 6fr); gap: 14px }
 .caption { margin: 2px 0 8px; color: var(--muted-foreground); font-size: 0.85rem }
+
+/* The forms have their fields on the left, and a preview on the right. */
+dialog.editor { width: min(860px, 100vw - 24px); max-width: none }
+.editor form { max-width: none }
+.editor .fields { display: grid; grid-template-columns: minmax(0, 2fr) minmax(0, 3fr); gap: 20px }
+.editor textarea { height: 240px; font-family: ui-monospace, monospace; field-sizing: fixed }

@@ -1,7 +1,47 @@
 // The islet that's being studied, which is kept in this browser.
 import storage
+import time { Date }
+import extra/undo
+import ./rules/islet { Islet }
+import ./rules/profile { Profile }
 import ./rules/sample { sample }
 
-live saved = storage.slot("islet", sample)
+const undo_steps = 30
+
+var history = undo.History<Islet>.new(max_steps: undo_steps)
+
+// Undoing after another tab has saved would erase that tab's work.
+live saved = storage.slot("islet", sample, on.outside_change: @history.clear())
 
 pub live islet = @saved.value
+pub live has_save_failed = @saved.has_failed
+pub live can_undo = @history.can_undo()
+pub live can_redo = @history.can_redo()
+
+// Makes a change as one step that can be undone.
+fn change(make_change: pure fn(edit Islet)) {
+  before = @saved.change(it => {
+    was = copy it
+    make_change(edit it)
+    was
+  })
+
+  if before != @saved.value { @history.record(before) }
+}
+
+pub fn record(date: Date, line: Str, profile: Profile) {
+  change(it => it.record(date, line, profile))
+}
+
+pub fn erase(date: Date, line: Str) { change(it => it.erase(date, line)) }
+pub fn erase_survey(date: Date) { change(it => it.erase_survey(date)) }
+
+pub fn undo_change() {
+  var value = copy @saved.value
+  if @history.undo(edit value) { @saved.set(value) }
+}
+
+pub fn redo_change() {
+  var value = copy @saved.value
+  if @history.redo(edit value) { @saved.set(value) }
+}

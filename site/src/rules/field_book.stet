@@ -41,17 +41,32 @@ pub fn profile_from(readings: [Reading]) -> Profile {
   Profile { readings: sorted }
 }
 
+fn read_reading_row(row: Str) -> Reading {
+  spaced = row.replace(",", " ")
+  [distance, height] =
+    spaced.words().list() else fail mistake("Give a distance and a height, as in “4.5 2.31”.")
+  read_reading(distance, height)
+}
+
 pub fn read_profile(text: Str) -> Profile {
   var readings = List<Reading>()
   for index, row in text.lines() {
     if row.is_blank() { continue }
-    spaced = row.replace(",", " ")
-    [distance, height] = spaced.words().list()
-      else fail mistake("Give a distance and a height, as in “4.5 2.31”.").in_row(index + 1)
-    readings.push(read_reading(distance, height) catch e { fail e.in_row(index + 1) })
+    readings.push(read_reading_row(row) catch e { fail e.in_row(index + 1) })
   }
 
   profile_from(readings)
+}
+
+// As much as can be read of a profile that's still being typed. This is only for previews.
+pub fn read_draft(text: Str) -> Profile {
+  var readings = List<Reading>()
+  for row in text.lines() {
+    reading = read_reading_row(row) catch _ { continue }
+    if not readings.any(it => it.distance == reading.distance) { readings.push(reading) }
+  }
+
+  Profile { readings: readings.sorted_by(reading => reading.distance) }
 }
 
 pub fn distance_text(reading: Reading) -> Text { "{F64(reading.distance) / 100.0}" }

@@ -48,3 +48,7 @@ test "no text makes the readers panic" (text: Text) {
   _ = problem_in(() => { _ = read_profile(text) })
   _ = problem_in(() => { _ = read_lines(text) })
 }
+
+test "a row that's half typed doesn't blank the preview" {
+  expect write_profile(read_draft("4 1\n0 2\n4 3\n8")) == "0 2\n4 1"
+}

@@ -6,10 +6,6 @@ h2 { min-width: 4.6em }
 .finding { min-height: 1.5em; margin: 6px 0 }
 
 svg { display: block; width: 100% }
-line { stroke: var(--rule) }
-text { fill: var(--muted-foreground); font-size: 12px }
-.up { text-anchor: end }
-.across { text-anchor: middle }
 
 path.left-out { fill: url(#hatch); opacity: 0.5 }
 path.ground { fill: var(--sand) }
@@ -17,18 +13,9 @@ path.gain { fill: var(--new-sand) }
 path.loss { fill: var(--sea); opacity: 0.7 }
 path.other { fill: none; stroke: var(--foreground); opacity: 0.16 }
 
-.surface { fill: none; stroke: var(--foreground); stroke-width: 2; stroke-linecap: round }
-circle { fill: var(--foreground) }
-.before .surface { stroke-width: 1.3; stroke-dasharray: 4 4 }
-.before circle { fill: var(--panel); stroke: var(--foreground) }
-
 li.before::before { height: 0; border-top: 2px dashed }
 li.after::before { height: 0; border-top: 2px solid }
 li.other::before { height: 0; border-top: 1px solid var(--untraced) }
 li.loss { --swatch: var(--sea) }
 li.gain { --swatch: var(--new-sand) }
 li.left-out { --swatch: var(--hatching) }
-
-@media (max-width: 600px) {
-  text { font-size: 20px }
-}

@@ -6,6 +6,8 @@ import ../records
 import ../rules/profile { Overlap, Profile }
 import ../study
 import ../words
+import ./profile_plot { Grid, Trace }
+import ./readings_form
 
 // The line is known by its name, so the dialog closes if that line is removed.
 var open_name: Text? = none
@@ -40,6 +42,13 @@ pub view CrossSection() {
       </button>
     </header>
     <Section name={name} before={study.from.profile(name)} after={study.to.profile(name)}/>
+    <footer>
+      for date in Set.of([study.from.date, study.to.date]) key date {
+        <button class="small" on.click={readings_form.open(date, name)}>
+          "Edit {words.date(date)}"
+        </button>
+      }
+    </footer>
   </dialog.Dialog>
 }
 
@@ -61,7 +70,7 @@ view Section(name: Str, before: Profile, after: Profile) {
     <path class="gain" d={@changes.above}/>
     <path class="loss" d={@changes.below}/>
     for i, other in @profiles key i { <path class="other" d={@plot.surface(other)}/> }
-    <g class="before"><Trace plot={@plot} profile={before}/></g>
+    <g class="before"><Trace plot={@plot} profile={before} is_dashed={true}/></g>
     <g class="after"><Trace plot={@plot} profile={after}/></g>
   </svg>
   <ul class="legend">
@@ -81,27 +90,4 @@ fn describe(before: Profile, after: Profile, shared: [Overlap]) -> Text {
   spans = section.spans_of(shared)
     .map(((from, to)) => "{words.meters(from, 100)} to {words.meters(to, 100)} m")
   "The section {if change.area < 0 { "lost" } else { "gained" }} {area} m² over the ground that both surveys measured: {spans.join(" and ")} from the marker."
-}
-
-pub view Trace(plot: Plot, profile: Profile) {
-  <path class="surface" d={plot.surface(profile)}/>
-  for reading in profile.readings key reading.distance {
-    at = plot.point(reading)
-    <circle cx={at.x} cy={at.y} r="2.6"/>
-  }
-}
-
-pub view Grid(plot: Plot) {
-  for tick in plot.up.ticks() {
-    y = plot.up.pixel(tick)
-    <line x1={plot.across.from_pixel} x2={plot.across.to_pixel} y1={y} y2={y}/>
-    <text class="up" x={plot.across.from_pixel - 8.0} y={y + 4.0}>
-      "{words.meters(tick, 1000)} m"
-    </text>
-  }
-  for tick in plot.across.ticks() {
-    <text class="across" x={plot.across.pixel(tick)} y={section.height - 8.0}>
-      "{words.meters(tick, 100)} m"
-    </text>
-  }
 }

@@ -1,0 +1,6 @@
+.pair { display: grid; grid-template-columns: 3fr 2fr; gap: 10px }
+
+.preview svg { display: block; width: 100%; --label-size: 18px }
+.preview .warning { font-size: 0.85rem }
+
+.removals { display: flex; flex-wrap: wrap; gap: 4px 16px; margin-right: auto; font-size: 0.85rem }

@@ -1,0 +1,192 @@
+// The form in which one line's readings are entered or corrected.
+import locale
+import time { Date }
+import widgets/dialog
+import widgets/toasts
+import ../drawing/section { Plot }
+import ../records
+import ../rules/field_book
+import ../rules/profile { Profile }
+import ../words
+import ./profile_plot { Grid, Trace }
+
+var is_open = false
+var date: Date? = none
+var line = ""
+var text = ""
+var problem = ""
+
+// The text as it was loaded, by which the form tells whether anything has been typed.
+var loaded = ""
+
+live survey = records.islet.surveys.first_where(it => it.date == @date)
+live saved = @survey?.profile(@line) else Profile { readings: [] }
+live has_typing = @text != @loaded and not @text.is_blank()
+
+pub fn open(day: Date?, name: Str) {
+  (@is_open, @date, @line) = (true, day, name)
+  load()
+}
+
+pub fn open_for_today() {
+  open(locale.local_date(Clock.now()), records.islet.lines[0].name)
+}
+
+fn load() {
+  @loaded = field_book.write_profile(@saved)
+  (@text, @problem) = (copy @loaded, "")
+}
+
+// Someone who has typed readings under the wrong date or line keeps them when they correct it.
+fn follow_choice() {
+  if not @has_typing { load() }
+}
+
+action close() {
+  skip if running
+
+  if not @has_typing
+      or await dialog.confirm(
+        "Discard these readings?",
+        accept: "Discard",
+        decline: "Keep typing",
+      ) {
+    @is_open = false
+  }
+}
+
+fn store() {
+  day = @date else fail field_book.mistake("Give the survey’s date.")
+  if not field_book.is_plausible(day) { fail field_book.mistake("Check the year of the survey.") }
+  if not records.islet.lines.any(it => it.name == @line) {
+    fail field_book.mistake("Choose a line.")
+  }
+
+  profile = field_book.read_profile(@text)
+  if profile.slopes().is_empty() {
+    fail field_book.mistake("Give at least two readings that are no more than 10 m apart.")
+  }
+
+  records.record(day, @line, profile)
+  if not records.has_save_failed {
+    toasts.show("Saved {@line} for {words.date(day)}.", kind: :success, duration: 2s)
+  }
+}
+
+fn save(goes_on: Bool) {
+  store() catch e {
+    @problem = e.message
+    return
+  }
+
+  if not goes_on {
+    @is_open = false
+  } else if records.islet.lines.find_where(it => it.name == @line) is some(index) {
+    open(@date, records.islet.lines[records.islet.next_line(index)].name)
+    Window.focus("readings")
+  }
+}
+
+pub view ReadingsForm() {
+  if not @is_open { return }
+
+  <dialog.Dialog class="editor" aria-label="Enter readings" on.close={close()}>
+    <form on.submit={save(false)}>
+      <h2>"Enter readings"</h2>
+      <div class="fields">
+        <div class="stack">
+          <div class="pair">
+            <label>"Date" <input type="date" value={edit @date} on.input={follow_choice()}/></label>
+            <label>
+              "Line"
+              <select value={edit @line} on.change={follow_choice()}>
+                for it in records.islet.lines key it.name {
+                  <option value={it.name}>{it.name}</option>
+                }
+              </select>
+            </label>
+          </div>
+          <label>
+            "Distance and height, in meters"
+            <textarea
+              id="readings"
+              rows="10"
+              placeholder="0 2.95\n4.5 2.61\n9 1.80"
+              value={edit @text}
+              on.input={@problem = ""}
+            ></textarea>
+          </label>
+        </div>
+        <Preview/>
+      </div>
+      if not @problem.is_empty() { <p class="alert danger" role="alert">{@problem}</p> }
+      <footer>
+        <Removals/>
+        <button type="button" on.click={close()}>"Cancel"</button>
+        <button type="button" on.click={save(true)}>"Save and next line"</button>
+        <button class="primary">"Save"</button>
+      </footer>
+    </form>
+  </dialog.Dialog>
+}
+
+// Draws what's typed over the line's nearest other survey, where a slip of the pen stands out.
+view Preview() {
+  live typed = field_book.read_draft(@text)
+  live others = records.islet.surveys.filter(it => it.date != @date and it.profiles.has(@line))
+  live nearest = @others.last_where(it => it.date <= (@date else it.date)) else @others.first()
+  live other = @nearest?.profile(@line) else Profile { readings: [] }
+  live plot = Plot([@typed, @other])
+
+  <div class="preview">
+    <svg
+      viewBox="0 0 {section.width} {section.height}"
+      role="img"
+      aria-label="Preview of the readings"
+    >
+      <Grid plot={@plot}/>
+      <Trace plot={@plot} profile={@other} is_dashed={true}/>
+      <Trace plot={@plot} profile={@typed}/>
+    </svg>
+    if @nearest is some(it) {
+      <p class="caption">"The dashed line is from {words.date(it.date)}."</p>
+    }
+    <p class="caption">
+      "Put one reading on each row: meters out from the marker, then meters above the datum that every survey uses. Ground between readings more than 10 m apart counts as unmeasured. If a survey took several days, give all its lines the first day’s date."
+    </p>
+    if @has_typing and not @saved.readings.is_empty() {
+      <p class="warning">
+        "Saving replaces the {@saved.readings.size.with_noun("reading", "readings")} that {@line} has for this date."
+      </p>
+    }
+  </div>
+}
+
+view Removals() {
+  day = @survey?.date else return
+
+  <div class="removals">
+    if not @saved.readings.is_empty() {
+      <button
+        type="button"
+        class="link danger"
+        on.click={
+          records.erase(day, @line)
+          load()
+        }
+      >
+        "Remove these readings"
+      </button>
+    }
+    <button
+      type="button"
+      class="link danger"
+      on.click={
+        records.erase_survey(day)
+        @is_open = false
+      }
+    >
+      "Remove the survey"
+    </button>
+  </div>
+}

@@ -1,0 +1,104 @@
+import test_tabs { BrowserTab, css, open_tab, role }
+import ../page_helpers { open_with, small_islet }
+
+with test_tabs
+
+const field = "Distance and height, in meters"
+
+fn begin(tab: BrowserTab, date: Str, line: Str) {
+  tab.click("Enter readings")
+  tab.type("Date", date)
+  tab.type("Line", line)
+}
+
+fn net(tab: BrowserTab) -> List<Text> { tab.texts(css(".net")) }
+
+test "a new survey is entered line by line, totaled, and kept after a reload" {
+  tab = open_with(small_islet())
+  begin(tab, "2026-02-01", "C")
+  tab.type(field, "0 -0.1\n10 -0.1")
+  tab.click("Save and next line")
+  expect tab.value("Line") == "D" and tab.value(field) == ""
+  tab.type(field, "10, -0.5\n0, -0.5")
+  tab.click("Save")
+  tab.reload()
+  expect tab.is_visible("Test islet: 800 m round, 6 lines, 6 surveys")
+  expect tab.is_visible("C to D") and net(tab) == ["−600 m³"]
+}
+
+test "a correction made from the cross section changes the totals, and can be undone" {
+  tab = open_with(small_islet())
+  tab.click("Open line D")
+  tab.click("Edit 1 Aug 2025")
+  expect tab.value(field) == "0 -0.3\n10 -0.3"
+  tab.type(field, "0 -0.4\n10 -0.4")
+  tab.click("Save")
+  tab.click("Close")
+  expect net(tab) == ["−600 m³"]
+  tab.click("Undo")
+  expect net(tab) == ["−450 m³"] and tab.is_disabled("Undo")
+  tab.click("Redo")
+  expect net(tab) == ["−600 m³"]
+}
+
+test "a form with a mistake says what it is, and saves nothing" {
+  tab = open_with(small_islet())
+  begin(tab, "2026-02-01", "C")
+  tab.type(field, "0 2\n5 190")
+  tab.click("Save and next line")
+  expect tab.texts(css("form .alert")) == ["Row 2: “190” isn’t a height from −20 to 20 m."]
+  tab.type(field, "0 2\n15 1")
+  tab.click("Save")
+  expect tab.is_visible("Give at least two readings that are no more than 10 m apart.")
+  tab.type("Date", "")
+  tab.click("Save")
+  expect tab.is_visible("Give the survey’s date.") and tab.value("Line") == "C"
+  expect tab.is_visible("Test islet: 800 m round, 6 lines, 5 surveys")
+}
+
+test "typing outlasts a change of line, and isn't thrown away without asking" {
+  tab = open_with(small_islet())
+  begin(tab, "2025-08-01", "B")
+  expect tab.value(field) == "0 -0.4\n10 -0.4"
+  tab.type(field, "0 1\n5 1")
+  tab.type("Line", "C")
+  expect tab.is_visible("Saving replaces the 2 readings that C has for this date.")
+  tab.press("escape")
+  tab.click("Keep typing")
+  expect tab.value(field) == "0 1\n5 1"
+  tab.click("Cancel")
+  tab.click("Discard")
+  expect tab.count(role(:dialog)) == 0 and tab.is_disabled("Undo")
+}
+
+test "removing a chosen survey falls back to the latest" {
+  tab = open_with(small_islet())
+  tab.click("To 1 Aug 2025")
+  begin(tab, "2025-08-01", "D")
+  tab.click("Remove these readings")
+  expect tab.value(field) == "" and net(tab) == []
+  tab.click("Remove the survey")
+  expect tab.texts(css(".chosen .date")) == ["1 Feb 2024", "1 Feb 2025"] and net(tab) == ["−300 m³"]
+}
+
+test "two tabs add to the same record, and neither can undo the other's work" {
+  (first, second) = (open_with(small_islet()), open_tab("/"))
+  begin(first, "2026-02-01", "A")
+  begin(second, "2026-08-01", "A")
+  for tab in [first, second] { tab.type(field, "0 1\n5 1") }
+  for tab in [first, second] { tab.click("Save") }
+  expect first.is_visible("Test islet: 800 m round, 6 lines, 7 surveys")
+  expect first.is_disabled("Undo") and second.is_enabled("Undo")
+}
+
+test "the page doesn't say that readings were saved when the browser refused them" {
+  tab = open_with(small_islet())
+  begin(tab, "2026-02-01", "A")
+  tab.type(field, "0 1\n5 1")
+  tab.click("Save and next line")
+  expect tab.is_visible("Saved A for 1 Feb 2026.")
+  tab.set_storage_full(true)
+  tab.type(field, "0 1\n5 1")
+  tab.click("Save")
+  expect not tab.is_visible("Saved B for 1 Feb 2026.")
+}
