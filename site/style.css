@@ -93,3 +93,6 @@ dialog.editor { width: min(860px, 100vw - 24px); max-width: none }
 .editor form { max-width: none }
 .editor .fields { display: grid; grid-template-columns: minmax(0, 2fr) minmax(0, 3fr); gap: 20px }
 .editor textarea { height: 240px; font-family: ui-monospace, monospace; field-sizing: fixed }
+
+.waiting { align-self: center }
+.waiting p { margin: 4px 0 0; color: var(--muted-foreground) }

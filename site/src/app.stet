@@ -2,9 +2,11 @@
 import widgets/dialog
 import widgets/toasts
 import widgets/tooltips
+import ./records
 import ./views/cross_section { CrossSection }
 import ./views/islet_map { IsletMap }
 import ./views/ledger { Ledger }
+import ./views/markers_form { MarkersForm }
 import ./views/masthead { Masthead }
 import ./views/readings_form { ReadingsForm }
 import ./views/strip { Strip }
@@ -15,13 +17,35 @@ import ./views/years_chart { YearsChart }
 view Page() {
   <main>
     <Masthead/>
-    <div class="panel summary"><IsletMap/><Totals/><VerdictCard/></div>
-    <Strip/>
-    <div class="details"><YearsChart/><Ledger/></div>
+    match records.islet.surveys.size {
+      0 => <Waiting title="No surveys yet">
+        "The markers are set out. Enter the readings from your first survey."
+      </Waiting>
+      1 => {
+        <Waiting title="One survey so far">
+          "A second will show where sand has moved. One from the same season of another year will show whether that lasts."
+        </Waiting>
+        <Strip/>
+      }
+      else => {
+        <div class="panel summary"><IsletMap/><Totals/><VerdictCard/></div>
+        <Strip/>
+        <div class="details"><YearsChart/><Ledger/></div>
+      }
+    }
     <CrossSection/>
     <ReadingsForm/>
+    <MarkersForm/>
     <dialog.ConfirmDialog/>
     <toasts.ToastList/>
     <tooltips.Tooltips/>
   </main>
+}
+
+// Stands in for the totals until there are two surveys to compare.
+view Waiting(title: Str, children: view()) {
+  <div class="panel summary">
+    <IsletMap/>
+    <div class="waiting"><h2>{title}</h2><p>children()</p></div>
+  </div>
 }

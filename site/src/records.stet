@@ -2,7 +2,7 @@
 import storage
 import time { Date }
 import extra/undo
-import ./rules/islet { Islet }
+import ./rules/islet { Islet, Lines, Name }
 import ./rules/profile { Profile }
 import ./rules/sample { sample }
 
@@ -35,6 +35,15 @@ pub fn record(date: Date, line: Str, profile: Profile) {
 
 pub fn erase(date: Date, line: Str) { change(it => it.erase(date, line)) }
 pub fn erase_survey(date: Date) { change(it => it.erase_survey(date)) }
+
+pub fn replace(next: Islet) { change(it => it = copy next) }
+
+pub fn set_markers(name: Name, lines: Lines) {
+  change(it => {
+    it.name = copy name
+    it.set_lines(lines)
+  })
+}
 
 pub fn undo_change() {
   var value = copy @saved.value

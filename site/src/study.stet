@@ -52,6 +52,7 @@ pub live history_by_season = records.islet.surveys.map(it => compare_in_season(r
 
 pub fn is_chosen(date: Date) -> Bool { date == @from.date or date == @to.date }
 
+pub fn start_over() { (@period, @selected) = (Period {}, none) }
 pub fn select(next: Stretch) { @selected = next }
 pub fn set_reach(meters: Size) { @reach = meters }
 pub fn start_on(date: Date) { set_period(@period.starting(date)) }

@@ -84,6 +84,10 @@ view Section(name: Str, before: Profile, after: Profile) {
 }
 
 fn describe(before: Profile, after: Profile, shared: [Overlap]) -> Text {
+  if records.islet.surveys.size < 2 {
+    return "There’s no other survey to compare this one with yet."
+  }
+
   change = profile.section_change(before, after)
     else return "These two surveys share no measured ground on this line, so it isn’t compared."
   area = (F64(change.area.abs()) / F64(profile.area_units_per_square_meter)).to_fixed(1)

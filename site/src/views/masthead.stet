@@ -1,6 +1,10 @@
 import icons { Icon }
+import widgets/menus
 import ../records
+import ../rules/sample { sample }
+import ./markers_form
 import ./readings_form
+import ./replacing
 
 pub view Masthead() {
   live lines = records.islet.lines.size.with_noun("line", "lines")
@@ -35,9 +39,25 @@ pub view Masthead() {
       >
         <Icon name={icons.redo_2}/>
       </button>
+      <IsletMenu/>
       <button class="primary" on.click={readings_form.open_for_today()}>
         <Icon name={icons.plus}/>"Enter readings"
       </button>
     </div>
   </header>
+}
+
+action show_sample() {
+  skip if running
+
+  _ = await replacing.replace_islet(sample)
+}
+
+view IsletMenu() {
+  <menus.Menu>
+    view label() { "Islet" <Icon name={icons.chevron_down}/> }
+    <menus.MenuItem on.click={markers_form.open_current()}>"Edit the markers"</menus.MenuItem>
+    <menus.MenuItem on.click={markers_form.open_new()}>"Start a new islet"</menus.MenuItem>
+    <menus.MenuItem on.click={show_sample()}>"Show the sample islet"</menus.MenuItem>
+  </menus.Menu>
 }

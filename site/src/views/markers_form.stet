@@ -1,0 +1,126 @@
+// The form that sets out an islet's markers, for a new islet or for this one.
+import widgets/dialog
+import ../drawing/outline { Outline }
+import ../drawing/paths
+import ../records
+import ../rules/field_book
+import ../rules/islet { Islet, Lines }
+import ../rules/stretch { Stretch }
+import ./replacing
+
+table Purpose | title: Str {
+  new_islet   | "Start a new islet"
+  this_islet  | "Edit the markers"
+}
+
+var purpose: Purpose? = none
+var name = ""
+var text = ""
+var problem = ""
+
+// The text as it was loaded, by which the form tells whether anything has been typed.
+var loaded = ""
+
+live lines: Lines? = field_book.read_lines(@text) catch _ { none }
+
+pub fn open_new() { open(:new_islet, "", "") }
+
+pub fn open_current() {
+  open(:this_islet, records.islet.name, field_book.write_lines(records.islet.lines))
+}
+
+fn open(chosen: Purpose, islet_name: Str, rows: Str) {
+  (@purpose, @name, @text, @loaded, @problem) = (chosen, islet_name, rows, rows, "")
+}
+
+action close() {
+  skip if running
+
+  if @text == @loaded
+      or await dialog.confirm("Discard these markers?", accept: "Discard", decline: "Keep typing") {
+    @purpose = none
+  }
+}
+
+action save() {
+  skip if running
+
+  entered = Islet {
+    name: field_book.read_name(@name),
+    lines: field_book.read_lines(@text),
+  } catch e {
+    @problem = e.message
+    return
+  }
+
+  if @purpose == :this_islet {
+    records.set_markers(entered.name, entered.lines)
+  } else if not await replacing.replace_islet(entered) {
+    return
+  }
+
+  @purpose = none
+}
+
+pub view MarkersForm() {
+  title = @purpose?.title else return
+
+  <dialog.Dialog class="editor" aria-label={title} on.close={close()}>
+    <form on.submit={save()} on.input={@problem = ""}>
+      <h2>{title}</h2>
+      <div class="fields">
+        <div class="stack">
+          <label>"Islet’s name" <input value={edit @name}/></label>
+          <label>
+            "Markers, clockwise"
+            <textarea
+              rows="10"
+              placeholder="North, 120, 0\nEast, 95, 90\nSouth, 130, 180\nWest, 80, 270"
+              value={edit @text}
+            ></textarea>
+          </label>
+        </div>
+        <div>
+          <Sketch/>
+          <p class="caption">
+            "Put one marker on each row: its line’s name, the meters of shore to the next marker, and the compass bearing that the line runs out on. The last marker’s distance leads back to the first. Bearings are optional, and only shape the map."
+          </p>
+          <Losses/>
+        </div>
+      </div>
+      if not @problem.is_empty() { <p class="alert danger" role="alert">{@problem}</p> }
+      <footer>
+        <button type="button" on.click={close()}>"Cancel"</button>
+        <button class="primary">"Save"</button>
+      </footer>
+    </form>
+  </dialog.Dialog>
+}
+
+view Sketch() {
+  <svg viewBox="0 0 {outline.width} {outline.height}" role="img" aria-label="Preview of the islet">
+    if @lines is some(ring) {
+      draft = Islet { name: "Draft", lines: ring }
+      shape = Outline(draft)
+      <path class="land" d="{shape.arc(Stretch.whole(draft.lap()), 0.0)}Z"/>
+      for position in draft.positions() {
+        <path d={paths.line([shape.point(F64(position), -3.0), shape.point(F64(position), 12.0)])}/>
+      }
+    }
+  </svg>
+}
+
+// Readings go by their line's name, so renaming a line loses them just as removing it does.
+view Losses() {
+  kept = @lines else return
+  lost = records.islet.lines.filter(line => {
+    not kept.any(it => it.name == line.name)
+      and records.islet.surveys.any(it => it.profiles.has(line.name))
+  })
+
+  if @purpose == :this_islet and not lost.is_empty() {
+    <p class="warning">
+      "Saving removes all the readings of {lost.map(line => Text(line.name)).join(", ")}."
+    </p>
+  }
+}
