@@ -4,6 +4,7 @@ import widgets/toasts
 import widgets/tooltips
 import ./records
 import ./views/cross_section { CrossSection }
+import ./views/files
 import ./views/islet_map { IsletMap }
 import ./views/ledger { Ledger }
 import ./views/markers_form { MarkersForm }
@@ -15,7 +16,7 @@ import ./views/verdict_card { VerdictCard }
 import ./views/years_chart { YearsChart }
 
 view Page() {
-  <main>
+  <main on.drop={for file in event.files { files.open(file) }}>
     <Masthead/>
     match records.islet.surveys.size {
       0 => <Waiting title="No surveys yet">

@@ -5,6 +5,7 @@ import extra/undo
 import ./rules/islet { Islet, Lines, Name }
 import ./rules/profile { Profile }
 import ./rules/sample { sample }
+import ./rules/sheet { Sheet }
 
 const undo_steps = 30
 
@@ -19,7 +20,7 @@ pub live can_undo = @history.can_undo()
 pub live can_redo = @history.can_redo()
 
 // Makes a change as one step that can be undone.
-fn change(make_change: pure fn(edit Islet)) {
+fn change<E>(make_change: pure fn(edit Islet) fails E) fails E {
   before = @saved.change(it => {
     was = copy it
     make_change(edit it)
@@ -36,6 +37,7 @@ pub fn record(date: Date, line: Str, profile: Profile) {
 pub fn erase(date: Date, line: Str) { change(it => it.erase(date, line)) }
 pub fn erase_survey(date: Date) { change(it => it.erase_survey(date)) }
 
+pub fn add_sheet(opened: Sheet) { change(it => opened.add_to(edit it)) }
 pub fn replace(next: Islet) { change(it => it = copy next) }
 
 pub fn set_markers(name: Name, lines: Lines) {

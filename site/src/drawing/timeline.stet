@@ -17,7 +17,7 @@ pub data Timeline { dots: List<Dot>, across: Axis, up: Axis }
 
 // A survey that shares no ground with the first gets no dot, since its volume isn't known to be 0.
 pub fn Timeline.new(history: [Comparison], stretch: Stretch) -> Timeline {
-  first = history.first_where(it => it.from == it.to)
+  first: read Comparison? = history.first_where(it => it.from == it.to)
   dots = history.filter(it => it.meters_compared(stretch) > 0).map(it => Dot {
     date: it.to,
     volume: it.volume(stretch),

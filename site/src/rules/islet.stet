@@ -77,14 +77,23 @@ pub fn Islet.survey_on(self, date: Date) -> read Survey? {
   @surveys.first_where(survey => survey.date == date)
 }
 
-// Adds a line's readings to that day's survey, in place of any that it had.
-// allow(slow-guard): it compares a few dozen dates, once for each entry that someone saves.
-pub fn Islet.record(edit self, date: Date, line: Str, take profile: Profile) {
+// Adds a survey's lines to that day's, in place of any readings that those lines had.
+// allow(slow-guard): it compares a few dozen dates, once for each survey that someone adds.
+pub fn Islet.add_survey(edit self, added: Survey) {
   var surveys = @surveys
-  at = surveys.partition_point(survey => survey.date < date)
-  if surveys.get(at)?.date != date { surveys.insert(at, Survey { date, profiles: Map() }) }
-  surveys[at].profiles[line] = profile
+  at = surveys.partition_point(survey => survey.date < added.date)
+  if surveys.get(at)?.date != added.date {
+    surveys.insert(at, Survey { date: added.date, profiles: Map() })
+  }
+
+  for line, profile in added.profiles { surveys[at].profiles[line] = profile }
   @surveys = surveys
+}
+
+pub fn Islet.record(edit self, date: Date, line: Str, take profile: Profile) {
+  var profiles = Map<Text, Profile>()
+  profiles[line] = profile
+  @add_survey(Survey { date, profiles })
 }
 
 // Removes a line's readings from a survey, and the survey too if they were its last.

@@ -56,7 +56,8 @@ pub fn Evidence.new(islet: Islet, from: Survey, to: Survey) -> Evidence {
 
 // Compares a survey with the earliest one from its time of year, which takes the swing out.
 pub fn compare_in_season(islet: Islet, survey: Survey) -> Comparison {
-  earliest = islet.surveys.first_where(it => is_same_season_later(it.date, survey.date))
+  earliest: read Survey? =
+    islet.surveys.first_where(it => is_same_season_later(it.date, survey.date))
   compare(islet, earliest else survey, survey)
 }
 

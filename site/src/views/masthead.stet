@@ -1,7 +1,9 @@
 import icons { Icon }
+import uploads
 import widgets/menus
 import ../records
 import ../rules/sample { sample }
+import ./files
 import ./markers_form
 import ./readings_form
 import ./replacing
@@ -39,6 +41,13 @@ pub view Masthead() {
       >
         <Icon name={icons.redo_2}/>
       </button>
+      <uploads.FileButton
+        accept=".csv,text/csv"
+        multiple={false}
+        on.files={for file in value { files.open(file) }}
+      >
+        "Open CSV"
+      </uploads.FileButton>
       <IsletMenu/>
       <button class="primary" on.click={readings_form.open_for_today()}>
         <Icon name={icons.plus}/>"Enter readings"
@@ -57,6 +66,7 @@ view IsletMenu() {
   <menus.Menu>
     view label() { "Islet" <Icon name={icons.chevron_down}/> }
     <menus.MenuItem on.click={markers_form.open_current()}>"Edit the markers"</menus.MenuItem>
+    <menus.MenuItem on.click={files.download()}>"Download as CSV"</menus.MenuItem>
     <menus.MenuItem on.click={markers_form.open_new()}>"Start a new islet"</menus.MenuItem>
     <menus.MenuItem on.click={show_sample()}>"Show the sample islet"</menus.MenuItem>
   </menus.Menu>

@@ -1,0 +1,47 @@
+import test_tabs { BrowserTab, css, open_tab }
+import ../page_helpers { open_with, small_islet }
+
+with test_tabs
+
+const header = "line,date,distance_m,height_m\n"
+
+fn drop(tab: BrowserTab, name: Str, contents: [u8]) {
+  tab.add_file(name, "text/csv", contents)
+  tab.drop_files(css("main"), [name])
+}
+
+test "a downloaded islet opens in another browser with the same totals" {
+  tab = open_with(small_islet())
+  tab.click("Islet")
+  tab.click("Download as CSV")
+  file = tab.downloads()[0]
+
+  other = open_tab("/", browser: "other")
+  drop(other, file.name, file.body)
+  expect other.is_visible("Test islet: 800 m round, 6 lines, 5 surveys")
+  expect other.texts(css(".net")) == ["−450 m³"]
+}
+
+test "a file of readings joins the islet, and asks before it replaces any" {
+  tab = open_with(small_islet())
+  drop(tab, "new.csv", header + "A,2024-05-01,0,1\nA,2024-05-01,5,1\n")
+  expect tab.is_visible("Test islet: 800 m round, 6 lines, 6 surveys")
+
+  fixes = header + "D,2025-08-01,0,-0.4\nD,2025-08-01,10,-0.4\n"
+  drop(tab, "fixes.csv", fixes)
+  expect tab.is_visible("Replace the readings of 1 line?")
+  tab.click("Keep them")
+  expect tab.texts(css(".net")) == ["−450 m³"]
+  drop(tab, "fixes.csv", fixes)
+  tab.click("Replace")
+  expect tab.texts(css(".net")) == ["−600 m³"]
+}
+
+test "a file with a mistake changes nothing" {
+  tab = open_with(small_islet())
+  drop(tab, "bad.csv", header + "A,2026-02-01,0,1\nZ,2026-02-01,5,1\n")
+  expect tab.is_visible("bad.csv wasn’t opened. There’s no line named Z.")
+  drop(tab, "photo.csv", [0xff, 0xd8])
+  expect tab.is_visible("photo.csv wasn’t opened. It isn’t UTF-8 text.")
+  expect tab.is_visible("Test islet: 800 m round, 6 lines, 5 surveys") and tab.is_disabled("Undo")
+}
