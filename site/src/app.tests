@@ -92,3 +92,13 @@ test "no arrow is drawn for a change that could be survey error" {
   tab = open_with(islet)
   expect tab.count(in_budget("[data-fate=shifted_in]")) == 2 and tab.count(in_budget(".head")) == 0
 }
+
+test "the guide's example is a file that the page can open" {
+  tab = open_tab("/")
+  tab.click("How it works")
+  example = tab.texts(css("pre"))[0].words().list().join("\n")
+  tab.click("Close")
+  tab.add_file("Example.csv", "text/csv", example.bytes)
+  tab.drop_files(css("main"), ["Example.csv"])
+  expect tab.is_visible("Example: 345 m round, 3 lines, 1 survey")
+}

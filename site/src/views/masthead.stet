@@ -4,6 +4,7 @@ import widgets/menus
 import ../records
 import ../rules/sample { sample }
 import ./files
+import ./guide { Guide }
 import ./markers_form
 import ./readings_form
 import ./replacing
@@ -23,6 +24,7 @@ pub view Masthead() {
       </p>
     </div>
     <div class="buttons">
+      <Guide/>
       <button
         class="ghost icon"
         aria-label="Undo"
