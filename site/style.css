@@ -20,7 +20,6 @@
   --untraced: light-dark(#9a958a, #7f8c91);
   --arrow: light-dark(#7a5512, #f3dca8);
   --hatching: repeating-linear-gradient(135deg, var(--untraced) 0 1px, transparent 1px 4px);
-  --row-height: 32px;
 }
 
 html, body { background: var(--paper) }
@@ -96,3 +95,17 @@ dialog.editor { width: min(860px, 100vw - 24px); max-width: none }
 
 .waiting { align-self: center }
 .waiting p { margin: 4px 0 0; color: var(--muted-foreground) }
+
+@media (max-width: 1100px) {
+  .summary { grid-template-columns: 220px minmax(0, 1fr) }
+  .summary > :nth-child(3) { grid-column: 1 / -1 }
+  .details { grid-template-columns: minmax(0, 1fr) }
+}
+
+@media (max-width: 640px) {
+  main { gap: 10px; padding: 10px 8px 24px }
+  h1 { font-size: 1.4rem }
+  .panel { padding: 10px }
+  .summary, .editor .fields { grid-template-columns: minmax(0, 1fr) }
+  .editor textarea { height: 150px }
+}

@@ -1,4 +1,4 @@
-import test_tabs { BrowserTab, css, open_tab }
+import test_tabs { BrowserTab, css, open_blank_tab, open_tab }
 import ./page_helpers { open_with, scale_of, small_islet }
 import ./rules/helpers { add_survey }
 
@@ -38,8 +38,8 @@ test "a row draws its survey's gains and losses, and leaves a gap round a missed
 
   // B's loss of 40 cm is the largest, and fills its half of the row. F gained half of that.
   (loss, gain) = (tab.bounding_box(row_path(5, "loss")), tab.bounding_box(row_path(5, "gain")))
-  expect loss.width.is_near(500.0 * scale, 0.2) and loss.height.is_near(15.0, 0.1)
-  expect gain.width.is_near(300.0 * scale, 0.2) and gain.height.is_near(7.5, 0.1)
+  expect loss.width.is_near(500.0 * scale, 0.2) and loss.height.is_near(13.0, 0.1)
+  expect gain.width.is_near(300.0 * scale, 0.2) and gain.height.is_near(6.5, 0.1)
   gap = tab.bounding_box(row_path(3, "gap"))
   expect (gap.x - loss.x).is_near(100.0 * scale, 0.2) and gap.width.is_near(300.0 * scale, 0.2)
 
@@ -83,7 +83,7 @@ test "against its own season, a row keeps the retreat and loses the swing" {
   expect tab.count(css(".baseline")) == 3
   expect tab.attribute(row_path(5, "gain"), "d") == ""
   loss = tab.bounding_box(row_path(5, "loss"))
-  expect loss.width.is_near(300.0 * scale_of(tab), 0.2) and loss.height.is_near(7.5, 0.1)
+  expect loss.width.is_near(300.0 * scale_of(tab), 0.2) and loss.height.is_near(6.5, 0.1)
 }
 
 test "no arrow is drawn for a change that could be survey error" {
@@ -101,4 +101,15 @@ test "the guide's example is a file that the page can open" {
   tab.add_file("Example.csv", "text/csv", example.bytes)
   tab.drop_files(css("main"), ["Example.csv"])
   expect tab.is_visible("Example: 345 m round, 3 lines, 1 survey")
+}
+
+test "on a phone the page fits, and the strip starts zoomed in on the stretch" {
+  tab = open_blank_tab()
+  tab.resize(390, 800)
+  tab.visit("/")
+  expect not tab.overflows_horizontally(css("html"))
+  expect tab.is_visible("Open line L9") and not tab.is_visible("Open line L1")
+  tab.click("Zoom out")
+  tab.click("Zoom out")
+  expect tab.is_visible("Open line L1") and tab.is_disabled("Zoom out")
 }

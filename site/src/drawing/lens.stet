@@ -29,3 +29,18 @@ pub fn Lens.following(self, motion: Motion) -> Lens {
   zoomed = Lens { ..self, zoom: (@zoom * motion.scale).clamp(1.0, most_zoom) }
   Lens { ..zoomed, left: (held - motion.x / zoomed.scale()).floor_mod(@lap) }
 }
+
+const label_width = 34.0
+
+// Which markers can be named without covering the one before, or the first across the seam.
+pub fn have_room(positions: [Int], lap: Int, scale: F64) -> List<Bool> {
+  var answers = List<Bool>(), named_at = 0
+  for position in positions {
+    nearest = min(position - named_at, lap - position)
+    has_room = position == 0 or F64(nearest) * scale >= label_width
+    if has_room { named_at = position }
+    answers.push(has_room)
+  }
+
+  answers
+}

@@ -15,3 +15,7 @@ test "zooming keeps the shore under the pointer, and stops at one lap" {
   expect close.x_of(50) == 300.0 and not close.shows(200)
   expect close.following(Motion { x: 300.0, y: 0.0, scale: 0.0 }) == wide
 }
+
+test "crowded markers take turns at being named" {
+  expect have_room([0, 20, 40, 60, 80], 100, 1.0) == [true, false, true, false, false]
+}

@@ -3,7 +3,7 @@
 import ../rules/comparison { Comparison }
 import ./paths { Bands, Point }
 
-pub const height = 32.0
+pub const height = 28.0
 
 const middle = height / 2.0
 const tallest = middle - 1.0

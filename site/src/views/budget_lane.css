@@ -40,3 +40,8 @@ text {
 .reach { display: flex; flex-wrap: wrap; align-items: center; gap: 0 8px; font-size: 0.85rem; font-weight: 400 }
 .reach input { width: 110px }
 .reach output { min-width: 3.6em; font-weight: 600 }
+
+@media (max-width: 640px) {
+  .key { font-size: 0.68rem }
+  .key li { gap: 4px }
+}

@@ -20,7 +20,9 @@ pub view Guide() {
     <dialog.Sheet side={:right} class="guide" aria-label="How it works" on.close={@is_open = false}>
       <header>
         <h2>"How it works"</h2>
-        <button class="ghost icon" aria-label="Close" on.click={@is_open = false}><Icon name={icons.x}/></button>
+        <button class="ghost icon" aria-label="Close" on.click={@is_open = false}>
+          <Icon name={icons.x}/>
+        </button>
       </header>
       <Method/>
       <Controls/>
@@ -29,24 +31,38 @@ pub view Guide() {
 }
 
 view Method() {
-  <p>"Observers measure the beach’s height along fixed lines that run out from markers. This page cuts the shore at the first marker and lays it flat, clockwise from left to right."</p>
+  <p>
+    "Observers measure the beach’s height along fixed lines that run out from markers. This page cuts the shore at the first marker and lays it flat, clockwise from left to right."
+  </p>
   <h3>"Volumes"</h3>
-  <p>"Two surveys of a line are compared only over ground that both measured. The change in cross section at two neighboring lines is averaged, and multiplied by the shore between them. If either line was missed, that sector is hatched and left out."</p>
-  <p>"Each sector is rounded once, to whole cubic meters, and is then shared out evenly along its length. So any stretches that adjoin add up exactly. “Give or take” allows for {comparison.survey_error_cm} cm of error over all the ground compared, but not for what happens between the lines."</p>
+  <p>
+    "Two surveys of a line are compared only over ground that both measured. The change in cross section at two neighboring lines is averaged, and multiplied by the shore between them. If either line was missed, that sector is hatched and left out."
+  </p>
+  <p>
+    "Each sector is rounded once, to whole cubic meters, and is then shared out evenly along its length. So any stretches that adjoin add up exactly. “Give or take” allows for {comparison.survey_error_cm} cm of error over all the ground compared, but not for what happens between the lines."
+  </p>
   <h3>"Shifted, or gone?"</h3>
-  <p>"Each loss is paired with the nearest gains, as far away as the slider allows. What no gain explains has left the measured shore, perhaps for the reef flat, the lagoon or the land. If some shore in reach wasn’t compared, it’s called untraced instead. This is bookkeeping, and doesn’t show that the same grains moved."</p>
+  <p>
+    "Each loss is paired with the nearest gains, as far away as the slider allows. What no gain explains has left the measured shore, perhaps for the reef flat, the lagoon or the land. If some shore in reach wasn’t compared, it’s called untraced instead. This is bookkeeping, and doesn’t show that the same grains moved."
+  </p>
   <h3>"Swing, or retreat?"</h3>
-  <p>"The westerlies and the trade winds push sand back and forth every year. So each of your two dates is also compared with a survey from another year, in the same season and within a calendar month of the same time of year. A retreat is lasting only if those comparisons lose more than the margin, and the latest one since hasn’t recovered."</p>
+  <p>
+    "The westerlies and the trade winds push sand back and forth every year. So each of your two dates is also compared with a survey from another year, in the same season and within a calendar month of the same time of year. A retreat is lasting only if those comparisons lose more than the margin, and the latest one since hasn’t recovered."
+  </p>
 }
 
 view Controls() {
   <h3>"Getting around"</h3>
   <ul>
-    <li>"Drag the strip, or the dot on the map, to go round. Pinch, or hold Ctrl and scroll, to zoom."</li>
+    <li>
+      "Drag the strip, or the dot on the map, to go round. Pinch, or hold Ctrl and scroll, to zoom."
+    </li>
     <li>"Click a bar or a verdict to put the cursors round it."</li>
     <li>"The arrow keys move a cursor from marker to marker, or by a meter with Shift."</li>
   </ul>
   <h3>"Your own surveys"</h3>
-  <p>"Choose Islet, then Start a new islet, or open a CSV file like this one. A file with no markers adds its readings to the islet that’s open. Everything stays in this browser, so download a copy to keep."</p>
+  <p>
+    "Choose Islet, then Start a new islet, or open a CSV file like this one. A file with no markers adds its readings to the islet that’s open. Everything stays in this browser, so download a copy to keep."
+  </p>
   <pre>{example_file}</pre>
 }

@@ -1,6 +1,8 @@
 .map {
   align-self: center;
+  justify-self: center;
   width: 100%;
+  max-width: 280px;
   border-radius: 8px;
   background: light-dark(#9fd3de, #0f3442);
   cursor: pointer;

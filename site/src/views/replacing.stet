@@ -21,6 +21,6 @@ pub fn replace_islet(next: Islet) -> Bool {
 
   records.replace(next)
   study.start_over()
-  viewport.zoom_by(0.0)
+  viewport.frame(study.stretch)
   true
 }

@@ -33,6 +33,9 @@
   color: var(--primary-text);
 }
 
+/* A crowded marker's name only shows when it's wanted. */
+.crowded:not(:hover, :focus-visible) { z-index: 0; opacity: 0 }
+
 .thread {
   position: absolute;
   inset-block: 50px 0;

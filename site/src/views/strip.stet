@@ -87,11 +87,17 @@ view Hatch() {
 }
 
 fn watch_width() {
-  await page.watch_rect("#shore", rect => viewport.resize(rect?.width else 0.0))
+  var is_framed = false
+  await page.watch_rect("#shore", rect => {
+    viewport.resize(rect?.width else return)
+    if not is_framed { viewport.frame(study.stretch) }
+    is_framed = true
+  })
 }
 
 view Markers() {
   live positions = records.islet.positions()
+  live has_room = lens.have_room(@positions, records.islet.lap(), viewport.scale)
 
   <div class="markers">
     for i, line in records.islet.lines key line.name {
@@ -100,6 +106,7 @@ view Markers() {
       <div class="thread" class.seam={i == 0} style.left="{left}px"></div>
       <button
         class="marker plain"
+        class.crowded={not @has_room[i]}
         aria-label="Open line {line.name}"
         style.left="{left}px"
         on.click={cross_section.open(i)}

@@ -4,7 +4,6 @@
   display: flex;
   align-items: center;
   gap: 6px;
-  height: var(--row-height);
   margin: 0;
   padding-right: 10px;
   white-space: nowrap;
@@ -70,3 +69,9 @@
 .seam::before { width: 0; height: 14px; border-left: 1px dashed }
 .legend .hint { margin-left: auto; color: var(--muted-foreground) }
 .hint::before { content: none }
+
+@media (max-width: 640px) {
+  .survey-labels li { gap: 4px; padding-right: 2px }
+  .date { width: 3.4em; font-size: 0.7rem; line-height: 1.1; white-space: normal }
+  .survey-labels button { padding: 0 5px; font-size: 0.7rem }
+}

@@ -12,7 +12,11 @@ pub view SurveyLabels() {
   <ol class="survey-labels" aria-label="Surveys">
     for i, survey in records.islet.surveys {
       date = words.date(survey.date)
-      <li data-season={season.season_of(survey.date)} class.chosen={study.is_chosen(survey.date)}>
+      <li
+        data-season={season.season_of(survey.date)}
+        class.chosen={study.is_chosen(survey.date)}
+        style.height="{ribbon.height}px"
+      >
         <span class="date">{date}</span>
         <button
           class="plain"

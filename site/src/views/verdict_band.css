@@ -6,3 +6,7 @@ text { fill: var(--foreground); font-size: 0.76rem; font-weight: 600; text-ancho
 [data-verdict="unmeasured"] rect { fill: url(#hatch) }
 
 p { margin: 0; color: var(--muted-foreground); font-size: 0.8rem; line-height: 26px }
+
+@media (max-width: 640px) {
+  p { font-size: 0.68rem }
+}

@@ -15,3 +15,8 @@ circle.partial { fill: var(--panel) }
 
 li::before { width: 10px; border-radius: 50%; background: var(--season) }
 li.partial::before { border: 1.5px solid var(--muted-foreground) }
+
+@media (max-width: 640px) {
+  text { font-size: 17px }
+  .figure:not(.chosen) { display: none }
+}
