@@ -63,6 +63,9 @@ h2 { font-size: 1.25rem; margin: 0 }
   display: grid;
   grid-template-columns: 250px minmax(0, 3fr) minmax(0, 2fr);
   gap: 12px 24px;
+
+  /* There's room for the usual notes, so the strip doesn't jump while a cursor is dragged. */
+  min-height: 214px;
 }
 
 .legend {

@@ -18,6 +18,11 @@ import ./views/years_chart { YearsChart }
 view Page() {
   <main on.drop={for file in event.files { files.open(file) }}>
     <Masthead/>
+    if records.is_unreadable {
+      <p class="alert warning">
+        "The islet that was saved in this browser can’t be read, so this is the sample."
+      </p>
+    }
     match records.islet.surveys.size {
       0 => <Waiting title="No surveys yet">
         "The markers are set out. Enter the readings from your first survey."

@@ -113,3 +113,22 @@ test "on a phone the page fits, and the strip starts zoomed in on the stretch" {
   tab.click("Zoom out")
   expect tab.is_visible("Open line L1") and tab.is_disabled("Zoom out")
 }
+
+test "clicking and typing at random never breaks the page" {
+  set_time_limit(120s)
+  open_with(small_islet()).run_random_steps(120)
+}
+
+test "a damaged record is set aside, and the sample is shown" {
+  tab = open_with(small_islet())
+  tab.store(
+    :local,
+    "islet",
+    (tab.stored(:local, "islet") else "").replace("2025-08-01", "2020-08-01"),
+  )
+  tab.reload()
+  expect tab.is_visible("Made-up data")
+  expect tab.is_visible(
+    "The islet that was saved in this browser can’t be read, so this is the sample."
+  )
+}

@@ -16,6 +16,7 @@ live saved = storage.slot("islet", sample, on.outside_change: @history.clear())
 
 pub live islet = @saved.value
 pub live has_save_failed = @saved.has_failed
+pub live is_unreadable = @saved.is_unreadable
 pub live can_undo = @history.can_undo()
 pub live can_redo = @history.can_redo()
 

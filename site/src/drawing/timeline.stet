@@ -40,6 +40,14 @@ pub fn Timeline.point(self, dot: Dot) -> Point {
   Point { x: @across.pixel(dot.date.day_number()), y: @up.pixel(dot.volume) }
 }
 
+// A figure goes under a dot that's lower than its neighbors, where no line runs through it.
+pub fn Timeline.figure_y(self, index: Int) -> F64 {
+  dot = @dots[index]
+  beside =
+    (@dots.get(index - 1)?.volume else dot.volume) + (@dots.get(index + 1)?.volume else dot.volume)
+  @point(dot).y + if 2 * dot.volume < beside { 19.0 } else { -10.0 }
+}
+
 // Joins the full surveys of one season, or of both.
 pub fn Timeline.line(self, season: Season?) -> Text {
   joined =

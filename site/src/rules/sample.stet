@@ -41,7 +41,7 @@ const visits = [
   Visit { date: "2022-08-11", tide: 50 },
   Visit { date: "2023-02-20", tide: 42 },
   Visit { date: "2023-08-15", missed: [:l6] },
-  Visit { date: "2024-02-26", storm: 1.0, tide: 38 },
+  Visit { date: "2024-02-26", storm: 1.0, tide: 43 },
   Visit { date: "2024-08-19", storm: 0.7, tide: 50 },
   Visit { date: "2025-02-12", storm: 0.3, missed: [:l13, :l14] },
   Visit { date: "2025-08-09", storm: 0.05, tide: 42 },

@@ -1,2 +1,2 @@
 .pieces { max-height: 310px; --row-background: var(--panel) }
-.ledger-sum { margin: 10px 12px 0 }
+.ledger-sum { margin: 0; padding-top: 10px; border-top: 1px solid var(--muted-foreground) }

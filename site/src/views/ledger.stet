@@ -44,16 +44,17 @@ fn only_if(is_known: Bool, volume: Int) -> Int? {
 
 fn columns(has_untraced: Bool) -> List<data_table.Column> {
   var all: List<data_table.Column> = [
-    data_table.column("name", "Shore", sortable: false, width: 150),
+    data_table.column("name", "Shore", sortable: false, width: 160),
     data_table.column("net", "Net", width: 84, numeric: true),
-    data_table.column("meters", "Meters", width: 84, numeric: true),
-    data_table.column("shifted", "Shifted", width: 84, numeric: true),
-    data_table.column("left", "Left", width: 84, numeric: true),
-    data_table.column("untraced", "Untraced", width: 84, numeric: true),
-    data_table.column("arrived", "Arrived", width: 84, numeric: true),
+    figure_column("shifted", "Shifted"),
+    figure_column("left", "Left"),
   ]
-  all.retain(column => has_untraced or column.field != "untraced")
-  all
+  if has_untraced { all.push(figure_column("untraced", "Untraced")) }
+  all + [figure_column("arrived", "Arrived"), figure_column("meters", "Length, m")]
+}
+
+fn figure_column(field: Str, label: Str) -> data_table.Column {
+  data_table.column(field, label, sortable: false, width: 92, numeric: true)
 }
 
 fn cell_text(piece: Piece, field: Str) -> Text {

@@ -11,9 +11,9 @@ test "the ledger cuts a stretch at its markers, and over the seam" {
   tab = open_with(small_islet())
   select(tab, 700, 925)
   expect rows_in(tab, 6) == [
-    "F + 100 m to A | +100 | 100 | +100 | 0 | 0",
-    "A to B | −200 | 100 | −200 | 0 | 0",
-    "B to B + 25 m | −50 | 25 | 0 | −50 | 0",
+    "F + 100 m to A | +100 | +100 | 0 | 0 | 100",
+    "A to B | −200 | −200 | 0 | 0 | 100",
+    "B to B + 25 m | −50 | 0 | −50 | 0 | 25",
   ]
   expect tab.texts(css(".ledger-sum b")) == tab.texts(css(".net"))
 }
@@ -22,7 +22,7 @@ test "a piece that wasn't compared has no figures" {
   tab = open_with(small_islet())
   tab.click("To 15 Nov 2024")
   expect rows_in(tab, 7) == [
-    "C to D | no data | 200 | no data | no data | no data | no data",
-    "D to E | −70 | 100 | −50 | 0 | −20 | 0",
+    "C to D | no data | no data | no data | no data | no data | 200",
+    "D to E | −70 | −50 | 0 | −20 | 0 | 100",
   ]
 }

@@ -15,7 +15,10 @@ pub view Masthead() {
 
   <header>
     <div class="title">
-      <h1>"An Islet’s Shore Unrolled"</h1>
+      <hgroup>
+        <h1>"An Islet’s Shore Unrolled"</h1>
+        <p class="question">"Has the sand shifted, or has it gone?"</p>
+      </hgroup>
       <p>
         <span class="about">
           "{records.islet.name}: {records.islet.lap().with_commas()} m round, {@lines}, {@surveys}"

@@ -4,3 +4,7 @@
 .preview .warning { font-size: 0.85rem }
 
 .removals { display: flex; flex-wrap: wrap; gap: 4px 16px; margin-right: auto; font-size: 0.85rem }
+
+@media (max-width: 640px) {
+  .removals { flex: 1 0 100% }
+}

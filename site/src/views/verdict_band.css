@@ -1,3 +1,6 @@
+/* This lifts the labels over the markers' threads. */
+.band { position: relative }
+
 rect { fill: color-mix(in srgb, var(--verdict) 22%, var(--panel)); stroke: var(--panel); stroke-width: 2 }
 text { fill: var(--foreground); font-size: 0.76rem; font-weight: 600; text-anchor: middle }
 

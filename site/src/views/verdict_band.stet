@@ -9,6 +9,8 @@ pub const height = 30.0
 const letter_width = 6.6
 
 pub view VerdictBand() {
+  live zoom = viewport.lens.zoom
+
   <Lane class="band" height={height} aria-hidden="true">
     for run in study.runs key run.stretch.start {
       (left, width) =
@@ -17,7 +19,11 @@ pub view VerdictBand() {
       <g data-verdict={run.verdict}>
         <rect x={left} y="2" width={width} height="22" rx="6"/>
         if labels.first_where(it => F64(it.size) * letter_width + 4.0 < width) is some(label) {
-          <text x={left + width / 2.0} y="17">{label}</text>
+          // A run that's wider than the view is labeled more than once.
+          count = (F64(run.stretch.length) / F64(run.stretch.lap) * @zoom).ceil().to_int_clamped(1)
+          for i in 0..count {
+            <text x={left + width * (F64(i) + 0.5) / F64(count)} y="17">{label}</text>
+          }
         }
       </g>
     }

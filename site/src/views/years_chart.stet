@@ -20,7 +20,7 @@ pub view YearsChart() {
       for season in Season.all {
         <path class="season" data-season={season} d={@chart.line(season)}/>
       }
-      for dot in @chart.dots {
+      for i, dot in @chart.dots {
         at = @chart.point(dot)
         <circle
           class.partial={dot.is_partial}
@@ -30,7 +30,12 @@ pub view YearsChart() {
           r="4.5"
         />
         if @chart.dots.size <= most_figures or study.is_chosen(dot.date) {
-          <text class="figure" class.chosen={study.is_chosen(dot.date)} x={at.x} y={at.y - 10.0}>
+          <text
+            class="figure"
+            class.chosen={study.is_chosen(dot.date)}
+            x={at.x}
+            y={@chart.figure_y(i)}
+          >
             {words.signed(dot.volume)}
           </text>
         }
