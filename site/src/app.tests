@@ -1,4 +1,4 @@
-import test_tabs { BrowserTab, css, open_blank_tab, open_tab }
+import test_tabs { BrowserTab, becomes_true, css, open_blank_tab, open_tab }
 import ./page_helpers { open_with, scale_of, small_islet }
 import ./rules/helpers { add_survey }
 
@@ -131,4 +131,32 @@ test "a damaged record is set aside, and the sample is shown" {
   expect tab.is_visible(
     "The islet that was saved in this browser can’t be read, so this is the sample."
   )
+}
+
+// Ten years of quarterly surveys, on as many lines as an islet may have. Every line rises by a
+// centimeter each quarter, over 28 m.
+fn large_file() -> Text {
+  var text = "line,to_next_m,date,distance_m,height_m\n"
+  for line in 0..100 { text += "P{line},50,,,\n" }
+  for quarter in 0..40 {
+    date = "{2016 + quarter / 4}-{(2 + 3 * (quarter % 4)).zero_pad(2)}-10"
+    for line in 0..100 {
+      for step in 0..15 {
+        text += "P{line},,{date},{2 * step},{F64(300 - 20 * step + quarter) / 100.0}\n"
+      }
+    }
+  }
+
+  text
+}
+
+test "a large record opens, and is totaled exactly" {
+  set_time_limit(120s)
+  tab = open_tab("/")
+  tab.add_file("Large.csv", "text/csv", large_file().bytes)
+  tab.drop_files(css("main"), ["Large.csv"])
+  expect becomes_true(60s, () => tab.is_visible("Large: 5,000 m round, 100 lines, 40 surveys"))
+  expect tab.texts(css(".net")) == ["+54,600 m³"]
+  tab.press_in("End of the stretch", "left")
+  expect tab.texts(css(".net")) == ["+54,054 m³"]
 }

@@ -19,9 +19,10 @@ fn snapped(position: F64) -> Int {
   cursors.snapped(records.islet, position.round().to_int_clamped(), pull)
 }
 
+// A second finger takes over from the first.
 fn begin(event: PointerEvent, cursor: Cursor?, from: Int) {
   event.stop_propagation()
-  if event.button != 0 or @drag is not none { return }
+  if event.button != 0 { return }
   @drag = Drag { pointer: event.id, cursor, from, client_x: event.client_x, before: study.stretch }
 }
 

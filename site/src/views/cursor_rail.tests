@@ -1,5 +1,5 @@
 import test_tabs { BrowserTab, css }
-import ../page_helpers { drag_by, open_with, select, small_islet }
+import ../page_helpers { drag_by, open_with, select, small_islet, x_of }
 
 with test_tabs
 
@@ -50,4 +50,15 @@ test "the arrows move a cursor by a marker, or by a meter with Shift" {
   tab.press_in("Start of the stretch", "left")
   tab.press("left")
   expect title(tab) == "F to E + 1 m"
+}
+
+test "a second finger takes over a drag, and the first is then ignored" {
+  tab = open_with(small_islet(), has_touch: true)
+  tab.finger_down(css(".rail"), x_of(tab, 700), 10.0)
+  tab.finger_down(css(".rail"), x_of(tab, 0), 10.0, finger: 2)
+  tab.finger_move(css(".rail"), x_of(tab, 100), 10.0, finger: 2)
+  tab.finger_move(css(".rail"), x_of(tab, 750), 10.0)
+  tab.finger_up()
+  tab.finger_up(finger: 2)
+  expect title(tab) == "A to B"
 }

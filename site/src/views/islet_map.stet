@@ -21,8 +21,8 @@ pub view IsletMap() {
     role="img"
     aria-label="Sketch map of {records.islet.name}"
     on.pointerdown={
-      @is_turning = true
-      turn_to(event)
+      @is_turning = event.button == 0
+      if @is_turning { turn_to(event) }
     }
     on.pointermove={if @is_turning { turn_to(event) }}
     on.pointerup={@is_turning = false}

@@ -30,7 +30,9 @@ pub view VerdictCard() {
     }
     <ul>
       for i, check in @judgment.checks key i { <Check finding={check}/> }
-      if @judgment.follow_up is some(latest) { <Check finding={latest}/> }
+      if @judgment.verdict is :lasting | :recovered and @judgment.follow_up is some(latest) {
+        <Check finding={latest}/>
+      }
     </ul>
   </section>
 }

@@ -55,3 +55,13 @@ test "a stretch that's level as a whole doesn't hide a retreat inside it" {
   expect verdict_in(tab) == "Steady"
   expect tab.is_visible("But 300 m of this stretch is in lasting retreat.")
 }
+
+test "a retreat that has filled in since shows the survey that says so" {
+  var islet = small_islet()
+  add_survey(edit islet, "2026-02-01", [0, 0, 0, -2, 0, 0])
+  tab = open_with(islet)
+  tab.click("To 1 Feb 2025")
+  select(tab, 200, 500)
+  expect verdict_in(tab) == "Retreat, since recovered"
+  expect checks_in(tab) == ["Feb 2024 to Feb 2025 −300 m³ ±90", "Feb 2024 to Feb 2026 −30 m³ ±90"]
+}
