@@ -97,6 +97,10 @@ pub fn shared_ground(before: Profile, after: Profile) -> List<Overlap> {
 
   var pieces = List<Overlap>(), i = 0, j = 0
   while i + 1 < before.readings.size and j + 1 < after.readings.size {
+    invariant every piece in pieces {
+      piece.to() <= max(before.readings[i].distance, after.readings[j].distance)
+    }
+
     invariant every distance: Int {
       if before.has_measured(distance) and after.has_measured(distance) {
         (before.readings[i].distance <= distance and after.readings[j].distance <= distance)

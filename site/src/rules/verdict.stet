@@ -41,6 +41,11 @@ pub type Evidence { pub readonly chosen: Comparison, pub readonly yearly: List<C
   claim every it in @yearly { is_same_season_later(it.from, it.to) }
 
 pub fn Evidence.new(islet: Islet, from: Survey, to: Survey) -> Evidence {
+  claim every it in result.yearly {
+    (any survey in islet.surveys { survey.date == it.from })
+      and any survey in islet.surveys { survey.date == it.to }
+  }
+
   var yearly = List<Comparison>()
   for earlier in islet.surveys {
     if earlier.date != from.date and not is_same_season_later(earlier.date, to.date) { continue }
