@@ -90,6 +90,7 @@ pub fn pair(comparison: Comparison, reach: Size) -> Pairing {
   var unpaired = comparison.sectors.map(sector => sector.volume), shifts = List<Shift>()
   pairs = candidates(comparison, reach)
   for done, (from, to) in pairs {
+    // Each pair uses up its loss or its gain, and neither can grow back.
     invariant every tried in pairs[..done] { unpaired[tried.0] == 0 or unpaired[tried.1] == 0 }
 
     volume = min(-unpaired[from], unpaired[to])
