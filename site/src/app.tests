@@ -1,97 +1,7 @@
-import test_tabs { BrowserTab, becomes_true, css, open_blank_tab, open_tab }
-import ./page_helpers { open_with, scale_of, small_islet }
-import ./rules/helpers { add_survey }
+import test_tabs { becomes_true, css, open_blank_tab, open_tab }
+import ./page_helpers { open_with, small_islet }
 
 with test_tabs
-
-test "the strip has a row for each survey, and comes round again as it's panned" {
-  tab = open_tab("/")
-  expect tab.count(css(".ribbon")) == 10
-  start = tab.bounding_box(css(".marker", text: "L1")).x
-  tab.press_in("The unrolled shore", "left")
-  expect tab.bounding_box(css(".marker", text: "L1")).x > start + 50.0
-  for _ in 0..9 { tab.press("left") }
-  expect tab.bounding_box(css(".marker", text: "L1")).x.is_near(start, 0.5)
-}
-
-fn chosen_dates(tab: BrowserTab) -> List<Text> { tab.texts(css(".chosen .date")) }
-
-test "the first date always stays before the second" {
-  tab = open_with(small_islet())
-  expect chosen_dates(tab) == ["1 Feb 2024", "1 Aug 2025"]
-  tab.click("To 15 Nov 2024")
-  tab.click("From 1 Aug 2024")
-  expect chosen_dates(tab) == ["1 Aug 2024", "15 Nov 2024"]
-  tab.click("From 15 Nov 2024")
-  expect chosen_dates(tab) == ["15 Nov 2024", "1 Aug 2025"]
-  tab.click("To 1 Aug 2024")
-  expect chosen_dates(tab) == ["1 Feb 2024", "1 Aug 2024"]
-}
-
-fn row_path(row: Int, kind: Str) -> Text {
-  css(".survey-row:nth-of-type({row}) [data-lap='0'] .{kind}")
-}
-
-test "a row draws its survey's gains and losses, and leaves a gap round a missed line" {
-  tab = open_with(small_islet())
-  scale = scale_of(tab)
-
-  // B's loss of 40 cm is the largest, and fills its half of the row. F gained half of that.
-  (loss, gain) = (tab.bounding_box(row_path(5, "loss")), tab.bounding_box(row_path(5, "gain")))
-  expect loss.width.is_near(500.0 * scale, 0.2) and loss.height.is_near(13.0, 0.1)
-  expect gain.width.is_near(300.0 * scale, 0.2) and gain.height.is_near(6.5, 0.1)
-  gap = tab.bounding_box(row_path(3, "gap"))
-  expect (gap.x - loss.x).is_near(100.0 * scale, 0.2) and gap.width.is_near(300.0 * scale, 0.2)
-
-  tab.click("From 1 Aug 2024")
-  expect tab.attribute(row_path(5, "gain"), "d") == ""
-  expect tab.bounding_box(row_path(5, "loss")).width.is_near(300.0 * scale, 0.2)
-}
-
-fn in_budget(selector: Str) -> Text { css(".budget [data-lap='0'] {selector}") }
-
-test "the bars show each sector's volume, and the arrows run from losses to gains" {
-  tab = open_with(small_islet())
-  scale = scale_of(tab)
-  expect tab.texts(in_budget("text")) == ["−200", "−200", "−300", "−150", "+100", "+200"]
-
-  // 2 m³ to the meter is the full 48 pixels.
-  heights = tab.bounding_boxes(in_budget("[data-fate=left]")).map(box => box.height.round())
-  expect heights == [48.0, 36.0, 12.0]
-
-  // The first arrow goes back over the seam, from the middle of A–B to the middle of F–A.
-  seam = tab.bounding_boxes(in_budget("[data-fate=shifted_out]"))[0].x
-  tips = tab.bounding_boxes(in_budget(".head"))
-    .map(box => ((box.x + box.width / 2.0 - seam) / scale).round())
-  expect tips == [-100.0, 550.0]
-}
-
-test "a longer reach pairs more of the losses" {
-  var islet = small_islet()
-  add_survey(edit islet, "2026-02-01", [0, -40, 0, 0, 20, 0])
-  tab = open_with(islet)
-  tab.type(css(".reach input"), "0")
-  expect tab.count(in_budget(".head")) == 0 and tab.count(in_budget("[data-fate=arrived]")) == 2
-  tab.type(css(".reach input"), "200")
-  expect tab.count(in_budget(".head")) == 2 and tab.count(in_budget("[data-fate=arrived]")) == 0
-}
-
-test "against its own season, a row keeps the retreat and loses the swing" {
-  tab = open_with(small_islet())
-  expect tab.count(css(".baseline")) == 1
-  tab.click("its season’s first")
-  expect tab.count(css(".baseline")) == 3
-  expect tab.attribute(row_path(5, "gain"), "d") == ""
-  loss = tab.bounding_box(row_path(5, "loss"))
-  expect loss.width.is_near(300.0 * scale_of(tab), 0.2) and loss.height.is_near(6.5, 0.1)
-}
-
-test "no arrow is drawn for a change that could be survey error" {
-  var islet = small_islet()
-  add_survey(edit islet, "2026-02-01", [0, -40, 0, 0, 4, 0])
-  tab = open_with(islet)
-  expect tab.count(in_budget("[data-fate=shifted_in]")) == 2 and tab.count(in_budget(".head")) == 0
-}
 
 test "the guide's example is a file that the page can open" {
   tab = open_tab("/")

@@ -11,6 +11,7 @@ test "the markers' positions add up round the ring" {
   expect islet.positions() == [0, 100, 150] and islet.lap() == 220
   expect islet.sector(2) == Stretch { start: 150, length: 70, lap: 220 }
   expect [99, 100, 219, 220, -1].map(position => islet.line_before(position)) == [0, 1, 2, 0, 2]
+  expect [49, 51, 184, 186].map(position => islet.nearest_line(position)) == [0, 1, 2, 0]
 }
 
 test "surveys stay in order of date, however they're entered" {

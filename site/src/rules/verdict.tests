@@ -1,4 +1,4 @@
-import ./helpers { add_survey, islet_of }
+import ./helpers { add_survey, day, islet_of, profile_of }
 
 const dates: List<Text> = [
   "2023-02-01", "2023-08-01", "2024-02-01", "2024-08-01", "2025-02-01", "2025-08-01",
@@ -69,6 +69,25 @@ test "a year whose survey missed part of the stretch is passed over" {
 
   add_survey(edit islet, dates[4], [-50, -50, -50])
   expect judged(islet, 0, 1).verdict == :lasting
+}
+
+test "a year whose lines stopped well short is passed over too" {
+  var islet = surveyed([0, -50])
+  for line in ["A", "B", "C"] {
+    islet.record(day(dates[2]), line, profile_of([(0, 0), (7, 0)]))
+  }
+
+  expect judged(islet, 0, 1).verdict == :too_early
+  for line in ["A", "B", "C"] {
+    islet.record(day(dates[2]), line, profile_of([(0, 0), (8, 0)]))
+  }
+
+  expect judged(islet, 0, 1).verdict == :seasonal
+}
+
+test "a check that stops more than a year short of the other date doesn't count" {
+  expect verdict_on([0, -50, 0, none, none, -50], 0, 3) == :too_early
+  expect verdict_on([0, none, none, -50, 0, -50], 0, 3) == :too_early
 }
 
 type Index = Int where 0 <= it < 6

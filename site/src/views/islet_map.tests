@@ -11,6 +11,11 @@ test "the map marks the stretch, and a click on it brings that shore to the midd
   stretch = tab.bounding_box(css(".map .stretch"))
   expect stretch.y.is_near(map.y + map.height / 2.0, 3.0) and stretch.x < map.x + map.width / 2.0
 
+  // The retreat covers the same shore, which is less than half of the ring.
+  retreat = tab.bounding_box(css(".map [data-verdict=lasting]"))
+  swing = tab.bounding_box(css(".map [data-verdict=seasonal]"))
+  expect retreat.y.is_near(stretch.y, 1.0) and swing.y < retreat.y - 40.0
+
   tab.point_at(css(".map"), 130.0, 175.0)
   tab.pointer_down()
   tab.pointer_up()

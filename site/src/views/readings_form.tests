@@ -102,3 +102,14 @@ test "the page doesn't say that readings were saved when the browser refused the
   tab.click("Save")
   expect not tab.is_visible("Saved B for 1 Feb 2026.")
 }
+
+test "the preview draws what's typed over the survey before it" {
+  tab = open_with(small_islet())
+  begin(tab, "2025-02-01", "B")
+  tab.type(field, "0 0.8\n10 0.3\n12")
+  expect tab.is_visible("The dashed line is from 15 Nov 2024.")
+
+  // The plot runs from -0.2 m at y = 300 to 0.8 m at y = 12.
+  expect tab.attribute(css(".preview .dashed .surface"), "d") == "M64,300 736,300"
+  expect tab.attribute(css(".preview g:not(.dashed) .surface"), "d") == "M64,12 736,156"
+}

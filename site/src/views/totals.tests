@@ -16,6 +16,8 @@ test "a stretch over the seam is totaled, and split by what became of its sand" 
   expect tab.texts(css(".fates dt"))
     == ["Lost to neighbors", "Left the shore", "Gained from neighbors", "Arrived from elsewhere"]
   expect fates(tab) == ["−200", "−50", "+100", "0"]
+  bars = tab.bounding_boxes(css(".fates .bar"))
+  expect [1, 2].map(i => (bars[0].width / bars[i].width).round()) == [4.0, 2.0]
   expect tab.is_visible("−150 here and −400 on the rest make −550 m³ round the islet.")
 
   tab.click("The rest")

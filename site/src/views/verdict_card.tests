@@ -1,5 +1,5 @@
 import test_tabs { BrowserTab, css }
-import ../page_helpers { open_with, select, small_islet, x_of }
+import ../page_helpers { open_with, scale_of, select, small_islet, x_of }
 import ../rules/helpers { add_survey, islet_of }
 
 with test_tabs
@@ -64,4 +64,20 @@ test "a retreat that has filled in since shows the survey that says so" {
   select(tab, 200, 500)
   expect verdict_in(tab) == "Retreat, since recovered"
   expect checks_in(tab) == ["Feb 2024 to Feb 2025 −300 m³ ±90", "Feb 2024 to Feb 2026 −30 m³ ±90"]
+}
+
+test "of two retreats, the page opens on the one that lost more" {
+  var islet = islet_of([100, 100, 100, 100, 100, 100, 100, 100])
+  add_survey(edit islet, "2024-02-01", [0, 0, 0, 0, 0, 0, 0, 0])
+  add_survey(edit islet, "2025-02-01", [0, -20, 0, 0, 0, -30, 0, 0])
+  expect open_with(islet).is_visible("E to G")
+}
+
+test "the band and the tint lie over the shore that they describe" {
+  tab = open_with(small_islet())
+  left = tab.bounding_box(css("#shore")).x + x_of(tab, 200)
+  band = tab.bounding_box(css(".band [data-lap='1'] [data-verdict=lasting] rect"))
+  for box in [band, tab.bounding_boxes(css(".selection"))[1]] {
+    expect box.x.is_near(left, 0.5) and box.width.is_near(300.0 * scale_of(tab), 0.5)
+  }
 }
