@@ -24,6 +24,10 @@
 
 html, body { background: var(--paper) }
 
+/* A CSV file can be dropped anywhere on the page. */
+.page { display: block; min-height: 100dvh; padding: 0; border: 0; background: none; text-align: start }
+.page.dropping { outline: 3px dashed var(--primary); outline-offset: -8px }
+
 main {
   display: grid;
   grid-template-columns: minmax(0, 1fr);

@@ -1,4 +1,5 @@
 // Beach surveys round an islet, laid out as one endless strip.
+import uploads
 import widgets/dialog
 import widgets/toasts
 import widgets/tooltips
@@ -16,36 +17,42 @@ import ./views/verdict_card { VerdictCard }
 import ./views/years_chart { YearsChart }
 
 view Page() {
-  <main on.drop={for file in event.files { files.open(file) }}>
-    <Masthead/>
-    if records.is_unreadable {
-      <p class="alert warning">
-        "The islet that was saved in this browser can’t be read, so this is the sample."
-      </p>
-    }
-    match records.islet.surveys.size {
-      0 => <Waiting title="No surveys yet">
-        "The markers are set out. Enter the readings from your first survey."
+  <uploads.DropZone class="page" on.files={for file in value { files.open(file) }}>
+    <main>
+      <Masthead/>
+      if records.is_unreadable {
+        <p class="alert warning">
+          "The islet that was saved in this browser can’t be read, so this is the sample."
+        </p>
+      }
+      <Findings/>
+    </main>
+  </uploads.DropZone>
+  <CrossSection/>
+  <ReadingsForm/>
+  <MarkersForm/>
+  <dialog.ConfirmDialog/>
+  <toasts.ToastList/>
+  <tooltips.Tooltips/>
+}
+
+view Findings() {
+  match records.islet.surveys.size {
+    0 => <Waiting title="No surveys yet">
+      "The markers are set out. Enter the readings from your first survey."
+    </Waiting>
+    1 => {
+      <Waiting title="One survey so far">
+        "A second will show where sand has moved. One from the same season of another year will show whether that lasts."
       </Waiting>
-      1 => {
-        <Waiting title="One survey so far">
-          "A second will show where sand has moved. One from the same season of another year will show whether that lasts."
-        </Waiting>
-        <Strip/>
-      }
-      else => {
-        <div class="panel summary"><IsletMap/><Totals/><VerdictCard/></div>
-        <Strip/>
-        <div class="details"><YearsChart/><Ledger/></div>
-      }
+      <Strip/>
     }
-    <CrossSection/>
-    <ReadingsForm/>
-    <MarkersForm/>
-    <dialog.ConfirmDialog/>
-    <toasts.ToastList/>
-    <tooltips.Tooltips/>
-  </main>
+    else => {
+      <div class="panel summary"><IsletMap/><Totals/><VerdictCard/></div>
+      <Strip/>
+      <div class="details"><YearsChart/><Ledger/></div>
+    }
+  }
 }
 
 // Stands in for the totals until there are two surveys to compare.
