@@ -1,6 +1,6 @@
 // Judges the shore sector by sector, and joins neighbors that get the same verdict.
 import ./stretch { Stretch }
-import ./verdict { Evidence, Verdict }
+import ./verdict { Evidence, Judgment, Verdict }
 
 pub data Run { stretch: Stretch, verdict: Verdict }
 
@@ -31,8 +31,24 @@ pub fn worst_retreat(runs: [Run], evidence: Evidence) -> Stretch? {
   retreats.min_by(stretch => evidence.chosen.volume(stretch))
 }
 
-// A long stretch can be level as a whole while a part of it is retreating.
-pub fn meters_in_retreat(runs: [Run], stretch: Stretch) -> Int {
-  pieces = runs.filter(run => run.verdict == :lasting).flat_map(run => run.stretch.cut_at([0]))
+// How much of a stretch is in runs that have this verdict.
+pub fn meters_with(verdict: Verdict, runs: [Run], stretch: Stretch) -> Int {
+  pieces = runs.filter(run => run.verdict == verdict).flat_map(run => run.stretch.cut_at([0]))
   pieces.sum(piece => stretch.meters_of(piece.start, piece.start + piece.length))
+}
+
+// A stretch that takes in both ends of a swing is level as a whole, but it's still a swing.
+pub fn judge_with_parts(evidence: Evidence, runs: [Run], stretch: Stretch) -> Judgment {
+  spec whole = evidence.judge(stretch)
+  claim result.checks == whole.checks
+  claim result.verdict == whole.verdict
+    or (whole.verdict == :steady and result.verdict == :seasonal)
+
+  var judgment = evidence.judge(stretch)
+  (swinging, steady) = (meters_with(:seasonal, runs, stretch), meters_with(:steady, runs, stretch))
+  if judgment.verdict == :steady and swinging > 0 and swinging + steady == stretch.length {
+    judgment.verdict = :seasonal
+  }
+
+  judgment
 }

@@ -129,7 +129,7 @@ pub fn Evidence.judge(self, stretch: Stretch) -> Judgment {
   }
 
   // Nobody is told that a loss is only seasonal unless the checks span the dates and show no loss.
-  claim if result.verdict == :seasonal {
+  claim if result.verdict is :seasonal | :steady {
     (any check in result.checks { check.from <= @chosen.from })
       and (any check in result.checks { check.to >= @chosen.to })
       and every check in result.checks { check.volume >= -check.margin }

@@ -46,6 +46,10 @@ view Land() {
   <path class="land" d="{@shape.arc(study.whole_shore, 0.0)}Z"/>
 }
 
+fn shortened(name: Str) -> Text {
+  if name.size <= 6 { name } else { "{name.first_bytes(5).trim()}…" }
+}
+
 // Only a few of the lines have room for their names.
 view Lines() {
   live named_every = records.islet.lines.size.ceil_div(5)
@@ -57,7 +61,7 @@ view Lines() {
     />
     if i % @named_every == 0 {
       at = @shape.point(F64(position), 21.0)
-      <text x={at.x} y={at.y + 3.0}>{records.islet.lines[i].name}</text>
+      <text x={at.x} y={at.y + 3.0}>{shortened(records.islet.lines[i].name)}</text>
     }
   }
 }

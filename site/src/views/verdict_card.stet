@@ -8,7 +8,7 @@ import ../words
 table explanation(verdict: Verdict) -> Str {
   :lasting    => "There’s less sand than in the same season of an earlier year, so this is more than a swing."
   :recovered  => "The loss outlasted the seasons, but a later survey in the same season finds the sand back."
-  :seasonal   => "The sand comes and goes. Compared with itself in another year, the season is level."
+  :seasonal   => "The sand goes back and forth. Compared with itself in another year, the season is level."
   :steady     => "Taken as a whole, it’s within survey error, between these dates and from year to year."
   :building   => "There’s more sand than in the same season of an earlier year."
   :mixed      => "The same-season comparisons point different ways. Try two dates in the same season."
@@ -17,8 +17,10 @@ table explanation(verdict: Verdict) -> Str {
 }
 
 pub view VerdictCard() {
-  live judgment = study.evidence.judge(study.stretch)
-  live retreating = runs.meters_in_retreat(study.runs, study.stretch)
+  live judgment = runs.judge_with_parts(study.evidence, study.runs, study.stretch)
+
+  // A long stretch can be level as a whole while a part of it is retreating.
+  live retreating = runs.meters_with(:lasting, study.runs, study.stretch)
 
   <section class="verdict" data-verdict={@judgment.verdict} aria-label="Verdict">
     <h2 aria-live="polite">{@judgment.verdict.label}</h2>

@@ -81,3 +81,11 @@ test "the band and the tint lie over the shore that they describe" {
     expect box.x.is_near(left, 0.5) and box.width.is_near(300.0 * scale_of(tab), 0.5)
   }
 }
+
+test "a stretch that holds both ends of a swing is a swing, though its total is nothing" {
+  tab = open_with(small_islet())
+  select(tab, 700, 850)
+  expect tab.texts(css(".net")) == ["0 m³"] and verdict_in(tab) == "Seasonal swing"
+  tab.click("From 1 Aug 2024")
+  expect verdict_in(tab) == "Steady"
+}
