@@ -110,9 +110,16 @@ pub fn Sector.meters_in(self, stretch: Stretch) -> Int {
   stretch.meters_of(@start, @start + @width)
 }
 
-// The cubic meters that survey error alone could account for.
+// Whether a cursor divides what the sector gained or lost, which has to be rounded to do so.
+fn Sector.is_cut_by(self, stretch: Stretch) -> Bool {
+  @is_compared() and 0 < @meters_in(stretch) < @width
+}
+
+// The cubic meters that survey error and rounding alone could account for. A sector that's cut may
+// come out a cubic meter over and a square meter under, which on a short stretch is all there is.
 pub fn Comparison.margin(self, stretch: Stretch) -> Size {
-  @ground(stretch) * survey_error_cm / 100
+  cuts = @sectors.count(sector => sector.is_cut_by(stretch))
+  (@ground(stretch) + cuts) * survey_error_cm / 100 + cuts
 }
 
 pub proof fn volumes_add_up(

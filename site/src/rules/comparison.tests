@@ -29,6 +29,14 @@ test "thirds of a sector add up, though none of them is a whole number" {
   expect comparison.sectors[0].volume == 7 and thirds == [2, 2, 3]
 }
 
+test "the margin allows a cubic meter for each compared sector that a cursor cuts" {
+  comparison = changed_by([100, 100, 100, 100, 100], [0, 0, 0, 0, none])
+  margins = [(100, 100), (150, 50), (150, 1), (50, 100), (200, 150), (50, 500)].map(
+    ((start, length)) => comparison.margin(Stretch { start, length, lap: 500 })
+  )
+  expect margins == [30, 16, 1, 32, 30, 90]
+}
+
 test "the pieces of any stretch add up to it" (
   heights: [i8; 4],
   start: u8,

@@ -100,3 +100,13 @@ test "a beach that only follows the seasons is never in retreat" (
   heights = List.filled_by(6, i => some(if i % 2 == 0 { 0 } else { Int(summer) }))
   expect verdict_on(heights, min(from, to), max(from, to)) is :seasonal | :steady
 }
+
+test "a change within survey error is steady on any stretch, however the cursors round it" {
+  islet = surveyed([0, none, each(-3, -2, -1, 1, 3)])
+  evidence = Evidence(islet, islet.surveys[0], islet.surveys[1])
+  for start in 0..300 {
+    for length in [1, 2, 5, 33, 150, 299] {
+      expect evidence.judge(Stretch { start, length, lap: 300 }).verdict == :steady
+    }
+  }
+}

@@ -39,7 +39,7 @@ view Method() {
     "Two surveys of a line are compared only over ground that both measured. The change in cross section at two neighboring lines is averaged, and multiplied by the shore between them. If either line was missed, that sector is hatched and left out."
   </p>
   <p>
-    "Each sector is rounded once, to whole cubic meters, and is then shared out evenly along its length. So any stretches that adjoin add up exactly. “Give or take” allows for {comparison.survey_error_cm} cm of error over all the ground compared, but not for what happens between the lines."
+    "Each sector is rounded once, to whole cubic meters, and is then shared out evenly along its length. So any stretches that adjoin add up exactly. “Give or take” allows for {comparison.survey_error_cm} cm of error over all the ground compared, and for rounding where a cursor cuts a sector, but not for what happens between the lines."
   </p>
   <h3>"Shifted, or gone?"</h3>
   <p>

@@ -12,7 +12,7 @@ test "a stretch over the seam is totaled, and split by what became of its sand" 
   // This is half of F–A, all of A–B and a quarter of B–C.
   select(tab, 700, 925)
   expect tab.is_visible("225 m of shore, 1 Feb 2024 to 1 Aug 2025")
-  expect net(tab) == ["−150 m³"] and tab.is_visible("give or take 67")
+  expect net(tab) == ["−150 m³"] and tab.is_visible("give or take 69")
   expect tab.texts(css(".fates dt"))
     == ["Lost to neighbors", "Left the shore", "Gained from neighbors", "Arrived from elsewhere"]
   expect fates(tab) == ["−200", "−50", "+100", "0"]
