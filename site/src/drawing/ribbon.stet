@@ -22,8 +22,7 @@ pub fn Ribbon.new(comparison: Comparison, scale: F64, largest: Int) -> Ribbon {
   var ribbon = Ribbon {}
   for i, sector in comparison.sectors {
     (left, right) = (F64(sector.start) * scale, F64(sector.start + sector.width) * scale)
-    ends = (comparison.sections[i], comparison.sections[(i + 1) % comparison.sections.size])
-    if ends is (some(near), some(far)) {
+    if comparison.ends_of(i) is (some(near), some(far)) {
       ribbon.bands.add(
         (Point { x: left, y: middle }, Point { x: right, y: middle }),
         (

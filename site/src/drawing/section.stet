@@ -51,7 +51,8 @@ pub fn Plot.changes(self, shared: [Overlap]) -> Bands {
 // Everything across the plot that isn't shared ground.
 pub fn Plot.left_out(self, shared: [Overlap]) -> Text {
   var path = "", from = @across.low
-  for (start, end) in spans_of(shared) + [(@across.high, @across.high)] {
+  spans = profile.spans_of(shared).map(span => (Int(span.from), Int(span.to)))
+  for (start, end) in spans + [(@across.high, @across.high)] {
     if start > from {
       path += paths.box(@across.pixel(from), @up.to_pixel, @across.pixel(start), @up.from_pixel)
     }
@@ -60,18 +61,4 @@ pub fn Plot.left_out(self, shared: [Overlap]) -> Text {
   }
 
   path
-}
-
-// Joins the pieces that touch.
-pub fn spans_of(shared: [Overlap]) -> List<(Int, Int)> {
-  var spans = List<(Int, Int)>()
-  for piece in shared {
-    if edit spans.last() is some(last) and last.1 == piece.from() {
-      last.1 = piece.to()
-    } else {
-      spans.push((piece.from(), piece.to()))
-    }
-  }
-
-  spans
 }

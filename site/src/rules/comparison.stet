@@ -85,6 +85,11 @@ pub fn compare(islet: Islet, before: Survey, after: Survey) -> Comparison {
   Comparison { from: before.date, to: after.date, lap: islet.lap(), sections, sectors }
 }
 
+// The changes at the lines that a sector lies between.
+pub fn Comparison.ends_of(self, sector: Size) -> (SectionChange?, SectionChange?) {
+  (@sections[sector], @sections[(sector + 1) % @sections.size])
+}
+
 // The whole cubic meters that a stretch gained. It's negative for a loss.
 pub fn Comparison.volume(self, stretch: Stretch) -> Int {
   stretch.total(position => @volume_up_to(position))

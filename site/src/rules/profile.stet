@@ -118,9 +118,34 @@ pub fn shared_ground(before: Profile, after: Profile) -> List<Overlap> {
   pieces
 }
 
-// How a line's cross section changed. `width` is the shared ground in centimeters, and `area` is
-// what the section gained over it, in units that keep a trapezoid's area whole.
-pub data SectionChange { width: Int, area: Int } where width > 0
+// An unbroken length of a line.
+pub data Span { from: Distance, to: Distance }
+
+// Joins the pieces that touch.
+pub fn spans_of(shared: [Overlap]) -> List<Span> {
+  var spans = List<Span>()
+  for piece in shared {
+    if edit spans.last() is some(last) and last.to == piece.from() {
+      last.to = piece.to()
+    } else {
+      spans.push(Span { from: piece.from(), to: piece.to() })
+    }
+  }
+
+  spans
+}
+
+// How a line's cross section changed. `spans` is the shared ground, and `width` is how many
+// centimeters it comes to. `area` is what the section gained over it, in units that keep a
+// trapezoid's area whole.
+pub data SectionChange { spans: List<Span>, width: Int, area: Int } where width > 0
+
+// The centimeters of a line that two comparisons of it both took in.
+pub fn SectionChange.width_in_common(self, other: SectionChange) -> Int {
+  @spans.sum(mine => {
+    other.spans.sum(theirs => max(min(mine.to, theirs.to) - max(mine.from, theirs.from), 0))
+  })
+}
 
 pub const area_units_per_square_meter = 200_000
 
@@ -139,6 +164,7 @@ pub fn section_change(before: Profile, after: Profile) -> SectionChange? {
   if pieces.is_empty() { return none }
 
   SectionChange {
+    spans: spans_of(pieces),
     width: pieces.sum(piece => piece.before.width()),
     area: pieces.sum(piece => piece.area()),
   }

@@ -5,13 +5,15 @@ const square_meter = area_units_per_square_meter
 test "a beach that drops 10 cm over 10 m loses a square meter" {
   before = profile_of([(0, 2000), (10, 1000)])
   after = profile_of([(0, 1900), (4, 1500), (10, 900)])
-  expect section_change(before, after) == SectionChange { width: 1000, area: -square_meter }
+  expect section_change(before, after)
+    == SectionChange { spans: [Span { from: 0, to: 1000 }], width: 1000, area: -square_meter }
 }
 
 test "a survey that stopped short isn't taken for a loss" {
   long = profile_of([(0, 2000), (10, 1000), (20, 500)])
   short = profile_of([(0, 2000), (5, 1500)])
-  expect section_change(long, short) == SectionChange { width: 500, area: 0 }
+  expect section_change(long, short)
+    == SectionChange { spans: [Span { from: 0, to: 500 }], width: 500, area: 0 }
 }
 
 test "the ground in a gap between readings is left out" {
@@ -27,6 +29,16 @@ test "profiles that only touch, or have one reading, can't be compared" {
   expect section_change(upper, profile_of([(10, 0), (20, 0)])) is none
   expect section_change(upper, profile_of([(5, 0)])) is none
   expect section_change(profile_of([]), upper) is none
+}
+
+test "two comparisons have in common just the ground that both took in" {
+  whole = profile_of([(0, 0), (10, 0), (20, 0), (30, 0), (40, 0)])
+  parts = [[(0, 0), (5, 0), (16, 0), (26, 0)], [(3, 0), (10, 0), (18, 0), (30, 0)]]
+  changes = parts.map(part => section_change(whole, profile_of(part)) else panic("they overlap"))
+  expect changes[0].spans == [Span { from: 0, to: 500 }, Span { from: 1600, to: 2600 }]
+
+  // They have 3 to 5 m in common, and 16 to 18 m.
+  expect changes[0].width_in_common(changes[1]) == 400
 }
 
 type Stride = Int where 1 <= it <= 13

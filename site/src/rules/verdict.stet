@@ -66,13 +66,15 @@ pub fn compare_in_season(islet: Islet, survey: Survey) -> Comparison {
   compare(islet, earliest else survey, survey)
 }
 
-// A comparison can't speak for the chosen one if it missed a sector of the stretch, or covered
-// less than three quarters as much of one. The change might be on the ground that it left out.
+// A comparison can't speak for the chosen one if it missed a sector of the stretch, or took in less
+// than three quarters of the same ground there. The change might be on the ground that it left out.
 pub fn covers(other: Comparison, chosen: Comparison, stretch: Stretch) -> Bool {
   for i, sector in chosen.sectors {
-    if other.sectors[i].ground * 4 < sector.ground * 3 and sector.meters_in(stretch) > 0 {
-      return false
-    }
+    if not sector.is_compared() or sector.meters_in(stretch) == 0 { continue }
+    (some(near), some(far)) = chosen.ends_of(i) else panic("a compared sector has both its ends")
+    (some(other_near), some(other_far)) = other.ends_of(i) else return false
+    in_common = near.width_in_common(other_near) + far.width_in_common(other_far)
+    if in_common * 4 < (near.width + far.width) * 3 { return false }
   }
 
   true

@@ -85,6 +85,27 @@ test "a year whose lines stopped well short is passed over too" {
   expect judged(islet, 0, 1).verdict == :seasonal
 }
 
+test "a loss isn't called seasonal by a year that measured as much ground, but other ground" {
+  var islet = islet_of([100, 100, 100])
+  for line in ["A", "B", "C"] {
+    islet.record(day(dates[0]), line, profile_of([(0, 0), (10, 0), (20, 0)]))
+    islet.record(day(dates[1]), line, profile_of([(0, -500), (8, -500)]))
+    islet.record(day(dates[2]), line, profile_of([(10, 0), (20, 0)]))
+  }
+
+  expect judged(islet, 0, 1).verdict == :too_early
+
+  // The two ends count together. Here they take in 8 and 4 m of the 16, and then 8 and 3 m.
+  for line in ["A", "B", "C"] {
+    islet.record(day(dates[2]), line, profile_of([(0, 0), (10, 0)]))
+  }
+
+  islet.record(day(dates[2]), "A", profile_of([(4, 0), (14, 0)]))
+  expect judged(islet, 0, 1).verdict == :seasonal
+  islet.record(day(dates[2]), "A", profile_of([(5, 0), (15, 0)]))
+  expect judged(islet, 0, 1).verdict == :too_early
+}
+
 test "a check that stops more than a year short of the other date doesn't count" {
   expect verdict_on([0, -50, 0, none, none, -50], 0, 3) == :too_early
   expect verdict_on([0, none, none, -50, 0, -50], 0, 3) == :too_early

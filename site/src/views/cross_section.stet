@@ -3,7 +3,7 @@ import icons { Icon }
 import widgets/dialog
 import ../drawing/section { Plot }
 import ../records
-import ../rules/profile { Overlap, Profile }
+import ../rules/profile { Profile }
 import ../study
 import ../words
 import ./profile_plot { Grid, Trace }
@@ -58,7 +58,7 @@ view Section(name: Str, before: Profile, after: Profile) {
   live shared = profile.shared_ground(before, after)
   live changes = @plot.changes(@shared)
 
-  <p class="finding">{describe(before, after, @shared)}</p>
+  <p class="finding">{describe(before, after)}</p>
   <svg
     viewBox="0 0 {section.width} {section.height}"
     role="img"
@@ -83,7 +83,7 @@ view Section(name: Str, before: Profile, after: Profile) {
   </ul>
 }
 
-fn describe(before: Profile, after: Profile, shared: [Overlap]) -> Text {
+fn describe(before: Profile, after: Profile) -> Text {
   if records.islet.surveys.size < 2 {
     return "There’s no other survey to compare this one with yet."
   }
@@ -91,7 +91,6 @@ fn describe(before: Profile, after: Profile, shared: [Overlap]) -> Text {
   change = profile.section_change(before, after)
     else return "These two surveys share no measured ground on this line, so it isn’t compared."
   area = (F64(change.area.abs()) / F64(profile.area_units_per_square_meter)).to_fixed(1)
-  spans = section.spans_of(shared)
-    .map(((from, to)) => "{words.meters(from, 100)} to {words.meters(to, 100)} m")
+  spans = change.spans.map(it => "{words.meters(it.from, 100)} to {words.meters(it.to, 100)} m")
   "The section {if change.area < 0 { "lost" } else { "gained" }} {area} m² over the ground that both surveys measured: {spans.join(" and ")} from the marker."
 }
