@@ -14,6 +14,11 @@ test "a season is matched a year or more on, give or take a month" {
 
 test "a new calendar year isn't a new season" { expect not matches("2024-12-20", "2025-01-05") }
 
+test "dates two months off the same time of year don't match, though they share a season" {
+  expect not matches("2024-01-31", "2025-03-01") and not matches("2024-03-01", "2026-01-31")
+  expect not matches("2024-01-05", "2024-11-30") and not matches("2023-06-30", "2024-08-01")
+}
+
 test "the far ends of a season don't match, and nor do dates across its turn" {
   expect not matches("2023-11-05", "2025-04-25")
   expect not matches("2024-04-25", "2025-05-05")
