@@ -52,6 +52,30 @@ spec fn Profile.has_measured(self, distance: Int) -> Bool {
   }
 }
 
+// Whether both surveys measured that centimeter.
+pub spec fn is_shared(before: Profile, after: Profile, distance: Int) -> Bool {
+  before.has_measured(distance) and after.has_measured(distance)
+}
+
+// Whether the survey found the beach at this height. It's taken to run straight from each reading
+// to the next, and a part of a millimeter is dropped.
+spec fn Profile.has_found(self, point: Reading) -> Bool {
+  any next in 1..@readings.size {
+    (near, far) = (@readings[next - 1], @readings[next])
+    (run, along) = (far.distance - near.distance, point.distance - near.distance)
+    0 < run <= 1000
+      and 0 <= along <= run
+      and point.height == near.height + (far.height - near.height) * along / run
+  }
+}
+
+// Whether this is a straight piece of the beach that the survey found.
+spec fn Profile.has_slope(self, slope: Slope) -> Bool {
+  @has_found(slope.near)
+    and @has_found(slope.far)
+    and every it in @readings { not slope.near.distance < it.distance < slope.far.distance }
+}
+
 pub fn Slope.width(self) -> Int { @far.distance - @near.distance }
 
 fn Slope.reading_at(self, distance: Distance) -> Reading {
@@ -81,19 +105,22 @@ fn overlap(before: Slope, after: Slope) -> Overlap? {
 pub fn shared_ground(before: Profile, after: Profile) -> List<Overlap> {
   // Nothing is compared that either survey left out.
   claim every piece in result {
-    every distance in piece.from()..piece.to() {
-      before.has_measured(distance) and after.has_measured(distance)
-    }
+    every distance in piece.from()..piece.to() { is_shared(before, after, distance) }
   }
 
   // Nothing that both measured is left out, or counted twice.
   claim every distance: Int {
-    if before.has_measured(distance) and after.has_measured(distance) {
+    if is_shared(before, after, distance) {
       any piece in result { piece.from() <= distance < piece.to() }
     }
   }
 
   claim every i in 1..result.size { result[i - 1].to() <= result[i].from() }
+
+  // Each side of a piece has its own survey's heights.
+  claim every piece in result {
+    before.has_slope(piece.before) and after.has_slope(piece.after)
+  }
 
   var pieces = List<Overlap>(), i = 0, j = 0
   while i + 1 < before.readings.size and j + 1 < after.readings.size {
@@ -102,7 +129,7 @@ pub fn shared_ground(before: Profile, after: Profile) -> List<Overlap> {
     }
 
     invariant every distance: Int {
-      if before.has_measured(distance) and after.has_measured(distance) {
+      if is_shared(before, after, distance) {
         (before.readings[i].distance <= distance and after.readings[j].distance <= distance)
           or any piece in pieces { piece.from() <= distance < piece.to() }
       }
@@ -119,10 +146,21 @@ pub fn shared_ground(before: Profile, after: Profile) -> List<Overlap> {
 }
 
 // An unbroken length of a line.
-pub data Span { from: Distance, to: Distance }
+pub data Span { from: Distance, to: Distance } where from < to
 
 // Joins the pieces that touch.
 pub fn spans_of(shared: [Overlap]) -> List<Span> {
+  claim every distance: Int {
+    (any span in result { span.from <= distance < span.to })
+      == any piece in shared { piece.from() <= distance < piece.to() }
+  }
+
+  claim if every i in 1..shared.size { shared[i - 1].to() <= shared[i].from() } {
+    every i in 1..result.size { result[i - 1].to < result[i].from }
+  }
+
+  claim result.sum(span => span.to - span.from) == shared.sum(piece => piece.to() - piece.from())
+
   var spans = List<Span>()
   for piece in shared {
     if edit spans.last() is some(last) and last.to == piece.from() {
@@ -142,6 +180,12 @@ pub data SectionChange { spans: List<Span>, width: Int, area: Int } where width 
 
 // The centimeters of a line that two comparisons of it both took in.
 pub fn SectionChange.width_in_common(self, other: SectionChange) -> Int {
+  // Spans that don't meet have nothing in common, however wide they are.
+  claim result >= 0
+  claim (result > 0) == any mine in @spans {
+    any theirs in other.spans { mine.from < theirs.to and theirs.from < mine.to }
+  }
+
   @spans.sum(mine => {
     other.spans.sum(theirs => max(min(mine.to, theirs.to) - max(mine.from, theirs.from), 0))
   })
@@ -154,11 +198,45 @@ fn Overlap.area(self) -> Int {
   rises * @before.width()
 }
 
+// Twice the area between the datum and a slope, in centimeters times millimeters.
+spec fn area_under(slope: Slope) -> Int {
+  (slope.near.height + slope.far.height) * (slope.far.distance - slope.near.distance)
+}
+
+// Whether the beach is as high as it was, or higher, wherever both surveys found its height.
+spec fn is_nowhere_lower(before: Profile, after: Profile) -> Bool {
+  every was: Reading {
+    every now: Reading {
+      if was.distance == now.distance and before.has_found(was) and after.has_found(now) {
+        was.height <= now.height
+      }
+    }
+  }
+}
+
 // Returns none if the two profiles share no ground.
 pub fn section_change(before: Profile, after: Profile) -> SectionChange? {
-  claim (result is none) == not any distance: Int {
-    before.has_measured(distance) and after.has_measured(distance)
+  claim (result is none) == not any distance: Int { is_shared(before, after, distance) }
+
+  // The spans and the width are the ground that both measured, with none counted twice.
+  claim if result is some(change) {
+    (every distance: Int {
+      is_shared(before, after, distance)
+        == any span in change.spans { span.from <= distance < span.to }
+    })
+      and (every i in 1..change.spans.size { change.spans[i - 1].to < change.spans[i].from })
+      and change.width == change.spans.sum(span => span.to - span.from)
   }
+
+  // The area is what lies between the two surveys' beaches on that ground, and nothing else.
+  claim if result is some(change) {
+    change.area == shared_ground(before, after)
+      .sum(piece => area_under(piece.after) - area_under(piece.before))
+  }
+
+  // So no loss or gain is made up from what only one of them measured.
+  claim if result is some(change) and is_nowhere_lower(before, after) { change.area >= 0 }
+  claim if result is some(change) and is_nowhere_lower(after, before) { change.area <= 0 }
 
   pieces = shared_ground(before, after)
   if pieces.is_empty() { return none }

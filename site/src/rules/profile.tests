@@ -85,3 +85,12 @@ test "the area agrees with a sum meter by meter" (first: [(Stride, i8)], second:
   expect (F64(area) / F64(square_meter) - square_meters).abs() <= 0.001 * F64(meters)
   expect (section_change(after, before)?.area else 0) == -area
 }
+
+test "the ground in common agrees with a count meter by meter" (walks: [[(Stride, i8)]; 3]) {
+  profiles = walks.map(strides => walk(strides))
+  first = section_change(profiles[0], profiles[1]) else return
+  second = section_change(profiles[0], profiles[2]) else return
+  middles = List.filled_by(160, meter => F64(meter * 100 + 50))
+  meters = middles.count(at => profiles.all(it => plain_height(it, at) is not none))
+  expect first.width_in_common(second) == meters * 100
+}
