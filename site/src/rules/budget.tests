@@ -1,4 +1,4 @@
-import ./helpers { ring_of }
+import ./comparison { ring_of }
 
 // In the order shifted out, left, untraced, shifted in and arrived.
 fn totals(budget: Budget, stretch: Stretch) -> List<Int> {

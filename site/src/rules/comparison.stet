@@ -15,7 +15,13 @@ pub type Amount = Int where -1_000_000_000 <= it <= 1_000_000_000
 pub data Sector { name: Text, start: Size, width: Spacing, volume: Amount, ground: Amount }
   where ground > 0 or (ground == 0 and volume == 0)
 
-pub fn Sector.is_compared(self) -> Bool { @ground > 0 }
+pub spec fn Sector.end(self) -> Int { @start + @width }
+
+pub fn Sector.is_compared(self) -> Bool {
+  claim result == (@ground != 0)
+
+  @ground > 0
+}
 
 pub fn Sector.is_beyond_error(self) -> Bool { @volume.abs() * 100 > @ground * survey_error_cm }
 
@@ -29,14 +35,21 @@ pub fn Sector.share(self, amount: Amount, position: Int) -> Amount {
   amount * (position - @start) / @width
 }
 
-// `sections` has each line's change, or none where the surveys share no ground.
-pub data Comparison {
-  from: Date,
-  to: Date,
-  lap: Size,
-  sections: List<SectionChange?>,
-  sectors: List<Sector>,
+// `sections` has each line's change, or none where the surveys share no ground. Only `compare`
+// makes one, so no other file can put one pair of dates on another pair's figures.
+pub type Comparison {
+  pub readonly from: Date,
+  pub readonly to: Date,
+  pub readonly lap: Size,
+  pub readonly sections: List<SectionChange?>,
+  pub readonly sectors: List<Sector>,
 } where sectors.size <= islet.most_lines
+  // The sectors lie end to end, from the seam round to the seam.
+  claim @sectors.size > 0 and @sectors[0].start == 0 and @sectors[@sectors.size - 1].end() == @lap
+  claim every i in 1..@sectors.size { @sectors[i - 1].end() == @sectors[i].start }
+  claim every later, sector in @sectors {
+    sector.end() <= @lap and every earlier in 0..later { @sectors[earlier].end() <= sector.start }
+  }
 
 fn line_change(before: Survey, after: Survey, line: Str) -> SectionChange? {
   profile.section_change(try before.profiles.get(line), try after.profiles.get(line))
@@ -66,15 +79,46 @@ fn sector_between(islet: Islet, line: Size, near: SectionChange?, far: SectionCh
   }
 }
 
+spec fn share_ground(before: Survey, after: Survey, line: Str) -> Bool {
+  any distance: Int {
+    profile.is_shared(before.profile(line), after.profile(line), distance)
+  }
+}
+
+// Whether a sector has the mean of its ends' changes times its width, to the nearest cubic meter,
+// over the mean of their ground times its width, rounded up.
+spec fn Sector.lies_between(self, near: SectionChange, far: SectionChange) -> Bool {
+  (@volume * 400_000 - (near.area + far.area) * @width).abs() <= 200_000
+    and 0 <= @ground * 200 - (near.width + far.width) * @width < 200
+}
+
 pub fn compare(islet: Islet, before: Survey, after: Survey) -> Comparison {
+  spec lines = islet.lines
   claim result.from == before.date and result.to == after.date
-  claim result.sectors.size == islet.lines.size
+  claim result.sectors.size == lines.size and result.sections.size == lines.size
+  claim result.lap == lines.sum(line => Int(line.to_next))
+  claim every i, line in lines {
+    result.sectors[i].name == line.name and result.sectors[i].width == line.to_next
+  }
+
+  // Each line's change is from the first survey's readings of that line to the second's.
+  claim every i, line in lines {
+    result.sections[i]
+      == profile.section_change(before.profile(line.name), after.profile(line.name))
+  }
 
   // A line that was missed is never bridged: the sectors on both sides of it are left out.
   claim every i, sector in result.sectors {
-    sector.is_compared()
-      == (line_change(before, after, islet.lines[i].name) is not none
-        and line_change(before, after, islet.lines[islet.next_line(i)].name) is not none)
+    (sector.ground > 0)
+      == (share_ground(before, after, lines[i].name)
+        and share_ground(before, after, lines[(i + 1) % lines.size].name))
+  }
+
+  // Any other sector's figures come from its own two lines.
+  claim every i, sector in result.sectors {
+    if result.sections[i] is some(near) and result.sections[(i + 1) % lines.size] is some(far) {
+      sector.lies_between(near, far)
+    }
   }
 
   sections = islet.lines.map(line => line_change(before, after, line.name))
@@ -139,7 +183,6 @@ pub proof fn volumes_add_up(
 
 // Once round the islet is every sector's volume, wherever the lap begins.
 pub proof fn a_lap_has_every_sector(comparison: Comparison, lap: Stretch) {
-  require lap.length == lap.lap
-  require every sector in comparison.sectors { sector.start + sector.width <= lap.lap }
+  require lap.lap == comparison.lap and lap.length == lap.lap
   claim comparison.volume(lap) == comparison.sectors.sum(sector => sector.volume)
 }

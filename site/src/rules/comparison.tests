@@ -1,4 +1,22 @@
-import ./helpers { add_survey, islet_of }
+import ./helpers { add_survey, day, islet_of }
+
+// A comparison of sectors 100 m wide that gained these volumes. One that's none wasn't compared.
+// The seam is just before the sector `first`.
+pub fn ring_of(volumes: [Int?], first: Int = 0) -> Comparison {
+  sectors = List.filled_by(volumes.size, place => {
+    i = (first + place) % volumes.size
+    Sector {
+      name: "S{i}",
+      start: place * 100,
+      width: 100,
+      volume: volumes[i] else 0,
+      ground: if volumes[i] is none { 0 } else { 1000 },
+    }
+  })
+
+  (from, to) = (day("2024-02-01"), day("2025-02-01"))
+  Comparison { from, to, lap: sectors.size * 100, sections: [], sectors }
+}
 
 fn changed_by(spacings: [Int], heights: [Int?]) -> Comparison {
   var islet = islet_of(spacings)

@@ -1,5 +1,4 @@
 import time { Date }
-import ./comparison { Comparison, Sector }
 import ./islet { Islet, Line }
 import ./profile { Profile, Reading }
 
@@ -25,18 +24,4 @@ pub fn add_survey(edit islet: Islet, date: Str, heights: [Int?]) {
     name = copy islet.lines[line].name
     islet.record(day(date), name, profile_of([(0, centimeters * 10), (10, centimeters * 10)]))
   }
-}
-
-// A comparison of sectors 100 m wide that gained these volumes. One that's none wasn't compared.
-pub fn ring_of(volumes: [Int?]) -> Comparison {
-  sectors = List.filled_by(volumes.size, i => Sector {
-    name: "S{i}",
-    start: i * 100,
-    width: 100,
-    volume: volumes[i] else 0,
-    ground: if volumes[i] is none { 0 } else { 1000 },
-  })
-
-  (from, to) = (day("2024-02-01"), day("2025-02-01"))
-  Comparison { from, to, lap: sectors.size * 100, sections: [], sectors }
 }

@@ -27,6 +27,8 @@ pub Survey is Json
 
 // A line that was missed has no readings.
 pub fn Survey.profile(self, line: Str) -> Profile {
+  claim if @profiles.get(line) is some(it) { result == it } else { result.readings.is_empty() }
+
   @profiles.get(line) else Profile { readings: [] }
 }
 

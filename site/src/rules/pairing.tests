@@ -1,4 +1,4 @@
-import ./helpers { ring_of }
+import ./comparison { ring_of }
 
 fn shifts_in(pairing: Pairing) -> List<(Int, Int, Int)> {
   pairing.shifts.map(shift => (Int(shift.from), Int(shift.to), Int(shift.volume)))
@@ -24,11 +24,8 @@ test "sectors on either side of the seam are neighbors" {
 type Small = Int where -3 <= it <= 3
 
 test "moving the seam changes no pairing" (volumes: [Small; 7], reach: u8) {
-  ring = ring_of(volumes.map(volume => some(Int(volume))))
-  var turned = copy ring
-  turned.sectors.rotate_left(1)
-  for i, edit sector in turned.sectors { sector.start = i * 100 }
-
+  changes = volumes.map(volume => some(Int(volume)))
+  (ring, turned) = (ring_of(changes), ring_of(changes, first: 1))
   var unpaired = pair(turned, reach).unpaired
   unpaired.rotate_right(1)
   expect unpaired == pair(ring, reach).unpaired
