@@ -17,6 +17,8 @@ pub data Sector { name: Text, start: Size, width: Spacing, volume: Amount, groun
 
 pub spec fn Sector.end(self) -> Int { @start + @width }
 
+spec fn Sector.meters_before(self, position: Int) -> Int { min(max(position - @start, 0), @width) }
+
 pub fn Sector.is_compared(self) -> Bool {
   claim result == (@ground != 0)
 
@@ -30,9 +32,41 @@ pub fn Sector.share(self, amount: Amount, position: Int) -> Amount {
   claim if position <= @start { result == 0 }
   claim if position >= @start + @width { result == amount }
 
+  // In between, it's the exact part rounded toward 0.
+  spec dropped = amount * @meters_before(position) - result * @width
+  claim if amount < 0 { -@width < dropped <= 0 } else { 0 <= dropped < @width }
+
   if position <= @start { return 0 }
   if position >= @start + @width { return amount }
   amount * (position - @start) / @width
+}
+
+// The meters of a sector that lie in a stretch.
+pub spec fn Sector.overlap(self, stretch: Stretch) -> Int { stretch.overlap(@start, @end()) }
+
+// The part of an amount that lies in a stretch.
+pub spec fn Sector.part(self, amount: Amount, stretch: Stretch) -> Int {
+  stretch.total(position => @share(amount, position))
+}
+
+// A stretch gets its fair share of a sector, to within less than one unit. So it gets nothing from
+// a sector that it doesn't touch, and all of one that it holds.
+pub proof fn parts_are_fair(sector: Sector, amount: Amount, stretch: Stretch) {
+  require sector.end() <= stretch.lap
+
+  spec (part, meters) = (sector.part(amount, stretch), sector.overlap(stretch))
+  claim (part * sector.width - amount * meters).abs() < sector.width
+  claim if meters == 0 { part == 0 }
+  claim if meters == sector.width { part == amount }
+
+  // Only the two cursors round anything, and both round the same way.
+  (from, to) = (sector.meters_before(stretch.start), sector.meters_before(stretch.end()))
+  (first, last) = (sector.share(amount, stretch.start), sector.share(amount, stretch.end()))
+  if stretch.start + stretch.length < stretch.lap {
+    prove meters == to - from and part == last - first
+  } else {
+    prove meters == to - from + sector.width and part == last - first + amount
+  }
 }
 
 // `sections` has each line's change, or none where the surveys share no ground. Only `compare`
@@ -136,6 +170,8 @@ pub fn Comparison.ends_of(self, sector: Size) -> (SectionChange?, SectionChange?
 
 // The whole cubic meters that a stretch gained. It's negative for a loss.
 pub fn Comparison.volume(self, stretch: Stretch) -> Int {
+  claim result == @sectors.sum(sector => sector.part(sector.volume, stretch))
+
   stretch.total(position => @volume_up_to(position))
 }
 
@@ -147,11 +183,17 @@ fn Comparison.volume_up_to(self, position: Int) -> RunningTotal {
 
 // The square meters of a stretch that were compared.
 pub fn Comparison.ground(self, stretch: Stretch) -> Int {
+  claim result == @sectors.sum(sector => sector.part(sector.ground, stretch))
+
   stretch.total(position => @sectors.sum(sector => sector.share(sector.ground, position)))
 }
 
 // The meters of a stretch that were compared.
 pub fn Comparison.meters_compared(self, stretch: Stretch) -> Int {
+  claim if stretch.lap == @lap {
+    result == @sectors.sum(it => if it.ground > 0 { it.overlap(stretch) } else { 0 })
+  }
+
   @sectors.sum(sector => if sector.is_compared() { sector.meters_in(stretch) } else { 0 })
 }
 
@@ -185,4 +227,22 @@ pub proof fn volumes_add_up(
 pub proof fn a_lap_has_every_sector(comparison: Comparison, lap: Stretch) {
   require lap.lap == comparison.lap and lap.length == lap.lap
   claim comparison.volume(lap) == comparison.sectors.sum(sector => sector.volume)
+}
+
+// A stretch and the rest of the shore make up the whole shore.
+pub proof fn the_rest_makes_up_the_lap(comparison: Comparison, part: Stretch) {
+  require part.lap == comparison.lap
+  claim comparison.volume(part) + comparison.volume(part.rest())
+    == comparison.volume(Stretch.whole(part.lap))
+}
+
+// However a stretch is cut, its pieces make up its volume.
+pub proof fn cutting_loses_nothing(comparison: Comparison, whole: Stretch, positions: [Int]) {
+  claim whole.cut_at(positions).sum(piece => comparison.volume(piece)) == comparison.volume(whole)
+
+  stretch.pieces_add_up(
+    whole.cut_at(positions),
+    whole,
+    position => comparison.volume_up_to(position),
+  )
 }

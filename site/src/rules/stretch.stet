@@ -6,6 +6,7 @@ pub data Stretch { start: Size, length: Size, lap: Size } where start < lap and 
 
 pub fn Stretch.whole(lap: Size) -> Stretch {
   require lap > 0
+  claim result.length == lap and result.lap == lap
 
   Stretch { start: 0, length: lap, lap }
 }
@@ -21,6 +22,8 @@ pub fn Stretch.crosses_seam(self) -> Bool { @start + @length > @lap }
 
 // All the rest of the shore.
 pub fn Stretch.rest(self) -> Stretch {
+  claim are_parts(self, result, Stretch { ..self, length: @lap })
+
   Stretch { start: @end(), length: @lap - @length, lap: @lap }
 }
 
@@ -31,6 +34,20 @@ pub spec fn are_parts(first: Stretch, second: Stretch, whole: Stretch) -> Bool {
     and first.start == whole.start
     and second.start == (first.start + first.length) % whole.lap
     and first.length + second.length == whole.length
+}
+
+// Whether the pieces follow one another from the start of `whole` to its end.
+pub spec fn are_pieces(pieces: [Stretch], whole: Stretch) -> Bool {
+  pieces.sum(piece => piece.length) == whole.length and every i, piece in pieces {
+    piece.lap == whole.lap
+      and piece.start == (whole.start + pieces[..i].sum(it => it.length)) % whole.lap
+  }
+}
+
+// How many meters of the shore from `from` to `to` lie in the stretch, on this lap or the next.
+pub spec fn Stretch.overlap(self, from: Int, to: Int) -> Int {
+  max(min(to, @start + @length) - max(from, @start), 0)
+    + max(min(to + @lap, @start + @length) - (from + @lap), 0)
 }
 
 // This is far beyond any islet. It only keeps a sum of a few of them within an Int.
@@ -57,9 +74,21 @@ pub proof fn totals_add_up(
   claim first.total(up_to) + second.total(up_to) == whole.total(up_to)
 }
 
+pub proof fn pieces_add_up(pieces: [Stretch], whole: Stretch, up_to: fn(Int) -> RunningTotal) {
+  require are_pieces(pieces, whole)
+  claim pieces.sum(piece => piece.total(up_to)) == whole.total(up_to)
+
+  if pieces.last() is some(last) {
+    earlier = Stretch { ..whole, length: whole.length - last.length }
+    pieces_add_up(pieces[..pieces.size - 1], earlier, up_to)
+    totals_add_up(earlier, last, whole, up_to)
+  }
+}
+
 // How many meters of the shore from `from` to `to` lie in the stretch.
 pub fn Stretch.meters_of(self, from: Int, to: Int) -> Int {
   require from <= to
+  claim if 0 <= from and to <= @lap { result == @overlap(from, to) }
 
   @total(position => position.clamp(from, to))
 }
@@ -84,6 +113,8 @@ pub fn Stretch.with_start_moved(self, meters: Int) -> Stretch {
 
 // Cuts the stretch at each of these positions that falls inside it.
 pub fn Stretch.cut_at(self, positions: [Int]) -> List<Stretch> {
+  claim are_pieces(result, self)
+
   var offsets = positions.map(position => (position - @start).floor_mod(@lap))
   offsets.retain(offset => 0 < offset < @length)
   offsets.sort()
