@@ -4,6 +4,8 @@ import ./islet { Islet, Spacing, Survey }
 import ./profile { SectionChange }
 import ./stretch { RunningTotal, Stretch }
 
+part proofs/comparison
+
 // A change that averages 3 cm of height or less could be the error of a hand survey.
 pub const survey_error_cm = 3
 
@@ -209,7 +211,11 @@ fn Sector.is_cut_by(self, stretch: Stretch) -> Bool {
 // The cubic meters that survey error and rounding alone could account for. A sector that's cut may
 // come out a cubic meter over and a square meter under, which on a short stretch is all there is.
 pub fn Comparison.margin(self, stretch: Stretch) -> Size {
+  // It's 3 cm over the ground compared, and rounding adds at most 3 m³ to that.
+  claim if stretch.lap == @lap { 0 <= result - @ground(stretch) * 3 / 100 <= 3 }
+
   cuts = @sectors.count(sector => sector.is_cut_by(stretch))
+  proof if stretch.lap == @lap { two_cuts_at_most(@sectors, stretch) }
   (@ground(stretch) + cuts) * survey_error_cm / 100 + cuts
 }
 
@@ -245,4 +251,21 @@ pub proof fn cutting_loses_nothing(comparison: Comparison, whole: Stretch, posit
     whole,
     position => comparison.volume_up_to(position),
   )
+}
+
+// If no sector of a stretch lost more than 3 cm over its ground, the stretch hasn't lost more than
+// its margin, wherever the cursors are.
+pub proof fn rounding_makes_no_loss(comparison: Comparison, stretch: Stretch) {
+  require stretch.lap == comparison.lap
+  require every it in comparison.sectors { it.is_within_error_on(stretch) }
+  claim comparison.volume(stretch) >= -comparison.margin(stretch)
+
+  parts_stay_within_error(comparison.sectors, stretch)
+  cuts = comparison.sectors.count(it => it.is_cut_by(stretch))
+  prove -100 * comparison.volume(stretch) <= 3 * comparison.ground(stretch) + 103 * cuts
+  prove 100 * comparison.margin(stretch) + 99 >= 3 * comparison.ground(stretch) + 103 * cuts
+}
+
+pub spec fn Sector.is_within_error_on(self, stretch: Stretch) -> Bool {
+  @overlap(stretch) == 0 or -@volume * 100 <= @ground * 3
 }
