@@ -15,6 +15,12 @@ fn clockwise_gap(from: Sector, to: Sector, lap: Size) -> Int {
 
 // The meters of shore between two sectors, by the shorter way round. It's 0 if they touch.
 pub fn gap(comparison: Comparison, one: Size, other: Size) -> Int {
+  spec low = comparison.sectors[min(one, other)]
+  spec high = comparison.sectors[max(one, other)]
+  claim one == other
+    or result == min(high.start - low.end(), low.start + comparison.lap - high.end())
+  claim if other == (one + 1) % comparison.sectors.size { result == 0 }
+
   (first, second) = (comparison.sectors[one], comparison.sectors[other])
   min(clockwise_gap(first, second, comparison.lap), clockwise_gap(second, first, comparison.lap))
 }
@@ -32,6 +38,12 @@ fn candidates(comparison: Comparison, reach: Size) -> List<(Size, Size)> {
   claim every from in 0..count {
     every to in 0..count {
       if can_pair(comparison, reach, from, to) { result.has((from, to)) }
+    }
+  }
+
+  claim every later, found in result {
+    every earlier in 0..later {
+      gap(comparison, result[earlier].0, result[earlier].1) <= gap(comparison, found.0, found.1)
     }
   }
 
@@ -86,6 +98,21 @@ pub fn pair(comparison: Comparison, reach: Size) -> Pairing {
       if loss < 0 < gain { gap(comparison, from, to) > reach }
     }
   }
+
+  // No shift passes over a nearer gain that had room, or a nearer loss that had sand to give.
+  claim every shift in result.shifts {
+    every other, rest in result.unpaired {
+      (if rest > 0 {
+        gap(comparison, shift.from, other) >= gap(comparison, shift.from, shift.to)
+      })
+        and if rest < 0 {
+          gap(comparison, other, shift.to) >= gap(comparison, shift.from, shift.to)
+        }
+    }
+  }
+
+  // Pairing makes no sand, and loses none.
+  claim result.unpaired.sum() == sectors.sum(sector => sector.volume)
 
   var unpaired = comparison.sectors.map(sector => sector.volume), shifts = List<Shift>()
   pairs = candidates(comparison, reach)
