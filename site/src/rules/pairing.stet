@@ -63,11 +63,11 @@ fn candidates(comparison: Comparison, reach: Size) -> List<(Size, Size)> {
   pairs
 }
 
-spec fn sent_from(shifts: [Shift], sector: Int) -> Int {
+pub spec fn sent_from(shifts: [Shift], sector: Int) -> Int {
   shifts.sum(shift => if shift.from == sector { Int(shift.volume) } else { 0 })
 }
 
-spec fn sent_to(shifts: [Shift], sector: Int) -> Int {
+pub spec fn sent_to(shifts: [Shift], sector: Int) -> Int {
   shifts.sum(shift => if shift.to == sector { Int(shift.volume) } else { 0 })
 }
 
