@@ -186,6 +186,11 @@ fn Comparison.volume_up_to(self, position: Int) -> RunningTotal {
 // The square meters of a stretch that were compared.
 pub fn Comparison.ground(self, stretch: Stretch) -> Int {
   claim result == @sectors.sum(sector => sector.part(sector.ground, stretch))
+  claim result >= 0
+
+  prove every it in @sectors { it.part(it.ground, stretch) >= 0 } by {
+    part_is_not_negative(it, it.ground, stretch)
+  }
 
   stretch.total(position => @sectors.sum(sector => sector.share(sector.ground, position)))
 }
@@ -213,6 +218,7 @@ fn Sector.is_cut_by(self, stretch: Stretch) -> Bool {
 pub fn Comparison.margin(self, stretch: Stretch) -> Size {
   // It's 3 cm over the ground compared, and rounding adds at most 3 m³ to that.
   claim if stretch.lap == @lap { 0 <= result - @ground(stretch) * 3 / 100 <= 3 }
+  claim never panics
 
   cuts = @sectors.count(sector => sector.is_cut_by(stretch))
   proof if stretch.lap == @lap { two_cuts_at_most(@sectors, stretch) }

@@ -20,6 +20,9 @@ pub table Verdict | label: Str                 | short_label: Str {
 pub data Finding { from: Date, to: Date, volume: Int, margin: Size }
 
 pub fn Finding.new(comparison: Comparison, stretch: Stretch) -> Finding {
+  claim result.from == comparison.from and result.to == comparison.to
+  claim result.volume == comparison.volume(stretch) and result.margin == comparison.margin(stretch)
+
   Finding {
     from: comparison.from,
     to: comparison.to,
@@ -38,12 +41,36 @@ pub data Judgment { verdict: Verdict, checks: List<Finding> = [], follow_up: Fin
 
 // The comparison of two chosen surveys, and the same-season comparisons that bear on it.
 pub type Evidence { pub readonly chosen: Comparison, pub readonly yearly: List<Comparison> }
-  claim every it in @yearly { is_same_season_later(it.from, it.to) }
+  claim every it in @yearly {
+    is_same_season_later(it.from, it.to) and have_same_lines(it, @chosen)
+  }
+
+// Whether this is what comes of comparing two of the islet's surveys, in the same season of
+// different years.
+pub spec fn is_from_two_years(comparison: Comparison, islet: Islet) -> Bool {
+  any earlier in islet.surveys {
+    any later in islet.surveys {
+      is_same_season_later(earlier.date, later.date)
+        and compare(islet, earlier, later) returns _
+        and compare(islet, earlier, later) == comparison
+    }
+  }
+}
 
 pub fn Evidence.new(islet: Islet, from: Survey, to: Survey) -> Evidence {
-  claim every it in result.yearly {
-    (any survey in islet.surveys { survey.date == it.from })
-      and any survey in islet.surveys { survey.date == it.to }
+  claim result.chosen == compare(islet, from, to)
+
+  // Each yearly comparison has the figures of two of the islet's surveys, as well as their dates.
+  claim every it in result.yearly { is_from_two_years(it, islet) }
+
+  // No same-season pair is left out that begins on the first date, or in the second date's season.
+  claim every earlier in islet.surveys {
+    every later in islet.surveys {
+      if is_same_season_later(earlier.date, later.date)
+          and (earlier.date == from.date or is_same_season_later(earlier.date, to.date)) {
+        any it in result.yearly { it.from == earlier.date and it.to == later.date }
+      }
+    }
   }
 
   var yearly = List<Comparison>()
@@ -61,14 +88,38 @@ pub fn Evidence.new(islet: Islet, from: Survey, to: Survey) -> Evidence {
 
 // Compares a survey with the earliest one from its time of year, which takes the swing out.
 pub fn compare_in_season(islet: Islet, survey: Survey) -> Comparison {
+  claim result.to == survey.date
+  claim result.from == survey.date or is_same_season_later(result.from, survey.date)
+
   earliest: read Survey? =
     islet.surveys.first_where(it => is_same_season_later(it.date, survey.date))
   compare(islet, earliest else survey, survey)
 }
 
+spec fn have_same_lines(one: Comparison, other: Comparison) -> Bool {
+  one.lap == other.lap and one.sections.size == other.sections.size == other.sectors.size
+}
+
+// Whether `other` compared two lines, and three quarters of the ground that `chosen` did on them.
+spec fn takes_in(other: Comparison, chosen: Comparison, one: Int, next: Int) -> Bool {
+  (some(near), some(far)) = (chosen.sections[one], chosen.sections[next]) else return false
+  (some(other_near), some(other_far)) =
+    (other.sections[one], other.sections[next]) else return false
+  4 * (near.width_in_common(other_near) + far.width_in_common(other_far))
+    >= 3 * (near.width + far.width)
+}
+
 // A comparison can't speak for the chosen one if it missed a sector of the stretch, or took in less
 // than three quarters of the same ground there. The change might be on the ground that it left out.
 pub fn covers(other: Comparison, chosen: Comparison, stretch: Stretch) -> Bool {
+  claim if stretch.lap == chosen.lap and have_same_lines(other, chosen) {
+    result == every i, sector in chosen.sectors {
+      if sector.ground > 0 and sector.overlap(stretch) > 0 {
+        takes_in(other, chosen, i, (i + 1) % chosen.sections.size)
+      }
+    }
+  }
+
   for i, sector in chosen.sectors {
     if not sector.is_compared() or sector.meters_in(stretch) == 0 { continue }
     (some(near), some(far)) = chosen.ends_of(i) else panic("a compared sector has both its ends")
@@ -149,4 +200,28 @@ pub fn Evidence.judge(self, stretch: Stretch) -> Judgment {
   checks = choose_checks(findings, @chosen.from, @chosen.to)
   latest = follow_up(findings, checks)
   Judgment { verdict: weigh(Finding(@chosen, stretch), checks, latest), checks, follow_up: latest }
+}
+
+// Whether two of the islet's surveys, in the same season of different years, show this stretch
+// losing more than its margin.
+pub spec fn has_retreated(islet: Islet, stretch: Stretch) -> Bool {
+  any it: Comparison {
+    is_from_two_years(it, islet) and it.volume(stretch) < -it.margin(stretch)
+  }
+}
+
+// This goes all the way from the islet's record to the verdict.
+pub proof fn lasting_takes_two_years(islet: Islet, from: Survey, to: Survey, stretch: Stretch) {
+  claim if Evidence(islet, from, to) returns evidence and evidence.judge(stretch) returns judgment {
+    if judgment.verdict == :lasting { has_retreated(islet, stretch) }
+  }
+
+  if Evidence(islet, from, to) returns evidence and evidence.judge(stretch) returns judgment {
+    if judgment.verdict == :lasting {
+      check = judgment.checks[0]
+      prove any it in evidence.yearly { check == Finding(it, stretch) }
+      prove any it in evidence.yearly { check.volume == it.volume(stretch) }
+      prove any it in evidence.yearly { it.volume(stretch) < -it.margin(stretch) }
+    }
+  }
 }

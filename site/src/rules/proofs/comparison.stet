@@ -41,3 +41,8 @@ proof fn parts_stay_within_error(sectors: [Sector], stretch: Stretch) {
     part_stays_within_error(last, stretch)
   }
 }
+
+proof fn part_is_not_negative(sector: Sector, amount: Amount, stretch: Stretch) {
+  require amount >= 0
+  claim sector.part(amount, stretch) >= 0
+}
