@@ -100,9 +100,9 @@ spec fn have_same_lines(one: Comparison, other: Comparison) -> Bool {
   one.lap == other.lap and one.sections.size == other.sections.size == other.sectors.size
 }
 
-// Whether `other` compared two lines, and three quarters of the ground that `chosen` did on them.
+// If `chosen` compared both of these lines, so did `other`, over three quarters of the same ground.
 spec fn takes_in(other: Comparison, chosen: Comparison, one: Int, next: Int) -> Bool {
-  (some(near), some(far)) = (chosen.sections[one], chosen.sections[next]) else return false
+  (some(near), some(far)) = (chosen.sections[one], chosen.sections[next]) else return true
   (some(other_near), some(other_far)) =
     (other.sections[one], other.sections[next]) else return false
   4 * (near.width_in_common(other_near) + far.width_in_common(other_far))
@@ -114,15 +114,13 @@ spec fn takes_in(other: Comparison, chosen: Comparison, one: Int, next: Int) -> 
 pub fn covers(other: Comparison, chosen: Comparison, stretch: Stretch) -> Bool {
   claim if stretch.lap == chosen.lap and have_same_lines(other, chosen) {
     result == every i, sector in chosen.sectors {
-      if sector.ground > 0 and sector.overlap(stretch) > 0 {
-        takes_in(other, chosen, i, (i + 1) % chosen.sections.size)
-      }
+      if sector.overlap(stretch) > 0 { takes_in(other, chosen, i, (i + 1) % chosen.sections.size) }
     }
   }
 
   for i, sector in chosen.sectors {
-    if not sector.is_compared() or sector.meters_in(stretch) == 0 { continue }
-    (some(near), some(far)) = chosen.ends_of(i) else panic("a compared sector has both its ends")
+    if sector.meters_in(stretch) == 0 { continue }
+    (some(near), some(far)) = chosen.ends_of(i) else continue
     (some(other_near), some(other_far)) = other.ends_of(i) else return false
     in_common = near.width_in_common(other_near) + far.width_in_common(other_far)
     if in_common * 4 < (near.width + far.width) * 3 { return false }
@@ -135,6 +133,9 @@ pub fn covers(other: Comparison, chosen: Comparison, stretch: Stretch) -> Bool {
 // just past the other date if it can, and otherwise has to come within a year of it.
 fn choose_checks(findings: [Finding], from: Date, to: Date) -> List<Finding> {
   claim every check in result { findings.has(check) }
+  claim if any it in findings { it.from == from and it.to >= to } {
+    any check in result { check.from == from and check.to >= to }
+  }
 
   var checks = List<Finding>()
   forward = findings.first_where(it => it.from == from and it.to >= to)
@@ -146,7 +147,20 @@ fn choose_checks(findings: [Finding], from: Date, to: Date) -> List<Finding> {
   checks
 }
 
+// Whether a comparison begins where one of the checks does, and ends after them all.
+spec fn carries_on(checks: [Finding], from: Date, to: Date) -> Bool {
+  (any check in checks { check.from == from }) and every check in checks { check.to < to }
+}
+
 fn follow_up(findings: [Finding], checks: [Finding]) -> Finding? {
+  claim if result is some(last) {
+    findings.has(last) and carries_on(checks, last.from, last.to)
+  }
+
+  claim every it in findings {
+    if carries_on(checks, it.from, it.to) { result is some(last) and last.to >= it.to }
+  }
+
   later = findings.filter(it => {
     checks.any(check => it.from == check.from) and checks.all(check => it.to > check.to)
   })
@@ -169,11 +183,31 @@ fn weigh(change: Finding, checks: [Finding], latest: Finding?) -> Verdict {
   }
 }
 
+fn Evidence.findings_on(self, stretch: Stretch) -> List<Finding> {
+  claim every found in result {
+    any it in @yearly {
+      found == Finding(it, stretch) and covers(it, @chosen, stretch)
+    }
+  }
+
+  claim every it in @yearly {
+    if covers(it, @chosen, stretch) { result.has(Finding(it, stretch)) }
+  }
+
+  var findings = List<Finding>()
+  for comparison in @yearly {
+    if covers(comparison, @chosen, stretch) { findings.push(Finding(comparison, stretch)) }
+  }
+
+  findings
+}
+
 pub fn Evidence.judge(self, stretch: Stretch) -> Judgment {
   // Every check is a real comparison of this stretch, in the same season of different years.
   claim every check in result.checks {
-    is_same_season_later(check.from, check.to)
-      and any it in @yearly { check == Finding(it, stretch) }
+    is_same_season_later(check.from, check.to) and any it in @yearly {
+      check == Finding(it, stretch) and covers(it, @chosen, stretch)
+    }
   }
 
   // Retreat is called lasting only if there are such checks, and each lost more than its margin.
@@ -188,15 +222,50 @@ pub fn Evidence.judge(self, stretch: Stretch) -> Judgment {
       and every check in result.checks { check.volume >= -check.margin }
   }
 
+  // There's a verdict just when half of the stretch was compared. Unless it's too early to say, the
+  // checks reach both dates.
+  spec is_measured = @chosen.meters_compared(stretch) * 2 >= stretch.length
+  claim (result.verdict != :unmeasured) == is_measured
+  claim result.verdict is :unmeasured | :too_early
+    or ((any check in result.checks { check.from <= @chosen.from })
+      and any check in result.checks { check.to >= @chosen.to })
+
+  // The follow-up is the latest comparison that carries a check on. A retreat that has filled in by
+  // then isn't lasting, and no other is called recovered.
+  claim every it in @yearly {
+    if covers(it, @chosen, stretch) and carries_on(result.checks, it.from, it.to) {
+      result.follow_up is some(last) and last.to >= it.to
+    }
+  }
+
+  claim if result.follow_up is some(last) {
+    carries_on(result.checks, last.from, last.to) and any it in @yearly {
+      last == Finding(it, stretch) and covers(it, @chosen, stretch)
+    }
+  }
+
+  spec has_filled_in = result.follow_up is some(last) and last.volume >= -last.margin
+  claim if result.verdict is :lasting | :recovered {
+    (result.verdict == :recovered) == has_filled_in
+  }
+
+  // A real retreat does get called lasting: one that shows in every year that covers the stretch,
+  // when one of those runs from the first date to the second or beyond.
+  claim if is_measured
+      and (any it in @yearly {
+        it.from == @chosen.from and it.to >= @chosen.to and covers(it, @chosen, stretch)
+      })
+      and every it in @yearly {
+        if covers(it, @chosen, stretch) { it.volume(stretch) < -it.margin(stretch) }
+      } {
+    result.verdict == :lasting
+  }
+
   if @chosen.meters_compared(stretch) * 2 < stretch.length {
     return Judgment { verdict: :unmeasured }
   }
 
-  var findings = List<Finding>()
-  for comparison in @yearly {
-    if covers(comparison, @chosen, stretch) { findings.push(Finding(comparison, stretch)) }
-  }
-
+  findings = @findings_on(stretch)
   checks = choose_checks(findings, @chosen.from, @chosen.to)
   latest = follow_up(findings, checks)
   Judgment { verdict: weigh(Finding(@chosen, stretch), checks, latest), checks, follow_up: latest }
