@@ -1,12 +1,74 @@
 // Judges the shore sector by sector, and joins neighbors that get the same verdict.
+import ./comparison { Sector }
+import ./islet { Islet, Survey }
 import ./stretch { Stretch }
 import ./verdict { Evidence, Judgment, Verdict }
 
-pub data Run { stretch: Stretch, verdict: Verdict }
+// Only this file makes one, so the band and the map can show no verdict but those of `runs_of`.
+pub type Run { pub readonly stretch: Stretch, pub readonly verdict: Verdict }
+
+spec fn stretch_of(sector: Sector, lap: Size) -> Stretch {
+  require sector.end() <= lap
+
+  Stretch { start: sector.start, length: sector.width, lap }
+}
+
+// Whether the run has none of the sector, or else has all of it, and its verdict.
+spec fn Run.is_true_of(self, sector: Sector, evidence: Evidence) -> Bool {
+  require sector.end() <= evidence.chosen.lap
+
+  own = stretch_of(sector, evidence.chosen.lap)
+  sector.overlap(@stretch) == 0
+    or (sector.overlap(@stretch) == sector.width
+      and evidence.judge(own) returns _
+      and evidence.judge(own).verdict == @verdict)
+}
 
 pub fn runs_of(evidence: Evidence) -> List<Run> {
+  spec sectors = evidence.chosen.sectors
+
+  // Each sector of a run got that verdict when it was judged by itself.
+  claim every run in result {
+    every sector in sectors { run.is_true_of(sector, evidence) }
+  }
+
+  // The runs take in every sector, and go round the islet just once.
+  claim every run in result {
+    run.stretch.lap == evidence.chosen.lap and run.stretch.length > 0
+  }
+
+  claim every sector in sectors {
+    any run in result { sector.overlap(run.stretch) > 0 }
+  }
+
+  claim result.sum(run => run.stretch.length) == evidence.chosen.lap
+
   var runs = List<Run>()
-  for sector in evidence.chosen.sectors {
+  for done, sector in evidence.chosen.sectors {
+    spec reached = if done == 0 { 0 } else { sectors[done - 1].end() }
+
+    invariant runs.sum(run => run.stretch.length) == reached
+    invariant (runs.size == 0) == (done == 0)
+    invariant if done > 0 {
+      runs[0].stretch.start == 0
+        and runs[runs.size - 1].stretch.start + runs[runs.size - 1].stretch.length == reached
+    }
+
+    invariant every run in runs {
+      run.stretch.lap == evidence.chosen.lap
+        and run.stretch.length > 0
+        and run.stretch.start + run.stretch.length <= reached
+    }
+
+    invariant every i in 1..runs.size { runs[0].stretch.length <= runs[i].stretch.start }
+    invariant every run in runs {
+      every it in sectors { run.is_true_of(it, evidence) }
+    }
+
+    invariant every it in sectors[..done] {
+      any run in runs { it.overlap(run.stretch) > 0 }
+    }
+
     stretch = Stretch { start: sector.start, length: sector.width, lap: evidence.chosen.lap }
     verdict = evidence.judge(stretch).verdict
     if edit runs.last() is some(last) and last.verdict == verdict {
@@ -25,24 +87,58 @@ pub fn runs_of(evidence: Evidence) -> List<Run> {
   runs
 }
 
+// This goes all the way from the islet's record to the band and the map.
+pub proof fn a_lasting_run_takes_two_years(islet: Islet, from: Survey, to: Survey) {
+  claim if Evidence(islet, from, to) returns evidence and runs_of(evidence) returns runs {
+    every run in runs {
+      every sector in evidence.chosen.sectors {
+        if run.verdict == :lasting and sector.overlap(run.stretch) > 0 {
+          verdict.has_retreated(islet, stretch_of(sector, evidence.chosen.lap))
+        }
+      }
+    }
+  }
+
+  if Evidence(islet, from, to) returns evidence {
+    prove every sector in evidence.chosen.sectors {
+      own = stretch_of(sector, evidence.chosen.lap)
+      if evidence.judge(own) returns judgment {
+        judgment.verdict != :lasting or verdict.has_retreated(islet, own)
+      }
+    } by {
+      verdict.lasting_takes_two_years(islet, from, to, stretch_of(sector, evidence.chosen.lap))
+    }
+  }
+}
+
 // The lasting retreat that lost the most, which is what someone would want to see first.
 pub fn worst_retreat(runs: [Run], evidence: Evidence) -> Stretch? {
+  claim (result is none) == every run in runs { run.verdict != :lasting }
+  claim if result is some(worst) {
+    any run in runs { run.stretch == worst and run.verdict == :lasting }
+  }
+
   retreats = runs.filter(run => run.verdict == :lasting).map(run => run.stretch)
   retreats.min_by(stretch => evidence.chosen.volume(stretch))
 }
 
 // How much of a stretch is in runs that have this verdict.
 pub fn meters_with(verdict: Verdict, runs: [Run], stretch: Stretch) -> Int {
-  pieces = runs.filter(run => run.verdict == verdict).flat_map(run => run.stretch.cut_at([0]))
-  pieces.sum(piece => stretch.meters_of(piece.start, piece.start + piece.length))
+  claim if every run in runs { run.stretch.lap == stretch.lap } {
+    result
+      == runs.sum(run => if run.verdict == verdict { stretch.overlap_with(run.stretch) } else { 0 })
+  }
+
+  runs.sum(run => if run.verdict == verdict { stretch.meters_in_common(run.stretch) } else { 0 })
 }
 
 // A stretch that takes in both ends of a swing is level as a whole, but it's still a swing.
 pub fn judge_with_parts(evidence: Evidence, runs: [Run], stretch: Stretch) -> Judgment {
   spec whole = evidence.judge(stretch)
-  claim result.checks == whole.checks
+  claim result.checks == whole.checks and result.follow_up == whole.follow_up
   claim result.verdict == whole.verdict
     or (whole.verdict == :steady and result.verdict == :seasonal)
+  claim result.verdict == whole.verdict or any run in runs { run.verdict == :seasonal }
 
   var judgment = evidence.judge(stretch)
   (swinging, steady) = (meters_with(:seasonal, runs, stretch), meters_with(:steady, runs, stretch))

@@ -93,6 +93,19 @@ pub fn Stretch.meters_of(self, from: Int, to: Int) -> Int {
   @total(position => position.clamp(from, to))
 }
 
+// Each stretch may run on into the next lap, so the other is looked for a lap back and a lap on
+// too.
+pub spec fn Stretch.overlap_with(self, other: Stretch) -> Int {
+  (from, to) = (other.start, other.start + other.length)
+  @overlap(from, to) + max(min(to - @lap, @start + @length) - @start, 0)
+}
+
+pub fn Stretch.meters_in_common(self, other: Stretch) -> Int {
+  claim if other.lap == @lap { result == @overlap_with(other) }
+
+  other.total(position => @meters_of(0, position))
+}
+
 // The cursors can't pass each other, so both of these leave from one meter to one lap.
 pub fn Stretch.with_end_moved(self, meters: Int) -> Stretch {
   claim result.start == @start and result.length >= 1

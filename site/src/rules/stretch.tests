@@ -8,6 +8,13 @@ test "a stretch over the seam takes in both ends of the strip" {
   expect over_seam.rest() == Stretch { start: 30, length: 50, lap: 100 }
 }
 
+test "two stretches have in common the meters that both hold" (one: (u8, u8), other: (u8, u8)) {
+  first = Stretch { start: one.0, length: one.1, lap: 256 }
+  second = Stretch { start: other.0, length: other.1, lap: 256 }
+  meters = List.filled_by(256, meter => meter).count(it => first.has(it) and second.has(it))
+  expect first.meters_in_common(second) == meters
+}
+
 test "the cursors stop before they pass each other, either way round" {
   expect over_seam.with_end_moved(-500).length == 1
   expect over_seam.with_end_moved(500).length == 100
