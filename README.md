@@ -43,6 +43,7 @@ Everything that's drawn, typed, saved or read from a file is only tested. The pa
 - The margin is 3 cm of height over the ground compared, and a cubic meter of rounding for each sector that a cursor cuts. It doesn't allow for what happens between lines. Arrows to or from a change within the margin aren't drawn, though that sand is counted.
 - The seasons are November to April and May to October. Two surveys match if they're also within a calendar month of the same time of year. So January and the next December match, while December and the next January don't.
 - A same-season comparison counts only if it covers, in each sector of the stretch, three quarters of the very ground that the chosen dates share. There's no verdict if the chosen dates cover less than half of the stretch's length.
+- A retreat has recovered if the latest same-season survey since is back within the margin. If that survey matches the starts of both comparisons, it's measured from the earlier.
 - Pairing is bookkeeping, and doesn't show that the same grains moved. “Left the shore” means that it left the measured beach, which includes going past the end of a line.
 - A survey is one date. An islet has 3 to 100 lines, and readings go by their line's name, so renaming a line drops them, after a warning.
 

@@ -222,6 +222,11 @@ pub fn Evidence.judge(self, stretch: Stretch) -> Judgment {
       and every check in result.checks { check.volume >= -check.margin }
   }
 
+  // Nobody is told that a beach is building unless each check gained more than its margin.
+  claim if result.verdict == :building {
+    every check in result.checks { check.volume > check.margin }
+  }
+
   // There's a verdict just when half of the stretch was compared. Unless it's too early to say, the
   // checks reach both dates.
   spec is_measured = @chosen.meters_compared(stretch) * 2 >= stretch.length

@@ -57,6 +57,16 @@ test "a retreat that later filled in isn't lasting" {
   expect verdict_on([0, 0, -40, -20, -10], 0, 2) == :lasting
 }
 
+test "a survey that carries on both checks is measured from the earlier of their starts" {
+  var islet = islet_of([100, 100, 100])
+  visits = [
+    ("2020-07-01", 4), ("2021-05-01", 2), ("2021-07-01", 0), ("2022-06-01", -2), ("2023-06-01", 0),
+  ]
+  for (date, height) in visits { add_survey(edit islet, date, [height, height, height]) }
+  judgment = judged(islet, 1, 2)
+  expect judgment.verdict == :lasting and judgment.follow_up?.from == day("2020-07-01")
+}
+
 test "a later storm isn't blamed on an earlier swing" {
   expect verdict_on([0, -50, 0, -50, -90, -140], 0, 1) == :seasonal
 }
@@ -130,4 +140,95 @@ test "a change within survey error is steady on any stretch, however the cursors
       expect evidence.judge(Stretch { start, length, lap: 300 }).verdict == :steady
     }
   }
+}
+
+// A survey that comes this many months after the last. It finds the whole beach this many times 2
+// cm high, and one that's partial misses two of the three lines.
+type Months = Int where 1 <= it <= 13
+type Level = Int where -3 <= it <= 3
+data Visit { months_on: Months, level: Level, is_partial: Bool }
+
+// The model knows a survey by its month, counted from January 2020.
+data Seen { month: Int, height: Int, is_partial: Bool }
+
+fn first_of(month: Int) -> Text { "{2020 + month / 12}-{(month % 12 + 1).zero_pad(2)}-01" }
+
+fn is_a_match(earlier: Seen, later: Seen) -> Bool {
+  are_trades = [earlier, later].map(it => 4 <= it.month % 12 <= 9)
+  is_years_on = any years in 1..20 { (later.month - earlier.month - 12 * years).abs() <= 1 }
+  are_trades[0] == are_trades[1] and is_years_on and not earlier.is_partial and not later.is_partial
+}
+
+// The nearest match that takes in the other date, or else the nearest that's under a year short.
+fn plain_partner(matches: [Seen], months_short: fn(Seen) -> Int) -> Seen? {
+  matches
+    .filter(it => months_short(it) < 12)
+    .min_by(it => (months_short(it) > 0, months_short(it).abs()))
+}
+
+fn plain_checks(seen: [Seen], from: Seen, to: Seen) -> List<(Seen, Seen)> {
+  if from.is_partial or to.is_partial { return [] }
+  forward = plain_partner(seen.filter(it => is_a_match(from, it)), it => to.month - it.month)
+  backward = plain_partner(seen.filter(it => is_a_match(it, to)), it => it.month - from.month)
+  var checks = List<(Seen, Seen)>()
+  if forward is some(later) { checks.push((from, later)) }
+  if backward is some(earlier) and not checks.has((earlier, to)) { checks.push((earlier, to)) }
+  checks
+}
+
+fn plain_verdict(seen: [Seen], from: Seen, to: Seen) -> Verdict {
+  if from.is_partial or to.is_partial { return :unmeasured }
+  checks = plain_checks(seen, from, to)
+  if checks.all(it => it.0.month > from.month) or checks.all(it => it.1.month < to.month) {
+    return :too_early
+  }
+
+  rises = checks.map(((earlier, later)) => later.height - earlier.height)
+  if rises.all(rise => rise > 3) { return :building }
+  if rises.all(rise => rise.abs() <= 3) {
+    return if (to.height - from.height).abs() <= 3 { :steady } else { :seasonal }
+  }
+
+  if rises.any(rise => rise >= -3) { return :mixed }
+  for since in reverse seen {
+    if checks.any(it => it.1.month >= since.month) { break }
+    starts = checks.map(it => it.0).filter(it => is_a_match(it, since))
+    start = starts.min_by(it => it.month) else continue
+    return if since.height - start.height >= -3 { :recovered } else { :lasting }
+  }
+
+  :lasting
+}
+
+test "the checks and the verdict agree with a plain model, for any two dates" (visits: [Visit; 8]) {
+  var islet = islet_of([100, 100, 100]), seen = List<Seen>(), month = 0
+  for visit in visits {
+    month += visit.months_on
+    height = visit.level * 2
+    is_partial = visit.is_partial and visit.level == 1
+    seen.push(Seen { month, height, is_partial })
+    add_survey(
+      edit islet,
+      first_of(month),
+      if is_partial { [height, none, none] } else { [height, height, height] },
+    )
+  }
+
+  for to in 1..seen.size {
+    for from in 0..to {
+      judgment = judged(islet, from, to)
+      expect judgment.checks.map(it => "{it.from} {it.to} {it.volume}")
+        == plain_checks(seen, seen[from], seen[to]).map(((earlier, later)) => {
+          "{first_of(earlier.month)} {first_of(later.month)} {30 * (later.height - earlier.height)}"
+        })
+
+      expect judgment.verdict == plain_verdict(seen, seen[from], seen[to])
+    }
+  }
+}
+
+test "a row that takes the seasons out goes back to the first survey of its season" {
+  islet = surveyed([0, -50, -10, -60, -30])
+  rows = islet.surveys.map(survey => compare_in_season(islet, survey))
+  expect rows.map(row => row.volume(Stretch.whole(300))) == [0, 0, -300, -300, -900]
 }
