@@ -34,3 +34,50 @@ test "readings go with a line that's removed, and stay with the others" {
   islet.set_lines(islet_of([10, 20, 30]).lines)
   expect contents(islet) == ["2025-02-01 B"] and islet.lap() == 60
 }
+
+// With so few days and lines, one step often meets what another left.
+type Day = Int where 1 <= it <= 4
+type Marker = a | b | c | d
+
+type Step =
+  | record(Day, Marker, i8)
+  | erase(Day, Marker)
+  | erase_survey(Day)
+  | set_lines(without: Marker)
+
+fn date_of(number: Day) -> Date { day("2024-0{number}-01") }
+fn name_of(marker: Marker) -> Text { marker.name.upper_ascii() }
+
+test "an edit changes the readings that it names, and no others" (steps: List<Step>) {
+  all_lines = islet_of([10, 10, 10, 10]).lines
+  var islet = islet_of([10, 10, 10, 10]), model = Map<(Int, Text), Profile>()
+  for step in steps {
+    match step {
+      :record(number, marker, height) => {
+        profile = profile_of([(0, Int(height))])
+        islet.record(date_of(number), name_of(marker), profile)
+        model[(number, name_of(marker))] = profile
+      }
+      :erase(number, marker) => {
+        islet.erase(date_of(number), name_of(marker))
+        model.retain((at, _) => at != (number, name_of(marker)))
+      }
+      :erase_survey(number) => {
+        islet.erase_survey(date_of(number))
+        model.retain((at, _) => at.0 != number)
+      }
+      :set_lines(without) => {
+        islet.set_lines(all_lines.filter(line => line.name != name_of(without)))
+        model.retain((at, _) => at.1 != name_of(without))
+      }
+    }
+
+    var kept = Map<(Int, Text), Profile>()
+    for survey in islet.surveys {
+      expect survey.profiles.size > 0
+      for name, profile in survey.profiles { kept[(survey.date.month, name)] = profile }
+    }
+
+    expect kept == model
+  }
+}

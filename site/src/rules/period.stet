@@ -12,6 +12,15 @@ pub fn Period.indexes(self, surveys: [Survey]) -> (Size, Size) {
   claim result.1 < surveys.size
   claim result.0 < result.1 or (surveys.size == 1 and result.0 == 0)
 
+  // Two dates that are in the record, and in order, are the ones that are compared.
+  claim every to, later in surveys {
+    every from in 0..to {
+      if surveys[from].date == @from and later.date == @to and surveys.all_distinct(it => it.date) {
+        result == (from, to)
+      }
+    }
+  }
+
   if surveys.size == 1 { return (0, 0) }
   to = max(surveys.find_where(survey => survey.date == @to) else (surveys.size - 1), 1)
   from = surveys.find_where(survey => survey.date == @from) else 0
