@@ -1,5 +1,6 @@
 import test_tabs { BrowserTab, css }
 import ../page_helpers { open_with, select, small_islet }
+import ../rules/helpers { add_survey }
 
 with test_tabs
 
@@ -25,4 +26,17 @@ test "a piece that wasn't compared has no figures" {
     "C to D | no data | no data | no data | no data | no data | 200",
     "D to E | −70 | −50 | 0 | −20 | 0 | 100",
   ]
+}
+
+test "a gain that no loss explains has arrived, in the ledger and in the totals" {
+  var islet = small_islet()
+  add_survey(edit islet, "2026-02-01", [0, -10, 0, 30, 0, 0])
+  tab = open_with(islet)
+  select(tab, 100, 500)
+  expect rows_in(tab, 6) == [
+    "B to C | −50 | −50 | 0 | 0 | 100",
+    "C to D | +300 | +100 | 0 | +200 | 200",
+    "D to E | +150 | 0 | 0 | +150 | 100",
+  ]
+  expect tab.texts(css(".fates dd:not(.bar)")) == ["−50", "0", "+100", "+350"]
 }

@@ -1,6 +1,6 @@
 import test_tabs { BrowserTab, css, open_tab }
 import ../page_helpers { open_with, scale_of, small_islet }
-import ../rules/helpers { add_survey }
+import ../rules/helpers { add_survey, islet_of }
 
 with test_tabs
 
@@ -64,6 +64,24 @@ test "the bars show each sector's volume, and the arrows run from losses to gain
   tips = tab.bounding_boxes(in_budget(".head"))
     .map(box => ((box.x + box.width / 2.0 - seam) / scale).round())
   expect tips == [-100.0, 550.0]
+}
+
+test "a loss near shore that wasn't compared isn't drawn as having left" {
+  tab = open_with(small_islet())
+  tab.click("To 15 Nov 2024")
+  expect tab.count(in_budget("[data-fate=untraced]")) == 1
+  expect tab.count(in_budget("[data-fate=left]")) == 0
+}
+
+test "the reach on the slider is the one that's used, to the meter" {
+  // A loss ends at B, and a gain begins at C, this far on.
+  (gap, reach, arrows) = each((1, "0", 0), (50, "50", 1), (51, "50", 0))
+  var islet = islet_of([100, gap, 100, 100, 500, 100])
+  add_survey(edit islet, "2024-02-01", [0, 0, 0, 0, 0, 0])
+  add_survey(edit islet, "2025-02-01", [-20, 0, 0, 20, 0, 0])
+  tab = open_with(islet)
+  tab.type(css(".reach input"), reach)
+  expect tab.count(in_budget(".head")) == arrows
 }
 
 test "a longer reach pairs more of the losses" {

@@ -30,6 +30,8 @@ test "nothing is called lasting within the first year" {
   tab = open_with(islet)
   expect verdict_in(tab) == "Too early to say" and checks_in(tab) == []
   expect tab.texts(css(".band [data-lap='0'] text")) == ["Too early to say"]
+  expect tab.count(css(".map [data-verdict=too_early]")) == 1
+  expect tab.count(css("[data-verdict=lasting]")) == 0
 }
 
 test "the band joins sectors over the seam, and a click on it totals the run" {
@@ -54,6 +56,12 @@ test "a stretch that's level as a whole doesn't hide a retreat inside it" {
   tab.click("Whole shore")
   expect verdict_in(tab) == "Steady"
   expect tab.is_visible("But 300 m of this stretch is in lasting retreat.")
+
+  // The retreat runs from F over the seam to B, and only what's between the cursors counts.
+  select(tab, 750, 1250)
+  expect tab.is_visible("But 150 m of this stretch is in lasting retreat.")
+  select(tab, 100, 500)
+  expect tab.count(css(".caution")) == 0
 }
 
 test "a retreat that has filled in since shows the survey that says so" {
@@ -88,4 +96,15 @@ test "a stretch that holds both ends of a swing is a swing, though its total is 
   expect tab.texts(css(".net")) == ["0 m³"] and verdict_in(tab) == "Seasonal swing"
   tab.click("From 1 Aug 2024")
   expect verdict_in(tab) == "Steady"
+}
+
+test "a level stretch isn't called a swing if it holds a retreat as well" {
+  var islet = islet_of([100, 100, 100, 100, 100, 100, 100, 100])
+  add_survey(edit islet, "2024-02-01", [0, 0, 0, 0, 0, 0, 0, 0])
+  add_survey(edit islet, "2024-08-01", [-10, 0, 10, 0, -20, 0, 20, 0])
+  add_survey(edit islet, "2025-02-01", [-10, 0, 10, 0, 0, 0, 0, 0])
+  tab = open_with(islet)
+  tab.click("To 1 Aug 2024")
+  tab.click("Whole shore")
+  expect tab.count(css(".map [data-verdict=seasonal]")) == 1 and verdict_in(tab) == "Steady"
 }
