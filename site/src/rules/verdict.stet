@@ -289,13 +289,4 @@ pub proof fn lasting_takes_two_years(islet: Islet, from: Survey, to: Survey, str
   claim if Evidence(islet, from, to) returns evidence and evidence.judge(stretch) returns judgment {
     if judgment.verdict == :lasting { has_retreated(islet, stretch) }
   }
-
-  if Evidence(islet, from, to) returns evidence and evidence.judge(stretch) returns judgment {
-    if judgment.verdict == :lasting {
-      check = judgment.checks[0]
-      prove any it in evidence.yearly { check == Finding(it, stretch) }
-      prove any it in evidence.yearly { check.volume == it.volume(stretch) }
-      prove any it in evidence.yearly { it.volume(stretch) < -it.margin(stretch) }
-    }
-  }
 }

@@ -7,7 +7,6 @@ proof fn up_to_grows(entry: Entry, fate: Fate, from: Int, to: Int) {
 
   sector = entry.sector
   (first, last) = (sector.share(sector.volume, from).abs(), sector.share(sector.volume, to).abs())
-  prove first <= last <= sector.volume.abs()
   if sector.volume != 0 {
     scaling_grows(entry.paired, sector.volume.abs(), first, last)
   }

@@ -13,10 +13,7 @@ proof fn two_cuts_at_most(sectors: [Sector], stretch: Stretch) {
   claim starts <= 1 and ends <= 1
   claim sectors.count(it => it.is_cut_by(stretch)) <= starts + ends
 
-  if sectors.last() is some(last) {
-    two_cuts_at_most(sectors[..sectors.size - 1], stretch)
-    prove if last.is_cut_by(stretch) { last.holds(stretch.start) or last.holds(stretch.end()) }
-  }
+  if sectors.last() is some(last) { two_cuts_at_most(sectors[..sectors.size - 1], stretch) }
 }
 
 // A cut costs at most 100 hundredths of a cubic meter in the volume, and 3 in the error allowed.
