@@ -208,9 +208,18 @@ pub fn Sector.meters_in(self, stretch: Stretch) -> Int {
   stretch.meters_of(@start, @start + @width)
 }
 
+// This is much quicker than `meters_in`, and a verdict asks it of every sector in every year.
+pub fn Sector.is_touched_by(self, stretch: Stretch) -> Bool {
+  claim if @end() <= stretch.lap { result == (@overlap(stretch) > 0) }
+
+  past = @start - stretch.start
+  if past >= 0 { return past < stretch.length }
+  past + stretch.lap < stretch.length or (past + @width > 0 and stretch.length > 0)
+}
+
 // Whether a cursor divides what the sector gained or lost, which has to be rounded to do so.
 fn Sector.is_cut_by(self, stretch: Stretch) -> Bool {
-  @is_compared() and 0 < @meters_in(stretch) < @width
+  @is_touched_by(stretch) and @is_compared() and @meters_in(stretch) < @width
 }
 
 // The cubic meters that survey error and rounding alone could account for. A sector that's cut may

@@ -119,7 +119,7 @@ pub fn covers(other: Comparison, chosen: Comparison, stretch: Stretch) -> Bool {
   }
 
   for i, sector in chosen.sectors {
-    if sector.meters_in(stretch) == 0 { continue }
+    if not sector.is_touched_by(stretch) { continue }
     (some(near), some(far)) = chosen.ends_of(i) else continue
     (some(other_near), some(other_far)) = other.ends_of(i) else return false
     in_common = near.width_in_common(other_near) + far.width_in_common(other_far)
