@@ -16,25 +16,33 @@ The page opens on a made-up islet. Nothing in it is a real measurement.
 
 ## The rules that it keeps
 
-The proofs are about the code in site/src/rules, for calls that return.
+The proofs are about the code in site/src/rules, for calls that return. They begin at the islet's record and end at the figures and verdicts that the views are given.
 
 **Surveys are compared only over ground that both measured.**
-- Proved: the pieces of a line that are compared are exactly the ground that both surveys measured, with none counted twice. If a line has no such ground, the sectors on both sides of it are left out and have no volume.
-- Only tested: the arithmetic that turns those pieces into areas and volumes. It's checked against a slow model and against figures worked by hand.
+- Proved: the pieces of a line that are compared are exactly the ground that both surveys measured, with none counted twice. A section's change is the area between the two surveys' beaches on those pieces, and nothing else. So a beach that's nowhere lower on that ground shows no loss, whatever lies outside it. A height between two readings is kept to the millimeter, and comes from both of them, even if the other survey stopped short of one.
+- Proved: each line's change is from the first survey's readings of that line to the second's. A sector is left out, and has no volume, just when one of its two lines has no shared ground. Otherwise its volume is the mean of those lines' changes times its width, to the nearest cubic meter.
 
 **The whole-number volumes of adjoining stretches add up exactly, even across the seam.**
-- Proved: any two adjoining stretches add up to their combined stretch, for the net volume and for each of the shifted, left, untraced and arrived volumes. A full lap, from any start, is the sum of the sectors that lie on it.
-- Only tested: that the sectors are laid end to end round the shore, that a part of a sector gets its fair share, and that the kinds of loss and gain make up the net volume.
+- Proved: any two adjoining stretches add up to their combined stretch, for the net volume and for each of the shifted, left, untraced and arrived volumes. On any stretch, those kinds make up the net volume. So do the pieces that the ledger cuts it into.
+- Proved: the sectors lie end to end round the shore, and a full lap, from any start, is the sum of them all. A stretch gets its fair share of each sector's net volume, to within a cubic meter.
+- Only tested: that a part of a sector gets its fair share of each kind. It's only proved to get between none and all of it.
 
 **Retreat is called lasting only after comparing the same season in different years.**
-- Proved: a verdict of lasting retreat rests on at least one comparison of that stretch between surveys in the same season, 11 or more calendar months apart, and each comparison that it rests on lost more than its margin. A stretch is called seasonal or steady only if such comparisons reach both of its dates and none shows a loss beyond its margin.
-- Only tested: which comparisons are chosen, that a real retreat does get called lasting, and that one which has filled in since doesn't.
+- Proved: two dates match just when the season has come round again, and their months are the same or neighbors.
+- Proved: a stretch is called lasting only if two of the islet's surveys with matching dates show it losing more than its margin. That holds for the verdict on the cursors' stretch, and for each sector of a run on the band and the map. A run has only sectors that got its verdict, and the runs go round the islet once.
+- Proved: each comparison that a lasting verdict rests on lost more than its margin, and the latest one that carries them on hasn't recovered. A stretch is called seasonal or steady only if none of those that it rests on lost more than its margin. Either way, they reach both of its dates, and each takes in three quarters of the chosen dates' ground in every sector.
+- Proved: a retreat does get called lasting if half of the stretch was compared, it shows in every matching pair that covers the stretch, and one of those runs from the first date to the second or beyond.
+- Proved: the margin is 3 cm over the ground compared, and at most 3 m³ more. If no sector of a stretch lost more than 3 cm, neither did the stretch lose more than its margin, wherever the cursors are.
+- Only tested, against plain models: which of the matching pairs are chosen, telling a swing from a steady beach, and adding up the ground that two comparisons have in common. Calling a level stretch a swing because its parts are has only examples.
 
 **Losses are paired with neighboring gains.**
-- Proved: sand is only paired from a loss to a gain within reach, no sector gives more than it lost or takes more than it gained, and every cubic meter is either paired or unpaired. No loss stays unpaired while an unpaired gain is in its reach. A sector's loss isn't classed as having left if any shore in its reach went uncompared.
-- Only tested: measuring the distance between sectors, pairing the nearest first, and that moving the seam changes nothing.
+- Proved: sand is only paired from a loss to a gain within reach, measured the shorter way round. No sector gives more than it lost or takes more than it gained, and every cubic meter is either paired or unpaired. No loss stays unpaired while an unpaired gain is in its reach, and no pairing passes over a nearer loss or gain that stays unpaired.
+- Proved: “Left the shore” counts only unpaired losses, in sectors that the stretch touches, whose whole reach was compared. It counts all of those in the sectors that the stretch holds whole. The other kinds keep to their own sand in the same way, and round the islet, what's lost to neighbors is what's gained from them.
+- Only tested: which of two losses gets a gain that both can reach, and that moving the seam changes nothing.
 
-Everything that's drawn, typed, saved or read from a file is only tested. The page tests read figures and drawings back from a small islet that can be worked by hand.
+**Checked as it runs,** where it isn't proved: a line's readings are in order of distance, the surveys are in order of date, the lines' names differ, and each number is within its limits. A saved islet that breaks one of these is set aside.
+
+Everything that's drawn, typed, saved or read from a file is only tested, and so is passing the right values between the rules and the views. Edits to the record are tested against a plain model. The page tests read figures and drawings back from small islets that can be worked by hand.
 
 ## Choices that the brief left open
 
@@ -49,7 +57,7 @@ Everything that's drawn, typed, saved or read from a file is only tested. The pa
 
 ## The code
 
-site/src/rules has the rules, site/src/drawing turns their answers into shapes, and site/src/views has the markup. The state is in records.stet, study.stet and viewport.stet.
+site/src/rules has the rules and their claims, with the longer proofs in its proofs folder. site/src/drawing turns their answers into shapes, and site/src/views has the markup. The state is in records.stet, study.stet and viewport.stet.
 
     stet prove --thorough
     stet test --thorough --scripts

@@ -268,6 +268,11 @@ pub proof fn cutting_loses_nothing(comparison: Comparison, whole: Stretch, posit
   )
 }
 
+// Whether the sector is outside the stretch, or lost no more than 3 cm over its ground.
+pub spec fn Sector.is_within_error_on(self, stretch: Stretch) -> Bool {
+  @overlap(stretch) == 0 or -@volume * 100 <= @ground * 3
+}
+
 // If no sector of a stretch lost more than 3 cm over its ground, the stretch hasn't lost more than
 // its margin, wherever the cursors are.
 pub proof fn rounding_makes_no_loss(comparison: Comparison, stretch: Stretch) {
@@ -279,8 +284,4 @@ pub proof fn rounding_makes_no_loss(comparison: Comparison, stretch: Stretch) {
   cuts = comparison.sectors.count(it => it.is_cut_by(stretch))
   prove -100 * comparison.volume(stretch) <= 3 * comparison.ground(stretch) + 103 * cuts
   prove 100 * comparison.margin(stretch) + 99 >= 3 * comparison.ground(stretch) + 103 * cuts
-}
-
-pub spec fn Sector.is_within_error_on(self, stretch: Stretch) -> Bool {
-  @overlap(stretch) == 0 or -@volume * 100 <= @ground * 3
 }
