@@ -1,6 +1,7 @@
 import test_tabs { BrowserTab, css }
 import ../page_helpers { open_with, scale_of, select, small_islet, x_of }
-import ../rules/helpers { add_survey, islet_of }
+import ../rules/helpers { add_survey, day, islet_of, profile_of }
+import ../rules/islet { Islet }
 
 with test_tabs
 
@@ -107,4 +108,90 @@ test "a level stretch isn't called a swing if it holds a retreat as well" {
   tab.click("To 1 Aug 2024")
   tab.click("Whole shore")
   expect tab.count(css(".map [data-verdict=seasonal]")) == 1 and verdict_in(tab) == "Steady"
+}
+
+// Reads every line every 10 m, on the 12th of the month, and finds it this many millimeters high.
+fn add_readings(edit islet: Islet, month: Str, height: Int, out_to: Int = 40) {
+  profile = profile_of(List.filled_by(out_to / 10 + 1, i => (10 * i, height)))
+  for line in ["A", "B", "C"] { islet.record(day("{month}-12"), line, profile) }
+}
+
+// On the whole of this shore, each centimeter is 120 m³ and the margin is 360.
+fn beach_of(visits: [(Str, Int)]) -> Islet {
+  var islet = islet_of([100, 100, 100])
+  for (month, height) in visits { add_readings(edit islet, month, height) }
+  islet
+}
+
+fn half_yearly(heights: [Int]) -> Islet {
+  months = ["2024-02", "2024-08", "2025-02", "2025-08", "2026-02"]
+  beach_of(List.filled_by(heights.size, i => (months[i], heights[i])))
+}
+
+fn open_to(islet: Islet, month: Str) -> BrowserTab {
+  tab = open_with(islet)
+  tab.click("To 12 {month}")
+  tab
+}
+
+// The card, the band and the map all have to give this verdict, on the whole shore.
+fn expect_everywhere(tab: BrowserTab, net: Str, label: Str, name: Str) {
+  expect tab.is_visible("The whole shore") and tab.texts(css(".net")) == [net]
+  expect verdict_in(tab) == label
+  expect tab.texts(css(".band [data-lap='0'] text")) == [label]
+  expect tab.count(css(".map .run")) == 1
+    and tab.attribute(css(".map .run"), "data-verdict") == name
+}
+
+fn expect_no_return(tab: BrowserTab, net: Str) {
+  expect_everywhere(tab, net, "Too early to say", "too_early")
+  expect tab.has_text(css(".verdict p"), "sand changed")
+  expect tab.has_text(css(".verdict p"), "no survey clearly shows it changing back")
+  expect not tab.has_text(css(".verdict p"), "No surveys from the same time of year")
+}
+
+fn expect_swing(tab: BrowserTab, net: Str) {
+  expect_everywhere(tab, net, "Seasonal swing", "seasonal")
+}
+
+test "a beach that only falls isn't a swing, though each year is within its margin" {
+  tab = open_with(half_yearly([2000, 1988, 1976, 1964]))
+  expect_no_return(tab, "−432 m³")
+  expect checks_in(tab)
+    == ["Feb 2024 to Feb 2025 −288 m³ ±360", "Aug 2024 to Aug 2025 −288 m³ ±360"]
+}
+
+test "a beach that only falls is in lasting retreat once its years show it" {
+  tab = open_with(half_yearly([2000, 1988, 1976, 1964, 1952]))
+  expect_everywhere(tab, "−576 m³", "Lasting retreat", "lasting")
+}
+
+test "a beach that only rises isn't a swing" {
+  expect_no_return(open_with(half_yearly([2000, 2012, 2024, 2036])), "+432 m³")
+}
+
+test "a beach that fell and stayed down isn't a swing, though a wider year hides the loss" {
+  var islet = half_yearly([2000, 1900, 1900])
+  add_readings(edit islet, "2024-02", 2000, out_to: 160)
+  stayed_down = profile_of(List.filled_by(17, i => (10 * i, if i <= 4 { 1900 } else { 2000 })))
+  for line in ["A", "B", "C"] { islet.record(day("2025-02-12"), line, stayed_down) }
+  tab = open_to(islet, "Aug 2024")
+  expect_no_return(tab, "−1,200 m³")
+  expect tab.is_visible("give or take 360")
+  expect checks_in(tab) == ["Feb 2024 to Feb 2025 −1,350 m³ ±1,440"]
+}
+
+test "it's a swing only if more than the margin comes back" {
+  expect_no_return(open_to(half_yearly([2000, 1950, 1980]), "Aug 2024"), "−600 m³")
+  expect_swing(open_to(half_yearly([2000, 1950, 1981]), "Aug 2024"), "−600 m³")
+}
+
+test "a swing's return may lie between the chosen dates" {
+  expect_swing(open_with(half_yearly([2000, 1900, 2000, 1900])), "−1,200 m³")
+}
+
+test "a swing's return may come before the chosen dates" {
+  tab = open_with(beach_of([("2023-08", 1900), ("2024-02", 2000), ("2024-08", 1900)]))
+  tab.click("From 12 Feb 2024")
+  expect_swing(tab, "−1,200 m³")
 }
