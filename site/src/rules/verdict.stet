@@ -57,6 +57,17 @@ pub spec fn is_from_two_years(comparison: Comparison, islet: Islet) -> Bool {
   }
 }
 
+// Whether this is what comes of comparing one of the islet's surveys with a later one.
+pub spec fn is_from_two_surveys(comparison: Comparison, islet: Islet) -> Bool {
+  any earlier in islet.surveys {
+    any later in islet.surveys {
+      earlier.date < later.date
+        and compare(islet, earlier, later) returns _
+        and compare(islet, earlier, later) == comparison
+    }
+  }
+}
+
 pub fn Evidence.new(islet: Islet, from: Survey, to: Survey) -> Evidence {
   claim result.chosen == compare(islet, from, to)
 
@@ -288,5 +299,29 @@ pub spec fn has_retreated(islet: Islet, stretch: Stretch) -> Bool {
 pub proof fn lasting_takes_two_years(islet: Islet, from: Survey, to: Survey, stretch: Stretch) {
   claim if Evidence(islet, from, to) returns evidence and evidence.judge(stretch) returns judgment {
     if judgment.verdict == :lasting { has_retreated(islet, stretch) }
+  }
+}
+
+// Whether the islet's surveys show this stretch both losing and gaining more than their margins.
+pub spec fn has_lost_and_gained(islet: Islet, stretch: Stretch) -> Bool {
+  (any it: Comparison {
+    is_from_two_surveys(it, islet) and it.volume(stretch) < -it.margin(stretch)
+  })
+    and any it: Comparison {
+      is_from_two_surveys(it, islet) and it.volume(stretch) > it.margin(stretch)
+    }
+}
+
+// Nobody is told that sand comes back unless the record shows it going both ways.
+pub proof fn coming_back_takes_a_loss_and_a_gain(
+  islet: Islet,
+  from: Size,
+  to: Size,
+  stretch: Stretch,
+) {
+  require from < to < islet.surveys.size
+  claim if Evidence(islet, islet.surveys[from], islet.surveys[to]) returns evidence
+      and evidence.judge(stretch) returns judgment {
+    if judgment.verdict == :seasonal { has_lost_and_gained(islet, stretch) }
   }
 }

@@ -176,6 +176,17 @@ fn plain_checks(seen: [Seen], from: Seen, to: Seen) -> List<(Seen, Seen)> {
   checks
 }
 
+// Whether the beach went the other way, by more than 3 cm, from any of these surveys to a later
+// one.
+fn plainly_swings_back(surveys: [Seen], rise: Int) -> Bool {
+  any earlier in surveys {
+    any later in surveys {
+      back = if rise < 0 { later.height - earlier.height } else { earlier.height - later.height }
+      earlier.month < later.month and back > 3
+    }
+  }
+}
+
 fn plain_verdict(seen: [Seen], from: Seen, to: Seen) -> Verdict {
   if from.is_partial or to.is_partial { return :unmeasured }
   checks = plain_checks(seen, from, to)
@@ -186,7 +197,10 @@ fn plain_verdict(seen: [Seen], from: Seen, to: Seen) -> Verdict {
   rises = checks.map(((earlier, later)) => later.height - earlier.height)
   if rises.all(rise => rise > 3) { return :building }
   if rises.all(rise => rise.abs() <= 3) {
-    return if (to.height - from.height).abs() <= 3 { :steady } else { :seasonal }
+    rise = to.height - from.height
+    if rise.abs() <= 3 { return :steady }
+    surveys = checks.flat_map(it => [it.0, it.1]) + [from, to]
+    return if plainly_swings_back(surveys, rise) { :seasonal } else { :too_early }
   }
 
   if rises.any(rise => rise >= -3) { return :mixed }
