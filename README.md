@@ -35,6 +35,9 @@ The proofs are about the code in site/src/rules, for calls that return. They beg
 - Proved: the margin is 3 cm over the ground compared, and at most 3 m³ more. If no sector of a stretch lost more than 3 cm, neither did the stretch lose more than its margin, wherever the cursors are.
 - Only tested, against plain models: which of the matching pairs are chosen, telling a swing from a steady beach, and adding up the ground that two comparisons have in common. Calling a level stretch a swing because its parts are has only examples.
 
+**Sand is said to come back only when the surveys show a return.** That's a change on the stretch, from an earlier survey to a later one of any season, of more than that pair's own margin. The pair has to take in three quarters of the chosen dates' ground in each sector. Without one, it's “Too early to say”.
+- A swing's return goes the opposite way to the chosen dates' change. It's between any two of the chosen surveys and those in the same-season comparisons that the verdict rests on.
+
 **Losses are paired with neighboring gains.**
 - Proved: sand is only paired from a loss to a gain within reach, measured the shorter way round. No sector gives more than it lost or takes more than it gained, and every cubic meter is either paired or unpaired. No loss stays unpaired while an unpaired gain is in its reach, and no pairing passes over a nearer loss or gain that stays unpaired.
 - Proved: “Left the shore” counts only unpaired losses, in sectors that the stretch touches, whose whole reach was compared. It counts all of those in the sectors that the stretch holds whole. The other kinds keep to their own sand in the same way, and round the islet, what's lost to neighbors is what's gained from them.

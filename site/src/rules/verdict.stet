@@ -35,15 +35,31 @@ pub fn Finding.is_loss(self) -> Bool { @volume < -@margin }
 pub fn Finding.is_gain(self) -> Bool { @volume > @margin }
 pub fn Finding.is_level(self) -> Bool { not @is_loss() and not @is_gain() }
 
-// `checks` are the same-season comparisons that the verdict rests on. `follow_up` carries one of
-// them on to the latest survey of its season, if there has been one since.
-pub data Judgment { verdict: Verdict, checks: List<Finding> = [], follow_up: Finding? = none }
+// What no survey clearly shows changing back: the change between the chosen dates.
+pub type Unreturned = change
 
-// The comparison of two chosen surveys, and the same-season comparisons that bear on it.
-pub type Evidence { pub readonly chosen: Comparison, pub readonly yearly: List<Comparison> }
+// `checks` are the same-season comparisons that the verdict rests on. `follow_up` carries one of
+// them on to the latest survey of its season, if there has been one since. `unreturned` is why it's
+// too early to say, where that isn't for want of checks.
+pub data Judgment {
+  verdict: Verdict,
+  checks: List<Finding> = [],
+  follow_up: Finding? = none,
+  unreturned: Unreturned? = none,
+}
+
+// The comparison of two chosen surveys, the same-season comparisons that bear on it, and the
+// comparisons from any seasons that might show the sand coming back.
+pub type Evidence {
+  pub readonly chosen: Comparison,
+  pub readonly yearly: List<Comparison>,
+  pub readonly possible_returns: List<Comparison>,
+}
   claim every it in @yearly {
     is_same_season_later(it.from, it.to) and have_same_lines(it, @chosen)
   }
+
+  claim every it in @possible_returns { it.from < it.to and have_same_lines(it, @chosen) }
 
 // Whether this is what comes of comparing two of the islet's surveys, in the same season of
 // different years.
@@ -69,10 +85,11 @@ pub spec fn is_from_two_surveys(comparison: Comparison, islet: Islet) -> Bool {
 }
 
 pub fn Evidence.new(islet: Islet, from: Survey, to: Survey) -> Evidence {
-  claim result.chosen == compare(islet, from, to)
+  claim compare(islet, from, to) returns _ and result.chosen == compare(islet, from, to)
 
-  // Each yearly comparison has the figures of two of the islet's surveys, as well as their dates.
+  // Each comparison has the figures of two of the islet's surveys, as well as their dates.
   claim every it in result.yearly { is_from_two_years(it, islet) }
+  claim every it in result.possible_returns { is_from_two_surveys(it, islet) }
 
   // No same-season pair is left out that begins on the first date, or in the second date's season.
   claim every earlier in islet.surveys {
@@ -80,6 +97,15 @@ pub fn Evidence.new(islet: Islet, from: Survey, to: Survey) -> Evidence {
       if is_same_season_later(earlier.date, later.date)
           and (earlier.date == from.date or is_same_season_later(earlier.date, to.date)) {
         any it in result.yearly { it.from == earlier.date and it.to == later.date }
+      }
+    }
+  }
+
+  // Nor is any pair that might show a return.
+  claim every earlier in islet.surveys {
+    every later in islet.surveys {
+      if may_be_return(earlier.date, later.date, result.chosen, result.yearly) {
+        result.possible_returns.has(compare(islet, earlier, later))
       }
     }
   }
@@ -94,7 +120,49 @@ pub fn Evidence.new(islet: Islet, from: Survey, to: Survey) -> Evidence {
     }
   }
 
-  Evidence { chosen: compare(islet, from, to), yearly }
+  chosen = compare(islet, from, to)
+  Evidence { chosen, yearly, possible_returns: compare_for_returns(islet, chosen, yearly) }
+}
+
+// Whether a same-season pair of dates is near enough to the chosen ones to be one of the checks.
+fn may_be_check(earlier: Date, later: Date, from: Date, to: Date) -> Bool {
+  (earlier == from and (later >= to or months_between(later, to) < 12))
+    or (later == to and (earlier <= from or months_between(from, earlier) < 12))
+}
+
+// Whether the verdict on some stretch might rest on the survey of this date.
+fn may_rest_on(date: Date, chosen: Comparison, yearly: [Comparison]) -> Bool {
+  date == chosen.from or date == chosen.to or yearly.any(it => {
+    (date == it.from or date == it.to) and may_be_check(it.from, it.to, chosen.from, chosen.to)
+  })
+}
+
+fn may_be_return(earlier: Date, later: Date, chosen: Comparison, yearly: [Comparison]) -> Bool {
+  earlier < later and may_rest_on(earlier, chosen, yearly) and may_rest_on(later, chosen, yearly)
+}
+
+// Each stretch has its own checks, so this compares the pairs that any stretch could need. Doing
+// that once is much quicker than doing it for each sector.
+fn compare_for_returns(islet: Islet, chosen: Comparison, yearly: [Comparison]) -> List<Comparison> {
+  claim every it in result { it.from < it.to and is_from_two_surveys(it, islet) }
+  claim every earlier in islet.surveys {
+    every later in islet.surveys {
+      if may_be_return(earlier.date, later.date, chosen, yearly) {
+        result.has(compare(islet, earlier, later))
+      }
+    }
+  }
+
+  var comparisons = List<Comparison>()
+  for earlier in islet.surveys {
+    for later in islet.surveys {
+      if may_be_return(earlier.date, later.date, chosen, yearly) {
+        comparisons.push(compare(islet, earlier, later))
+      }
+    }
+  }
+
+  comparisons
 }
 
 // Compares a survey with the earliest one from its time of year, which takes the swing out.
@@ -143,7 +211,10 @@ pub fn covers(other: Comparison, chosen: Comparison, stretch: Stretch) -> Bool {
 // Takes the first date forward to its own season, and the second date back to its own. Each goes
 // just past the other date if it can, and otherwise has to come within a year of it.
 fn choose_checks(findings: [Finding], from: Date, to: Date) -> List<Finding> {
-  claim every check in result { findings.has(check) }
+  claim every check in result {
+    findings.has(check) and may_be_check(check.from, check.to, from, to)
+  }
+
   claim if any it in findings { it.from == from and it.to >= to } {
     any check in result { check.from == from and check.to >= to }
   }
@@ -213,6 +284,40 @@ fn Evidence.findings_on(self, stretch: Stretch) -> List<Finding> {
   findings
 }
 
+// Whether this is the date of a chosen survey, or of one in the checks.
+fn rests_on(date: Date, chosen: Comparison, checks: [Finding]) -> Bool {
+  date == chosen.from or date == chosen.to or checks.any(it => date == it.from or date == it.to)
+}
+
+// A swing's return is between two of the surveys that the verdict rests on. It covers the chosen
+// dates' ground, and goes the opposite way to their change by more than its own margin.
+pub spec fn is_swing_back(
+  back: Comparison,
+  chosen: Comparison,
+  checks: [Finding],
+  stretch: Stretch,
+) -> Bool {
+  against = if chosen.volume(stretch) < 0 { back.volume(stretch) } else { -back.volume(stretch) }
+  rests_on(back.from, chosen, checks)
+    and rests_on(back.to, chosen, checks)
+    and covers(back, chosen, stretch)
+    and against > back.margin(stretch)
+}
+
+fn Evidence.swings_back(self, checks: [Finding], stretch: Stretch) -> Bool {
+  claim result == any it in @possible_returns { is_swing_back(it, @chosen, checks, stretch) }
+
+  has_fallen = @chosen.volume(stretch) < 0
+  for it in @possible_returns {
+    if not rests_on(it.from, @chosen, checks) or not rests_on(it.to, @chosen, checks) { continue }
+    back = Finding(it, stretch)
+    goes_back = if has_fallen { back.is_gain() } else { back.is_loss() }
+    if goes_back and covers(it, @chosen, stretch) { return true }
+  }
+
+  false
+}
+
 pub fn Evidence.judge(self, stretch: Stretch) -> Judgment {
   // Every check is a real comparison of this stretch, in the same season of different years.
   claim every check in result.checks {
@@ -238,13 +343,31 @@ pub fn Evidence.judge(self, stretch: Stretch) -> Judgment {
     every check in result.checks { check.volume > check.margin }
   }
 
-  // There's a verdict just when half of the stretch was compared. Unless it's too early to say, the
-  // checks reach both dates.
+  // There's a verdict just when half of the stretch was compared. It's too early to say just when
+  // the checks don't reach both dates, or they do and a return is missing.
   spec is_measured = @chosen.meters_compared(stretch) * 2 >= stretch.length
   claim (result.verdict != :unmeasured) == is_measured
-  claim result.verdict is :unmeasured | :too_early
-    or ((any check in result.checks { check.from <= @chosen.from })
-      and any check in result.checks { check.to >= @chosen.to })
+  spec spans_dates = (any check in result.checks { check.from <= @chosen.from })
+    and any check in result.checks { check.to >= @chosen.to }
+  claim if is_measured {
+    (result.verdict == :too_early) == (not spans_dates or result.unreturned is not none)
+  }
+
+  claim if result.unreturned is not none { is_measured and spans_dates }
+
+  // Where the dates differ and their years are level, it's a swing just when there's a return.
+  spec looks_seasonal = spans_dates
+    and @chosen.volume(stretch).abs() > @chosen.margin(stretch)
+    and every check in result.checks { check.volume.abs() <= check.margin }
+  spec has_swung_back = any it in @possible_returns {
+    is_swing_back(it, @chosen, result.checks, stretch)
+  }
+
+  claim (result.verdict == :seasonal) == (looks_seasonal and has_swung_back)
+  claim (result.unreturned == :change) == (looks_seasonal and not has_swung_back)
+  claim every check in result.checks {
+    may_be_check(check.from, check.to, @chosen.from, @chosen.to)
+  }
 
   // The follow-up is the latest comparison that carries a check on. A retreat that has filled in by
   // then isn't lasting, and no other is called recovered.
@@ -284,7 +407,20 @@ pub fn Evidence.judge(self, stretch: Stretch) -> Judgment {
   findings = @findings_on(stretch)
   checks = choose_checks(findings, @chosen.from, @chosen.to)
   latest = follow_up(findings, checks)
-  Judgment { verdict: weigh(Finding(@chosen, stretch), checks, latest), checks, follow_up: latest }
+  verdict = weigh(Finding(@chosen, stretch), checks, latest)
+
+  // A year that's within its margin doesn't show that any sand came back. Only a return does.
+  unreturned: Unreturned? = match verdict {
+    :seasonal if not @swings_back(checks, stretch) => :change
+    else => none
+  }
+
+  Judgment {
+    verdict: if unreturned is none { verdict } else { :too_early },
+    checks,
+    follow_up: latest,
+    unreturned,
+  }
 }
 
 // Whether two of the islet's surveys, in the same season of different years, show this stretch
@@ -323,5 +459,35 @@ pub proof fn coming_back_takes_a_loss_and_a_gain(
   claim if Evidence(islet, islet.surveys[from], islet.surveys[to]) returns evidence
       and evidence.judge(stretch) returns judgment {
     if judgment.verdict == :seasonal { has_lost_and_gained(islet, stretch) }
+  }
+
+  if Evidence(islet, islet.surveys[from], islet.surveys[to]) returns evidence {
+    prove is_from_two_surveys(evidence.chosen, islet)
+  }
+}
+
+// Nor is anybody told that no survey shows a return when two of the islet's surveys do.
+pub proof fn no_return_is_missed(islet: Islet, from: Survey, to: Survey, stretch: Stretch) {
+  claim if Evidence(islet, from, to) returns evidence and evidence.judge(stretch) returns judgment {
+    every it: Comparison {
+      if is_from_two_surveys(it, islet) and judgment.unreturned == :change {
+        not is_swing_back(it, evidence.chosen, judgment.checks, stretch)
+      }
+    }
+  }
+
+  if Evidence(islet, from, to) returns evidence and evidence.judge(stretch) returns judgment {
+    prove every date: Date {
+      if rests_on(date, evidence.chosen, judgment.checks) {
+        may_rest_on(date, evidence.chosen, evidence.yearly)
+      }
+    }
+
+    prove every it: Comparison {
+      if is_from_two_surveys(it, islet)
+          and may_be_return(it.from, it.to, evidence.chosen, evidence.yearly) {
+        evidence.possible_returns.has(it)
+      }
+    }
   }
 }

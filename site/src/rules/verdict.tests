@@ -116,6 +116,44 @@ test "a loss isn't called seasonal by a year that measured as much ground, but o
   expect judged(islet, 0, 1).verdict == :too_early
 }
 
+// Reads every line at these meters out, and finds it this many centimeters high.
+fn add_part(edit islet: Islet, date: Str, meters: [Int], height: Int) {
+  for line in ["A", "B", "C"] {
+    islet.record(day(date), line, profile_of(meters.map(it => (it, height * 10))))
+  }
+}
+
+test "a swing's return has to take in three quarters of the same ground" {
+  // Only the middle two surveys show a gain. They share 15 m of the 20, and then 14.
+  var islet = islet_of([100, 100, 100])
+  add_part(edit islet, dates[0], [0, 10, 20], 0)
+  add_part(edit islet, dates[1], [0, 10, 18], -50)
+  add_part(edit islet, dates[2], [3, 10, 20], 0)
+  add_part(edit islet, dates[3], [0, 10, 20], -50)
+  expect judged(islet, 0, 3).verdict == :seasonal
+  add_part(edit islet, dates[2], [4, 10, 20], 0)
+  judgment = judged(islet, 0, 3)
+  expect judgment.verdict == :too_early and judgment.unreturned == :change
+  expect judgment.checks.size == 2
+}
+
+test "a survey that the verdict doesn't rest on can't make a swing" {
+  var islet = surveyed([0, -5, -2, none, 3])
+  add_survey(edit islet, "2023-11-01", [50, 50, 50])
+  expect judged(islet, 0, 1).unreturned == :change
+}
+
+test "each sector looks for its return in its own checks" {
+  var islet = islet_of([100, 100, 100])
+  add_survey(edit islet, dates[0], [0, 0, 0])
+  add_survey(edit islet, dates[1], [-5, -5, -5])
+  add_survey(edit islet, dates[2], [-2, -2, none])
+  add_survey(edit islet, dates[4], [0, 0, 0])
+  evidence = Evidence(islet, islet.surveys[0], islet.surveys[1])
+  expect [0, 1, 2].map(line => evidence.judge(islet.sector(line)).verdict)
+    == [:too_early, :seasonal, :seasonal]
+}
+
 test "a check that stops more than a year short of the other date doesn't count" {
   expect verdict_on([0, -50, 0, none, none, -50], 0, 3) == :too_early
   expect verdict_on([0, none, none, -50, 0, -50], 0, 3) == :too_early

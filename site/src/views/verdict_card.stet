@@ -1,7 +1,7 @@
 // The verdict on the chosen stretch, and the comparisons that it rests on.
 import ../rules/runs
 import ../rules/season
-import ../rules/verdict { Finding, Verdict }
+import ../rules/verdict { Finding, Unreturned, Verdict }
 import ../study
 import ../words
 
@@ -16,6 +16,10 @@ table explanation(verdict: Verdict) -> Str {
   :unmeasured => "These two surveys share ground along less than half of this stretch."
 }
 
+table why_too_early(unreturned: Unreturned) -> Str {
+  :change => "The sand changed between these dates, and no survey clearly shows it changing back. A year that’s within survey error isn’t enough to make it a swing."
+}
+
 pub view VerdictCard() {
   live judgment = runs.judge_with_parts(study.evidence, study.runs, study.stretch)
 
@@ -24,7 +28,7 @@ pub view VerdictCard() {
 
   <section class="verdict" data-verdict={@judgment.verdict} aria-label="Verdict">
     <h2 aria-live="polite">{@judgment.verdict.label}</h2>
-    <p>{explanation(@judgment.verdict)}</p>
+    <p>{@judgment.unreturned.map(it => why_too_early(it)) else explanation(@judgment.verdict)}</p>
     if @judgment.verdict != :lasting and @retreating > 0 {
       <p class="caution">
         "But {@retreating.with_commas()} m of this stretch is in lasting retreat."
