@@ -195,3 +195,20 @@ test "a swing's return may come before the chosen dates" {
   tab.click("From 12 Feb 2024")
   expect_swing(tab, "−1,200 m³")
 }
+
+fn yearly_to_2025(last: Int) -> BrowserTab {
+  open_to(beach_of([("2024-02", 2000), ("2025-02", 1968), ("2026-02", last)]), "Feb 2025")
+}
+
+test "a retreat hasn't recovered if next to nothing came back" {
+  tab = yearly_to_2025(1972)
+  expect_no_return(tab, "−384 m³")
+  expect checks_in(tab)
+    == ["Feb 2024 to Feb 2025 −384 m³ ±360", "Feb 2024 to Feb 2026 −336 m³ ±360"]
+}
+
+test "a retreat has recovered once more than the margin has come back" {
+  tab = yearly_to_2025(2000)
+  expect_everywhere(tab, "−384 m³", "Retreat, since recovered", "recovered")
+  expect checks_in(tab) == ["Feb 2024 to Feb 2025 −384 m³ ±360", "Feb 2024 to Feb 2026 0 m³ ±360"]
+}
