@@ -388,6 +388,10 @@ pub fn Evidence.judge(self, stretch: Stretch) -> Judgment {
     (result.verdict == :recovered) == has_filled_in
   }
 
+  // Whether a retreat is lasting depends on the same-season comparisons alone, and on no return.
+  spec shows_retreat = spans_dates and every check in result.checks { check.volume < -check.margin }
+  claim (result.verdict == :lasting) == (shows_retreat and not has_filled_in)
+
   // A real retreat does get called lasting: one that shows in every year that covers the stretch,
   // when one of those runs from the first date to the second or beyond.
   claim if is_measured
@@ -458,7 +462,7 @@ pub proof fn coming_back_takes_a_loss_and_a_gain(
   require from < to < islet.surveys.size
   claim if Evidence(islet, islet.surveys[from], islet.surveys[to]) returns evidence
       and evidence.judge(stretch) returns judgment {
-    if judgment.verdict == :seasonal { has_lost_and_gained(islet, stretch) }
+    if judgment.verdict is :seasonal | :recovered { has_lost_and_gained(islet, stretch) }
   }
 
   if Evidence(islet, islet.surveys[from], islet.surveys[to]) returns evidence {

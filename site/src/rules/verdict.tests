@@ -244,9 +244,10 @@ fn plain_verdict(seen: [Seen], from: Seen, to: Seen) -> Verdict {
   if rises.any(rise => rise >= -3) { return :mixed }
   for since in reverse seen {
     if checks.any(it => it.1.month >= since.month) { break }
-    starts = checks.map(it => it.0).filter(it => is_a_match(it, since))
-    start = starts.min_by(it => it.month) else continue
-    return if since.height - start.height >= -3 { :recovered } else { :lasting }
+    carried_on = checks.filter(it => is_a_match(it.0, since))
+    (start, end) = carried_on.min_by(it => it.0.month) else continue
+    if since.height - start.height < -3 { return :lasting }
+    return if since.height - end.height > 3 { :recovered } else { :too_early }
   }
 
   :lasting
