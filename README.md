@@ -37,6 +37,7 @@ The proofs are about the code in site/src/rules, for calls that return. They beg
 
 **Sand is said to come back only when the surveys show a return.** That's a change on the stretch, from an earlier survey to a later one of any season, of more than that pair's own margin. The pair has to take in three quarters of the chosen dates' ground in each sector. Without one, it's “Too early to say”.
 - A swing's return goes the opposite way to the chosen dates' change. It's between any two of the chosen surveys and those in the same-season comparisons that the verdict rests on.
+- A recovery's return is a gain. It runs from the end of the same-season comparison that's carried on, to the later survey that carries it on.
 
 **Losses are paired with neighboring gains.**
 - Proved: sand is only paired from a loss to a gain within reach, measured the shorter way round. No sector gives more than it lost or takes more than it gained, and every cubic meter is either paired or unpaired. No loss stays unpaired while an unpaired gain is in its reach, and no pairing passes over a nearer loss or gain that stays unpaired.
@@ -54,7 +55,7 @@ Everything that's drawn, typed, saved or read from a file is only tested, and so
 - The margin is 3 cm of height over the ground compared, and a cubic meter of rounding for each sector that a cursor cuts. It doesn't allow for what happens between lines. Arrows to or from a change within the margin aren't drawn, though that sand is counted.
 - The seasons are November to April and May to October. Two surveys match if they're also within a calendar month of the same time of year. So January and the next December match, while December and the next January don't.
 - A same-season comparison counts only if it covers, in each sector of the stretch, three quarters of the very ground that the chosen dates share. There's no verdict if the chosen dates cover less than half of the stretch's length.
-- A retreat has recovered if the latest same-season survey since is back within the margin. If that survey matches the starts of both comparisons, it's measured from the earlier.
+- A retreat stops being lasting if the latest same-season survey since is back within the margin, and has recovered if there's a return too. If that survey matches the starts of both comparisons, it's measured from the earlier.
 - Pairing is bookkeeping, and doesn't show that the same grains moved. “Left the shore” means that it left the measured beach, which includes going past the end of a line.
 - A survey is one date. An islet has 3 to 100 lines, and readings go by their line's name, so renaming a line drops them, after a warning.
 

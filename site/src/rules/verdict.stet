@@ -35,8 +35,8 @@ pub fn Finding.is_loss(self) -> Bool { @volume < -@margin }
 pub fn Finding.is_gain(self) -> Bool { @volume > @margin }
 pub fn Finding.is_level(self) -> Bool { not @is_loss() and not @is_gain() }
 
-// What no survey clearly shows changing back: the change between the chosen dates.
-pub type Unreturned = change
+// What no survey clearly shows changing back: the chosen dates' change, or a retreat.
+pub type Unreturned = change | retreat
 
 // `checks` are the same-season comparisons that the verdict rests on. `follow_up` carries one of
 // them on to the latest survey of its season, if there has been one since. `unreturned` is why it's
@@ -137,8 +137,12 @@ fn may_rest_on(date: Date, chosen: Comparison, yearly: [Comparison]) -> Bool {
   })
 }
 
+// A swing's return is between two such surveys. A recovery's runs from the end of a check to a
+// survey that carries it on.
 fn may_be_return(earlier: Date, later: Date, chosen: Comparison, yearly: [Comparison]) -> Bool {
-  earlier < later and may_rest_on(earlier, chosen, yearly) and may_rest_on(later, chosen, yearly)
+  if earlier >= later or not may_rest_on(earlier, chosen, yearly) { return false }
+  may_rest_on(later, chosen, yearly)
+    or yearly.any(it => it.to == later and may_be_check(it.from, earlier, chosen.from, chosen.to))
 }
 
 // Each stretch has its own checks, so this compares the pairs that any stretch could need. Doing
@@ -318,6 +322,34 @@ fn Evidence.swings_back(self, checks: [Finding], stretch: Stretch) -> Bool {
   false
 }
 
+// A recovery's return runs from the end of the check that's carried on, to the survey that carries
+// it on. It covers the chosen dates' ground, and gains more than its own margin.
+pub spec fn is_recovery(
+  back: Comparison,
+  chosen: Comparison,
+  checks: [Finding],
+  latest: Finding?,
+  stretch: Stretch,
+) -> Bool {
+  last = latest else return false
+  (any check in checks { check.from == last.from and check.to == back.from })
+    and back.to == last.to
+    and covers(back, chosen, stretch)
+    and back.volume(stretch) > back.margin(stretch)
+}
+
+fn Evidence.recovers(self, checks: [Finding], latest: Finding?, stretch: Stretch) -> Bool {
+  claim result == any it in @possible_returns { is_recovery(it, @chosen, checks, latest, stretch) }
+
+  last = latest else return false
+  @possible_returns.any(it => {
+    it.to == last.to
+      and checks.any(check => check.from == last.from and check.to == it.from)
+      and Finding(it, stretch).is_gain()
+      and covers(it, @chosen, stretch)
+  })
+}
+
 pub fn Evidence.judge(self, stretch: Stretch) -> Judgment {
   // Every check is a real comparison of this stretch, in the same season of different years.
   claim every check in result.checks {
@@ -369,8 +401,7 @@ pub fn Evidence.judge(self, stretch: Stretch) -> Judgment {
     may_be_check(check.from, check.to, @chosen.from, @chosen.to)
   }
 
-  // The follow-up is the latest comparison that carries a check on. A retreat that has filled in by
-  // then isn't lasting, and no other is called recovered.
+  // The follow-up is the latest comparison that carries a check on.
   claim every it in @yearly {
     if covers(it, @chosen, stretch) and carries_on(result.checks, it.from, it.to) {
       result.follow_up is some(last) and last.to >= it.to
@@ -383,14 +414,19 @@ pub fn Evidence.judge(self, stretch: Stretch) -> Judgment {
     }
   }
 
+  // A retreat is lasting just when the follow-up, if there is one, still shows it. No return is
+  // asked.
+  spec shows_retreat = spans_dates and every check in result.checks { check.volume < -check.margin }
   spec has_filled_in = result.follow_up is some(last) and last.volume >= -last.margin
-  claim if result.verdict is :lasting | :recovered {
-    (result.verdict == :recovered) == has_filled_in
+  claim (result.verdict == :lasting) == (shows_retreat and not has_filled_in)
+
+  // Otherwise it has recovered just when there's a return.
+  spec has_recovered = any it in @possible_returns {
+    is_recovery(it, @chosen, result.checks, result.follow_up, stretch)
   }
 
-  // Whether a retreat is lasting depends on the same-season comparisons alone, and on no return.
-  spec shows_retreat = spans_dates and every check in result.checks { check.volume < -check.margin }
-  claim (result.verdict == :lasting) == (shows_retreat and not has_filled_in)
+  claim (result.verdict == :recovered) == (shows_retreat and has_filled_in and has_recovered)
+  claim (result.unreturned == :retreat) == (shows_retreat and has_filled_in and not has_recovered)
 
   // A real retreat does get called lasting: one that shows in every year that covers the stretch,
   // when one of those runs from the first date to the second or beyond.
@@ -416,6 +452,7 @@ pub fn Evidence.judge(self, stretch: Stretch) -> Judgment {
   // A year that's within its margin doesn't show that any sand came back. Only a return does.
   unreturned: Unreturned? = match verdict {
     :seasonal if not @swings_back(checks, stretch) => :change
+    :recovered if not @recovers(checks, latest, stretch) => :retreat
     else => none
   }
 
@@ -467,6 +504,7 @@ pub proof fn coming_back_takes_a_loss_and_a_gain(
 
   if Evidence(islet, islet.surveys[from], islet.surveys[to]) returns evidence {
     prove is_from_two_surveys(evidence.chosen, islet)
+    prove every it in evidence.yearly { is_from_two_surveys(it, islet) }
   }
 }
 
@@ -476,6 +514,14 @@ pub proof fn no_return_is_missed(islet: Islet, from: Survey, to: Survey, stretch
     every it: Comparison {
       if is_from_two_surveys(it, islet) and judgment.unreturned == :change {
         not is_swing_back(it, evidence.chosen, judgment.checks, stretch)
+      }
+    }
+  }
+
+  claim if Evidence(islet, from, to) returns evidence and evidence.judge(stretch) returns judgment {
+    every it: Comparison {
+      if is_from_two_surveys(it, islet) and judgment.unreturned == :retreat {
+        not is_recovery(it, evidence.chosen, judgment.checks, judgment.follow_up, stretch)
       }
     }
   }

@@ -154,6 +154,35 @@ test "each sector looks for its return in its own checks" {
     == [:too_early, :seasonal, :seasonal]
 }
 
+test "a recovery has to gain more than the margin" {
+  expect verdict_on([0, none, -5, none, -2], 0, 1) == :too_early
+  expect verdict_on([0, none, -5, none, -1], 0, 1) == :recovered
+}
+
+test "a recovery runs from the end of the check that's carried on, and not from a chosen survey" {
+  // February is carried on. It gains 1 cm from its own last year, and far more from either August.
+  var islet = surveyed([0, -30, -4, -45, -3])
+  expect judged(islet, 1, 2).unreturned == :retreat
+
+  // Now August is, and it gains 4 cm from its own last year, though it's far below every February.
+  add_survey(edit islet, dates[3], [-35, -35, -35])
+  add_survey(edit islet, dates[5], [-31, -31, -31])
+  expect judged(islet, 1, 2).verdict == :recovered
+}
+
+test "a recovery's return has to take in three quarters of the same ground" {
+  // The last two surveys share 15 m of the 20, and then 14.
+  var islet = islet_of([100, 100, 100])
+  add_part(edit islet, dates[0], [0, 10, 20], 0)
+  add_part(edit islet, dates[1], [0, 10, 20], -50)
+  add_part(edit islet, dates[2], [0, 10, 18], -50)
+  add_part(edit islet, dates[4], [3, 10, 20], 0)
+  expect judged(islet, 0, 1).verdict == :recovered
+  add_part(edit islet, dates[4], [4, 10, 20], 0)
+  judgment = judged(islet, 0, 1)
+  expect judgment.verdict == :too_early and judgment.unreturned == :retreat
+}
+
 test "a check that stops more than a year short of the other date doesn't count" {
   expect verdict_on([0, -50, 0, none, none, -50], 0, 3) == :too_early
   expect verdict_on([0, none, none, -50, 0, -50], 0, 3) == :too_early

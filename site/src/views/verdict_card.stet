@@ -17,11 +17,14 @@ table explanation(verdict: Verdict) -> Str {
 }
 
 table why_too_early(unreturned: Unreturned) -> Str {
-  :change => "The sand changed between these dates, and no survey clearly shows it changing back. A year that’s within survey error isn’t enough to make it a swing."
+  :change  => "The sand changed between these dates, and no survey clearly shows it changing back. A year that’s within survey error isn’t enough to make it a swing."
+  :retreat => "The sand changed, with a loss that outlasted the seasons, and no survey clearly shows it changing back. The later year shows neither a clear loss nor a clear recovery."
 }
 
 pub view VerdictCard() {
   live judgment = runs.judge_with_parts(study.evidence, study.runs, study.stretch)
+  live has_retreated =
+    @judgment.verdict is :lasting | :recovered or @judgment.unreturned == :retreat
 
   // A long stretch can be level as a whole while a part of it is retreating.
   live retreating = runs.meters_with(:lasting, study.runs, study.stretch)
@@ -36,9 +39,7 @@ pub view VerdictCard() {
     }
     <ul>
       for i, check in @judgment.checks key i { <Check finding={check}/> }
-      if @judgment.verdict is :lasting | :recovered and @judgment.follow_up is some(latest) {
-        <Check finding={latest}/>
-      }
+      if @has_retreated and @judgment.follow_up is some(latest) { <Check finding={latest}/> }
     </ul>
   </section>
 }
