@@ -56,6 +56,7 @@ Everything that's drawn, typed, saved or read from a file is only tested, and so
 - The seasons are November to April and May to October. Two surveys match if they're also within a calendar month of the same time of year. So January and the next December match, while December and the next January don't.
 - A same-season comparison counts only if it covers, in each sector of the stretch, three quarters of the very ground that the chosen dates share. There's no verdict if the chosen dates cover less than half of the stretch's length.
 - A retreat stops being lasting if the latest same-season survey since is back within the margin, and has recovered if there's a return too. If that survey matches the starts of both comparisons, it's measured from the earlier.
+- A stretch that's level as a whole is a swing if its sectors are all swings or steady, and some are swings. If it would be one but for a sector's missing return, it's “Too early to say”, and not “Steady”.
 - Pairing is bookkeeping, and doesn't show that the same grains moved. “Left the shore” means that it left the measured beach, which includes going past the end of a line.
 - A survey is one date. An islet has 3 to 100 lines, and readings go by their line's name, so renaming a line drops them, after a warning.
 

@@ -132,17 +132,42 @@ pub fn meters_with(verdict: Verdict, runs: [Run], stretch: Stretch) -> Int {
   runs.sum(run => if run.verdict == verdict { stretch.meters_in_common(run.stretch) } else { 0 })
 }
 
-// A stretch that takes in both ends of a swing is level as a whole, but it's still a swing.
+// Whether a return is all that the stretch's "too early" sectors lack to be swings. A run doesn't
+// say why it's too early, so those sectors are judged again.
+fn are_swings_but_for_returns(evidence: Evidence, runs: [Run], stretch: Stretch) -> Bool {
+  for run in runs {
+    if run.verdict != :too_early { continue }
+    for sector in evidence.chosen.sectors {
+      if not sector.is_touched_by(run.stretch) or not sector.is_touched_by(stretch) { continue }
+      own = Stretch { start: sector.start, length: sector.width, lap: evidence.chosen.lap }
+      if evidence.judge(own).unreturned != :change { return false }
+    }
+  }
+
+  true
+}
+
+// A stretch that takes in both ends of a swing is level as a whole, but it's still a swing. If it
+// would be one but for its parts' returns, it's too early to say, as it is for them.
 pub fn judge_with_parts(evidence: Evidence, runs: [Run], stretch: Stretch) -> Judgment {
   spec whole = evidence.judge(stretch)
   claim result.checks == whole.checks and result.follow_up == whole.follow_up
-  claim result.verdict == whole.verdict
-    or (whole.verdict == :steady and result.verdict == :seasonal)
-  claim result.verdict == whole.verdict or any run in runs { run.verdict == :seasonal }
+  claim result == whole
+    or (whole.verdict == :steady and result.verdict == :seasonal and result.unreturned is none)
+    or (whole.verdict == :steady and result.verdict == :too_early and result.unreturned == :parts)
+  claim result.verdict == whole.verdict or any run in runs { run.verdict == result.verdict }
+  claim result.verdict == whole.verdict or meters_with(result.verdict, runs, stretch) > 0
 
   var judgment = evidence.judge(stretch)
   (swinging, steady) = (meters_with(:seasonal, runs, stretch), meters_with(:steady, runs, stretch))
-  if judgment.verdict == :steady and swinging > 0 and swinging + steady == stretch.length {
+  too_early = meters_with(:too_early, runs, stretch)
+  if judgment.verdict != :steady or swinging + steady + too_early != stretch.length { return judgment }
+
+  if too_early > 0 {
+    if are_swings_but_for_returns(evidence, runs, stretch) {
+      (judgment.verdict, judgment.unreturned) = (:too_early, :parts)
+    }
+  } else if swinging > 0 {
     judgment.verdict = :seasonal
   }
 

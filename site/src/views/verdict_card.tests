@@ -212,3 +212,38 @@ test "a retreat has recovered once more than the margin has come back" {
   expect_everywhere(tab, "−384 m³", "Retreat, since recovered", "recovered")
   expect checks_in(tab) == ["Feb 2024 to Feb 2025 −384 m³ ±360", "Feb 2024 to Feb 2026 0 m³ ±360"]
 }
+
+// Sand goes from A to C by August, and from E to G. By the next February, this many centimeters of
+// the 8 have gone back, at the first two lines and at the other two.
+fn with_parts_back(first: Int, second: Int) -> BrowserTab {
+  var islet = islet_of([100, 100, 100, 100, 100, 100, 100, 100])
+  add_survey(edit islet, "2024-02-12", [0, 0, 0, 0, 0, 0, 0, 0])
+  add_survey(edit islet, "2024-08-12", [-8, 0, 8, 0, -8, 0, 8, 0])
+  add_survey(edit islet, "2025-02-12", [first - 8, 0, 8 - first, 0, second - 8, 0, 8 - second, 0])
+  open_to(islet, "Aug 2024")
+}
+
+test "a level stretch is a swing only if its parts have returns, and isn't steady for want of them" {
+  expect_swing(with_parts_back(8, 8), "0 m³")
+  expect_no_return(with_parts_back(4, 4), "0 m³")
+
+  tab = with_parts_back(4, 8)
+  expect tab.texts(css(".band [data-lap='0'] text")) == ["Seasonal swing", "Too early to say"]
+  expect tab.texts(css(".net")) == ["0 m³"] and verdict_in(tab) == "Too early to say"
+  expect checks_in(tab) == ["Feb 2024 to Feb 2025 0 m³ ±240"]
+
+  // Only the parts between the cursors count.
+  select(tab, 400, 600)
+  expect tab.is_visible("E to G")
+  expect tab.texts(css(".net")) == ["0 m³"] and verdict_in(tab) == "Seasonal swing"
+}
+
+test "a level stretch is still steady if it holds a retreat that may have recovered" {
+  var islet = islet_of([100, 100, 100, 100, 100, 100, 100, 100])
+  add_survey(edit islet, "2024-02-12", [0, 0, 0, 0, 0, 0, 0, 0])
+  add_survey(edit islet, "2025-02-12", [0, -8, 0, 0, 0, 0, 0, 0])
+  add_survey(edit islet, "2026-02-12", [0, -4, 0, 0, 0, 0, 0, 0])
+  tab = open_to(islet, "Feb 2025")
+  expect tab.texts(css(".band [data-lap='0'] text")) == ["Too early to say", "Steady"]
+  expect tab.is_visible("The whole shore") and verdict_in(tab) == "Steady"
+}
