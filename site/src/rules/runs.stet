@@ -1,8 +1,10 @@
 // Judges the shore sector by sector, and joins neighbors that get the same verdict.
-import ./comparison { Sector }
+import ./comparison { Comparison, Sector }
 import ./islet { Islet, Survey }
 import ./stretch { Stretch }
 import ./verdict { Evidence, Judgment, Verdict }
+
+part proofs/runs
 
 // Only this file makes one, so the band and the map can show no verdict but those of `runs_of`.
 pub type Run { pub readonly stretch: Stretch, pub readonly verdict: Verdict }
@@ -158,18 +160,84 @@ pub fn judge_with_parts(evidence: Evidence, runs: [Run], stretch: Stretch) -> Ju
   claim result.verdict == whole.verdict or any run in runs { run.verdict == result.verdict }
   claim result.verdict == whole.verdict or meters_with(result.verdict, runs, stretch) > 0
 
+  // A level stretch is a swing just when some of it is, and the rest is steady.
+  spec swings = meters_with(:seasonal, runs, stretch)
+  claim if whole.verdict == :steady {
+    (result.verdict == :seasonal)
+      == (swings > 0 and swings + meters_with(:steady, runs, stretch) == stretch.length)
+  }
+
   var judgment = evidence.judge(stretch)
+  if judgment.verdict != :steady { return judgment }
+
   (swinging, steady) = (meters_with(:seasonal, runs, stretch), meters_with(:steady, runs, stretch))
   too_early = meters_with(:too_early, runs, stretch)
-  if judgment.verdict != :steady or swinging + steady + too_early != stretch.length { return judgment }
-
-  if too_early > 0 {
-    if are_swings_but_for_returns(evidence, runs, stretch) {
-      (judgment.verdict, judgment.unreturned) = (:too_early, :parts)
-    }
-  } else if swinging > 0 {
+  if swinging > 0 and swinging + steady == stretch.length {
     judgment.verdict = :seasonal
+  } else if too_early > 0
+      and swinging + steady + too_early == stretch.length
+      and are_swings_but_for_returns(evidence, runs, stretch) {
+    (judgment.verdict, judgment.unreturned) = (:too_early, :parts)
   }
 
   judgment
+}
+
+// On the band and the map, each sector that's a swing, or recovered, has both lost and gained.
+pub proof fn a_run_comes_back_only_if_it_lost_and_gained(islet: Islet, from: Size, to: Size) {
+  require from < to < islet.surveys.size
+  claim if Evidence(islet, islet.surveys[from], islet.surveys[to]) returns evidence
+      and runs_of(evidence) returns runs {
+    every run in runs {
+      every sector in evidence.chosen.sectors {
+        if run.verdict is :seasonal | :recovered and sector.overlap(run.stretch) > 0 {
+          verdict.has_lost_and_gained(islet, stretch_of(sector, evidence.chosen.lap))
+        }
+      }
+    }
+  }
+
+  if Evidence(islet, islet.surveys[from], islet.surveys[to]) returns evidence {
+    prove every sector in evidence.chosen.sectors {
+      own = stretch_of(sector, evidence.chosen.lap)
+      if evidence.judge(own) returns judgment {
+        judgment.verdict is not :seasonal | :recovered or verdict.has_lost_and_gained(islet, own)
+      }
+    } by {
+      verdict.coming_back_takes_a_loss_and_a_gain(
+        islet,
+        from,
+        to,
+        stretch_of(sector, evidence.chosen.lap),
+      )
+    }
+  }
+}
+
+// On the card, so has the stretch, or else a sector that it touches.
+pub proof fn a_stretch_comes_back_only_if_it_lost_and_gained(
+  islet: Islet,
+  from: Size,
+  to: Size,
+  stretch: Stretch,
+) {
+  require from < to < islet.surveys.size
+  claim if Evidence(islet, islet.surveys[from], islet.surveys[to]) returns evidence
+      and stretch.lap == evidence.chosen.lap
+      and runs_of(evidence) returns runs
+      and judge_with_parts(evidence, runs, stretch) returns judgment
+      and judgment.verdict is :seasonal | :recovered {
+    verdict.has_lost_and_gained(islet, stretch) or any sector in evidence.chosen.sectors {
+      sector.overlap(stretch) > 0
+        and verdict.has_lost_and_gained(islet, stretch_of(sector, stretch.lap))
+    }
+  }
+
+  verdict.coming_back_takes_a_loss_and_a_gain(islet, from, to, stretch)
+  a_run_comes_back_only_if_it_lost_and_gained(islet, from, to)
+  if Evidence(islet, islet.surveys[from], islet.surveys[to]) returns evidence
+      and stretch.lap == evidence.chosen.lap
+      and runs_of(evidence) returns runs {
+    swings_lie_in_a_sector(evidence.chosen, runs, stretch)
+  }
 }

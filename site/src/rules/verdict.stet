@@ -35,8 +35,8 @@ pub fn Finding.is_loss(self) -> Bool { @volume < -@margin }
 pub fn Finding.is_gain(self) -> Bool { @volume > @margin }
 pub fn Finding.is_level(self) -> Bool { not @is_loss() and not @is_gain() }
 
-// What no survey clearly shows changing back: the chosen dates' change, a retreat, or the changes in
-// parts of a stretch that's level as a whole.
+// What no survey clearly shows changing back: the chosen dates' change, a retreat, or the changes
+// in parts of a stretch that's level as a whole.
 pub type Unreturned = change | retreat | parts
 
 // `checks` are the same-season comparisons that the verdict rests on. `follow_up` carries one of
