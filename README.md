@@ -30,14 +30,18 @@ The proofs are about the code in site/src/rules, for calls that return. They beg
 **Retreat is called lasting only after comparing the same season in different years.**
 - Proved: two dates match just when the season has come round again, and their months are the same or neighbors.
 - Proved: a stretch is called lasting only if two of the islet's surveys with matching dates show it losing more than its margin. That holds for the verdict on the cursors' stretch, and for each sector of a run on the band and the map. A run has only sectors that got its verdict, and the runs go round the islet once.
-- Proved: each comparison that a lasting verdict rests on lost more than its margin, and the latest one that carries them on hasn't recovered. A stretch is called seasonal or steady only if none of those that it rests on lost more than its margin. Either way, they reach both of its dates, and each takes in three quarters of the chosen dates' ground in every sector.
+- Proved: each comparison that a lasting verdict rests on lost more than its margin, and so did the latest one that carries them on, if there is one. Any stretch with such comparisons is called lasting, whatever the returns. A stretch is called seasonal or steady only if none of those that it rests on lost more than its margin. Either way, they reach both of its dates, and each takes in three quarters of the chosen dates' ground in every sector.
 - Proved: a retreat does get called lasting if half of the stretch was compared, it shows in every matching pair that covers the stretch, and one of those runs from the first date to the second or beyond.
 - Proved: the margin is 3 cm over the ground compared, and at most 3 m³ more. If no sector of a stretch lost more than 3 cm, neither did the stretch lose more than its margin, wherever the cursors are.
-- Only tested, against plain models: which of the matching pairs are chosen, telling a swing from a steady beach, and adding up the ground that two comparisons have in common. Calling a level stretch a swing because its parts are has only examples.
+- Only tested, against plain models: which of the matching pairs are chosen, telling a steady beach from one whose seasons disagree, and adding up the ground that two comparisons have in common.
 
 **Sand is said to come back only when the surveys show a return.** That's a change on the stretch, from an earlier survey to a later one of any season, of more than that pair's own margin. The pair has to take in three quarters of the chosen dates' ground in each sector. Without one, it's “Too early to say”.
 - A swing's return goes the opposite way to the chosen dates' change. It's between any two of the chosen surveys and those in the same-season comparisons that the verdict rests on.
 - A recovery's return is a gain. It runs from the end of the same-season comparison that's carried on, to the later survey that carries it on.
+- Proved: a stretch is called a swing, or recovered, only if the islet's surveys show both a loss and a gain beyond their margins, on that stretch or in one sector that it touches. On the band and the map, each sector of such a run shows both by itself.
+- Proved: where the dates differ by more than their margin and the same-season comparisons are level, it's a swing just when there's a return. A retreat that the latest comparison no longer shows has recovered just when there's one. No pair of the islet's surveys that would be such a return is overlooked.
+- Proved: a level stretch is a swing just when some of it is in runs that are swings, and the rest is in steady ones.
+- Only tested, by examples: that a level stretch is “Too early to say” when its parts lack only their returns.
 
 **Losses are paired with neighboring gains.**
 - Proved: sand is only paired from a loss to a gain within reach, measured the shorter way round. No sector gives more than it lost or takes more than it gained, and every cubic meter is either paired or unpaired. No loss stays unpaired while an unpaired gain is in its reach, and no pairing passes over a nearer loss or gain that stays unpaired.

@@ -13,6 +13,12 @@ test "the guide's example is a file that the page can open" {
   expect tab.is_visible("Example: 345 m round, 3 lines, 1 survey")
 }
 
+test "the guide says that a swing or a recovery needs a return" {
+  tab = open_tab("/")
+  tab.click("How it works")
+  expect tab.has_text(css(".guide"), "A swing or a recovery needs a return")
+}
+
 test "on a phone the page fits, and the strip starts zoomed in on the stretch" {
   tab = open_blank_tab()
   tab.resize(390, 800)

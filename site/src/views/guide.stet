@@ -47,7 +47,13 @@ view Method() {
   </p>
   <h3>"Swing, or retreat?"</h3>
   <p>
-    "The westerlies and the trade winds push sand back and forth every year. So each of your two dates is also compared with a survey from another year, in the same season and within a calendar month of the same time of year. A retreat is lasting only if those comparisons lose more than the margin, and the latest one since hasn’t recovered."
+    "The westerlies and the trade winds push sand back and forth every year. So each of your two dates is also compared with a survey from another year, in the same season and within a calendar month of the same time of year. A retreat is lasting only if those comparisons lose more than the margin, and so does the latest one since."
+  </p>
+  <p>
+    "A swing or a recovery needs a return: a change from one survey to a later one, of any season, that’s more than their own margin. The two have to take in three quarters of your dates’ ground, in each sector of the stretch. With no return, it’s too early to say."
+  </p>
+  <p>
+    "For a swing, the return goes the opposite way to your dates’ change, between any two of your surveys and those that they’re compared with. For a recovery, it’s a gain from the end of a same-season comparison to the later survey that carries it on. A stretch that’s level as a whole is a swing when its parts are."
   </p>
 }
 
