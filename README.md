@@ -30,7 +30,7 @@ The proofs are about the code in site/src/rules, for calls that return. They beg
 **Retreat is called lasting only after comparing the same season in different years.**
 - Proved: two dates match just when the season has come round again, and their months are the same or neighbors.
 - Proved: a stretch is called lasting only if two of the islet's surveys with matching dates show it losing more than its margin. That holds for the verdict on the cursors' stretch, and for each sector of a run on the band and the map. A run has only sectors that got its verdict, and the runs go round the islet once.
-- Proved: each comparison that a lasting verdict rests on lost more than its margin, and so did the latest one that carries them on, if there is one. Any stretch with such comparisons is called lasting, whatever the returns. A stretch is called seasonal or steady only if none of those that it rests on lost more than its margin. Either way, they reach both of its dates, and each takes in three quarters of the chosen dates' ground in every sector.
+- Proved: each comparison that a lasting verdict rests on lost more than its margin, and so did the latest one that carries them on, if there is one. If those reach both dates, it's called lasting whatever the returns. A stretch is called seasonal or steady only if none of those that it rests on lost more than its margin. Either way, they reach both of its dates, and each takes in three quarters of the chosen dates' ground in every sector.
 - Proved: a retreat does get called lasting if half of the stretch was compared, it shows in every matching pair that covers the stretch, and one of those runs from the first date to the second or beyond.
 - Proved: the margin is 3 cm over the ground compared, and at most 3 m³ more. If no sector of a stretch lost more than 3 cm, neither did the stretch lose more than its margin, wherever the cursors are.
 - Only tested, against plain models: which of the matching pairs are chosen, telling a steady beach from one whose seasons disagree, and adding up the ground that two comparisons have in common.
@@ -41,7 +41,7 @@ The proofs are about the code in site/src/rules, for calls that return. They beg
 - Proved: a stretch is called a swing, or recovered, only if the islet's surveys show both a loss and a gain beyond their margins, on that stretch or in one sector that it touches. On the band and the map, each sector of such a run shows both by itself.
 - Proved: where the dates differ by more than their margin and the same-season comparisons are level, it's a swing just when there's a return. A retreat that the latest comparison no longer shows has recovered just when there's one. No pair of the islet's surveys that would be such a return is overlooked.
 - Proved: a level stretch is a swing just when some of it is in runs that are swings, and the rest is in steady ones.
-- Only tested, by examples: that a level stretch is “Too early to say” when its parts lack only their returns.
+- Only tested, against a plain model: listing the surveys that a swing's return may be between. Only examples show that a level stretch is “Too early to say” when its parts lack only their returns.
 
 **Losses are paired with neighboring gains.**
 - Proved: sand is only paired from a loss to a gain within reach, measured the shorter way round. No sector gives more than it lost or takes more than it gained, and every cubic meter is either paired or unpaired. No loss stays unpaired while an unpaired gain is in its reach, and no pairing passes over a nearer loss or gain that stays unpaired.
@@ -58,7 +58,7 @@ Everything that's drawn, typed, saved or read from a file is only tested, and so
 - A sector's volume is the mean of the changes in its two end sections, times the shore between them. It's rounded once, and then spread evenly along the sector.
 - The margin is 3 cm of height over the ground compared, and a cubic meter of rounding for each sector that a cursor cuts. It doesn't allow for what happens between lines. Arrows to or from a change within the margin aren't drawn, though that sand is counted.
 - The seasons are November to April and May to October. Two surveys match if they're also within a calendar month of the same time of year. So January and the next December match, while December and the next January don't.
-- A same-season comparison counts only if it covers, in each sector of the stretch, three quarters of the very ground that the chosen dates share. There's no verdict if the chosen dates cover less than half of the stretch's length.
+- A same-season comparison counts only if it covers, in each sector of the stretch, three quarters of the very ground that the chosen dates share. It keeps its own ground and margin, even where it covers more. There's no verdict if the chosen dates cover less than half of the stretch's length.
 - A retreat stops being lasting if the latest same-season survey since is back within the margin, and has recovered if there's a return too. If that survey matches the starts of both comparisons, it's measured from the earlier.
 - A stretch that's level as a whole is a swing if its sectors are all swings or steady, and some are swings. If it would be one but for a sector's missing return, it's “Too early to say”, and not “Steady”.
 - Pairing is bookkeeping, and doesn't show that the same grains moved. “Left the shore” means that it left the measured beach, which includes going past the end of a line.

@@ -108,6 +108,7 @@ pub proof fn a_lasting_run_takes_two_years(islet: Islet, from: Survey, to: Surve
         judgment.verdict != :lasting or verdict.has_retreated(islet, own)
       }
     } by {
+      // Each sector is a stretch like any other.
       verdict.lasting_takes_two_years(islet, from, to, stretch_of(sector, evidence.chosen.lap))
     }
   }

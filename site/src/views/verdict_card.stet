@@ -18,7 +18,7 @@ table explanation(verdict: Verdict) -> Str {
 
 table why_too_early(unreturned: Unreturned) -> Str {
   :change  => "The sand changed between these dates, and no survey clearly shows it changing back. A year that’s within survey error isn’t enough to make it a swing."
-  :retreat => "The sand changed, with a loss that outlasted the seasons, and no survey clearly shows it changing back. The later year shows neither a clear loss nor a clear recovery."
+  :retreat => "The sand changed, with a loss that outlasted the seasons, and no survey clearly shows it changing back."
   :parts   => "Taken as a whole, it’s within survey error. But there are parts where the sand changed, and no survey clearly shows it changing back."
 }
 
