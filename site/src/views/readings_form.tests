@@ -113,3 +113,17 @@ test "the preview draws what's typed over the survey before it" {
   expect tab.attribute(css(".preview .dashed .surface"), "d") == "M64,300 736,300"
   expect tab.attribute(css(".preview g:not(.dashed) .surface"), "d") == "M64,12 736,156"
 }
+
+test "the browser asks before a reload while there's typing, and not once it's saved" {
+  tab = open_with(small_islet())
+  begin(tab, "2026-02-01", "A")
+  tab.type(field, "0 1\n5 1")
+  tab.click("Save and next line")
+  tab.reload()
+  expect tab.browser_messages() == []
+
+  begin(tab, "2026-02-01", "B")
+  tab.type(field, "0 1\n5 1")
+  tab.reload()
+  expect tab.browser_messages() == ["Leave site?"]
+}
