@@ -1,4 +1,4 @@
-import test_tabs { becomes_true, css, open_blank_tab, open_tab }
+import test_tabs { BrowserTab, becomes_true, css, open_blank_tab, open_tab }
 import ./page_helpers { open_with, small_islet }
 
 with test_tabs
@@ -33,6 +33,38 @@ test "on a phone the page fits, and the strip starts zoomed in on the stretch" {
 test "clicking and typing at random never breaks the page" {
   set_time_limit(120s)
   open_with(small_islet()).run_random_steps(120)
+}
+
+// Types in one of the forms' fields, on a new tab.
+fn begin_typing(field: Str) -> BrowserTab {
+  tab = open_with(small_islet())
+  if field == "Distance and height, in meters" {
+    tab.click("Enter readings")
+    tab.type("Date", "2025-08-01")
+  } else {
+    tab.click("Islet")
+    tab.click("Edit the markers")
+  }
+
+  tab.type(field, "0 1")
+  tab
+}
+
+test "no way out of a form throws its typing away without asking" {
+  set_time_limit(120s)
+  field = each("Distance and height, in meters", "Islet’s name", "Markers, clockwise")
+  first = begin_typing(field)
+  buttons = first.texts(css("form button")).filter(label => not label.starts_with("Save"))
+  first.reload()
+  expect first.browser_messages() == ["Leave site?"] and buttons.has("Cancel")
+
+  for way in buttons + ["escape"] {
+    tab = begin_typing(field)
+    if way == "escape" { tab.press(way) } else { tab.click(way) }
+    tab.click("Keep typing")
+    expect tab.value(field) == "0 1" and tab.is_disabled("Undo")
+    tab.close()
+  }
 }
 
 test "a damaged record is set aside, and the sample is shown" {
