@@ -1,4 +1,5 @@
 // The form that sets out an islet's markers, for a new islet or for this one.
+import router
 import widgets/dialog
 import ../drawing/outline { Outline }
 import ../drawing/paths
@@ -18,9 +19,11 @@ var name = ""
 var text = ""
 var problem = ""
 
-// The text as it was loaded, by which the form tells whether anything has been typed.
-var loaded = ""
+// The name and the text as they were loaded, by which the form tells whether anything has been
+// typed.
+var loaded: (Text, Text) = ("", "")
 
+live has_typing = (@name, @text) != @loaded
 live lines: Lines? = field_book.read_lines(@text) catch _ { none }
 
 pub fn open_new() { open(:new_islet, "", "") }
@@ -30,13 +33,20 @@ pub fn open_current() {
 }
 
 fn open(chosen: Purpose, islet_name: Str, rows: Str) {
-  (@purpose, @name, @text, @loaded, @problem) = (chosen, islet_name, rows, rows, "")
+  (@purpose, @name, @text, @problem) = (chosen, islet_name, rows, "")
+  @loaded = (islet_name, rows)
+}
+
+task guard_typing {
+  run while @purpose is not none and @has_typing
+
+  await router.ask_before_leaving("Discard these markers?")
 }
 
 action close() {
   skip if running
 
-  if @text == @loaded
+  if not @has_typing
       or await dialog.confirm("Discard these markers?", accept: "Discard", decline: "Keep typing") {
     @purpose = none
   }

@@ -1,5 +1,6 @@
 // The form in which one line's readings are entered or corrected.
 import locale
+import router
 import time { Date }
 import widgets/dialog
 import widgets/toasts
@@ -42,17 +43,38 @@ fn follow_choice() {
   if not @has_typing { load() }
 }
 
+task guard_typing {
+  run while @is_open and @has_typing
+
+  await router.ask_before_leaving("Discard these readings?")
+}
+
+// Undo can't bring back what was only typed, so everything that would drop it asks first.
+fn may_discard() -> Bool {
+  not @has_typing
+    or await dialog.confirm("Discard these readings?", accept: "Discard", decline: "Keep typing")
+}
+
 action close() {
   skip if running
 
-  if not @has_typing
-      or await dialog.confirm(
-        "Discard these readings?",
-        accept: "Discard",
-        decline: "Keep typing",
-      ) {
-    @is_open = false
-  }
+  if await may_discard() { @is_open = false }
+}
+
+action remove_readings(day: Date) {
+  skip if running
+
+  if not await may_discard() { return }
+  records.erase(day, @line)
+  load()
+}
+
+action remove_survey(day: Date) {
+  skip if running
+
+  if not await may_discard() { return }
+  records.erase_survey(day)
+  @is_open = false
 }
 
 fn store() {
@@ -167,25 +189,11 @@ view Removals() {
 
   <div class="removals">
     if not @saved.readings.is_empty() {
-      <button
-        type="button"
-        class="link danger"
-        on.click={
-          records.erase(day, @line)
-          load()
-        }
-      >
+      <button type="button" class="link danger" on.click={remove_readings(day)}>
         "Remove these readings"
       </button>
     }
-    <button
-      type="button"
-      class="link danger"
-      on.click={
-        records.erase_survey(day)
-        @is_open = false
-      }
-    >
+    <button type="button" class="link danger" on.click={remove_survey(day)}>
       "Remove the survey"
     </button>
   </div>
