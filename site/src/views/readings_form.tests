@@ -103,6 +103,18 @@ test "the page doesn't say that readings were saved when the browser refused the
   expect not tab.is_visible("Saved B for 1 Feb 2026.")
 }
 
+test "the browser asks before a reload loses readings that it refused to save" {
+  tab = open_with(small_islet())
+  tab.set_storage_full(true)
+  begin(tab, "2026-02-01", "A")
+  tab.type(field, "0 1\n5 1")
+  tab.click("Save")
+  tab.click("Dismiss")
+  expect tab.is_visible("Test islet: 800 m round, 6 lines, 6 surveys")
+  tab.reload()
+  expect tab.browser_messages() == ["Leave site?"]
+}
+
 test "the preview draws what's typed over the survey before it" {
   tab = open_with(small_islet())
   begin(tab, "2025-02-01", "B")
