@@ -1,0 +1,66 @@
+import test_tabs { BrowserTab, css }
+import ./page_helpers { open_with, small_islet }
+
+with test_tabs
+
+type Edit = readings | markers | added_file | opened_file | sample_islet
+
+fn make(tab: BrowserTab, change: Edit) {
+  match change {
+    :readings => {
+      tab.click("Enter readings")
+      tab.type("Distance and height, in meters", "0 1\n5 1")
+      tab.click("Save")
+    }
+    :markers => {
+      tab.click("Islet")
+      tab.click("Edit the markers")
+      tab.type("Islet’s name", "A longer name")
+      tab.click("Save")
+    }
+    :added_file => drop(tab, "line,date,distance_m,height_m\nA,2024-05-01,0,1\nA,2024-05-01,5,1\n")
+    :opened_file => {
+      drop(tab, "line,to_next_m\nA,10\nB,10\nC,10\n")
+      tab.click("Replace")
+    }
+    :sample_islet => {
+      tab.click("Islet")
+      tab.click("Show the sample islet")
+      tab.click("Replace")
+    }
+  }
+}
+
+fn drop(tab: BrowserTab, text: Str) {
+  tab.add_file("More.csv", "text/csv", text.bytes)
+  tab.drop_files(css("main"), ["More.csv"])
+}
+
+test "a change outlasts a reload, or else the page says so and the browser asks first" {
+  set_time_limit(120s)
+  (change, is_full) = (each(Edit.all), each(false, true))
+  tab = open_with(small_islet())
+  tab.set_storage_full(is_full)
+  make(tab, change)
+  if is_full { tab.click("Dismiss") }
+  shown = tab.texts(css(".about"))
+  is_warned = tab.has_text(css("main"), "Your latest changes aren’t saved")
+
+  tab.reload()
+  is_lost = tab.texts(css(".about")) != shown
+  expect is_lost == is_full and is_warned == is_lost
+  expect tab.browser_messages() == if is_lost { ["Leave site?"] } else { [] }
+}
+
+test "the warning goes once a later save has kept the changes" {
+  tab = open_with(small_islet())
+  tab.set_storage_full(true)
+  make(tab, :readings)
+  tab.click("Dismiss")
+  tab.set_storage_full(false)
+  make(tab, :markers)
+  expect not tab.has_text(css("main"), "Your latest changes aren’t saved")
+  tab.reload()
+  expect tab.browser_messages() == []
+  expect tab.is_visible("A longer name: 800 m round, 6 lines, 6 surveys")
+}
