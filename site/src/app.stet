@@ -25,6 +25,11 @@ view Page() {
           "The islet that was saved in this browser can’t be read, so this is the sample."
         </p>
       }
+      if records.has_save_failed {
+        <p class="alert danger">
+          "Your latest changes aren’t saved in this browser, and go when this tab closes. To keep them, choose Islet, then Download as CSV."
+        </p>
+      }
       <Findings/>
     </main>
   </uploads.DropZone>

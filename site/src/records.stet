@@ -1,4 +1,5 @@
 // The islet that's being studied, which is kept in this browser.
+import router
 import storage
 import time { Date }
 import extra/undo
@@ -19,6 +20,13 @@ pub live has_save_failed = @saved.has_failed
 pub live is_unreadable = @saved.is_unreadable
 pub live can_undo = @history.can_undo()
 pub live can_redo = @history.can_redo()
+
+// A change that the browser refused is still shown, but only this tab has it.
+task guard_unsaved {
+  run while @has_save_failed
+
+  await router.ask_before_leaving("Leave without your latest changes?")
+}
 
 // Makes a change as one step that can be undone.
 fn change<E>(make_change: pure fn(edit Islet) fails E) fails E {
