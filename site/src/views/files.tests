@@ -1,5 +1,6 @@
-import test_tabs { BrowserTab, css, open_tab }
+import test_tabs { BrowserTab, becomes_true, css, open_tab }
 import ../page_helpers { open_with, small_islet }
+import ../rules/helpers { day, islet_of, profile_of }
 
 with test_tabs
 
@@ -20,6 +21,33 @@ test "a downloaded islet opens in another browser with the same totals" {
   drop(other, file.name, file.body)
   expect other.is_visible("Test islet: 800 m round, 6 lines, 5 surveys")
   expect other.texts(css(".net")) == ["−450 m³"]
+}
+
+test "the download of a large islet opens again" {
+  set_time_limit(120s)
+
+  // A file repeats the line's name on every row, and the browser's record doesn't.
+  var islet = islet_of(List.filled(20, 50))
+  profile = profile_of(List.filled_by(100, i => (i, 2000 - 11 * i)))
+  for line in 0..20 {
+    name = "Fogafale lagoon side by the old church steps {line}"
+    islet.lines[line].name = name
+    for year in 2005..2027 { islet.record(day("{year}-02-01"), name, profile) }
+  }
+
+  tab = open_with(islet)
+  tab.click("Islet")
+  tab.click("Download as CSV")
+  file = tab.downloads()[0]
+  expect file.body.size > 3_000_000
+
+  other = open_tab("/", browser: "other")
+  drop(other, file.name, file.body)
+  expect becomes_true(
+    60s,
+    () => other.is_visible("Test islet: 1,000 m round, 20 lines, 22 surveys"),
+  )
+  expect other.stored(:local, "islet") == tab.stored(:local, "islet")
 }
 
 test "a file of readings joins the islet, and asks before it replaces any" {
