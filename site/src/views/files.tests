@@ -1,6 +1,8 @@
+import json
 import test_tabs { BrowserTab, becomes_true, css, open_tab }
 import ../page_helpers { open_with, small_islet }
 import ../rules/helpers { day, islet_of, profile_of }
+import ../rules/profile { Profile, Reading }
 
 with test_tabs
 
@@ -48,6 +50,23 @@ test "the download of a large islet opens again" {
     () => other.is_visible("Test islet: 1,000 m round, 20 lines, 22 surveys"),
   )
   expect other.stored(:local, "islet") == tab.stored(:local, "islet")
+}
+
+// The most characters that a browser stores for a site.
+const browser_room = 5 * 1024 * 1024
+
+test "an islet that fills the browser's storage makes a file that's small enough to open" (
+  reading: Reading,
+  letter: Char,
+) {
+  var islet = islet_of([10, 10, 10])
+  name = each("{letter}".repeat(60), "𝄞".repeat(60), "\"".repeat(60), ";=".repeat(30))
+  islet.lines[0].name = name
+  without = sheet.write(islet).size
+  islet.record(day("2024-02-01"), name, Profile { readings: [reading] })
+
+  (in_file, in_storage) = (sheet.write(islet).size - without, json.encode(reading).size + 1)
+  expect browser_room / in_storage * in_file <= largest_file
 }
 
 test "a file of readings joins the islet, and asks before it replaces any" {
