@@ -2,9 +2,14 @@
 // order, and a row that has a date, a distance and a height is a reading. One row may be both.
 import csv
 import time { Date }
-import ./field_book { mistake }
+import ./field_book { Mistake, mistake }
 import ./islet { Islet, Line, Lines, Survey }
 import ./profile { Profile, Reading }
+
+// Browsers store about 5 MB, in which a reading takes 26 characters or more.
+pub const most_readings = 210_000
+
+pub fn too_large() -> Mistake { mistake("It’s too large to keep in this browser.") }
 
 // `lines` is none for a file that only has readings.
 pub data Sheet { lines: Lines?, surveys: List<Survey> }
@@ -58,7 +63,11 @@ fn cell(reader: csv.Reader, column: Str) -> Text {
 }
 
 // What has been read so far. The readings are by date, and then by line.
-type Draft { lines: List<Line> = [], readings: Map<Date, Map<Text, List<Reading>>> = Map() }
+type Draft {
+  lines: List<Line> = [],
+  readings: Map<Date, Map<Text, List<Reading>>> = Map(),
+  reading_count: Int = 0,
+}
 
 fn Draft.add(edit self, row: Row) {
   if not row.to_next.is_empty() {
@@ -74,6 +83,7 @@ fn Draft.add(edit self, row: Row) {
     .get_or_insert(date, Map())
     .get_or_insert(field_book.read_name(row.line), [])
     .push(reading)
+  @reading_count += 1
 }
 
 fn Draft.finish(self) -> Sheet {
@@ -111,6 +121,7 @@ fn read_rows(text: Str) -> Draft {
 
   while reader.next() {
     draft.add(Row(reader, separator == ';')) catch e { fail e.in_row(reader.line) }
+    if draft.reading_count > most_readings { fail too_large() }
   }
 
   draft

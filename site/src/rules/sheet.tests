@@ -49,6 +49,12 @@ test "a mistake in a file is named" {
   expect problem_in(header + "A,\"").starts_with("It isn’t a CSV file")
 }
 
+test "a file is refused if it has more readings than a browser could store" {
+  set_time_limit(120s)
+  text = "line,date,distance_m,height_m\n" + "A,2024-02-01,0,1\n".repeat(most_readings + 1)
+  expect problem_in(text) == "It’s too large to keep in this browser."
+}
+
 test "no file makes the reader panic" (cells: [[Text; 6]]) {
   _ = problem_in(
     "line,to_next_m,bearing,date,distance_m,height_m\n" + cells.map(row => row.join(",")).join("\n")

@@ -8,8 +8,9 @@ import ../rules/islet { Islet, Name }
 import ../rules/sheet { Sheet }
 import ./replacing
 
-// Browsers store about 5 MB, and a record takes more room there than in its file.
-const largest_file = 3_000_000
+// Each row repeats its line's name, so a file can be far larger than the record that it holds. This
+// leaves room for the longest rows, so that any download opens again.
+const largest_file = sheet.most_readings * 300
 
 pub fn download() {
   Files.download(File([sheet.write(records.islet)], "{records.islet.name}.csv"))
@@ -25,7 +26,7 @@ pub action open(file: File) {
 
 // A file that sets out markers is an islet of its own. Any other adds its readings to this one.
 fn take_in(file: File) {
-  if Files.size(file) > largest_file { fail mistake("It’s too large to keep in this browser.") }
+  if Files.size(file) > largest_file { fail sheet.too_large() }
   text = await Files.read_text(file) else fail mistake("It isn’t UTF-8 text.")
   opened = sheet.read(text)
   lines = opened.lines else return await add_readings(opened)

@@ -67,6 +67,7 @@ test "an islet that fills the browser's storage makes a file that's small enough
 
   (in_file, in_storage) = (sheet.write(islet).size - without, json.encode(reading).size + 1)
   expect browser_room / in_storage * in_file <= largest_file
+  expect browser_room / in_storage <= sheet.most_readings
 }
 
 test "a file of readings joins the islet, and asks before it replaces any" {
