@@ -44,6 +44,15 @@ test "a mistake in the markers is named" {
   ]
 }
 
+test "a comma inside a number isn't taken for the end of it" {
+  problem = "Row 1: Write each number with no comma in it, as in 1200 or 4.5."
+  for row in ["A\t1,200", "A, 1,200", "A\t55,5"] {
+    expect problem_in(() => { _ = read_lines("{row}\nB, 5\nC, 5") }) == problem
+  }
+
+  expect problem_in(() => { _ = read_profile("4,5\t") }) == problem
+}
+
 test "no text makes the readers panic" (text: Text) {
   _ = problem_in(() => { _ = read_profile(text) })
   _ = problem_in(() => { _ = read_lines(text) })
