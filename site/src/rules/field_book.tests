@@ -53,6 +53,32 @@ test "a comma inside a number isn't taken for the end of it" {
   expect problem_in(() => { _ = read_profile("4,5\t") }) == problem
 }
 
+// The ways that people write a number. Only the first has to be understood.
+fn spellings(number: Int) -> List<Text> { ["{number}", number.with_commas(), "{number},0"] }
+
+test "a marker is read as it was meant, or else refused" (to_next: Spacing, bearing: Bearing?) {
+  (meters, gap) = (each(spellings(to_next)), each("\t", ", ", " , "))
+  row = "L1{gap}{meters}" + (bearing.map(it => "{gap}{it}") else "")
+  line = read_lines("{row}\nB, 5\nC, 5")[0] catch _ {
+    expect meters.has(',')
+    return
+  }
+
+  expect line == Line { name: "L1", to_next, bearing }
+}
+
+type Meters = Int where -20 <= it <= 20
+
+test "a reading is read as it was meant, or else refused" (out: u8, up: Meters?) {
+  (meters, gap) = (each(spellings(out)), each("\t", ", ", " , "))
+  reading = read_reading_row("{meters}{gap}" + (up.map(it => "{it}") else "")) catch _ {
+    expect meters.has(',') or up is none
+    return
+  }
+
+  expect reading.distance == Int(out) * 100 and reading.height == up.map(it => it * 1000)
+}
+
 test "no text makes the readers panic" (text: Text) {
   _ = problem_in(() => { _ = read_profile(text) })
   _ = problem_in(() => { _ = read_lines(text) })
