@@ -41,7 +41,19 @@ pub fn profile_from(readings: [Reading]) -> Profile {
   Profile { readings: sorted }
 }
 
+// A bare comma may end a cell. But in a row whose other cells end in a tab, or a comma and a space,
+// one between two digits is probably part of a number, as in “North, 1,200”.
+fn check_commas(row: Str) {
+  if not row.has('\t') and not row.contains(", ") { return }
+  for i in 2..row.size {
+    if row[i - 2].is_digit() and row[i - 1] == ',' and row[i].is_digit() {
+      fail mistake("Write each number with no comma in it, as in 1200 or 4.5.")
+    }
+  }
+}
+
 fn read_reading_row(row: Str) -> Reading {
+  check_commas(row)
   spaced = row.replace(",", " ")
   [distance, height] =
     spaced.words().list() else fail mistake("Give a distance and a height, as in “4.5 2.31”.")
@@ -114,14 +126,16 @@ pub fn read_lines(text: Str) -> Lines {
   var lines = List<Line>()
   for index, row in text.lines() {
     if row.is_blank() { continue }
-    lines.push(read_line_row(row.replace("\t", ",")) catch e { fail e.in_row(index + 1) })
+    lines.push(read_line_row(row) catch e { fail e.in_row(index + 1) })
   }
 
   lines_from(lines)
 }
 
 fn read_line_row(row: Str) -> Line {
-  match row.split(',').list() {
+  check_commas(row)
+  with_commas = row.replace("\t", ",")
+  match with_commas.split(',').list() {
     [name, to_next] => read_line(name, to_next, "")
     [name, to_next, bearing] => read_line(name, to_next, bearing)
     else =>
