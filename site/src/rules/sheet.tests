@@ -49,6 +49,11 @@ test "a mistake in a file is named" {
   expect problem_in(header + "A,\"").starts_with("It isn’t a CSV file")
 }
 
+test "a marker whose distance was left blank isn't dropped" {
+  expect problem_in("line,to_next_m,bearing\nA,100,0\nB,100,90\nC,100,180\nD,,270\n")
+    == "D has no to_next_m. The last marker’s leads back to the first."
+}
+
 test "a file is refused if it has more readings than a browser could store" {
   set_time_limit(120s)
   text = "line,date,distance_m,height_m\n" + "A,2024-02-01,0,1\n".repeat(most_readings + 1)
