@@ -54,6 +54,21 @@ test "a marker whose distance was left blank isn't dropped" {
     == "D has no to_next_m. The last marker’s leads back to the first."
 }
 
+fn rows_read_from(text: Str) -> Int {
+  sheet = read(text)
+  readings = sheet.surveys.sum(survey => survey.profiles.values().sum(it => it.readings.size))
+  (sheet.lines?.size else 0) + readings
+}
+
+test "whichever cell is left blank, a file is refused or else all its rows are read" {
+  var islet = islet_of([10, 20, 30, 40])
+  add_survey(edit islet, "2024-02-01", [-5, 7, none, none])
+  var rows = csv.rows(write(islet), ',')
+  rows[each(1..rows.size)][each(0..6)] = ""
+  count = rows_read_from(rows.map(row => row.join(",")).join("\n")) catch _ { return }
+  expect count == rows.size - 1
+}
+
 test "a file is refused if it has more readings than a browser could store" {
   set_time_limit(120s)
   text = "line,date,distance_m,height_m\n" + "A,2024-02-01,0,1\n".repeat(most_readings + 1)
