@@ -62,9 +62,11 @@ fn cell(reader: csv.Reader, column: Str) -> Text {
   csv.unescape_formula((reader.get(column) else "").trim())
 }
 
-// What has been read so far. The readings are by date, and then by line.
+// What has been read so far. The readings are by date, and then by line. `named` has the lines of
+// the rows that had no reading.
 type Draft {
   lines: List<Line> = [],
+  named: Set<Text> = Set(),
   readings: Map<Date, Map<Text, List<Reading>>> = Map(),
   reading_count: Int = 0,
 }
@@ -75,7 +77,11 @@ fn Draft.add(edit self, row: Row) {
     if not @lines.has(line) { @lines.push(line) }
   }
 
-  if row.date.is_empty() and row.distance.is_empty() and row.height.is_empty() { return }
+  if row.date.is_empty() and row.distance.is_empty() and row.height.is_empty() {
+    if not row.line.is_empty() { @named.add(field_book.read_name(row.line)) }
+    return
+  }
+
   date = Date.parse(row.date) else fail mistake("“{row.date}” isn’t a date such as 2026-02-17.")
   if not field_book.is_plausible(date) { fail mistake("Check the year of {date}.") }
   reading = field_book.read_reading(row.distance, row.height)
@@ -89,6 +95,12 @@ fn Draft.add(edit self, row: Row) {
 fn Draft.finish(self) -> Sheet {
   if @lines.is_empty() and @readings.size == 0 {
     fail mistake("It has no markers and no readings.")
+  }
+
+  for name in @named {
+    if not @lines.is_empty() and not @lines.any(line => line.name == name) {
+      fail mistake("{name} has no to_next_m. The last marker’s leads back to the first.")
+    }
   }
 
   var surveys = List<Survey>()
