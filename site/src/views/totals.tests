@@ -1,5 +1,6 @@
 import test_tabs { BrowserTab, css }
 import ../page_helpers { open_with, select, small_islet }
+import ../rules/helpers { add_survey, islet_of }
 
 with test_tabs
 
@@ -36,4 +37,14 @@ test "shore that one survey missed is left out, and isn't shown as no change" {
   select(tab, 100, 400)
   expect net(tab) == []
   expect tab.is_visible("These two surveys share no measured ground here, so there’s no total.")
+}
+
+test "the rest of the shore isn't said to be unchanged when none of it was compared" {
+  var islet = islet_of([100, 100, 100, 100])
+  add_survey(edit islet, "2024-02-01", [0, 0, 0, 0])
+  add_survey(edit islet, "2025-02-01", [-20, -20, none, none])
+  tab = open_with(islet)
+  expect tab.is_visible("A to B") and net(tab) == ["−200 m³"]
+  expect tab.texts(css(".sum"))
+    == ["The rest of the shore couldn’t be compared, so there’s no total round the islet."]
 }
