@@ -48,3 +48,32 @@ test "the rest of the shore isn't said to be unchanged when none of it was compa
   expect tab.texts(css(".sum"))
     == ["The rest of the shore couldn’t be compared, so there’s no total round the islet."]
 }
+
+test "whichever lines were missed, the total round the islet says how much shore it leaves out" {
+  set_time_limit(120s)
+
+  // A and B are always read. The surveys miss each choice of the other three lines in turn.
+  spacings = [100, 20, 40, 80, 160]
+  var islet = islet_of(spacings)
+  add_survey(edit islet, "2010-02-01", [0, 0, 0, 0, 0])
+  for missed in 0..8 {
+    others = [1, 2, 4].map(bit => if missed & bit == 0 { some(0) } else { none })
+    add_survey(edit islet, "{2011 + missed}-02-01", [-20, -20, others[0], others[1], others[2]])
+  }
+
+  tab = open_with(islet)
+  expect tab.is_visible("A to B")
+  for survey in islet.surveys[1..] {
+    tab.click("To 1 Feb {survey.date.year}")
+    was_read = islet.lines.map(line => survey.profiles.has(line.name))
+    left_out =
+      [1, 2, 3, 4].sum(i => if was_read[i] and was_read[(i + 1) % 5] { 0 } else { spacings[i] })
+    ending = match left_out {
+      0 => "m³ round the islet."
+      300 => "so there’s no total round the islet."
+      else => "m³ round the islet, leaving out {left_out} m that couldn’t be compared."
+    }
+
+    expect tab.texts(css(".sum"))[0].ends_with(ending)
+  }
+}
