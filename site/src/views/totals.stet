@@ -64,6 +64,17 @@ view Sum() {
   live here = words.signed(study.comparison.volume(study.stretch))
   live rest = words.signed(study.comparison.volume(study.stretch.rest()))
   live whole = words.signed(study.comparison.volume(study.whole_shore))
+  live left_out = study.whole_shore.length - study.comparison.meters_compared(study.whole_shore)
 
-  <p class="sum">"{@here} here and {@rest} on the rest make {@whole} m³ round the islet."</p>
+  <p class="sum">
+    if study.comparison.meters_compared(study.stretch.rest()) == 0 {
+      "The rest of the shore couldn’t be compared, so there’s no total round the islet."
+    } else {
+      "{@here} here and {@rest} on the rest make {@whole} m³ round the islet"
+      if @left_out > 0 {
+        ", leaving out {@left_out.with_commas()} m that couldn’t be compared"
+      }
+      "."
+    }
+  </p>
 }
