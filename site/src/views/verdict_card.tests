@@ -247,3 +247,13 @@ test "a level stretch is still steady if it holds a retreat that may have recove
   expect tab.texts(css(".band [data-lap='0'] text")) == ["Too early to say", "Steady"]
   expect tab.is_visible("The whole shore") and verdict_in(tab) == "Steady"
 }
+
+test "the card doesn't deny that the record has two surveys from one time of year" {
+  tab = open_to(
+    beach_of([("2023-02", 2000), ("2024-06", 2000), ("2024-09", 1900), ("2025-02", 2000)]),
+    "Sep 2024",
+  )
+  tab.click("From 12 Jun 2024")
+  expect verdict_in(tab) == "Too early to say" and checks_in(tab) == []
+  expect tab.has_text(css(".verdict p"), "can’t yet be compared with their own time of year")
+}
