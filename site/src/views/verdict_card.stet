@@ -12,7 +12,7 @@ table explanation(verdict: Verdict) -> Str {
   :steady     => "Taken as a whole, it’s within survey error, between these dates and from year to year."
   :building   => "There’s more sand than in the same season of an earlier year."
   :mixed      => "The same-season comparisons point different ways. Try two dates in the same season."
-  :too_early  => "No surveys from the same time of year, in different years, span these dates and cover this ground. Until some do, a retreat can’t be told from a swing."
+  :too_early  => "These two surveys can’t yet be compared with their own time of year, in other years, across both dates and this ground. Until they can, a retreat can’t be told from a swing."
   :unmeasured => "These two surveys share ground along less than half of this stretch."
 }
 

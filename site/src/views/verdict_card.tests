@@ -147,7 +147,7 @@ fn expect_no_return(tab: BrowserTab, net: Str) {
   expect_everywhere(tab, net, "Too early to say", "too_early")
   expect tab.has_text(css(".verdict p"), "sand changed")
   expect tab.has_text(css(".verdict p"), "no survey clearly shows it changing back")
-  expect not tab.has_text(css(".verdict p"), "No surveys from the same time of year")
+  expect not tab.has_text(css(".verdict p"), "can’t yet be compared")
 }
 
 fn expect_swing(tab: BrowserTab, net: Str) {
