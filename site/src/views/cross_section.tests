@@ -1,6 +1,6 @@
 import test_tabs { BrowserTab, css }
 import ../page_helpers { open_with, small_islet, x_of }
-import ../rules/helpers { day, profile_of }
+import ../rules/helpers { add_survey, day, islet_of, profile_of }
 
 with test_tabs
 
@@ -53,4 +53,18 @@ test "a click on a row opens the nearest line, but a drag doesn't" {
   tab.pointer_down()
   tab.pointer_up()
   expect tab.is_visible("Line A")
+}
+
+test "a section closes when the islet's only survey is removed" {
+  var islet = islet_of([100, 100, 100])
+  add_survey(edit islet, "2024-02-01", [0, 0, 0])
+  tab = open_with(islet)
+  tab.click("Open line A")
+  tab.click("Edit 1 Feb 2024")
+  tab.click("Remove the survey")
+  expect tab.is_visible("No surveys yet") and tab.texts(css("dialog")) == []
+
+  // It doesn't spring open again when there's something to show.
+  tab.click("Undo")
+  expect tab.is_visible("One survey so far") and tab.texts(css("dialog")) == []
 }
