@@ -9,10 +9,16 @@ import ../words
 import ./profile_plot { Grid, Trace }
 import ./readings_form
 
-// The line is known by its name, so the dialog closes if that line is removed.
+// The line is known by its name, since others may be added or removed meanwhile.
 var open_name: Text? = none
 
 live open_line = records.islet.lines.find_where(line => line.name == @open_name)
+
+task close_when_nothing_is_left {
+  run while @open_name is not none and (@open_line is none or records.islet.surveys.is_empty())
+
+  @open_name = none
+}
 
 pub fn open(line: Int) {
   @open_name = records.islet.lines[line.floor_mod(records.islet.lines.size)].name
