@@ -91,6 +91,16 @@ test "two tabs add to the same record, and neither can undo the other's work" {
   expect first.is_disabled("Undo") and second.is_enabled("Undo")
 }
 
+test "a form that was left open warns before it replaces another tab's correction" {
+  (first, second) = (open_with(small_islet()), open_tab("/"))
+  for tab in [first, second] { begin(tab, "2025-08-01", "B") }
+  expect first.texts(css("form .warning")) == []
+  second.type(field, "0 1\n5 1\n9 1")
+  second.click("Save")
+  expect first.texts(css("form .warning"))
+    == ["Saving replaces the 3 readings that B has for this date."]
+}
+
 test "the page doesn't say that readings were saved when the browser refused them" {
   tab = open_with(small_islet())
   begin(tab, "2026-02-01", "A")
