@@ -1,4 +1,4 @@
-import test_tabs { BrowserTab, css }
+import test_tabs { BrowserTab, css, open_tab }
 import ./page_helpers { open_with, small_islet }
 
 with test_tabs
@@ -63,4 +63,34 @@ test "the warning goes once a later save has kept the changes" {
   tab.reload()
   expect tab.browser_messages() == []
   expect tab.is_visible("A longer name: 800 m round, 6 lines, 6 surveys")
+}
+
+// Opens the form that has this field, on what's already recorded.
+fn open_form(tab: BrowserTab, field: Str) {
+  if field == "Distance and height, in meters" {
+    tab.click("Open line B")
+    tab.click("Edit 1 Aug 2025")
+  } else {
+    tab.click("Islet")
+    tab.click("Edit the markers")
+  }
+}
+
+test "a form warns just when saving it would undo what another tab has saved" {
+  set_time_limit(120s)
+  edits = [
+    ("Distance and height, in meters", "-0.4", "-0.5"),
+    ("Islet’s name", "Test", "Our"),
+    ("Markers, clockwise", "C, 200", "C, 300"),
+  ]
+  ((own_field, _, _), (field, was, now)) = (each(edits[..2]), each(edits))
+  (first, second) = (open_with(small_islet()), open_tab("/"))
+  open_form(first, own_field)
+  open_form(second, field)
+  second.type(field, second.value(field).replace(was, now))
+  second.click("Save")
+
+  (theirs, is_warned) = (second.stored(:local, "islet"), first.count(css("form .warning")) > 0)
+  first.click("Save")
+  expect is_warned == (first.stored(:local, "islet") != theirs)
 }
