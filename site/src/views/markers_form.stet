@@ -23,14 +23,13 @@ var problem = ""
 // typed.
 var loaded: (Text, Text) = ("", "")
 
+live recorded: (Text, Text) = (records.islet.name, field_book.write_lines(records.islet.lines))
 live has_typing = (@name, @text) != @loaded
 live lines: Lines? = field_book.read_lines(@text) catch _ { none }
 
 pub fn open_new() { open(:new_islet, "", "") }
 
-pub fn open_current() {
-  open(:this_islet, records.islet.name, field_book.write_lines(records.islet.lines))
-}
+pub fn open_current() { open(:this_islet, @recorded.0, @recorded.1) }
 
 fn open(chosen: Purpose, islet_name: Str, rows: Str) {
   (@purpose, @name, @text, @problem) = (chosen, islet_name, rows, "")
@@ -96,6 +95,9 @@ pub view MarkersForm() {
             "Put one marker on each row: its line’s name, the meters of shore to the next marker, and the compass bearing that the line runs out on. The last marker’s distance leads back to the first. Bearings are optional, and only shape the map."
           </p>
           <Losses/>
+          if @purpose == :this_islet and @recorded != @loaded {
+            <p class="warning">"Saving replaces the changes that another tab has just made."</p>
+          }
         </div>
       </div>
       if not @problem.is_empty() { <p class="alert danger" role="alert">{@problem}</p> }

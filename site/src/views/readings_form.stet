@@ -176,7 +176,7 @@ view Preview() {
     <p class="caption">
       "Put one reading on each row: meters out from the marker, then meters above the datum that every survey uses. Ground between readings more than 10 m apart counts as unmeasured. If a survey took several days, give all its lines the first day’s date."
     </p>
-    if @has_typing and not @saved.readings.is_empty() {
+    if not @saved.readings.is_empty() and not @typed.readings.is_empty() and @typed != @saved {
       <p class="warning">
         "Saving replaces the {@saved.readings.size.with_noun("reading", "readings")} that {@line} has for this date."
       </p>
