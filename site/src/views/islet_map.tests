@@ -1,5 +1,6 @@
 import test_tabs { css }
 import ../page_helpers { open_with, small_islet }
+import ../rules/verdict { Verdict }
 
 with test_tabs
 
@@ -21,4 +22,12 @@ test "the map marks the stretch, and a click on it brings that shore to the midd
   tab.pointer_up()
   (shore, marker) = (tab.bounding_box(css("#shore")), tab.bounding_box(css(".marker", text: "D")))
   expect (marker.x + marker.width / 2.0).is_near(shore.x + shore.width / 2.0, 8.0)
+}
+
+// A page test can't see an SVG's colors, so this reads the style sheet.
+const map_styles: Str = embed "islet_map.css"
+
+test "the map leaves no verdict unmarked but a steady one" {
+  unmarked = map_styles.lines().filter(row => row.contains(".run") and row.contains("stroke: none"))
+  expect Verdict.all.filter(it => unmarked.any(row => row.contains(it.name))) == [:steady]
 }
