@@ -24,10 +24,21 @@ test "the map marks the stretch, and a click on it brings that shore to the midd
   expect (marker.x + marker.width / 2.0).is_near(shore.x + shore.width / 2.0, 8.0)
 }
 
-// A page test can't see an SVG's colors, so this reads the style sheet.
+// A page test can't see an SVG's colors, so these read the style sheets.
+const page_styles: Str = embed "../../style.css"
 const map_styles: Str = embed "islet_map.css"
 
 test "the map leaves no verdict unmarked but a steady one" {
   unmarked = map_styles.lines().filter(row => row.contains(".run") and row.contains("stroke: none"))
   expect Verdict.all.filter(it => unmarked.any(row => row.contains(it.name))) == [:steady]
+}
+
+// A short run has no room for its label, so on the band too its color may be all that shows.
+test "each verdict has a color of its own, apart from the two that are left gray" {
+  colors = Verdict.all.filter(it => it is not :steady | :unmeasured).map(verdict => {
+    rule = page_styles.cut_text("[data-verdict=\"{verdict.name}\"] \{ --verdict: ").1
+    rule.map(it => Text(it.cut('}').0.trim())) else "var(--untraced)"
+  })
+
+  expect not colors.has("var(--untraced)") and Set.of(colors).size == colors.size
 }
