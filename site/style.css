@@ -62,6 +62,7 @@ h2 { font-size: 1.25rem; margin: 0 }
 [data-verdict="building"] { --verdict: var(--arrived) }
 [data-verdict="recovered"] { --verdict: light-dark(#b5629f, #dc9bcb) }
 [data-verdict="mixed"] { --verdict: light-dark(#d98324, #eda657) }
+[data-verdict="too_early"] { --verdict: light-dark(#8f7d0a, #e0d25e) }
 
 .summary {
   display: grid;
