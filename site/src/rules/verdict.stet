@@ -371,11 +371,6 @@ pub fn Evidence.judge(self, stretch: Stretch) -> Judgment {
       and every check in result.checks { check.volume >= -check.margin }
   }
 
-  // Nobody is told that a beach is building unless each check gained more than its margin.
-  claim if result.verdict == :building {
-    every check in result.checks { check.volume > check.margin }
-  }
-
   // There's a verdict just when half of the stretch was compared. It's too early to say just when
   // the checks don't reach both dates, or they do and a return is missing.
   spec is_measured = @chosen.meters_compared(stretch) * 2 >= stretch.length
@@ -387,6 +382,15 @@ pub fn Evidence.judge(self, stretch: Stretch) -> Judgment {
   }
 
   claim if result.unreturned is not none { is_measured and spans_dates }
+
+  // It's steady just when the dates and all their years are level, and building just when all the
+  // years gained.
+  claim (result.verdict == :steady)
+    == (spans_dates
+      and @chosen.volume(stretch).abs() <= @chosen.margin(stretch)
+      and every check in result.checks { check.volume.abs() <= check.margin })
+  claim (result.verdict == :building)
+    == (spans_dates and every check in result.checks { check.volume > check.margin })
 
   // Where the dates differ and their years are level, it's a swing just when there's a return.
   spec looks_seasonal = spans_dates
