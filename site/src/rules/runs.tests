@@ -1,0 +1,37 @@
+import ./helpers { add_survey, islet_of }
+
+// How far a line is from where it began, in steps of 4 cm.
+type Level = Int where -2 <= it <= 2
+
+// The verdict on a level stretch, from those of the sectors that it touches.
+fn plain_verdict(parts: [Judgment]) -> Verdict {
+  moving = parts.filter(it => it.verdict != :steady)
+  if moving.is_empty() or moving.any(it => it.verdict != :seasonal and it.unreturned != :change) {
+    return :steady
+  }
+
+  if moving.all(it => it.verdict == :seasonal) { :seasonal } else { :too_early }
+}
+
+test "a level stretch gets the verdict that a plain model gives from its sectors" (
+  levels: [(Level, Level); 3],
+) {
+  // Only A and C move, and by so little that a long stretch is level.
+  var islet = islet_of(List.filled(8, 100))
+  for i, date in ["2024-02-01", "2024-08-01", "2025-02-01", "2026-02-01"] {
+    (first, second) = ([(0, 0)] + levels.map(it => (4 * it.0, 4 * it.1)))[i]
+    add_survey(edit islet, date, [first, 0, second, 0, 0, 0, 0, 0])
+  }
+
+  evidence = Evidence(islet, islet.surveys[0], islet.surveys[1])
+  (runs, sectors) = (runs_of(evidence), List.filled_by(8, line => islet.sector(line)))
+  for start in [0, 100, 150, 300, 700] {
+    for length in [200, 400, 550, 800] {
+      stretch = Stretch { start, length, lap: 800 }
+      whole = evidence.judge(stretch).verdict
+      parts = sectors.filter(it => it.meters_in_common(stretch) > 0).map(it => evidence.judge(it))
+      expect judge_with_parts(evidence, runs, stretch).verdict
+        == if whole == :steady { plain_verdict(parts) } else { whole }
+    }
+  }
+}
