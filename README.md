@@ -5,6 +5,18 @@ Repeated beach surveys round an islet, laid out as one endless strip that separa
     stet run --watch    # serves it at http://127.0.0.1:8080
     stet release        # writes the site to site/dist
 
+## Open questions for the owner
+
+The page does each of these today, and no proof rules them out.
+
+1. **Should a beach that's still far down be called recovered?** Say that it stands at 0 cm in Feb 2024, and then at −50, −50, −55, −55 and −51 in each August and February. From Feb 2024 to Aug 2025, it's “Retreat, since recovered”, though 4 cm of the 55 came back. Only August's comparison is carried on, and that begins after most of the loss. Recovery could instead need every comparison's loss to be made good, and be “Too early to say” otherwise.
+2. **How little ground is enough for a verdict?** If one survey stopped 1 m out on lines of 40 m, the shore counts as compared. It can then be “Steady”, and a loss beside it can have “Left the shore”. A line could instead need a least share of its usual length.
+3. **Should “Steady” carry a caution for parts that may still be down?** A level stretch has one for parts in lasting retreat, and none for a retreat with no return or for seasons that disagree.
+4. **Should pairing explain as much as it can?** Among equally near pairs, the largest goes first. So sectors of −100, +110, −110 and +100 m³, whose ends are out of each other's reach, show 100 as having left, though each loss has a neighbor that gained as much.
+5. **Should a line keep its readings when it's renamed?** They go by its name. So mending a name drops them, after a warning, and renumbering the lines moves them to other shore with none.
+6. **Should a date in the future be refused?** Any year from 1900 to 2200 is taken, so 2062 for 2026 becomes the latest survey.
+7. **Should real readings be kept out of the sample?** They can be added to it, and its download opens again without the “Made-up data” badge.
+
 ## Using it
 
 The page opens on a made-up islet. Nothing in it is a real measurement.
@@ -13,6 +25,8 @@ The page opens on a made-up islet. Nothing in it is a real measurement.
 - **Drag along the strip's top,** or move either cursor, to total a stretch and get a verdict on it.
 - **Click a line's name** to open it as a cross section.
 - **For your own surveys,** choose *Islet*, *Start a new islet*, and then *Enter readings*. Or open a CSV file, whose columns are shown in *How it works*. The browser keeps one islet, and *Download as CSV* makes a copy.
+
+The page asks before it drops anything that was typed, and warns if saving a form would replace another tab's work. If the browser refuses to store a change, the page says so until one is stored, and asks before it's left. A browser that crashes can still lose the last minute's saves, and Undo doesn't outlast a reload.
 
 ## The rules that it keeps
 
@@ -33,7 +47,8 @@ The proofs are about the code in site/src/rules, for calls that return. They beg
 - Proved: each comparison that a lasting verdict rests on lost more than its margin, and so did the latest one that carries them on, if there is one. If those reach both dates, it's called lasting whatever the returns. A stretch is called seasonal or steady only if none of those that it rests on lost more than its margin. Either way, they reach both of its dates, and each takes in three quarters of the chosen dates' ground in every sector.
 - Proved: a retreat does get called lasting if half of the stretch was compared, it shows in every matching pair that covers the stretch, and one of those runs from the first date to the second or beyond.
 - Proved: the margin is 3 cm over the ground compared, and at most 3 m³ more. If no sector of a stretch lost more than 3 cm, neither did the stretch lose more than its margin, wherever the cursors are.
-- Only tested, against plain models: which of the matching pairs are chosen, telling a steady beach from one whose seasons disagree, and adding up the ground that two comparisons have in common.
+- Proved: where those comparisons reach both dates, a stretch taken as a whole is steady just when they and the chosen dates are all within their margins. It's a year-on-year gain just when each of them gained more than its margin.
+- Only tested, against plain models: which of the matching pairs are chosen, and adding up the ground that two comparisons have in common.
 
 **Sand is said to come back only when the surveys show a return.** That's a change on the stretch, from an earlier survey to a later one of any season, of more than that pair's own margin. The pair has to take in three quarters of the chosen dates' ground in each sector. Without one, it's “Too early to say”.
 - A swing's return goes the opposite way to the chosen dates' change. It's between any two of the chosen surveys and those in the same-season comparisons that the verdict rests on.
@@ -41,7 +56,7 @@ The proofs are about the code in site/src/rules, for calls that return. They beg
 - Proved: a stretch is called a swing, or recovered, only if the islet's surveys show both a loss and a gain beyond their margins, on that stretch or in one sector that it touches. On the band and the map, each sector of such a run shows both by itself.
 - Proved: where the dates differ by more than their margin and the same-season comparisons are level, it's a swing just when there's a return. A retreat that the latest comparison no longer shows has recovered just when there's one. No pair of the islet's surveys that would be such a return is overlooked.
 - Proved: a level stretch is a swing just when some of it is in runs that are swings, and the rest is in steady ones.
-- Only tested, against a plain model: listing the surveys that a swing's return may be between. Only examples show that a level stretch is “Too early to say” when its parts lack only their returns.
+- Only tested, against plain models: listing the surveys that a swing's return may be between, and that a level stretch is “Too early to say” when its parts lack only their returns.
 
 **Losses are paired with neighboring gains.**
 - Proved: sand is only paired from a loss to a gain within reach, measured the shorter way round. No sector gives more than it lost or takes more than it gained, and every cubic meter is either paired or unpaired. No loss stays unpaired while an unpaired gain is in its reach, and no pairing passes over a nearer loss or gain that stays unpaired.
@@ -50,7 +65,7 @@ The proofs are about the code in site/src/rules, for calls that return. They beg
 
 **Checked as it runs,** where it isn't proved: a line's readings are in order of distance, the surveys are in order of date, the lines' names differ, and each number is within its limits. A saved islet that breaks one of these is set aside.
 
-Everything that's drawn, typed, saved or read from a file is only tested, and so is passing the right values between the rules and the views. Edits to the record are tested against a plain model. The page tests read figures and drawings back from small islets that can be worked by hand.
+Everything that's drawn, typed, saved or read from a file is only tested, and so is passing the right values between the rules and the views. Edits to the record are tested against a plain model. The page tests read figures and drawings back from small islets that can be worked by hand. They can't see colors, so the verdicts' colors are only checked in the style sheets.
 
 ## Choices that the brief left open
 
@@ -63,6 +78,8 @@ Everything that's drawn, typed, saved or read from a file is only tested, and so
 - A stretch that's level as a whole is a swing if its sectors are all swings or steady, and some are swings. If it would be one but for a sector's missing return, it's “Too early to say”, and not “Steady”.
 - Pairing is bookkeeping, and doesn't show that the same grains moved. “Left the shore” means that it left the measured beach, which includes going past the end of a line.
 - A survey is one date. An islet has 3 to 100 lines, and readings go by their line's name, so renaming a line drops them, after a warning.
+- A typed number can't have a comma in it. A row that's separated only by bare commas is cut at each one, so `North,1,200` is 1 m on a bearing of 200.
+- A file may have up to 210,000 readings, which is more than a browser stores. If it sets out markers, every line that it names needs a `to_next_m`.
 
 ## The code
 
