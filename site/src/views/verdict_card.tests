@@ -213,6 +213,43 @@ test "a retreat has recovered once more than the margin has come back" {
   expect checks_in(tab) == ["Feb 2024 to Feb 2025 −384 m³ ±360", "Feb 2024 to Feb 2026 0 m³ ±360"]
 }
 
+// The beach falls 50 cm in its first half year and 5 cm more in its second year, and 4 come back.
+const far_down: List<(Str, Int)> = [
+  ("2020-02", 2000), ("2020-08", 1500), ("2021-02", 1500), ("2021-08", 1450), ("2022-02", 1450),
+  ("2022-08", 1490),
+]
+
+const far_down_checks: List<Text> = [
+  "Feb 2020 to Feb 2022 −6,600 m³ ±360",
+  "Aug 2020 to Aug 2021 −600 m³ ±360",
+]
+
+test "a beach that's 51 cm down hasn't recovered because 4 cm came back" {
+  tab = open_to(beach_of(far_down), "Aug 2021")
+  expect_everywhere(tab, "−6,600 m³", "Too early to say", "too_early")
+  expect tab.texts(css(".verdict p")) == [
+    "The loss outlasted the seasons, and only one of the comparisons finds the sand back.",
+    "The loss from Feb 2020 to Feb 2022 isn’t yet shown to be made good.",
+  ]
+  expect checks_in(tab) == far_down_checks + ["Aug 2020 to Aug 2022 −120 m³ ±360"]
+}
+
+test "a retreat is lasting while either season still shows it" {
+  tab = open_to(beach_of(far_down + [("2023-02", 1450), ("2023-08", 1490)]), "Aug 2021")
+  expect_everywhere(tab, "−6,600 m³", "Lasting retreat", "lasting")
+  expect checks_in(tab)
+    == far_down_checks
+      + ["Feb 2020 to Feb 2023 −6,600 m³ ±360", "Aug 2020 to Aug 2023 −120 m³ ±360"]
+}
+
+test "a retreat has recovered once both seasons are made good" {
+  tab = open_to(beach_of(far_down + [("2023-02", 2000)]), "Aug 2021")
+  expect_everywhere(tab, "−6,600 m³", "Retreat, since recovered", "recovered")
+  expect not tab.has_text(css(".verdict"), "isn’t yet shown to be made good")
+  expect checks_in(tab)
+    == far_down_checks + ["Feb 2020 to Feb 2023 0 m³ ±360", "Aug 2020 to Aug 2022 −120 m³ ±360"]
+}
+
 // Sand goes from A to C by August, and from E to G. By the next February, this many centimeters of
 // the 8 have gone back, at the first two lines and at the other two.
 fn with_parts_back(first: Int, second: Int) -> BrowserTab {
