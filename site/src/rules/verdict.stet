@@ -513,7 +513,33 @@ pub proof fn coming_back_takes_a_loss_and_a_gain(
   }
 }
 
-// Nor is anybody told that no survey shows a return when two of the islet's surveys do.
+// Whether a later survey of the check's own season finds the stretch within the margin of where it
+// began, and more than the margin above where it ended.
+pub spec fn is_back_in(islet: Islet, check: Finding, stretch: Stretch) -> Bool {
+  any since: Comparison {
+    is_from_two_years(since, islet)
+      and since.from == check.from
+      and since.volume(stretch) >= -since.margin(stretch)
+      and any back: Comparison {
+        is_from_two_surveys(back, islet)
+          and back.from == check.to
+          and back.to == since.to
+          and back.volume(stretch) > back.margin(stretch)
+      }
+  }
+}
+
+// A retreat is never called recovered while a comparison that it rests on hasn't been made good.
+pub proof fn recovery_leaves_no_loss(islet: Islet, from: Survey, to: Survey, stretch: Stretch) {
+  claim if Evidence(islet, from, to) returns evidence and evidence.judge(stretch) returns judgment {
+    if judgment.verdict == :recovered {
+      judgment.checks.size > 0
+        and every check in judgment.checks { is_back_in(islet, check, stretch) }
+    }
+  }
+}
+
+// Nobody is told that no survey shows a return when two of the islet's surveys do.
 pub proof fn no_return_is_missed(islet: Islet, from: Survey, to: Survey, stretch: Stretch) {
   claim if Evidence(islet, from, to) returns evidence and evidence.judge(stretch) returns judgment {
     every it: Comparison {

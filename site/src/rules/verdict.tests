@@ -254,6 +254,12 @@ fn plainly_swings_back(surveys: [Seen], rise: Int) -> Bool {
   }
 }
 
+// The latest survey that matches a check's start, if that's after the ends of them all.
+fn plain_follow_up(seen: [Seen], checks: [(Seen, Seen)], start: Seen) -> Seen? {
+  latest = try seen.last_where(it => is_a_match(start, it))
+  if checks.all(it => it.1.month < latest.month) { latest } else { none }
+}
+
 fn plain_verdict(seen: [Seen], from: Seen, to: Seen) -> Verdict {
   if from.is_partial or to.is_partial { return :unmeasured }
   checks = plain_checks(seen, from, to)
@@ -271,18 +277,24 @@ fn plain_verdict(seen: [Seen], from: Seen, to: Seen) -> Verdict {
   }
 
   if rises.any(rise => rise >= -3) { return :mixed }
-  for since in reverse seen {
-    if checks.any(it => it.1.month >= since.month) { break }
-    carried_on = checks.filter(it => is_a_match(it.0, since))
-    (start, end) = carried_on.min_by(it => it.0.month) else continue
+  var carried_on = 0, made_good = 0
+  for (start, end) in checks {
+    since = plain_follow_up(seen, checks, start) else continue
     if since.height - start.height < -3 { return :lasting }
-    return if since.height - end.height > 3 { :recovered } else { :too_early }
+    carried_on += 1
+    if since.height - end.height > 3 { made_good += 1 }
   }
 
-  :lasting
+  if carried_on == 0 {
+    :lasting
+  } else if made_good == checks.size {
+    :recovered
+  } else {
+    :too_early
+  }
 }
 
-test "the checks and the verdict agree with a plain model, for any two dates" (visits: [Visit; 8]) {
+fn expect_plain_verdicts(visits: [Visit]) {
   var islet = islet_of([100, 100, 100]), seen = List<Seen>(), month = 0
   for visit in visits {
     month += visit.months_on
@@ -307,6 +319,22 @@ test "the checks and the verdict agree with a plain model, for any two dates" (v
       expect judgment.verdict == plain_verdict(seen, seen[from], seen[to])
     }
   }
+}
+
+test "the checks and the verdict agree with a plain model, for any two dates" (visits: [Visit; 8]) {
+  expect_plain_verdicts(visits)
+}
+
+// Surveys at random months seldom have two checks that both lose and are both carried on.
+test "they agree too where a beach falls for two years, and then does anything" (
+  later: [Level; 4],
+) {
+  levels: List<Level> = [3, 2, 0, -1]
+  expect_plain_verdicts((levels + later).map(level => Visit {
+    months_on: 6,
+    level,
+    is_partial: false,
+  }))
 }
 
 test "a row that takes the seasons out goes back to the first survey of its season" {
