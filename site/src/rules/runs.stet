@@ -154,7 +154,7 @@ fn are_swings_but_for_returns(evidence: Evidence, runs: [Run], stretch: Stretch)
 // would be one but for its parts' returns, it's too early to say, as it is for them.
 pub fn judge_with_parts(evidence: Evidence, runs: [Run], stretch: Stretch) -> Judgment {
   spec whole = evidence.judge(stretch)
-  claim result.checks == whole.checks and result.follow_up == whole.follow_up
+  claim result.checks == whole.checks and result.follow_ups == whole.follow_ups
   claim result == whole
     or (whole.verdict == :steady and result.verdict == :seasonal and result.unreturned is none)
     or (whole.verdict == :steady and result.verdict == :too_early and result.unreturned == :parts)

@@ -39,14 +39,16 @@ pub fn Finding.is_level(self) -> Bool { not @is_loss() and not @is_gain() }
 // in parts of a stretch that's level as a whole.
 pub type Unreturned = change | retreat | parts
 
-// `checks` are the same-season comparisons that the verdict rests on. `follow_up` carries one of
+// `checks` are the same-season comparisons that the verdict rests on. `follow_ups` carry each of
 // them on to the latest survey of its season, if there has been one since. `unreturned` is why it's
-// too early to say, where that isn't for want of checks.
+// too early to say, where that isn't for want of checks. If that's a retreat, `outstanding` has the
+// checks whose losses aren't shown to be made good.
 pub data Judgment {
   verdict: Verdict,
   checks: List<Finding> = [],
-  follow_up: Finding? = none,
+  follow_ups: List<Finding> = [],
   unreturned: Unreturned? = none,
+  outstanding: List<Finding> = [],
 }
 
 // The comparison of two chosen surveys, the same-season comparisons that bear on it, and the
@@ -239,28 +241,46 @@ spec fn carries_on(checks: [Finding], from: Date, to: Date) -> Bool {
   (any check in checks { check.from == from }) and every check in checks { check.to < to }
 }
 
-fn follow_up(findings: [Finding], checks: [Finding]) -> Finding? {
-  claim if result is some(last) {
+// Carries each check on from its own start, as far as the surveys go.
+fn carry_on(findings: [Finding], checks: [Finding]) -> List<Finding> {
+  claim every last in result {
     findings.has(last) and carries_on(checks, last.from, last.to)
   }
 
-  claim every it in findings {
-    if carries_on(checks, it.from, it.to) { result is some(last) and last.to >= it.to }
+  claim every last in result {
+    every it in findings {
+      if it.from == last.from { it.to <= last.to }
+    }
   }
 
-  later = findings.filter(it => {
-    checks.any(check => it.from == check.from) and checks.all(check => it.to > check.to)
-  })
+  claim every it in findings {
+    if carries_on(checks, it.from, it.to) {
+      any last in result { last.from == it.from }
+    }
+  }
 
-  later.max_by(it => it.to)
+  var follow_ups = List<Finding>()
+  for done, check in checks {
+    invariant every it in findings {
+      if carries_on(checks, it.from, it.to)
+          and any tried in checks[..done] { tried.from == it.from } {
+        any last in follow_ups { last.from == it.from }
+      }
+    }
+
+    last = findings.filter(it => it.from == check.from).max_by(it => it.to) else continue
+    if checks.all(it => it.to < last.to) { follow_ups.push(last) }
+  }
+
+  follow_ups
 }
 
-fn weigh(change: Finding, checks: [Finding], latest: Finding?) -> Verdict {
+fn weigh(change: Finding, checks: [Finding], follow_ups: [Finding]) -> Verdict {
   spans_dates = checks.any(it => it.from <= change.from) and checks.any(it => it.to >= change.to)
   if not spans_dates { return :too_early }
 
   if checks.all(it => it.is_loss()) {
-    if latest is some(since) and not since.is_loss() { :recovered } else { :lasting }
+    if follow_ups.is_empty() or follow_ups.any(it => it.is_loss()) { :lasting } else { :recovered }
   } else if checks.all(it => it.is_gain()) {
     :building
   } else if checks.all(it => it.is_level()) {
@@ -323,32 +343,59 @@ fn Evidence.swings_back(self, checks: [Finding], stretch: Stretch) -> Bool {
   false
 }
 
-// A recovery's return runs from the end of the check that's carried on, to the survey that carries
-// it on. It covers the chosen dates' ground, and gains more than its own margin.
+// A check's return runs from its own end to the survey that carries it on. It covers the chosen
+// dates' ground, and gains more than its own margin.
 pub spec fn is_recovery(
   back: Comparison,
   chosen: Comparison,
-  checks: [Finding],
-  latest: Finding?,
+  check: Finding,
+  follow_ups: [Finding],
   stretch: Stretch,
 ) -> Bool {
-  last = latest else return false
-  (any check in checks { check.from == last.from and check.to == back.from })
-    and back.to == last.to
+  back.from == check.to
+    and (any last in follow_ups { last.from == check.from and last.to == back.to })
     and covers(back, chosen, stretch)
     and back.volume(stretch) > back.margin(stretch)
 }
 
-fn Evidence.recovers(self, checks: [Finding], latest: Finding?, stretch: Stretch) -> Bool {
-  claim result == any it in @possible_returns { is_recovery(it, @chosen, checks, latest, stretch) }
+fn Evidence.recovers(self, check: Finding, follow_ups: [Finding], stretch: Stretch) -> Bool {
+  claim result
+    == any it in @possible_returns { is_recovery(it, @chosen, check, follow_ups, stretch) }
 
-  last = latest else return false
   @possible_returns.any(it => {
-    it.to == last.to
-      and checks.any(check => check.from == last.from and check.to == it.from)
+    it.from == check.to
+      and follow_ups.any(last => last.from == check.from and last.to == it.to)
       and Finding(it, stretch).is_gain()
       and covers(it, @chosen, stretch)
   })
+}
+
+fn Evidence.without_returns(
+  self,
+  checks: [Finding],
+  follow_ups: [Finding],
+  stretch: Stretch,
+) -> List<Finding> {
+  claim every check in result { checks.has(check) }
+  claim result.is_empty() == every check in checks {
+    any it in @possible_returns { is_recovery(it, @chosen, check, follow_ups, stretch) }
+  }
+
+  claim every check in result {
+    not any it in @possible_returns { is_recovery(it, @chosen, check, follow_ups, stretch) }
+  }
+
+  claim every check in checks {
+    result.has(check)
+      or any it in @possible_returns { is_recovery(it, @chosen, check, follow_ups, stretch) }
+  }
+
+  var lacking = List<Finding>()
+  for check in checks {
+    if not @recovers(check, follow_ups, stretch) { lacking.push(check) }
+  }
+
+  lacking
 }
 
 pub fn Evidence.judge(self, stretch: Stretch) -> Judgment {
@@ -406,32 +453,52 @@ pub fn Evidence.judge(self, stretch: Stretch) -> Judgment {
     may_be_check(check.from, check.to, @chosen.from, @chosen.to)
   }
 
-  // The follow-up is the latest comparison that carries a check on.
+  // Each check that can be carried on is, and to the latest survey that it can be.
   claim every it in @yearly {
     if covers(it, @chosen, stretch) and carries_on(result.checks, it.from, it.to) {
-      result.follow_up is some(last) and last.to >= it.to
+      any last in result.follow_ups { last.from == it.from }
     }
   }
 
-  claim if result.follow_up is some(last) {
+  claim every last in result.follow_ups {
+    every it in @yearly {
+      if covers(it, @chosen, stretch) and it.from == last.from { it.to <= last.to }
+    }
+  }
+
+  claim every last in result.follow_ups {
     carries_on(result.checks, last.from, last.to) and any it in @yearly {
       last == Finding(it, stretch) and covers(it, @chosen, stretch)
     }
   }
 
-  // A retreat is lasting just when the follow-up, if there is one, still shows it. No return is
-  // asked.
+  // A retreat is lasting just when nothing carries it on, or something that does still shows it. No
+  // return is asked.
   spec shows_retreat = spans_dates and every check in result.checks { check.volume < -check.margin }
-  spec has_filled_in = result.follow_up is some(last) and last.volume >= -last.margin
+  spec has_filled_in = result.follow_ups.size > 0
+    and every last in result.follow_ups { last.volume >= -last.margin }
   claim (result.verdict == :lasting) == (shows_retreat and not has_filled_in)
 
-  // Otherwise it has recovered just when there's a return.
-  spec has_recovered = any it in @possible_returns {
-    is_recovery(it, @chosen, result.checks, result.follow_up, stretch)
+  // Otherwise it has recovered just when each check has its own return.
+  spec has_recovered = every check in result.checks {
+    any it in @possible_returns { is_recovery(it, @chosen, check, result.follow_ups, stretch) }
   }
 
   claim (result.verdict == :recovered) == (shows_retreat and has_filled_in and has_recovered)
   claim (result.unreturned == :retreat) == (shows_retreat and has_filled_in and not has_recovered)
+
+  // If it hasn't, the checks that are named are just those that lack one.
+  claim every check in result.outstanding {
+    result.unreturned == :retreat and result.checks.has(check)
+  }
+
+  claim if result.unreturned == :retreat {
+    every check in result.checks {
+      result.outstanding.has(check) == not any it in @possible_returns {
+        is_recovery(it, @chosen, check, result.follow_ups, stretch)
+      }
+    }
+  }
 
   // A real retreat does get called lasting: one that shows in every year that covers the stretch,
   // when one of those runs from the first date to the second or beyond.
@@ -451,21 +518,32 @@ pub fn Evidence.judge(self, stretch: Stretch) -> Judgment {
 
   findings = @findings_on(stretch)
   checks = choose_checks(findings, @chosen.from, @chosen.to)
-  latest = follow_up(findings, checks)
-  verdict = weigh(Finding(@chosen, stretch), checks, latest)
+  follow_ups = carry_on(findings, checks)
+  prove if every it in findings { it.is_loss() } {
+    every last in follow_ups { last.is_loss() }
+  }
+
+  verdict = weigh(Finding(@chosen, stretch), checks, follow_ups)
+  prove if verdict == :recovered { not follow_ups[0].is_loss() and findings.has(follow_ups[0]) }
+  outstanding = if verdict == :recovered {
+    @without_returns(checks, follow_ups, stretch)
+  } else {
+    []
+  }
 
   // A year that's within its margin doesn't show that any sand came back. Only a return does.
   unreturned: Unreturned? = match verdict {
     :seasonal if not @swings_back(checks, stretch) => :change
-    :recovered if not @recovers(checks, latest, stretch) => :retreat
+    :recovered if not outstanding.is_empty() => :retreat
     else => none
   }
 
   Judgment {
     verdict: if unreturned is none { verdict } else { :too_early },
     checks,
-    follow_up: latest,
+    follow_ups,
     unreturned,
+    outstanding,
   }
 }
 
@@ -537,6 +615,34 @@ pub proof fn recovery_leaves_no_loss(islet: Islet, from: Survey, to: Survey, str
         and every check in judgment.checks { is_back_in(islet, check, stretch) }
     }
   }
+
+  if Evidence(islet, from, to) returns evidence
+      and evidence.judge(stretch) returns judgment
+      and judgment.verdict == :recovered {
+    prove every check in judgment.checks { is_back_in(islet, check, stretch) } by {
+      a_return_makes_good(islet, evidence, check, judgment.follow_ups, stretch)
+    }
+  }
+}
+
+proof fn a_return_makes_good(
+  islet: Islet,
+  evidence: Evidence,
+  check: Finding,
+  follow_ups: [Finding],
+  stretch: Stretch,
+) {
+  require every it in evidence.yearly { is_from_two_years(it, islet) }
+  require every it in evidence.possible_returns { is_from_two_surveys(it, islet) }
+  require every last in follow_ups {
+    last.volume >= -last.margin and any it in evidence.yearly { last == Finding(it, stretch) }
+  }
+
+  require any it in evidence.possible_returns {
+    is_recovery(it, evidence.chosen, check, follow_ups, stretch)
+  }
+
+  claim is_back_in(islet, check, stretch)
 }
 
 // Nobody is told that no survey shows a return when two of the islet's surveys do.
@@ -551,8 +657,10 @@ pub proof fn no_return_is_missed(islet: Islet, from: Survey, to: Survey, stretch
 
   claim if Evidence(islet, from, to) returns evidence and evidence.judge(stretch) returns judgment {
     every it: Comparison {
-      if is_from_two_surveys(it, islet) and judgment.unreturned == :retreat {
-        not is_recovery(it, evidence.chosen, judgment.checks, judgment.follow_up, stretch)
+      every check in judgment.outstanding {
+        if is_from_two_surveys(it, islet) {
+          not is_recovery(it, evidence.chosen, check, judgment.follow_ups, stretch)
+        }
       }
     }
   }

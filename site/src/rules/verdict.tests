@@ -57,14 +57,16 @@ test "a retreat that later filled in isn't lasting" {
   expect verdict_on([0, 0, -40, -20, -10], 0, 2) == :lasting
 }
 
-test "a survey that carries on both checks is measured from the earlier of their starts" {
+test "a survey that carries on both checks is measured from each of their starts" {
   var islet = islet_of([100, 100, 100])
   visits = [
     ("2020-07-01", 4), ("2021-05-01", 2), ("2021-07-01", 0), ("2022-06-01", -2), ("2023-06-01", 0),
   ]
   for (date, height) in visits { add_survey(edit islet, date, [height, height, height]) }
   judgment = judged(islet, 1, 2)
-  expect judgment.verdict == :lasting and judgment.follow_up?.from == day("2020-07-01")
+  expect judgment.verdict == :lasting
+  expect judgment.follow_ups.map(it => "{it.from} {it.to} {it.volume}")
+    == ["2021-05-01 2023-06-01 -60", "2020-07-01 2023-06-01 -120"]
 }
 
 test "a later storm isn't blamed on an earlier swing" {
@@ -167,6 +169,10 @@ test "a recovery runs from the end of the check that's carried on, and not from 
   // Now August is, and it gains 4 cm from its own last year, though it's far below every February.
   add_survey(edit islet, dates[3], [-35, -35, -35])
   add_survey(edit islet, dates[5], [-31, -31, -31])
+  expect judged(islet, 1, 2).outstanding.map(it => "{it.from} {it.to}") == ["2023-02-01 2024-02-01"]
+
+  // February needs its own 4 cm too.
+  add_survey(edit islet, dates[4], [0, 0, 0])
   expect judged(islet, 1, 2).verdict == :recovered
 }
 
@@ -294,6 +300,17 @@ fn plain_verdict(seen: [Seen], from: Seen, to: Seen) -> Verdict {
   }
 }
 
+// Whether the latest survey that carries any check on, if there is one, finds that check's loss.
+fn is_still_down(seen: [Seen], checks: [(Seen, Seen)]) -> Bool {
+  for since in reverse seen {
+    if checks.any(it => it.1.month >= since.month) { break }
+    (start, _) = checks.filter(it => is_a_match(it.0, since)).min_by(it => it.0.month) else continue
+    return since.height - start.height < -3
+  }
+
+  true
+}
+
 fn expect_plain_verdicts(visits: [Visit]) {
   var islet = islet_of([100, 100, 100]), seen = List<Seen>(), month = 0
   for visit in visits {
@@ -317,6 +334,11 @@ fn expect_plain_verdicts(visits: [Visit]) {
         })
 
       expect judgment.verdict == plain_verdict(seen, seen[from], seen[to])
+
+      // What was a lasting retreat when only one check was carried on is never called less.
+      if judgment.verdict == :recovered or judgment.unreturned == :retreat {
+        expect not is_still_down(seen, plain_checks(seen, seen[from], seen[to]))
+      }
     }
   }
 }

@@ -47,7 +47,10 @@ view Method() {
   </p>
   <h3>"Swing, or retreat?"</h3>
   <p>
-    "The westerlies and the trade winds push sand back and forth every year. So each of your two dates is also compared with a survey from another year, in the same season and within a calendar month of the same time of year. A retreat is lasting only if those comparisons lose more than the margin, and so does the latest one since."
+    "The westerlies and the trade winds push sand back and forth every year. So each of your two dates is also compared with a survey from another year, in the same season and within a calendar month of the same time of year. It’s a retreat only if those comparisons all lose more than the margin."
+  </p>
+  <p>
+    "Each of them is then carried on from its own start, to the latest matching survey that’s after them all and covers the ground. The retreat is lasting if none can be carried on, or if any that is still loses more than its margin. It has recovered only if every one is carried on, no longer shows a loss, and has its own return. Otherwise it’s too early to say."
   </p>
   <p>
     "A swing or a recovery needs a return: a change from one survey to a later one, of any season, that’s more than their own margin. The two have to take in three quarters of your dates’ ground, in each sector of the stretch. With no return, it’s too early to say."

@@ -1,7 +1,7 @@
 // The verdict on the chosen stretch, and the comparisons that it rests on.
 import ../rules/runs
 import ../rules/season
-import ../rules/verdict { Finding, Unreturned, Verdict }
+import ../rules/verdict { Finding, Judgment, Unreturned, Verdict }
 import ../study
 import ../words
 
@@ -22,6 +22,18 @@ table why_too_early(unreturned: Unreturned) -> Str {
   :parts   => "Taken as a whole, it’s within survey error. But there are parts where the sand changed, and no survey clearly shows it changing back."
 }
 
+fn reason_for(judgment: Judgment) -> Str {
+  if 0 < judgment.outstanding.size < judgment.checks.size {
+    return "The loss outlasted the seasons, and only one of the comparisons finds the sand back."
+  }
+
+  judgment.unreturned.map(it => why_too_early(it)) else explanation(judgment.verdict)
+}
+
+fn months_of(finding: Finding) -> Text {
+  "{words.month(finding.from)} to {words.month(finding.to)}"
+}
+
 pub view VerdictCard() {
   live judgment = runs.judge_with_parts(study.evidence, study.runs, study.stretch)
   live has_retreated =
@@ -32,7 +44,10 @@ pub view VerdictCard() {
 
   <section class="verdict" data-verdict={@judgment.verdict} aria-label="Verdict">
     <h2 aria-live="polite">{@judgment.verdict.label}</h2>
-    <p>{@judgment.unreturned.map(it => why_too_early(it)) else explanation(@judgment.verdict)}</p>
+    <p>{reason_for(@judgment)}</p>
+    for i, check in @judgment.outstanding key i {
+      <p>"The loss from {months_of(check)} isn’t yet shown to be made good."</p>
+    }
     if @judgment.verdict != :lasting and @retreating > 0 {
       <p class="caution">
         "But {@retreating.with_commas()} m of this stretch is in lasting retreat."
@@ -40,14 +55,16 @@ pub view VerdictCard() {
     }
     <ul>
       for i, check in @judgment.checks key i { <Check finding={check}/> }
-      if @has_retreated and @judgment.follow_up is some(latest) { <Check finding={latest}/> }
+      if @has_retreated {
+        for i, latest in @judgment.follow_ups key i { <Check finding={latest}/> }
+      }
     </ul>
   </section>
 }
 
 view Check(finding: Finding) {
   <li data-season={season.season_of(finding.from)}>
-    <span>"{words.month(finding.from)} to {words.month(finding.to)}"</span>
+    <span>{months_of(finding)}</span>
     " "
     <b>"{words.signed(finding.volume)} m³"</b>
     " "

@@ -203,6 +203,7 @@ fn yearly_to_2025(last: Int) -> BrowserTab {
 test "a retreat hasn't recovered if next to nothing came back" {
   tab = yearly_to_2025(1972)
   expect_no_return(tab, "−384 m³")
+  expect tab.is_visible("The loss from Feb 2024 to Feb 2025 isn’t yet shown to be made good.")
   expect checks_in(tab)
     == ["Feb 2024 to Feb 2025 −384 m³ ±360", "Feb 2024 to Feb 2026 −336 m³ ±360"]
 }
