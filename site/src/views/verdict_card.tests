@@ -295,3 +295,76 @@ test "the card doesn't deny that the record has two surveys from one time of yea
   expect verdict_in(tab) == "Too early to say" and checks_in(tab) == []
   expect tab.has_text(css(".verdict p"), "can’t yet be compared with their own time of year")
 }
+
+// Reads these lines afresh in February 2021, and only at these meters out.
+fn stop_short(edit islet: Islet, lines: [Str], meters: [Int], height: Int = 2000) {
+  profile = profile_of(meters.map(it => (it, height)))
+  for line in lines { islet.record(day("2021-02-12"), line, profile) }
+}
+
+fn stopped_at(meters: [Int], height: Int = 2000, first_out_to: Int = 40) -> BrowserTab {
+  var islet = islet_of([100, 100, 100])
+  add_readings(edit islet, "2020-02", 2000, out_to: first_out_to)
+  stop_short(edit islet, ["A", "B", "C"], meters, height: height)
+  open_with(islet)
+}
+
+fn short_lines_in(tab: BrowserTab) -> List<Text> { tab.texts(css(".totals .short b")) }
+
+test "a survey that the tide stopped short isn't enough to call the shore steady" {
+  (meters, margin) = each(([0, 1].list(), 9), ([0, 10, 19].list(), 171))
+  tab = stopped_at(meters)
+  expect_everywhere(tab, "0 m³", "Too little measured", "unmeasured")
+  expect tab.is_visible("give or take {margin}") and short_lines_in(tab) == ["A, B, C"]
+}
+
+test "a line isn't short if 20 m of it is shared, or half" {
+  (last, first_out_to) = each((20, 40), (20, 100), (15, 30))
+  tab = stopped_at([0, 10, last], first_out_to: first_out_to)
+  expect_everywhere(tab, "0 m³", "Steady", "steady")
+  expect short_lines_in(tab) == []
+}
+
+test "a retreat on short lines is still lasting, but its sand is untraced" {
+  tab = stopped_at([0, 1], height: 1800)
+  expect_everywhere(tab, "−60 m³", "Lasting retreat", "lasting")
+  expect tab.is_visible("give or take 9")
+  expect tab.texts(css(".fates [data-fate=untraced] dd:not(.bar)")) == ["−60"]
+}
+
+// Six lines, of which B stands at these heights in each February from 2020.
+fn with_b_at(heights: [Int]) -> Islet {
+  var islet = islet_of(List.filled(6, 100))
+  for i, height in heights {
+    for line in ["A", "B", "C", "D", "E", "F"] {
+      profile =
+        profile_of(List.filled_by(5, step => (10 * step, if line == "B" { height } else { 2000 })))
+      islet.record(day("{2020 + i}-02-12"), line, profile)
+    }
+  }
+
+  islet
+}
+
+test "sand hasn't left the shore while a short line is in its reach" {
+  var islet = with_b_at([2000, 1800])
+  stop_short(edit islet, ["D"], [0, 1])
+  tab = open_with(islet)
+  tab.click("Whole shore")
+  expect tab.texts(css(".net")) == ["−800 m³"] and tab.is_visible("give or take 603")
+  expect verdict_in(tab) == "Lasting retreat"
+  expect tab.texts(css(".fates dd:not(.bar)")) == ["0", "0", "−800", "0", "0"]
+  expect short_lines_in(tab) == ["D"]
+  expect tab.texts(css(".band [data-lap='0'] text"))
+    == ["Lasting retreat", "Too little measured", "Steady"]
+
+  // Each run is 200 m long, and only the middle one has the short line.
+  for (verdict, name) in [("lasting", "A to C"), ("unmeasured", "C to E"), ("steady", "E to A")] {
+    run = tab.bounding_box(css(".band [data-lap='1'] [data-verdict={verdict}] rect"))
+    band = tab.bounding_box(css(".band"))
+    tab.point_at(css(".band"), (run.x + 20.0 - band.x) % band.width, 10.0)
+    tab.pointer_down()
+    tab.pointer_up()
+    expect tab.is_visible(name) and short_lines_in(tab).size == if name == "C to E" { 1 } else { 0 }
+  }
+}
