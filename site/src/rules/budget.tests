@@ -1,4 +1,5 @@
-import ./comparison { ring_of }
+import ./comparison { compare, ring_of }
+import ./helpers { Extent, is_plainly_missed, is_plainly_short, read_out_to, sectors_without }
 
 // In the order shifted out, left, untraced, shifted in and arrived.
 fn totals(budget: Budget, stretch: Stretch) -> List<Int> {
@@ -33,4 +34,22 @@ test "the fates of any stretch make up its volume" (
   lap = Stretch.whole(500)
   expect budget.total(:shifted_out, lap) == budget.shifts.sum(shift => Int(shift.volume))
   expect budget.total(:shifted_in, lap) == budget.total(:shifted_out, lap)
+}
+
+test "however far each line was read, sand has left just if no line in reach is missed or short" (
+  drawn: [(Extent, Extent); 2],
+) {
+  extents = drawn + List.filled(6, (Extent.forty, Extent.forty))
+  islet = read_out_to(extents, -20)
+  (comparison, reach) = (compare(islet, islet.surveys[0], islet.surveys[1]), each(0, 99, 100, 300))
+  budget = Budget(comparison, reach)
+  are_sound = sectors_without(extents, it => is_plainly_missed(it) or is_plainly_short(it))
+
+  for i, sector in comparison.sectors {
+    steps = reach / 100 + 1
+    is_all_seen = every other in (i - steps)..=(i + steps) { are_sound[other.floor_mod(8)] }
+    lost = -Int(sector.volume)
+    expect totals(budget, islet.sector(i))
+      == if is_all_seen { [0, lost, 0, 0, 0] } else { [0, 0, lost, 0, 0] }
+  }
 }

@@ -25,3 +25,55 @@ pub fn add_survey(edit islet: Islet, date: Str, heights: [Int?]) {
     islet.record(day(date), name, profile_of([(0, centimeters * 10), (10, centimeters * 10)]))
   }
 }
+
+// How many meters out a survey read a line. These are either side of each limit on a short line.
+pub table Extent | meters: Int {
+  missed         | 0
+  one            | 1
+  fifteen        | 15
+  nineteen       | 19
+  twenty         | 20
+  thirty         | 30
+  thirty_one     | 31
+  forty          | 40
+  fifty          | 50
+}
+
+// Two surveys, a year apart, of lines 100 m apart. The second finds the beach this many centimeters
+// higher.
+pub fn read_out_to(extents: [(Extent, Extent)], rise: Int) -> Islet {
+  var islet = islet_of(List.filled(extents.size, 100))
+  for line, (first, second) in extents {
+    name = copy islet.lines[line].name
+    islet.record(
+      day("2024-02-01"),
+      name,
+      profile_of(List.filled_by(first.meters + 1, at => (at, 0))),
+    )
+    islet.record(
+      day("2025-02-01"),
+      name,
+      profile_of(List.filled_by(second.meters + 1, at => (at, rise * 10))),
+    )
+  }
+
+  islet
+}
+
+pub fn is_plainly_missed(line: (Extent, Extent)) -> Bool { line.0 == :missed or line.1 == :missed }
+
+pub fn is_plainly_short(line: (Extent, Extent)) -> Bool {
+  (shorter, longer) = (min(line.0.meters, line.1.meters), max(line.0.meters, line.1.meters))
+  0 < shorter < 20 and shorter * 2 < longer
+}
+
+// Whether each sector has neither of its lines like this.
+pub fn sectors_without(
+  extents: [(Extent, Extent)],
+  is_poor: fn((Extent, Extent)) -> Bool,
+) -> List<Bool> {
+  List.filled_by(
+    extents.size,
+    i => not is_poor(extents[i]) and not is_poor(extents[(i + 1) % extents.size]),
+  )
+}
