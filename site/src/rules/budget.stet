@@ -7,7 +7,7 @@ import ./stretch { RunningTotal, Stretch }
 part proofs/budget
 
 // A loss that no gain explains has `left` the shore only if all the shore in its reach was
-// compared. Otherwise it may be lying where nobody looked, and is `untraced`.
+// compared, with no short line. Otherwise it may be lying where nobody looked, and is `untraced`.
 pub table Fate | sign: Int {
   shifted_out  | -1
   left         | -1
@@ -34,21 +34,24 @@ pub spec fn Entry.volume_of(self, fate: Fate) -> Int {
   }
 }
 
-// Whether all the shore in a sector's reach was compared.
+// Whether a sector and all the shore in its reach were compared, with no short line.
 pub spec fn is_watched(comparison: Comparison, sector: Size, reach: Size) -> Bool {
   every other, it in comparison.sectors {
-    it.ground > 0 or pairing.gap(comparison, sector, other) > reach
+    (it.ground > 0 and not it.has_short_line)
+      or (other != sector and pairing.gap(comparison, sector, other) > reach)
   }
 }
 
 pub fn Budget.new(comparison: Comparison, reach: Size) -> Budget {
   claim result.entries.map(entry => entry.sector) == comparison.sectors
 
-  // Sand is never said to have left while it could be on shore nearby that wasn't compared.
+  // Sand is never said to have left while it could be on shore nearby that wasn't compared, or
+  // past the end of a short line.
   claim every i, entry in result.entries {
     every other, sector in comparison.sectors {
-      if entry.unpaired_fate() == :left and pairing.gap(comparison, i, other) <= reach {
-        sector.is_compared()
+      if entry.unpaired_fate() == :left
+          and (other == i or pairing.gap(comparison, i, other) <= reach) {
+        sector.is_compared() and not sector.has_short_line
       }
     }
   }
@@ -76,7 +79,8 @@ pub fn Budget.new(comparison: Comparison, reach: Size) -> Budget {
 
 fn is_near_gap(comparison: Comparison, sector: Size, reach: Size) -> Bool {
   for i, other in comparison.sectors {
-    if not other.is_compared() and pairing.gap(comparison, sector, i) <= reach { return true }
+    if other.is_well_measured() { continue }
+    if i == sector or pairing.gap(comparison, sector, i) <= reach { return true }
   }
 
   false
@@ -176,7 +180,8 @@ pub proof fn totals_keep_to_their_fate(
   }
 }
 
-// No sand is shown as having left a stretch if each loss there has uncompared shore in its reach.
+// No sand is shown as having left a stretch if each loss there has uncompared shore, or a
+// short line, in its reach.
 pub proof fn unwatched_sand_has_not_left(comparison: Comparison, reach: Size, stretch: Stretch) {
   require stretch.lap == comparison.lap
   require every i, it in comparison.sectors {

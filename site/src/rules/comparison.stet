@@ -14,8 +14,14 @@ pub type Amount = Int where -1_000_000_000 <= it <= 1_000_000_000
 
 // The shore from one line to the next, which is named after the first of them. `volume` is the
 // whole cubic meters that it gained, over `ground` square meters that both surveys measured.
-pub data Sector { name: Text, start: Size, width: Spacing, volume: Amount, ground: Amount }
-  where ground > 0 or (ground == 0 and volume == 0)
+pub data Sector {
+  name: Text,
+  start: Size,
+  width: Spacing,
+  volume: Amount,
+  ground: Amount,
+  has_short_line: Bool,
+} where ground > 0 or (ground == 0 and volume == 0)
 
 pub spec fn Sector.end(self) -> Int { @start + @width }
 
@@ -25,6 +31,12 @@ pub fn Sector.is_compared(self) -> Bool {
   claim result == (@ground != 0)
 
   @ground > 0
+}
+
+pub fn Sector.is_well_measured(self) -> Bool {
+  claim result == (@ground != 0 and not @has_short_line)
+
+  @is_compared() and not @has_short_line
 }
 
 pub fn Sector.is_beyond_error(self) -> Bool { @volume.abs() * 100 > @ground * survey_error_cm }
@@ -91,6 +103,9 @@ fn line_change(before: Survey, after: Survey, line: Str) -> SectionChange? {
   profile.section_change(try before.profiles.get(line), try after.profiles.get(line))
 }
 
+// A line with no shared ground is missed, and not short.
+fn is_short(line: SectionChange?) -> Bool { line is some(change) and change.is_short }
+
 // Halves go away from zero, so that a loss and the same gain cancel.
 fn divide_rounded(amount: Int, by: Int) -> Int {
   require by > 0
@@ -103,7 +118,15 @@ fn sector_between(islet: Islet, line: Size, near: SectionChange?, far: SectionCh
   claim result.is_compared() == (near is not none and far is not none)
 
   (name, width) = (islet.lines[line].name, islet.lines[line].to_next)
-  blank = Sector { name, start: islet.position(line), width, volume: 0, ground: 0 }
+  blank = Sector {
+    name,
+    start: islet.position(line),
+    width,
+    volume: 0,
+    ground: 0,
+    has_short_line: is_short(near) or is_short(far),
+  }
+
   (some(first), some(second)) = (near, far) else return blank
   Sector {
     ..blank,
@@ -157,10 +180,24 @@ pub fn compare(islet: Islet, before: Survey, after: Survey) -> Comparison {
     }
   }
 
+  claim every i, sector in result.sectors {
+    sector.has_short_line
+      == (result.sections[i]?.is_short == true
+        or result.sections[(i + 1) % lines.size]?.is_short == true)
+  }
+
   sections = islet.lines.map(line => line_change(before, after, line.name))
   sectors = List.filled_by(sections.size, line => {
     sector_between(islet, line, sections[line], sections[islet.next_line(line)])
   })
+
+  prove every i, sector in sectors {
+    sector.start == islet.position(i) and sector.end() == islet.position(i + 1)
+  }
+
+  prove every later in 0..=sectors.size {
+    every earlier in 0..later { islet.position(earlier + 1) <= islet.position(later) }
+  }
 
   Comparison { from: before.date, to: after.date, lap: islet.lap(), sections, sectors }
 }
@@ -202,6 +239,42 @@ pub fn Comparison.meters_compared(self, stretch: Stretch) -> Int {
   }
 
   @sectors.sum(sector => if sector.is_compared() { sector.meters_in(stretch) } else { 0 })
+}
+
+// The meters of a stretch that were compared, in sectors with no short line.
+pub fn Comparison.meters_well_measured(self, stretch: Stretch) -> Int {
+  claim if stretch.lap == @lap {
+    result == @sectors.sum(it => if it.ground > 0 and not it.has_short_line {
+      it.overlap(stretch)
+    } else {
+      0
+    })
+  }
+
+  @sectors.sum(sector => if sector.is_well_measured() { sector.meters_in(stretch) } else { 0 })
+}
+
+// Whether the line is short, and the stretch touches the sector on either side of it.
+spec fn Comparison.is_short_on(self, line: Int, stretch: Stretch) -> Bool {
+  before = if line == 0 { @sectors.size - 1 } else { line - 1 }
+  @sections[line]?.is_short == true
+    and (@sectors[before].overlap(stretch) > 0 or @sectors[line].overlap(stretch) > 0)
+}
+
+// The short lines of the sectors that a stretch touches.
+pub fn Comparison.short_lines(self, stretch: Stretch) -> List<Size> {
+  claim if stretch.lap == @lap {
+    every line in 0..@sectors.size { result.has(line) == @is_short_on(line, stretch) }
+  }
+
+  var lines = List<Size>()
+  for line, sector in @sectors {
+    if not is_short(@sections[line]) { continue }
+    before = @sectors[if line == 0 { @sectors.size - 1 } else { line - 1 }]
+    if before.is_touched_by(stretch) or sector.is_touched_by(stretch) { lines.push(line) }
+  }
+
+  lines
 }
 
 pub fn Sector.meters_in(self, stretch: Stretch) -> Int {

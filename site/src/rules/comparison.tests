@@ -1,4 +1,4 @@
-import ./helpers { add_survey, day, islet_of }
+import ./helpers { Extent, add_survey, day, islet_of, read_out_to }
 
 // A comparison of sectors 100 m wide that gained these volumes. One that's none wasn't compared.
 // The seam is just before the sector `first`.
@@ -11,6 +11,7 @@ pub fn ring_of(volumes: [Int?], first: Int = 0) -> Comparison {
       width: 100,
       volume: volumes[i] else 0,
       ground: if volumes[i] is none { 0 } else { 1000 },
+      has_short_line: false,
     }
   })
 
@@ -65,4 +66,19 @@ test "the pieces of any stretch add up to it" (
   whole = Stretch { start, length, lap: 256 }
   pieces = whole.cut_at(cuts.map(cut => Int(cut)))
   expect pieces.sum(piece => comparison.volume(piece)) == comparison.volume(whole)
+}
+
+test "a stretch has the short lines at both ends of each sector that it touches" {
+  // A and C are short, and D was missed.
+  full = (Extent.forty, Extent.forty)
+  short = (Extent.forty, Extent.one)
+  islet = read_out_to([short, full, short, (:forty, :missed), full, full], 0)
+  comparison = compare(islet, islet.surveys[0], islet.surveys[1])
+  named = [(0, 100), (0, 101), (250, 10), (300, 200), (300, 201), (550, 600)].map(
+    ((start, length)) => {
+      comparison.short_lines(Stretch { start, length, lap: 600 }).map(line => "{line}").join(" ")
+    }
+  )
+
+  expect named == ["0", "0 2", "2", "", "0", "0 2"]
 }

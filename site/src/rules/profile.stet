@@ -10,6 +10,9 @@ pub type Height = Int where -20_000 <= it <= 20_000
 // Two readings that are more than 10 m apart say nothing about the ground between them.
 pub const longest_step = 1000
 
+// However long a line is, it's enough that two surveys share 20 m of it.
+pub const ample_width = 2000
+
 pub data Reading { distance: Distance, height: Height }
 pub Reading is Json
 
@@ -42,6 +45,25 @@ pub fn Profile.slopes(self) -> List<Slope> {
   }
 
   slopes
+}
+
+// The centimeters of the line that were measured.
+fn Profile.width(self) -> Int {
+  claim result == @ground_measured()
+
+  var width = 0
+  for next in 1..@readings.size {
+    if @slope(next - 1) is some(slope) { width += slope.width() }
+  }
+
+  width
+}
+
+spec fn Profile.ground_measured(self) -> Int {
+  range_list(1, @readings.size).sum(next => {
+    step = @readings[next].distance - @readings[next - 1].distance
+    if step <= 1000 { step } else { 0 }
+  })
 }
 
 // Whether the centimeter of ground that begins at this distance was measured.
@@ -175,8 +197,9 @@ pub fn spans_of(shared: [Overlap]) -> List<Span> {
 
 // How a line's cross section changed. `spans` is the shared ground, and `width` is how many
 // centimeters it comes to. `area` is what the section gained over it, in units that keep a
-// trapezoid's area whole.
-pub data SectionChange { spans: List<Span>, width: Int, area: Int } where width > 0
+// trapezoid's area whole. A line that `is_short` has too little shared ground to speak for its
+// beach.
+pub data SectionChange { spans: List<Span>, width: Int, area: Int, is_short: Bool } where width > 0
 
 // The centimeters of a line that two comparisons of it both took in.
 pub fn SectionChange.width_in_common(self, other: SectionChange) -> Int {
@@ -238,12 +261,22 @@ pub fn section_change(before: Profile, after: Profile) -> SectionChange? {
   claim if result is some(change) and is_nowhere_lower(before, after) { change.area >= 0 }
   claim if result is some(change) and is_nowhere_lower(after, before) { change.area <= 0 }
 
+  // It's short just when they share under 20 m, and under half of what the longer of them measured.
+  claim if result is some(change) {
+    change.is_short
+      == (change.width < 2000
+        and (change.width * 2 < before.ground_measured()
+          or change.width * 2 < after.ground_measured()))
+  }
+
   pieces = shared_ground(before, after)
   if pieces.is_empty() { return none }
 
+  width = pieces.sum(piece => piece.before.width())
   SectionChange {
     spans: spans_of(pieces),
-    width: pieces.sum(piece => piece.before.width()),
+    width,
     area: pieces.sum(piece => piece.area()),
+    is_short: width < ample_width and width * 2 < max(before.width(), after.width()),
   }
 }

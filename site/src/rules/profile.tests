@@ -5,15 +5,19 @@ const square_meter = area_units_per_square_meter
 test "a beach that drops 10 cm over 10 m loses a square meter" {
   before = profile_of([(0, 2000), (10, 1000)])
   after = profile_of([(0, 1900), (4, 1500), (10, 900)])
-  expect section_change(before, after)
-    == SectionChange { spans: [Span { from: 0, to: 1000 }], width: 1000, area: -square_meter }
+  expect section_change(before, after) == SectionChange {
+    spans: [Span { from: 0, to: 1000 }],
+    width: 1000,
+    area: -square_meter,
+    is_short: false,
+  }
 }
 
 test "a survey that stopped short isn't taken for a loss" {
   long = profile_of([(0, 2000), (10, 1000), (20, 500)])
   short = profile_of([(0, 2000), (5, 1500)])
   expect section_change(long, short)
-    == SectionChange { spans: [Span { from: 0, to: 500 }], width: 500, area: 0 }
+    == SectionChange { spans: [Span { from: 0, to: 500 }], width: 500, area: 0, is_short: true }
 }
 
 test "the ground in a gap between readings is left out" {
@@ -84,6 +88,15 @@ test "the area agrees with a sum meter by meter" (first: [(Stride, i8)], second:
   // Heights between readings are kept to the millimeter.
   expect (F64(area) / F64(square_meter) - square_meters).abs() <= 0.001 * F64(meters)
   expect (section_change(after, before)?.area else 0) == -area
+}
+
+test "a line is short by the ground that was measured, and not by how far out that reaches" {
+  first = profile_of([(0, 0), (5, 0)])
+  expect section_change(first, profile_of([(0, 0), (5, 0), (35, 0), (40, 0)]))?.is_short == false
+  expect section_change(first, profile_of([(0, 0), (5, 0), (35, 0), (41, 0)]))?.is_short == true
+
+  // Two lines of the same length are short if they hardly overlap.
+  expect section_change(first, profile_of([(3, 0), (8, 0)]))?.is_short == true
 }
 
 test "the ground in common agrees with a count meter by meter" (walks: [[(Stride, i8)]; 3]) {

@@ -398,7 +398,26 @@ fn Evidence.without_returns(
   lacking
 }
 
+// Short lines can't give comfort, but a lasting retreat that shows on them is still a warning.
 pub fn Evidence.judge(self, stretch: Stretch) -> Judgment {
+  spec shown = @judge_shared_ground(stretch)
+  spec is_well_measured = @chosen.meters_well_measured(stretch) * 2 >= stretch.length
+  claim if is_well_measured or shown.verdict == :lasting {
+    result == shown
+  } else {
+    result == Judgment { verdict: :unmeasured }
+  }
+
+  judgment = @judge_shared_ground(stretch)
+  if judgment.verdict == :lasting or @chosen.meters_well_measured(stretch) * 2 >= stretch.length {
+    return judgment
+  }
+
+  Judgment { verdict: :unmeasured }
+}
+
+// What the ground that the surveys share shows, however short its lines are.
+fn Evidence.judge_shared_ground(self, stretch: Stretch) -> Judgment {
   // Every check is a real comparison of this stretch, in the same season of different years.
   claim every check in result.checks {
     is_same_season_later(check.from, check.to) and any it in @yearly {
@@ -669,6 +688,14 @@ pub proof fn no_return_is_missed(islet: Islet, from: Survey, to: Survey, stretch
     prove every date: Date {
       if rests_on(date, evidence.chosen, judgment.checks) {
         may_rest_on(date, evidence.chosen, evidence.yearly)
+      }
+    }
+
+    prove every check in judgment.checks {
+      every last in judgment.follow_ups {
+        if last.from == check.from {
+          may_be_return(check.to, last.to, evidence.chosen, evidence.yearly)
+        }
       }
     }
 

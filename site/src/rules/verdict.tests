@@ -100,9 +100,9 @@ test "a year whose lines stopped well short is passed over too" {
 test "a loss isn't called seasonal by a year that measured as much ground, but other ground" {
   var islet = islet_of([100, 100, 100])
   for line in ["A", "B", "C"] {
-    islet.record(day(dates[0]), line, profile_of([(0, 0), (10, 0), (20, 0)]))
+    islet.record(day(dates[0]), line, profile_of([(0, 0), (8, 0), (16, 0)]))
     islet.record(day(dates[1]), line, profile_of([(0, -500), (8, -500)]))
-    islet.record(day(dates[2]), line, profile_of([(10, 0), (20, 0)]))
+    islet.record(day(dates[2]), line, profile_of([(8, 0), (16, 0)]))
   }
 
   expect judged(islet, 0, 1).verdict == :too_early

@@ -2,6 +2,7 @@
 import icons { Icon }
 import widgets/dialog
 import ../rules/comparison
+import ../rules/profile
 
 const example_file = """
   line,to_next_m,bearing,date,distance_m,height_m
@@ -41,9 +42,12 @@ view Method() {
   <p>
     "Each sector is rounded once, to whole cubic meters, and is then shared out evenly along its length. So any stretches that adjoin add up exactly. “Give or take” allows for {comparison.survey_error_cm} cm of error over all the ground compared, and for rounding where a cursor cuts a sector, but not for what happens between the lines."
   </p>
+  <p>
+    "A line is short when your two surveys share some of it, but under {profile.ample_width / 100} m, and under half of the ground that the longer of them measured. Its volume still counts, and the totals name it. A stretch is “Too little measured” unless at least half of its length is in compared sectors with no short line. But short lines never hide a lasting retreat."
+  </p>
   <h3>"Shifted, or gone?"</h3>
   <p>
-    "Each loss is paired with the nearest gains, as far away as the slider allows. What no gain explains has left the measured shore, perhaps for the reef flat, the lagoon or the land. If some shore in reach wasn’t compared, it’s called untraced instead. This is bookkeeping, and doesn’t show that the same grains moved."
+    "Each loss is paired with the nearest gains, as far away as the slider allows. What no gain explains has left the measured shore, perhaps for the reef flat, the lagoon or the land. If some shore in reach wasn’t compared, or has a short line, it’s called untraced instead. This is bookkeeping, and doesn’t show that the same grains moved."
   </p>
   <h3>"Swing, or retreat?"</h3>
   <p>

@@ -34,6 +34,7 @@ pub view Totals() {
       }
       if not @is_whole { <Sum/> }
     }
+    <ShortLines/>
   </section>
 }
 
@@ -58,6 +59,17 @@ view Fates() {
       </div>
     }
   </dl>
+}
+
+view ShortLines() {
+  names = study.comparison.short_lines(study.stretch).map(it => Text(records.islet.lines[it].name))
+  if names.is_empty() { return }
+
+  <p class="short">
+    if names.size == 1 { "One line is short" } else { "{names.size} lines are short" }
+    ", with little ground that both surveys measured: "
+    <b>{names.join(", ")}</b>
+  </p>
 }
 
 view Sum() {

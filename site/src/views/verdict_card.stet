@@ -13,7 +13,7 @@ table explanation(verdict: Verdict) -> Str {
   :building   => "There’s more sand than in the same season of an earlier year."
   :mixed      => "The same-season comparisons point different ways. Try two dates in the same season."
   :too_early  => "These two surveys can’t yet be compared with their own time of year, in other years, across both dates and this ground. Until they can, a retreat can’t be told from a swing."
-  :unmeasured => "These two surveys share ground along less than half of this stretch."
+  :unmeasured => "These two surveys share ground along less than half of this stretch, not counting sectors with a short line."
 }
 
 table why_too_early(unreturned: Unreturned) -> Str {
