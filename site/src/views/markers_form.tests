@@ -1,5 +1,6 @@
 import test_tabs { BrowserTab, css, open_tab }
 import ../page_helpers { open_with, small_islet }
+import ../rules/helpers { add_survey, islet_of }
 
 with test_tabs
 
@@ -56,4 +57,36 @@ test "someone's own islet isn't replaced without asking, and Undo brings it back
   expect tab.is_visible("Sample islet: 1,450 m round, 20 lines, 10 surveys")
   tab.click("Undo")
   expect tab.is_visible("Test islet: 800 m round, 6 lines, 5 surveys")
+}
+
+// Opens the markers of an islet whose lines are T1 to T4, and on which each line has changed.
+fn edit_four_lines() -> BrowserTab {
+  var islet = islet_of([100, 100, 100, 100])
+  for i in 0..4 { islet.lines[i].name = "T{i + 1}" }
+  add_survey(edit islet, "2020-02-12", [200, 200, 200, 200])
+  add_survey(edit islet, "2021-02-12", [210, 194, 160, 180])
+  tab = open_with(islet)
+  choose(tab, "Edit the markers")
+  tab
+}
+
+test "mending a line's name keeps its readings, and Undo brings the old name back" {
+  tab = edit_four_lines()
+  before = tab.texts(css("main"))[0]
+  tab.type(markers, tab.value(markers).replace("T3, 100", "Tee 3, 100"))
+  expect tab.texts(css("form .warning")) == []
+  expect tab.texts(css("form .renamed")) == ["Saving renames T3 to Tee 3."]
+  tab.click("Save")
+  expect tab.is_visible("Open line Tee 3") and not tab.is_visible("Open line T3")
+  expect tab.texts(css("main"))[0].replace("Tee 3", "T3") == before
+  tab.click("Undo")
+  expect tab.texts(css("main")) == [before]
+}
+
+test "renumbering the lines warns that their readings would move" {
+  tab = edit_four_lines()
+  tab.type(markers, "T1, 50\nT2, 50\nT3, 100\nT4, 100\nT5, 100")
+  expect tab.texts(css("form .warning"))
+    == ["Saving moves the readings of T2, T3, T4 along the shore."]
+  expect tab.texts(css("form .renamed")) == []
 }
