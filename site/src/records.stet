@@ -50,10 +50,7 @@ pub fn add_sheet(opened: Sheet) { change(it => opened.add_to(edit it)) }
 pub fn replace(next: Islet) { change(it => it = copy next) }
 
 pub fn set_markers(name: Name, lines: Lines) {
-  change(it => {
-    it.name = copy name
-    it.set_lines(lines)
-  })
+  change(it => it = Islet { ..it.with_lines(lines), name })
 }
 
 pub fn undo_change() {

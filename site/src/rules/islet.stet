@@ -105,10 +105,51 @@ pub fn Islet.erase(edit self, date: Date, line: Str) {
 
 pub fn Islet.erase_survey(edit self, date: Date) { @keep_profiles((day, _) => day != date) }
 
-// Changes the markers. Readings stay with their line's name, and go if no line has it.
-pub fn Islet.set_lines(edit self, lines: Lines) {
-  @keep_profiles((_, name) => lines.any(line => line.name == name))
-  @lines = lines
+// For each of these lines, the name whose readings it would have. That's its own, unless it only
+// mends a name: the rows are as many, that row's old name is gone, and its new one wasn't in use.
+pub fn Islet.names_kept_by(self, lines: Lines) -> List<Text> {
+  claim result.size == lines.size
+
+  List.filled_by(lines.size, row => {
+    is_renamed = lines.size == @lines.size
+      and not lines.any(it => it.name == @lines[row].name)
+      and not @lines.any(it => it.name == lines[row].name)
+    Text(if is_renamed { @lines[row].name } else { lines[row].name })
+  })
+}
+
+// The survey with each of these names' readings on the line in the same row, and no others.
+fn Survey.on_lines(self, names: [Text], lines: Lines) -> Survey {
+  require names.size == lines.size
+  claim result.date == @date
+  claim every name, profile in @profiles {
+    if names.find(name) is some(row) { result.profiles.get(lines[row].name) == profile }
+  }
+
+  var profiles = Map<Text, Profile>()
+  for name, profile in @profiles {
+    if names.find(name) is some(row) { profiles[lines[row].name] = profile }
+  }
+
+  Survey { date: @date, profiles }
+}
+
+// The islet with other markers. Readings go if no line keeps them.
+pub fn Islet.with_lines(self, lines: Lines) -> Islet {
+  claim result.lines == lines
+  claim every survey in @surveys {
+    every name, profile in survey.profiles {
+      if @names_kept_by(lines).find(name) is some(row) {
+        any it in result.surveys {
+          it.date == survey.date and it.profiles.get(lines[row].name) == profile
+        }
+      }
+    }
+  }
+
+  names = @names_kept_by(lines)
+  surveys = @surveys.map(survey => survey.on_lines(names, lines))
+  Islet { ..self, lines, surveys: surveys.filter(survey => survey.profiles.size > 0) }
 }
 
 fn Islet.keep_profiles(edit self, is_kept: fn(Date, Str) -> Bool) {

@@ -31,7 +31,7 @@ test "readings go with a line that's removed, and stay with the others" {
   var islet = islet_of([100, 50, 70, 30])
   islet.record(day("2025-02-01"), "B", level)
   islet.record(day("2025-02-01"), "D", level)
-  islet.set_lines(islet_of([10, 20, 30]).lines)
+  islet = islet.with_lines(islet_of([10, 20, 30]).lines)
   expect contents(islet) == ["2025-02-01 B"] and islet.lap() == 60
 }
 
@@ -67,7 +67,19 @@ test "an edit changes the readings that it names, and no others" (steps: List<St
         model.retain((at, _) => at.0 != number)
       }
       :set_lines(without) => {
-        islet.set_lines(all_lines.filter(line => line.name != name_of(without)))
+        lines = all_lines.filter(line => line.name != name_of(without))
+        gone = islet.lines.find_where(line => line.name == name_of(without))
+        if islet.lines.size == 3 and gone is some(row) and not islet.lines.has(lines[row]) {
+          // This only mends that row's name.
+          model.retain((at, _) => at.1 != lines[row].name)
+          for number in 1..=4 {
+            if model.get((number, name_of(without))) is some(it) {
+              model[(number, lines[row].name)] = copy it
+            }
+          }
+        }
+
+        islet = islet.with_lines(lines)
         model.retain((at, _) => at.1 != name_of(without))
       }
     }

@@ -78,4 +78,7 @@ view Controls() {
     "Choose Islet, then Start a new islet, or open a CSV file like this one. A file with no markers adds its readings to the islet that’s open. Everything stays in this browser, so download a copy to keep."
   </p>
   <pre>{example_file}</pre>
+  <p>
+    "When you edit the markers, readings go by their line’s name. To mend a name and keep its readings, give its row a name that isn’t in use, and don’t add or remove rows. The form first says which lines would be renamed, and whose readings would be removed or moved along the shore."
+  </p>
 }

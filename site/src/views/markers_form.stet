@@ -6,6 +6,7 @@ import ../drawing/paths
 import ../records
 import ../rules/field_book
 import ../rules/islet { Islet, Lines }
+import ../rules/marker_edit
 import ../rules/stretch { Stretch }
 import ./replacing
 
@@ -94,7 +95,7 @@ pub view MarkersForm() {
           <p class="caption">
             "Put one marker on each row: its line’s name, the meters of shore to the next marker, and the compass bearing that the line runs out on. The last marker’s distance leads back to the first. Bearings are optional, and only shape the map."
           </p>
-          <Losses/>
+          if @purpose == :this_islet { <Effects/> }
           if @purpose == :this_islet and @recorded != @loaded {
             <p class="warning">"Saving replaces the changes that another tab has just made."</p>
           }
@@ -122,17 +123,21 @@ view Sketch() {
   </svg>
 }
 
-// Readings go by their line's name, so renaming a line loses them just as removing it does.
-view Losses() {
-  kept = @lines else return
-  lost = records.islet.lines.filter(line => {
-    not kept.any(it => it.name == line.name)
-      and records.islet.surveys.any(it => it.profiles.has(line.name))
-  })
+view Effects() {
+  edited = @lines else return
+  effects = marker_edit.effects_of(records.islet, edited)
 
-  if @purpose == :this_islet and not lost.is_empty() {
+  if not effects.renamed.is_empty() {
+    <p class="renamed">
+      "Saving renames {effects.renamed.map(it => "{it.from} to {it.to}").join(", ")}."
+    </p>
+  }
+  if not effects.dropped.is_empty() {
+    <p class="warning">"Saving removes all the readings of {effects.dropped.join(", ")}."</p>
+  }
+  if not effects.moved.is_empty() {
     <p class="warning">
-      "Saving removes all the readings of {lost.map(line => Text(line.name)).join(", ")}."
+      "Saving moves the readings of {effects.moved.join(", ")} along the shore."
     </p>
   }
 }

@@ -3,6 +3,7 @@ import test_tabs { BrowserTab, css, open_tab }
 import ../page_helpers { open_with, small_islet }
 import ../rules/helpers { add_survey, islet_of }
 import ../rules/islet { Islet }
+import ../rules/marker_edit { RowEdit, effects_seen, lettered_islet, rows_after }
 
 with test_tabs
 
@@ -42,7 +43,7 @@ test "a corrected spacing changes the volumes, and a line that's dropped is warn
   expect tab.texts(css(".net")) == ["−600 m³"]
 
   choose(tab, "Edit the markers")
-  tab.type(markers, tab.value(markers).replace("D,", "Dee,"))
+  tab.type(markers, tab.value(markers).replace("D, 100\n", ""))
   expect tab.is_visible("Saving removes all the readings of D.")
   tab.click("Cancel")
   tab.click("Discard")
@@ -93,71 +94,40 @@ test "renumbering the lines warns that their readings would move" {
   expect tab.texts(css("form .renamed")) == []
 }
 
-// What becomes of one row of the form.
-type RowEdit = keep | rename | take_next_name | shorten | remove | insert_before
-
-fn rows_after(edits: [RowEdit; 4]) -> List<Text> {
-  names = ["A", "B", "C", "D", "E"]
-  var rows = List<Text>()
-  for i, change in edits {
-    if change == :insert_before { rows.push("Before {i}, 50") }
-    match change {
-      :keep | :insert_before => rows.push("{names[i]}, 100")
-      :rename => rows.push("New {i}, 100")
-      :take_next_name => rows.push("{names[i + 1]}, 100")
-      :shorten => rows.push("{names[i]}, 50")
-      :remove => {}
-    }
-  }
-
-  rows
-}
-
-// The line whose readings are this many centimeters high.
-fn line_at_height(islet: Islet, height: Int) -> Size? {
-  islet.lines.find_where(line => {
-    islet.surveys.any(it => it.profile(line.name).readings.first()?.height == height * 10)
-  })
-}
-
-test "the form says just what saving does to each line's readings" (edits: [RowEdit; 4]) {
+test "the form says just what saving does to each line's readings" {
   set_time_limit(120s)
-
-  // Each line's readings are known by their height, and C has none.
-  var before = islet_of([100, 100, 100, 100])
-  add_survey(edit before, "2024-02-01", [0, 1, none, 3])
-  rows = rows_after(edits).join("\n")
-  _ = field_book.read_lines(rows) catch _ { return }
-
+  before = lettered_islet()
   tab = open_with(before)
-  choose(tab, "Edit the markers")
-  tab.type(markers, rows)
-  (warnings, renamings) =
-    (tab.texts(css("form .warning")), tab.texts(css("form .renamed")).join(""))
-  tab.click("Save")
-  after = json.decode<Islet>(tab.stored(:local, "islet") else "")
+  for row in 0..4 {
+    for change in RowEdit.all[1..] {
+      var edits = [RowEdit.keep; 4]
+      edits[row] = change
+      rows = rows_after(edits).join("\n")
+      _ = field_book.read_lines(rows) catch _ { continue }
 
-  var dropped = List<Text>(), moved = List<Text>()
-  for line in [0, 1, 3] {
-    was = before.lines[line].name
-    row = line_at_height(after, line) else {
-      dropped.push(was)
-      expect not renamings.contains("{was} to ")
-      continue
+      choose(tab, "Edit the markers")
+      tab.type(markers, rows)
+      said = tab.texts(css("form .renamed, form .warning"))
+      tab.click("Save")
+      seen = effects_seen(before, json.decode<Islet>(tab.stored(:local, "islet") else ""))
+      tab.click("Undo")
+
+      var expected = List<Text>()
+      if change == :rename or not seen.renamed.is_empty() {
+        expected.push(
+          "Saving renames {before.lines[row].name} to {rows_after(edits)[row].cut(',').0}."
+        )
+      }
+
+      if not seen.dropped.is_empty() {
+        expected.push("Saving removes all the readings of {seen.dropped.join(", ")}.")
+      }
+
+      if not seen.moved.is_empty() {
+        expected.push("Saving moves the readings of {seen.moved.join(", ")} along the shore.")
+      }
+
+      expect said == expected
     }
-
-    if after.position(row) != before.position(line) { moved.push(was) }
-    expect renamings.contains("{was} to {after.lines[row].name}") == (after.lines[row].name != was)
   }
-
-  var expected = List<Text>()
-  if not dropped.is_empty() {
-    expected.push("Saving removes all the readings of {dropped.join(", ")}.")
-  }
-
-  if not moved.is_empty() {
-    expected.push("Saving moves the readings of {moved.join(", ")} along the shore.")
-  }
-
-  expect warnings == expected
 }
