@@ -368,3 +368,11 @@ test "sand hasn't left the shore while a short line is in its reach" {
     expect tab.is_visible(name) and short_lines_in(tab).size == if name == "C to E" { 1 } else { 0 }
   }
 }
+
+test "a steady stretch says how much of it may still be down" {
+  tab = open_to(with_b_at([2000, 1936, 1944]), "Feb 2021")
+  expect tab.is_visible("The whole shore") and verdict_in(tab) == "Steady"
+  expect tab.texts(css(".net")) == ["−256 m³"] and tab.is_visible("give or take 720")
+  expect tab.texts(css(".band [data-lap='0'] text")) == ["Too early to say", "Steady"]
+  expect tab.texts(css(".caution")) == ["But 200 m of this stretch may still be down."]
+}
