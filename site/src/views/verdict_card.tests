@@ -376,3 +376,46 @@ test "a steady stretch says how much of it may still be down" {
   expect tab.texts(css(".band [data-lap='0'] text")) == ["Too early to say", "Steady"]
   expect tab.texts(css(".caution")) == ["But 200 m of this stretch may still be down."]
 }
+
+test "whatever the cursors take in, a steady card accounts for each part that isn't known to be well" {
+  set_time_limit(120s)
+  var islet = islet_of(List.filled(8, 100))
+  for date in ["2024-02-12", "2024-08-12"] {
+    add_survey(edit islet, date, [0, 0, 0, 0, 0, 0, 0, 0])
+  }
+
+  add_survey(edit islet, "2025-08-12", [0, -8, 0, 0, 0, 0, -8, 0])
+  add_survey(edit islet, "2026-02-12", [0, -8, 0, 0, -8, 0, -8, 0])
+  add_survey(edit islet, "2026-08-12", [0, -4, 0, 0, 0, 0, -8, 0])
+  tab = open_to(islet, "Aug 2025")
+  sectors = ["too_early", "too_early", "steady", "mixed", "mixed", "lasting", "lasting", "steady"]
+  expect ["too_early", "mixed", "lasting"].all(
+    it => tab.count(css(".map [data-verdict={it}]")) == 1
+  )
+
+  var steady = 0, others = 0
+  for from in [650, 700, 850, 1000] {
+    for to in [800, 950, 1100, 1250, 1400].filter(it => it > from) {
+      select(tab, from, to)
+      halves = List.filled_by((to - from) / 50, half => sectors[(from + half * 50) / 100 % 8])
+      retreating = 50 * halves.count(it => it == "lasting")
+      in_doubt = 50 * halves.count(it => it is "too_early" | "mixed")
+      is_steady = verdict_in(tab) == "Steady"
+      if is_steady { steady += 1 } else { others += 1 }
+
+      var expected = List<Text>()
+      if retreating > 0 and verdict_in(tab) != "Lasting retreat" {
+        expected.push("But {retreating} m of this stretch is in lasting retreat.")
+      }
+
+      if in_doubt > 0 and is_steady {
+        opening = if expected.is_empty() { "But" } else { "Another" }
+        expected.push("{opening} {in_doubt} m of this stretch may still be down.")
+      }
+
+      expect tab.texts(css(".caution")) == expected
+    }
+  }
+
+  expect steady > 5 and others > 0
+}
