@@ -60,7 +60,7 @@ view Method() {
     "A swing or a recovery needs a return: a change from one survey to a later one, of any season, that’s more than their own margin. The two have to take in three quarters of your dates’ ground, in each sector of the stretch. With no return, it’s too early to say."
   </p>
   <p>
-    "For a swing, the return goes the opposite way to your dates’ change, between any two of your surveys and those that they’re compared with. For a recovery, it’s a gain from the end of a same-season comparison to the later survey that carries it on. A stretch that’s level as a whole is a swing when its parts are."
+    "For a swing, the return goes the opposite way to your dates’ change, between any two of your surveys and those that they’re compared with. For a recovery, it’s a gain from the end of a same-season comparison to the later survey that carries it on. A stretch that’s level as a whole is a swing when its parts are. If it’s steady, the card says how much of it may still be down, which is where the band has “Too early to say” or “Seasons disagree”."
   </p>
 }
 

@@ -39,8 +39,10 @@ pub view VerdictCard() {
   live has_retreated =
     @judgment.verdict is :lasting | :recovered or @judgment.unreturned == :retreat
 
-  // A long stretch can be level as a whole while a part of it is retreating.
+  // A long stretch can be level as a whole while a part of it is retreating, or may be.
   live retreating = runs.meters_with(:lasting, study.runs, study.stretch)
+  live in_doubt = runs.meters_with(:too_early, study.runs, study.stretch)
+    + runs.meters_with(:mixed, study.runs, study.stretch)
 
   <section class="verdict" data-verdict={@judgment.verdict} aria-label="Verdict">
     <h2 aria-live="polite">{@judgment.verdict.label}</h2>
@@ -51,6 +53,12 @@ pub view VerdictCard() {
     if @judgment.verdict != :lasting and @retreating > 0 {
       <p class="caution">
         "But {@retreating.with_commas()} m of this stretch is in lasting retreat."
+      </p>
+    }
+    if @judgment.verdict == :steady and @in_doubt > 0 {
+      <p class="caution">
+        if @retreating > 0 { "Another" } else { "But" }
+        " {@in_doubt.with_commas()} m of this stretch may still be down."
       </p>
     }
     <ul>
