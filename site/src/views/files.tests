@@ -93,3 +93,16 @@ test "a file with a mistake changes nothing" {
   expect tab.is_visible("photo.csv wasn’t opened. It isn’t UTF-8 text.")
   expect tab.is_visible("Test islet: 800 m round, 6 lines, 5 surveys") and tab.is_disabled("Undo")
 }
+
+test "a file with dates that haven't come is asked about, by the latest of them" {
+  tab = open_with(small_islet())
+  rows =
+    ["2040-02-12", "2062-02-12", "2026-02-12", "2050-02-12"].map(it => "A,{it},0,1\nA,{it},5,1\n")
+  drop(tab, "later.csv", header + rows.join(""))
+  expect tab.is_visible("Is 12 Feb 2062 the right date?")
+  tab.click("No, go back")
+  expect tab.is_visible("Test islet: 800 m round, 6 lines, 5 surveys") and tab.is_disabled("Undo")
+  drop(tab, "later.csv", header + rows.join(""))
+  tab.click("Yes, use it")
+  expect tab.is_visible("Test islet: 800 m round, 6 lines, 9 surveys")
+}

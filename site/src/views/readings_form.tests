@@ -149,3 +149,22 @@ test "the browser asks before a reload while there's typing, and not once it's s
   tab.reload()
   expect tab.browser_messages() == ["Leave site?"]
 }
+
+test "readings for a date that hasn't come are asked about, and declining keeps the typing" {
+  tab = open_with(small_islet())
+  stored = tab.stored(:local, "islet")
+  begin(tab, "2062-02-12", "A")
+  tab.type(field, "0 1\n5 1")
+  for button in ["Save", "Save and next line"] {
+    tab.click(button)
+    expect tab.is_visible("Is 12 Feb 2062 the right date?")
+    tab.click("No, go back")
+    expect tab.stored(:local, "islet") == stored and tab.is_disabled("Undo")
+    expect ["Date", "Line", field].map(it => tab.value(it)) == ["2062-02-12", "A", "0 1\n5 1"]
+  }
+
+  tab.click("Save")
+  tab.click("Yes, use it")
+  expect tab.is_visible("Saved A for 12 Feb 2062.")
+  expect tab.is_visible("Test islet: 800 m round, 6 lines, 6 surveys")
+}
