@@ -1,5 +1,7 @@
-import test_tabs { BrowserTab, css, open_tab }
+import test_tabs { BrowserTab, css, open_blank_tab, open_tab, wait }
+import time { Date }
 import ./page_helpers { open_with, small_islet }
+import ./words
 
 with test_tabs
 
@@ -93,4 +95,47 @@ test "a form warns just when saving it would undo what another tab has saved" {
   (theirs, is_warned) = (second.stored(:local, "islet"), first.count(css("form .warning")) > 0)
   first.click("Save")
   expect is_warned == (first.stored(:local, "islet") != theirs)
+}
+
+type WayIn = typed | added_file | opened_file
+
+fn bring_in(tab: BrowserTab, way: WayIn, date: Date) {
+  rows = "line,to_next_m,date,distance_m,height_m\nL1,,{date},0,1\nL1,,{date},5,1\n"
+  match way {
+    :typed => {
+      tab.click("Enter readings")
+      tab.type("Date", "{date}")
+      tab.type("Distance and height, in meters", "0 1\n5 1")
+      tab.click("Save")
+    }
+    :added_file => drop(tab, rows)
+    :opened_file => drop(tab, rows + "L1,10,,,\nL2,10,,,\nL3,10,,,\n")
+  }
+}
+
+test "however readings come in, they're asked about just if their date is after the person's today" {
+  set_time_limit(120s)
+  way = each(WayIn.all)
+  (zone, ahead) = each(("Pacific/Funafuti", 12h), ("Pacific/Honolulu", -10h))
+  tab = open_blank_tab()
+  tab.set_time_zone(zone)
+  tab.visit("/")
+
+  // The page stays open past midnight, to an hour when the date isn't that of Greenwich.
+  opened_on = time.date(Clock.now() + ahead)
+  while [opened_on, time.date(Clock.now())].has(time.date(Clock.now() + ahead)) { wait(1h) }
+  today = time.date(Clock.now() + ahead)
+
+  for days in [-1, 0, 1, 400] {
+    date = Date.from_day_number(today.day_number() + days)
+    bring_in(tab, way, date)
+    expect tab.is_visible("Is {words.date(date)} the right date?") == (days > 0)
+    if days > 0 {
+      expect tab.is_disabled("Undo")
+      tab.click("Yes, use it")
+    }
+
+    expect (tab.stored(:local, "islet") else "").contains("{date}")
+    tab.click("Undo")
+  }
 }
