@@ -1,6 +1,8 @@
+import json
 import test_tabs { BrowserTab, css, open_blank_tab, open_tab, wait }
 import time { Date }
 import ./page_helpers { open_with, small_islet }
+import ./rules/helpers { islet_of }
 import ./words
 
 with test_tabs
@@ -100,7 +102,7 @@ test "a form warns just when saving it would undo what another tab has saved" {
 type WayIn = typed | added_file | opened_file
 
 fn bring_in(tab: BrowserTab, way: WayIn, date: Date) {
-  rows = "line,to_next_m,date,distance_m,height_m\nL1,,{date},0,1\nL1,,{date},5,1\n"
+  rows = "line,to_next_m,date,distance_m,height_m\nA,,{date},0,1\nA,,{date},5,1\n"
   match way {
     :typed => {
       tab.click("Enter readings")
@@ -109,7 +111,7 @@ fn bring_in(tab: BrowserTab, way: WayIn, date: Date) {
       tab.click("Save")
     }
     :added_file => drop(tab, rows)
-    :opened_file => drop(tab, rows + "L1,10,,,\nL2,10,,,\nL3,10,,,\n")
+    :opened_file => drop(tab, rows + "A,10,,,\nB,10,,,\nC,10,,,\n")
   }
 }
 
@@ -120,6 +122,7 @@ test "however readings come in, they're asked about just if their date is after 
   tab = open_blank_tab()
   tab.set_time_zone(zone)
   tab.visit("/")
+  tab.store(:local, "islet", json.encode(islet_of([10, 10, 10])))
 
   // The page stays open past midnight, to an hour when the date isn't that of Greenwich.
   opened_on = time.date(Clock.now() + ahead)
@@ -135,6 +138,7 @@ test "however readings come in, they're asked about just if their date is after 
       tab.click("Yes, use it")
     }
 
+    if way == :opened_file { tab.click("Replace") }
     expect (tab.stored(:local, "islet") else "").contains("{date}")
     tab.click("Undo")
   }

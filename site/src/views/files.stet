@@ -6,6 +6,7 @@ import ../records
 import ../rules/field_book { mistake }
 import ../rules/islet { Islet, Name }
 import ../rules/sheet { Sheet }
+import ./future_dates
 import ./replacing
 
 // Each row repeats its line's name, so a file can be far larger than the record that it holds. This
@@ -29,6 +30,7 @@ fn take_in(file: File) {
   if Files.size(file) > largest_file { fail sheet.too_large() }
   text = await Files.read_text(file) else fail mistake("It isn’t UTF-8 text.")
   opened = sheet.read(text)
+  if not await future_dates.may_use(opened.surveys.map(it => it.date)) { return }
   lines = opened.lines else return await add_readings(opened)
 
   stem = Files.name(file).cut_last('.').0.trim().first_bytes(60)

@@ -75,7 +75,7 @@ view Controls() {
   </ul>
   <h3>"Your own surveys"</h3>
   <p>
-    "Choose Islet, then Start a new islet, or open a CSV file like this one. A file with no markers adds its readings to the islet that’s open. Everything stays in this browser, so download a copy to keep."
+    "Choose Islet, then Start a new islet, or open a CSV file like this one. A file with no markers adds its readings to the islet that’s open. The page asks before it takes a date that’s after today. Everything stays in this browser, so download a copy to keep."
   </p>
   <pre>{example_file}</pre>
   <p>

@@ -9,6 +9,7 @@ import ../records
 import ../rules/field_book
 import ../rules/profile { Profile }
 import ../words
+import ./future_dates
 import ./profile_plot { Grid, Trace }
 
 var is_open = false
@@ -77,30 +78,40 @@ action remove_survey(day: Date) {
   @is_open = false
 }
 
-fn store() {
+// Returns false if the person goes back to check the date.
+fn store() -> Bool {
   day = @date else fail field_book.mistake("Give the survey’s date.")
   if not field_book.is_plausible(day) { fail field_book.mistake("Check the year of the survey.") }
-  if not records.islet.lines.any(it => it.name == @line) {
-    fail field_book.mistake("Choose a line.")
-  }
 
   profile = field_book.read_profile(@text)
   if profile.slopes().is_empty() {
     fail field_book.mistake("Give at least two readings that are no more than 10 m apart.")
   }
 
+  if not await future_dates.may_use([day]) { return false }
+
+  // Another tab may have changed the markers, even while that was being asked.
+  if not records.islet.lines.any(it => it.name == @line) {
+    fail field_book.mistake("Choose a line.")
+  }
+
   records.record(day, @line, profile)
   if not records.has_save_failed {
     toasts.show("Saved {@line} for {words.date(day)}.", kind: :success, duration: 2s)
   }
+
+  true
 }
 
-fn save(goes_on: Bool) {
-  store() catch e {
+action save(goes_on: Bool) {
+  skip if running
+
+  is_stored = await store() catch e {
     @problem = e.message
     return
   }
 
+  if not is_stored { return }
   if not goes_on {
     @is_open = false
   } else if records.islet.lines.find_where(it => it.name == @line) is some(index) {

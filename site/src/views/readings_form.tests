@@ -168,3 +168,17 @@ test "readings for a date that hasn't come are asked about, and declining keeps 
   expect tab.is_visible("Saved A for 12 Feb 2062.")
   expect tab.is_visible("Test islet: 800 m round, 6 lines, 6 surveys")
 }
+
+test "readings aren't saved to a line that another tab renamed while their date was asked about" {
+  (first, second) = (open_with(small_islet()), open_tab("/"))
+  begin(first, "2062-02-12", "A")
+  first.type(field, "0 1\n5 1")
+  first.click("Save")
+  second.click("Islet")
+  second.click("Edit the markers")
+  second.type("Markers, clockwise", second.value("Markers, clockwise").replace("A,", "Apex,"))
+  second.click("Save")
+  first.click("Yes, use it")
+  expect first.is_visible("Choose a line.") and first.value(field) == "0 1\n5 1"
+  expect first.is_visible("Test islet: 800 m round, 6 lines, 5 surveys")
+}
