@@ -21,6 +21,17 @@ test "sectors on either side of the seam are neighbors" {
   expect shifts_in(pair(ring_of([-90, 0, 0, 0, 40]), 0)) == [(0, 4, 40)]
 }
 
+test "of two gains that are equally near, the larger is filled first" {
+  pairing = pair(ring_of([60, -100, 80, 0, 0, 0, 0, 0]), 300)
+  expect shifts_in(pairing) == [(1, 2, 80), (1, 0, 20)]
+  expect pairing.unpaired == [40, 0, 0, 0, 0, 0, 0, 0]
+}
+
+test "the larger loss goes first, even where another pairing would explain more" {
+  pairing = pair(ring_of([-100, 110, -110, 100, 0, 0, 0, 0]), 0)
+  expect shifts_in(pairing) == [(2, 1, 110)]
+}
+
 type Small = Int where -3 <= it <= 3
 
 test "moving the seam changes no pairing" (volumes: [Small; 7], reach: u8) {
