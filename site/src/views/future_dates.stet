@@ -9,10 +9,11 @@ pub fn may_use(dates: [Date]) -> Bool {
   latest = dates.max() else return true
   now = Clock.now()
   today = locale.local_date(now) else time.date(now)
-  latest <= today or await dialog.confirm(
-    "Is {words.date(latest)} the right date?",
-    detail: "It’s after today, which is {words.date(today)} by this device’s clock.",
-    accept: "Yes, use it",
-    decline: "No, go back",
-  )
+  latest <= today
+    or await dialog.confirm(
+      "Is {words.date(latest)} the right date?",
+      detail: "It’s after today, which is {words.date(today)} by this device’s clock.",
+      accept: "Yes, use it",
+      decline: "No, go back",
+    )
 }

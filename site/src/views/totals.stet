@@ -63,6 +63,7 @@ view Fates() {
 
 view ShortLines() {
   names = study.comparison.short_lines(study.stretch).map(it => Text(records.islet.lines[it].name))
+
   if names.is_empty() { return }
 
   <p class="short">
