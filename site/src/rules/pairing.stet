@@ -30,6 +30,16 @@ fn can_pair(comparison: Comparison, reach: Size, from: Size, to: Size) -> Bool {
     and gap(comparison, from, to) <= reach
 }
 
+// Whether one pair has to go before another. It does if it's nearer, or as near with a larger loss,
+// or as near with as large a loss and a larger gain.
+spec fn outranks(comparison: Comparison, one: (Size, Size), other: (Size, Size)) -> Bool {
+  sectors = comparison.sectors
+  nearer_by = gap(comparison, other.0, other.1) - gap(comparison, one.0, one.1)
+  lost_more = sectors[one.0].volume.abs() - sectors[other.0].volume.abs()
+  gained_more = sectors[one.1].volume - sectors[other.1].volume
+  nearer_by > 0 or (nearer_by == 0 and (lost_more > 0 or (lost_more == 0 and gained_more > 0)))
+}
+
 // Each loss with each gain in its reach. Ties go to the larger loss, then the larger gain, and last
 // by name, so that the answer doesn't depend on where the seam is.
 fn candidates(comparison: Comparison, reach: Size) -> List<(Size, Size)> {
@@ -42,9 +52,7 @@ fn candidates(comparison: Comparison, reach: Size) -> List<(Size, Size)> {
   }
 
   claim every later, found in result {
-    every earlier in 0..later {
-      gap(comparison, result[earlier].0, result[earlier].1) <= gap(comparison, found.0, found.1)
-    }
+    every earlier in 0..later { not outranks(comparison, found, result[earlier]) }
   }
 
   sectors = comparison.sectors
@@ -107,6 +115,18 @@ pub fn pair(comparison: Comparison, reach: Size) -> Pairing {
       })
         and if rest < 0 {
           gap(comparison, other, shift.to) >= gap(comparison, shift.from, shift.to)
+        }
+    }
+  }
+
+  // Nor does it pass over one that's as near, and larger.
+  claim every shift in result.shifts {
+    every other, rest in result.unpaired {
+      (if rest > 0 {
+        not outranks(comparison, (shift.from, other), (shift.from, shift.to))
+      })
+        and if rest < 0 {
+          not outranks(comparison, (other, shift.to), (shift.from, shift.to))
         }
     }
   }
