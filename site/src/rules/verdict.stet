@@ -705,5 +705,19 @@ pub proof fn no_return_is_missed(islet: Islet, from: Survey, to: Survey, stretch
         evidence.possible_returns.has(it)
       }
     }
+
+    prove every check in judgment.outstanding {
+      judgment.checks.has(check) and every it in evidence.possible_returns {
+        not is_recovery(it, evidence.chosen, check, judgment.follow_ups, stretch)
+      }
+    }
+
+    prove every it: Comparison {
+      every check in judgment.outstanding {
+        if is_recovery(it, evidence.chosen, check, judgment.follow_ups, stretch) {
+          may_be_return(it.from, it.to, evidence.chosen, evidence.yearly)
+        }
+      }
+    }
   }
 }
