@@ -39,6 +39,7 @@ main {
 
 h1 { font-size: 1.6rem; margin: 0 }
 h2 { font-size: 1.25rem; margin: 0 }
+[role="alertdialog"] h2 { margin-bottom: 1rem }
 
 [data-season="westerly"] { --season: var(--westerly) }
 [data-season="trades"] { --season: var(--trades) }
