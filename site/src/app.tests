@@ -19,6 +19,19 @@ test "the guide says that a swing or a recovery needs a return" {
   expect tab.has_text(css(".guide"), "A swing or a recovery needs a return")
 }
 
+test "the guide gives the rules for recoveries, short lines, renaming and dates" {
+  tab = open_tab("/")
+  tab.click("How it works")
+  rules = [
+    "carried on from its own start",
+    "but under 20 m",
+    "may still be down",
+    "mend a name",
+    "after today",
+  ]
+  expect rules.filter(it => not tab.has_text(css(".guide"), it)) == []
+}
+
 test "on a phone the page fits, and the strip starts zoomed in on the stretch" {
   tab = open_blank_tab()
   tab.resize(390, 800)
