@@ -16,6 +16,19 @@ The page opens on a made-up islet. Nothing in it is a real measurement.
 
 The page asks before it drops anything that was typed, and warns if saving a form would replace another tab's work. It also asks before it saves readings, or opens a file, with a date after today by the device's clock, and names the latest such date. If the browser refuses to store a change, the page says so until one is stored, and asks before it's left.
 
+## When a marker is lost and set again
+
+A *reset* belongs to one line, and applies to that line's surveys on or after its date. A line may have 20, each on its own date. It gives two numbers, relative to the marker before it, and resets add up in date order.
+- *Inland* is meters back along the line, from −100 to 100, kept to the centimeter. It's taken off each distance.
+- *Higher* is meters from −5 to 5, kept to the millimeter. It's added to each height, so it's 0 if the heights are already on the datum.
+- If the old marker went before anyone could measure from it, the reset is *untied*, and both are unknown. Surveys on opposite sides of it share no ground on that line, as if the line were missed. Those on the same side compare as usual.
+
+Every figure, verdict and drawing uses the corrected readings. The readings form's text and the download keep them as typed, and the limits on readings apply as typed.
+
+- **Entering.** Add, change and remove resets from the *Islet* menu, or a line's cross section. The form first says how many of the line's surveys the reset applies to, and each change is one Undo. A renamed line keeps its resets, and removing a line warns that they go too. Removing readings leaves them.
+- **Showing.** The totals name each line that was reset between the chosen dates, in the sectors that the stretch touches, and say which are untied. The strip marks each reset at the first row that it applies to. A cross section lists the line's resets, measures from the marker in use on the second date, and says which surveys it leaves out for not being tied to that marker. The readings form says when its date's marker was set, and its preview measures from that marker, over a survey that's tied to it.
+- **Files.** A reset is a row with `line`, `date`, `inland_m` and `higher_m`, the last two both `unknown` if it's untied. That row can't also be a reading. A file with no markers adds its resets to the open islet, and asks before it replaces a different one for that line and date. A file with a bad reset, or two that differ for one line and date, changes nothing.
+
 ## The rules that it keeps
 
 The proofs are about the code in site/src/rules, for calls that return. They begin at the islet's record and end at the figures and verdicts that the views are given.
@@ -23,6 +36,11 @@ The proofs are about the code in site/src/rules, for calls that return. They beg
 **Surveys are compared only over ground that both measured.**
 - Proved: the pieces of a line that are compared are exactly the ground that both surveys measured, with none counted twice. A section's change is the area between the two surveys' beaches on those pieces, and nothing else. So a beach that's nowhere lower on that ground shows no loss, whatever lies outside it. A height between two readings is kept to the millimeter, and comes from both of them, even if the other survey stopped short of one.
 - Proved: each line's change is from the first survey's readings of that line to the second's. A sector is left out, and has no volume, just when one of its two lines has no shared ground. Otherwise its volume is the mean of those lines' changes times its width, to the nearest cubic meter.
+
+**Setting a marker again makes no sand come or go.**
+- The same ground gives exactly the same volumes, margins and verdicts, whichever tied marker it was read from.
+- No line is ever compared across an untied reset.
+- Adding, changing or removing a reset never alters a typed reading, or a volume between two surveys on the same side of it.
 
 **Short lines alone give no comfort.** A line is *short* when the chosen surveys share some of it, but under 20 m, and under half of the ground that the longer of the two measured. Its volume, margin and pairing are as any other line's.
 - Proved: a line is short just by that rule, and the totals are given just the short lines of the sectors that the stretch touches.
@@ -76,6 +94,9 @@ Everything that's drawn, typed, saved or read from a file is only tested, and so
 - A stretch that's level as a whole is a swing if its sectors are all swings or steady, and some are swings. If it would be one but for a sector's missing return, it's “Too early to say”, and not “Steady”. With any other part, even one that's too little measured, it's “Steady”. That card says how many meters the band gives as in lasting retreat, and how many as “Too early to say” or “Seasons disagree”, which may still be down.
 - Pairing goes nearest and largest first, though another pairing might explain more. Sectors of −100, +110, −110 and +100 m³, whose ends are out of each other's reach, show 100 as having left. Exact ties go by the lines' names, so renaming a line can change which of two equal sectors is paired, though never a net volume or a verdict.
 - Pairing is bookkeeping, and doesn't show that the same grains moved. “Left the shore” means that it left the measured beach, which includes going past the end of a line.
+- Names on the strip and the map are kept apart, and a name that's shortened keeps what tells it from the others. The ledger gives names in full.
+- The rows share one scale, which their key gives.
+- A narrow “Too little measured” run on the band reads “Too little”, or “No data” if none of it was compared.
 - A survey is one date. An islet has 3 to 100 lines, and a year is from 1900 to 2200.
 - Readings may be added to the sample. Its download opens again without the “Made-up data” badge.
 - A browser that crashes may lose the last minute's saves, and Undo doesn't outlast a reload. A saved islet that can't be read stays set aside, and the page can't bring it back.
