@@ -1,7 +1,8 @@
 // The sand that each sector of the shore gained or lost between two surveys.
 import time { Date }
 import ./islet { Islet, Spacing, Survey }
-import ./profile { SectionChange }
+import ./profile { Profile, SectionChange }
+import ./reset { are_tied, offset_on }
 import ./stretch { RunningTotal, Stretch }
 
 part proofs/comparison
@@ -99,8 +100,17 @@ pub type Comparison {
     sector.end() <= @lap and every earlier in 0..later { @sectors[earlier].end() <= sector.start }
   }
 
-fn line_change(before: Survey, after: Survey, line: Str) -> SectionChange? {
-  profile.section_change(try before.profiles.get(line), try after.profiles.get(line))
+// The spans are measured from the line's first marker, so that comparisons from different years can
+// be laid over each other.
+fn line_change(islet: Islet, before: Survey, after: Survey, line: Str) -> SectionChange? {
+  (was, now) = (try before.profiles.get(line), try after.profiles.get(line))
+  resets = islet.resets.get(line) else return profile.section_change(was, now)
+  if not are_tied(resets, before.date, after.date) { return none }
+
+  profile.section_change(
+    was.corrected(offset_on(resets, before.date)),
+    now.corrected(offset_on(resets, after.date)),
+  )
 }
 
 // A line with no shared ground is missed, and not short.
@@ -138,9 +148,14 @@ fn sector_between(islet: Islet, line: Size, near: SectionChange?, far: SectionCh
   }
 }
 
-spec fn share_ground(before: Survey, after: Survey, line: Str) -> Bool {
-  any distance: Int {
-    profile.is_shared(before.profile(line), after.profile(line), distance)
+// A survey's readings of a line, corrected by the resets that apply to it.
+pub spec fn corrected(islet: Islet, survey: Survey, line: Str) -> Profile {
+  survey.profile(line).corrected(offset_on(islet.resets_of(line), survey.date))
+}
+
+spec fn share_ground(islet: Islet, before: Survey, after: Survey, line: Str) -> Bool {
+  are_tied(islet.resets_of(line), before.date, after.date) and any distance: Int {
+    profile.is_shared(corrected(islet, before, line), corrected(islet, after, line), distance)
   }
 }
 
@@ -160,17 +175,24 @@ pub fn compare(islet: Islet, before: Survey, after: Survey) -> Comparison {
     result.sectors[i].name == line.name and result.sectors[i].width == line.to_next
   }
 
-  // Each line's change is from the first survey's readings of that line to the second's.
+  // Each line's change is from the first survey's corrected readings of that line to the second's,
+  // unless an untied reset lies between them.
   claim every i, line in lines {
-    result.sections[i]
-      == profile.section_change(before.profile(line.name), after.profile(line.name))
+    if are_tied(islet.resets_of(line.name), before.date, after.date) {
+      result.sections[i] == profile.section_change(
+        corrected(islet, before, line.name),
+        corrected(islet, after, line.name),
+      )
+    } else {
+      result.sections[i] is none
+    }
   }
 
   // A line that was missed is never bridged: the sectors on both sides of it are left out.
   claim every i, sector in result.sectors {
     (sector.ground > 0)
-      == (share_ground(before, after, lines[i].name)
-        and share_ground(before, after, lines[(i + 1) % lines.size].name))
+      == (share_ground(islet, before, after, lines[i].name)
+        and share_ground(islet, before, after, lines[(i + 1) % lines.size].name))
   }
 
   // Any other sector's figures come from its own two lines.
@@ -186,7 +208,7 @@ pub fn compare(islet: Islet, before: Survey, after: Survey) -> Comparison {
         or result.sections[(i + 1) % lines.size]?.is_short == true)
   }
 
-  sections = islet.lines.map(line => line_change(before, after, line.name))
+  sections = islet.lines.map(line => line_change(islet, before, after, line.name))
   sectors = List.filled_by(sections.size, line => {
     sector_between(islet, line, sections[line], sections[islet.next_line(line)])
   })

@@ -2,7 +2,7 @@
 import time { Date }
 import unicode
 import ./islet { Bearing, Line, Lines, Name, Spacing }
-import ./profile { Distance, Height, Profile, Reading }
+import ./profile { Profile, Reading, TypedDistance, TypedHeight }
 
 // What's wrong with an entry, as a sentence for whoever made it.
 pub data Mistake { message: Text }
@@ -19,9 +19,9 @@ fn read_number(text: Str, parts: Int) -> Int? {
 
 pub fn read_reading(distance: Str, height: Str) -> Reading {
   Reading {
-    distance: Distance.of(read_number(distance, 100) else Int.max_value())
+    distance: TypedDistance.of(read_number(distance, 100) else Int.max_value())
       else fail mistake("“{distance}” isn’t a distance from −100 to 500 m."),
-    height: Height.of(read_number(height, 1000) else Int.max_value())
+    height: TypedHeight.of(read_number(height, 1000) else Int.max_value())
       else fail mistake("“{height}” isn’t a height from −20 to 20 m."),
   }
 }

@@ -23,7 +23,8 @@ test "a mistake in the readings is named, with its row" {
   ]
 }
 
-test "a profile reads back as it was written" (readings: [Reading]) {
+test "a profile reads back as it was written" (typed: [(TypedDistance, TypedHeight)]) {
+  readings = typed.map(((distance, height)) => Reading { distance, height })
   profile = profile_from(readings) catch _ { return }
   expect read_profile(write_profile(profile)) == profile
 }

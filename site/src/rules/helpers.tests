@@ -1,6 +1,7 @@
 import time { Date }
 import ./islet { Islet, Line }
 import ./profile { Profile, Reading }
+import ./reset { Higher, Inland, Reset, Tie }
 
 pub fn day(text: Str) -> Date { Date.parse(text) else panic("that isn't a date") }
 
@@ -76,4 +77,48 @@ pub fn sectors_without(
     extents.size,
     i => not is_poor(extents[i]) and not is_poor(extents[(i + 1) % extents.size]),
   )
+}
+
+// An islet of lines 100 m apart, surveyed each 12 February from 2020. Each line is typed at 0, 10,
+// 20, 30 and 40 m. It starts at these millimeters, and falls 0.5 m from each reading to the next.
+pub fn sloping_islet(starts_by_year: [List<Int>]) -> Islet {
+  var islet = islet_of(starts_by_year[0].map(_ => 100))
+  for year, starts in starts_by_year {
+    for line, start in starts {
+      name = copy islet.lines[line].name
+      profile = profile_of(List.filled_by(5, i => (i * 10, start - i * 500)))
+      islet.record(day("{2020 + year}-02-12"), name, profile)
+    }
+  }
+
+  islet
+}
+
+// The numbers are centimeters and millimeters.
+pub fn tied(date: Str, inland: Inland, higher: Higher) -> Reset {
+  Reset { date: day(date), tie: Tie { inland, higher } }
+}
+
+pub fn untied(date: Str) -> Reset { Reset { date: day(date), tie: none } }
+
+pub fn with_b_reset(take islet: Islet, resets: [Reset]) -> Islet {
+  for it in resets {
+    if not islet.set_reset("B", it) { panic("that's too many resets") }
+  }
+
+  islet
+}
+
+// The whole beach drops 10 cm by 2021, when B is read from 10 m further inland. It has no reset
+// yet.
+pub fn retreating_islet() -> Islet { sloping_islet([[3000, 3000, 3000], [2900, 3400, 2900]]) }
+
+// B's marker is lost before 2021, and B drops 30 cm in the year after. D drops 20 cm by 2021.
+pub fn untied_islet() -> Islet {
+  islet = sloping_islet([
+    [3000, 3000, 3000, 3000, 3000, 3000],
+    [3000, 5000, 3000, 2800, 3000, 3000],
+    [3000, 4700, 3000, 2800, 3000, 3000],
+  ])
+  with_b_reset(islet, [untied("2021-01-01")])
 }

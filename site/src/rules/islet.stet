@@ -1,7 +1,8 @@
 // An islet's record: the lines that run out from its markers, and each survey of them.
 import json { Json }
 import time { Date }
-import ./profile { Profile }
+import ./profile { Profile, TypedProfile }
+import ./reset { Reset, Resets }
 import ./stretch { Stretch }
 
 pub const fewest_lines = 3
@@ -22,17 +23,24 @@ pub type Lines = List<Line>
   }
 
 // `profiles` is by the line's name, and leaves out the lines that were missed that day.
-pub data Survey { key date: Date, profiles: Map<Text, Profile> }
+pub data Survey { key date: Date, profiles: Map<Text, TypedProfile> }
 pub Survey is Json
 
 // A line that was missed has no readings.
-pub fn Survey.profile(self, line: Str) -> Profile {
+pub fn Survey.profile(self, line: Str) -> TypedProfile {
   claim if @profiles.get(line) is some(it) { result == it } else { result.readings.is_empty() }
 
   @profiles.get(line) else Profile { readings: [] }
 }
 
-pub data Islet { name: Name, lines: Lines, surveys: List<Survey> = [], is_made_up: Bool = false }
+// `resets` is by the line's name too, and leaves out the lines that have none.
+pub data Islet {
+  name: Name,
+  lines: Lines,
+  surveys: List<Survey> = [],
+  resets: Map<Text, Resets> = Map(),
+  is_made_up: Bool = false,
+}
   where every later in 0..surveys.size {
     every earlier in 0..later {
       surveys[earlier].date.day_number() < surveys[later].date.day_number()
@@ -92,8 +100,8 @@ pub fn Islet.add_survey(edit self, added: Survey) {
   @surveys = surveys
 }
 
-pub fn Islet.record(edit self, date: Date, line: Str, take profile: Profile) {
-  var profiles = Map<Text, Profile>()
+pub fn Islet.record(edit self, date: Date, line: Str, take profile: TypedProfile) {
+  var profiles = Map<Text, TypedProfile>()
   profiles[line] = profile
   @add_survey(Survey { date, profiles })
 }
@@ -104,6 +112,27 @@ pub fn Islet.erase(edit self, date: Date, line: Str) {
 }
 
 pub fn Islet.erase_survey(edit self, date: Date) { @keep_profiles((day, _) => day != date) }
+
+pub fn Islet.resets_of(self, line: Str) -> Resets { @resets.get(line) else [] }
+
+pub fn Islet.reset_on(self, line: Str, date: Date) -> Reset? {
+  @resets_of(line).first_where(it => it.date == date)
+}
+
+// Adds a reset, in place of any that the line had on that date. It returns false, and changes
+// nothing, if the line has no room for another.
+pub fn Islet.set_reset(edit self, line: Str, added: Reset) -> Bool {
+  var resets = @resets_of(line).filter(it => it.date != added.date)
+  if resets.size == reset.most_resets { return false }
+  resets.insert(resets.partition_point(it => it.date < added.date), added)
+  @resets[line] = resets
+  true
+}
+
+pub fn Islet.erase_reset(edit self, line: Str, date: Date) {
+  @resets[line] = @resets_of(line).filter(it => it.date != date)
+  @resets.retain((_, resets) => not resets.is_empty())
+}
 
 // For each of these lines, the name whose readings it would have. That's its own, unless it only
 // mends a name: the rows are as many, that row's old name is gone, and its new one wasn't in use.
@@ -126,7 +155,7 @@ fn Survey.on_lines(self, names: [Text], lines: Lines) -> Survey {
     if names.find(name) is some(row) { result.profiles.get(lines[row].name) == profile }
   }
 
-  var profiles = Map<Text, Profile>()
+  var profiles = Map<Text, TypedProfile>()
   for name, profile in @profiles {
     if names.find(name) is some(row) { profiles[lines[row].name] = profile }
   }

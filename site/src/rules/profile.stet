@@ -1,11 +1,15 @@
 // The heights that one survey found along one line, and the ground that two surveys share.
 import json { Json }
 
-// Centimeters seaward of the marker. A line may begin a little inland of it.
-pub type Distance = Int where -10_000 <= it <= 50_000
+// Centimeters seaward of a marker, as typed. A line may begin a little inland of it.
+pub type TypedDistance = Int where -10_000 <= it <= 50_000
 
-// Millimeters above the islet's datum.
-pub type Height = Int where -20_000 <= it <= 20_000
+// Millimeters up, as typed.
+pub type TypedHeight = Int where -20_000 <= it <= 20_000
+
+// A line's 20 resets can take a typed distance 2 km either way, and a typed height 100 m.
+pub type Distance = Int where -210_000 <= it <= 250_000
+pub type Height = Int where -120_000 <= it <= 120_000
 
 // Two readings that are more than 10 m apart say nothing about the ground between them.
 pub const longest_step = 1000
@@ -22,6 +26,26 @@ pub data Profile { readings: List<Reading> }
   }
 
 pub Profile is Json
+
+// Readings as they were typed, which is how the record keeps them.
+pub type TypedProfile = Profile where every reading in it.readings { reading.is_typable() }
+
+pub fn Reading.is_typable(self) -> Bool {
+  TypedDistance.of(@distance) is not none and TypedHeight.of(@height) is not none
+}
+
+// How many centimeters inland of one marker another is, and how many millimeters higher.
+pub data Offset { inland: Int = 0, higher: Int = 0 }
+
+// The same ground as it would have been read from a marker that this one's is offset from.
+pub fn Profile.corrected(self, offset: Offset) -> Profile {
+  Profile {
+    readings: @readings.map(it => Reading {
+      distance: it.distance - offset.inland,
+      height: it.height + offset.higher,
+    }),
+  }
+}
 
 // A straight piece of beach.
 pub data Slope { near: Reading, far: Reading } where near.distance < far.distance

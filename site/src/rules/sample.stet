@@ -4,7 +4,7 @@
 import random
 import time { Date }
 import ./islet { Bearing, Islet, Line, Spacing, Survey }
-import ./profile { Profile, Reading }
+import ./profile { Profile, Reading, TypedProfile }
 import ./season
 
 // How far a line's beach moves seaward, in meters: in the trade winds, in each year that passes,
@@ -64,7 +64,7 @@ fn Site.label(self) -> Text { @name.upper_ascii() }
 fn build_survey(visit: Visit, edit rng: random.Rng) -> Survey {
   date = Date.parse(visit.date) else panic("each visit has a real date")
   years = F64(date.year - 2022) + F64(date.month - 2) / 12.0
-  var profiles = Map<Text, Profile>()
+  var profiles = Map<Text, TypedProfile>()
   for site in Site.all {
     if visit.missed.has(site) { continue }
     swing = if season.season_of(date) == :trades { site.swing } else { 0.0 }

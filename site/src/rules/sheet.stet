@@ -4,7 +4,7 @@ import csv
 import time { Date }
 import ./field_book { Mistake, mistake }
 import ./islet { Islet, Line, Lines, Survey }
-import ./profile { Profile, Reading }
+import ./profile { Reading, TypedProfile }
 
 // Browsers store about 5 MB, in which a reading takes 26 characters or more.
 pub const most_readings = 210_000
@@ -105,7 +105,7 @@ fn Draft.finish(self) -> Sheet {
 
   var surveys = List<Survey>()
   for date, by_line in @readings {
-    var profiles = Map<Text, Profile>()
+    var profiles = Map<Text, TypedProfile>()
     for name, readings in by_line {
       profiles[name] = field_book.profile_from(readings) catch e {
         fail mistake("{name} on {date}: {e.message}")

@@ -2,7 +2,7 @@ import json
 import test_tabs { BrowserTab, becomes_true, css, open_tab }
 import ../page_helpers { open_with, small_islet }
 import ../rules/helpers { day, islet_of, profile_of }
-import ../rules/profile { Profile, Reading }
+import ../rules/profile { Profile, Reading, TypedDistance, TypedHeight }
 
 with test_tabs
 
@@ -56,9 +56,11 @@ test "the download of a large islet opens again" {
 const browser_room = 5 * 1024 * 1024
 
 test "an islet that fills the browser's storage makes a file that's small enough to open" (
-  reading: Reading,
+  distance: TypedDistance,
+  height: TypedHeight,
   letter: Char,
 ) {
+  reading = Reading { distance, height }
   var islet = islet_of([10, 10, 10])
   name = each("{letter}".repeat(60), "𝄞".repeat(60), "\"".repeat(60), ";=".repeat(30))
   islet.lines[0].name = name
