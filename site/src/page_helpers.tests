@@ -43,6 +43,12 @@ pub fn select(tab: BrowserTab, from: Int, to: Int) {
   tab.pointer_up()
 }
 
+// The whole shore's volume, margin and verdict.
+pub fn whole_shore(tab: BrowserTab) -> Text {
+  if tab.is_enabled("Whole shore") { tab.click("Whole shore") }
+  tab.texts(css(".net, .margin, .verdict h2")).join(", ")
+}
+
 // Takes hold of something and moves it along the shore, without letting go.
 pub fn drag_by(tab: BrowserTab, target: Str, meters: F64) {
   tab.point_at(target, 10.0, 10.0)

@@ -147,23 +147,22 @@ pub fn Islet.names_kept_by(self, lines: Lines) -> List<Text> {
   })
 }
 
-// The survey with each of these names' readings on the line in the same row, and no others.
-fn Survey.on_lines(self, names: [Text], lines: Lines) -> Survey {
+// Gives what each of these names had to the line in the same row, and drops the rest.
+fn on_lines<T: Copy + Equal>(by_name: Map<Text, T>, names: [Text], lines: Lines) -> Map<Text, T> {
   require names.size == lines.size
-  claim result.date == @date
-  claim every name, profile in @profiles {
-    if names.find(name) is some(row) { result.profiles.get(lines[row].name) == profile }
+  claim every name, kept in by_name {
+    if names.find(name) is some(row) { result.get(lines[row].name) == kept }
   }
 
-  var profiles = Map<Text, TypedProfile>()
-  for name, profile in @profiles {
-    if names.find(name) is some(row) { profiles[lines[row].name] = profile }
+  var by_line = Map<Text, T>()
+  for name, kept in by_name {
+    if names.find(name) is some(row) { by_line[lines[row].name] = kept }
   }
 
-  Survey { date: @date, profiles }
+  by_line
 }
 
-// The islet with other markers. Readings go if no line keeps them.
+// The islet with other markers. Readings and resets go if no line keeps them.
 pub fn Islet.with_lines(self, lines: Lines) -> Islet {
   claim result.lines == lines
   claim every survey in @surveys {
@@ -176,9 +175,21 @@ pub fn Islet.with_lines(self, lines: Lines) -> Islet {
     }
   }
 
+  claim every name, resets in @resets {
+    if @names_kept_by(lines).find(name) is some(row) {
+      result.resets.get(lines[row].name) == resets
+    }
+  }
+
   names = @names_kept_by(lines)
-  surveys = @surveys.map(survey => survey.on_lines(names, lines))
-  Islet { ..self, lines, surveys: surveys.filter(survey => survey.profiles.size > 0) }
+  surveys =
+    @surveys.map(it => Survey { date: it.date, profiles: on_lines(it.profiles, names, lines) })
+  Islet {
+    ..self,
+    lines,
+    surveys: surveys.filter(survey => survey.profiles.size > 0),
+    resets: on_lines(@resets, names, lines),
+  }
 }
 
 fn Islet.keep_profiles(edit self, is_kept: fn(Date, Str) -> Bool) {

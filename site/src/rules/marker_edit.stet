@@ -1,10 +1,16 @@
-// What a change of markers would do to an islet's readings, so that the form can say so first.
+// What a change of markers would do to an islet's record, so that the form can say so first.
 import ./islet { Islet, Lines }
 
 pub data Renaming { from: Text, to: Text }
 
-// `dropped` and `moved` have only lines with readings, by the names that they have now.
-pub data Effects { renamed: List<Renaming> = [], dropped: List<Text> = [], moved: List<Text> = [] }
+// `dropped` and `moved` have only lines with readings, and `resets_dropped` only lines with resets,
+// by the names that they have now.
+pub data Effects {
+  renamed: List<Renaming> = [],
+  dropped: List<Text> = [],
+  moved: List<Text> = [],
+  resets_dropped: List<Text> = [],
+}
 
 fn has_readings(islet: Islet, line: Str) -> Bool { islet.surveys.any(it => it.profiles.has(line)) }
 
@@ -18,11 +24,18 @@ pub fn effects_of(islet: Islet, lines: Lines) -> Effects {
     }
   }
 
+  claim every line in islet.lines {
+    if islet.resets.has(line.name) and not result.resets_dropped.has(line.name) {
+      islet.names_kept_by(lines).find(line.name) is not none
+    }
+  }
+
   (kept, edited) = (islet.names_kept_by(lines), Islet { name: "Edited", lines })
   var effects = Effects {}
   for i, line in islet.lines {
     row = kept.find(line.name) else {
       if has_readings(islet, line.name) { effects.dropped.push(line.name) }
+      if islet.resets.has(line.name) { effects.resets_dropped.push(line.name) }
       continue
     }
 
@@ -52,6 +65,27 @@ pub proof fn no_reading_goes_astray(before: Islet, lines: Lines, line: Size, sur
         and any kept in after.surveys {
           kept.date == before.surveys[survey].date and kept.profiles.get(it.name) == profile
         }
+    }
+  }
+}
+
+// Nor does it drop a line's resets without saying so first, or part them from its readings.
+pub proof fn no_reset_goes_astray(before: Islet, lines: Lines, line: Size) {
+  require line < before.lines.size
+
+  spec name = before.lines[line].name
+  claim if before.resets.get(name) is some(resets)
+      and effects_of(before, lines) returns effects
+      and before.with_lines(lines) returns after
+      and not effects.resets_dropped.has(name) {
+    any it in after.lines {
+      after.resets.get(it.name) == resets and every survey in before.surveys {
+        if survey.profiles.get(name) is some(profile) {
+          any kept in after.surveys {
+            kept.date == survey.date and kept.profiles.get(it.name) == profile
+          }
+        }
+      }
     }
   }
 }

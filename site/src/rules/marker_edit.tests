@@ -1,5 +1,5 @@
 import ./field_book
-import ./helpers { add_survey, islet_of }
+import ./helpers { add_survey, islet_of, tied }
 
 // The lines A to D are 100 m apart. Each one's readings are known by their height, and C has none.
 pub fn lettered_islet() -> Islet {
@@ -83,4 +83,27 @@ test "the effects of any edit are just what it does to the readings" (edits: [Ro
   // C has no readings to follow.
   said.renamed.retain(it => it.from != "C")
   expect said == effects_seen(lettered_islet(), lettered_islet().with_lines(lines))
+}
+
+test "resets stay with their line's readings through any edit, or are said to go" (
+  edits: [RowEdit; 4],
+) {
+  lines = field_book.read_lines(rows_after(edits).join("\n")) catch _ { return }
+
+  // A has readings and no reset, and C has a reset and no readings.
+  var before = lettered_islet()
+  for line in 1..4 {
+    expect before.set_reset(copy before.lines[line].name, tied("2024-01-01", line, 0))
+  }
+
+  after = before.with_lines(lines)
+
+  rows = [0, 1, 2, 3].map(line => {
+    after.lines.find_where(it => after.resets_of(it.name) == [tied("2024-01-01", line, 0)])
+  })
+
+  expect rows[1] == line_at_height(after, 1) and rows[3] == line_at_height(after, 3)
+  expect after.resets.size == rows.count(row => row is not none)
+  expect effects_of(before, lines).resets_dropped
+    == [1, 2, 3].filter(line => rows[line] is none).map(line => Text(before.lines[line].name))
 }

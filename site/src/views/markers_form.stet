@@ -135,6 +135,9 @@ view Effects() {
   if not effects.dropped.is_empty() {
     <p class="warning">"Saving removes all the readings of {effects.dropped.join(", ")}."</p>
   }
+  if not effects.resets_dropped.is_empty() {
+    <p class="warning">"Saving removes all the resets of {effects.resets_dropped.join(", ")}."</p>
+  }
   if not effects.moved.is_empty() {
     <p class="warning">
       "Saving moves the readings of {effects.moved.join(", ")} along the shore."

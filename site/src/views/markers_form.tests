@@ -1,7 +1,7 @@
 import json
 import test_tabs { BrowserTab, css, open_tab }
-import ../page_helpers { open_with, small_islet }
-import ../rules/helpers { add_survey, islet_of }
+import ../page_helpers { open_with, small_islet, whole_shore }
+import ../rules/helpers { add_survey, islet_of, retreating_islet, tied, untied_islet, with_b_reset }
 import ../rules/islet { Islet }
 import ../rules/marker_edit { RowEdit, effects_seen, lettered_islet, rows_after }
 
@@ -130,4 +130,24 @@ test "the form says just what saving does to each line's readings" {
       expect said == expected
     }
   }
+}
+
+test "a renamed line keeps its resets" {
+  tab = open_with(with_b_reset(retreating_islet(), [tied("2021-01-01", 1000, 0)]))
+  choose(tab, "Edit the markers")
+  tab.type(markers, tab.value(markers).replace("B,", "Bee,"))
+  expect tab.texts(css("form .warning")) == []
+  tab.click("Save")
+  expect tab.is_visible("Open line Bee")
+  expect whole_shore(tab) == "−1,100 m³, give or take 330, Lasting retreat"
+}
+
+test "removing a line warns that its resets go too" {
+  tab = open_with(untied_islet())
+  choose(tab, "Edit the markers")
+  tab.type(markers, tab.value(markers).replace("B, 100\n", ""))
+  expect tab.texts(css("form .warning"))[..2]
+    == ["Saving removes all the readings of B.", "Saving removes all the resets of B."]
+  tab.click("Save")
+  expect json.decode<Islet>(tab.stored(:local, "islet") else "").resets.size == 0
 }
