@@ -99,7 +99,7 @@ test "a form warns just when saving it would undo what another tab has saved" {
   expect is_warned == (first.stored(:local, "islet") != theirs)
 }
 
-type WayIn = typed | added_file | opened_file
+type WayIn = typed | added_file | opened_file | reset_file
 
 fn bring_in(tab: BrowserTab, way: WayIn, date: Date) {
   rows = "line,to_next_m,date,distance_m,height_m\nA,,{date},0,1\nA,,{date},5,1\n"
@@ -112,10 +112,11 @@ fn bring_in(tab: BrowserTab, way: WayIn, date: Date) {
     }
     :added_file => drop(tab, rows)
     :opened_file => drop(tab, rows + "A,10,,,\nB,10,,,\nC,10,,,\n")
+    :reset_file => drop(tab, "line,date,inland_m,higher_m\nA,{date},1,0\n")
   }
 }
 
-test "however readings come in, they're asked about just if their date is after the person's today" {
+test "however dates come in, they're asked about just if they're after the person's today" {
   set_time_limit(120s)
   way = each(WayIn.all)
   (zone, ahead) = each(("Pacific/Funafuti", 12h), ("Pacific/Honolulu", -10h))

@@ -1,8 +1,9 @@
-// Reads and writes the readings and markers that people type, a row of text for each.
+// Reads and writes the readings, markers and resets that people type.
 import time { Date }
 import unicode
 import ./islet { Bearing, Line, Lines, Name, Spacing }
 import ./profile { Profile, Reading, TypedDistance, TypedHeight }
+import ./reset { Higher, Inland, Tie }
 
 // What's wrong with an entry, as a sentence for whoever made it.
 pub data Mistake { message: Text }
@@ -86,6 +87,22 @@ pub fn height_text(reading: Reading) -> Text { "{F64(reading.height) / 1000.0}" 
 
 pub fn write_profile(profile: Profile) -> Text {
   profile.readings.map(reading => "{distance_text(reading)} {height_text(reading)}").join("\n")
+}
+
+pub fn read_tie(inland: Str, higher: Str) -> Tie {
+  Tie {
+    inland: Inland.of(read_number(inland, 100) else Int.max_value())
+      else fail mistake("“{inland}” isn’t a distance inland from −100 to 100 m."),
+    higher: Higher.of(read_number(higher, 1000) else Int.max_value())
+      else fail mistake("“{higher}” isn’t a change in height from −5 to 5 m."),
+  }
+}
+
+pub fn inland_text(tie: Tie) -> Text { "{F64(tie.inland) / 100.0}" }
+pub fn higher_text(tie: Tie) -> Text { "{F64(tie.higher) / 1000.0}" }
+
+pub fn too_many_resets(line: Str) -> Mistake {
+  mistake("{line} can’t have more than {reset.most_resets} resets.")
 }
 
 pub fn read_name(text: Str) -> Name {

@@ -1,24 +1,40 @@
 // An islet's record as a CSV file. A row that has `to_next_m` sets out a marker, in clockwise
 // order, and a row that has a date, a distance and a height is a reading. One row may be both.
+// A row that has a date, `inland_m` and `higher_m` is a reset, and can't be a reading too.
 import csv
 import time { Date }
 import ./field_book { Mistake, mistake }
 import ./islet { Islet, Line, Lines, Survey }
 import ./profile { Reading, TypedProfile }
+import ./reset { Reset, Tie }
 
 // Browsers store about 5 MB, in which a reading takes 26 characters or more.
 pub const most_readings = 210_000
 
 pub fn too_large() -> Mistake { mistake("It’s too large to keep in this browser.") }
 
-// `lines` is none for a file that only has readings.
-pub data Sheet { lines: Lines?, surveys: List<Survey> }
+// An untied reset has this for both of its numbers.
+const unknown = "unknown"
+
+// `lines` is none for a file that sets out no markers. Each reset comes with its line's name.
+pub data Sheet { lines: Lines?, surveys: List<Survey>, resets: List<(Text, Reset)> }
 
 pub fn write(islet: Islet) -> Text {
   var out = csv.Writer.for_people(',', [:words])
-  out.write_row(["line", "to_next_m", "bearing", "date", "distance_m", "height_m"])
+  out.write_row([
+    "line", "to_next_m", "bearing", "date", "distance_m", "height_m", "inland_m", "higher_m",
+  ])
   for line in islet.lines {
-    out.write_row([line.name, "{line.to_next}", line.bearing.map(it => "{it}") else "", "", "", ""])
+    bearing = line.bearing.map(it => "{it}") else ""
+    out.write_row([line.name, "{line.to_next}", bearing, "", "", "", "", ""])
+  }
+
+  for line in islet.lines {
+    for it in islet.resets_of(line.name) {
+      inland = it.tie.map(tie => field_book.inland_text(tie)) else unknown
+      higher = it.tie.map(tie => field_book.higher_text(tie)) else unknown
+      out.write_row([line.name, "", "", "{it.date}", "", "", inland, higher])
+    }
   }
 
   for survey in islet.surveys {
@@ -31,6 +47,8 @@ pub fn write(islet: Islet) -> Text {
           "{survey.date}",
           field_book.distance_text(reading),
           field_book.height_text(reading),
+          "",
+          "",
         ])
       }
     }
@@ -40,13 +58,24 @@ pub fn write(islet: Islet) -> Text {
   "\u{feff}{out.take_text()}"
 }
 
-data Row { line: Text, to_next: Text, bearing: Text, date: Text, distance: Text, height: Text }
+data Row {
+  line: Text,
+  to_next: Text,
+  bearing: Text,
+  date: Text,
+  distance: Text,
+  height: Text,
+  inland: Text,
+  higher: Text,
+}
 
 // Where cells are separated by semicolons, numbers are usually written with a decimal comma.
 fn Row.new(reader: csv.Reader, has_decimal_comma: Bool) -> Row {
-  numbers = ["to_next_m", "bearing", "distance_m", "height_m"].map(column => {
-    cell(reader, column).replace(",", if has_decimal_comma { "." } else { "," })
-  })
+  numbers = ["to_next_m", "bearing", "distance_m", "height_m", "inland_m", "higher_m"].map(
+    column => {
+      cell(reader, column).replace(",", if has_decimal_comma { "." } else { "," })
+    }
+  )
 
   Row {
     line: cell(reader, "line"),
@@ -55,6 +84,22 @@ fn Row.new(reader: csv.Reader, has_decimal_comma: Bool) -> Row {
     date: cell(reader, "date"),
     distance: numbers[2],
     height: numbers[3],
+    inland: numbers[4],
+    higher: numbers[5],
+  }
+}
+
+fn Row.day(self) -> Date {
+  date = Date.parse(@date) else fail mistake("“{@date}” isn’t a date such as 2026-02-17.")
+  if not field_book.is_plausible(date) { fail mistake("Check the year of {date}.") }
+  date
+}
+
+fn Row.tie(self) -> Tie? {
+  match [@inland, @higher].count(it => it.equals_no_case_ascii(unknown)) {
+    0 => field_book.read_tie(@inland, @higher)
+    1 => fail mistake("An untied reset has {unknown} for both inland_m and higher_m.")
+    else => none
   }
 }
 
@@ -63,12 +108,13 @@ fn cell(reader: csv.Reader, column: Str) -> Text {
 }
 
 // What has been read so far. The readings are by date, and then by line. `named` has the lines of
-// the rows that had no reading.
+// the rows that had no reading or reset.
 type Draft {
   lines: List<Line> = [],
   named: Set<Text> = Set(),
   readings: Map<Date, Map<Text, List<Reading>>> = Map(),
   reading_count: Int = 0,
+  resets: Map<(Text, Date), Reset> = Map(),
 }
 
 fn Draft.add(edit self, row: Row) {
@@ -77,13 +123,14 @@ fn Draft.add(edit self, row: Row) {
     if not @lines.has(line) { @lines.push(line) }
   }
 
+  if not row.inland.is_empty() or not row.higher.is_empty() { return @add_reset(row) }
+
   if row.date.is_empty() and row.distance.is_empty() and row.height.is_empty() {
     if not row.line.is_empty() { @named.add(field_book.read_name(row.line)) }
     return
   }
 
-  date = Date.parse(row.date) else fail mistake("“{row.date}” isn’t a date such as 2026-02-17.")
-  if not field_book.is_plausible(date) { fail mistake("Check the year of {date}.") }
+  date = row.day()
   reading = field_book.read_reading(row.distance, row.height)
   @readings
     .get_or_insert(date, Map())
@@ -92,8 +139,19 @@ fn Draft.add(edit self, row: Row) {
   @reading_count += 1
 }
 
+fn Draft.add_reset(edit self, row: Row) {
+  if not row.distance.is_empty() or not row.height.is_empty() {
+    fail mistake("A row can’t be both a reset and a reading.")
+  }
+
+  (line, added) = (field_book.read_name(row.line), Reset { date: row.day(), tie: row.tie() })
+  if @resets.get_or_insert((line, added.date), added) != added {
+    fail mistake("{line} has two different resets on {added.date}.")
+  }
+}
+
 fn Draft.finish(self) -> Sheet {
-  if @lines.is_empty() and @readings.size == 0 {
+  if @lines.is_empty() and @readings.size == 0 and @resets.size == 0 {
     fail mistake("It has no markers and no readings.")
   }
 
@@ -115,7 +173,11 @@ fn Draft.finish(self) -> Sheet {
     surveys.push(Survey { date, profiles })
   }
 
-  Sheet { lines: if @lines.is_empty() { none } else { field_book.lines_from(@lines) }, surveys }
+  Sheet {
+    lines: if @lines.is_empty() { none } else { field_book.lines_from(@lines) },
+    surveys,
+    resets: @resets.map(((line, _), it) => (line, it)),
+  }
 }
 
 pub fn read(text: Str) -> Sheet {
@@ -139,18 +201,28 @@ fn read_rows(text: Str) -> Draft {
   draft
 }
 
-// Adds the sheet's readings to an islet. If any is for a line that it lacks, none are added.
+fn check_line(islet: Islet, name: Str) {
+  if not islet.lines.any(line => line.name == name) {
+    fail mistake("There’s no line named {name}.")
+  }
+}
+
+// Adds the sheet's readings and resets to an islet. If any is for a line that it lacks, or would
+// give a line too many resets, none are added.
 pub fn Sheet.add_to(self, edit islet: Islet) {
   claim if fails { identical(islet, old islet) }
 
   for survey in @surveys {
-    for name, _ in survey.profiles {
-      if not islet.lines.any(line => line.name == name) {
-        fail mistake("There’s no line named {name}.")
-      }
-    }
+    for name, _ in survey.profiles { check_line(islet, name) }
   }
 
+  var trial = Islet { name: islet.name, lines: islet.lines, resets: islet.resets }
+  for (line, added) in @resets {
+    check_line(islet, line)
+    if not trial.set_reset(line, added) { fail field_book.too_many_resets(line) }
+  }
+
+  islet.resets = trial.resets
   for survey in @surveys { islet.add_survey(survey) }
 }
 
@@ -162,4 +234,12 @@ pub fn Sheet.profiles_replaced_in(self, islet: Islet) -> Int {
       (name, profile) => recorded.profiles.get(name) is some(it) and it != profile
     )
   })
+}
+
+pub fn Sheet.resets_replaced_in(self, islet: Islet) -> Int {
+  @resets.count(((line, added)) => islet.reset_on(line, added.date) is some(it) and it != added)
+}
+
+pub fn Sheet.dates(self) -> List<Date> {
+  @surveys.map(it => it.date) + @resets.map(((_, it)) => it.date)
 }

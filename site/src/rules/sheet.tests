@@ -1,4 +1,4 @@
-import ./helpers { add_survey, islet_of }
+import ./helpers { add_survey, day, islet_of, profile_of, tied, untied, with_b_reset }
 import ./sample { sample }
 
 fn problem_in(text: Str) -> Text {
@@ -9,7 +9,13 @@ fn problem_in(text: Str) -> Text {
 
 fn round_trip(islet: Islet) -> Islet {
   sheet = read(write(islet))
-  var again = Islet { ..islet, lines: sheet.lines else panic("it has markers"), surveys: [] }
+  var again = Islet {
+    ..islet,
+    lines: sheet.lines else panic("it has markers"),
+    surveys: [],
+    resets: Map(),
+  }
+
   sheet.add_to(edit again)
   again
 }
@@ -57,14 +63,15 @@ test "a marker whose distance was left blank isn't dropped" {
 fn rows_read_from(text: Str) -> Int {
   sheet = read(text)
   readings = sheet.surveys.sum(survey => survey.profiles.values().sum(it => it.readings.size))
-  (sheet.lines?.size else 0) + readings
+  (sheet.lines?.size else 0) + readings + sheet.resets.size
 }
 
 test "whichever cell is left blank, a file is refused or else all its rows are read" {
   var islet = islet_of([10, 20, 30, 40])
   add_survey(edit islet, "2024-02-01", [-5, 7, none, none])
+  islet = with_b_reset(islet, [tied("2024-01-01", 500, 0), untied("2025-01-01")])
   var rows = csv.rows(write(islet), ',')
-  rows[each(1..rows.size)][each(0..6)] = ""
+  rows[each(1..rows.size)][each(0..8)] = ""
   count = rows_read_from(rows.map(row => row.join(",")).join("\n")) catch _ { return }
   expect count == rows.size - 1
 }
@@ -79,4 +86,58 @@ test "no file makes the reader panic" (cells: [[Text; 6]]) {
   _ = problem_in(
     "line,to_next_m,bearing,date,distance_m,height_m\n" + cells.map(row => row.join(",")).join("\n")
   )
+}
+
+const reset_header = "line,date,inland_m,higher_m\n"
+
+test "any reset reads back as it was written, beside the readings as they were typed" (tie: Tie?) {
+  var islet = with_b_reset(islet_of([10, 10, 10]), [
+    tied("2021-01-01", 10_000, 5000),
+    Reset { date: day("2022-01-01"), tie },
+  ])
+  islet.record(day("2023-02-12"), "B", profile_of([(-100, 20_000), (-95, 20_000)]))
+  expect round_trip(islet) == islet
+  expect csv.rows(write(islet), ',').any(row => row.join(",") == "B,,,2023-02-12,-100,20,,")
+}
+
+test "a reset is kept to the centimeter and the millimeter, and may be given twice" {
+  sheet = read(
+    "Line;Date;Inland_m;Higher_m\nB;2021-01-01;−4,567;0,1234\nB;2021-01-01;-4.57;0.123\nA;2021-01-01;Unknown;unknown"
+  )
+  expect sheet.resets == [("B", tied("2021-01-01", -457, 123)), ("A", untied("2021-01-01"))]
+}
+
+test "a mistake in a reset is named" {
+  rows = [
+    "B,2021-01-01,10,unknown", "B,2021-01-01,10,", "B,2021-01-01,,0", "B,2021-01-01,100.01,0",
+    "B,2021-01-01,0,-5.001", "Z,2021-01-01,10,0", "B,,10,0", "B,1021-01-01,10,0",
+    "B,2021-01-01,10,0\nB,2021-01-01,12,0",
+  ]
+  expect rows.map(row => problem_in(reset_header + row)) == [
+    "Row 2: An untied reset has unknown for both inland_m and higher_m.",
+    "Row 2: “” isn’t a change in height from −5 to 5 m.",
+    "Row 2: “” isn’t a distance inland from −100 to 100 m.",
+    "Row 2: “100.01” isn’t a distance inland from −100 to 100 m.",
+    "Row 2: “-5.001” isn’t a change in height from −5 to 5 m.",
+    "There’s no line named Z.",
+    "Row 2: “” isn’t a date such as 2026-02-17.",
+    "Row 2: Check the year of 1021-01-01.",
+    "Row 3: B has two different resets on 2021-01-01.",
+  ]
+  expect problem_in("line,date,distance_m,height_m,inland_m,higher_m\nB,2021-01-01,0,3,10,0")
+    == "Row 2: A row can’t be both a reset and a reading."
+}
+
+test "a file may replace a line's 20th reset, and can't add a 21st" {
+  var islet =
+    with_b_reset(islet_of([10, 10, 10]), List.filled_by(20, i => untied("{2000 + i}-01-01")))
+  read(reset_header + "B,2019-01-01,1,0").add_to(edit islet)
+  expect islet.resets_of("B").last() == tied("2019-01-01", 100, 0)
+  expect read(reset_header + "A,2021-01-01,1,0\nB,2021-01-01,1,0")
+    .add_to(edit islet) fails Mistake { message: "B can’t have more than 20 resets." }
+  expect islet.resets_of("A") == []
+}
+
+test "no reset makes the reader panic" (cells: [[Text; 2]]) {
+  _ = problem_in(reset_header + cells.map(row => "B,2021-01-01," + row.join(",")).join("\n"))
 }

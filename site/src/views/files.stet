@@ -25,13 +25,14 @@ pub action open(file: File) {
   }
 }
 
-// A file that sets out markers is an islet of its own. Any other adds its readings to this one.
+// A file that sets out markers is an islet of its own. Any other adds its readings and resets to
+// this one.
 fn take_in(file: File) {
   if Files.size(file) > largest_file { fail sheet.too_large() }
   text = await Files.read_text(file) else fail mistake("It isn’t UTF-8 text.")
   opened = sheet.read(text)
-  if not await future_dates.may_use(opened.surveys.map(it => it.date)) { return }
-  lines = opened.lines else return await add_readings(opened)
+  if not await future_dates.may_use(opened.dates()) { return }
+  lines = opened.lines else return await add_sheet(opened)
 
   stem = Files.name(file).cut_last('.').0.trim().first_bytes(60)
   var next = Islet { name: Name.of(stem) else "Unnamed islet", lines }
@@ -39,21 +40,43 @@ fn take_in(file: File) {
   _ = await replacing.replace_islet(next)
 }
 
-fn add_readings(opened: Sheet) {
-  replaced = opened.profiles_replaced_in(records.islet)
-  if replaced > 0 {
-    question = "Replace the readings of {replaced.with_noun("line", "lines")}?"
-    detail = "This file has other readings for lines and dates that are already recorded."
-    if not await dialog.confirm(question, detail: detail, accept: "Replace", decline: "Keep them") {
-      return
-    }
+// Returns false if the person would rather keep what the file would replace.
+fn may_replace(opened: Sheet) -> Bool {
+  (profiles, resets) =
+    (opened.profiles_replaced_in(records.islet), opened.resets_replaced_in(records.islet))
+  var amounts = List<Text>(), kinds = List<Text>()
+  if profiles > 0 {
+    amounts.push("the readings of {profiles.with_noun("line", "lines")}")
+    kinds.push("readings")
   }
 
+  if resets > 0 {
+    amounts.push(resets.with_noun("reset", "resets"))
+    kinds.push("resets")
+  }
+
+  question = "Replace {amounts.join(" and ")}?"
+  detail =
+    "This file has other {kinds.join(" and ")} for lines and dates that are already recorded."
+  kinds.is_empty()
+    or await dialog.confirm(question, detail: detail, accept: "Replace", decline: "Keep them")
+}
+
+fn add_sheet(opened: Sheet) {
+  if not await may_replace(opened) { return }
+
+  new_resets = opened.resets.count(((line, it)) => records.islet.reset_on(line, it.date) != it)
+  var added = List<Text>()
+  if not opened.surveys.is_empty() {
+    added.push("readings to {opened.surveys.size.with_noun("survey", "surveys")}")
+  }
+
+  if new_resets > 0 { added.push(new_resets.with_noun("reset", "resets")) }
+
   records.add_sheet(opened)
-  if not records.has_save_failed {
-    toasts.show(
-      "Added readings to {opened.surveys.size.with_noun("survey", "surveys")}.",
-      kind: :success,
-    )
+  if added.is_empty() {
+    toasts.show("This file’s resets are already recorded.")
+  } else if not records.has_save_failed {
+    toasts.show("Added {added.join(", and ")}.", kind: :success)
   }
 }

@@ -1,7 +1,9 @@
 import json
 import test_tabs { BrowserTab, becomes_true, css, open_tab }
-import ../page_helpers { open_with, small_islet }
-import ../rules/helpers { day, islet_of, profile_of }
+import ../page_helpers { open_with, small_islet, whole_shore }
+import ../rules/helpers {
+  day, islet_of, profile_of, retreating_islet, tied, untied_islet, with_b_reset,
+}
 import ../rules/profile { Profile, Reading, TypedDistance, TypedHeight }
 
 with test_tabs
@@ -107,4 +109,75 @@ test "a file with dates that haven't come is asked about, by the latest of them"
   drop(tab, "later.csv", header + rows.join(""))
   tab.click("Yes, use it")
   expect tab.is_visible("Test islet: 800 m round, 6 lines, 9 surveys")
+}
+
+const reset_header = "line,date,inland_m,higher_m\n"
+
+test "a file of resets joins the islet, and asks only before it replaces a different one" {
+  tab = open_with(retreating_islet())
+  drop(tab, "reset.csv", reset_header + "B,2021-01-01,10,0\n")
+  expect tab.is_visible("Added 1 reset.")
+    and tab.is_visible("Test islet: 300 m round, 3 lines, 2 surveys")
+  expect whole_shore(tab) == "−1,100 m³, give or take 330, Lasting retreat"
+
+  stored = tab.stored(:local, "islet")
+  drop(tab, "reset.csv", reset_header + "B,2021-01-01,10,0\n")
+  expect tab.is_visible("This file’s resets are already recorded.")
+  drop(tab, "other.csv", reset_header + "B,2021-01-01,12,0\n")
+  expect tab.is_visible("Replace 1 reset?")
+  tab.click("Keep them")
+  expect tab.stored(:local, "islet") == stored
+
+  drop(tab, "other.csv", reset_header + "B,2021-01-01,12,0\n")
+  tab.click("Replace")
+  expect tab.texts(css(".net")) == ["−1,360 m³"]
+  tab.click("Undo")
+  tab.click("Undo")
+  expect whole_shore(tab) == "+800 m³, give or take 360, Year-on-year gain"
+    and tab.is_disabled("Undo")
+}
+
+test "one question covers the readings and the resets that a file would replace" {
+  tab = open_with(untied_islet())
+  rows = "line,date,distance_m,height_m,inland_m,higher_m\nB,2021-01-01,,,40,0\nA,2021-02-12,0,3,,\nA,2021-02-12,10,2.5,,\n"
+  drop(tab, "both.csv", rows)
+  expect tab.is_visible("Replace the readings of 1 line and 1 reset?")
+  tab.click("Replace")
+  expect tab.is_visible("Added readings to 1 survey, and 1 reset.")
+}
+
+test "a file with a bad reset changes nothing" {
+  tab = open_with(retreating_islet())
+  stored = tab.stored(:local, "islet")
+  rows = [
+    "B,2021-01-01,10,unknown", "B,2021-01-01,10,", "B,2021-01-01,100.01,0", "Z,2021-01-01,10,0",
+  ]
+  for i, row in rows {
+    drop(tab, "bad{i}.csv", reset_header + "A,2021-01-01,1,0\n" + row)
+    expect tab.has_text(css(".toasts"), "bad{i}.csv wasn’t opened.")
+    expect tab.stored(:local, "islet") == stored and tab.is_disabled("Undo")
+    tab.click("Dismiss")
+  }
+}
+
+test "a download has the resets and the readings as typed, and opens to the same figures" {
+  (islet, rows) = each(
+    (
+      with_b_reset(retreating_islet(), [tied("2021-01-01", 1000, 0)]),
+      ["B,,,2021-01-01,,,10,0", "B,,,2021-02-12,0,3.4,,"],
+    ),
+    (untied_islet(), ["B,,,2021-01-01,,,unknown,unknown", "B,,,2021-02-12,0,5,,"]),
+  )
+  tab = open_with(islet)
+  tab.click("Islet")
+  tab.click("Download as CSV")
+  file = tab.downloads()[0]
+  text = file.body.utf8_lossy()
+  expect text.lines()[0].ends_with("height_m,inland_m,higher_m")
+    and rows.all(row => text.lines().has(row))
+
+  other = open_tab("/", browser: "other")
+  drop(other, file.name, file.body)
+  expect whole_shore(other) == whole_shore(tab)
+  expect other.stored(:local, "islet") == tab.stored(:local, "islet")
 }
