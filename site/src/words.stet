@@ -2,6 +2,7 @@
 import time { Date }
 import ./rules/budget { Fate }
 import ./rules/islet { Islet }
+import ./rules/reset { Reset }
 import ./rules/stretch { Stretch }
 
 const months: List<Text> = [
@@ -38,3 +39,9 @@ pub table fate_name(fate: Fate) -> Str {
 
 // Writes a length that's kept in smaller units as meters, with no more decimals than it needs.
 pub fn meters(length: Int, units_per_meter: Int) -> Text { "{F64(length) / F64(units_per_meter)}" }
+
+// As in "1 Jan 2021: 10 m inland, −0.3 m higher".
+pub fn reset(it: Reset) -> Text {
+  tie = it.tie else return "{date(it.date)}: untied"
+  "{date(it.date)}: {meters(tie.inland, 100)} m inland, {meters(tie.higher, 1000)} m higher".replace("-", "−")
+}

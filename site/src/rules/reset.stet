@@ -1,7 +1,7 @@
 // A marker that was lost and set again, and what that does to the readings taken from it.
 import json { Json }
 import time { Date }
-import ./profile { Offset }
+import ./profile { Offset, Profile, TypedProfile }
 
 pub const most_resets = 20
 
@@ -49,4 +49,16 @@ pub fn offset_on(resets: [Reset], date: Date) -> Offset {
   }
 
   offset
+}
+
+// The reset that set the marker in use on a date, or none if that's the line's first.
+pub fn latest_on(resets: [Reset], date: Date) -> Reset? { resets.last_where(it => it.applies_on(date)) }
+
+// The corrected readings from one date, with their distances from the marker in use on another. If
+// the two markers aren't tied there are none, as for a line that was missed.
+pub fn measured_from(resets: [Reset], marker_date: Date, date: Date, typed: TypedProfile) -> Profile {
+  if not are_tied(resets, marker_date, date) { return Profile { readings: [] } }
+
+  (own, marker) = (offset_on(resets, date), offset_on(resets, marker_date))
+  typed.corrected(Offset { ..own, inland: own.inland - marker.inland })
 }

@@ -19,3 +19,6 @@ li.other::before { height: 0; border-top: 1px solid var(--untraced) }
 li.loss { --swatch: var(--sea) }
 li.gain { --swatch: var(--new-sand) }
 li.left-out { --swatch: var(--hatching) }
+
+.marker-note { margin: 10px 0 0; font-size: 0.85rem }
+h3 { margin: 10px 0 2px; font-size: 1rem }

@@ -3,7 +3,9 @@ import icons { Icon }
 import widgets/dialog
 import ../drawing/section { Plot }
 import ../records
+import ../rules/islet { Survey }
 import ../rules/profile { Profile }
+import ../rules/reset { Resets }
 import ../study
 import ../words
 import ./profile_plot { Grid, Trace }
@@ -47,7 +49,7 @@ pub view CrossSection() {
         <Icon name={icons.x}/>
       </button>
     </header>
-    <Section name={name} before={study.from.profile(name)} after={study.to.profile(name)}/>
+    <Section name={name} resets={records.islet.resets_of(name)}/>
     <footer>
       for date in Set.of([study.from.date, study.to.date]) key date {
         <button class="small" on.click={readings_form.open(date, name)}>
@@ -58,13 +60,26 @@ pub view CrossSection() {
   </dialog.Dialog>
 }
 
-view Section(name: Str, before: Profile, after: Profile) {
-  live profiles = records.islet.surveys.map(survey => survey.profile(name))
+fn drawn(survey: Survey, name: Str, resets: Resets) -> Profile {
+  reset.measured_from(resets, study.to.date, survey.date, survey.profile(name))
+}
+
+view Section(name: Str, resets: Resets) {
+  live profiles = records.islet.surveys.map(survey => drawn(survey, name, resets))
+  live before = drawn(study.from, name, resets)
+  live after = drawn(study.to, name, resets)
+  live is_tied = reset.are_tied(resets, study.from.date, study.to.date)
   live plot = Plot(@profiles)
-  live shared = profile.shared_ground(before, after)
+  live shared = profile.shared_ground(@before, @after)
   live changes = @plot.changes(@shared)
 
-  <p class="finding">{describe(before, after)}</p>
+  <p class="finding">
+    if @is_tied {
+      {describe(@before, @after)}
+    } else {
+      "An untied reset lies between these two surveys, so this line isn’t compared."
+    }
+  </p>
   <svg
     viewBox="0 0 {section.width} {section.height}"
     role="img"
@@ -72,20 +87,42 @@ view Section(name: Str, before: Profile, after: Profile) {
   >
     <path class="left-out" d={@plot.left_out(@shared)}/>
     <Grid plot={@plot}/>
-    <path class="ground" d={@plot.ground(after)}/>
+    <path class="ground" d={@plot.ground(@after)}/>
     <path class="gain" d={@changes.above}/>
     <path class="loss" d={@changes.below}/>
     for i, other in @profiles key i { <path class="other" d={@plot.surface(other)}/> }
-    <g class="before"><Trace plot={@plot} profile={before} is_dashed={true}/></g>
-    <g class="after"><Trace plot={@plot} profile={after}/></g>
+    <g class="before"><Trace plot={@plot} profile={@before} is_dashed={true}/></g>
+    <g class="after"><Trace plot={@plot} profile={@after}/></g>
   </svg>
   <ul class="legend">
-    <li class="before">{words.date(study.from.date)}</li>
+    if @is_tied { <li class="before">{words.date(study.from.date)}</li> }
     <li class="after">{words.date(study.to.date)}</li>
     <li class="other">"Other surveys"</li>
     <li class="loss">"Lost"</li>
     <li class="gain">"Gained"</li>
     <li class="left-out">"Not measured by both"</li>
+  </ul>
+  if not resets.is_empty() { <MarkerHistory name={name} resets={resets}/> }
+}
+
+view MarkerHistory(name: Str, resets: Resets) {
+  live left_out = records.islet.surveys
+    .filter(it => it.profiles.has(name) and not reset.are_tied(resets, it.date, study.to.date))
+    .map(it => words.date(it.date))
+
+  <p class="marker-note">
+    if reset.latest_on(resets, study.to.date) is some(it) {
+      "Distances are from the marker that was set on {words.date(it.date)}."
+    } else {
+      "Distances are from this line’s first marker."
+    }
+    if not @left_out.is_empty() {
+      " Surveys that aren’t tied to it are left out: {@left_out.join(", ")}."
+    }
+  </p>
+  <h3>"Resets"</h3>
+  <ul class="resets">
+    for it in resets { <li><span>{words.reset(it)}</span></li> }
   </ul>
 }
 

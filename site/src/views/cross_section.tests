@@ -1,6 +1,9 @@
 import test_tabs { BrowserTab, css }
 import ../page_helpers { open_with, small_islet, x_of }
-import ../rules/helpers { add_survey, day, islet_of, profile_of }
+import ../rules/helpers {
+  add_survey, day, islet_of, profile_of, retreating_islet, sloping_islet, tied, untied_islet,
+  with_b_reset,
+}
 
 with test_tabs
 
@@ -67,4 +70,56 @@ test "a section closes when the islet's only survey is removed" {
   // It doesn't spring open again when there's something to show.
   tab.click("Undo")
   expect tab.is_visible("One survey so far") and tab.texts(css("dialog")) == []
+}
+
+test "a section is measured from the marker in use on the second date" {
+  tab = open_with(with_b_reset(retreating_islet(), [tied("2021-01-01", 1000, 0)]))
+  tab.click("Open line B")
+  expect finding(tab)
+    == "The section lost 3.0 m² over the ground that both surveys measured: 10 to 40 m from the marker."
+  expect tab.texts(css(".marker-note"))
+    == ["Distances are from the marker that was set on 1 Jan 2021."]
+
+  // The plot has 50 m across from x = 64 to 736, and 1 to 3.5 m up from y = 300 to 12.
+  expect (tab.attribute(css("dialog .before .surface"), "d") else "").starts_with("M198.4,69.6 ")
+  expect (tab.attribute(css("dialog .after .surface"), "d") else "").starts_with("M64,23.5 ")
+}
+
+test "a section lists all its line's resets, and keeps its heights on the datum" {
+  islet = sloping_islet([[3000, 3000, 3000], [3000, 3500, 3000], [3000, 3050, 3000]])
+  tab = open_with(with_b_reset(islet, [tied("2021-01-01", 1000, 0), tied("2022-01-01", -500, 200)]))
+  tab.click("Open line B")
+  expect finding(tab)
+    .ends_with("0.0 m² over the ground that both surveys measured: 5 to 40 m from the marker.")
+  listed: List<Text> = [
+    "1 Jan 2021: 10 m inland, 0 m higher",
+    "1 Jan 2022: −5 m inland, 0.2 m higher",
+  ]
+  expect tab.texts(css(".resets span")) == listed
+
+  // The plot has -10 to 50 m across, and 1 to 3.5 m up. 2022 begins at 0 m, 3.25 m up.
+  expect (tab.attribute(css("dialog .after .surface"), "d") else "").starts_with("M176,40.8 ")
+
+  tab.click("Close")
+  tab.click("To 12 Feb 2021")
+  tab.click("Open line B")
+  expect finding(tab).ends_with("10 to 40 m from the marker.")
+    and tab.texts(css(".resets span")) == listed
+  tab.click("Next line")
+  expect tab.count(css(".marker-note, .resets")) == 0
+}
+
+test "a section leaves out the surveys that aren't tied to its marker, and says so" {
+  tab = open_with(untied_islet())
+  tab.click("To 12 Feb 2021")
+  tab.click("Open line B")
+  expect finding(tab)
+    == "An untied reset lies between these two surveys, so this line isn’t compared."
+  expect tab.texts(css(".marker-note")) == [
+    "Distances are from the marker that was set on 1 Jan 2021. Surveys that aren’t tied to it are left out: 12 Feb 2020.",
+  ]
+  expect tab.texts(css(".resets span")) == ["1 Jan 2021: untied"]
+  expect tab.count(css("dialog .before")) == 1 and tab.count(css("dialog .before circle")) == 0
+  expect tab.count(css("dialog path.other[d='']")) == 1 and tab.count(css("dialog path.other")) == 3
+  expect tab.attribute(css("dialog path.gain"), "d") == ""
 }

@@ -8,6 +8,7 @@ import ../drawing/section { Plot }
 import ../records
 import ../rules/field_book
 import ../rules/profile { Profile }
+import ../rules/reset
 import ../words
 import ./future_dates
 import ./profile_plot { Grid, Trace }
@@ -23,6 +24,7 @@ var loaded = ""
 
 live survey = records.islet.surveys.first_where(it => it.date == @date)
 live saved = @survey?.profile(@line) else Profile { readings: [] }
+live resets = records.islet.resets_of(@line)
 live has_typing = @text != @loaded and not @text.is_blank()
 
 pub fn open(day: Date?, name: Str) {
@@ -139,6 +141,7 @@ pub view ReadingsForm() {
               </select>
             </label>
           </div>
+          <MarkerNote/>
           <label>
             "Distance and height, in meters"
             <textarea
@@ -163,13 +166,33 @@ pub view ReadingsForm() {
   </dialog.Dialog>
 }
 
-// Draws what's typed over the line's nearest other survey, where a slip of the pen stands out.
+view MarkerNote() {
+  day = @date else return
+  latest = reset.latest_on(@resets, day) else return
+  higher = reset.offset_on(@resets, day).higher
+
+  <p class="marker-note">
+    "{@line}’s marker was set on {words.date(latest.date)}. Type the readings as they were taken from it."
+    if higher != 0 {
+      " The preview puts them on the datum, {words.meters(higher.abs(), 1000)} m {if higher < 0 { "lower" } else { "higher" }}."
+    }
+  </p>
+}
+
+// Draws what's typed over the line's nearest other survey, where a slip of the pen stands out. Both
+// are measured from the marker for the form's date, or from the latest while that's blank.
 view Preview() {
   live typed = field_book.read_draft(@text)
-  live others = records.islet.surveys.filter(it => it.date != @date and it.profiles.has(@line))
+  live day = @date else (@resets.last()?.date else Date.from_day_number(0))
+  live others = records.islet.surveys.filter(it => {
+    it.date != @date and it.profiles.has(@line) and reset.are_tied(@resets, it.date, @day)
+  })
+
   live nearest = @others.last_where(it => it.date <= (@date else it.date)) else @others.first()
-  live other = @nearest?.profile(@line) else Profile { readings: [] }
-  live plot = Plot([@typed, @other])
+  live other = @nearest.map(it => reset.measured_from(@resets, @day, it.date, it.profile(@line)))
+    else Profile { readings: [] }
+  live own = reset.measured_from(@resets, @day, @day, @typed)
+  live plot = Plot([@own, @other])
 
   <div class="preview">
     <svg
@@ -179,7 +202,7 @@ view Preview() {
     >
       <Grid plot={@plot}/>
       <Trace plot={@plot} profile={@other} is_dashed={true}/>
-      <Trace plot={@plot} profile={@typed}/>
+      <Trace plot={@plot} profile={@own}/>
     </svg>
     if @nearest is some(it) {
       <p class="caption">"The dashed line is from {words.date(it.date)}."</p>

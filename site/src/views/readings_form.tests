@@ -1,5 +1,6 @@
-import test_tabs { BrowserTab, css, open_tab, role }
-import ../page_helpers { open_with, small_islet }
+import test_tabs { BrowserTab, css, open_tab, role, wait }
+import ../page_helpers { open_with, small_islet, whole_shore }
+import ../rules/helpers { retreating_islet, tied, untied_islet, with_b_reset }
 
 with test_tabs
 
@@ -181,4 +182,55 @@ test "readings aren't saved to a line that another tab renamed while their date 
   first.click("Yes, use it")
   expect first.is_visible("Choose a line.") and first.value(field) == "0 1\n5 1"
   expect first.is_visible("Test islet: 800 m round, 6 lines, 5 surveys")
+}
+
+test "the form keeps readings as typed, and previews them from their own marker" {
+  tab = open_with(with_b_reset(retreating_islet(), [tied("2021-01-01", 1000, -400)]))
+  begin(tab, "2021-02-12", "B")
+  expect tab.value(field).starts_with("0 3.4\n")
+  expect tab.texts(css(".marker-note")) == [
+    "B’s marker was set on 1 Jan 2021. Type the readings as they were taken from it. The preview puts them on the datum, 0.4 m lower.",
+  ]
+
+  // Both begin at the top of the plot, which has 50 m across from x = 64 to 736.
+  expect (tab.attribute(css(".preview .dashed .surface"), "d") else "").starts_with("M198.4,12 ")
+  expect (tab.attribute(css(".preview g:not(.dashed) .surface"), "d") else "").starts_with(
+    "M64,12 "
+  )
+
+  tab.type("Date", "2020-12-31")
+  expect tab.count(css(".marker-note")) == 0
+}
+
+test "the preview shows only a survey that's tied to the form's marker" {
+  tab = open_with(untied_islet())
+  begin(tab, "2021-02-12", "B")
+  expect tab.is_visible("The dashed line is from 12 Feb 2022.")
+  tab.type("Date", "2020-02-12")
+  expect tab.count(css(".preview .dashed circle")) == 0
+    and not tab.has_text(css(".preview"), "dashed line")
+}
+
+test "a reset outlasts its survey, and the limits on readings apply as they're typed" {
+  tab = open_with(with_b_reset(retreating_islet(), [
+    tied("2021-01-01", 1000, 0), tied("2022-01-01", 10_000, 5000),
+  ]))
+  begin(tab, "2021-02-12", "A")
+  tab.click("Remove the survey")
+  begin(tab, "2021-02-12", "A")
+  for line in retreating_islet().lines {
+    tab.type(field, field_book.write_profile(retreating_islet().surveys[1].profile(line.name)))
+    tab.click("Save and next line")
+  }
+
+  tab.click("Cancel")
+  wait(3s)
+  expect whole_shore(tab) == "−1,100 m³, give or take 330, Lasting retreat"
+
+  begin(tab, "2022-02-12", "B")
+  tab.type(field, "−100 20\n−95 20")
+  tab.click("Save")
+  tab.reload()
+  begin(tab, "2022-02-12", "B")
+  expect tab.value(field) == "-100 20\n-95 20"
 }
