@@ -11,6 +11,7 @@ import ./views/ledger { Ledger }
 import ./views/markers_form { MarkersForm }
 import ./views/masthead { Masthead }
 import ./views/readings_form { ReadingsForm }
+import ./views/resets_form { ResetsForm }
 import ./views/strip { Strip }
 import ./views/totals { Totals }
 import ./views/verdict_card { VerdictCard }
@@ -36,6 +37,7 @@ view Page() {
   <CrossSection/>
   <ReadingsForm/>
   <MarkersForm/>
+  <ResetsForm/>
   <dialog.ConfirmDialog/>
   <toasts.ToastList/>
   <tooltips.Tooltips/>

@@ -5,6 +5,8 @@ import time { Date }
 import extra/undo
 import ./rules/islet { Islet, Lines, Name }
 import ./rules/profile { Profile }
+import ./rules/reset { Reset }
+import ./rules/reset_edit
 import ./rules/sample { sample }
 import ./rules/sheet { Sheet }
 
@@ -45,6 +47,12 @@ pub fn record(date: Date, line: Str, profile: Profile) {
 
 pub fn erase(date: Date, line: Str) { change(it => it.erase(date, line)) }
 pub fn erase_survey(date: Date) { change(it => it.erase_survey(date)) }
+
+pub fn enter_reset(line: Str, entered: Reset, changed: (Text, Date)?) {
+  change(it => it.resets = reset_edit.resets_after(it, line, entered, changed))
+}
+
+pub fn erase_reset(line: Str, date: Date) { change(it => it.erase_reset(line, date)) }
 
 pub fn add_sheet(opened: Sheet) { change(it => opened.add_to(edit it)) }
 pub fn replace(next: Islet) { change(it => it = copy next) }

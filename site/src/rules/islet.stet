@@ -119,6 +119,11 @@ pub fn Islet.reset_on(self, line: Str, date: Date) -> Reset? {
   @resets_of(line).first_where(it => it.date == date)
 }
 
+// The dates of the line's surveys that a reset on this date applies to.
+pub fn Islet.surveys_since(self, date: Date, line: Str) -> List<Date> {
+  @surveys.filter_map(it => if date <= it.date and it.profiles.has(line) { it.date } else { none })
+}
+
 // Adds a reset, in place of any that the line had on that date. It returns false, and changes
 // nothing, if the line has no room for another.
 pub fn Islet.set_reset(edit self, line: Str, added: Reset) -> Bool {

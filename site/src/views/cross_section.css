@@ -21,4 +21,3 @@ li.gain { --swatch: var(--new-sand) }
 li.left-out { --swatch: var(--hatching) }
 
 .marker-note { margin: 10px 0 0; font-size: 0.85rem }
-h3 { margin: 10px 0 2px; font-size: 1rem }

@@ -10,6 +10,7 @@ import ../study
 import ../words
 import ./profile_plot { Grid, Trace }
 import ./readings_form
+import ./resets_form { ResetList }
 
 // The line is known by its name, since others may be added or removed meanwhile.
 var open_name: Text? = none
@@ -51,6 +52,7 @@ pub view CrossSection() {
     </header>
     <Section name={name} resets={records.islet.resets_of(name)}/>
     <footer>
+      <button class="small" on.click={resets_form.open_new(name)}>"Add a reset"</button>
       for date in Set.of([study.from.date, study.to.date]) key date {
         <button class="small" on.click={readings_form.open(date, name)}>
           "Edit {words.date(date)}"
@@ -120,10 +122,7 @@ view MarkerHistory(name: Str, resets: Resets) {
       " Surveys that aren’t tied to it are left out: {@left_out.join(", ")}."
     }
   </p>
-  <h3>"Resets"</h3>
-  <ul class="resets">
-    for it in resets { <li><span>{words.reset(it)}</span></li> }
-  </ul>
+  <ResetList name={name}/>
 }
 
 fn describe(before: Profile, after: Profile) -> Text {

@@ -1,0 +1,212 @@
+// The form in which a marker that was lost and set again is recorded, and the list of such resets.
+import router
+import time { Date }
+import widgets/dialog
+import widgets/toasts
+import ../records
+import ../rules/field_book { mistake }
+import ../rules/reset { Reset }
+import ../rules/reset_edit
+import ../words
+import ./future_dates
+
+data Entry { date: Date? = none, inland: Text = "", higher: Text = "", is_untied: Bool = false }
+
+var is_open = false
+var line = ""
+var entry = Entry {}
+var problem = ""
+
+// The reset that's being changed and its line, as they were loaded. It's none for a new one.
+var changed: (Text, Reset)? = none
+
+live has_typing = @is_open and match @changed {
+  some((name, was)) => @line != name or @entry != entry_for(was)
+  none => @entry != Entry {}
+}
+
+fn entry_for(it: Reset) -> Entry {
+  tie = it.tie else return Entry { date: it.date, is_untied: true }
+  Entry { date: it.date, inland: field_book.inland_text(tie), higher: field_book.higher_text(tie) }
+}
+
+pub fn open_new(name: Str) {
+  (@is_open, @line, @entry, @changed, @problem) = (true, name, Entry {}, none, "")
+}
+
+action open_to_change(name: Text, it: Reset) {
+  skip if running
+
+  if not await may_discard() { return }
+  open_new(name)
+  (@entry, @changed) = (entry_for(it), (name, it))
+}
+
+task guard_typing {
+  run while @has_typing
+
+  await router.ask_before_leaving("Discard this reset?")
+}
+
+fn may_discard() -> Bool {
+  not @has_typing
+    or await dialog.confirm("Discard this reset?", accept: "Discard", decline: "Keep typing")
+}
+
+action close() {
+  skip if running
+
+  if await may_discard() { @is_open = false }
+}
+
+action remove(name: Text, date: Date) {
+  skip if running
+
+  if @is_open
+      and @changed is some((changed_line, was))
+      and changed_line == name
+      and was.date == date {
+    if not await may_discard() { return }
+    open_new(name)
+  }
+
+  records.erase_reset(name, date)
+  @problem = ""
+}
+
+fn read_entry() -> Reset {
+  date = @entry.date else fail mistake("Give the reset’s date.")
+  if not field_book.is_plausible(date) { fail mistake("Check the year of the reset.") }
+  if @entry.is_untied { return Reset { date, tie: none } }
+
+  if @entry.inland.is_blank() or @entry.higher.is_blank() {
+    fail mistake("Give both numbers, even if one is 0, or else mark the reset as untied.")
+  }
+
+  Reset { date, tie: field_book.read_tie(@entry.inland, @entry.higher) }
+}
+
+// Returns false if the person goes back to check the date.
+fn store() -> Bool {
+  (entered, replaced) = (read_entry(), @changed.map(((name, was)) => (name, was.date)))
+
+  // A reset that would be refused isn't worth a question. Saving checks it again, since another tab
+  // may change the islet meanwhile.
+  _ = reset_edit.resets_after(records.islet, @line, entered, replaced)
+  if not await future_dates.may_use([entered.date]) { return false }
+
+  records.enter_reset(@line, entered, replaced)
+  if not records.has_save_failed {
+    toasts.show(
+      "Saved {@line}’s reset of {words.date(entered.date)}.",
+      kind: :success,
+      duration: 2s,
+    )
+  }
+
+  true
+}
+
+action save() {
+  skip if running
+
+  is_stored = await store() catch e {
+    @problem = e.message
+    return
+  }
+
+  if is_stored { @is_open = false }
+}
+
+pub view ResetsForm() {
+  if not @is_open { return }
+
+  title = if @changed is none { "Add a reset" } else { "Change a reset" }
+
+  <dialog.Dialog class="editor" aria-label={title} on.close={close()}>
+    <form on.submit={save()} on.input={@problem = ""}>
+      <h2>{title}</h2>
+      <div class="fields">
+        <div class="stack"><Fields/><Effects/></div>
+        <div>
+          <p class="caption">
+            "When a marker is lost and set again, say where the new one is from the one before it. Inland is meters back along the same line, and is negative toward the sea. Higher is 0 if you already put your heights on the datum. Go on typing readings as you take them, and the page corrects them."
+          </p>
+          <Recorded/>
+        </div>
+      </div>
+      if not @problem.is_empty() { <p class="alert danger" role="alert">{@problem}</p> }
+      <footer>
+        <button type="button" on.click={close()}>"Cancel"</button>
+        <button class="primary">"Save"</button>
+      </footer>
+    </form>
+  </dialog.Dialog>
+}
+
+view Fields() {
+  <div class="pair">
+    <label>"Date" <input type="date" value={edit @entry.date}/></label>
+    <label>
+      "Line"
+      <select value={edit @line}>
+        for it in records.islet.lines key it.name { <option value={it.name}>{it.name}</option> }
+      </select>
+    </label>
+    <label>"Inland, m" <input disabled={@entry.is_untied} value={edit @entry.inland}/></label>
+    <label>"Higher, m" <input disabled={@entry.is_untied} value={edit @entry.higher}/></label>
+  </div>
+  <label>
+    <input type="checkbox" checked={edit @entry.is_untied}/>
+    "Untied: the old marker went before we could measure from it"
+  </label>
+}
+
+view Effects() {
+  if @entry.date is some(date) {
+    count = records.islet.surveys_since(date, @line).size
+    <p class="applies">
+      "This reset applies to {count.with_noun("survey", "surveys")} of line {@line}."
+    </p>
+  }
+  if @changed is some((name, was)) and records.islet.reset_on(name, was.date) != was {
+    <p class="warning">"Saving replaces the changes that another tab has just made."</p>
+  }
+}
+
+view Recorded() {
+  <div class="recorded">
+    if records.islet.resets.size == 0 { <p class="caption">"No marker has been reset yet."</p> }
+    for it in records.islet.lines key it.name {
+      if records.islet.resets.has(it.name) { <ResetList name={it.name}/> }
+    }
+  </div>
+}
+
+pub view ResetList(name: Str) {
+  <h3>"Resets of {name}"</h3>
+  <ul class="resets">
+    for it in records.islet.resets_of(name) {
+      which = "{name}’s reset of {words.date(it.date)}"
+      <li>
+        <span>{words.reset(it)}</span>
+        <button
+          type="button"
+          class="link"
+          aria-label="Change {which}"
+          on.click={open_to_change(name, it)}
+        >
+          "Change"
+        </button>
+        <button
+          type="button"
+          class="link danger"
+          aria-label="Remove {which}"
+          on.click={remove(name, it.date)}
+        >
+          "Remove"
+        </button>
+      </li>
+    }
+  </ul>
+}
