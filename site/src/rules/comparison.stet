@@ -276,24 +276,47 @@ pub fn Comparison.meters_well_measured(self, stretch: Stretch) -> Int {
   @sectors.sum(sector => if sector.is_well_measured() { sector.meters_in(stretch) } else { 0 })
 }
 
-// Whether the line is short, and the stretch touches the sector on either side of it.
-spec fn Comparison.is_short_on(self, line: Int, stretch: Stretch) -> Bool {
+// Whether the stretch has some of the sector on either side of the line.
+spec fn Comparison.adjoins(self, line: Int, stretch: Stretch) -> Bool {
   before = if line == 0 { @sectors.size - 1 } else { line - 1 }
-  @sections[line]?.is_short == true
-    and (@sectors[before].overlap(stretch) > 0 or @sectors[line].overlap(stretch) > 0)
+  @sectors[before].overlap(stretch) > 0 or @sectors[line].overlap(stretch) > 0
+}
+
+fn Comparison.is_line_touched_by(self, line: Size, stretch: Stretch) -> Bool {
+  before = @sectors[if line == 0 { @sectors.size - 1 } else { line - 1 }]
+  before.is_touched_by(stretch) or @sectors[line].is_touched_by(stretch)
 }
 
 // The short lines of the sectors that a stretch touches.
 pub fn Comparison.short_lines(self, stretch: Stretch) -> List<Size> {
   claim if stretch.lap == @lap {
-    every line in 0..@sectors.size { result.has(line) == @is_short_on(line, stretch) }
+    every line in 0..@sectors.size {
+      result.has(line) == (@sections[line]?.is_short == true and @adjoins(line, stretch))
+    }
+  }
+
+  var lines = List<Size>()
+  for line in 0..@sectors.size {
+    if is_short(@sections[line]) and @is_line_touched_by(line, stretch) { lines.push(line) }
+  }
+
+  lines
+}
+
+// The lines that were reset between the two dates, of the sectors that a stretch touches.
+pub fn Comparison.reset_lines(self, islet: Islet, stretch: Stretch) -> List<Size> {
+  claim if stretch.lap == @lap and @from <= @to {
+    every line, sector in @sectors {
+      result.has(line)
+        == (@adjoins(line, stretch)
+          and any it in islet.resets_of(sector.name) { @from < it.date <= @to })
+    }
   }
 
   var lines = List<Size>()
   for line, sector in @sectors {
-    if not is_short(@sections[line]) { continue }
-    before = @sectors[if line == 0 { @sectors.size - 1 } else { line - 1 }]
-    if before.is_touched_by(stretch) or sector.is_touched_by(stretch) { lines.push(line) }
+    was_reset = islet.resets_of(sector.name).any(it => it.lies_between(@from, @to))
+    if was_reset and @is_line_touched_by(line, stretch) { lines.push(line) }
   }
 
   lines

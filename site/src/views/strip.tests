@@ -1,6 +1,6 @@
 import test_tabs { BrowserTab, css, open_tab }
-import ../page_helpers { open_with, scale_of, small_islet }
-import ../rules/helpers { add_survey, islet_of }
+import ../page_helpers { open_with, scale_of, small_islet, x_of }
+import ../rules/helpers { add_survey, islet_of, tied, untied }
 
 with test_tabs
 
@@ -109,4 +109,22 @@ test "no arrow is drawn for a change that could be survey error" {
   add_survey(edit islet, "2026-02-01", [0, -40, 0, 0, 4, 0])
   tab = open_with(islet)
   expect tab.count(in_budget("[data-fate=shifted_in]")) == 2 and tab.count(in_budget(".head")) == 0
+}
+
+test "each reset is marked on its line, at the first row that it applies to" {
+  // C was missed on 15 Nov 2024, in the third row, and nothing was surveyed after 2025.
+  var islet = small_islet()
+  expect islet.set_reset("B", tied("2024-08-01", 0, 0))
+    and islet.set_reset("B", untied("2026-01-01"))
+  expect islet.set_reset("C", untied("2024-09-01"))
+    and islet.set_reset("C", tied("2025-01-01", 0, 0))
+  tab = open_with(islet)
+  expect [1, 2, 3, 4, 5].map(row => tab.count(css(".survey-row:nth-of-type({row}) .reset-mark")))
+    == [0, 1, 0, 2, 0]
+  expect tab.attribute(css(".reset-mark.untied"), "aria-label")
+    == "C was reset on 1 Sep 2024: untied"
+
+  left = tab.bounding_box(css("#shore")).x
+  middles = tab.bounding_boxes(css(".marks")).map(box => box.x + box.width / 2.0 - left)
+  expect middles[0].is_near(x_of(tab, 100), 0.5) and middles[1].is_near(x_of(tab, 200), 0.5)
 }

@@ -62,6 +62,20 @@
   line-height: 16px;
 }
 
+.marks { position: absolute; top: 9px; z-index: 1; display: flex; gap: 5px; translate: -50% 0 }
+
+.reset-mark, li.tied::before, li.untied::before {
+  box-sizing: border-box;
+  width: 10px;
+  height: 10px;
+  border: 2px solid var(--foreground);
+  outline: 1px solid var(--panel);
+  background: var(--foreground);
+  rotate: 45deg;
+}
+
+.reset-mark.untied, li.untied::before { background: var(--panel) }
+
 .choice { display: flex; flex-wrap: wrap; align-items: center; gap: 2px 8px; font-size: 0.85rem }
 
 .built { --swatch: var(--new-sand) }

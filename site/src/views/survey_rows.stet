@@ -1,5 +1,7 @@
+import time { Date }
 import ../drawing/ribbon { Ribbon }
 import ../records
+import ../rules/reset { Reset }
 import ../rules/season
 import ../study
 import ../viewport
@@ -7,6 +9,24 @@ import ../words
 import ./lane { Lane }
 
 var is_by_season = false
+
+// The resets of one line that first apply to the same survey.
+data Mark { key line: Text, position: Int, resets: List<Reset> = [] }
+
+// These are by the survey's date.
+live marks = {
+  var by_row = Map<Date, List<Mark>>()
+  for i, line in records.islet.lines {
+    for it in records.islet.resets_of(line.name) {
+      first = records.islet.surveys_since(it.date, line.name).first() else continue
+      edit row = by_row.get_or_insert(first, [])
+      if row.last()?.line != line.name { row.push(Mark { line: line.name, position: records.islet.position(i) }) }
+      row[row.size - 1].resets.push(it)
+    }
+  }
+
+  by_row
+}
 
 pub view SurveyLabels() {
   <ol class="survey-labels" aria-label="Surveys">
@@ -64,12 +84,14 @@ pub view SurveyRows() {
 
   <div class="rows">
     for row in @rows key row.to {
-      <SurveyRow shape={Ribbon(row, viewport.scale, @largest)} is_baseline={row.from == row.to}/>
+      <SurveyRow shape={Ribbon(row, viewport.scale, @largest)} is_baseline={row.from == row.to}>
+        for mark in @marks.get(row.to) else [] { <ResetMark mark={mark}/> }
+      </SurveyRow>
     }
   </div>
 }
 
-view SurveyRow(shape: Ribbon, is_baseline: Bool) {
+view SurveyRow(shape: Ribbon, is_baseline: Bool, children: view()) {
   <div class="survey-row">
     <Lane class="ribbon" height={ribbon.height} aria-hidden="true">
       <path class="gain" d={shape.bands.above}/>
@@ -77,6 +99,18 @@ view SurveyRow(shape: Ribbon, is_baseline: Bool) {
       <path class="gap" d={shape.gaps}/>
     </Lane>
     if is_baseline { <span class="baseline">"baseline"</span> }
+    children()
+  </div>
+}
+
+view ResetMark(mark: Mark) {
+  if not viewport.lens.shows(mark.position) { return }
+
+  <div class="marks" style.left="{viewport.lens.x_of(mark.position).round_to(1)}px">
+    for it in mark.resets {
+      label = "{mark.line} was reset on {words.reset(it)}"
+      <span class="reset-mark" class.untied={it.tie is none} role="img" aria-label={label} data-tip={label}></span>
+    }
   </div>
 }
 
@@ -85,6 +119,10 @@ pub view RowsKey() {
     <li class="built">"Beach built out"</li>
     <li class="cut">"Beach cut back"</li>
     <li class="seam">"The seam, where the strip joins up"</li>
+    if @marks.size > 0 {
+      <li class="tied">"Marker reset"</li>
+      <li class="untied">"Untied reset"</li>
+    }
     <li class="hint">
       "Drag the strip to go round. Drag along its top to choose a stretch. Click a line to open it."
     </li>

@@ -6,7 +6,7 @@ h2 { margin-right: auto }
 p { margin: 0 }
 
 .span { margin-top: -6px }
-.span, .margin, .sum { color: var(--muted-foreground); font-size: 0.85rem }
+.span, .margin, .sum, .reset { color: var(--muted-foreground); font-size: 0.85rem }
 .uncompared, .short { color: var(--warning); font-size: 0.85rem }
 
 .figures { display: flex; flex: 1; flex-wrap: wrap; align-items: center; gap: 6px 24px }

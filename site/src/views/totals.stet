@@ -1,6 +1,7 @@
 // What the stretch between the cursors gained and lost.
 import ../records
 import ../rules/budget { Fate }
+import ../rules/reset
 import ../study
 import ../words
 
@@ -35,6 +36,7 @@ pub view Totals() {
       if not @is_whole { <Sum/> }
     }
     <ShortLines/>
+    <ResetLines/>
   </section>
 }
 
@@ -69,6 +71,22 @@ view ShortLines() {
   <p class="short">
     if names.size == 1 { "One line is short" } else { "{names.size} lines are short" }
     ", with little ground that both surveys measured: "
+    <b>{names.join(", ")}</b>
+  </p>
+}
+
+view ResetLines() {
+  names = study.comparison.reset_lines(records.islet, study.stretch).map(line => {
+    name = records.islet.lines[line].name
+    is_tied = reset.are_tied(records.islet.resets_of(name), study.from.date, study.to.date)
+    if is_tied { "{name}" } else { "{name} (untied)" }
+  })
+
+  if names.is_empty() { return }
+
+  <p class="reset">
+    if names.size == 1 { "One line was" } else { "{names.size} lines were" }
+    " reset between these dates: "
     <b>{names.join(", ")}</b>
   </p>
 }

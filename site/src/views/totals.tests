@@ -1,6 +1,6 @@
 import test_tabs { BrowserTab, css }
-import ../page_helpers { open_with, select, small_islet }
-import ../rules/helpers { add_survey, islet_of }
+import ../page_helpers { open_with, select, small_islet, whole_shore }
+import ../rules/helpers { add_survey, islet_of, retreating_islet, tied, untied_islet, with_b_reset }
 
 with test_tabs
 
@@ -76,4 +76,35 @@ test "whichever lines were missed, the total round the islet says how much shore
 
     expect tab.texts(css(".sum"))[0].ends_with(ending)
   }
+}
+
+fn named_as_reset(tab: BrowserTab) -> List<Text> { tab.texts(css(".totals .reset")) }
+
+test "the totals name a line that was reset, if the stretch touches one of its sectors" {
+  tab = open_with(with_b_reset(retreating_islet(), [tied("2021-01-01", 1000, 0)]))
+  expect named_as_reset(tab) == ["One line was reset between these dates: B"]
+  for _ in 0..2 { tab.press_in("Start of the stretch", "right") }
+  expect tab.is_visible("C to A") and named_as_reset(tab) == []
+  tab.press_in("End of the stretch", "shift+right")
+  expect tab.is_visible("C to A + 1 m") and named_as_reset(tab).size == 1
+}
+
+test "a reset on the second date is between the two, and one on the first isn't" {
+  (date, count) = each(("2020-02-12", 0), ("2021-02-12", 1), ("2021-02-13", 0))
+  tab = open_with(with_b_reset(retreating_islet(), [tied(date, 0, -300)]))
+  _ = whole_shore(tab)
+  expect named_as_reset(tab).size == count
+}
+
+test "the totals say which resets are untied" {
+  var islet = untied_islet()
+  expect islet.set_reset("F", tied("2020-06-01", 0, 0))
+  tab = open_with(islet)
+  tab.click("To 12 Feb 2021")
+  expect whole_shore(tab) == "−800 m³, give or take 480, Lasting retreat"
+  expect tab.is_visible("This leaves out 200 m that couldn’t be compared.")
+  expect named_as_reset(tab) == ["2 lines were reset between these dates: B (untied), F"]
+  tab.click("From 12 Feb 2021")
+  expect whole_shore(tab) == "−1,200 m³, give or take 720, Lasting retreat"
+    and named_as_reset(tab) == []
 }
