@@ -17,6 +17,26 @@ pub fn small_islet() -> Islet {
   islet
 }
 
+// Twenty lines, 50 m apart, whose names are these words and a number.
+pub fn numbered_islet(words: Str) -> Islet {
+  var islet = islet_of(List.filled(20, 50))
+  for i in 0..20 { islet.lines[i].name = "{words} {i + 1}" }
+  for date in ["2020-02-12", "2021-02-12"] { add_survey(edit islet, date, List.filled(20, some(0))) }
+  islet
+}
+
+// Whether none of these elements covers another.
+pub fn are_apart(tab: BrowserTab, target: Str) -> Bool {
+  boxes = tab.bounding_boxes(target)
+  for i, one in boxes {
+    if boxes[..i].any(it => {
+      it.x < one.x + one.width and one.x < it.x + it.width and it.y < one.y + one.height and one.y < it.y + it.height
+    }) { return false }
+  }
+
+  true
+}
+
 pub fn open_with(islet: Islet, has_touch: Bool = false) -> BrowserTab {
   tab = open_blank_tab()
   if has_touch { tab.add_touch_screen() }

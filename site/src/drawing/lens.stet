@@ -30,15 +30,14 @@ pub fn Lens.following(self, motion: Motion) -> Lens {
   Lens { ..zoomed, left: (held - motion.x / zoomed.scale()).floor_mod(@lap) }
 }
 
-const label_width = 34.0
-
 // Which markers can be named without covering the one before, or the first across the seam.
-pub fn have_room(positions: [Int], lap: Int, scale: F64) -> List<Bool> {
-  var answers = List<Bool>(), named_at = 0
-  for position in positions {
-    nearest = min(position - named_at, lap - position)
-    has_room = position == 0 or F64(nearest) * scale >= label_width
-    if has_room { named_at = position }
+// `widths` are their labels', in pixels.
+pub fn have_room(positions: [Int], widths: [F64], lap: Int, scale: F64) -> List<Bool> {
+  var answers = List<Bool>(), taken_to = 0.0
+  for i, position in positions {
+    (x, half) = (F64(position) * scale, widths[i] / 2.0)
+    has_room = i == 0 or (x - half >= taken_to and x + half <= F64(lap) * scale - widths[0] / 2.0)
+    if has_room { taken_to = x + half }
     answers.push(has_room)
   }
 

@@ -17,5 +17,7 @@ test "zooming keeps the shore under the pointer, and stops at one lap" {
 }
 
 test "crowded markers take turns at being named" {
-  expect have_room([0, 20, 40, 60, 80], 100, 1.0) == [true, false, true, false, false]
+  expect have_room([0, 20, 40, 60, 80], [34.0; 5], 100, 1.0) == [true, false, true, false, false]
+  expect have_room([0, 20, 40, 60, 80], [10.0, 30.0, 12.0, 50.0, 32.0], 100, 1.0)
+    == [true, true, false, true, false]
 }

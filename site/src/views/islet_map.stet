@@ -1,4 +1,5 @@
 // The islet from above, which shows where on it the strip and the cursors are.
+import ../drawing/names
 import ../drawing/outline { Outline }
 import ../drawing/paths { Point }
 import ../records
@@ -46,23 +47,41 @@ view Land() {
   <path class="land" d="{@shape.arc(study.whole_shore, 0.0)}Z"/>
 }
 
-fn shortened(name: Str) -> Text {
-  if name.size <= 6 { name } else { "{name.first_bytes(5).trim()}…" }
+// This is as in islet_map.css.
+const font_size = 10.0
+
+data Label { key text: Text, at: Point, width: F64 }
+
+fn Label.covers(self, other: Label) -> Bool {
+  (@at.x - other.at.x).abs() * 2.0 < @width + other.width
+    and (@at.y - other.at.y).abs() < font_size * 1.2
 }
 
-// Only a few of the lines have room for their names.
-view Lines() {
-  live named_every = records.islet.lines.size.ceil_div(5)
+// Only a few of the lines have room for their names, which are kept on the map and off each other.
+live labels = {
+  lines = records.islet.lines
+  texts = names.shortened(lines.map(it => Text(it.name)))
+  var placed = List<Label>()
+  for i in 0..lines.size by lines.size.ceil_div(5) {
+    (at, width) =
+      (@shape.point(F64(records.islet.position(i)), 21.0), names.width(texts[i], font_size))
+    x = max(min(at.x, outline.width - width / 2.0), width / 2.0)
+    label = Label { text: texts[i], at: Point { ..at, x }, width }
+    if width <= outline.width and not placed.any(it => it.covers(label)) { placed.push(label) }
+  }
 
+  placed
+}
+
+view Lines() {
   for i, position in records.islet.positions() key i {
     <path
       class="line"
       d={paths.line([@shape.point(F64(position), -3.0), @shape.point(F64(position), 7.0)])}
     />
-    if i % @named_every == 0 {
-      at = @shape.point(F64(position), 21.0)
-      <text x={at.x} y={at.y + 3.0}>{shortened(records.islet.lines[i].name)}</text>
-    }
+  }
+  for label in @labels {
+    <text class="name" x={label.at.x} y={label.at.y + 3.0}>{label.text}</text>
   }
 }
 

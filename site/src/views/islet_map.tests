@@ -1,5 +1,5 @@
 import test_tabs { css }
-import ../page_helpers { open_with, small_islet }
+import ../page_helpers { are_apart, numbered_islet, open_with, small_islet }
 import ../rules/verdict { Verdict }
 
 with test_tabs
@@ -22,6 +22,16 @@ test "the map marks the stretch, and a click on it brings that shore to the midd
   tab.pointer_up()
   (shore, marker) = (tab.bounding_box(css("#shore")), tab.bounding_box(css(".marker", text: "D")))
   expect (marker.x + marker.width / 2.0).is_near(shore.x + shore.width / 2.0, 8.0)
+}
+
+test "the map's names keep their numbers, and stay off each other" {
+  var islet = numbered_islet("Fogafale")
+  expect open_with(islet).texts(css(".map .name")) == ["…1", "…5", "…9", "…13", "…17"]
+
+  // This bunches the markers on one side.
+  islet.lines[19].to_next = 5000
+  tab = open_with(islet)
+  expect tab.count(css(".map .name")) >= 2 and are_apart(tab, css(".map .name"))
 }
 
 // A page test can't see an SVG's colors, so these read the style sheets.

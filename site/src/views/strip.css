@@ -14,16 +14,13 @@
   position: absolute;
   z-index: 1;
   width: auto;
-  max-width: 6em;
   min-height: 24px;
   padding: 0 6px;
-  overflow: hidden;
   border: 1px solid var(--rule);
   border-radius: 12px;
   background: var(--panel);
   font-size: 0.75rem;
-  text-overflow: ellipsis;
-  white-space: nowrap;
+  white-space: pre;
   translate: -50% 0;
 }
 

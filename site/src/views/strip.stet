@@ -4,6 +4,7 @@ import page
 import extra/gestures
 import ../drawing/bars
 import ../drawing/lens
+import ../drawing/names
 import ../records
 import ../study
 import ../viewport
@@ -95,9 +96,30 @@ fn watch_width() {
   })
 }
 
+// The size of a marker's type, and its padding and border, are as in strip.css.
+fn marker_width(label: Str) -> F64 { names.width(label, 12.0) + 14.0 }
+
 view Markers() {
   live positions = records.islet.positions()
-  live has_room = lens.have_room(@positions, records.islet.lap(), viewport.scale)
+  live lines = records.islet.lines
+  live short_names = names.shortened(@lines.map(it => Text(it.name)))
+
+  // A name is given in full if it stays within half of the sector on each side.
+  live labels = List.filled_by(@lines.size, i => {
+    meters = min(@lines[(i - 1).floor_mod(@lines.size)].to_next, @lines[i].to_next)
+    if marker_width(@lines[i].name) <= F64(meters) * viewport.scale {
+      Text(@lines[i].name)
+    } else {
+      @short_names[i]
+    }
+  })
+
+  live has_room = lens.have_room(
+    @positions,
+    @labels.map(it => marker_width(it)),
+    records.islet.lap(),
+    viewport.scale,
+  )
 
   <div class="markers">
     for i, line in records.islet.lines key line.name {
@@ -108,10 +130,11 @@ view Markers() {
         class="marker plain"
         class.crowded={not @has_room[i]}
         aria-label="Open line {line.name}"
+        data-tip={if @labels[i] != line.name { some(line.name) } else { none }}
         style.left="{left}px"
         on.click={cross_section.open(i)}
       >
-        {line.name}
+        {@labels[i]}
       </button>
     }
   </div>

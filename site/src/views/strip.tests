@@ -1,5 +1,5 @@
 import test_tabs { BrowserTab, css, open_tab }
-import ../page_helpers { open_with, scale_of, small_islet, x_of }
+import ../page_helpers { are_apart, numbered_islet, open_with, scale_of, small_islet, x_of }
 import ../rules/helpers { add_survey, islet_of, tied, untied }
 
 with test_tabs
@@ -127,4 +127,34 @@ test "each reset is marked on its line, at the first row that it applies to" {
   left = tab.bounding_box(css("#shore")).x
   middles = tab.bounding_boxes(css(".marks")).map(box => box.x + box.width / 2.0 - left)
   expect middles[0].is_near(x_of(tab, 100), 0.5) and middles[1].is_near(x_of(tab, 200), 0.5)
+}
+
+test "long names keep their numbers, stay apart, and are given in full where there's room" {
+  tab = open_with(numbered_islet("Fogafale"))
+  tab.resize(1280, 800)
+  expect tab.texts(css(".marker:not(.crowded)")) == List.filled_by(20, i => "…{i + 1}")
+  expect are_apart(tab, css(".marker"))
+  for number in 1..=20 {
+    tab.click("Open line Fogafale {number}")
+    expect tab.is_visible("Line Fogafale {number}")
+    tab.press("escape")
+  }
+
+  tab.click("Zoom in")
+  expect tab.texts(css(".marker")).all(it => it.starts_with("Fogafale "))
+    and are_apart(tab, css(".marker"))
+}
+
+test "whatever the names and the window, no name that's shown covers another" {
+  var islet = numbered_islet(each("WM", "Te Ava i de Lape"))
+  for i, name in ["WWWWWW", "OQOQOQ", "Ōōōōōō", "mmmmmm wharf", "Fogafale 1"] {
+    islet.lines[i * 3].name = name
+  }
+
+  tab = open_with(islet)
+  for width in [390, 900, 1280, 1700] {
+    tab.resize(width, 800)
+    shown = css(".marker:not(.crowded)")
+    expect tab.count(shown) >= 2 and are_apart(tab, shown)
+  }
 }
