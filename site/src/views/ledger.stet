@@ -44,7 +44,7 @@ fn only_if(is_known: Bool, volume: Int) -> Int? {
 
 fn columns(has_untraced: Bool) -> List<data_table.Column> {
   var all: List<data_table.Column> = [
-    data_table.column("name", "Shore", sortable: false, width: 160),
+    data_table.column("name", "Shore", sortable: false, width: 160, cell_class: "wrap"),
     data_table.column("net", "Net", width: 84, numeric: true),
     figure_column("shifted", "Shifted"),
     figure_column("left", "Left"),

@@ -1,5 +1,5 @@
 import test_tabs { BrowserTab, css }
-import ../page_helpers { open_with, select, small_islet }
+import ../page_helpers { numbered_islet, open_with, select, small_islet }
 import ../rules/helpers { add_survey }
 
 with test_tabs
@@ -39,4 +39,19 @@ test "a gain that no loss explains has arrived, in the ledger and in the totals"
     "D to E | +150 | 0 | 0 | +150 | 100",
   ]
   expect tab.texts(css(".fates dd:not(.bar)")) == ["−50", "0", "+100", "+350"]
+}
+
+test "the ledger gives long names in full" {
+  words = each(
+    "Fogafale",
+    "Fogafale lagoon side by the old church steps",
+    "Fogafale_lagoon_side_by_the_steps",
+  )
+  tab = open_with(numbered_islet(words))
+  tab.resize(1280, 800)
+  tab.scroll_by(css(".pieces"), 0.0, 4000.0)
+  for (from, to) in [(13, 14), (20, 1)] {
+    cell = css(".ledger td", text: "{words} {from} to {words} {to}")
+    expect tab.is_visible(cell) and not tab.overflows_horizontally(cell)
+  }
 }
