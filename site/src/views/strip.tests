@@ -1,6 +1,6 @@
 import test_tabs { BrowserTab, css, open_tab }
 import ../page_helpers { are_apart, numbered_islet, open_with, scale_of, small_islet, x_of }
-import ../rules/helpers { add_survey, islet_of, tied, untied }
+import ../rules/helpers { add_survey, islet_of, sloping_islet, tied, untied }
 
 with test_tabs
 
@@ -157,4 +157,14 @@ test "whatever the names and the window, no name that's shown covers another" {
     shown = css(".marker:not(.crowded)")
     expect tab.count(shown) >= 2 and are_apart(tab, shown)
   }
+}
+
+test "the rows have a scale, which their key gives, and on which a slight change looks slight" {
+  // Over 40 m, a millimeter is 4 m³ a sector, 3 cm is survey error, and 50 cm is 20 m².
+  (rise, scale, pixels) = each((1, 6, 0.1), (30, 6, 2.6), (500, 20, 13.0))
+  tab = open_with(sloping_islet([[3000, 3000, 3000], List.filled(3, 3000 + rise)]))
+  expect tab.texts(css(".legend .scale"))
+    == ["{scale} m² of cross section, or {(scale * 100).with_commas()} m³ in 100 m"]
+  expect tab.bounding_box(css(".legend .scale span")).height == 13.0
+  expect tab.bounding_box(row_path(2, "gain")).height.is_near(pixels, 0.05)
 }

@@ -80,6 +80,8 @@
 
 .built { --swatch: var(--new-sand) }
 .cut { --swatch: var(--sea) }
+.scale::before { content: none }
+.scale span { box-sizing: border-box; width: 7px; border: 1px solid; border-right: 0 }
 .seam::before { width: 0; height: 14px; border-left: 1px dashed }
 .legend .hint { margin-left: auto; color: var(--muted-foreground) }
 .hint::before { content: none }

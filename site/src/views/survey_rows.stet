@@ -10,6 +10,9 @@ import ./lane { Lane }
 
 var is_by_season = false
 
+// Both choices share a scale, so that what's left without the swing keeps its size.
+live full_scale = max(ribbon.full_scale(study.history), ribbon.full_scale(study.history_by_season))
+
 // The resets of one line that first apply to the same survey.
 data Mark { key line: Text, position: Int, resets: List<Reset> = [] }
 
@@ -78,13 +81,9 @@ pub view RowsChoice() {
 pub view SurveyRows() {
   live rows = if @is_by_season { study.history_by_season } else { study.history }
 
-  // Both choices share a scale, so that what's left without the swing keeps its size.
-  live largest =
-    max(ribbon.largest_change(study.history), ribbon.largest_change(study.history_by_season))
-
   <div class="rows">
     for row in @rows key row.to {
-      <SurveyRow shape={Ribbon(row, viewport.scale, @largest)} is_baseline={row.from == row.to}>
+      <SurveyRow shape={Ribbon(row, viewport.scale, @full_scale)} is_baseline={row.from == row.to}>
         for mark in @marks.get(row.to) else [] { <ResetMark mark={mark}/> }
       </SurveyRow>
     }
@@ -118,6 +117,10 @@ pub view RowsKey() {
   <ul class="legend" aria-label="Key to the rows">
     <li class="built">"Beach built out"</li>
     <li class="cut">"Beach cut back"</li>
+    <li class="scale">
+      <span style.height="{ribbon.tallest}px"></span>
+      "{@full_scale.with_commas()} m² of cross section, or {(@full_scale * 100).with_commas()} m³ in 100 m"
+    </li>
     <li class="seam">"The seam, where the strip joins up"</li>
     if @marks.size > 0 {
       <li class="tied">"Marker reset"</li>
