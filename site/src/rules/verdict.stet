@@ -13,7 +13,7 @@ pub table Verdict | label: Str                 | short_label: Str {
   building        | "Year-on-year gain"        | "Gain"
   mixed           | "Seasons disagree"         | "Unclear"
   too_early       | "Too early to say"         | "Too early"
-  unmeasured      | "Too little measured"      | "No data"
+  unmeasured      | "Too little measured"      | "Too little"
 }
 
 // What one comparison found on a stretch. `margin` is how much of it survey error could explain.

@@ -15,7 +15,8 @@ pub view VerdictBand() {
     for run in study.runs key run.stretch.start {
       (left, width) =
         (F64(run.stretch.start) * viewport.scale, F64(run.stretch.length) * viewport.scale)
-      labels = [run.verdict.label, run.verdict.short_label]
+      has_data = study.comparison.meters_compared(run.stretch) > 0
+      labels = [run.verdict.label, if has_data { run.verdict.short_label } else { "No data" }]
       <g data-verdict={run.verdict}>
         <rect x={left} y="2" width={width} height="22" rx="6"/>
         if labels.first_where(it => F64(it.size) * letter_width + 4.0 < width) is some(label) {

@@ -1,6 +1,6 @@
 import test_tabs { BrowserTab, css }
 import ../page_helpers { open_with, scale_of, select, small_islet, x_of }
-import ../rules/helpers { add_survey, day, islet_of, profile_of }
+import ../rules/helpers { Extent, add_survey, day, islet_of, profile_of, read_out_to }
 import ../rules/islet { Islet }
 
 with test_tabs
@@ -418,4 +418,13 @@ test "whatever the cursors take in, a steady card accounts for each part that is
   }
 
   expect steady > 5 and others > 0
+}
+
+test "a narrow run says “Too little” where a line is short, and “No data” only where it was missed" {
+  var extents = List.filled(20, (Extent.forty, Extent.forty))
+  (extents[3], extents[9]) = ((:forty, :one), (:forty, :missed))
+  tab = open_with(read_out_to(extents, 0))
+  tab.resize(1280, 800)
+  expect tab.texts(css(".band [data-lap='0'] [data-verdict=unmeasured] text"))
+    == ["Too little", "No data"]
 }
