@@ -52,11 +52,18 @@ pub fn offset_on(resets: [Reset], date: Date) -> Offset {
 }
 
 // The reset that set the marker in use on a date, or none if that's the line's first.
-pub fn latest_on(resets: [Reset], date: Date) -> Reset? { resets.last_where(it => it.applies_on(date)) }
+pub fn latest_on(resets: [Reset], date: Date) -> Reset? {
+  resets.last_where(it => it.applies_on(date))
+}
 
 // The corrected readings from one date, with their distances from the marker in use on another. If
 // the two markers aren't tied there are none, as for a line that was missed.
-pub fn measured_from(resets: [Reset], marker_date: Date, date: Date, typed: TypedProfile) -> Profile {
+pub fn measured_from(
+  resets: [Reset],
+  marker_date: Date,
+  date: Date,
+  typed: TypedProfile,
+) -> Profile {
   if not are_tied(resets, marker_date, date) { return Profile { readings: [] } }
 
   (own, marker) = (offset_on(resets, date), offset_on(resets, marker_date))

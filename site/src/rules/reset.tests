@@ -2,9 +2,11 @@ import json
 import ./budget { Budget, Fate }
 import ./comparison { compare }
 import ./helpers {
-  day, profile_of, retreating_islet, sloping_islet, tied, untied, untied_islet, with_b_reset,
+  day, islet_of, profile_of, retreating_islet, sloping_islet, tied, untied, untied_islet,
+  with_b_reset,
 }
 import ./islet { Islet }
+import ./profile { Reading }
 import ./runs
 import ./stretch { Stretch }
 import ./verdict { Evidence }
@@ -101,4 +103,132 @@ test "an islet that was saved before there were resets still opens" {
   // The limits on its readings are still those on what's typed.
   expect json.try_decode<Islet>(saved.replace("50000", "50001")) is none
   expect json.try_decode<Islet>(saved.replace("-20000", "-20001")) is none
+}
+
+const survey_dates: List<Text> = [
+  "2020-02-12", "2020-08-12", "2021-02-12", "2021-08-12", "2022-02-12",
+]
+
+// A beach as it really was, read at uneven steps between two distances from its first marker.
+type Steps = Int where 0 <= it <= 3
+data Beach { rise: i8, skipped_near: Steps, skipped_far: Steps }
+
+fn Beach.profile(self, survey: Int) -> Profile {
+  readings = List.filled_by(8, i => Reading {
+    distance: i * 613 + survey * 97,
+    height: 3000 - i * i * 53 + Int(@rise) * 3,
+  })
+
+  Profile { readings: readings[@skipped_near..8 - @skipped_far].list() }
+}
+
+// A marker that's set on the day of a survey, or the day after it.
+type SurveyNumber = Int where 0 <= it < 5
+type Meters = Int where -2500 <= it <= 2500
+data Setting { is_on_b: Bool, survey: SurveyNumber, is_after: Bool, inland: Meters, higher: i8 }
+
+fn Setting.line(self) -> Text {
+  if @is_on_b { "B" } else { "A" }
+}
+
+fn Setting.date(self) -> Date {
+  Date.from_day_number(day(survey_dates[@survey]).day_number() + if @is_after { 1 } else { 0 })
+}
+
+fn Setting.reset(self) -> Reset {
+  Reset { date: @date(), tie: Tie { inland: @inland, higher: Int(@higher) * 7 } }
+}
+
+// What the observers would type as they moved their markers. It records no resets.
+fn as_typed(beaches: [[Beach; 3]; 5], settings: [Setting]) -> Islet {
+  var islet = islet_of([70, 100, 130])
+  for survey, date in survey_dates {
+    for line, name in ["A", "B", "C"] {
+      var typed = beaches[survey][line].profile(survey)
+      for setting in settings {
+        if setting.line() != name
+            or setting.survey + (if setting.is_after { 1 } else { 0 }) > survey {
+          continue
+        }
+
+        typed = Profile {
+          readings: typed.readings.map(it => Reading {
+            distance: it.distance + setting.inland,
+            height: it.height - Int(setting.higher) * 7,
+          }),
+        }
+      }
+
+      islet.record(day(date), name, typed)
+    }
+  }
+
+  islet
+}
+
+// Every volume, margin and verdict that the page could give for the whole shore, or a sector.
+fn all_found(islet: Islet) -> List<Text> {
+  var lines = List<Text>()
+  for to, later in islet.surveys {
+    for earlier in islet.surveys[..to] {
+      evidence = Evidence(islet, earlier, later)
+      (chosen, band) = (evidence.chosen, runs.runs_of(evidence))
+      for it in [Stretch.whole(300), islet.sector(0), islet.sector(1), islet.sector(2)] {
+        lines.push(
+          "{chosen.volume(it)} ±{chosen.margin(it)} {runs.judge_with_parts(evidence, band, it)}"
+        )
+      }
+    }
+  }
+
+  lines
+}
+
+test "the same ground gives the same figures and verdicts, from whichever tied marker" (
+  beaches: [[Beach; 3]; 5],
+  drawn: [Setting; 4],
+) {
+  settings = Map.of(drawn, it => ((it.line(), it.date()), it)).values()
+  var moved = as_typed(beaches, settings)
+  for it in settings { expect moved.set_reset(it.line(), it.reset()) }
+  expect all_found(moved) == all_found(as_typed(beaches, []))
+}
+
+test "nothing depends on where an untied marker was set" (
+  beaches: [[Beach; 3]; 5],
+  setting: Setting,
+) {
+  var moved = as_typed(beaches, [setting]), unmoved = as_typed(beaches, [])
+  lost = Reset { date: setting.date(), tie: none }
+  expect moved.set_reset(setting.line(), lost) and unmoved.set_reset(setting.line(), lost)
+  expect all_found(moved) == all_found(unmoved)
+
+  // Across it, the line might as well have been missed.
+  (first, last) = (moved.surveys[0], moved.surveys[4])
+  if first.date < lost.date <= last.date {
+    var missed = as_typed(beaches, [])
+    missed.erase(last.date, setting.line())
+    expect compare(moved, first, last) == compare(missed, missed.surveys[0], missed.surveys[4])
+  }
+}
+
+test "a reset alters no reading, and no sector between two surveys on the same side of it" (
+  beaches: [[Beach; 3]; 5],
+  earlier: [Setting; 2],
+  setting: Setting,
+  tie: Tie?,
+) {
+  var before = as_typed(beaches, [])
+  for it in earlier { expect before.set_reset(it.line(), it.reset()) }
+  var after = copy before
+  expect after.set_reset(setting.line(), Reset { date: setting.date(), tie })
+  expect after.surveys == before.surveys
+
+  for one in before.surveys {
+    for other in before.surveys {
+      if (one.date < setting.date()) == (other.date < setting.date()) {
+        expect compare(after, one, other).sectors == compare(before, one, other).sectors
+      }
+    }
+  }
 }
