@@ -21,7 +21,10 @@ pub fn small_islet() -> Islet {
 pub fn numbered_islet(words: Str) -> Islet {
   var islet = islet_of(List.filled(20, 50))
   for i in 0..20 { islet.lines[i].name = "{words} {i + 1}" }
-  for date in ["2020-02-12", "2021-02-12"] { add_survey(edit islet, date, List.filled(20, some(0))) }
+  for date in ["2020-02-12", "2021-02-12"] {
+    add_survey(edit islet, date, List.filled(20, some(0)))
+  }
+
   islet
 }
 
@@ -30,8 +33,13 @@ pub fn are_apart(tab: BrowserTab, target: Str) -> Bool {
   boxes = tab.bounding_boxes(target)
   for i, one in boxes {
     if boxes[..i].any(it => {
-      it.x < one.x + one.width and one.x < it.x + it.width and it.y < one.y + one.height and one.y < it.y + it.height
-    }) { return false }
+      it.x < one.x + one.width
+        and one.x < it.x + it.width
+        and it.y < one.y + one.height
+        and one.y < it.y + it.height
+    }) {
+      return false
+    }
   }
 
   true

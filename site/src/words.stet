@@ -43,5 +43,8 @@ pub fn meters(length: Int, units_per_meter: Int) -> Text { "{F64(length) / F64(u
 // As in "1 Jan 2021: 10 m inland, −0.3 m higher".
 pub fn reset(it: Reset) -> Text {
   tie = it.tie else return "{date(it.date)}: untied"
-  "{date(it.date)}: {meters(tie.inland, 100)} m inland, {meters(tie.higher, 1000)} m higher".replace("-", "−")
+  "{date(it.date)}: {meters(tie.inland, 100)} m inland, {meters(tie.higher, 1000)} m higher".replace(
+    "-",
+    "−",
+  )
 }

@@ -15,12 +15,15 @@ pub data Ribbon { bands: Bands = Bands {}, gaps: Text = "" }
 // It takes at least five times the survey error to fill a row.
 const least_rise_cm = 5 * comparison.survey_error_cm
 
-// The whole square meters of change at a line that fill half of a row. That's enough for the largest
-// change, and enough that mere survey error looks small.
+// The whole square meters of change at a line that fill half of a row. That's enough for the
+// largest change, and enough that mere survey error looks small.
 pub fn full_scale(comparisons: [Comparison]) -> Int {
   needs = comparisons.flat_map(it => it.sections.filter_map(section => {
     change = try section
-    max(change.area.abs().ceil_div(area_units_per_square_meter), (change.width * least_rise_cm).ceil_div(100 * 100))
+    max(
+      change.area.abs().ceil_div(area_units_per_square_meter),
+      (change.width * least_rise_cm).ceil_div(100 * 100),
+    )
   }))
 
   needs.max() else 1

@@ -103,13 +103,15 @@ pub type Comparison {
 // The spans are measured from the line's first marker, so that comparisons from different years can
 // be laid over each other.
 fn line_change(islet: Islet, before: Survey, after: Survey, line: Str) -> SectionChange? {
+  claim (result is not none) == share_ground(islet, before, after, line)
+
   (was, now) = (try before.profiles.get(line), try after.profiles.get(line))
   resets = islet.resets.get(line) else return profile.section_change(was, now)
   if not are_tied(resets, before.date, after.date) { return none }
 
   profile.section_change(
-    was.corrected(offset_on(resets, before.date)),
-    now.corrected(offset_on(resets, after.date)),
+    profile.corrected(was, offset_on(resets, before.date)),
+    profile.corrected(now, offset_on(resets, after.date)),
   )
 }
 
@@ -150,7 +152,7 @@ fn sector_between(islet: Islet, line: Size, near: SectionChange?, far: SectionCh
 
 // A survey's readings of a line, corrected by the resets that apply to it.
 pub spec fn corrected(islet: Islet, survey: Survey, line: Str) -> Profile {
-  survey.profile(line).corrected(offset_on(islet.resets_of(line), survey.date))
+  profile.corrected(survey.profile(line), offset_on(islet.resets_of(line), survey.date))
 }
 
 spec fn share_ground(islet: Islet, before: Survey, after: Survey, line: Str) -> Bool {

@@ -1,6 +1,8 @@
 // The heights that one survey found along one line, and the ground that two surveys share.
 import json { Json }
 
+part proofs/profile
+
 // Centimeters seaward of a marker, as typed. A line may begin a little inland of it.
 pub type TypedDistance = Int where -10_000 <= it <= 50_000
 
@@ -36,11 +38,23 @@ pub fn Reading.is_typable(self) -> Bool {
 
 // How many centimeters inland of one marker another is, and how many millimeters higher.
 pub data Offset { inland: Int = 0, higher: Int = 0 }
+  where -200_000 <= inland <= 200_000 and -100_000 <= higher <= 100_000
 
-// The same ground as it would have been read from a marker that this one's is offset from.
-pub fn Profile.corrected(self, offset: Offset) -> Profile {
+// Whether these are the other's readings, with `inland` off each distance and `higher` on each
+// height.
+pub spec fn Profile.is_corrected_from(self, typed: Profile, inland: Int, higher: Int) -> Bool {
+  @readings.size == typed.readings.size and every i, it in typed.readings {
+    @readings[i].distance == it.distance - inland and @readings[i].height == it.height + higher
+  }
+}
+
+// What readings from a marker at this offset would have been from the marker that it's offset from.
+pub fn corrected(typed: TypedProfile, offset: Offset) -> Profile {
+  claim result.is_corrected_from(typed, offset.inland, offset.higher)
+  claim never panics
+
   Profile {
-    readings: @readings.map(it => Reading {
+    readings: typed.readings.map(it => Reading {
       distance: it.distance - offset.inland,
       height: it.height + offset.higher,
     }),
@@ -168,8 +182,15 @@ pub fn shared_ground(before: Profile, after: Profile) -> List<Overlap> {
     before.has_slope(piece.before) and after.has_slope(piece.after)
   }
 
+  claim (result.sum(it => it.before.width()), result.sum(it => it.area()))
+    == pieces_from(before, after, 0, 0)
+
   var pieces = List<Overlap>(), i = 0, j = 0
   while i + 1 < before.readings.size and j + 1 < after.readings.size {
+    invariant pieces.sum(it => it.before.width()) + pieces_from(before, after, i, j).0
+      == pieces_from(before, after, 0, 0).0
+    invariant pieces.sum(it => it.area()) + pieces_from(before, after, i, j).1
+      == pieces_from(before, after, 0, 0).1
     invariant every piece in pieces {
       piece.to() <= max(before.readings[i].distance, after.readings[j].distance)
     }
@@ -303,4 +324,25 @@ pub fn section_change(before: Profile, after: Profile) -> SectionChange? {
     area: pieces.sum(piece => piece.area()),
     is_short: width < ample_width and width * 2 < max(before.width(), after.width()),
   }
+}
+
+// Correcting both profiles alike leaves the change between them exactly as it was.
+pub proof fn the_marker_makes_no_difference(
+  before: Profile,
+  after: Profile,
+  moved_before: Profile,
+  moved_after: Profile,
+  inland: Int,
+  higher: Int,
+) {
+  require moved_before.is_corrected_from(before, inland, higher)
+    and moved_after.is_corrected_from(after, inland, higher)
+  claim if section_change(before, after) returns one
+      and section_change(moved_before, moved_after) returns other {
+    one?.width == other?.width and one?.area == other?.area and one?.is_short == other?.is_short
+  }
+
+  moved_pieces_are_equal(before, after, moved_before, moved_after, inland, higher, 0, 0)
+  prove moved_before.ground_measured() == before.ground_measured()
+  prove moved_after.ground_measured() == after.ground_measured()
 }

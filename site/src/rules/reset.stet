@@ -34,21 +34,36 @@ pub fn Reset.lies_between(self, one: Date, other: Date) -> Bool {
 
 // Whether the markers in use on these dates are the same, or a known way apart.
 pub fn are_tied(resets: [Reset], one: Date, other: Date) -> Bool {
+  claim result == not any it in resets {
+    it.tie is none and (one < it.date <= other or other < it.date <= one)
+  }
+
   not resets.any(it => it.tie is none and it.lies_between(one, other))
 }
 
 // Where the marker in use on a date is, from the line's first. An untied reset adds nothing, so two
 // offsets can only be set against each other if their dates are tied.
-pub fn offset_on(resets: [Reset], date: Date) -> Offset {
-  var offset = Offset {}
+pub fn offset_on(resets: Resets, date: Date) -> Offset {
+  claim result.inland == inland_on(resets, date) and result.higher == higher_on(resets, date)
+  claim never panics
+
+  var inland = 0, higher = 0
   for reset in resets {
     if reset.applies_on(date) and reset.tie is some(tie) {
-      offset.inland += tie.inland
-      offset.higher += tie.higher
+      inland += tie.inland
+      higher += tie.higher
     }
   }
 
-  offset
+  Offset { inland, higher }
+}
+
+pub spec fn inland_on(resets: [Reset], date: Date) -> Int {
+  resets.sum(it => if it.date <= date and it.tie is some(tie) { Int(tie.inland) } else { 0 })
+}
+
+pub spec fn higher_on(resets: [Reset], date: Date) -> Int {
+  resets.sum(it => if it.date <= date and it.tie is some(tie) { Int(tie.higher) } else { 0 })
 }
 
 // The reset that set the marker in use on a date, or none if that's the line's first.
@@ -59,7 +74,7 @@ pub fn latest_on(resets: [Reset], date: Date) -> Reset? {
 // The corrected readings from one date, with their distances from the marker in use on another. If
 // the two markers aren't tied there are none, as for a line that was missed.
 pub fn measured_from(
-  resets: [Reset],
+  resets: Resets,
   marker_date: Date,
   date: Date,
   typed: TypedProfile,
@@ -67,5 +82,5 @@ pub fn measured_from(
   if not are_tied(resets, marker_date, date) { return Profile { readings: [] } }
 
   (own, marker) = (offset_on(resets, date), offset_on(resets, marker_date))
-  typed.corrected(Offset { ..own, inland: own.inland - marker.inland })
+  profile.corrected(typed, Offset { ..own, inland: own.inland - marker.inland })
 }

@@ -72,7 +72,9 @@ view IsletMenu() {
   <menus.Menu>
     view label() { "Islet" <Icon name={icons.chevron_down}/> }
     <menus.MenuItem on.click={markers_form.open_current()}>"Edit the markers"</menus.MenuItem>
-    <menus.MenuItem on.click={resets_form.open_new(records.islet.lines[0].name)}>"Marker resets"</menus.MenuItem>
+    <menus.MenuItem on.click={resets_form.open_new(records.islet.lines[0].name)}>
+      "Marker resets"
+    </menus.MenuItem>
     <menus.MenuItem on.click={files.download()}>"Download as CSV"</menus.MenuItem>
     <menus.MenuItem on.click={markers_form.open_new()}>"Start a new islet"</menus.MenuItem>
     <menus.MenuItem on.click={show_sample()}>"Show the sample islet"</menus.MenuItem>

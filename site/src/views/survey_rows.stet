@@ -23,7 +23,10 @@ live marks = {
     for it in records.islet.resets_of(line.name) {
       first = records.islet.surveys_since(it.date, line.name).first() else continue
       edit row = by_row.get_or_insert(first, [])
-      if row.last()?.line != line.name { row.push(Mark { line: line.name, position: records.islet.position(i) }) }
+      if row.last()?.line != line.name {
+        row.push(Mark { line: line.name, position: records.islet.position(i) })
+      }
+
       row[row.size - 1].resets.push(it)
     }
   }
@@ -108,7 +111,13 @@ view ResetMark(mark: Mark) {
   <div class="marks" style.left="{viewport.lens.x_of(mark.position).round_to(1)}px">
     for it in mark.resets {
       label = "{mark.line} was reset on {words.reset(it)}"
-      <span class="reset-mark" class.untied={it.tie is none} role="img" aria-label={label} data-tip={label}></span>
+      <span
+        class="reset-mark"
+        class.untied={it.tie is none}
+        role="img"
+        aria-label={label}
+        data-tip={label}
+      ></span>
     }
   </div>
 }
