@@ -104,6 +104,11 @@ pub type Comparison {
 // be laid over each other.
 fn line_change(islet: Islet, before: Survey, after: Survey, line: Str) -> SectionChange? {
   claim (result is not none) == share_ground(islet, before, after, line)
+  claim if result is not none {
+    profile.section_change(corrected(islet, before, line), corrected(islet, after, line)) returns _
+      and result
+        == profile.section_change(corrected(islet, before, line), corrected(islet, after, line))
+  }
 
   (was, now) = (try before.profiles.get(line), try after.profiles.get(line))
   resets = islet.resets.get(line) else return profile.section_change(was, now)
@@ -162,9 +167,10 @@ spec fn share_ground(islet: Islet, before: Survey, after: Survey, line: Str) -> 
 }
 
 // Whether a sector has the mean of its ends' changes times its width, to the nearest cubic meter,
-// over the mean of their ground times its width, rounded up.
+// over the mean of their ground times its width, rounded up. A half goes away from zero.
 spec fn Sector.lies_between(self, near: SectionChange, far: SectionChange) -> Bool {
   (@volume * 400_000 - (near.area + far.area) * @width).abs() <= 200_000
+    and (@volume * 400_000).abs() + 200_000 != ((near.area + far.area) * @width).abs()
     and 0 <= @ground * 200 - (near.width + far.width) * @width < 200
 }
 
@@ -174,7 +180,9 @@ pub fn compare(islet: Islet, before: Survey, after: Survey) -> Comparison {
   claim result.sectors.size == lines.size and result.sections.size == lines.size
   claim result.lap == lines.sum(line => Int(line.to_next))
   claim every i, line in lines {
-    result.sectors[i].name == line.name and result.sectors[i].width == line.to_next
+    result.sectors[i].name == line.name
+      and result.sectors[i].width == line.to_next
+      and result.sectors[i].start == islet.position(i)
   }
 
   // Each line's change is from the first survey's corrected readings of that line to the second's,
@@ -188,6 +196,11 @@ pub fn compare(islet: Islet, before: Survey, after: Survey) -> Comparison {
     } else {
       result.sections[i] is none
     }
+  }
+
+  claim every i, line in lines {
+    line_change(islet, before, after, line.name) returns _
+      and result.sections[i] == line_change(islet, before, after, line.name)
   }
 
   // A line that was missed is never bridged: the sectors on both sides of it are left out.
@@ -404,4 +417,98 @@ pub proof fn rounding_makes_no_loss(comparison: Comparison, stretch: Stretch) {
   cuts = comparison.sectors.count(it => it.is_cut_by(stretch))
   prove -100 * comparison.volume(stretch) <= 3 * comparison.ground(stretch) + 103 * cuts
   prove 100 * comparison.margin(stretch) + 99 >= 3 * comparison.ground(stretch) + 103 * cuts
+}
+
+// The same ground gives exactly the same comparison, whichever tied marker it was read from.
+// `plain` has it as it was read from each line's first marker.
+pub proof fn any_tied_marker_will_do(
+  islet: Islet,
+  before: Survey,
+  after: Survey,
+  plain: Islet,
+  plain_before: Survey,
+  plain_after: Survey,
+) {
+  require plain.lines == islet.lines and plain.resets.size == 0
+  require are_the_same_ground(islet, before, plain_before)
+    and are_the_same_ground(islet, after, plain_after)
+  require every line in islet.lines {
+    are_tied(islet.resets_of(line.name), before.date, after.date)
+  }
+
+  claim if compare(islet, before, after) returns moved
+      and compare(plain, plain_before, plain_after) returns unmoved {
+    moved == unmoved
+  }
+
+  if compare(islet, before, after) returns moved
+      and compare(plain, plain_before, plain_after) returns unmoved {
+    prove every line in islet.lines {
+      corrected(islet, before, line.name) == corrected(plain, plain_before, line.name)
+        and corrected(islet, after, line.name) == corrected(plain, plain_after, line.name)
+    }
+
+    prove every i in 0..islet.lines.size { moved.sections[i] == unmoved.sections[i] }
+    prove every i in 0..islet.lines.size { moved.sectors[i] == unmoved.sectors[i] }
+  }
+}
+
+spec fn are_the_same_ground(islet: Islet, typed: Survey, plain: Survey) -> Bool {
+  plain.date == typed.date and every line in islet.lines {
+    resets = islet.resets_of(line.name)
+    plain.profile(line.name).is_corrected_from(
+      typed.profile(line.name),
+      reset.inland_on(resets, typed.date),
+      reset.higher_on(resets, typed.date),
+    )
+  }
+}
+
+// No line is ever compared across an untied reset, and the sectors beside it have no volume.
+pub proof fn nothing_crosses_an_untied_reset(
+  islet: Islet,
+  before: Survey,
+  after: Survey,
+  line: Size,
+) {
+  require line < islet.lines.size
+  require any it in islet.resets_of(islet.lines[line].name) {
+    it.tie is none and (before.date < it.date <= after.date or after.date < it.date <= before.date)
+  }
+
+  claim if compare(islet, before, after) returns it {
+    previous = if line == 0 { islet.lines.size - 1 } else { line - 1 }
+    it.sections[line] is none and it.sectors[line].ground == 0 and it.sectors[previous].ground == 0
+  }
+}
+
+// Where two islets' resets agree between two surveys, every sector has the same volume and ground.
+pub proof fn other_resets_change_no_sector(
+  islet: Islet,
+  edited: Islet,
+  before: Survey,
+  after: Survey,
+) {
+  require edited.lines == islet.lines
+  require every line in islet.lines {
+    reset.agree_between(
+      edited.resets_of(line.name),
+      islet.resets_of(line.name),
+      before.date,
+      after.date,
+    )
+  }
+
+  claim if compare(islet, before, after) returns was
+      and compare(edited, before, after) returns now {
+    now.sectors == was.sectors
+  }
+
+  if compare(islet, before, after) returns was and compare(edited, before, after) returns now {
+    prove every i, line in islet.lines { are_alike(now.sections[i], was.sections[i]) } by {
+      other_resets_change_no_line(islet, edited, before, after, line.name)
+    }
+
+    prove every i in 0..islet.lines.size { now.sectors[i] == was.sectors[i] }
+  }
 }

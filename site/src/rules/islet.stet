@@ -124,10 +124,42 @@ pub fn Islet.surveys_since(self, date: Date, line: Str) -> List<Date> {
   @surveys.filter_map(it => if date <= it.date and it.profiles.has(line) { it.date } else { none })
 }
 
+// Whether only the resets differ, and makes no difference between dates on one side of this one.
+pub spec fn Islet.differs_only_across(self, was: Islet, date: Date) -> Bool {
+  @lines == was.lines and identical(@surveys, was.surveys) and every line: Text {
+    every one: Date {
+      every other: Date {
+        if (one < date) == (other < date) {
+          reset.agree_between(@resets_of(line), was.resets_of(line), one, other)
+        }
+      }
+    }
+  }
+}
+
+fn Islet.resets_without(self, line: Str, date: Date) -> List<Reset> {
+  claim result == @resets_of(line).filter(it => it.date != date)
+  claim every one: Date {
+    every other: Date {
+      if (one < date) == (other < date) {
+        reset.agree_between(result, @resets_of(line), one, other)
+      }
+    }
+  }
+
+  resets = @resets_of(line)
+  proof reset.dropping_one_agrees(resets, date)
+  resets.filter(it => it.date != date)
+}
+
 // Adds a reset, in place of any that the line had on that date. It returns false, and changes
 // nothing, if the line has no room for another.
 pub fn Islet.set_reset(edit self, line: Str, added: Reset) -> Bool {
-  var resets = @resets_of(line).filter(it => it.date != added.date)
+  claim result == (old @resets_of(line).count(it => it.date != added.date) < 20)
+  claim if result { @resets_of(line).has(added) } else { identical(self, old self) }
+  claim @differs_only_across(old self, added.date)
+
+  var resets = @resets_without(line, added.date)
   if resets.size == reset.most_resets { return false }
   resets.insert(resets.partition_point(it => it.date < added.date), added)
   @resets[line] = resets
@@ -135,7 +167,10 @@ pub fn Islet.set_reset(edit self, line: Str, added: Reset) -> Bool {
 }
 
 pub fn Islet.erase_reset(edit self, line: Str, date: Date) {
-  @resets[line] = @resets_of(line).filter(it => it.date != date)
+  claim every it in @resets_of(line) { it.date != date }
+  claim @differs_only_across(old self, date)
+
+  @resets[line] = @resets_without(line, date)
   @resets.retain((_, resets) => not resets.is_empty())
 }
 

@@ -3,6 +3,8 @@ import json { Json }
 import time { Date }
 import ./profile { Offset, Profile, TypedProfile }
 
+part proofs/reset
+
 pub const most_resets = 20
 
 // Centimeters back along the line.
@@ -64,6 +66,16 @@ pub spec fn inland_on(resets: [Reset], date: Date) -> Int {
 
 pub spec fn higher_on(resets: [Reset], date: Date) -> Int {
   resets.sum(it => if it.date <= date and it.tie is some(tie) { Int(tie.higher) } else { 0 })
+}
+
+// Whether both lists take a marker just as far from one date to the other, or both lose track of
+// it.
+pub spec fn agree_between(mine: [Reset], theirs: [Reset], one: Date, other: Date) -> Bool {
+  are_tied(mine, one, other) == are_tied(theirs, one, other)
+    and inland_on(mine, other) - inland_on(mine, one)
+      == inland_on(theirs, other) - inland_on(theirs, one)
+    and higher_on(mine, other) - higher_on(mine, one)
+      == higher_on(theirs, other) - higher_on(theirs, one)
 }
 
 // The reset that set the marker in use on a date, or none if that's the line's first.

@@ -12,6 +12,20 @@ pub fn resets_after(
   entered: Reset,
   changed: (Text, Date)?,
 ) -> Map<Text, Resets> {
+  claim if succeeds { (result.get(line) else []).has(entered) }
+  claim if succeeds {
+    every name: Text {
+      every one: Date {
+        every other: Date {
+          if (one < entered.date) == (other < entered.date)
+              and (changed is not some((_, date)) or (one < date) == (other < date)) {
+            reset.agree_between(result.get(name) else [], islet.resets_of(name), one, other)
+          }
+        }
+      }
+    }
+  }
+
   if not islet.lines.any(it => it.name == line) { fail mistake("Choose a line.") }
 
   var trial = Islet { name: islet.name, lines: islet.lines, resets: islet.resets }

@@ -43,3 +43,37 @@ proof fn part_is_not_negative(sector: Sector, amount: Amount, stretch: Stretch) 
   require amount >= 0
   claim sector.part(amount, stretch) >= 0
 }
+
+spec fn are_alike(one: SectionChange?, other: SectionChange?) -> Bool {
+  one?.width == other?.width and one?.area == other?.area and one?.is_short == other?.is_short
+}
+
+// The other resets move both surveys' readings by the same amount.
+proof fn other_resets_change_no_line(
+  islet: Islet,
+  edited: Islet,
+  before: Survey,
+  after: Survey,
+  line: Str,
+) {
+  require reset.agree_between(
+    edited.resets_of(line),
+    islet.resets_of(line),
+    before.date,
+    after.date,
+  )
+  claim if line_change(islet, before, after, line) returns was
+      and line_change(edited, before, after, line) returns now {
+    are_alike(now, was)
+  }
+
+  (mine, theirs) = (edited.resets_of(line), islet.resets_of(line))
+  profile.the_marker_makes_no_difference(
+    corrected(islet, before, line),
+    corrected(islet, after, line),
+    corrected(edited, before, line),
+    corrected(edited, after, line),
+    reset.inland_on(mine, before.date) - reset.inland_on(theirs, before.date),
+    reset.higher_on(mine, before.date) - reset.higher_on(theirs, before.date),
+  )
+}
