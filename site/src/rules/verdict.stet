@@ -691,6 +691,7 @@ pub proof fn no_return_is_missed(islet: Islet, from: Survey, to: Survey, stretch
       }
     }
 
+    // A recovery's return runs from a check's end to the survey that carries it on.
     prove every check in judgment.checks {
       every last in judgment.follow_ups {
         if last.from == check.from {
