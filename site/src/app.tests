@@ -11,6 +11,8 @@ test "the guide's example is a file that the page can open" {
   tab.add_file("Example.csv", "text/csv", example.bytes)
   tab.drop_files(css("main"), ["Example.csv"])
   expect tab.is_visible("Example: 345 m round, 3 lines, 1 survey")
+  tab.click("Open line North")
+  expect tab.is_visible("1 Jun 2026: 10 m inland, 0.2 m higher")
 }
 
 test "the guide says that a swing or a recovery needs a return" {
@@ -19,7 +21,7 @@ test "the guide says that a swing or a recovery needs a return" {
   expect tab.has_text(css(".guide"), "A swing or a recovery needs a return")
 }
 
-test "the guide gives the rules for recoveries, short lines, renaming and dates" {
+test "the guide gives the rules for recoveries, short lines, renaming, dates and resets" {
   tab = open_tab("/")
   tab.click("How it works")
   rules = [
@@ -28,6 +30,8 @@ test "the guide gives the rules for recoveries, short lines, renaming and dates"
     "may still be down",
     "mend a name",
     "after today",
+    "taken off each distance",
+    "the reset is untied",
   ]
   expect rules.filter(it => not tab.has_text(css(".guide"), it)) == []
 }

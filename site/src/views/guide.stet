@@ -3,14 +3,16 @@ import icons { Icon }
 import widgets/dialog
 import ../rules/comparison
 import ../rules/profile
+import ../rules/reset
 
 const example_file = """
-  line,to_next_m,bearing,date,distance_m,height_m
-  North,120,0,,,
-  East,95,110,,,
-  West,130,250,,,
-  North,,,2026-02-17,0,2.95
-  North,,,2026-02-17,4.5,2.61
+  line,to_next_m,bearing,date,distance_m,height_m,inland_m,higher_m
+  North,120,0,,,,,
+  East,95,110,,,,,
+  West,130,250,,,,,
+  North,,,2026-02-17,0,2.95,,
+  North,,,2026-02-17,4.5,2.61,,
+  North,,,2026-06-01,,,10,0.2
   """
 
 pub view Guide() {
@@ -26,6 +28,7 @@ pub view Guide() {
         </button>
       </header>
       <Method/>
+      <LostMarkers/>
       <Controls/>
     </dialog.Sheet>
   }
@@ -44,6 +47,9 @@ view Method() {
   </p>
   <p>
     "A line is short when your two surveys share some of it, but under {profile.ample_width / 100} m, and under half of the ground that the longer of them measured. Its volume still counts, and the totals name it. A stretch is “Too little measured” unless at least half of its length is in compared sectors with no short line. But short lines never hide a lasting retreat."
+  </p>
+  <p>
+    "The rows share one scale, which is given under them. It fits the largest change at any line, and is never so fine that survey error would fill more than a fifth of a row’s upper or lower half."
   </p>
   <h3>"Shifted, or gone?"</h3>
   <p>
@@ -64,6 +70,19 @@ view Method() {
   </p>
 }
 
+view LostMarkers() {
+  <h3>"A marker that’s lost and set again"</h3>
+  <p>
+    "Record it as a reset, from the Islet menu or the line’s cross section. A reset applies to that line’s surveys on or after its date, and gives two numbers, relative to the marker before it. Inland is meters back along the line, from −100 to 100, and is taken off each distance. Higher is meters from −5 to 5, and is added to each height, so give 0 if your heights are already on the datum. Resets add up in date order, and a line may have {reset.most_resets}, each on its own date."
+  </p>
+  <p>
+    "Every figure, verdict and drawing uses the corrected readings. The readings form and the download keep them as you typed them. A cross section measures from the marker in use on your second date. The totals name the lines that were reset between your dates, and a diamond on the strip marks the first survey that each reset applies to."
+  </p>
+  <p>
+    "If the old marker went before you could measure from it, the reset is untied. Surveys on opposite sides of it share no ground on that line, as if it were missed, and a cross section leaves out those that aren’t tied to its marker. Surveys on the same side compare as usual."
+  </p>
+}
+
 view Controls() {
   <h3>"Getting around"</h3>
   <ul>
@@ -75,10 +94,13 @@ view Controls() {
   </ul>
   <h3>"Your own surveys"</h3>
   <p>
-    "Choose Islet, then Start a new islet, or open a CSV file like this one. A file with no markers adds its readings to the islet that’s open. The page asks before it takes a date that’s after today. Everything stays in this browser, so download a copy to keep."
+    "Choose Islet, then Start a new islet, or open a CSV file like this one. A file with no markers adds its readings and resets to the islet that’s open. The page asks before it takes a date that’s after today. Everything stays in this browser, so download a copy to keep."
   </p>
   <pre>{example_file}</pre>
   <p>
-    "When you edit the markers, readings go by their line’s name. To mend a name and keep its readings, give its row a name that isn’t in use, and don’t add or remove rows. The form first says which lines would be renamed, and whose readings would be removed or moved along the shore."
+    "Its last row is a reset, with a date, inland_m and higher_m. That row can’t also be a reading. For an untied reset, put “unknown” in both of those columns. The page asks before a file replaces a different reset, and a file with a bad one changes nothing."
+  </p>
+  <p>
+    "When you edit the markers, readings and resets go by their line’s name. To mend a name and keep them, give its row a name that isn’t in use, and don’t add or remove rows. The form first says which lines would be renamed, and whose readings would be removed or moved along the shore. A line that’s removed takes its resets with it."
   </p>
 }
