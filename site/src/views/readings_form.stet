@@ -25,6 +25,7 @@ var loaded = ""
 live survey = records.islet.surveys.first_where(it => it.date == @date)
 live saved = @survey?.profile(@line) else Profile { readings: [] }
 live resets = records.islet.resets_of(@line)
+live added_height = if @date is some(day) { reset.offset_on(@resets, day).higher } else { 0 }
 live has_typing = @text != @loaded and not @text.is_blank()
 
 pub fn open(day: Date?, name: Str) {
@@ -169,12 +170,11 @@ pub view ReadingsForm() {
 view MarkerNote() {
   day = @date else return
   latest = reset.latest_on(@resets, day) else return
-  higher = reset.offset_on(@resets, day).higher
 
   <p class="marker-note">
     "{@line}’s marker was set on {words.date(latest.date)}. Type the readings as they were taken from it."
-    if higher != 0 {
-      " The preview puts them on the datum, {words.meters(higher.abs(), 1000)} m {if higher < 0 { "lower" } else { "higher" }}."
+    if @added_height != 0 {
+      " The page makes them {words.meters(@added_height.abs(), 1000)} m {if @added_height < 0 { "lower" } else { "higher" }}, as the preview shows."
     }
   </p>
 }
@@ -208,7 +208,13 @@ view Preview() {
       <p class="caption">"The dashed line is from {words.date(it.date)}."</p>
     }
     <p class="caption">
-      "Put one reading on each row: meters out from the marker, then meters above the datum that every survey uses. Ground between readings more than 10 m apart counts as unmeasured. If a survey took several days, give all its lines the first day’s date."
+      "Put one reading on each row: meters out from the marker, then "
+      if @added_height == 0 {
+        "meters above the datum that every survey uses"
+      } else {
+        "the height as you took it, in meters"
+      }
+      ". Ground between readings more than 10 m apart counts as unmeasured. If a survey took several days, give all its lines the first day’s date."
     </p>
     if not @saved.readings.is_empty() and not @typed.readings.is_empty() and @typed != @saved {
       <p class="warning">

@@ -189,8 +189,11 @@ test "the form keeps readings as typed, and previews them from their own marker"
   begin(tab, "2021-02-12", "B")
   expect tab.value(field).starts_with("0 3.4\n")
   expect tab.texts(css(".marker-note")) == [
-    "B’s marker was set on 1 Jan 2021. Type the readings as they were taken from it. The preview puts them on the datum, 0.4 m lower.",
+    "B’s marker was set on 1 Jan 2021. Type the readings as they were taken from it. The page makes them 0.4 m lower, as the preview shows.",
   ]
+
+  // Someone who put these heights on the datum too would have them corrected twice.
+  expect not tab.has_text(css(".preview"), "above the datum")
 
   // Both begin at the top of the plot, which has 50 m across from x = 64 to 736.
   expect (tab.attribute(css(".preview .dashed .surface"), "d") else "").starts_with("M198.4,12 ")
@@ -199,7 +202,7 @@ test "the form keeps readings as typed, and previews them from their own marker"
   )
 
   tab.type("Date", "2020-12-31")
-  expect tab.count(css(".marker-note")) == 0
+  expect tab.count(css(".marker-note")) == 0 and tab.has_text(css(".preview"), "above the datum")
 }
 
 test "the preview shows only a survey that's tied to the form's marker" {
