@@ -164,7 +164,7 @@ test "the rows have a scale, which their key gives, and on which a slight change
   (rise, scale, pixels) = each((1, 6, 0.1), (30, 6, 2.6), (500, 20, 13.0))
   tab = open_with(sloping_islet([[3000, 3000, 3000], List.filled(3, 3000 + rise)]))
   expect tab.texts(css(".legend .scale"))
-    == ["{scale} m² of cross section, or {(scale * 100).with_commas()} m³ in 100 m"]
+    == ["Half a row is {scale} m² of cross section, or {(scale * 100).with_commas()} m³ in 100 m"]
   expect tab.bounding_box(css(".legend .scale span")).height == 13.0
   expect tab.bounding_box(row_path(2, "gain")).height.is_near(pixels, 0.05)
 }

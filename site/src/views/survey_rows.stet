@@ -128,7 +128,7 @@ pub view RowsKey() {
     <li class="cut">"Beach cut back"</li>
     <li class="scale">
       <span style.height="{ribbon.tallest}px"></span>
-      "{@full_scale.with_commas()} m² of cross section, or {(@full_scale * 100).with_commas()} m³ in 100 m"
+      "Half a row is {@full_scale.with_commas()} m² of cross section, or {(@full_scale * 100).with_commas()} m³ in 100 m"
     </li>
     <li class="seam">"The seam, where the strip joins up"</li>
     if @marks.size > 0 {
