@@ -125,3 +125,21 @@ test "a large record opens, and is totaled exactly" {
   tab.press_in("End of the stretch", "left")
   expect tab.texts(css(".net")) == ["+54,054 m³"]
 }
+
+test "a large record is totaled exactly with as many resets as it may have" {
+  set_time_limit(120s)
+  var resets = "line,date,inland_m,higher_m\n"
+  for line in 0..100 {
+    for half in 0..20 {
+      resets += "P{line},{2016 + half / 2}-0{1 + 6 * (half % 2)}-01,0,-0.01\n"
+    }
+  }
+
+  tab = open_tab("/")
+  tab.add_file("Large.csv", "text/csv", large_file().bytes)
+  tab.add_file("Resets.csv", "text/csv", resets.bytes)
+  for name in ["Large.csv", "Resets.csv"] { tab.drop_files(css("main"), [name]) }
+
+  // 19 of each line's resets are after the first survey, and leave 20 of its 39 cm.
+  expect becomes_true(60s, () => tab.texts(css(".net")) == ["+28,000 m³"])
+}
