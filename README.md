@@ -14,7 +14,7 @@ The page opens on a made-up islet. Nothing in it is a real measurement.
 - **Click a line's name** to open it as a cross section.
 - **For your own surveys,** choose *Islet*, *Start a new islet*, and then *Enter readings*. Or open a CSV file, whose columns are shown in *How it works*. The browser keeps one islet, and *Download as CSV* makes a copy.
 
-The page asks before it drops anything that was typed, and warns if saving a form would replace another tab's work. It also asks before it saves readings, or opens a file, with a date after today by the device's clock, and names the latest such date. If the browser refuses to store a change, the page says so until one is stored, and asks before it's left.
+The page asks before it drops anything that was typed, and warns if saving a form would replace another tab's work. It also asks before it saves readings or a reset, or opens a file, with a date after today by the device's clock, and names the latest such date. If the browser refuses to store a change, the page says so until one is stored, and asks before it's left.
 
 ## When a marker is lost and set again
 
@@ -35,12 +35,14 @@ The proofs are about the code in site/src/rules, for calls that return. They beg
 
 **Surveys are compared only over ground that both measured.**
 - Proved: the pieces of a line that are compared are exactly the ground that both surveys measured, with none counted twice. A section's change is the area between the two surveys' beaches on those pieces, and nothing else. So a beach that's nowhere lower on that ground shows no loss, whatever lies outside it. A height between two readings is kept to the millimeter, and comes from both of them, even if the other survey stopped short of one.
-- Proved: each line's change is from the first survey's readings of that line to the second's. A sector is left out, and has no volume, just when one of its two lines has no shared ground. Otherwise its volume is the mean of those lines' changes times its width, to the nearest cubic meter.
+- Proved: each line's change is from the first survey's corrected readings of that line to the second's. A sector is left out, and has no volume, just when one of its two lines has no shared ground. Otherwise its volume is the mean of those lines' changes times its width, to the nearest cubic meter.
 
 **Setting a marker again makes no sand come or go.**
-- The same ground gives exactly the same volumes, margins and verdicts, whichever tied marker it was read from.
-- No line is ever compared across an untied reset.
-- Adding, changing or removing a reset never alters a typed reading, or a volume between two surveys on the same side of it.
+- Proved: a survey is corrected by the sum of its line's tied resets up to its date. The same ground gives exactly the same comparison of two surveys, and so the same volumes and margins, whichever tied marker it was read from.
+- Proved: a line has no change across an untied reset, and the sectors on both sides of it are left out.
+- Proved: adding, changing or removing a reset never alters a typed reading, or a sector's volume between two surveys on the same side of it. If its date is changed, that's the same side of both dates.
+- Proved: the totals are given just the lines that were reset between the dates, of the sectors that the stretch touches.
+- Only tested, on drawn beaches and markers: that the verdicts are the same too, and that no figure or verdict depends on where an untied marker was set. The resets in a file, and what the cross section and the preview draw, are also only tested.
 
 **Short lines alone give no comfort.** A line is *short* when the chosen surveys share some of it, but under 20 m, and under half of the ground that the longer of the two measured. Its volume, margin and pairing are as any other line's.
 - Proved: a line is short just by that rule, and the totals are given just the short lines of the sectors that the stretch touches.
@@ -78,15 +80,16 @@ The proofs are about the code in site/src/rules, for calls that return. They beg
 
 **Editing the markers never drops or moves a reading without saying so first.** If an edit keeps the number of rows, a row whose old name is gone, and whose new name wasn't in use, is renamed and keeps its readings. Otherwise readings go by their line's name.
 - Proved: after an edit, each line's readings are still in their survey, at the same distance from the first marker, unless that line is listed as dropped or as moved. A line that's only listed as moved keeps its readings.
+- Proved: a line's resets stay with its readings, unless they're listed as removed.
 - Only tested: which rows are renamed, that no line is listed needlessly, and that the form shows the lists.
 
-**Checked as it runs,** where it isn't proved: a line's readings are in order of distance, the surveys are in order of date, the lines' names differ, and each number is within its limits. A saved islet that breaks one of these is set aside.
+**Checked as it runs,** where it isn't proved: a line's readings are in order of distance, the surveys are in order of date, so are a line's 20 resets at most, the lines' names differ, and each number is within its limits. A saved islet that breaks one of these is set aside.
 
 Everything that's drawn, typed, saved or read from a file is only tested, and so are the question about dates and passing the right values between the rules and the views. Other edits to the record are tested against a plain model. The page tests read figures and drawings back from small islets that can be worked by hand. They can't see colors, so the verdicts' colors are only checked in the style sheets.
 
 ## Choices and limits
 
-- Ground between two readings more than 10 m apart counts as unmeasured. Heights are above one fixed datum.
+- Ground between two readings more than 10 m apart counts as unmeasured. Corrected heights are above one fixed datum, and the cross section and the preview both draw them so.
 - A sector's volume is the mean of the changes in its two end sections, times the shore between them. It's rounded once, and then spread evenly along the sector.
 - The margin is 3 cm of height over the ground compared, and a cubic meter of rounding for each sector that a cursor cuts. It doesn't allow for what happens between lines. Arrows to or from a change within the margin aren't drawn, though that sand is counted.
 - The seasons are November to April and May to October. Two surveys match if they're also within a calendar month of the same time of year. So January and the next December match, while December and the next January don't.
@@ -94,12 +97,13 @@ Everything that's drawn, typed, saved or read from a file is only tested, and so
 - A stretch that's level as a whole is a swing if its sectors are all swings or steady, and some are swings. If it would be one but for a sector's missing return, it's “Too early to say”, and not “Steady”. With any other part, even one that's too little measured, it's “Steady”. That card says how many meters the band gives as in lasting retreat, and how many as “Too early to say” or “Seasons disagree”, which may still be down.
 - Pairing goes nearest and largest first, though another pairing might explain more. Sectors of −100, +110, −110 and +100 m³, whose ends are out of each other's reach, show 100 as having left. Exact ties go by the lines' names, so renaming a line can change which of two equal sectors is paired, though never a net volume or a verdict.
 - Pairing is bookkeeping, and doesn't show that the same grains moved. “Left the shore” means that it left the measured beach, which includes going past the end of a line.
-- Names on the strip and the map are kept apart, and a name that's shortened keeps what tells it from the others. The ledger gives names in full.
-- The rows share one scale, which their key gives.
+- A reset is marked on the first row that has readings of its line, and isn't marked until there is one. An untied reset adds nothing to the sums, so heights after it are right only against each other, unless they were typed on the datum.
+- The strip shortens a name that has no room, and the map one of over six letters, to the words and numbers that tell it from the others. So “Fogafale 12” is “…12” among other Fogafales. A name that would still cover another is left off the map, and shows on the strip only when it's pointed at or has the focus. The ledger gives names in full.
+- The rows share one scale, which their key gives. Half a row is the largest change at any line, or 15 cm over the widest ground compared if that's more, rounded up to a whole m².
 - A narrow “Too little measured” run on the band reads “Too little”, or “No data” if none of it was compared.
 - A survey is one date. An islet has 3 to 100 lines, and a year is from 1900 to 2200.
-- Readings may be added to the sample. Its download opens again without the “Made-up data” badge.
-- A browser that crashes may lose the last minute's saves, and Undo doesn't outlast a reload. A saved islet that can't be read stays set aside, and the page can't bring it back.
+- Readings and resets may be added to the sample. Its download opens again without the “Made-up data” badge.
+- A browser that crashes may lose the last minute's saves, and Undo doesn't outlast a reload. A tab that still has the page from before resets ignores them, and drops them if it saves. A saved islet that can't be read stays set aside, and the page can't bring it back.
 - A typed number can't have a comma in it. A row that's separated only by bare commas is cut at each one, so `North,1,200` is 1 m on a bearing of 200.
 - A file may have up to 210,000 readings, which is more than a browser stores. If it sets out markers, every line that it names needs a `to_next_m`.
 
