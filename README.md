@@ -97,7 +97,7 @@ Everything that's drawn, typed, saved or read from a file is only tested, and so
 - A stretch that's level as a whole is a swing if its sectors are all swings or steady, and some are swings. If it would be one but for a sector's missing return, it's “Too early to say”, and not “Steady”. With any other part, even one that's too little measured, it's “Steady”. That card says how many meters the band gives as in lasting retreat, and how many as “Too early to say” or “Seasons disagree”, which may still be down.
 - Pairing goes nearest and largest first, though another pairing might explain more. Sectors of −100, +110, −110 and +100 m³, whose ends are out of each other's reach, show 100 as having left. Exact ties go by the lines' names, so renaming a line can change which of two equal sectors is paired, though never a net volume or a verdict.
 - Pairing is bookkeeping, and doesn't show that the same grains moved. “Left the shore” means that it left the measured beach, which includes going past the end of a line.
-- A reset is marked on the first row that has readings of its line, and isn't marked until there is one. An untied reset adds nothing to the sums, so heights after it are right only against each other, unless they were typed on the datum.
+- A reset is marked on the first row, from its date on, that has readings of its line, and isn't marked until there is one. An untied reset adds nothing to the sums, so heights after it are right only against each other, unless they were typed on the datum.
 - The strip shortens a name that has no room, and the map one of over six letters, to the words and numbers that tell it from the others. So “Fogafale 12” is “…12” among other Fogafales. A name that would still cover another is left off the map, and shows on the strip only when it's pointed at or has the focus. The ledger gives names in full.
 - The rows share one scale, which their key gives. Half a row is the largest change at any line, or 15 cm over the widest ground compared if that's more, rounded up to a whole m².
 - A narrow “Too little measured” run on the band reads “Too little”, or “No data” if none of it was compared.
