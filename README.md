@@ -29,6 +29,21 @@ Every figure, verdict and drawing uses the corrected readings. The readings form
 - **Showing.** The totals name each line that was reset between the chosen dates, in the sectors that the stretch touches, and say which are untied. The strip marks each reset at the first row that it applies to. A cross section lists the line's resets, measures from the marker in use on the second date, and says which surveys it leaves out for not being tied to that marker. The readings form says when its date's marker was set, and its preview measures from that marker, over a survey that's tied to it.
 - **Files.** A reset is a row with `line`, `date`, `inland_m` and `higher_m`, the last two both `unknown` if it's untied. That row can't also be a reading. A file with no markers adds its resets to the open islet, and asks before it replaces a different one for that line and date. A file with a bad reset, or two that differ for one line and date, changes nothing.
 
+## How far the beach has moved
+
+The *tide mark* is one height on the datum, for every line, from −20 to 20 m, kept to the millimeter. It starts at 2 m. Change it in any cross section, which draws it as a level line. An entry is taken at Enter or on leaving the field, and Escape cancels it. A bad one is refused with the reason, and the last good one stands. The browser remembers the mark. It isn't in the download, and isn't an Undo step.
+
+A survey's *edge* on a line is where its beach, going seaward, drops below the tide mark, taking the slope between readings as straight. A beach that's just at the mark isn't below it. If it drops below more than once, the edge is the place farthest out. A line's *move* is how far its edge went from the first chosen date to the second, to the nearest tenth of a meter, with halves away from zero.
+
+- **The cross section** marks both edges, and says how far the edge moved inland or seaward, or else why there's no figure.
+- **The totals** name the line whose edge went farthest inland, among the lines of the sectors that the stretch touches. Moves that read the same go to the line that's first in the list of markers. If there are figures and none is inland, they say so. They also count those lines that have no figure.
+
+A line has no figure if either survey missed it or never drops below the mark, or if an untied reset lies between the two. Nor has it one in these four cases, where a figure would break a rule below or mislead. **The owner should confirm the last two.**
+1. The farthest drop is between readings more than 10 m apart, where the ground counts as unmeasured.
+2. An edge isn't on ground that both surveys measured. Otherwise a bar that only one of them reached would read as a move.
+3. Both surveys are after an untied reset. Its height is unknown, so the tide mark can't be placed on their beaches. The page can't tell if their heights were typed on the datum anyway.
+4. The survey with the inner edge is back at or above the mark at the other's edge, and stays so to its last reading. Its beach must drop again beyond the end of the line, so a beach that had only built out would read as having gone inland.
+
 ## The rules that it keeps
 
 The proofs are about the code in site/src/rules, for calls that return. They begin at the islet's record and end at the figures and verdicts that the views are given.
