@@ -10,6 +10,11 @@ pub fn profile_of(points: [(Int, Int)]) -> Profile {
   Profile { readings: points.map(((meters, height)) => Reading { distance: meters * 100, height }) }
 }
 
+// A profile that's read at 0, 10, 20 m and so on, with these heights in millimeters.
+pub fn every_ten_meters(heights: [Int]) -> Profile {
+  profile_of(List.filled_by(heights.size, i => (i * 10, heights[i])))
+}
+
 // An islet with no surveys, whose lines are named A, B, C and so on.
 pub fn islet_of(spacings: [Int]) -> Islet {
   lines =

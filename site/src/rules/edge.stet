@@ -1,0 +1,67 @@
+// Where a beach drops below the tide mark, and how far that place moved between two surveys.
+import ./profile { Profile, Reading, TypedHeight }
+
+// Millimeters above the datum.
+pub type TideMark = TypedHeight
+
+// A distance from the marker, of `parts / per_centimeter` centimeters. An edge seldom falls on a
+// whole one, and rounding it could put a move on the wrong side of a half.
+pub data Place { parts: Int, per_centimeter: Int } where per_centimeter > 0
+
+// Why a survey has no edge on a line.
+pub type Lack = missed | all_below | no_drop | drops_in_gap
+
+pub type Edge = at(Place) | lacking(Lack)
+
+pub fn Edge.place(self) -> Place? {
+  if self is :at(place) { place } else { none }
+}
+
+// Whether the beach goes below the mark on its way to this reading from the one before.
+spec fn drops_before(beach: Profile, next: Int, mark: Int) -> Bool {
+  beach.readings[next].height < mark and not beach.readings[next - 1].height < mark
+}
+
+spec fn last_drops_before(beach: Profile, next: Int, mark: Int) -> Bool {
+  drops_before(beach, next, mark)
+    and every later in next + 1..beach.readings.size { not drops_before(beach, later, mark) }
+}
+
+// Whether the straight line from one reading to the other is exactly at the mark at this place.
+spec fn Place.is_crossing(self, near: Reading, far: Reading, mark: Int) -> Bool {
+  along = @parts - near.distance * @per_centimeter
+  run = (far.distance - near.distance) * @per_centimeter
+  0 <= along < run and (far.height - near.height) * along == (mark - near.height) * run
+}
+
+pub fn edge_of(beach: Profile, mark: TideMark) -> Edge {
+  spec readings = beach.readings
+
+  // There's an edge just when the farthest drop is on measured ground, and that's where it is.
+  claim (result is :at(_)) == any next in 1..readings.size {
+    last_drops_before(beach, next, mark)
+      and readings[next].distance - readings[next - 1].distance <= 1000
+  }
+
+  claim if result is :at(place) {
+    any next in 1..readings.size {
+      last_drops_before(beach, next, mark)
+        and place.is_crossing(readings[next - 1], readings[next], mark)
+    }
+  }
+
+  for next in reverse 1..beach.readings.size {
+    (near, far) = (beach.readings[next - 1], beach.readings[next])
+    if not far.height < mark <= near.height { continue }
+
+    (run, fall) = (far.distance - near.distance, near.height - far.height)
+    if run > profile.longest_step { return :lacking(:drops_in_gap) }
+    return :at(Place {
+      parts: near.distance * fall + run * (near.height - mark),
+      per_centimeter: fall,
+    })
+  }
+
+  if beach.readings.is_empty() { return :lacking(:missed) }
+  :lacking(if beach.readings.all(it => it.height < mark) { :all_below } else { :no_drop })
+}
