@@ -124,7 +124,7 @@ fn line_change(islet: Islet, before: Survey, after: Survey, line: Str) -> Sectio
 fn is_short(line: SectionChange?) -> Bool { line is some(change) and change.is_short }
 
 // Halves go away from zero, so that a loss and the same gain cancel.
-fn divide_rounded(amount: Int, by: Int) -> Int {
+pub fn divide_rounded(amount: Int, by: Int) -> Int {
   require by > 0
 
   if amount < 0 { (amount - by / 2) / by } else { (amount + by / 2) / by }

@@ -1,5 +1,5 @@
-// Where a beach drops below the tide mark, and how far that place moved between two surveys.
-import ./profile { Profile, Reading, TypedHeight }
+// Where a survey's beach drops below the tide mark.
+import ./profile { Distance, Profile, Reading, TypedHeight }
 
 // Millimeters above the datum.
 pub type TideMark = TypedHeight
@@ -7,6 +7,10 @@ pub type TideMark = TypedHeight
 // A distance from the marker, of `parts / per_centimeter` centimeters. An edge seldom falls on a
 // whole one, and rounding it could put a move on the wrong side of a half.
 pub data Place { parts: Int, per_centimeter: Int } where per_centimeter > 0
+
+pub fn Place.is_within(self, from: Distance, to: Distance) -> Bool {
+  from * @per_centimeter <= @parts <= to * @per_centimeter
+}
 
 // Why a survey has no edge on a line.
 pub type Lack = missed | all_below | no_drop | drops_in_gap
@@ -64,4 +68,19 @@ pub fn edge_of(beach: Profile, mark: TideMark) -> Edge {
 
   if beach.readings.is_empty() { return :lacking(:missed) }
   :lacking(if beach.readings.all(it => it.height < mark) { :all_below } else { :no_drop })
+}
+
+// Whether the survey measured this place, and found the beach below the mark there.
+pub fn is_below_at(beach: Profile, place: Place, mark: TideMark) -> Bool {
+  for next in 1..beach.readings.size {
+    (near, far) = (beach.readings[next - 1], beach.readings[next])
+    if far.distance - near.distance > profile.longest_step { continue }
+    if not place.is_within(near.distance, far.distance) { continue }
+
+    past = place.parts - near.distance * place.per_centimeter
+    short = far.distance * place.per_centimeter - place.parts
+    if (near.height - mark) * short + (far.height - mark) * past < 0 { return true }
+  }
+
+  false
 }

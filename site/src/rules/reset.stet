@@ -43,6 +43,11 @@ pub fn are_tied(resets: [Reset], one: Date, other: Date) -> Bool {
   not resets.any(it => it.tie is none and it.lies_between(one, other))
 }
 
+// Whether the height of the marker in use on a date is known, which it isn't after an untied reset.
+pub fn is_on_datum(resets: [Reset], date: Date) -> Bool {
+  not resets.any(it => it.tie is none and it.applies_on(date))
+}
+
 // Where the marker in use on a date is, from the line's first. An untied reset adds nothing, so two
 // offsets can only be set against each other if their dates are tied.
 pub fn offset_on(resets: Resets, date: Date) -> Offset {

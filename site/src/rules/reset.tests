@@ -6,6 +6,7 @@ import ./helpers {
   with_b_reset,
 }
 import ./islet { Islet }
+import ./movement
 import ./profile { Reading }
 import ./runs
 import ./stretch { Stretch }
@@ -166,7 +167,8 @@ fn as_typed(beaches: [[Beach; 3]; 5], settings: [Setting]) -> Islet {
   islet
 }
 
-// Every volume, margin and verdict that the page could give for the whole shore, or a sector.
+// Every volume, margin and verdict that the page could give for the whole shore, or a sector, and
+// each line's move at a tide mark of 2 m.
 fn all_found(islet: Islet) -> List<Text> {
   var lines = List<Text>()
   for to, later in islet.surveys {
@@ -177,6 +179,11 @@ fn all_found(islet: Islet) -> List<Text> {
         lines.push(
           "{chosen.volume(it)} ±{chosen.margin(it)} {runs.judge_with_parts(evidence, band, it)}"
         )
+      }
+
+      for it in islet.lines {
+        move = movement.line_movement(islet, earlier, later, it.name, 2000).move
+        lines.push(move.tenths().map(tenths => "{tenths}") else "no figure")
       }
     }
   }
