@@ -10,6 +10,7 @@
   --rule: light-dark(#e4dcc9, #2a3b42);
   --shallows: light-dark(#dff1f1, #16343e);
   --sea: light-dark(#1b7f9c, #49b4d4);
+  --tide: light-dark(#2f55c4, #93b0ff);
   --sand: light-dark(#f5e9cc, #383626);
   --new-sand: light-dark(#d9a441, #d9ac58);
   --westerly: light-dark(#6a55b8, #b2a3f2);

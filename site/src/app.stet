@@ -4,6 +4,7 @@ import widgets/dialog
 import widgets/toasts
 import widgets/tooltips
 import ./records
+import ./tide
 import ./views/cross_section { CrossSection }
 import ./views/files
 import ./views/islet_map { IsletMap }
@@ -29,6 +30,11 @@ view Page() {
       if records.has_save_failed {
         <p class="alert danger">
           "Your latest changes aren’t saved in this browser, and go when this tab closes. To keep them, choose Islet, then Download as CSV."
+        </p>
+      }
+      if tide.has_save_failed {
+        <p class="alert warning">
+          "The tide mark isn’t saved in this browser, and goes when this tab closes."
         </p>
       }
       <Findings/>

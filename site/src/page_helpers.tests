@@ -77,6 +77,12 @@ pub fn whole_shore(tab: BrowserTab) -> Text {
   tab.texts(css(".net, .margin, .verdict h2")).join(", ")
 }
 
+// Enters a tide mark in the cross section that's open.
+pub fn set_tide_mark(tab: BrowserTab, text: Str) {
+  tab.type("Tide mark, m", text)
+  tab.press_in("Tide mark, m", "enter")
+}
+
 // Takes hold of something and moves it along the shore, without letting go.
 pub fn drag_by(tab: BrowserTab, target: Str, meters: F64) {
   tab.point_at(target, 10.0, 10.0)

@@ -40,6 +40,8 @@ pub table fate_name(fate: Fate) -> Str {
 // Writes a length that's kept in smaller units as meters, with no more decimals than it needs.
 pub fn meters(length: Int, units_per_meter: Int) -> Text { "{F64(length) / F64(units_per_meter)}" }
 
+pub fn height(millimeters: Int) -> Text { meters(millimeters, 1000).replace("-", "−") }
+
 // As in "1 Jan 2021: 10 m inland, −0.3 m higher".
 pub fn reset(it: Reset) -> Text {
   tie = it.tie else return "{date(it.date)}: untied"

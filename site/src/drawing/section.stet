@@ -8,12 +8,15 @@ pub const height = 330.0
 
 pub data Plot { across: Axis, up: Axis }
 
-// The axes fit all of a line's profiles, so they stay still when the dates change.
-pub fn Plot.new(profiles: [Profile]) -> Plot {
+// The axes fit all of a line's profiles, so they stay still when the dates change. They also
+// reach the height of any level line.
+pub fn Plot.new(profiles: [Profile], level: Int? = none) -> Plot {
   readings = profiles.flat_map(it => it.readings)
+  var heights = readings.map(it => Int(it.height))
+  if level is some(it) { heights.push(it) }
   Plot {
     across: Axis(readings.map(it => Int(it.distance)), 1000, 64.0, width - 24.0),
-    up: Axis(readings.map(it => Int(it.height)), 1000, height - 30.0, 12.0),
+    up: Axis(heights, 1000, height - 30.0, 12.0),
   }
 }
 
@@ -40,6 +43,10 @@ pub fn Plot.ground(self, profile: Profile) -> Text {
   })
 
   shapes.join("")
+}
+
+pub fn Plot.level(self, level: Int) -> Text {
+  paths.line([@across.from_pixel, @across.to_pixel].map(x => Point { x, y: @up.pixel(level) }))
 }
 
 pub fn Plot.changes(self, shared: [Overlap]) -> Bands {

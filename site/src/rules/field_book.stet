@@ -1,6 +1,7 @@
 // Reads and writes the readings, markers and resets that people type.
 import time { Date }
 import unicode
+import ./edge { TideMark }
 import ./islet { Bearing, Line, Lines, Name, Spacing }
 import ./profile { Profile, Reading, TypedDistance, TypedHeight }
 import ./reset { Higher, Inland, Tie }
@@ -22,9 +23,18 @@ pub fn read_reading(distance: Str, height: Str) -> Reading {
   Reading {
     distance: TypedDistance.of(read_number(distance, 100) else Int.max_value())
       else fail mistake("“{distance}” isn’t a distance from −100 to 500 m."),
-    height: TypedHeight.of(read_number(height, 1000) else Int.max_value())
-      else fail mistake("“{height}” isn’t a height from −20 to 20 m."),
+    height: read_height(height),
   }
+}
+
+fn read_height(text: Str) -> TypedHeight {
+  TypedHeight.of(read_number(text, 1000) else Int.max_value())
+    else fail mistake("“{text}” isn’t a height from −20 to 20 m.")
+}
+
+pub fn read_tide_mark(text: Str) -> TideMark {
+  if text.is_blank() { fail mistake("Give a height from −20 to 20 m.") }
+  read_height(text.trim())
 }
 
 // A year outside these is a slip of the finger.

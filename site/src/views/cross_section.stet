@@ -7,10 +7,12 @@ import ../rules/islet { Survey }
 import ../rules/profile { Profile }
 import ../rules/reset { Resets }
 import ../study
+import ../tide
 import ../words
 import ./profile_plot { Grid, Trace }
 import ./readings_form
 import ./resets_form { ResetList }
+import ./tide_field { TideField }
 
 // The line is known by its name, since others may be added or removed meanwhile.
 var open_name: Text? = none
@@ -35,8 +37,8 @@ pub view CrossSection() {
     class="section"
     aria-label="Cross section"
     on.close={@open_name = none}
-    on.keydown.left={open(line - 1)}
-    on.keydown.right={open(line + 1)}
+    on.keydown.left={if not event.in_text_field { open(line - 1) }}
+    on.keydown.right={if not event.in_text_field { open(line + 1) }}
   >
     <header>
       <h2>"Line {name}"</h2>
@@ -71,7 +73,7 @@ view Section(name: Str, resets: Resets) {
   live before = drawn(study.from, name, resets)
   live after = drawn(study.to, name, resets)
   live is_tied = reset.are_tied(resets, study.from.date, study.to.date)
-  live plot = Plot(@profiles)
+  live plot = Plot(@profiles, level: tide.mark)
   live shared = profile.shared_ground(@before, @after)
   live changes = @plot.changes(@shared)
 
@@ -93,6 +95,7 @@ view Section(name: Str, resets: Resets) {
     <path class="gain" d={@changes.above}/>
     <path class="loss" d={@changes.below}/>
     for i, other in @profiles key i { <path class="other" d={@plot.surface(other)}/> }
+    <path class="tide" d={@plot.level(tide.mark)}/>
     <g class="before"><Trace plot={@plot} profile={@before} is_dashed={true}/></g>
     <g class="after"><Trace plot={@plot} profile={@after}/></g>
   </svg>
@@ -103,7 +106,9 @@ view Section(name: Str, resets: Resets) {
     <li class="loss">"Lost"</li>
     <li class="gain">"Gained"</li>
     <li class="left-out">"Not measured by both"</li>
+    <li class="tide">"Tide mark, {words.height(tide.mark)} m"</li>
   </ul>
+  <TideField/>
   if not resets.is_empty() { <MarkerHistory name={name} resets={resets}/> }
 }
 
