@@ -4,10 +4,12 @@ import ./records
 import ./rules/budget { Budget }
 import ./rules/comparison { compare }
 import ./rules/islet { Survey }
+import ./rules/movement { line_movement }
 import ./rules/period { Period }
 import ./rules/runs { runs_of, worst_retreat }
 import ./rules/stretch { Stretch }
 import ./rules/verdict { Evidence, compare_in_season }
+import ./tide
 
 pub const longest_reach = 1000
 
@@ -35,6 +37,10 @@ pub live evidence = Evidence(records.islet, @from, @to)
 pub live comparison = @evidence.chosen
 pub live budget = Budget(@comparison, @reach)
 pub live runs = runs_of(@evidence)
+
+// Each line's edges and move. The totals and the cross section both read these, so they agree.
+pub live movements =
+  records.islet.lines.map(it => line_movement(records.islet, @from, @to, it.name, tide.mark))
 
 pub live whole_shore = Stretch.whole(records.islet.lap())
 

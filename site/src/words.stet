@@ -41,6 +41,13 @@ pub table fate_name(fate: Fate) -> Str {
 pub fn meters(length: Int, units_per_meter: Int) -> Text { "{F64(length) / F64(units_per_meter)}" }
 
 pub fn height(millimeters: Int) -> Text { meters(millimeters, 1000).replace("-", "−") }
+pub fn distance(centimeters: Int) -> Text { meters(centimeters, 100).replace("-", "−") }
+
+// As in "4.0 m inland".
+pub fn move(tenths_inland: Int) -> Text {
+  size = tenths_inland.abs()
+  "{size / 10}.{size % 10} m {if tenths_inland < 0 { "seaward" } else { "inland" }}"
+}
 
 // As in "1 Jan 2021: 10 m inland, −0.3 m higher".
 pub fn reset(it: Reset) -> Text {

@@ -1,4 +1,5 @@
 // Where a survey's beach drops below the tide mark.
+import ./comparison { divide_rounded }
 import ./profile { Distance, Profile, Reading, TypedHeight }
 
 // Millimeters above the datum.
@@ -7,6 +8,8 @@ pub type TideMark = TypedHeight
 // A distance from the marker, of `parts / per_centimeter` centimeters. An edge seldom falls on a
 // whole one, and rounding it could put a move on the wrong side of a half.
 pub data Place { parts: Int, per_centimeter: Int } where per_centimeter > 0
+
+pub fn Place.nearest_centimeter(self) -> Int { divide_rounded(@parts, @per_centimeter) }
 
 pub fn Place.is_within(self, from: Distance, to: Distance) -> Bool {
   from * @per_centimeter <= @parts <= to * @per_centimeter

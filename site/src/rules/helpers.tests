@@ -99,6 +99,13 @@ pub fn sloping_islet(starts_by_year: [List<Int>]) -> Islet {
   islet
 }
 
+// Three lines that start at 3 m in 2020 and 2021, but for B in 2021, which has these heights.
+pub fn islet_with_b(heights: [Int]) -> Islet {
+  var islet = sloping_islet([[3000, 3000, 3000], [3000, 3000, 3000]])
+  islet.record(day("2021-02-12"), "B", every_ten_meters(heights))
+  islet
+}
+
 // The numbers are centimeters and millimeters.
 pub fn tied(date: Str, inland: Inland, higher: Higher) -> Reset {
   Reset { date: day(date), tie: Tie { inland, higher } }

@@ -12,12 +12,10 @@ path.ground { fill: var(--sand) }
 path.gain { fill: var(--new-sand) }
 path.loss { fill: var(--sea); opacity: 0.7 }
 path.other { fill: none; stroke: var(--foreground); opacity: 0.16 }
-path.tide { stroke: var(--tide); stroke-width: 1.5 }
 
 li.before::before { height: 0; border-top: 2px dashed }
 li.after::before { height: 0; border-top: 2px solid }
 li.other::before { height: 0; border-top: 1px solid var(--untraced) }
-li.tide::before { height: 0; border-top: 2px solid var(--tide) }
 li.loss { --swatch: var(--sea) }
 li.gain { --swatch: var(--new-sand) }
 li.left-out { --swatch: var(--hatching) }

@@ -4,11 +4,13 @@ import widgets/dialog
 import ../drawing/section { Plot }
 import ../records
 import ../rules/islet { Survey }
+import ../rules/movement { Movement }
 import ../rules/profile { Profile }
 import ../rules/reset { Resets }
 import ../study
 import ../tide
 import ../words
+import ./edges { EdgeKey, EdgeMarks, MoveFinding }
 import ./profile_plot { Grid, Trace }
 import ./readings_form
 import ./resets_form { ResetList }
@@ -52,7 +54,7 @@ pub view CrossSection() {
         <Icon name={icons.x}/>
       </button>
     </header>
-    <Section name={name} resets={records.islet.resets_of(name)}/>
+    <Section name={name} resets={records.islet.resets_of(name)} movement={study.movements[line]}/>
     <footer>
       <button class="small" on.click={resets_form.open_new(name)}>"Add a reset"</button>
       for date in Set.of([study.from.date, study.to.date]) key date {
@@ -68,7 +70,7 @@ fn drawn(survey: Survey, name: Str, resets: Resets) -> Profile {
   reset.measured_from(resets, study.to.date, survey.date, survey.profile(name))
 }
 
-view Section(name: Str, resets: Resets) {
+view Section(name: Str, resets: Resets, movement: Movement) {
   live profiles = records.islet.surveys.map(survey => drawn(survey, name, resets))
   live before = drawn(study.from, name, resets)
   live after = drawn(study.to, name, resets)
@@ -84,6 +86,7 @@ view Section(name: Str, resets: Resets) {
       "An untied reset lies between these two surveys, so this line isn’t compared."
     }
   </p>
+  <MoveFinding move={movement.move}/>
   <svg
     viewBox="0 0 {section.width} {section.height}"
     role="img"
@@ -95,9 +98,9 @@ view Section(name: Str, resets: Resets) {
     <path class="gain" d={@changes.above}/>
     <path class="loss" d={@changes.below}/>
     for i, other in @profiles key i { <path class="other" d={@plot.surface(other)}/> }
-    <path class="tide" d={@plot.level(tide.mark)}/>
     <g class="before"><Trace plot={@plot} profile={@before} is_dashed={true}/></g>
     <g class="after"><Trace plot={@plot} profile={@after}/></g>
+    <EdgeMarks plot={@plot} movement={movement}/>
   </svg>
   <ul class="legend">
     if @is_tied { <li class="before">{words.date(study.from.date)}</li> }
@@ -106,8 +109,8 @@ view Section(name: Str, resets: Resets) {
     <li class="loss">"Lost"</li>
     <li class="gain">"Gained"</li>
     <li class="left-out">"Not measured by both"</li>
-    <li class="tide">"Tide mark, {words.height(tide.mark)} m"</li>
   </ul>
+  <EdgeKey movement={movement}/>
   <TideField/>
   if not resets.is_empty() { <MarkerHistory name={name} resets={resets}/> }
 }

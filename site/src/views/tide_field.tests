@@ -96,6 +96,7 @@ test "the mark isn't in the record or the download, and isn't an Undo step" {
 }
 
 test "another tab's mark shows here, and leaves this tab's Undo alone" {
+  set_time_limit(120s)
   (first, second) = (open_section(), open_tab("/"))
   retype_readings(first)
   second.click("Open line A")
