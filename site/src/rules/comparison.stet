@@ -292,12 +292,12 @@ pub fn Comparison.meters_well_measured(self, stretch: Stretch) -> Int {
 }
 
 // Whether the stretch has some of the sector on either side of the line.
-spec fn Comparison.adjoins(self, line: Int, stretch: Stretch) -> Bool {
+pub spec fn Comparison.adjoins(self, line: Int, stretch: Stretch) -> Bool {
   before = if line == 0 { @sectors.size - 1 } else { line - 1 }
   @sectors[before].overlap(stretch) > 0 or @sectors[line].overlap(stretch) > 0
 }
 
-fn Comparison.is_line_touched_by(self, line: Size, stretch: Stretch) -> Bool {
+pub fn Comparison.is_line_touched_by(self, line: Size, stretch: Stretch) -> Bool {
   before = @sectors[if line == 0 { @sectors.size - 1 } else { line - 1 }]
   before.is_touched_by(stretch) or @sectors[line].is_touched_by(stretch)
 }

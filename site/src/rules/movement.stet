@@ -1,9 +1,10 @@
 // How far a line's edge moved between two surveys.
-import ./comparison { divide_rounded }
+import ./comparison { Comparison, divide_rounded }
 import ./edge { Edge, Lack, Place, TideMark, edge_of }
 import ./islet { Islet, Survey }
 import ./profile { Profile }
 import ./reset { measured_from }
+import ./stretch { Stretch }
 
 pub type Which = first | second
 
@@ -81,6 +82,32 @@ pub fn line_movement(
 
   if before.date == after.date {
     return Movement { after: found.after, move: :unknown(:one_survey) }
+  }
+
+  found
+}
+
+// The line whose edge went farthest inland, and by how many tenths of a meter.
+pub data Farthest { line: Size, tenths: Int }
+
+// What the totals say of a stretch's lines. `farthest` is none if no edge went inland.
+pub data Tally { farthest: Farthest? = none, with_figure: Int = 0, without_figure: Int = 0 }
+
+// `movements` has one for each line. Those that count are the lines of the sectors that the stretch
+// touches.
+pub fn tally(movements: [Movement], chosen: Comparison, stretch: Stretch) -> Tally {
+  require movements.size == chosen.sectors.size
+
+  var found = Tally {}
+  for line, movement in movements {
+    if not chosen.is_line_touched_by(line, stretch) { continue }
+
+    if movement.move is :inland(tenths) {
+      found.with_figure += 1
+      if tenths > (found.farthest?.tenths else 0) { found.farthest = Farthest { line, tenths } }
+    } else {
+      found.without_figure += 1
+    }
   }
 
   found

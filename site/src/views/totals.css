@@ -7,6 +7,7 @@ p { margin: 0 }
 
 .span { margin-top: -6px }
 .span, .margin, .sum, .reset { color: var(--muted-foreground); font-size: 0.85rem }
+.edges { font-size: 0.85rem; overflow-wrap: anywhere }
 .uncompared, .short { color: var(--warning); font-size: 0.85rem }
 
 .figures { display: flex; flex: 1; flex-wrap: wrap; align-items: center; gap: 6px 24px }

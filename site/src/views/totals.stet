@@ -1,8 +1,10 @@
 // What the stretch between the cursors gained and lost.
 import ../records
 import ../rules/budget { Fate }
+import ../rules/movement
 import ../rules/reset
 import ../study
+import ../tide
 import ../words
 
 pub view Totals() {
@@ -35,6 +37,7 @@ pub view Totals() {
       }
       if not @is_whole { <Sum/> }
     }
+    <Edges/>
     <ShortLines/>
     <ResetLines/>
   </section>
@@ -61,6 +64,28 @@ view Fates() {
       </div>
     }
   </dl>
+}
+
+view Edges() {
+  found = movement.tally(study.movements, study.comparison, study.stretch)
+
+  <p class="edges">
+    "At the {words.height(tide.mark)} m tide mark, "
+    if found.farthest is some(it) {
+      "the edge at "
+      <b>{records.islet.lines[it.line].name}</b>
+      " went farthest back: "
+      <b>{words.move(it.tenths)}</b>
+      ". "
+    } else if found.with_figure > 0 {
+      "no edge went inland. "
+    }
+    match found.without_figure {
+      0 => {}
+      1 => "One line has no figure."
+      else => "{found.without_figure} lines have no figure."
+    }
+  </p>
 }
 
 view ShortLines() {

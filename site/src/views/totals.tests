@@ -1,6 +1,9 @@
-import test_tabs { BrowserTab, css }
-import ../page_helpers { open_with, select, small_islet, whole_shore }
-import ../rules/helpers { add_survey, islet_of, retreating_islet, tied, untied_islet, with_b_reset }
+import test_tabs { BrowserTab, css, open_tab }
+import ../page_helpers { open_with, select, set_tide_mark, small_islet, whole_shore }
+import ../rules/helpers {
+  add_survey, islet_of, islet_with_b, retreating_islet, sloping_islet, tied, untied_islet,
+  with_b_reset,
+}
 
 with test_tabs
 
@@ -107,4 +110,75 @@ test "the totals say which resets are untied" {
   tab.click("From 12 Feb 2021")
   expect whole_shore(tab) == "−1,200 m³, give or take 720, Lasting retreat"
     and named_as_reset(tab) == []
+}
+
+fn edges(tab: BrowserTab) -> Text { tab.texts(css(".totals .edges"))[0] }
+
+fn change_tide_mark(tab: BrowserTab, text: Str) {
+  tab.click("Open line A")
+  set_tide_mark(tab, text)
+  tab.click("Close")
+}
+
+test "the totals name the edge that went farthest inland, of the sectors that the stretch touches" {
+  tab = open_with(sloping_islet([[3000, 3000, 3000], [2900, 2800, 3100]]))
+  _ = whole_shore(tab)
+  expect edges(tab) == "At the 2 m tide mark, the edge at B went farthest back: 4.0 m inland."
+  for _ in 0..2 { tab.press_in("Start of the stretch", "right") }
+  expect tab.is_visible("C to A")
+  expect edges(tab) == "At the 2 m tide mark, the edge at A went farthest back: 2.0 m inland."
+  tab.press_in("End of the stretch", "shift+right")
+  expect edges(tab).ends_with("B went farthest back: 4.0 m inland.")
+}
+
+test "the totals follow the tide mark, and say when no edge went inland" {
+  tab = open_with(islet_with_b([3000, 2500, 1500, 1250, 1000]))
+  _ = whole_shore(tab)
+  change_tide_mark(tab, "1.4")
+  expect edges(tab) == "At the 1.4 m tide mark, the edge at B went farthest back: 8.0 m inland."
+  change_tide_mark(tab, "2.75")
+  expect edges(tab) == "At the 2.75 m tide mark, no edge went inland."
+}
+
+test "the totals go by the moves as they read" {
+  (starts, ending) = each(
+    ([3000, 2998, 3000], "no edge went inland."),
+    ([2900, 3000, 2899], "the edge at A went farthest back: 2.0 m inland."),
+  )
+  tab = open_with(sloping_islet([[3000, 3000, 3000], starts.list()]))
+  _ = whole_shore(tab)
+  expect edges(tab) == "At the 2 m tide mark, {ending}"
+
+  // A is first in the list, even where the stretch begins at C.
+  for _ in 0..2 { tab.press_in("Start of the stretch", "right") }
+  expect edges(tab) == "At the 2 m tide mark, {ending}"
+}
+
+test "the totals count the lines with no figure, and take no comfort from them" {
+  tab = open_with(sloping_islet([[3000, 5000, 3000], [2900, 5000, 3000]]))
+  _ = whole_shore(tab)
+  expect edges(tab)
+    == "At the 2 m tide mark, the edge at A went farthest back: 2.0 m inland. One line has no figure."
+  change_tide_mark(tab, "10")
+  expect edges(tab) == "At the 10 m tide mark, 3 lines have no figure."
+}
+
+test "a line has its move in the totals even where no sector could be compared" {
+  var islet = islet_with_b([2800, 2300, 1800, 1300, 800])
+  for line in ["A", "C"] { islet.erase(islet.surveys[1].date, line) }
+  tab = open_with(islet)
+  expect net(tab) == []
+  expect edges(tab).ends_with("B went farthest back: 4.0 m inland. 2 lines have no figure.")
+}
+
+test "on the sample, the totals give a line the same move as its cross section" {
+  tab = open_tab("/")
+  for date in ["To 13 Aug 2026", "To 26 Feb 2024", "To 11 Aug 2022"] {
+    tab.click(date)
+    _ = whole_shore(tab)
+    [name, move] = tab.texts(css(".totals .edges b")) else panic("some edge went inland")
+    tab.click("Open line {name}")
+    expect tab.texts(css("dialog .move")) == ["The edge moved {move}."]
+    tab.click("Close")
+  }
 }
