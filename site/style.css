@@ -94,7 +94,9 @@ h2 { font-size: 1.25rem; margin: 0 }
   background: var(--swatch);
 }
 
-.details { display: grid; grid-template-columns: minmax(0, 5fr) minmax(0, 6fr); gap: 14px }
+/* The ledger has room for all seven of its columns, and a scroll bar. */
+.details { display: grid; grid-template-columns: minmax(0, 5fr) minmax(664px, 6fr); gap: 14px }
+.ledger :is(th, td):not(:first-child) { padding-left: 0 }
 .caption { margin: 2px 0 8px; color: var(--muted-foreground); font-size: 0.85rem }
 
 /* The forms have their fields on the left, and a preview on the right. */
@@ -106,10 +108,13 @@ dialog.editor { width: min(860px, 100vw - 24px); max-width: none }
 .waiting { align-self: center }
 .waiting p { margin: 4px 0 0; color: var(--muted-foreground) }
 
+@media (max-width: 1200px) {
+  .details { grid-template-columns: minmax(0, 1fr) }
+}
+
 @media (max-width: 1100px) {
   .summary { grid-template-columns: 220px minmax(0, 1fr) }
   .summary > :nth-child(3) { grid-column: 1 / -1 }
-  .details { grid-template-columns: minmax(0, 1fr) }
 }
 
 @media (max-width: 640px) {

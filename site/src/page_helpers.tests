@@ -1,7 +1,7 @@
 // A small islet whose figures can be worked out by hand, for the page's tests.
 import json
 import test_tabs { BrowserTab, css, open_blank_tab }
-import ./rules/helpers { add_survey, islet_of }
+import ./rules/helpers { add_survey, islet_of, untraced_islet }
 import ./rules/islet { Islet }
 
 // The markers A to F are at 0, 100, 200, 400, 500 and 600 m, on a shore of 800 m. Sand swings from
@@ -88,4 +88,19 @@ pub fn drag_by(tab: BrowserTab, target: Str, meters: F64) {
   tab.point_at(target, 10.0, 10.0)
   tab.pointer_down()
   tab.point_at(target, 10.0 + meters * scale_of(tab), 10.0)
+}
+
+// The stretch from C to E of the islet with an untraced loss, from 2020 to 2021.
+pub fn open_untraced(window_width: Int) -> BrowserTab {
+  tab = open_with(untraced_islet())
+  tab.resize(window_width, 800)
+  tab.click("To 12 Feb 2021")
+  _ = whole_shore(tab)
+  for _ in 0..2 {
+    tab.press_in("Start of the stretch", "right")
+    tab.press_in("End of the stretch", "left")
+  }
+
+  expect tab.texts(css(".totals h2")) == ["C to E"]
+  tab
 }

@@ -134,3 +134,14 @@ pub fn untied_islet() -> Islet {
   ])
   with_b_reset(islet, [untied("2021-01-01")])
 }
+
+// B is missed after 2020, and D drops 20 cm. So D's loss is untraced.
+pub fn untraced_islet() -> Islet {
+  var islet = sloping_islet([
+    [3000, 3000, 3000, 3000, 3000, 3000],
+    [3000, 3000, 3000, 2800, 3000, 3000],
+    [3000, 3000, 3000, 2800, 3000, 3000],
+  ])
+  for date in ["2021-02-12", "2022-02-12"] { islet.erase(day(date), "B") }
+  islet
+}

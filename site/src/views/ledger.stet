@@ -42,10 +42,11 @@ fn only_if(is_known: Bool, volume: Int) -> Int? {
   if is_known { volume } else { none }
 }
 
+// With Untraced, these come to the width that style.css keeps for the ledger.
 fn columns(has_untraced: Bool) -> List<data_table.Column> {
   var all: List<data_table.Column> = [
-    data_table.column("name", "Shore", sortable: false, width: 160, cell_class: "wrap"),
-    data_table.column("net", "Net", width: 84, numeric: true),
+    data_table.column("name", "Shore", sortable: false, width: 132, cell_class: "wrap"),
+    data_table.column("net", "Net", width: 80, numeric: true),
     figure_column("shifted", "Shifted"),
     figure_column("left", "Left"),
   ]
@@ -54,7 +55,7 @@ fn columns(has_untraced: Bool) -> List<data_table.Column> {
 }
 
 fn figure_column(field: Str, label: Str) -> data_table.Column {
-  data_table.column(field, label, sortable: false, width: 92, numeric: true)
+  data_table.column(field, label, sortable: false, width: 80, numeric: true)
 }
 
 fn cell_text(piece: Piece, field: Str) -> Text {

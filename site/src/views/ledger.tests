@@ -1,6 +1,6 @@
 import test_tabs { BrowserTab, css }
-import ../page_helpers { numbered_islet, open_with, select, small_islet }
-import ../rules/helpers { add_survey }
+import ../page_helpers { numbered_islet, open_untraced, open_with, select, small_islet }
+import ../rules/helpers { add_survey, day, islet_of, profile_of }
 
 with test_tabs
 
@@ -53,5 +53,37 @@ test "the ledger gives long names in full" {
   for (from, to) in [(13, 14), (20, 1)] {
     cell = css(".ledger td", text: "{words} {from} to {words} {to}")
     expect tab.is_visible(cell) and not tab.overflows_horizontally(cell)
+  }
+}
+
+test "the ledger shows Untraced and Length without scrolling" {
+  set_time_limit(120s)
+  tab = open_untraced(1280)
+  expect tab.texts(css(".ledger th"))
+    == ["Shore", "Net", "Shifted", "Left", "Untraced", "Arrived", "Length, m"]
+  for width in [1280, 1201, 1101, 768] {
+    tab.resize(width, 800)
+    (panel, last) =
+      (tab.bounding_box(css(".ledger")), tab.bounding_box(css(".ledger th:last-child")))
+    expect last.x + last.width <= panel.x + panel.width
+    expect not tab.overflows_horizontally(css(".pieces"))
+    for column in 1..=7 {
+      expect not tab.overflows_horizontally(css(".ledger th:nth-child({column})"))
+    }
+  }
+}
+
+test "a six-figure volume fits its column beside Untraced" {
+  var islet = islet_of([5000, 5000, 5000])
+  for line in ["A", "B", "C"] {
+    islet.record(day("2020-02-12"), line, profile_of([(0, 8888), (10, 8888)]))
+  }
+
+  add_survey(edit islet, "2021-02-12", [0, 0, none])
+  tab = open_with(islet)
+  tab.resize(1280, 800)
+  expect rows_in(tab, 7) == ["A to B | −444,400 | 0 | 0 | −444,400 | 0 | 5,000"]
+  for column in 1..=7 {
+    expect not tab.overflows_horizontally(css(".ledger td:nth-child({column})"))
   }
 }
