@@ -8,7 +8,10 @@ import ./axis { Axis }
 import ./paths { Point }
 
 pub const width = 560.0
-pub const height = 290.0
+pub const height = 306.0
+
+// Under the plot there's a row for the figures of its lowest dots, and then one for the years.
+const plot_bottom = height - 56.0
 
 // A partial survey missed some of the stretch, so its volume isn't like the others'.
 pub data Dot { key date: Date, volume: Int, is_partial: Bool }
@@ -33,7 +36,7 @@ pub fn Timeline.new(history: [Comparison], stretch: Stretch) -> Timeline {
     to_pixel: width - 12.0,
   }
 
-  Timeline { dots, across, up: Axis(dots.map(dot => dot.volume) + [0], 10, height - 40.0, 22.0) }
+  Timeline { dots, across, up: Axis(dots.map(dot => dot.volume) + [0], 10, plot_bottom, 22.0) }
 }
 
 pub fn Timeline.point(self, dot: Dot) -> Point {

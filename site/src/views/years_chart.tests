@@ -1,5 +1,5 @@
 import test_tabs { BrowserTab, css }
-import ../page_helpers { open_with, select, small_islet }
+import ../page_helpers { are_apart, open_untraced, open_with, select, small_islet }
 
 with test_tabs
 
@@ -25,4 +25,15 @@ test "a swing is level in each season, and a survey that missed it all has no do
   expect tab.texts(css(".years .figure")) == ["0", "−200", "0", "−200"]
   tab.click("From 1 Aug 2024")
   expect tab.texts(css(".years .figure")) == ["+200", "0", "+200", "0"]
+}
+
+test "a figure under the lowest dot doesn't cover a year" {
+  set_time_limit(120s)
+  tab = open_untraced(1280)
+  expect tab.texts(css(".years .figure")) == ["0", "−800", "−800"]
+    and tab.texts(css(".years .year")) == ["2020", "2021", "2022"]
+  for width in [1280, 600, 390] {
+    tab.resize(width, 800)
+    expect are_apart(tab, css(".years .figure.chosen, .years .year"))
+  }
 }
