@@ -74,7 +74,20 @@ pub fn edge_of(beach: Profile, mark: TideMark) -> Edge {
 }
 
 // Whether the survey measured this place, and found the beach below the mark there.
+pub spec fn was_found_below(beach: Profile, place: Place, mark: Int) -> Bool {
+  any next in 1..beach.readings.size {
+    (near, far) = (beach.readings[next - 1], beach.readings[next])
+    along = place.parts - near.distance * place.per_centimeter
+    run = (far.distance - near.distance) * place.per_centimeter
+    far.distance - near.distance <= 1000
+      and 0 <= along <= run
+      and near.height * run + (far.height - near.height) * along < mark * run
+  }
+}
+
 pub fn is_below_at(beach: Profile, place: Place, mark: TideMark) -> Bool {
+  claim result == was_found_below(beach, place, mark)
+
   for next in 1..beach.readings.size {
     (near, far) = (beach.readings[next - 1], beach.readings[next])
     if far.distance - near.distance > profile.longest_step { continue }

@@ -96,6 +96,14 @@ pub fn measured_from(
   date: Date,
   typed: TypedProfile,
 ) -> Profile {
+  claim if are_tied(resets, marker_date, date) {
+    result.is_corrected_from(
+      typed,
+      inland_on(resets, date) - inland_on(resets, marker_date),
+      higher_on(resets, date),
+    )
+  }
+
   if not are_tied(resets, marker_date, date) { return Profile { readings: [] } }
 
   (own, marker) = (offset_on(resets, date), offset_on(resets, marker_date))
