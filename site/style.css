@@ -72,7 +72,7 @@ h2 { font-size: 1.25rem; margin: 0 }
   gap: 12px 24px;
 
   /* There's room for the usual notes, so the strip doesn't jump while a cursor is dragged. */
-  min-height: 214px;
+  min-height: 240px;
 }
 
 .legend {
