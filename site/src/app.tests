@@ -21,7 +21,7 @@ test "the guide says that a swing or a recovery needs a return" {
   expect tab.has_text(css(".guide"), "A swing or a recovery needs a return")
 }
 
-test "the guide gives the rules for recoveries, short lines, renaming, dates and resets" {
+test "the guide gives the rules for recoveries, short lines, renaming, dates, resets and edges" {
   tab = open_tab("/")
   tab.click("How it works")
   rules = [
@@ -32,6 +32,9 @@ test "the guide gives the rules for recoveries, short lines, renaming, dates and
     "after today",
     "taken off each distance",
     "the reset is untied",
+    "drops below the tide mark",
+    "with halves away from zero",
+    "no figure unless both surveys have an edge",
   ]
   expect rules.filter(it => not tab.has_text(css(".guide"), it)) == []
 }
@@ -124,6 +127,11 @@ test "a large record opens, and is totaled exactly" {
   expect tab.texts(css(".net")) == ["+54,600 m³"]
   tab.press_in("End of the stretch", "left")
   expect tab.texts(css(".net")) == ["+54,054 m³"]
+
+  // The beach falls 10 cm in each meter, so its 39 cm take the edge 3.9 m out.
+  expect tab.texts(css(".edges")) == ["At the 2 m tide mark, no edge went inland."]
+  tab.press_in("Open line P0", "enter")
+  expect tab.texts(css("dialog .move")) == ["The edge moved 3.9 m seaward."]
 }
 
 test "a large record is totaled exactly with as many resets as it may have" {

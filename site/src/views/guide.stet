@@ -28,6 +28,7 @@ pub view Guide() {
         </button>
       </header>
       <Method/>
+      <EdgesAndMoves/>
       <LostMarkers/>
       <Controls/>
     </dialog.Sheet>
@@ -70,6 +71,22 @@ view Method() {
   </p>
 }
 
+view EdgesAndMoves() {
+  <h3>"How far has the beach moved?"</h3>
+  <p>
+    "The tide mark is one height on the datum, for every line, from −20 to 20 m, kept to the millimeter. It starts at 2 m, and you can change it in any cross section. This browser remembers it, but it isn’t in the download, and Undo leaves it alone. It never changes a reading, a volume, a margin or a verdict."
+  </p>
+  <p>
+    "A survey’s edge is where its beach, going seaward, drops below the tide mark, taking the slope between readings as straight. A beach that’s just at the mark isn’t below it. If it drops below more than once, the edge is the place farthest out. A line’s move is how far its edge went from your first date to your second, to the nearest tenth of a meter, with halves away from zero."
+  </p>
+  <p>
+    "The totals name the line whose edge went farthest inland, among the lines of the sectors that the stretch touches. Moves that read the same go to the line that’s first in the list of markers. They also count the lines that have no figure, and each one’s cross section says why."
+  </p>
+  <p>
+    "There’s no figure unless both surveys have an edge, on ground that both measured. So there’s none if the farthest drop is between readings more than 10 m apart. There’s none if the survey with the inner edge is back up to the mark at the outer one, since it must drop again past the end of the line. And there’s none across an untied reset or after one, since those heights aren’t tied to the datum."
+  </p>
+}
+
 view LostMarkers() {
   <h3>"A marker that’s lost and set again"</h3>
   <p>
@@ -79,7 +96,7 @@ view LostMarkers() {
     "Every figure, verdict and drawing uses the corrected readings. The readings form and the download keep them as you typed them. A cross section measures from the marker in use on your second date. The totals name the lines that were reset between your dates, and a diamond on the strip marks the first survey that each reset applies to."
   </p>
   <p>
-    "If the old marker went before you could measure from it, the reset is untied. Surveys on opposite sides of it share no ground on that line, as if it were missed, and a cross section leaves out those that aren’t tied to its marker. Surveys on the same side compare as usual."
+    "If the old marker went before you could measure from it, the reset is untied. Surveys on opposite sides of it share no ground on that line, as if it were missed, and a cross section leaves out those that aren’t tied to its marker. Surveys on the same side compare as usual, but those after it have no edge."
   </p>
 }
 
