@@ -104,6 +104,7 @@ pub fn measured_from(
     )
   }
 
+  if resets.is_empty() { return typed }
   if not are_tied(resets, marker_date, date) { return Profile { readings: [] } }
 
   (own, marker) = (offset_on(resets, date), offset_on(resets, marker_date))
