@@ -11,7 +11,7 @@ The page opens on a made-up islet. Nothing in it is a real measurement.
 
 - **Drag the strip** to go round the islet. Each survey is a row, and *from* and *to* beside the rows choose the two dates.
 - **Drag along the strip's top,** or move either cursor, to total a stretch and get a verdict on it.
-- **Click a line's name** to open it as a cross section.
+- **Click a line's name** to open it as a cross section, and see how many meters its beach has moved.
 - **For your own surveys,** choose *Islet*, *Start a new islet*, and then *Enter readings*. Or open a CSV file, whose columns are shown in *How it works*. The browser keeps one islet, and *Download as CSV* makes a copy.
 
 The page asks before it drops anything that was typed, and warns if saving a form would replace another tab's work. It also asks before it saves readings or a reset, or opens a file, with a date after today by the device's clock, and names the latest such date. If the browser refuses to store a change, the page says so until one is stored, and asks before it's left.
@@ -21,7 +21,7 @@ The page asks before it drops anything that was typed, and warns if saving a for
 A *reset* belongs to one line, and applies to that line's surveys on or after its date. A line may have 20, each on its own date. It gives two numbers, relative to the marker before it, and resets add up in date order.
 - *Inland* is meters back along the line, from −100 to 100, kept to the centimeter. It's taken off each distance.
 - *Higher* is meters from −5 to 5, kept to the millimeter. It's added to each height, so it's 0 if the heights are already on the datum.
-- If the old marker went before anyone could measure from it, the reset is *untied*, and both are unknown. Surveys on opposite sides of it share no ground on that line, as if the line were missed. Those on the same side compare as usual.
+- If the old marker went before anyone could measure from it, the reset is *untied*, and both are unknown. Surveys on opposite sides of it share no ground on that line, as if the line were missed. Those on the same side compare as usual, though those after it have no edge.
 
 Every figure, verdict and drawing uses the corrected readings. The readings form's text and the download keep them as typed, and the limits on readings apply as typed.
 
@@ -62,6 +62,14 @@ The proofs are about the code in site/src/rules, for calls that return. They beg
 **Short lines alone give no comfort.** A line is *short* when the chosen surveys share some of it, but under 20 m, and under half of the ground that the longer of the two measured. Its volume, margin and pairing are as any other line's.
 - Proved: a line is short just by that rule, and the totals are given just the short lines of the sectors that the stretch touches.
 - Proved: a stretch is “Too little measured” unless at least half of its length is in compared sectors with no short line, and so is a sector on the band and the map. The one exception is a lasting retreat, which short lines never hide. Any other stretch that has that half is judged as a whole just as if no line were short.
+
+**No move is made up, and the totals give a line the same move as its cross section.**
+- Proved: a survey has an edge just when its farthest drop below the mark is on measured ground. The edge is exactly where that slope passes the mark.
+- Proved: a line with two surveys has a figure just when both have an edge on ground that both measured, the survey with the inner edge is below the mark at the outer one, and no untied reset applies to either. The figure is the distance between the edges of their corrected readings, rounded once.
+- Proved: an edge is only said to have gone inland if the later survey measured its old place and found the beach below the mark there. It's only said to have gone seaward if the earlier survey found that of its new place.
+- Proved: given each line's move, the totals get the largest one inland among the lines of the sectors that the stretch touches, and the first line that has it. They get none just when none is inland, and they get the right counts of lines with and without a figure.
+- Only tested: that both views show those same moves, which reason is given for no figure, and that a move is the same from any tied marker.
+- Only tested: that the tide mark never changes a reading, a volume, a margin or a verdict. It's stored apart from the islet, and isn't passed to the code that works those out.
 
 **The whole-number volumes of adjoining stretches add up exactly, even across the seam.**
 - Proved: any two adjoining stretches add up to their combined stretch, for the net volume and for each of the shifted, left, untraced and arrived volumes. On any stretch, those kinds make up the net volume. So do the pieces that the ledger cuts it into.
@@ -113,6 +121,7 @@ Everything that's drawn, typed, saved or read from a file is only tested, and so
 - Pairing goes nearest and largest first, though another pairing might explain more. Sectors of −100, +110, −110 and +100 m³, whose ends are out of each other's reach, show 100 as having left. Exact ties go by the lines' names, so renaming a line can change which of two equal sectors is paired, though never a net volume or a verdict.
 - Pairing is bookkeeping, and doesn't show that the same grains moved. “Left the shore” means that it left the measured beach, which includes going past the end of a line.
 - A reset is marked on the first row, from its date on, that has readings of its line, and isn't marked until there is one. An untied reset adds nothing to the sums, so heights after it are right only against each other, unless they were typed on the datum.
+- A move has no margin, and a short line's counts as any other's. The cross section gives each edge's place to the centimeter, and its heights reach as far as the tide mark. The mark stays as it is when another islet is opened.
 - The strip shortens a name that has no room, and the map one of over six letters, to the words and numbers that tell it from the others. So “Fogafale 12” is “…12” among other Fogafales. A name that would still cover another is left off the map, and shows on the strip only when it's pointed at or has the focus. The ledger gives names in full.
 - The rows share one scale, which their key gives. Half a row is the largest change at any line, or 15 cm over the widest ground compared if that's more, rounded up to a whole m².
 - A narrow “Too little measured” run on the band reads “Too little”, or “No data” if none of it was compared.
@@ -124,7 +133,7 @@ Everything that's drawn, typed, saved or read from a file is only tested, and so
 
 ## The code
 
-site/src/rules has the rules and their claims, with the longer proofs in its proofs folder. site/src/drawing turns their answers into shapes, and site/src/views has the markup. The state is in records.stet, study.stet and viewport.stet.
+site/src/rules has the rules and their claims, with the longer proofs in its proofs folder. site/src/drawing turns their answers into shapes, and site/src/views has the markup. The state is in records.stet, tide.stet, study.stet and viewport.stet.
 
     stet prove --thorough
     stet test --thorough --scripts
