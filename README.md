@@ -46,69 +46,79 @@ A line has no figure if either survey missed it or never drops below the mark, o
 
 ## The rules that it keeps
 
-The proofs are about the code in site/src/rules, for calls that return. They begin at the islet's record and end at the figures and verdicts that the views are given.
+The proofs are about the code in site/src/rules, which takes the islet's record and works out the figures and verdicts. They hold whenever that code gives an answer, and say nothing of how long it takes. **Everything that's typed, read from a file, saved or drawn is only tested,** and so is passing the right values between that code and the screen.
+
+These words are used below.
+- A *sector* is the shore from one line to the next, and a *stretch* is the shore between the cursors. The *seam* is at the first marker, where the strip joins up.
+- The *chosen dates* are *from* and *to*.
+- The *margin* is the “give or take” for survey error. A change within it is *level*.
+- The *card* gives the stretch's verdict. The strip's *band* and the map give each sector's.
 
 **Surveys are compared only over ground that both measured.**
-- Proved: the pieces of a line that are compared are exactly the ground that both surveys measured, with none counted twice. A section's change is the area between the two surveys' beaches on those pieces, and nothing else. So a beach that's nowhere lower on that ground shows no loss, whatever lies outside it. A height between two readings is kept to the millimeter, and comes from both of them, even if the other survey stopped short of one.
-- Proved: each line's change is from the first survey's corrected readings of that line to the second's. A sector is left out, and has no volume, just when one of its two lines has no shared ground. Otherwise its volume is the mean of those lines' changes times its width, to the nearest cubic meter.
+- Proved: a line is compared over exactly the ground that both surveys measured, with none counted twice. Its change is the area between their corrected beaches on that ground. So a beach that's nowhere lower there shows no loss.
+- Proved: a height between two readings is kept to the millimeter, and comes from both of them, even if the other survey stopped short of one.
+- Proved: a sector's volume is the mean of its two lines' changes times its width, to the nearest cubic meter. It's left out just when one of those lines has no shared ground.
 
 **Setting a marker again makes no sand come or go.**
-- Proved: a survey is corrected by the sum of its line's tied resets up to its date. The same ground gives exactly the same comparison of two surveys, and so the same volumes and margins, whichever tied marker it was read from.
-- Proved: a line has no change across an untied reset, and the sectors on both sides of it are left out.
-- Proved: adding, changing or removing a reset never alters a typed reading, or a sector's volume between two surveys on the same side of it. If its date is changed, that's the same side of both dates.
-- Proved: the totals are given just the lines that were reset between the dates, of the sectors that the stretch touches.
-- Only tested, on drawn beaches and markers: that the verdicts are the same too, and that no figure or verdict depends on where an untied marker was set. The resets in a file, and what the cross section and the preview draw, are also only tested.
+- Proved: a survey is corrected by the sum of its line's tied resets up to its date. The same ground gives the same volumes and margins, whichever tied marker it was read from.
+- Proved: a line isn't compared across an untied reset, and the sectors on both sides of it are left out.
+- Proved: adding, changing or removing a reset never alters a typed reading. Nor does it alter a sector's volume between two surveys that are both before it, or both after it. If its date is changed, that has to hold of both dates.
+- Proved: the totals name just the lines that were reset between the dates, of the sectors that the stretch touches.
+- Only tested: that verdicts and moves are the same from any tied marker, and that nothing depends on where an untied marker was set.
 
 **Short lines alone give no comfort.** A line is *short* when the chosen surveys share some of it, but under 20 m, and under half of the ground that the longer of the two measured. Its volume, margin and pairing are as any other line's.
-- Proved: a line is short just by that rule, and the totals are given just the short lines of the sectors that the stretch touches.
-- Proved: a stretch is “Too little measured” unless at least half of its length is in compared sectors with no short line, and so is a sector on the band and the map. The one exception is a lasting retreat, which short lines never hide. Any other stretch that has that half is judged as a whole just as if no line were short.
+- Proved: a line is short just by that rule, and the totals name just the short lines of the sectors that the stretch touches.
+- Proved: a stretch or a sector is “Too little measured” unless at least half of its length is in compared sectors with no short line. If it has that half, short lines don't change its verdict as a whole.
+- Proved: the one exception is a lasting retreat, which short lines never hide.
 
-**No move is made up, and the totals give a line the same move as its cross section.**
+**A move is the distance between two measured edges, and is the same in the totals and the cross section.** It says nothing about the rest of the beach. An edge can go seaward on a line that lost sand, and the line that went back farthest may have no figure.
 - Proved: a survey has an edge just when its farthest drop below the mark is on measured ground. The edge is exactly where that slope passes the mark.
-- Proved: a line with two surveys has a figure just when both have an edge on ground that both measured, the survey with the inner edge is below the mark at the outer one, and no untied reset applies to either. The figure is the distance between the edges of their corrected readings, rounded once.
-- Proved: an edge is only said to have gone inland if the later survey measured its old place and found the beach below the mark there. It's only said to have gone seaward if the earlier survey found that of its new place.
-- Proved: given each line's move, the totals get the largest one inland among the lines of the sectors that the stretch touches, and the first line that has it. They get none just when none is inland, and they get the right counts of lines with and without a figure.
-- Only tested: that both views show those same moves, which reason is given for no figure, and that a move is the same from any tied marker.
-- Only tested: that the tide mark never changes a reading, a volume, a margin or a verdict. It's stored apart from the islet, and isn't passed to the code that works those out.
+- Proved: a move is the distance between the edges of two surveys' corrected readings, rounded once. There's a figure just when both edges are on ground that both measured, the survey with the inner edge is below the mark at the outer one, and no untied reset applies to either.
+- Proved: an edge is only said to have gone inland if the later survey found the beach below the mark at its old place. It's only said to have gone seaward if the earlier survey found that at its new place.
+- Proved: of the lines that have a figure, in the sectors that the stretch touches, the totals name the first with the largest move inland. They name none just when none went inland, and rightly count the lines with no figure.
+- Only tested: that the totals and the cross section are given the same moves, and which reason is given for no figure.
+- Only tested: that the tide mark never changes a reading, a volume, a margin or a verdict.
 
 **The whole-number volumes of adjoining stretches add up exactly, even across the seam.**
-- Proved: any two adjoining stretches add up to their combined stretch, for the net volume and for each of the shifted, left, untraced and arrived volumes. On any stretch, those kinds make up the net volume. So do the pieces that the ledger cuts it into.
-- Proved: the sectors lie end to end round the shore, and a full lap, from any start, is the sum of them all. A stretch gets its fair share of each sector's net volume, to within a cubic meter.
-- Only tested: that a part of a sector gets its fair share of each kind. It's only proved to get between none and all of it.
+- Proved: that holds for the net volume, and for each kind of loss and gain. On any stretch, those kinds make up the net volume, and so do the ledger's rows.
+- Proved: the sectors lie end to end round the shore, and a full lap, from any start, is the sum of them all.
+- Proved: part of a sector gets its fair share of the net volume, to within a cubic meter. That it gets its fair share of each kind is only tested.
 
-**Retreat is called lasting only after comparing the same season in different years.**
-- Proved: two dates match just when the season has come round again, and their months are the same or neighbors.
-- Proved: a stretch is called lasting only if two of the islet's surveys with matching dates show it losing more than its margin. That holds for the verdict on the cursors' stretch, and for each sector of a run on the band and the map. A run has only sectors that got its verdict, and the runs go round the islet once.
-- Proved: each comparison that a retreat rests on lost more than its margin. Each is carried on from its own start, to the latest matching survey that's after the ends of them all and covers the ground. The retreat is lasting just when none can be carried on, or one that is still loses more than its margin, whatever the returns.
-- Proved: a stretch is called seasonal or steady only if none of those that it rests on lost more than its margin. For those verdicts and for a retreat, they reach both of its dates, and each takes in three quarters of the chosen dates' ground in every sector.
-- Proved: a retreat does get called lasting if half of the stretch was compared, it shows in every matching pair that covers the stretch, and one of those runs from the first date to the second or beyond.
-- Proved: the margin is 3 cm over the ground compared, and at most 3 m³ more. If no sector of a stretch lost more than 3 cm, neither did the stretch lose more than its margin, wherever the cursors are.
-- Proved: where enough was measured and those comparisons reach both dates, a stretch taken as a whole is steady just when they and the chosen dates are all within their margins. It's a year-on-year gain just when each of them gained more than its margin.
-- Only tested, against plain models: which of the matching pairs are chosen, and adding up the ground that two comparisons have in common.
+**Retreat is called lasting only after comparing the same season in different years.** A verdict rests on up to two *checks*, each of which compares a chosen survey with a *matching* one from another year. A comparison *covers* a stretch if, in every sector, it takes in three quarters of the ground that the chosen dates share. A check's *follow-up* compares the check's first survey with the latest matching one that covers the stretch, if that's later than every check.
+- Proved: two dates match just when the season has come round again, and their months are the same or neighbors. That includes January and December of one year.
+- Proved: a stretch or a sector is called lasting only if two matching surveys show it losing more than its margin. The band and the map show each sector's own verdict, and go round the islet once.
+- Proved: for a retreat, a swing or “Steady”, each check covers the stretch, and together they reach both chosen dates.
+- Proved: in a retreat, every check lost more than its margin, and no follow-up is overlooked. It's lasting just when there's no follow-up, or a follow-up still loses more than its margin.
+- Proved: in a swing or “Steady”, no check lost more than its margin.
+- Proved: a retreat isn't missed if every matching pair that covers the stretch shows it, one of them runs from the first date to the second or beyond, and half of the stretch was compared.
+- Proved: where enough was measured and the checks reach both dates, a stretch as a whole is steady just when the checks and the chosen dates are all level. It's a year-on-year gain just when every check gained more than its margin.
+- Proved: the margin is 3 cm over the ground compared, and at most 3 m³ more. If no sector of a stretch lost more than 3 cm, the stretch hasn't lost more than its margin, wherever the cursors are.
+- Only tested: which matching pairs become the checks, and adding up the ground that two comparisons have in common. So the three quarters above rests on tests.
 
-**Sand is said to come back only when the surveys show a return.** That's a change on the stretch, from an earlier survey to a later one of any season, of more than that pair's own margin. The pair has to take in three quarters of the chosen dates' ground in each sector. Without one, it's “Too early to say”.
-- A swing's return goes the opposite way to the chosen dates' change. It's between any two of the chosen surveys and those in the same-season comparisons that the verdict rests on.
-- A recovery's return is a gain. Each same-season comparison needs its own, from its end to the later survey that carries it on.
-- Proved: a stretch is called a swing, or recovered, only if the islet's surveys show both a loss and a gain beyond their margins, on that stretch or in one sector that it touches. On the band and the map, each sector of such a run shows both by itself.
-- Proved: a retreat is never called recovered while a comparison that it rests on hasn't been made good. Where enough was measured, it has recovered just when every one is carried on, no longer shows a loss, and has its return. If it's neither that nor lasting, the card is given just the comparisons that aren't made good.
-- Proved: where enough was measured, the dates differ by more than their margin and the same-season comparisons are level, it's a swing just when there's a return. No pair of the islet's surveys that would be such a return is overlooked.
-- Proved: a level stretch is a swing just when some of it is in runs that are swings, and the rest is in steady ones.
-- Only tested, against plain models: listing the surveys that a swing's return may be between, and that a level stretch is “Too early to say” when its parts lack only their returns.
+**Sand is said to come back only when the surveys show a return.** That's a change from one survey to a later one, of any season, that covers the stretch and is more than its own margin. Without one, it's “Too early to say”.
+- A swing's return goes the opposite way to the chosen dates' change. It's between any two of the chosen surveys and the checks' surveys.
+- A recovery's return is a gain, from the end of a check to the end of its follow-up.
+- Proved: a stretch is called a swing, or recovered, only if the surveys show both a loss and a gain beyond their margins, on that stretch or in one sector that it touches. On the band and the map, each such sector shows both by itself.
+- Proved: where enough was measured, a retreat has recovered just when every check has a return, and a follow-up that shows no loss. If it's neither recovered nor lasting, the card names just the checks that have no return.
+- Proved: where enough was measured and level checks reach both dates, a change beyond the margin is a swing just when there's a return. No return is overlooked.
+- Proved: a stretch that's steady as a whole is called a swing just when some of its sectors are swings, and the rest are steady.
+- Only tested: listing the surveys that a swing's return may be between, and that a stretch that's steady as a whole is “Too early to say” when its sectors lack only their returns.
 
-**Losses are paired with neighboring gains.**
-- Proved: sand is only paired from a loss to a gain within reach, measured the shorter way round. No sector gives more than it lost or takes more than it gained, and every cubic meter is either paired or unpaired. No loss stays unpaired while an unpaired gain is in its reach, and no pairing passes over a nearer loss or gain that stays unpaired.
-- Proved: “Left the shore” counts only unpaired losses, in sectors that the stretch touches, where the sector and its whole reach were compared with no short line. It counts all of those in the sectors that the stretch holds whole. The other kinds keep to their own sand in the same way, with any other unpaired loss as “Lost, untraced”. Round the islet, what's lost to neighbors is what's gained from them.
-- Proved: the pairs are listed nearest first, then by the larger loss, and then by the larger gain. No pairing passes over an equally near, larger loss or gain that stays unpaired.
-- Only tested: that the pairs are then taken in just that order, and that moving the seam changes nothing.
+**Losses are paired with neighboring gains.** The slider sets the *reach*, which is how much shore may lie between the two, by the shorter way round.
+- Proved: sand is only paired from a loss to a gain within reach. No sector gives more than it lost or takes more than it gained, and every cubic meter is either paired or unpaired. Round the islet, what's lost to neighbors is what's gained from them.
+- Proved: no loss stays unpaired while an unpaired gain is in its reach. No pairing passes over an unpaired loss or gain that's nearer, or as near and larger.
+- Proved: an unpaired loss has “Left the shore” just when its sector and all the shore in reach were compared, with no short line. Otherwise it's “Lost, untraced”.
+- Proved: a stretch's total of each kind has all of that kind from the sectors that it holds whole, between none and all from those that it cuts, and no other sand.
+- Only tested: that pairs are made nearest first, then by the larger loss, and then by the larger gain, though they're proved to be listed in that order. It's also only tested that moving the seam changes nothing.
 
 **Editing the markers never drops or moves a reading without saying so first.** If an edit keeps the number of rows, a row whose old name is gone, and whose new name wasn't in use, is renamed and keeps its readings. Otherwise readings go by their line's name.
 - Proved: after an edit, each line's readings are still in their survey, at the same distance from the first marker, unless that line is listed as dropped or as moved. A line that's only listed as moved keeps its readings.
 - Proved: a line's resets stay with its readings, unless they're listed as removed.
-- Only tested: which rows are renamed, that no line is listed needlessly, and that the form shows the lists.
+- Only tested: which rows are renamed, and that no line is listed needlessly.
 
-**Checked as it runs,** where it isn't proved: a line's readings are in order of distance, the surveys are in order of date, so are a line's 20 resets at most, the lines' names differ, and each number is within its limits. A saved islet that breaks one of these is set aside.
+**Checked as it runs,** where it isn't proved: a line's readings are in order of distance, surveys and resets are in order of date, a line has at most 20 resets, the lines' names differ, and each distance, height and bearing is within its limits. A saved islet that breaks one of these is set aside.
 
-Everything that's drawn, typed, saved or read from a file is only tested, and so are the question about dates and passing the right values between the rules and the views. Other edits to the record are tested against a plain model. The page tests read figures and drawings back from small islets that can be worked by hand. They can't see colors, so the verdicts' colors are only checked in the style sheets.
+Other edits to the record are only tested, and so is the question about dates after today. The page's tests read figures and drawings back from small islets that can be worked by hand. They can't see colors, so the verdicts' colors are only checked in the style sheets.
 
 ## Choices and limits
 
@@ -124,7 +134,7 @@ Everything that's drawn, typed, saved or read from a file is only tested, and so
 - A move has no margin, and a short line's counts as any other's. The cross section gives each edge's place to the centimeter, and its heights reach as far as the tide mark. The mark stays as it is when another islet is opened.
 - The strip shortens a name that has no room, and the map one of over six letters, to the words and numbers that tell it from the others. So “Fogafale 12” is “…12” among other Fogafales. A name that would still cover another is left off the map, and shows on the strip only when it's pointed at or has the focus. The ledger gives names in full.
 - The rows share one scale, which their key gives. Half a row is the largest change at any line, or 15 cm over the widest ground compared if that's more, rounded up to a whole m².
-- A narrow “Too little measured” run on the band reads “Too little”, or “No data” if none of it was compared.
+- A narrow “Too little measured” part of the band reads “Too little”, or “No data” if none of it was compared.
 - A survey is one date. An islet has 3 to 100 lines, and a year is from 1900 to 2200.
 - Readings and resets may be added to the sample. Its download opens again without the “Made-up data” badge.
 - A browser that crashes may lose the last minute's saves, and Undo doesn't outlast a reload. A tab that still has the page from before resets ignores them, and drops them if it saves. A saved islet that can't be read stays set aside, and the page can't bring it back.
