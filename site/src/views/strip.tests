@@ -1,6 +1,8 @@
 import test_tabs { BrowserTab, css, open_tab }
-import ../page_helpers { are_apart, numbered_islet, open_with, scale_of, small_islet, x_of }
-import ../rules/helpers { add_survey, islet_of, sloping_islet, tied, untied }
+import ../page_helpers {
+  are_apart, numbered_islet, open_with, scale_of, small_islet, whole_shore, x_of,
+}
+import ../rules/helpers { add_survey, islet_of, sloping_islet, tied, untied, with_b_reset }
 
 with test_tabs
 
@@ -167,4 +169,50 @@ test "the rows have a scale, which their key gives, and on which a slight change
     == ["Half a row is {scale} m² of cross section, or {(scale * 100).with_commas()} m³ in 100 m"]
   expect tab.bounding_box(css(".legend .scale span")).height == 13.0
   expect tab.bounding_box(row_path(2, "gain")).height.is_near(pixels, 0.05)
+}
+
+// B starts at 3.4 m in 2021, when it's read from 10 m further inland.
+fn open_on_phone() -> BrowserTab {
+  islet = sloping_islet([[3000, 3000, 3000], [3000, 3400, 3000]])
+  tab = open_with(with_b_reset(islet, [tied("2021-01-01", 1000, 0)]), has_touch: true)
+  tab.resize(390, 844)
+  tab
+}
+
+fn middle_of(tab: BrowserTab, target: Str) -> (F64, F64) {
+  box = tab.bounding_box(target)
+  (box.x + box.width / 2.0, box.y + box.height / 2.0)
+}
+
+// Scrolls and pans until B's part of the 2021 row is at this point of the window, and taps there.
+fn tap_b_at(tab: BrowserTab, x: F64, y: F64) {
+  row = css(".survey-row:nth-of-type(2)")
+  tab.scroll_by(row, middle_of(tab, "Open line B").0 - x, 0.0)
+  tab.scroll_by(row, 0.0, middle_of(tab, row).1 - y)
+  box = tab.bounding_box(row)
+  tab.finger_down(row, x - box.x, y - box.y)
+  expect middle_of(tab, row).1.is_near(y, 1.0) and middle_of(tab, "Open line B").0.is_near(x, 1.0)
+  tab.finger_up()
+}
+
+test "a tap that opens a cross section doesn't press the button that opens under it" {
+  set_time_limit(120s)
+  (button, dialogs_after, resets_after) =
+    each(("Remove B’s reset of 1 Jan 2021", 1, 0), ("Edit 12 Feb 2021", 2, 1), ("Close", 0, 0))
+  tab = open_on_phone()
+  stored = tab.stored(:local, "islet")
+  expect whole_shore(tab) == "−300 m³, give or take 330, Steady"
+  tab.click("Open line B")
+  (x, y) = middle_of(tab, button)
+  tab.press("escape")
+
+  tap_b_at(tab, x, y)
+  expect tab.texts(css("dialog h2")) == ["Line B"]
+  expect tab.texts(css(".resets span")) == ["1 Jan 2021: 10 m inland, 0 m higher"]
+  expect tab.texts(css("dialog .move")) == ["The edge moved 2.0 m inland."]
+  expect whole_shore(tab) == "−300 m³, give or take 330, Steady"
+  expect tab.stored(:local, "islet") == stored
+
+  tab.tap(button)
+  expect tab.count(css("dialog")) == dialogs_after and tab.count(css(".resets li")) == resets_after
 }
