@@ -216,3 +216,43 @@ test "a tap that opens a cross section doesn't press the button that opens under
   tab.tap(button)
   expect tab.count(css("dialog")) == dialogs_after and tab.count(css(".resets li")) == resets_after
 }
+
+// Presses a lane at a point of the window, with a slight wobble, and gives all that's then shown.
+fn shown_after_press(tab: BrowserTab, lane: Str, x: F64, y: F64, is_finger: Bool) -> Text {
+  tab.scroll_by(lane, 0.0, middle_of(tab, lane).1 - y)
+  box = tab.bounding_box(lane)
+  (across, down) = (x - box.x, box.height / 2.0)
+  if is_finger {
+    tab.finger_down(lane, across, down)
+    tab.finger_move(lane, across + 2.0, down)
+    tab.finger_up()
+  } else {
+    tab.point_at(lane, across, down)
+    tab.pointer_down()
+    tab.point_at(lane, across + 2.0, down)
+    tab.pointer_up()
+  }
+
+  shown = tab.screen()
+  if tab.count(css("dialog")) > 0 { tab.press("escape") } else { _ = whole_shore(tab) }
+  shown
+}
+
+test "wherever the strip is in the window, a tap does just what a click does, and saves nothing" {
+  set_time_limit(300s)
+
+  // A row opens a dialog, whose buttons are all over the window. The rest only move the page.
+  (lane, spacing) =
+    each((".survey-row:nth-of-type(2)", 40), (".budget", 300), (".band", 300), (".rail", 150))
+  tab = open_on_phone()
+  stored = tab.stored(:local, "islet")
+  _ = whole_shore(tab)
+  for y in 60..800 by spacing {
+    for x in [290.0, 345.0] {
+      tab.scroll_by(css(".rows"), -55.0, 0.0)
+      clicked = shown_after_press(tab, css(lane), x, F64(y), false)
+      expect shown_after_press(tab, css(lane), x, F64(y), true) == clicked
+      expect tab.stored(:local, "islet") == stored
+    }
+  }
+}
