@@ -11,7 +11,7 @@ The page opens on a made-up islet. Nothing in it is a real measurement.
 
 - **Drag the strip** to go round the islet. Each survey is a row, and *from* and *to* beside the rows choose the two dates.
 - **Drag along the strip's top,** or move either cursor, to total a stretch and get a verdict on it.
-- **Click a line's name** to open it as a cross section, and see how many meters its beach has moved.
+- **Click a line's name,** or a survey's row near it, to open it as a cross section, and see how many meters its beach has moved. A tap does just what a click does, and never also presses what opens under the finger. Nor does the second half of a double tap, within half a second.
 - **For your own surveys,** choose *Islet*, *Start a new islet*, and then *Enter readings*. Or open a CSV file, whose columns are shown in *How it works*. The browser keeps one islet, and *Download as CSV* makes a copy.
 
 The page asks before it drops anything that was typed, and warns if saving a form would replace another tab's work. It also asks before it saves readings or a reset, or opens a file, with a date after today by the device's clock, and names the latest such date. If the browser refuses to store a change, the page says so until one is stored, and asks before it's left.
@@ -115,6 +115,9 @@ These words are used below.
 - Proved: after an edit, each line's readings are still in their survey, at the same distance from the first marker, unless that line is listed as dropped or as moved. A line that's only listed as moved keeps its readings.
 - Proved: a line's resets stay with its readings, unless they're listed as removed.
 - Only tested: which rows are renamed, and that no line is listed needlessly.
+
+**Opening a cross section never changes the record.**
+- Only tested: that a tap does what a click does and stores nothing, wherever the strip is in the window. Touch was emulated, and hasn't been tried on a real phone.
 
 **Checked as it runs,** where it isn't proved: a line's readings are in order of distance, surveys and resets are in order of date, a line has at most 20 resets, the lines' names differ, and each distance, height and bearing is within its limits. A saved islet that breaks one of these is set aside.
 

@@ -14,6 +14,10 @@ data Drag { pointer: Int, cursor: Cursor?, from: Int, client_x: F64, before: Str
 
 var drag: Drag? = none
 
+// A drag can be slight enough for the browser to take it for a tap. Its click is then canceled,
+// since new totals may have pushed something else under the finger.
+var has_dragged = false
+
 fn snapped(position: F64) -> Int {
   pull = (snap_pixels / viewport.scale).to_int_clamped()
   cursors.snapped(records.islet, position.round().to_int_clamped(), pull)
@@ -38,7 +42,10 @@ fn follow(event: PointerEvent) {
 }
 
 fn finish(event: PointerEvent) {
-  if @drag?.pointer == event.id { @drag = none }
+  held = @drag else return
+  if held.pointer != event.id { return }
+  @has_dragged = study.stretch != held.before
+  @drag = none
 }
 
 fn cancel() {
@@ -71,6 +78,7 @@ pub view CursorRail() {
     on.pointerdown={begin(event, none, snapped(viewport.lens.position_at(event.x)))}
     on.pointermove={follow(event)}
     on.pointerup={finish(event)}
+    on.touchend={if @has_dragged { event.prevent_default() }}
     on.pointercancel={cancel()}
     on.keydown.escape={cancel()}
   >

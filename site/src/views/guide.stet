@@ -107,6 +107,9 @@ view Controls() {
       "Drag the strip, or the dot on the map, to go round. Pinch, or hold Ctrl and scroll, to zoom."
     </li>
     <li>"Click a bar or a verdict to put the cursors round it."</li>
+    <li>
+      "Click a survey’s row to open the nearest line’s cross section, which never changes your record. A tap does just what a click does."
+    </li>
     <li>"The arrow keys move a cursor from marker to marker, or by a meter with Shift."</li>
   </ul>
   <h3>"Your own surveys"</h3>

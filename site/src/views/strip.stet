@@ -143,6 +143,13 @@ view Markers() {
 // The part of the strip that pans and zooms.
 view Surface(children: view(), on.tap: PointerEvent) {
   var pointers = gestures.Pointers.new()
+  var tapped: PointerEvent? = none
+
+  // A finger's click comes after it has lifted, and goes to whatever is under it by then. So a tap
+  // waits for its click, which would otherwise press something that the tap had opened or moved.
+  fn finish_tap() {
+    if @tapped.take() is some(lift) { on.tap(lift) }
+  }
 
   // A plain turn of the wheel is left to scroll the page.
   fn turn_wheel(event: PointerEvent) {
@@ -159,6 +166,7 @@ view Surface(children: view(), on.tap: PointerEvent) {
     viewport.follow(motion)
   }
 
+  // allow(a11y): the keyboard has the markers' buttons and the cursors for what a click does here.
   <div
     class="surface"
     role="group"
@@ -166,7 +174,8 @@ view Surface(children: view(), on.tap: PointerEvent) {
     aria-label="The unrolled shore"
     on.pointerdown={if event.button == 0 { @pointers.press(event) }}
     on.pointermove={if @pointers.move(event) is some(motion) { viewport.follow(motion) }}
-    on.pointerup={if @pointers.lift(event) { on.tap(event) }}
+    on.pointerup={@tapped = if @pointers.lift(event) { event } else { none }}
+    on.click={finish_tap()}
     on.pointercancel={@pointers.cancel(event)}
     on.wheel={turn_wheel(event)}
     on.keydown={press_key(event)}

@@ -1,4 +1,4 @@
-import test_tabs { BrowserTab, css, open_tab }
+import test_tabs { BrowserTab, css, open_tab, wait }
 import ../page_helpers {
   are_apart, numbered_islet, open_with, scale_of, small_islet, whole_shore, x_of,
 }
@@ -213,8 +213,20 @@ test "a tap that opens a cross section doesn't press the button that opens under
   expect whole_shore(tab) == "−300 m³, give or take 330, Steady"
   expect tab.stored(:local, "islet") == stored
 
+  wait(1s)
   tab.tap(button)
   expect tab.count(css("dialog")) == dialogs_after and tab.count(css(".resets li")) == resets_after
+}
+
+test "nor does the second half of a double tap" {
+  tab = open_on_phone()
+  tab.click("Open line B")
+  (x, y) = middle_of(tab, "Remove B’s reset of 1 Jan 2021")
+  tab.press("escape")
+
+  tap_b_at(tab, x, y)
+  tab.tap("Remove B’s reset of 1 Jan 2021")
+  expect tab.count(css(".resets li")) == 1
 }
 
 // Presses a lane at a point of the window, with a slight wobble, and gives all that's then shown.
