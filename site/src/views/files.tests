@@ -181,3 +181,49 @@ test "a download has the resets and the readings as typed, and opens to the same
   expect whole_shore(other) == whole_shore(tab)
   expect other.stored(:local, "islet") == tab.stored(:local, "islet")
 }
+
+// Lines A to D are 100, 200, 300 and 400 m from the next, which each of their readings repeats.
+// They're surveyed each 12 February from 2019, and B drops 50 cm in 2021. These are missed.
+fn readings_with_spacings(missed: [(Int, Str)]) -> Text {
+  var rows = ""
+  for year in 2019..=2021 {
+    for i, line in ["A", "B", "C", "D"] {
+      if missed.any(it => it.0 == year and it.1 == line) { continue }
+      start = if year == 2021 and line == "B" { 2.5 } else { 3.0 }
+      for step in 0..5 {
+        rows += "{line},{100 * (i + 1)},{year}-02-12,{10 * step},{start - 0.5 * F64(step)}\n"
+      }
+    }
+  }
+
+  rows
+}
+
+const spacing_header = "line,to_next_m,date,distance_m,height_m\n"
+const marker_rows = "A,100,,,\nB,200,,,\nC,300,,,\nD,400,,,\n"
+
+test "a first survey that missed a line doesn't put the markers out of order" {
+  (above, below) = each(("", ""), (marker_rows, ""), ("", marker_rows))
+  tab = open_tab("/")
+  drop(tab, "Mine.csv", spacing_header + above + readings_with_spacings([(2019, "B")]) + below)
+  tab.click("From 12 Feb 2020")
+  expect whole_shore(tab).starts_with("−3,000 m³, give or take 1,200,")
+  expect tab.texts(css(".marker")) == ["A", "B", "C", "D"]
+}
+
+test "a file that doesn't give the markers' order is refused, until it has a row for each" {
+  tab = open_with(small_islet())
+  stored = tab.stored(:local, "islet")
+  readings = readings_with_spacings([(2019, "B"), (2020, "C"), (2021, "D")])
+  drop(tab, "Mine.csv", spacing_header + readings)
+  expect tab.is_visible(
+    "Mine.csv wasn’t opened. No survey has every line, so the markers’ order isn’t known. Add a row for each marker, in clockwise order, with its line and to_next_m and no date."
+  )
+  expect tab.stored(:local, "islet") == stored and tab.is_disabled("Undo")
+
+  drop(tab, "Mine.csv", spacing_header + marker_rows + readings)
+  tab.click("Replace")
+  tab.click("From 12 Feb 2020")
+  expect whole_shore(tab).starts_with("−1,000 m³, give or take 120,")
+  expect tab.is_visible("This leaves out 900 m that couldn’t be compared.")
+}
