@@ -141,3 +141,70 @@ test "a file may replace a line's 20th reset, and can't add a 21st" {
 test "no reset makes the reader panic" (cells: [[Text; 2]]) {
   _ = problem_in(reset_header + cells.map(row => "B,2021-01-01," + row.join(",")).join("\n"))
 }
+
+// A row of a file about three lines, each of which gives its line's to_next_m. There are few lines
+// and years, so that a survey often has them all.
+type Marker = a | b | c
+type Year = Int where 2019 <= it <= 2021
+type Purpose = marker | reading(Year) | reset(Year)
+
+fn order_read_from(rows: [(Marker, Purpose)]) -> List<Text>? {
+  var text = "line,to_next_m,date,distance_m,height_m,inland_m,higher_m\n"
+  for i, (line, purpose) in rows {
+    text += match purpose {
+      :marker => "{line.name},10,,,,,\n"
+      :reading(year) => "{line.name},10,{year}-02-12,{i},1,,\n"
+      :reset(year) => "{line.name},10,{year}-02-12,,,1,0\n"
+    }
+  }
+
+  sheet = read(text) catch _ { return none }
+  sheet.lines.map(lines => lines.map(it => Text(it.name)))
+}
+
+// The order in which these rows first name the lines, if they name them all.
+fn plain_order_of(rows: [(Marker, Purpose)], purpose: Purpose) -> List<Text>? {
+  var names = List<Text>()
+  for row in rows {
+    if row.1 == purpose and not names.has(row.0.name) { names.push(row.0.name) }
+  }
+
+  if names.size == 3 { names } else { none }
+}
+
+fn plain_order(rows: [(Marker, Purpose)]) -> List<Text>? {
+  if plain_order_of(rows, :marker) is some(names) { return names }
+  for (_, purpose) in rows {
+    if purpose is :reading(_) and plain_order_of(rows, purpose) is some(names) { return names }
+  }
+
+  none
+}
+
+test "the markers' order is their own rows', or the first full survey's, or the file is refused" (
+  rows: [(Marker, Purpose); 14],
+  years: [(Marker, Year); 9],
+) {
+  expect order_read_from(rows) == plain_order(rows)
+
+  // With no rows for the markers alone, it's always the surveys that decide.
+  readings = years.map(((line, year)) => (line, Purpose.reading(year)))
+  mixed = rows.filter(it => it.1 != :marker) + readings
+  expect order_read_from(mixed) == plain_order(mixed)
+}
+
+test "a survey that missed a line never changes the order, wherever its rows are" (
+  surveyed: [(Marker, Bool); 6],
+  added: List<(Marker, u8)>,
+  missed: Marker,
+) {
+  rows = surveyed.map(
+    ((line, is_later)) => (line, Purpose.reading(if is_later { 2021 } else { 2020 }))
+  ) + Marker.all.map(line => (line, Purpose.reading(2021)))
+  var more = copy rows
+  for (line, at) in added.filter(it => it.0 != missed) {
+    more.insert(Int(at) % (more.size + 1), (line, :reading(2019)))
+  }
+
+  expect order_read_from(rows) is not none and order_read_from(more) == order_read_from(rows)
+}
