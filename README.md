@@ -16,6 +16,13 @@ The page opens on a made-up islet. Nothing in it is a real measurement.
 
 The page asks before it drops anything that was typed, and warns if saving a form would replace another tab's work. It also asks before it saves readings or a reset, or opens a file, with a date after today by the device's clock, and names the latest such date. If the browser refuses to store a change, the page says so until one is stored, and asks before it's left.
 
+## Opening a file
+
+A row that has `to_next_m` sets out a marker, and may be a reading or a reset too. The markers' clockwise order comes from the first of these that applies. An islet that's already saved keeps its order.
+1. If every line has a row that sets out its marker and is neither a reading nor a reset, those rows give the order.
+2. Otherwise it's the order in which a survey's readings first name the lines. That's the first survey that has every line, going by where each survey begins in the file, and not by its date.
+3. If no survey has every line, the file is refused, with the advice to add a row for each marker, in clockwise order.
+
 ## When a marker is lost and set again
 
 A *reset* belongs to one line, and applies to that line's surveys on or after its date. A line may have 20, each on its own date. It gives two numbers, relative to the marker before it, and resets add up in date order.
@@ -115,6 +122,9 @@ These words are used below.
 - Proved: after an edit, each line's readings are still in their survey, at the same distance from the first marker, unless that line is listed as dropped or as moved. A line that's only listed as moved keeps its readings.
 - Proved: a line's resets stay with its readings, unless they're listed as removed.
 - Only tested: which rows are renamed, and that no line is listed needlessly.
+
+**A survey that missed a line never changes the markers' order.**
+- Only tested: that, and the rule for a file's order, on drawn mixes of marker, reading and reset rows.
 
 **Opening a cross section never changes the record.**
 - Only tested: that a tap does what a click does and stores nothing, wherever the strip is in the window. Touch was emulated, and hasn't been tried on a real phone.

@@ -1,5 +1,5 @@
-// An islet's record as a CSV file. A row that has `to_next_m` sets out a marker, in clockwise
-// order, and a row that has a date, a distance and a height is a reading. One row may be both.
+// An islet's record as a CSV file. A row that has `to_next_m` sets out a marker, and a row that
+// has a date, a distance and a height is a reading. One row may be both.
 // A row that has a date, `inland_m` and `higher_m` is a reset, and can't be a reading too.
 import csv
 import time { Date }
@@ -107,11 +107,13 @@ fn cell(reader: csv.Reader, column: Str) -> Text {
   csv.unescape_formula((reader.get(column) else "").trim())
 }
 
-// What has been read so far. The readings are by date, and then by line. `named` has the lines of
-// the rows that had no reading or reset.
+// What has been read so far, in the file's order. The readings are by date, and then by line.
+// `named` has the lines of the rows that had no reading or reset, and `marker_rows` has those whose
+// marker such a row set out.
 type Draft {
   lines: List<Line> = [],
   named: Set<Text> = Set(),
+  marker_rows: Set<Text> = Set(),
   readings: Map<Date, Map<Text, List<Reading>>> = Map(),
   reading_count: Int = 0,
   resets: Map<(Text, Date), Reset> = Map(),
@@ -126,7 +128,10 @@ fn Draft.add(edit self, row: Row) {
   if not row.inland.is_empty() or not row.higher.is_empty() { return @add_reset(row) }
 
   if row.date.is_empty() and row.distance.is_empty() and row.height.is_empty() {
-    if not row.line.is_empty() { @named.add(field_book.read_name(row.line)) }
+    if row.line.is_empty() { return }
+    name = field_book.read_name(row.line)
+    @named.add(name)
+    if not row.to_next.is_empty() { @marker_rows.add(name) }
     return
   }
 
@@ -148,6 +153,19 @@ fn Draft.add_reset(edit self, row: Row) {
   if @resets.get_or_insert((line, added.date), added) != added {
     fail mistake("{line} has two different resets on {added.date}.")
   }
+}
+
+// Rows that leave out a line can't say where it goes. So the order comes from the markers' own rows
+// if those have every line, or else from the first survey that does.
+fn Draft.clockwise_lines(self) -> Lines {
+  lines = field_book.lines_from(@lines)
+  orders = [@marker_rows.keys()] + @readings.map((_, by_line) => by_line.keys())
+  order = orders.first_where(names => lines.all(line => names.has(line.name))) else fail mistake(
+    "No survey has every line, so the markers’ order isn’t known. Add a row for each marker, in clockwise order, with its line and to_next_m and no date."
+  )
+  field_book.lines_from(
+    lines.sorted_by(line => order.find(line.name) else panic("it has them all"))
+  )
 }
 
 fn Draft.finish(self) -> Sheet {
@@ -174,7 +192,7 @@ fn Draft.finish(self) -> Sheet {
   }
 
   Sheet {
-    lines: if @lines.is_empty() { none } else { field_book.lines_from(@lines) },
+    lines: if @lines.is_empty() { none } else { @clockwise_lines() },
     surveys,
     resets: @resets.map(((line, _), it) => (line, it)),
   }

@@ -121,6 +121,9 @@ view Controls() {
     "Its last row is a reset, with a date, inland_m and higher_m. That row can’t also be a reading. For an untied reset, put “unknown” in both of those columns. The page asks before a file replaces a different reset, and a file with a bad one changes nothing."
   </p>
   <p>
+    "If every line has a row that sets out its marker and is neither a reading nor a reset, as here, those rows give the markers’ clockwise order. Otherwise it comes from the first survey in the file that has every line, in the order that its rows first name them. If no survey has every line, the file is refused until you add a row for each marker."
+  </p>
+  <p>
     "When you edit the markers, readings and resets go by their line’s name. To mend a name and keep them, give its row a name that isn’t in use, and don’t add or remove rows. The form first says which lines would be renamed, and whose readings would be removed or moved along the shore. A line that’s removed takes its resets with it."
   </p>
 }
