@@ -163,6 +163,30 @@ test "the totals count the lines with no figure, and take no comfort from them" 
   expect edges(tab) == "At the 10 m tide mark, 3 lines have no figure."
 }
 
+test "the totals name a line that was washed out, and speak only for those with a figure" {
+  (starts, said) = each(
+    ([3000, 1900, 3000], "B has no figure. Of the 2 lines with a figure, none went inland."),
+    (
+      [2900, 1900, 3000],
+      "B has no figure. Of the 2 lines with a figure, the edge at A went farthest back: 2.0 m inland.",
+    ),
+    ([3000, 2800, 3000], "the edge at B went farthest back: 4.0 m inland."),
+  )
+  tab = open_with(sloping_islet([[3000, 3000, 3000], starts.list()]))
+  total = whole_shore(tab)
+  expect starts != [3000, 1900, 3000] or total.starts_with("−4,400 m³, give or take 360,")
+  expect edges(tab) == "At the 2 m tide mark, {said}"
+}
+
+test "the totals name the first five lines with no figure, and count the rest" {
+  tab = open_with(sloping_islet([List.filled(8, 3000), [3000] + List.filled(7, 1900)]))
+  _ = whole_shore(tab)
+  expect edges(tab)
+    == "At the 2 m tide mark, B, C, D, E, F and 2 more have no figure. The one line with a figure didn’t go inland."
+  change_tide_mark(tab, "10")
+  expect edges(tab) == "At the 10 m tide mark, A, B, C, D, E and 3 more have no figure."
+}
+
 test "a line has its move in the totals even where no sector could be compared" {
   var islet = islet_with_b([2800, 2300, 1800, 1300, 800])
   for line in ["A", "C"] { islet.erase(islet.surveys[1].date, line) }
