@@ -187,6 +187,49 @@ test "the totals name the first five lines with no figure, and count the rest" {
   expect edges(tab) == "At the 10 m tide mark, A, B, C, D, E and 3 more have no figure."
 }
 
+test "whichever lines have no figure, the totals name them, and say nothing of their edges" {
+  set_time_limit(120s)
+
+  // D goes 2 m inland, unless it's among the lines that a survey finds washed out.
+  names: List<Text> = ["A", "B", "C", "D", "E", "F", "G"]
+  washouts = ["", "A", "C", "D", "AG", "BDF", "ABFG", "ABCEF", "BCDEFG", "ABCEFG", "ABCDEFG"]
+  starts = washouts.map(washed => {
+    names.map(it => if washed.contains(it) { 1900 } else if it == "D" { 2900 } else { 3000 })
+  })
+
+  tab = open_with(sloping_islet([List.filled(7, 3000)] + starts))
+  _ = whole_shore(tab)
+  touched = each("ABCDEFG", "ABFG")
+  if touched == "ABFG" {
+    for _ in 0..5 { tab.press_in("Start of the stretch", "right") }
+    tab.press_in("End of the stretch", "right")
+    expect tab.is_visible("F to B")
+  }
+
+  for i, washed in washouts {
+    tab.click("To 12 Feb {2021 + i}")
+    said = edges(tab)
+    lacking = names.filter(it => touched.contains(it) and washed.contains(it))
+    figures = touched.size - lacking.size
+
+    (before, after) = said.cut_text(" no figure.")
+    named = before.replace(",", "").words().list().filter(it => names.has(it)).map(it => Text(it))
+    expect (after is none) == lacking.is_empty()
+    expect after is none or named == lacking[..min(lacking.size, 5)]
+    expect said.contains(" and {lacking.size - 5} more ") == (lacking.size > 5)
+
+    expect said.contains("inland") == (figures > 0)
+    expect said.contains("2.0 m inland") == (touched.contains("D") and not washed.contains("D"))
+    scope = if figures == 1 {
+      "The one line with a figure"
+    } else {
+      "Of the {figures} lines with a figure"
+    }
+
+    expect said.contains(scope) == (figures > 0 and not lacking.is_empty())
+  }
+}
+
 test "a line has its move in the totals even where no sector could be compared" {
   var islet = islet_with_b([2800, 2300, 1800, 1300, 800])
   for line in ["A", "C"] { islet.erase(islet.surveys[1].date, line) }
