@@ -43,9 +43,9 @@ The *tide mark* is one height on the datum, for every line, from −20 to 20 m, 
 A survey's *edge* on a line is where its beach, going seaward, drops below the tide mark, taking the slope between readings as straight. A beach that's just at the mark isn't below it. If it drops below more than once, the edge is the place farthest out. A line's *move* is how far its edge went from the first chosen date to the second, to the nearest tenth of a meter, with halves away from zero.
 
 - **The cross section** marks both edges, and says how far the edge moved inland or seaward, or else why there's no figure.
-- **The totals** name the line whose edge went farthest inland, among the lines of the sectors that the stretch touches. Moves that read the same go to the line that's first in the list of markers. If there are figures and none is inland, they say so. They also count those lines that have no figure.
+- **The totals** name the line whose edge went farthest inland, among the lines of the sectors that the stretch touches. Moves that read the same go to the line that's first in the list of markers. If there are figures and none is inland, they say so. They always name those lines that have no figure: the first five, in the markers' order, and a count of any more. They then speak only for the others, as in “Of the 2 lines with a figure, none went inland”, and say nothing of going inland if there are no others.
 
-A line has no figure if either survey missed it or never drops below the mark, or if an untied reset lies between the two. Nor has it one in these four cases, where a figure would break a rule below or mislead. **The owner should confirm the last two.**
+A line has no figure if either survey missed it or never drops below the mark, or if an untied reset lies between the two. Nor has it one in these four cases, where a figure would break a rule below or mislead.
 1. The farthest drop is between readings more than 10 m apart, where the ground counts as unmeasured.
 2. An edge isn't on ground that both surveys measured. Otherwise a bar that only one of them reached would read as a move.
 3. Both surveys are after an untied reset. Its height is unknown, so the tide mark can't be placed on their beaches. The page can't tell if their heights were typed on the datum anyway.
@@ -82,8 +82,8 @@ These words are used below.
 - Proved: a survey has an edge just when its farthest drop below the mark is on measured ground. The edge is exactly where that slope passes the mark.
 - Proved: a move is the distance between the edges of two surveys' corrected readings, rounded once. There's a figure just when both edges are on ground that both measured, the survey with the inner edge is below the mark at the outer one, and no untied reset applies to either.
 - Proved: an edge is only said to have gone inland if the later survey found the beach below the mark at its old place. It's only said to have gone seaward if the earlier survey found that at its new place.
-- Proved: of the lines that have a figure, in the sectors that the stretch touches, the totals name the first with the largest move inland. They name none just when none went inland, and rightly count the lines with no figure.
-- Only tested: that the totals and the cross section are given the same moves, and which reason is given for no figure.
+- Proved: of the lines that have a figure, in the sectors that the stretch touches, the totals name the first with the largest move inland. They name none just when none of those went inland, and count them rightly. The lines that they're given as having no figure are just the rest, in the markers' order.
+- Only tested: that the totals and the cross section are given the same moves, which reason is given for no figure, and the totals' wording, with its limit of five names.
 - Only tested: that the tide mark never changes a reading, a volume, a margin or a verdict.
 
 **The whole-number volumes of adjoining stretches add up exactly, even across the seam.**

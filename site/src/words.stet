@@ -17,6 +17,12 @@ pub fn signed(number: Int) -> Text {
   sign + number.abs().with_commas()
 }
 
+// As in "A, B and C".
+pub fn list(items: [Text]) -> Text {
+  if items.size < 2 { return items.join("") }
+  "{items[..items.size - 1].join(", ")} and {items[items.size - 1]}"
+}
+
 // Names a position by the marker before it, as in "L9 + 20 m".
 pub fn place(islet: Islet, position: Int) -> Text {
   line = islet.line_before(position)

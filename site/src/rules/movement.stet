@@ -163,8 +163,9 @@ pub fn line_movement(
 // The line whose edge went farthest inland, and by how many tenths of a meter.
 pub data Farthest { line: Size, tenths: Int }
 
-// What the totals say of a stretch's lines. `farthest` is none if no edge went inland.
-pub data Tally { farthest: Farthest? = none, with_figure: Int = 0, without_figure: Int = 0 }
+// What the totals say of a stretch's lines. `farthest` is none if no line with a figure went
+// inland. `without_figure` is in the markers' order.
+pub data Tally { farthest: Farthest? = none, with_figure: Int = 0, without_figure: List<Int> = [] }
 
 // `movements` has one for each line. Those that count are the lines of the sectors that the stretch
 // touches.
@@ -172,7 +173,7 @@ pub fn tally(movements: [Movement], chosen: Comparison, stretch: Stretch) -> Tal
   require movements.size == chosen.sectors.size and stretch.lap == chosen.lap
   spec lines = range_list(0, movements.size).filter(line => chosen.adjoins(line, stretch))
   claim result.with_figure == lines.count(line => movements[line].move is :inland(_))
-  claim result.without_figure == lines.count(line => movements[line].move is :unknown(_))
+  claim result.without_figure == lines.filter(line => movements[line].move is :unknown(_))
 
   // The line that's named is one of them, and has the move that its cross section is given.
   claim if result.farthest is some(it) {
@@ -198,7 +199,7 @@ pub fn tally(movements: [Movement], chosen: Comparison, stretch: Stretch) -> Tal
       found.with_figure += 1
       if tenths > (found.farthest?.tenths else 0) { found.farthest = Farthest { line, tenths } }
     } else {
-      found.without_figure += 1
+      found.without_figure.push(line)
     }
   }
 

@@ -80,7 +80,7 @@ view EdgesAndMoves() {
     "A survey’s edge is where its beach, going seaward, drops below the tide mark, taking the slope between readings as straight. A beach that’s just at the mark isn’t below it. If it drops below more than once, the edge is the place farthest out. A line’s move is how far its edge went from your first date to your second, to the nearest tenth of a meter, with halves away from zero."
   </p>
   <p>
-    "The totals name the line whose edge went farthest inland, among the lines of the sectors that the stretch touches. Moves that read the same go to the line that’s first in the list of markers. They also count the lines that have no figure, and each one’s cross section says why."
+    "The totals name the line whose edge went farthest inland, among the lines of the sectors that the stretch touches. Moves that read the same go to the line that’s first in the list of markers. They always name the lines that have no figure: the first five, in the markers’ order, and a count of any more. They then speak only for the lines that have one, since a beach that’s been washed out has none, and may have gone back farthest of all. Each line’s cross section says why it has no figure."
   </p>
   <p>
     "There’s no figure unless both surveys have an edge, on ground that both measured. So there’s none if the farthest drop is between readings more than 10 m apart. There’s none if the survey with the inner edge is back up to the mark at the outer one, since it must drop again past the end of the line. And there’s none across an untied reset or after one, since those heights aren’t tied to the datum."

@@ -1,7 +1,7 @@
 // What the stretch between the cursors gained and lost.
 import ../records
 import ../rules/budget { Fate }
-import ../rules/movement
+import ../rules/movement { Farthest, Tally }
 import ../rules/reset
 import ../study
 import ../tide
@@ -66,26 +66,61 @@ view Fates() {
   </dl>
 }
 
+// A line with no figure may be the one that went back farthest, so those come first.
 view Edges() {
   found = movement.tally(study.movements, study.comparison, study.stretch)
 
   <p class="edges">
     "At the {words.height(tide.mark)} m tide mark, "
-    if found.farthest is some(it) {
-      "the edge at "
-      <b>{records.islet.lines[it.line].name}</b>
-      " went farthest back: "
-      <b>{words.move(it.tenths)}</b>
-      ". "
-    } else if found.with_figure > 0 {
-      "no edge went inland. "
-    }
-    match found.without_figure {
-      0 => {}
-      1 => "One line has no figure."
-      else => "{found.without_figure} lines have no figure."
+    if not found.without_figure.is_empty() {
+      <NoFigure lines={found.without_figure}/>
+      <OtherEdges found={found}/>
+    } else if found.farthest is some(it) {
+      <FarthestEdge edge={it}/>
+    } else {
+      "no edge went inland."
     }
   </p>
+}
+
+const most_named = 5
+
+view NoFigure(lines: List<Int>) {
+  named = lines[..min(lines.size, most_named)].map(it => Text(records.islet.lines[it].name))
+  more = lines.size - named.size
+
+  <strong>
+    {words.list(if more > 0 { named + ["{more} more"] } else { named })}
+  </strong>
+  if lines.size == 1 { " has no figure." } else { " have no figure." }
+}
+
+// This speaks only for the lines that have a figure.
+view OtherEdges(found: Tally) {
+  match (found.with_figure, found.farthest) {
+    (0, _) => {}
+    (1, none) => " The one line with a figure didn’t go inland."
+    (1, some(it)) => {
+      " The one line with a figure, "
+      <b>{records.islet.lines[it.line].name}</b>
+      ", went "
+      <b>{words.move(it.tenths)}</b>
+      "."
+    }
+    (count, none) => " Of the {count} lines with a figure, none went inland."
+    (count, some(it)) => {
+      " Of the {count} lines with a figure, "
+      <FarthestEdge edge={it}/>
+    }
+  }
+}
+
+view FarthestEdge(edge: Farthest) {
+  "the edge at "
+  <b>{records.islet.lines[edge.line].name}</b>
+  " went farthest back: "
+  <b>{words.move(edge.tenths)}</b>
+  "."
 }
 
 view ShortLines() {

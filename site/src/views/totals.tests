@@ -154,13 +154,13 @@ test "the totals go by the moves as they read" {
   expect edges(tab) == "At the 2 m tide mark, {ending}"
 }
 
-test "the totals count the lines with no figure, and take no comfort from them" {
+test "the totals name the lines with no figure, and take no comfort from them" {
   tab = open_with(sloping_islet([[3000, 5000, 3000], [2900, 5000, 3000]]))
   _ = whole_shore(tab)
   expect edges(tab)
-    == "At the 2 m tide mark, the edge at A went farthest back: 2.0 m inland. One line has no figure."
+    == "At the 2 m tide mark, B has no figure. Of the 2 lines with a figure, the edge at A went farthest back: 2.0 m inland."
   change_tide_mark(tab, "10")
-  expect edges(tab) == "At the 10 m tide mark, 3 lines have no figure."
+  expect edges(tab) == "At the 10 m tide mark, A, B and C have no figure."
 }
 
 test "the totals name a line that was washed out, and speak only for those with a figure" {
@@ -235,7 +235,8 @@ test "a line has its move in the totals even where no sector could be compared" 
   for line in ["A", "C"] { islet.erase(islet.surveys[1].date, line) }
   tab = open_with(islet)
   expect net(tab) == []
-  expect edges(tab).ends_with("B went farthest back: 4.0 m inland. 2 lines have no figure.")
+  expect edges(tab)
+    == "At the 2 m tide mark, A and C have no figure. The one line with a figure, B, went 4.0 m inland."
 }
 
 test "on the sample, the totals give a line the same move as its cross section" {
