@@ -1,8 +1,8 @@
 import json
-import test_tabs { BrowserTab, css, open_blank_tab, open_tab, wait }
+import test_tabs { BrowserTab, becomes_true, css, open_blank_tab, open_tab, wait }
 import time { Date }
 import ./page_helpers { open_with, small_islet }
-import ./rules/helpers { islet_of }
+import ./rules/helpers { islet_of, sloping_islet }
 import ./words
 
 with test_tabs
@@ -143,4 +143,68 @@ test "however dates come in, they're asked about just if they're after the perso
     expect (tab.stored(:local, "islet") else "").contains("{date}")
     tab.click("Undo")
   }
+}
+
+fn open_sloping() -> BrowserTab {
+  open_with(sloping_islet([[3000, 3000, 3000], [3000, 3000, 3000]]))
+}
+
+// Adds A's readings for 12 February of this year.
+fn add_year(tab: BrowserTab, year: Int) {
+  drop(tab, "line,date,distance_m,height_m\nA,{year}-02-12,0,3\nA,{year}-02-12,10,2.5\n")
+}
+
+fn years_shown(tab: BrowserTab) -> List<Text> {
+  tab.texts(css(".survey-labels .date")).map(it => it.replace("12 Feb ", ""))
+}
+
+fn is_unsaved(tab: BrowserTab) -> Bool {
+  tab.has_text(css("main"), "Your latest changes aren’t saved")
+}
+
+// Sixty surveys, of 1,000 readings on each line.
+fn oversized_file() -> Text {
+  var text = "line,date,distance_m,height_m\n"
+  for year in 1950..2010 {
+    for line in ["A", "B", "C"] {
+      for step in 0..1000 {
+        text += "{line},{year}-02-12,{100 + step / 10}.{step % 10},-1.234\n"
+      }
+    }
+  }
+
+  text
+}
+
+test "Undo of a change that the browser refused keeps what another tab has saved since" {
+  set_time_limit(120s)
+  (first, second) = (open_sloping(), open_tab("/"))
+  is_full = each(true, false)
+  if is_full {
+    first.set_storage_full(true)
+    add_year(first, 2019)
+    first.set_storage_full(false)
+  } else {
+    drop(first, oversized_file())
+  }
+
+  expect becomes_true(60s, () => is_unsaved(first))
+  add_year(second, 2022)
+  if first.is_enabled("Undo") { first.click("Undo") }
+  for tab in [first, second] {
+    tab.reload()
+    expect years_shown(tab) == ["2020", "2021", "2022"]
+  }
+}
+
+test "in one tab alone, Undo takes a refused change back out, and asks nothing" {
+  tab = open_sloping()
+  tab.set_storage_full(true)
+  add_year(tab, 2019)
+  expect years_shown(tab) == ["2019", "2020", "2021"] and is_unsaved(tab)
+  tab.set_storage_full(each(true, false))
+  tab.click("Undo")
+  expect years_shown(tab) == ["2020", "2021"] and tab.count(css("dialog")) == 0
+  tab.click("Redo")
+  expect years_shown(tab) == ["2019", "2020", "2021"]
 }
