@@ -2,7 +2,7 @@ import json
 import test_tabs { BrowserTab, becomes_true, css, open_blank_tab, open_tab, wait }
 import time { Date }
 import ./page_helpers { open_with, small_islet }
-import ./rules/helpers { islet_of, sloping_islet }
+import ./rules/helpers { islet_of, sloping_islet, untied }
 import ./words
 
 with test_tabs
@@ -207,4 +207,45 @@ test "in one tab alone, Undo takes a refused change back out, and asks nothing" 
   expect years_shown(tab) == ["2020", "2021"] and tab.count(css("dialog")) == 0
   tab.click("Redo")
   expect years_shown(tab) == ["2019", "2020", "2021"]
+}
+
+// A frozen tab misses a save, so `unheard_save` is one that neither tab is told of.
+type TabStep = save | refused_save | undo | redo | unheard_save
+
+fn stored_islet(tab: BrowserTab) -> Islet {
+  json.decode<Islet>(tab.stored(:local, "islet") else "") catch _ { panic("it can be read") }
+}
+
+test "however two tabs save, undo and redo, neither changes what the other has saved" (
+  steps: [(Bool, TabStep); 12],
+) {
+  set_time_limit(120s)
+  first = open_blank_tab()
+  first.store(:local, "islet", json.encode(islet_of([10, 10, 10])))
+  first.visit("/")
+  second = open_tab("/")
+
+  // The first tab saves resets of A, and the second of B. Those of C are unheard.
+  for i, (is_first, step) in steps {
+    (tab, own, other) = if is_first { (first, "A", "B") } else { (second, "B", "A") }
+    var expected = stored_islet(tab)
+    match step {
+      :save | :refused_save => {
+        tab.set_storage_full(step == :refused_save)
+        rows = "line,date,inland_m,higher_m\n{own},{2000 + i}-01-01,1,0\n"
+        tab.add_file("Reset.csv", "text/csv", rows.bytes)
+        tab.type("Open CSV", "Reset.csv")
+        tab.set_storage_full(false)
+      }
+      :undo => if tab.is_enabled("Undo") { tab.click("Undo") }
+      :redo => if tab.is_enabled("Redo") { tab.click("Redo") }
+      :unheard_save => {
+        expect expected.set_reset("C", untied("{2000 + i}-01-01"))
+        tab.store(:local, "islet", json.encode(expected), is_heard: false)
+      }
+    }
+
+    found = stored_islet(tab)
+    expect [other, "C"].all(line => found.resets_of(line) == expected.resets_of(line))
+  }
 }
