@@ -16,6 +16,8 @@ The page opens on a made-up islet. Nothing in it is a real measurement.
 
 The page asks before it drops anything that was typed, and warns if saving a form would replace another tab's work. It also asks before it saves readings or a reset, or opens a file, with a date after today by the device's clock, and names the latest such date. If the browser refuses to store a change, the page says so until one is stored, and asks before it's left.
 
+Undo and Redo keep what another tab has saved, and are turned off once this tab shows that work. A tab that holds refused changes goes on showing them, and can't store anything after another tab has saved. They can be downloaded, or undone one by one. When the last is undone, the tab shows the other's work, and can't redo them.
+
 ## Opening a file
 
 A row that has `to_next_m` sets out a marker, and may be a reading or a reset too. The markers' clockwise order comes from the first of these that applies. An islet that's already saved keeps its order.
@@ -128,6 +130,9 @@ These words are used below.
 
 **Opening a cross section never changes the record.**
 - Only tested: that a tap does what a click does and stores nothing, wherever the strip is in the window. Touch was emulated, and hasn't been tried on a real phone.
+
+**Undo and Redo never drop another tab's saved work.**
+- Only tested: that, on drawn runs of saves, refused saves, Undo and Redo in two tabs. A browser has no lock on its storage, so two saves within a few milliseconds may still lose one.
 
 **Checked as it runs,** where it isn't proved: a line's readings are in order of distance, surveys and resets are in order of date, a line has at most 20 resets, the lines' names differ, and each distance, height and bearing is within its limits. A saved islet that breaks one of these is set aside.
 

@@ -63,10 +63,17 @@ pub fn set_markers(name: Name, lines: Lines) {
 
 pub fn undo_change() {
   var value = copy @saved.value
-  if @history.undo(edit value) { @saved.set(value) }
+  if @history.undo(edit value) { restore(value) }
 }
 
 pub fn redo_change() {
   var value = copy @saved.value
-  if @history.redo(edit value) { @saved.set(value) }
+  if @history.redo(edit value) { restore(value) }
+}
+
+// A step only applies to the islet that's shown. The slot's `set` would save it over another tab's
+// work, which this tab doesn't hear of while it's frozen or holds a change that was refused.
+fn restore(version: Islet) {
+  shown = copy @saved.value
+  @saved.change(it => if it == shown { it = copy version })
 }

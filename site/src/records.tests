@@ -209,6 +209,34 @@ test "in one tab alone, Undo takes a refused change back out, and asks nothing" 
   expect years_shown(tab) == ["2019", "2020", "2021"]
 }
 
+test "refused changes are undone one by one, and the tab then shows the other tab's work" {
+  (first, second) = (open_sloping(), open_tab("/"))
+  add_year(first, 2017)
+  first.set_storage_full(true)
+  for year in [2018, 2019] { add_year(first, year) }
+  first.set_storage_full(false)
+  add_year(second, 2022)
+
+  first.click("Undo")
+  expect years_shown(first) == ["2017", "2018", "2020", "2021"] and is_unsaved(first)
+  first.click("Undo")
+  expect years_shown(first) == ["2017", "2020", "2021", "2022"] and not is_unsaved(first)
+  expect first.is_disabled("Undo") and first.is_disabled("Redo")
+  expect years_shown(second) == years_shown(first)
+}
+
+test "Undo or Redo in a tab that missed another's save only brings it up to date" {
+  button = each("Undo", "Redo")
+  tab = open_sloping()
+  add_year(tab, 2019)
+  if button == "Redo" { tab.click("Undo") }
+  theirs = json.encode(sloping_islet(List.filled(3, [3000, 3000, 3000])))
+  tab.store(:local, "islet", theirs, is_heard: false)
+  tab.click(button)
+  expect tab.stored(:local, "islet") == theirs and years_shown(tab) == ["2020", "2021", "2022"]
+  expect tab.is_disabled("Undo") and tab.is_disabled("Redo")
+}
+
 // A frozen tab misses a save, so `unheard_save` is one that neither tab is told of.
 type TabStep = save | refused_save | undo | redo | unheard_save
 

@@ -124,6 +124,9 @@ view Controls() {
     "If every line has a row that sets out its marker and is neither a reading nor a reset, as here, those rows give the markers’ clockwise order. Otherwise it comes from the first survey in the file that has every line, in the order that its rows first name them. If no survey has every line, the file is refused until you add a row for each marker."
   </p>
   <p>
+    "Undo and Redo keep what another tab has saved, and are turned off once this tab shows that work. If the browser has refused a change, and another tab has saved since, this tab can’t store anything until you undo that change or reload. Download it first if you want to keep it."
+  </p>
+  <p>
     "When you edit the markers, readings and resets go by their line’s name. To mend a name and keep them, give its row a name that isn’t in use, and don’t add or remove rows. The form first says which lines would be renamed, and whose readings would be removed or moved along the shore. A line that’s removed takes its resets with it."
   </p>
 }
