@@ -1,8 +1,8 @@
 import json
-import test_tabs { BrowserTab, becomes_true, css, open_tab }
+import test_tabs { BrowserTab, becomes_true, css, open_tab, wait }
 import ../page_helpers { open_with, small_islet, whole_shore }
 import ../rules/helpers {
-  day, islet_of, profile_of, retreating_islet, tied, untied_islet, with_b_reset,
+  day, islet_of, profile_of, retreating_islet, sloping_islet, tied, untied_islet, with_b_reset,
 }
 import ../rules/profile { Profile, Reading, TypedDistance, TypedHeight }
 
@@ -226,4 +226,59 @@ test "a file that doesn't give the markers' order is refused, until it has a row
   tab.click("From 12 Feb 2020")
   expect whole_shore(tab).starts_with("−1,000 m³, give or take 120,")
   expect tab.is_visible("This leaves out 900 m that couldn’t be compared.")
+}
+
+const columns_read =
+  "The page reads line, to_next_m, bearing, date, distance_m, height_m, inland_m and higher_m."
+
+// B drops 20 cm, which is 800 m³.
+fn downloaded() -> Text {
+  sheet.write(sloping_islet([[3000, 3000, 3000], [3000, 2800, 3000]]))
+}
+
+fn with_column(text: Str, heading: Str, cell: Str) -> Text {
+  rows = text.lines()
+  "{rows[0]},{heading}\n" + rows[1..].map(it => "{it},{cell}\n").join("")
+}
+
+test "a file whose readings are under other names says so, until that's dismissed" {
+  tab = open_tab("/")
+  drop(tab, "Mine.csv", downloaded().replace("date,distance_m,height_m", "day,distance,height"))
+  expect tab.is_visible("Mine: 300 m round, 3 lines, 0 surveys")
+  message =
+    "Mine.csv was opened. 3 columns were ignored: “day”, “distance” and “height”. {columns_read}"
+  wait(10m)
+  expect tab.is_visible(message)
+  tab.click("Dismiss")
+  expect not tab.is_visible(message)
+}
+
+test "a file that's refused for its rows names the columns that were ignored" {
+  (text, said) = each(
+    (
+      "line,date,distance,height\nA,2022-02-12,0,3\n",
+      "Row 2: “” isn’t a distance from −100 to 500 m. 2 columns were ignored: “distance” and “height”.",
+    ),
+    (
+      "line,date,inland,higher\nB,2021-01-01,10,0\n",
+      "Row 2: “” isn’t a distance from −100 to 500 m. 2 columns were ignored: “inland” and “higher”.",
+    ),
+  )
+  tab = open_with(retreating_islet())
+  drop(tab, "Mine.csv", text)
+  expect tab.is_visible("Mine.csv wasn’t opened. {said} {columns_read}") and tab.is_disabled("Undo")
+}
+
+test "a column of notes is named if it has any, and the file opens either way" {
+  (text, is_named) = each(
+    (with_column(downloaded(), "note", "windy"), true),
+    (with_column(downloaded(), "note", ""), false),
+    (downloaded(), false),
+  )
+  tab = open_tab("/")
+  drop(tab, "Mine.csv", text)
+  expect whole_shore(tab).starts_with("−800 m³, give or take 360,")
+  expect tab.is_visible("Mine.csv was opened. One column was ignored: “note”. {columns_read}")
+    == is_named
+  expect tab.has_text(css("body"), "column") == is_named
 }
