@@ -1,3 +1,4 @@
+import csv
 import json
 import test_tabs { BrowserTab, becomes_true, css, open_tab, wait }
 import ../page_helpers { open_with, small_islet, whole_shore }
@@ -281,4 +282,57 @@ test "a column of notes is named if it has any, and the file opens either way" {
   expect tab.is_visible("Mine.csv was opened. One column was ignored: “note”. {columns_read}")
     == is_named
   expect tab.has_text(css("body"), "column") == is_named
+}
+
+// Opens a file, agrees to any question, and gives the messages that stay.
+fn lasting_messages(tab: BrowserTab, text: Str) -> Text {
+  drop(tab, "Mine.csv", text)
+  if tab.is_visible("Replace") { tab.click("Replace") }
+  wait(1m)
+  said = tab.texts(css(".toasts")).join("")
+  if not said.is_empty() { tab.click("Dismiss") }
+  said
+}
+
+test "whichever column is misnamed, the page names it and no other" {
+  set_time_limit(120s)
+  var islet = with_b_reset(retreating_islet(), [tied("2021-01-01", 1000, 0)])
+  islet.lines[0].bearing = 90
+  tab = open_with(islet)
+  rows = csv.rows(sheet.write(islet), ',')
+
+  // With no column called line, the file's first row is refused, and none of the rest is read.
+  for column in 1..rows[0].size {
+    var misnamed = copy rows
+    misnamed[0][column] = "My {rows[0][column]}"
+    said = lasting_messages(tab, misnamed.map(it => it.join(",")).join("\n"))
+    expect said.contains("One column was ignored: “{misnamed[0][column]}”. {columns_read}")
+  }
+}
+
+test "whatever becomes of a file, a column is named just if some row has anything in it" {
+  set_time_limit(120s)
+  (heading, cell, name) = each((" Note", "x", "“Note”"), ("", "0", "column 9"), ("Note", " ", ""))
+  files = [
+    ("A,10,,,,,,\nB,10,,,,,,\nC,10,,,,,,", true),
+    ("A,,,2022-02-12,0,3,,", true),
+    ("A,,,2022-01-01,,,1,0", true),
+    ("A,,,2022-01-01,,,1,0", true),
+    ("A,,,12/2/22,0,3,,", false),
+    ("Z,,,2022-02-12,0,3,,", false),
+    ("A,,,2022-02-12,0,3,,\nA,,,2022-02-12,0,2,,", false),
+    ("A,10,,2020-02-12,0,3,,\nB,10,,2021-02-12,0,3,,\nC,10,,2022-02-12,0,3,,", false),
+    ("A,,,,,,,", false),
+    ("A,10", false),
+  ]
+
+  tab = open_with(retreating_islet())
+  for (rows, is_good) in files {
+    // The column is empty but for a last row, which comes after any mistake.
+    text = with_column("{downloaded().lines()[0]}\n{rows}", heading, "") + ",,,,,,,,{cell}\n"
+    said = lasting_messages(tab, text)
+    expect said.contains("wasn’t opened") != is_good
+    expect said.contains(columns_read) == (name != "")
+    expect name == "" or said.contains("One column was ignored: {name}. ")
+  }
 }
