@@ -25,6 +25,8 @@ A row that has `to_next_m` sets out a marker, and may be a reading or a reset to
 2. Otherwise it's the order in which a survey's readings first name the lines. That's the first survey that has every line, going by where each survey begins in the file, and not by its date.
 3. If no survey has every line, the file is refused, with the advice to add a row for each marker, in clockwise order.
 
+The page reads the columns `line`, `to_next_m`, `bearing`, `date`, `distance_m`, `height_m`, `inland_m` and `higher_m`, and ignores any others. When a file is opened, or refused for what's in its rows, a message names each ignored column that has anything in it, and lists the ones that are read. It stays until it's dismissed. A column with no heading is named by its number. An ignored column is no reason to refuse a file, though no two columns may have the same heading.
+
 ## When a marker is lost and set again
 
 A *reset* belongs to one line, and applies to that line's surveys on or after its date. A line may have 20, each on its own date. It gives two numbers, relative to the marker before it, and resets add up in date order.

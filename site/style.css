@@ -42,6 +42,9 @@ h1 { font-size: 1.6rem; margin: 0 }
 h2 { font-size: 1.25rem; margin: 0 }
 [role="alertdialog"] h2 { margin-bottom: 1rem }
 
+/* A message may name any number of a file's columns, of any length. */
+.toast { align-items: start; max-height: 50dvh; overflow-y: auto; overflow-wrap: anywhere }
+
 [data-season="westerly"] { --season: var(--westerly) }
 [data-season="trades"] { --season: var(--trades) }
 

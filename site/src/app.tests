@@ -39,6 +39,19 @@ test "the guide gives the rules for recoveries, short lines, renaming, dates, re
   expect rules.filter(it => not tab.has_text(css(".guide"), it)) == []
 }
 
+test "the guide gives the rules for taps, a file's order and columns, missing figures and Undo" {
+  tab = open_tab("/")
+  tab.click("How it works")
+  rules = [
+    "A tap does just what a click does",
+    "the first survey in the file that has every line",
+    "names each ignored column",
+    "always name the lines that have no figure",
+    "keep what another tab has saved",
+  ]
+  expect rules.filter(it => not tab.has_text(css(".guide"), it)) == []
+}
+
 test "on a phone the page fits, and the strip starts zoomed in on the stretch" {
   tab = open_blank_tab()
   tab.resize(390, 800)

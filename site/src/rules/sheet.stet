@@ -13,6 +13,11 @@ pub const most_readings = 210_000
 
 pub fn too_large() -> Mistake { mistake("It’s too large to keep in this browser.") }
 
+// The columns that are written and read. Any others are ignored.
+pub const columns: List<Text> = [
+  "line", "to_next_m", "bearing", "date", "distance_m", "height_m", "inland_m", "higher_m",
+]
+
 // An untied reset has this for both of its numbers.
 const unknown = "unknown"
 
@@ -21,9 +26,7 @@ pub data Sheet { lines: Lines?, surveys: List<Survey>, resets: List<(Text, Reset
 
 pub fn write(islet: Islet) -> Text {
   var out = csv.Writer.for_people(',', [:words])
-  out.write_row([
-    "line", "to_next_m", "bearing", "date", "distance_m", "height_m", "inland_m", "higher_m",
-  ])
+  out.write_row(columns)
   for line in islet.lines {
     bearing = line.bearing.map(it => "{it}") else ""
     out.write_row([line.name, "{line.to_next}", bearing, "", "", "", "", ""])
@@ -202,11 +205,13 @@ pub fn read(text: Str) -> Sheet {
   read_rows(text).finish() catch csv.ParseError(e) { fail mistake("It isn’t a CSV file: {e}.") }
 }
 
+fn column_name(heading: Str) -> Text { heading.trim().lower_ascii() }
+
 fn read_rows(text: Str) -> Draft {
   separator = csv.guess_separator(text)
   repaired = csv.repair(text, separator)
   var reader = csv.named_reader(repaired, separator), draft = Draft {}
-  reader.rename_columns(name => name.trim().lower_ascii())
+  reader.rename_columns(column_name)
   if not reader.names.has("line") {
     fail mistake("Its first row has to name the columns: line, date, distance_m and height_m.")
   }
@@ -217,6 +222,36 @@ fn read_rows(text: Str) -> Draft {
   }
 
   draft
+}
+
+// Names each column that `read` ignores and that has anything in it. This goes on past a row that
+// `read` refuses, as far as the text is CSV. With no column of lines, the first row may not be
+// headings at all, so none is named.
+pub fn ignored_columns(text: Str) -> List<Text> {
+  separator = csv.guess_separator(text)
+  repaired = csv.repair(text, separator)
+  var reader = csv.reader(repaired, separator)
+  _ = reader.next() catch _ { return [] }
+  headings = reader.row.map(it => Text(it.trim()))
+  if not headings.any(it => column_name(it) == "line") { return [] }
+
+  var unfilled = Set<Int>()
+  for i, heading in headings {
+    if not columns.has(column_name(heading)) { unfilled.add(i) }
+  }
+
+  var filled = List<Int>()
+  while unfilled.size > 0 and (reader.next() catch _ { false }) {
+    for i, content in reader.row {
+      if unfilled.has(i) and not content.is_blank() {
+        unfilled.swap_remove(i)
+        filled.push(i)
+      }
+    }
+  }
+
+  filled.sorted()
+    .map(i => if headings[i].is_empty() { "column {i + 1}" } else { "“{headings[i]}”" })
 }
 
 fn check_line(islet: Islet, name: Str) {

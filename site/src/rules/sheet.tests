@@ -38,6 +38,13 @@ test "a file may have its own order, semicolons and decimal commas" {
   expect field_book.write_profile(sheet.surveys[0].profile("A")) == "0 2\n4.5 1.25"
 }
 
+test "ignored columns are named as the file has them, in its order" {
+  expect ignored_columns("\u{feff}Line; DATE ;Wind;;Empty;Tide\rA;;;;;low\rA;;5;x; ;\r")
+    == ["“Wind”", "column 4", "“Tide”"]
+  expect ignored_columns("line,a,b\nA,1,\nA,\"") == ["“a”"]
+  expect ["", "\"", "A,2024-02-01\nA,2024-02-01"].all(it => ignored_columns(it).is_empty())
+}
+
 test "a mistake in a file is named" {
   header = "line,date,distance_m,height_m\n"
   rows = [

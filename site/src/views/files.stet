@@ -6,6 +6,7 @@ import ../records
 import ../rules/field_book { mistake }
 import ../rules/islet { Islet, Name }
 import ../rules/sheet { Sheet }
+import ../words
 import ./future_dates
 import ./replacing
 
@@ -25,19 +26,38 @@ pub action open(file: File) {
   }
 }
 
-// A file that sets out markers is an islet of its own. Any other adds its readings and resets to
-// this one.
 fn take_in(file: File) {
   if Files.size(file) > largest_file { fail sheet.too_large() }
   text = await Files.read_text(file) else fail mistake("It isn’t UTF-8 text.")
-  opened = sheet.read(text)
-  if not await future_dates.may_use(opened.dates()) { return }
+  ignored = sheet.ignored_columns(text)
+  is_opened = await use_sheet(file, sheet.read(text)) catch e {
+    fail if ignored.is_empty() { e } else { mistake("{e.message} {columns_note(ignored)}") }
+  }
+
+  if is_opened and not ignored.is_empty() {
+    toasts.show(
+      "{Files.name(file)} was opened. {columns_note(ignored)}",
+      kind: :warning,
+      duration: 0s,
+    )
+  }
+}
+
+fn columns_note(ignored: [Text]) -> Text {
+  count = if ignored.size == 1 { "One column was" } else { "{ignored.size} columns were" }
+  "{count} ignored: {words.list(ignored)}. The page reads {words.list(sheet.columns)}."
+}
+
+// A file that sets out markers is an islet of its own. Any other adds its readings and resets to
+// this one. This returns false if the person declines.
+fn use_sheet(file: File, opened: Sheet) -> Bool {
+  if not await future_dates.may_use(opened.dates()) { return false }
   lines = opened.lines else return await add_sheet(opened)
 
   stem = Files.name(file).cut_last('.').0.trim().first_bytes(60)
   var next = Islet { name: Name.of(stem) else "Unnamed islet", lines }
   opened.add_to(edit next)
-  _ = await replacing.replace_islet(next)
+  await replacing.replace_islet(next)
 }
 
 // Returns false if the person would rather keep what the file would replace.
@@ -62,8 +82,8 @@ fn may_replace(opened: Sheet) -> Bool {
     or await dialog.confirm(question, detail: detail, accept: "Replace", decline: "Keep them")
 }
 
-fn add_sheet(opened: Sheet) {
-  if not await may_replace(opened) { return }
+fn add_sheet(opened: Sheet) -> Bool {
+  if not await may_replace(opened) { return false }
 
   new_resets = opened.resets.count(((line, it)) => records.islet.reset_on(line, it.date) != it)
   var added = List<Text>()
@@ -79,4 +99,6 @@ fn add_sheet(opened: Sheet) {
   } else if not records.has_save_failed {
     toasts.show("Added {added.join(", and ")}.", kind: :success)
   }
+
+  true
 }

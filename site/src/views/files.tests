@@ -284,10 +284,20 @@ test "a column of notes is named if it has any, and the file opens either way" {
   expect tab.has_text(css("body"), "column") == is_named
 }
 
+test "a file that's declined isn't said to have been opened" {
+  tab = open_with(retreating_islet())
+  drop(tab, "Mine.csv", with_column(downloaded(), "note", "windy"))
+  tab.click("Keep it")
+  expect not tab.has_text(css("body"), "column")
+}
+
 // Opens a file, agrees to any question, and gives the messages that stay.
 fn lasting_messages(tab: BrowserTab, text: Str) -> Text {
   drop(tab, "Mine.csv", text)
   if tab.is_visible("Replace") { tab.click("Replace") }
+
+  // A passing message stays too, for as long as it's pointed at.
+  tab.hover(css("h1"))
   wait(1m)
   said = tab.texts(css(".toasts")).join("")
   if not said.is_empty() { tab.click("Dismiss") }
@@ -335,4 +345,15 @@ test "whatever becomes of a file, a column is named just if some row has anythin
     expect said.contains(columns_read) == (name != "")
     expect name == "" or said.contains("One column was ignored: {name}. ")
   }
+}
+
+test "on a phone, the message can be dismissed however many columns it names" {
+  headings = List.filled_by(120, i => "heading_{i}") + ["w".repeat(90)]
+  tab = open_tab("/")
+  tab.resize(390, 844)
+  drop(tab, "Mine.csv", with_column(downloaded(), headings.join(","), headings.join(",")))
+  wait(1s)
+  (message, button) = (tab.bounding_box(css(".toast")), tab.bounding_box("Dismiss"))
+  expect message.y >= 0.0 and message.overlaps(button)
+  expect not tab.overflows_horizontally(css(".toast"))
 }

@@ -4,6 +4,8 @@ import widgets/dialog
 import ../rules/comparison
 import ../rules/profile
 import ../rules/reset
+import ../rules/sheet
+import ../words
 
 const example_file = """
   line,to_next_m,bearing,date,distance_m,height_m,inland_m,higher_m
@@ -122,6 +124,9 @@ view Controls() {
   </p>
   <p>
     "If every line has a row that sets out its marker and is neither a reading nor a reset, as here, those rows give the markers’ clockwise order. Otherwise it comes from the first survey in the file that has every line, in the order that its rows first name them. If no survey has every line, the file is refused until you add a row for each marker."
+  </p>
+  <p>
+    "The page reads the columns {words.list(sheet.columns)}. It ignores any others, and opens the file all the same. When a file is opened, or refused for what’s in its rows, a message names each ignored column that has anything in it, and stays until you dismiss it."
   </p>
   <p>
     "Undo and Redo keep what another tab has saved, and are turned off once this tab shows that work. If the browser has refused a change, and another tab has saved since, this tab can’t store anything until you undo that change or reload. Download it first if you want to keep it."
