@@ -160,7 +160,7 @@ fn order_read_from(rows: [(Marker, Purpose)]) -> List<Text>? {
   for i, (line, purpose) in rows {
     text += match purpose {
       :marker => "{line.name},10,,,,,\n"
-      :reading(year) => "{line.name},10,{year}-02-12,{i},1,,\n"
+      :reading(year) => "{line.name},10,{year}-02-12,{F64(i) / 100.0},1,,\n"
       :reset(year) => "{line.name},10,{year}-02-12,,,1,0\n"
     }
   }
