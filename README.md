@@ -16,7 +16,7 @@ The page opens on a made-up islet. Nothing in it is a real measurement.
 
 The page asks before it drops anything that was typed, and warns if saving a form would replace another tab's work. It also asks before it saves readings or a reset, or opens a file, with a date after today by the device's clock, and names the latest such date. If the browser refuses to store a change, the page says so until one is stored, and asks before it's left.
 
-Undo and Redo keep what another tab has saved, and are turned off once this tab shows that work. A tab that holds refused changes goes on showing them, and can't store anything after another tab has saved. They can be downloaded, or undone one by one. When the last is undone, the tab shows the other's work, and can't redo them.
+Undo and Redo keep what another tab has saved, and are turned off once this tab shows that work. A tab that holds refused changes goes on showing them, and can't store anything after another tab has saved. They can be downloaded, or undone one by one. The tab shows the other's work after a reload, or once it's back at the islet that it last had stored, and they then can't be redone.
 
 ## Opening a file
 
@@ -86,7 +86,7 @@ These words are used below.
 - Proved: a survey has an edge just when its farthest drop below the mark is on measured ground. The edge is exactly where that slope passes the mark.
 - Proved: a move is the distance between the edges of two surveys' corrected readings, rounded once. There's a figure just when both edges are on ground that both measured, the survey with the inner edge is below the mark at the outer one, and no untied reset applies to either.
 - Proved: an edge is only said to have gone inland if the later survey found the beach below the mark at its old place. It's only said to have gone seaward if the earlier survey found that at its new place.
-- Proved: of the lines that have a figure, in the sectors that the stretch touches, the totals name the first with the largest move inland. They name none just when none of those went inland, and count them rightly. The lines that they're given as having no figure are just the rest, in the markers' order.
+- Proved: of the lines that have a figure, in the sectors that the stretch touches, the totals name the first with the largest move inland. They name none just when none of those went inland. They rightly count the lines with a figure, and have just the rest as the lines with none, in the markers' order.
 - Only tested: that the totals and the cross section are given the same moves, which reason is given for no figure, and the totals' wording, with its limit of five names.
 - Only tested: that the tide mark never changes a reading, a volume, a margin or a verdict.
 
@@ -128,13 +128,13 @@ These words are used below.
 - Only tested: which rows are renamed, and that no line is listed needlessly.
 
 **A survey that missed a line never changes the markers' order.**
-- Only tested: that, and the rule for a file's order, on drawn mixes of marker, reading and reset rows.
+- Only tested: this, and the whole rule for a file's order, on random mixes of marker, reading and reset rows.
 
 **Opening a cross section never changes the record.**
 - Only tested: that a tap does what a click does and stores nothing, wherever the strip is in the window. Touch was emulated, and hasn't been tried on a real phone.
 
 **Undo and Redo never drop another tab's saved work.**
-- Only tested: that, on drawn runs of saves, refused saves, Undo and Redo in two tabs. A browser has no lock on its storage, so two saves within a few milliseconds may still lose one.
+- Only tested: this, on random runs of saves, refused saves, Undo and Redo in two tabs. A browser has no lock on its storage, so two saves within a few milliseconds may still lose one.
 
 **Checked as it runs,** where it isn't proved: a line's readings are in order of distance, surveys and resets are in order of date, a line has at most 20 resets, the lines' names differ, and each distance, height and bearing is within its limits. A saved islet that breaks one of these is set aside.
 

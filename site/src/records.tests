@@ -225,6 +225,33 @@ test "refused changes are undone one by one, and the tab then shows the other ta
   expect years_shown(second) == years_shown(first)
 }
 
+test "a refused change that's taken out by hand can't be undone over another tab's work" {
+  (first, second) = (open_sloping(), open_tab("/"))
+  first.set_storage_full(true)
+  add_year(first, 2019)
+  first.set_storage_full(false)
+  add_year(second, 2022)
+
+  first.click("Open line A")
+  first.click("Edit 12 Feb 2019")
+  first.click("Remove the survey")
+  first.click("Close")
+  expect first.is_disabled("Undo")
+  for tab in [first, second] { expect years_shown(tab) == ["2020", "2021", "2022"] }
+}
+
+test "Undo back to the sample keeps the first islet that another tab saved" {
+  (first, second) = (open_tab("/"), open_tab("/"))
+  first.set_storage_full(true)
+  drop(first, "line,to_next_m\nA,10\nB,10\nC,10\n")
+  first.set_storage_full(false)
+  drop(second, "line,to_next_m\nA,20\nB,20\nC,20\n")
+  first.click("Undo")
+  expect first.is_visible("Made-up data")
+  first.reload()
+  expect first.is_visible("More: 60 m round, 3 lines, 0 surveys")
+}
+
 test "Undo or Redo in a tab that missed another's save only brings it up to date" {
   button = each("Undo", "Redo")
   tab = open_sloping()

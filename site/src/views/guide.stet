@@ -129,7 +129,7 @@ view Controls() {
     "The page reads the columns {words.list(sheet.columns)}. It ignores any others, and opens the file all the same. When a file is opened, or refused for what’s in its rows, a message names each ignored column that has anything in it, and stays until you dismiss it."
   </p>
   <p>
-    "Undo and Redo keep what another tab has saved, and are turned off once this tab shows that work. If the browser has refused a change, and another tab has saved since, this tab can’t store anything until you undo that change or reload. Download it first if you want to keep it."
+    "Undo and Redo keep what another tab has saved, and are turned off once this tab shows that work. If the browser has refused a change, and another tab has saved since, this tab won’t store its changes over that work. Download them if you want to keep them, and then reload."
   </p>
   <p>
     "When you edit the markers, readings and resets go by their line’s name. To mend a name and keep them, give its row a name that isn’t in use, and don’t add or remove rows. The form first says which lines would be renamed, and whose readings would be removed or moved along the shore. A line that’s removed takes its resets with it."
