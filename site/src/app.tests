@@ -1,5 +1,5 @@
 import test_tabs { BrowserTab, becomes_true, css, open_blank_tab, open_tab }
-import ./page_helpers { open_with, small_islet }
+import ./page_helpers { choose, drop, net, open_with, small_islet }
 
 with test_tabs
 
@@ -8,8 +8,7 @@ test "the guide's example is a file that the page can open" {
   tab.click("How it works")
   example = tab.texts(css("pre"))[0].words().list().join("\n")
   tab.click("Close")
-  tab.add_file("Example.csv", "text/csv", example.bytes)
-  tab.drop_files(css("main"), ["Example.csv"])
+  drop(tab, "Example.csv", example)
   expect tab.is_visible("Example: 345 m round, 3 lines, 1 survey")
   tab.click("Open line North")
   expect tab.is_visible("1 Jun 2026: 10 m inland, 0.2 m higher")
@@ -75,8 +74,7 @@ fn begin_typing(field: Str) -> BrowserTab {
     tab.click("Enter readings")
     tab.type("Date", "2025-08-01")
   } else {
-    tab.click("Islet")
-    tab.click("Edit the markers")
+    choose(tab, "Edit the markers")
   }
 
   tab.type(field, "0 1")
@@ -134,12 +132,11 @@ fn large_file() -> Text {
 test "a large record opens, and is totaled exactly" {
   set_time_limit(120s)
   tab = open_tab("/")
-  tab.add_file("Large.csv", "text/csv", large_file().bytes)
-  tab.drop_files(css("main"), ["Large.csv"])
+  drop(tab, "Large.csv", large_file())
   expect becomes_true(60s, () => tab.is_visible("Large: 5,000 m round, 100 lines, 40 surveys"))
-  expect tab.texts(css(".net")) == ["+54,600 m³"]
+  expect net(tab) == ["+54,600 m³"]
   tab.press_in("End of the stretch", "left")
-  expect tab.texts(css(".net")) == ["+54,054 m³"]
+  expect net(tab) == ["+54,054 m³"]
 
   // The beach falls 10 cm in each meter, so its 39 cm take the edge 3.9 m out.
   expect tab.texts(css(".edges")) == ["At the 2 m tide mark, no edge went inland."]
@@ -157,10 +154,9 @@ test "a large record is totaled exactly with as many resets as it may have" {
   }
 
   tab = open_tab("/")
-  tab.add_file("Large.csv", "text/csv", large_file().bytes)
-  tab.add_file("Resets.csv", "text/csv", resets.bytes)
-  for name in ["Large.csv", "Resets.csv"] { tab.drop_files(css("main"), [name]) }
+  drop(tab, "Large.csv", large_file())
+  drop(tab, "Resets.csv", resets)
 
   // 19 of each line's resets are after the first survey, and leave 20 of its 39 cm.
-  expect becomes_true(60s, () => tab.texts(css(".net")) == ["+28,000 m³"])
+  expect becomes_true(60s, () => net(tab) == ["+28,000 m³"])
 }

@@ -1,6 +1,6 @@
 // A small islet whose figures can be worked out by hand, for the page's tests.
 import json
-import test_tabs { BrowserTab, css, open_blank_tab }
+import test_tabs { BrowserTab, TestFile, css, open_blank_tab }
 import ./rules/helpers { add_survey, islet_of, untraced_islet }
 import ./rules/islet { Islet }
 
@@ -54,6 +54,37 @@ pub fn open_with(islet: Islet, has_touch: Bool = false) -> BrowserTab {
   tab
 }
 
+pub fn stored_islet(tab: BrowserTab) -> Islet {
+  json.decode<Islet>(tab.stored(:local, "islet") else "") catch _ { panic("it can be read") }
+}
+
+pub fn is_unsaved(tab: BrowserTab) -> Bool {
+  tab.has_text(css("main"), "Your latest changes aren’t saved")
+}
+
+// Chooses an item of the Islet menu.
+pub fn choose(tab: BrowserTab, item: Str) {
+  tab.click("Islet")
+  tab.click(item)
+}
+
+pub fn download_from(tab: BrowserTab) -> TestFile {
+  choose(tab, "Download as CSV")
+  tab.downloads().last() else panic("nothing was downloaded")
+}
+
+// Drops a file on the page.
+pub fn drop(tab: BrowserTab, name: Str, contents: [u8]) {
+  tab.add_file(name, "text/csv", contents)
+  tab.drop_files(css("main"), [name])
+}
+
+// Adds A's readings for 12 February of this year, from a file.
+pub fn add_year(tab: BrowserTab, year: Int) {
+  rows = "line,date,distance_m,height_m\nA,{year}-02-12,0,3\nA,{year}-02-12,10,2.5\n"
+  drop(tab, "More.csv", rows)
+}
+
 // Pixels to the meter, on the small islet before any zooming.
 pub fn scale_of(tab: BrowserTab) -> F64 { tab.bounding_box(css("#shore")).width / 800.0 }
 
@@ -62,19 +93,33 @@ pub fn x_of(tab: BrowserTab, position: Int) -> F64 {
   F64((position - 616).floor_mod(800)) * scale_of(tab)
 }
 
+pub fn select_whole_shore(tab: BrowserTab) {
+  if tab.is_enabled("Whole shore") { tab.click("Whole shore") }
+}
+
 // Sweeps out a stretch on the rail. The cursors are first put at the seam, out of the way.
 pub fn select(tab: BrowserTab, from: Int, to: Int) {
-  if tab.is_enabled("Whole shore") { tab.click("Whole shore") }
+  select_whole_shore(tab)
   tab.point_at(css(".rail"), x_of(tab, from), 10.0)
   tab.pointer_down()
   tab.point_at(css(".rail"), x_of(tab, from) + F64(to - from) * scale_of(tab), 10.0)
   tab.pointer_up()
 }
 
-// The whole shore's volume, margin and verdict.
+// Selects the whole shore, and gives its volume, margin and verdict.
 pub fn whole_shore(tab: BrowserTab) -> Text {
-  if tab.is_enabled("Whole shore") { tab.click("Whole shore") }
+  select_whole_shore(tab)
   tab.texts(css(".net, .margin, .verdict h2")).join(", ")
+}
+
+// The stretch's net volume. The list is empty if there's no total.
+pub fn net(tab: BrowserTab) -> List<Text> { tab.texts(css(".net")) }
+
+pub fn fates(tab: BrowserTab) -> List<Text> { tab.texts(css(".fates dd:not(.bar)")) }
+
+// The years of the strip's rows, where each survey is on 12 February.
+pub fn years_shown(tab: BrowserTab) -> List<Text> {
+  tab.texts(css(".survey-labels .date")).map(it => it.replace("12 Feb ", ""))
 }
 
 // Enters a tide mark in the cross section that's open.
@@ -95,7 +140,7 @@ pub fn open_untraced(window_width: Int) -> BrowserTab {
   tab = open_with(untraced_islet())
   tab.resize(window_width, 800)
   tab.click("To 12 Feb 2021")
-  _ = whole_shore(tab)
+  select_whole_shore(tab)
   for _ in 0..2 {
     tab.press_in("Start of the stretch", "right")
     tab.press_in("End of the stretch", "left")

@@ -1,7 +1,9 @@
 import json
 import test_tabs { BrowserTab, becomes_true, css, open_blank_tab, open_tab, wait }
 import time { Date }
-import ./page_helpers { open_with, small_islet }
+import ./page_helpers {
+  add_year, choose, drop, is_unsaved, open_with, small_islet, stored_islet, years_shown,
+}
 import ./rules/helpers { islet_of, sloping_islet, untied }
 import ./words
 
@@ -17,27 +19,21 @@ fn make(tab: BrowserTab, change: Edit) {
       tab.click("Save")
     }
     :markers => {
-      tab.click("Islet")
-      tab.click("Edit the markers")
+      choose(tab, "Edit the markers")
       tab.type("Islet’s name", "A longer name")
       tab.click("Save")
     }
-    :added_file => drop(tab, "line,date,distance_m,height_m\nA,2024-05-01,0,1\nA,2024-05-01,5,1\n")
+    :added_file =>
+      drop(tab, "More.csv", "line,date,distance_m,height_m\nA,2024-05-01,0,1\nA,2024-05-01,5,1\n")
     :opened_file => {
-      drop(tab, "line,to_next_m\nA,10\nB,10\nC,10\n")
+      drop(tab, "More.csv", "line,to_next_m\nA,10\nB,10\nC,10\n")
       tab.click("Replace")
     }
     :sample_islet => {
-      tab.click("Islet")
-      tab.click("Show the sample islet")
+      choose(tab, "Show the sample islet")
       tab.click("Replace")
     }
   }
-}
-
-fn drop(tab: BrowserTab, text: Str) {
-  tab.add_file("More.csv", "text/csv", text.bytes)
-  tab.drop_files(css("main"), ["More.csv"])
 }
 
 test "a change outlasts a reload, or else the page says so and the browser asks first" {
@@ -48,7 +44,7 @@ test "a change outlasts a reload, or else the page says so and the browser asks 
   make(tab, change)
   if is_full { tab.click("Dismiss") }
   shown = tab.texts(css(".about"))
-  is_warned = tab.has_text(css("main"), "Your latest changes aren’t saved")
+  is_warned = is_unsaved(tab)
 
   tab.reload()
   is_lost = tab.texts(css(".about")) != shown
@@ -63,7 +59,7 @@ test "the warning goes once a later save has kept the changes" {
   tab.click("Dismiss")
   tab.set_storage_full(false)
   make(tab, :markers)
-  expect not tab.has_text(css("main"), "Your latest changes aren’t saved")
+  expect not is_unsaved(tab)
   tab.reload()
   expect tab.browser_messages() == []
   expect tab.is_visible("A longer name: 800 m round, 6 lines, 6 surveys")
@@ -75,8 +71,7 @@ fn open_form(tab: BrowserTab, field: Str) {
     tab.click("Open line B")
     tab.click("Edit 1 Aug 2025")
   } else {
-    tab.click("Islet")
-    tab.click("Edit the markers")
+    choose(tab, "Edit the markers")
   }
 }
 
@@ -110,9 +105,9 @@ fn bring_in(tab: BrowserTab, way: WayIn, date: Date) {
       tab.type("Distance and height, in meters", "0 1\n5 1")
       tab.click("Save")
     }
-    :added_file => drop(tab, rows)
-    :opened_file => drop(tab, rows + "A,10,,,\nB,10,,,\nC,10,,,\n")
-    :reset_file => drop(tab, "line,date,inland_m,higher_m\nA,{date},1,0\n")
+    :added_file => drop(tab, "More.csv", rows)
+    :opened_file => drop(tab, "More.csv", rows + "A,10,,,\nB,10,,,\nC,10,,,\n")
+    :reset_file => drop(tab, "More.csv", "line,date,inland_m,higher_m\nA,{date},1,0\n")
   }
 }
 
@@ -149,19 +144,6 @@ fn open_sloping() -> BrowserTab {
   open_with(sloping_islet([[3000, 3000, 3000], [3000, 3000, 3000]]))
 }
 
-// Adds A's readings for 12 February of this year.
-fn add_year(tab: BrowserTab, year: Int) {
-  drop(tab, "line,date,distance_m,height_m\nA,{year}-02-12,0,3\nA,{year}-02-12,10,2.5\n")
-}
-
-fn years_shown(tab: BrowserTab) -> List<Text> {
-  tab.texts(css(".survey-labels .date")).map(it => it.replace("12 Feb ", ""))
-}
-
-fn is_unsaved(tab: BrowserTab) -> Bool {
-  tab.has_text(css("main"), "Your latest changes aren’t saved")
-}
-
 // Sixty surveys, of 1,000 readings on each line.
 fn oversized_file() -> Text {
   var text = "line,date,distance_m,height_m\n"
@@ -185,7 +167,7 @@ test "Undo of a change that the browser refused keeps what another tab has saved
     add_year(first, 2019)
     first.set_storage_full(false)
   } else {
-    drop(first, oversized_file())
+    drop(first, "More.csv", oversized_file())
   }
 
   expect becomes_true(60s, () => is_unsaved(first))
@@ -243,9 +225,9 @@ test "a refused change that's taken out by hand can't be undone over another tab
 test "Undo back to the sample keeps the first islet that another tab saved" {
   (first, second) = (open_tab("/"), open_tab("/"))
   first.set_storage_full(true)
-  drop(first, "line,to_next_m\nA,10\nB,10\nC,10\n")
+  drop(first, "More.csv", "line,to_next_m\nA,10\nB,10\nC,10\n")
   first.set_storage_full(false)
-  drop(second, "line,to_next_m\nA,20\nB,20\nC,20\n")
+  drop(second, "More.csv", "line,to_next_m\nA,20\nB,20\nC,20\n")
   first.click("Undo")
   expect first.is_visible("Made-up data")
   first.reload()
@@ -266,10 +248,6 @@ test "Undo or Redo in a tab that missed another's save only brings it up to date
 
 // A frozen tab misses a save, so `unheard_save` is one that neither tab is told of.
 type TabStep = save | refused_save | undo | redo | unheard_save
-
-fn stored_islet(tab: BrowserTab) -> Islet {
-  json.decode<Islet>(tab.stored(:local, "islet") else "") catch _ { panic("it can be read") }
-}
 
 test "however two tabs save, undo and redo, neither changes what the other has saved" (
   steps: [(Bool, TabStep); 12],

@@ -125,6 +125,11 @@ pub fn with_b_reset(take islet: Islet, resets: [Reset]) -> Islet {
 // yet.
 pub fn retreating_islet() -> Islet { sloping_islet([[3000, 3000, 3000], [2900, 3400, 2900]]) }
 
+// The same islet with B's reset, which shows that it lost 1,100 m³.
+pub fn reset_islet() -> Islet {
+  with_b_reset(retreating_islet(), [tied("2021-01-01", 1000, 0)])
+}
+
 // B's marker is lost before 2021, and B drops 30 cm in the year after. D drops 20 cm by 2021.
 pub fn untied_islet() -> Islet {
   islet = sloping_islet([

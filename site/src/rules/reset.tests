@@ -2,8 +2,8 @@ import json
 import ./budget { Budget, Fate }
 import ./comparison { compare }
 import ./helpers {
-  day, islet_of, profile_of, retreating_islet, sloping_islet, tied, untied, untied_islet,
-  with_b_reset,
+  day, islet_of, profile_of, reset_islet, retreating_islet, sloping_islet, tied, untied,
+  untied_islet, with_b_reset,
 }
 import ./islet { Islet }
 import ./movement
@@ -29,7 +29,7 @@ fn lost_as(fate: Fate, islet: Islet, from_year: Int, to_year: Int) -> Int {
 
 test "a marker that's set inland doesn't turn a retreat into a gain" {
   expect found(retreating_islet()) == "800 ±360 Year-on-year gain"
-  islet = with_b_reset(retreating_islet(), [tied("2021-01-01", 1000, 0)])
+  islet = reset_islet()
   expect found(islet) == "-1100 ±330 Lasting retreat" and lost_as(:left, islet, 2020, 2021) == 1100
 }
 

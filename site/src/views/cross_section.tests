@@ -1,7 +1,7 @@
 import test_tabs { BrowserTab, css }
 import ../page_helpers { open_with, small_islet, x_of }
 import ../rules/helpers {
-  add_survey, day, islet_of, profile_of, retreating_islet, sloping_islet, tied, untied_islet,
+  add_survey, day, islet_of, profile_of, reset_islet, sloping_islet, tied, untied_islet,
   with_b_reset,
 }
 
@@ -73,7 +73,7 @@ test "a section closes when the islet's only survey is removed" {
 }
 
 test "a section is measured from the marker in use on the second date" {
-  tab = open_with(with_b_reset(retreating_islet(), [tied("2021-01-01", 1000, 0)]))
+  tab = open_with(reset_islet())
   tab.click("Open line B")
   expect finding(tab)
     == "The section lost 3.0 m² over the ground that both surveys measured: 10 to 40 m from the marker."

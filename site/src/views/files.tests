@@ -1,9 +1,9 @@
 import csv
 import json
 import test_tabs { BrowserTab, becomes_true, css, open_tab, wait }
-import ../page_helpers { open_with, small_islet, whole_shore }
+import ../page_helpers { download_from, drop, net, open_with, small_islet, whole_shore }
 import ../rules/helpers {
-  day, islet_of, profile_of, retreating_islet, sloping_islet, tied, untied_islet, with_b_reset,
+  day, islet_of, profile_of, reset_islet, retreating_islet, sloping_islet, untied_islet,
 }
 import ../rules/profile { Profile, Reading, TypedDistance, TypedHeight }
 
@@ -11,21 +11,14 @@ with test_tabs
 
 const header = "line,date,distance_m,height_m\n"
 
-fn drop(tab: BrowserTab, name: Str, contents: [u8]) {
-  tab.add_file(name, "text/csv", contents)
-  tab.drop_files(css("main"), [name])
-}
-
 test "a downloaded islet opens in another browser with the same totals" {
   tab = open_with(small_islet())
-  tab.click("Islet")
-  tab.click("Download as CSV")
-  file = tab.downloads()[0]
+  file = download_from(tab)
 
   other = open_tab("/", browser: "other")
   drop(other, file.name, file.body)
   expect other.is_visible("Test islet: 800 m round, 6 lines, 5 surveys")
-  expect other.texts(css(".net")) == ["−450 m³"]
+  expect net(other) == ["−450 m³"]
 }
 
 test "the download of a large islet opens again" {
@@ -41,9 +34,7 @@ test "the download of a large islet opens again" {
   }
 
   tab = open_with(islet)
-  tab.click("Islet")
-  tab.click("Download as CSV")
-  file = tab.downloads()[0]
+  file = download_from(tab)
   expect file.body.size > 3_000_000
 
   other = open_tab("/", browser: "other")
@@ -84,10 +75,10 @@ test "a file of readings joins the islet, and asks before it replaces any" {
   drop(tab, "fixes.csv", fixes)
   expect tab.is_visible("Replace the readings of 1 line?")
   tab.click("Keep them")
-  expect tab.texts(css(".net")) == ["−450 m³"]
+  expect net(tab) == ["−450 m³"]
   drop(tab, "fixes.csv", fixes)
   tab.click("Replace")
-  expect tab.texts(css(".net")) == ["−600 m³"]
+  expect net(tab) == ["−600 m³"]
 }
 
 test "a file with a mistake changes nothing" {
@@ -131,7 +122,7 @@ test "a file of resets joins the islet, and asks only before it replaces a diffe
 
   drop(tab, "other.csv", reset_header + "B,2021-01-01,12,0\n")
   tab.click("Replace")
-  expect tab.texts(css(".net")) == ["−1,360 m³"]
+  expect net(tab) == ["−1,360 m³"]
   tab.click("Undo")
   tab.click("Undo")
   expect whole_shore(tab) == "+800 m³, give or take 360, Year-on-year gain"
@@ -163,16 +154,11 @@ test "a file with a bad reset changes nothing" {
 
 test "a download has the resets and the readings as typed, and opens to the same figures" {
   (islet, rows) = each(
-    (
-      with_b_reset(retreating_islet(), [tied("2021-01-01", 1000, 0)]),
-      ["B,,,2021-01-01,,,10,0", "B,,,2021-02-12,0,3.4,,"],
-    ),
+    (reset_islet(), ["B,,,2021-01-01,,,10,0", "B,,,2021-02-12,0,3.4,,"]),
     (untied_islet(), ["B,,,2021-01-01,,,unknown,unknown", "B,,,2021-02-12,0,5,,"]),
   )
   tab = open_with(islet)
-  tab.click("Islet")
-  tab.click("Download as CSV")
-  file = tab.downloads()[0]
+  file = download_from(tab)
   text = file.body.utf8_lossy()
   expect text.lines()[0].ends_with("height_m,inland_m,higher_m")
     and rows.all(row => text.lines().has(row))
@@ -233,7 +219,7 @@ const columns_read =
   "The page reads line, to_next_m, bearing, date, distance_m, height_m, inland_m and higher_m."
 
 // B drops 20 cm, which is 800 m³.
-fn downloaded() -> Text {
+fn usual_file() -> Text {
   sheet.write(sloping_islet([[3000, 3000, 3000], [3000, 2800, 3000]]))
 }
 
@@ -244,7 +230,7 @@ fn with_column(text: Str, heading: Str, cell: Str) -> Text {
 
 test "a file whose readings are under other names says so, until that's dismissed" {
   tab = open_tab("/")
-  drop(tab, "Mine.csv", downloaded().replace("date,distance_m,height_m", "day,distance,height"))
+  drop(tab, "Mine.csv", usual_file().replace("date,distance_m,height_m", "day,distance,height"))
   expect tab.is_visible("Mine: 300 m round, 3 lines, 0 surveys")
   message =
     "Mine.csv was opened. 3 columns were ignored: “day”, “distance” and “height”. {columns_read}"
@@ -272,9 +258,9 @@ test "a file that's refused for its rows names the columns that were ignored" {
 
 test "a column of notes is named if it has any, and the file opens either way" {
   (text, is_named) = each(
-    (with_column(downloaded(), "note", "windy"), true),
-    (with_column(downloaded(), "note", ""), false),
-    (downloaded(), false),
+    (with_column(usual_file(), "note", "windy"), true),
+    (with_column(usual_file(), "note", ""), false),
+    (usual_file(), false),
   )
   tab = open_tab("/")
   drop(tab, "Mine.csv", text)
@@ -286,7 +272,7 @@ test "a column of notes is named if it has any, and the file opens either way" {
 
 test "a file that's declined isn't said to have been opened" {
   tab = open_with(retreating_islet())
-  drop(tab, "Mine.csv", with_column(downloaded(), "note", "windy"))
+  drop(tab, "Mine.csv", with_column(usual_file(), "note", "windy"))
   tab.click("Keep it")
   expect not tab.has_text(css("body"), "column")
 }
@@ -306,7 +292,7 @@ fn lasting_messages(tab: BrowserTab, text: Str) -> Text {
 
 test "whichever column is misnamed, the page names it and no other" {
   set_time_limit(120s)
-  var islet = with_b_reset(retreating_islet(), [tied("2021-01-01", 1000, 0)])
+  var islet = reset_islet()
   islet.lines[0].bearing = 90
   tab = open_with(islet)
   rows = csv.rows(sheet.write(islet), ',')
@@ -339,7 +325,7 @@ test "whatever becomes of a file, a column is named just if some row has anythin
   tab = open_with(retreating_islet())
   for (rows, is_good) in files {
     // The column is empty but for a last row, which comes after any mistake.
-    text = with_column("{downloaded().lines()[0]}\n{rows}", heading, "") + ",,,,,,,,{cell}\n"
+    text = with_column("{usual_file().lines()[0]}\n{rows}", heading, "") + ",,,,,,,,{cell}\n"
     said = lasting_messages(tab, text)
     expect said.contains("wasn’t opened") != is_good
     expect said.contains(columns_read) == (name != "")
@@ -351,7 +337,7 @@ test "on a phone, the message can be dismissed however many columns it names" {
   headings = List.filled_by(120, i => "heading_{i}") + ["w".repeat(90)]
   tab = open_tab("/")
   tab.resize(390, 844)
-  drop(tab, "Mine.csv", with_column(downloaded(), headings.join(","), headings.join(",")))
+  drop(tab, "Mine.csv", with_column(usual_file(), headings.join(","), headings.join(",")))
   wait(1s)
   (message, button) = (tab.bounding_box(css(".toast")), tab.bounding_box("Dismiss"))
   expect message.y >= 0.0 and message.overlaps(button)

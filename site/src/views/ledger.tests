@@ -1,5 +1,5 @@
 import test_tabs { BrowserTab, css }
-import ../page_helpers { numbered_islet, open_untraced, open_with, select, small_islet }
+import ../page_helpers { fates, net, numbered_islet, open_untraced, open_with, select, small_islet }
 import ../rules/helpers { add_survey, day, islet_of, profile_of }
 
 with test_tabs
@@ -16,7 +16,7 @@ test "the ledger cuts a stretch at its markers, and over the seam" {
     "A to B | −200 | −200 | 0 | 0 | 100",
     "B to B + 25 m | −50 | 0 | −50 | 0 | 25",
   ]
-  expect tab.texts(css(".ledger-sum b")) == tab.texts(css(".net"))
+  expect tab.texts(css(".ledger-sum b")) == net(tab)
 }
 
 test "a piece that wasn't compared has no figures" {
@@ -38,7 +38,7 @@ test "a gain that no loss explains has arrived, in the ledger and in the totals"
     "C to D | +300 | +100 | 0 | +200 | 200",
     "D to E | +150 | 0 | 0 | +150 | 100",
   ]
-  expect tab.texts(css(".fates dd:not(.bar)")) == ["−50", "0", "+100", "+350"]
+  expect fates(tab) == ["−50", "0", "+100", "+350"]
 }
 
 test "the ledger gives long names in full" {

@@ -1,18 +1,11 @@
-import json
 import test_tabs { BrowserTab, css, open_tab }
-import ../page_helpers { open_with, small_islet, whole_shore }
-import ../rules/helpers { add_survey, islet_of, retreating_islet, tied, untied_islet, with_b_reset }
-import ../rules/islet { Islet }
+import ../page_helpers { choose, net, open_with, small_islet, stored_islet, whole_shore }
+import ../rules/helpers { add_survey, islet_of, reset_islet, untied_islet }
 import ../rules/marker_edit { RowEdit, effects_seen, lettered_islet, rows_after }
 
 with test_tabs
 
 const markers = "Markers, clockwise"
-
-fn choose(tab: BrowserTab, item: Str) {
-  tab.click("Islet")
-  tab.click(item)
-}
 
 test "someone sets out their own islet, and enters its first survey" {
   tab = open_tab("/")
@@ -40,14 +33,14 @@ test "a corrected spacing changes the volumes, and a line that's dropped is warn
   choose(tab, "Edit the markers")
   tab.type(markers, tab.value(markers).replace("C, 200", "C, 300"))
   tab.click("Save")
-  expect tab.texts(css(".net")) == ["−600 m³"]
+  expect net(tab) == ["−600 m³"]
 
   choose(tab, "Edit the markers")
   tab.type(markers, tab.value(markers).replace("D, 100\n", ""))
   expect tab.is_visible("Saving removes all the readings of D.")
   tab.click("Cancel")
   tab.click("Discard")
-  expect tab.texts(css(".net")) == ["−600 m³"]
+  expect net(tab) == ["−600 m³"]
 }
 
 test "someone's own islet isn't replaced without asking, and Undo brings it back" {
@@ -109,7 +102,7 @@ test "the form says just what saving does to each line's readings" {
       tab.type(markers, rows)
       said = tab.texts(css("form .renamed, form .warning"))
       tab.click("Save")
-      seen = effects_seen(before, json.decode<Islet>(tab.stored(:local, "islet") else ""))
+      seen = effects_seen(before, stored_islet(tab))
       tab.click("Undo")
 
       var expected = List<Text>()
@@ -133,7 +126,7 @@ test "the form says just what saving does to each line's readings" {
 }
 
 test "a renamed line keeps its resets" {
-  tab = open_with(with_b_reset(retreating_islet(), [tied("2021-01-01", 1000, 0)]))
+  tab = open_with(reset_islet())
   choose(tab, "Edit the markers")
   tab.type(markers, tab.value(markers).replace("B,", "Bee,"))
   expect tab.texts(css("form .warning")) == []
@@ -149,5 +142,5 @@ test "removing a line warns that its resets go too" {
   expect tab.texts(css("form .warning"))[..2]
     == ["Saving removes all the readings of B.", "Saving removes all the resets of B."]
   tab.click("Save")
-  expect json.decode<Islet>(tab.stored(:local, "islet") else "").resets.size == 0
+  expect stored_islet(tab).resets.size == 0
 }

@@ -1,5 +1,5 @@
 import test_tabs { BrowserTab, css, open_tab, role, wait }
-import ../page_helpers { open_with, small_islet, whole_shore }
+import ../page_helpers { choose, net, open_with, small_islet, whole_shore }
 import ../rules/helpers { retreating_islet, tied, untied_islet, with_b_reset }
 
 with test_tabs
@@ -11,8 +11,6 @@ fn begin(tab: BrowserTab, date: Str, line: Str) {
   tab.type("Date", date)
   tab.type("Line", line)
 }
-
-fn net(tab: BrowserTab) -> List<Text> { tab.texts(css(".net")) }
 
 test "a new survey is entered line by line, totaled, and kept after a reload" {
   tab = open_with(small_islet())
@@ -175,8 +173,7 @@ test "readings aren't saved to a line that another tab renamed while their date 
   begin(first, "2062-02-12", "A")
   first.type(field, "0 1\n5 1")
   first.click("Save")
-  second.click("Islet")
-  second.click("Edit the markers")
+  choose(second, "Edit the markers")
   second.type("Markers, clockwise", second.value("Markers, clockwise").replace("A,", "Apex,"))
   second.click("Save")
   first.click("Yes, use it")

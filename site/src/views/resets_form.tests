@@ -1,16 +1,15 @@
-import json
 import test_tabs { BrowserTab, css, open_tab }
-import ../page_helpers { open_with, whole_shore }
-import ../rules/helpers { day, retreating_islet, tied, untied, untied_islet, with_b_reset }
-import ../rules/islet { Islet }
+import ../page_helpers { choose, fates, open_with, stored_islet, whole_shore }
+import ../rules/helpers {
+  day, reset_islet, retreating_islet, tied, untied, untied_islet, with_b_reset,
+}
 
 with test_tabs
 
 const untied_box = "Untied: the old marker went before we could measure from it"
 
 fn begin(tab: BrowserTab, date: Str, inland: Str = "10", higher: Str = "0") {
-  tab.click("Islet")
-  tab.click("Marker resets")
+  choose(tab, "Marker resets")
   tab.type("Line", "B")
   fill(tab, date, inland, higher)
 }
@@ -23,12 +22,6 @@ fn fill(tab: BrowserTab, date: Str, inland: Str, higher: Str) {
 
 fn in_form(label: Str) -> Text { css("form [aria-label='{label}']") }
 
-fn stored(tab: BrowserTab) -> Islet { json.decode<Islet>(tab.stored(:local, "islet") else "") }
-
-fn reset_islet() -> Islet {
-  with_b_reset(retreating_islet(), [tied("2021-01-01", 1000, 0)])
-}
-
 test "a reset turns a false gain into the retreat that it was, and is one Undo" {
   tab = open_with(retreating_islet())
   expect whole_shore(tab) == "+800 m³, give or take 360, Year-on-year gain"
@@ -36,8 +29,8 @@ test "a reset turns a false gain into the retreat that it was, and is one Undo" 
   expect tab.texts(css(".applies")) == ["This reset applies to 1 survey of line B."]
   tab.click("Save")
   expect whole_shore(tab) == "−1,100 m³, give or take 330, Lasting retreat"
-  expect tab.texts(css(".fates dd:not(.bar)")) == ["0", "−1,100", "0", "0"]
-  expect stored(tab) == reset_islet()
+  expect fates(tab) == ["0", "−1,100", "0", "0"]
+  expect stored_islet(tab) == reset_islet()
   tab.click("Undo")
   expect whole_shore(tab) == "+800 m³, give or take 360, Year-on-year gain"
     and tab.is_disabled("Undo")
@@ -63,22 +56,22 @@ test "a reset is added, changed and removed from its line's cross section, a ste
   tab.type("Date", "2020-06-01")
   tab.click(untied_box)
   tab.click("Save")
-  first = stored(tab)
+  first = stored_islet(tab)
   expect first == with_b_reset(retreating_islet(), [untied("2020-06-01")])
 
   tab.click("Change B’s reset of 1 Jun 2020")
   tab.click(untied_box)
   fill(tab, "2021-01-01", "10", "0")
   tab.click("Save")
-  expect stored(tab) == reset_islet()
+  expect stored_islet(tab) == reset_islet()
     and tab.texts(css(".resets span")) == ["1 Jan 2021: 10 m inland, 0 m higher"]
 
   tab.click("Remove B’s reset of 1 Jan 2021")
-  expect stored(tab) == retreating_islet()
+  expect stored_islet(tab) == retreating_islet()
   tab.click("Close")
   for earlier in [reset_islet(), first, retreating_islet()] {
     tab.click("Undo")
-    expect stored(tab) == earlier
+    expect stored_islet(tab) == earlier
   }
 }
 
@@ -101,7 +94,7 @@ test "a bad entry is refused with the reason, and nothing is saved" {
   for (date, inland, higher, reason) in entries {
     fill(tab, date, inland, higher)
     tab.click("Save")
-    expect tab.texts(css("form .alert")) == [reason] and stored(tab) == reset_islet()
+    expect tab.texts(css("form .alert")) == [reason] and stored_islet(tab) == reset_islet()
   }
 }
 
@@ -116,7 +109,7 @@ test "a line's 21st reset is refused, and its 20th can still be changed" {
   tab.click("Discard")
   tab.type("Date", "2021-01-01")
   tab.click("Save")
-  resets = stored(tab).resets_of("B")
+  resets = stored_islet(tab).resets_of("B")
   expect resets.size == 20
     and resets[0] == untied("2001-01-01")
     and resets[19] == untied("2021-01-01")
@@ -128,10 +121,10 @@ test "a reset for a date that hasn't come is asked about, and declining keeps th
   tab.click("Save")
   expect tab.is_visible("Is 1 Jan 2062 the right date?")
   tab.click("No, go back")
-  expect stored(tab) == retreating_islet() and tab.value("Inland, m") == "10"
+  expect stored_islet(tab) == retreating_islet() and tab.value("Inland, m") == "10"
   tab.click("Save")
   tab.click("Yes, use it")
-  expect stored(tab).resets_of("B") == [tied("2062-01-01", 1000, 0)]
+  expect stored_islet(tab).resets_of("B") == [tied("2062-01-01", 1000, 0)]
 }
 
 test "nothing throws the form's typing away without asking" {
@@ -150,7 +143,7 @@ test "nothing throws the form's typing away without asking" {
   for way in ways {
     if way == "escape" { tab.press(way) } else { tab.click(way) }
     tab.click("Keep typing")
-    expect tab.value("Inland, m") == "12" and stored(tab) == reset_islet()
+    expect tab.value("Inland, m") == "12" and stored_islet(tab) == reset_islet()
   }
 
   tab.reload()
@@ -178,5 +171,5 @@ test "a reset isn't saved over one that another tab added while its date was ask
   for tab in [first, second] { tab.click("Save") }
   for tab in [second, first] { tab.click("Yes, use it") }
   expect first.is_visible("B already has a reset on that date.")
-  expect stored(first).resets_of("B") == [tied("2062-01-01", 200, 0)]
+  expect stored_islet(first).resets_of("B") == [tied("2062-01-01", 200, 0)]
 }

@@ -1,6 +1,7 @@
 import test_tabs { BrowserTab, css, open_tab, wait }
 import ../page_helpers {
-  are_apart, numbered_islet, open_with, scale_of, small_islet, whole_shore, x_of,
+  are_apart, numbered_islet, open_with, scale_of, select_whole_shore, small_islet, whole_shore,
+  x_of,
 }
 import ../rules/helpers { add_survey, islet_of, sloping_islet, tied, untied, with_b_reset }
 
@@ -246,7 +247,7 @@ fn shown_after_press(tab: BrowserTab, lane: Str, x: F64, y: F64, is_finger: Bool
   }
 
   shown = tab.screen()
-  if tab.count(css("dialog")) > 0 { tab.press("escape") } else { _ = whole_shore(tab) }
+  if tab.count(css("dialog")) > 0 { tab.press("escape") } else { select_whole_shore(tab) }
   shown
 }
 
@@ -258,7 +259,7 @@ test "wherever the strip is in the window, a tap does just what a click does, an
     each((".survey-row:nth-of-type(2)", 40), (".budget", 300), (".band", 300), (".rail", 150))
   tab = open_on_phone()
   stored = tab.stored(:local, "islet")
-  _ = whole_shore(tab)
+  select_whole_shore(tab)
   for y in 60..800 by spacing {
     for x in [290.0, 345.0] {
       tab.scroll_by(css(".rows"), -55.0, 0.0)

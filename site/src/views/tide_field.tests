@@ -1,5 +1,5 @@
 import test_tabs { BrowserTab, css, open_tab, role }
-import ../page_helpers { open_with, set_tide_mark }
+import ../page_helpers { download_from, open_with, set_tide_mark }
 import ../rules/helpers { sloping_islet }
 
 with test_tabs
@@ -19,12 +19,6 @@ fn retype_readings(tab: BrowserTab) {
   tab.click("Edit 12 Feb 2021")
   tab.type("Distance and height, in meters", "0 3\n10 1")
   tab.click("Save")
-}
-
-fn download(tab: BrowserTab) -> Text {
-  tab.click("Islet")
-  tab.click("Download as CSV")
-  (tab.downloads().last() else panic("nothing was downloaded")).body.utf8_lossy()
 }
 
 test "the tide mark starts at 2 m, and is drawn level even where no beach reaches it" {
@@ -78,16 +72,16 @@ test "the arrow keys stay in the field, and Escape cancels an entry" {
   expect shown(tab) == "Tide mark, 2 m"
 }
 
-test "the mark isn't in the record or the download, and isn't an Undo step" {
+test "the mark isn't in the record or the download_from, and isn't an Undo step" {
   tab = open_section()
   retype_readings(tab)
   tab.click("Close")
-  (file, record) = (download(tab), tab.stored(:local, "islet"))
+  (file, record) = (download_from(tab).body, tab.stored(:local, "islet"))
 
   tab.click("Open line B")
   set_tide_mark(tab, "1.4")
   tab.click("Close")
-  expect download(tab) == file and tab.stored(:local, "islet") == record
+  expect download_from(tab).body == file and tab.stored(:local, "islet") == record
 
   tab.click("Undo")
   expect tab.is_disabled("Undo") and tab.stored(:local, "islet") != record

@@ -1,14 +1,13 @@
 import test_tabs { BrowserTab, css, open_tab }
-import ../page_helpers { open_with, select, set_tide_mark, small_islet, whole_shore }
+import ../page_helpers {
+  fates, net, open_with, select, select_whole_shore, set_tide_mark, small_islet, whole_shore,
+}
 import ../rules/helpers {
-  add_survey, islet_of, islet_with_b, retreating_islet, sloping_islet, tied, untied_islet,
-  with_b_reset,
+  add_survey, islet_of, islet_with_b, reset_islet, retreating_islet, sloping_islet, tied,
+  untied_islet, with_b_reset,
 }
 
 with test_tabs
-
-fn net(tab: BrowserTab) -> List<Text> { tab.texts(css(".net")) }
-fn fates(tab: BrowserTab) -> List<Text> { tab.texts(css(".fates dd:not(.bar)")) }
 
 test "a stretch over the seam is totaled, and split by what became of its sand" {
   tab = open_with(small_islet())
@@ -84,7 +83,7 @@ test "whichever lines were missed, the total round the islet says how much shore
 fn named_as_reset(tab: BrowserTab) -> List<Text> { tab.texts(css(".totals .reset")) }
 
 test "the totals name a line that was reset, if the stretch touches one of its sectors" {
-  tab = open_with(with_b_reset(retreating_islet(), [tied("2021-01-01", 1000, 0)]))
+  tab = open_with(reset_islet())
   expect named_as_reset(tab) == ["One line was reset between these dates: B"]
   for _ in 0..2 { tab.press_in("Start of the stretch", "right") }
   expect tab.is_visible("C to A") and named_as_reset(tab) == []
@@ -95,7 +94,7 @@ test "the totals name a line that was reset, if the stretch touches one of its s
 test "a reset on the second date is between the two, and one on the first isn't" {
   (date, count) = each(("2020-02-12", 0), ("2021-02-12", 1), ("2021-02-13", 0))
   tab = open_with(with_b_reset(retreating_islet(), [tied(date, 0, -300)]))
-  _ = whole_shore(tab)
+  select_whole_shore(tab)
   expect named_as_reset(tab).size == count
 }
 
@@ -122,7 +121,7 @@ fn change_tide_mark(tab: BrowserTab, text: Str) {
 
 test "the totals name the edge that went farthest inland, of the sectors that the stretch touches" {
   tab = open_with(sloping_islet([[3000, 3000, 3000], [2900, 2800, 3100]]))
-  _ = whole_shore(tab)
+  select_whole_shore(tab)
   expect edges(tab) == "At the 2 m tide mark, the edge at B went farthest back: 4.0 m inland."
   for _ in 0..2 { tab.press_in("Start of the stretch", "right") }
   expect tab.is_visible("C to A")
@@ -133,7 +132,7 @@ test "the totals name the edge that went farthest inland, of the sectors that th
 
 test "the totals follow the tide mark, and say when no edge went inland" {
   tab = open_with(islet_with_b([3000, 2500, 1500, 1250, 1000]))
-  _ = whole_shore(tab)
+  select_whole_shore(tab)
   change_tide_mark(tab, "1.4")
   expect edges(tab) == "At the 1.4 m tide mark, the edge at B went farthest back: 8.0 m inland."
   change_tide_mark(tab, "2.75")
@@ -146,7 +145,7 @@ test "the totals go by the moves as they read" {
     ([2900, 3000, 2899], "the edge at A went farthest back: 2.0 m inland."),
   )
   tab = open_with(sloping_islet([[3000, 3000, 3000], starts.list()]))
-  _ = whole_shore(tab)
+  select_whole_shore(tab)
   expect edges(tab) == "At the 2 m tide mark, {ending}"
 
   // A is first in the list, even where the stretch begins at C.
@@ -156,7 +155,7 @@ test "the totals go by the moves as they read" {
 
 test "the totals name the lines with no figure, and take no comfort from them" {
   tab = open_with(sloping_islet([[3000, 5000, 3000], [2900, 5000, 3000]]))
-  _ = whole_shore(tab)
+  select_whole_shore(tab)
   expect edges(tab)
     == "At the 2 m tide mark, B has no figure. Of the 2 lines with a figure, the edge at A went farthest back: 2.0 m inland."
   change_tide_mark(tab, "10")
@@ -180,7 +179,7 @@ test "the totals name a line that was washed out, and speak only for those with 
 
 test "the totals name the first five lines with no figure, and count the rest" {
   tab = open_with(sloping_islet([List.filled(8, 3000), [3000] + List.filled(7, 1900)]))
-  _ = whole_shore(tab)
+  select_whole_shore(tab)
   expect edges(tab)
     == "At the 2 m tide mark, B, C, D, E, F and 2 more have no figure. The one line with a figure didn’t go inland."
   change_tide_mark(tab, "10")
@@ -198,7 +197,7 @@ test "whichever lines have no figure, the totals name them, and say nothing of t
   })
 
   tab = open_with(sloping_islet([List.filled(7, 3000)] + starts))
-  _ = whole_shore(tab)
+  select_whole_shore(tab)
   touched = each("ABCDEFG", "ABFG")
   if touched == "ABFG" {
     for _ in 0..5 { tab.press_in("Start of the stretch", "right") }
@@ -243,7 +242,7 @@ test "on the sample, the totals give a line the same move as its cross section" 
   tab = open_tab("/")
   for date in ["To 13 Aug 2026", "To 26 Feb 2024", "To 11 Aug 2022"] {
     tab.click(date)
-    _ = whole_shore(tab)
+    select_whole_shore(tab)
     [name, move] = tab.texts(css(".totals .edges b")) else panic("some edge went inland")
     tab.click("Open line {name}")
     expect tab.texts(css("dialog .move")) == ["The edge moved {move}."]

@@ -1,5 +1,5 @@
 import test_tabs { BrowserTab, css }
-import ../page_helpers { open_with, scale_of, select, small_islet, x_of }
+import ../page_helpers { fates, net, open_with, scale_of, select, small_islet, x_of }
 import ../rules/helpers { Extent, add_survey, day, islet_of, profile_of, read_out_to }
 import ../rules/islet { Islet }
 
@@ -94,7 +94,7 @@ test "the band and the tint lie over the shore that they describe" {
 test "a stretch that holds both ends of a swing is a swing, though its total is nothing" {
   tab = open_with(small_islet())
   select(tab, 700, 850)
-  expect tab.texts(css(".net")) == ["0 m³"] and verdict_in(tab) == "Seasonal swing"
+  expect net(tab) == ["0 m³"] and verdict_in(tab) == "Seasonal swing"
   tab.click("From 1 Aug 2024")
   expect verdict_in(tab) == "Steady"
 }
@@ -135,23 +135,23 @@ fn open_to(islet: Islet, month: Str) -> BrowserTab {
 }
 
 // The card, the band and the map all have to give this verdict, on the whole shore.
-fn expect_everywhere(tab: BrowserTab, net: Str, label: Str, name: Str) {
-  expect tab.is_visible("The whole shore") and tab.texts(css(".net")) == [net]
+fn expect_everywhere(tab: BrowserTab, volume: Str, label: Str, name: Str) {
+  expect tab.is_visible("The whole shore") and net(tab) == [volume]
   expect verdict_in(tab) == label
   expect tab.texts(css(".band [data-lap='0'] text")) == [label]
   expect tab.count(css(".map .run")) == 1
     and tab.attribute(css(".map .run"), "data-verdict") == name
 }
 
-fn expect_no_return(tab: BrowserTab, net: Str) {
-  expect_everywhere(tab, net, "Too early to say", "too_early")
+fn expect_no_return(tab: BrowserTab, volume: Str) {
+  expect_everywhere(tab, volume, "Too early to say", "too_early")
   expect tab.has_text(css(".verdict p"), "sand changed")
   expect tab.has_text(css(".verdict p"), "no survey clearly shows it changing back")
   expect not tab.has_text(css(".verdict p"), "can’t yet be compared")
 }
 
-fn expect_swing(tab: BrowserTab, net: Str) {
-  expect_everywhere(tab, net, "Seasonal swing", "seasonal")
+fn expect_swing(tab: BrowserTab, volume: Str) {
+  expect_everywhere(tab, volume, "Seasonal swing", "seasonal")
 }
 
 test "a beach that only falls isn't a swing, though each year is within its margin" {
@@ -267,13 +267,13 @@ test "a level stretch is a swing only if its parts have returns, and isn't stead
 
   tab = with_parts_back(4, 8)
   expect tab.texts(css(".band [data-lap='0'] text")) == ["Seasonal swing", "Too early to say"]
-  expect tab.texts(css(".net")) == ["0 m³"] and verdict_in(tab) == "Too early to say"
+  expect net(tab) == ["0 m³"] and verdict_in(tab) == "Too early to say"
   expect checks_in(tab) == ["Feb 2024 to Feb 2025 0 m³ ±240"]
 
   // Only the parts between the cursors count.
   select(tab, 400, 600)
   expect tab.is_visible("E to G")
-  expect tab.texts(css(".net")) == ["0 m³"] and verdict_in(tab) == "Seasonal swing"
+  expect net(tab) == ["0 m³"] and verdict_in(tab) == "Seasonal swing"
 }
 
 test "a level stretch is still steady if it holds a retreat that may have recovered" {
@@ -351,9 +351,9 @@ test "sand hasn't left the shore while a short line is in its reach" {
   stop_short(edit islet, ["D"], [0, 1])
   tab = open_with(islet)
   tab.click("Whole shore")
-  expect tab.texts(css(".net")) == ["−800 m³"] and tab.is_visible("give or take 603")
+  expect net(tab) == ["−800 m³"] and tab.is_visible("give or take 603")
   expect verdict_in(tab) == "Lasting retreat"
-  expect tab.texts(css(".fates dd:not(.bar)")) == ["0", "0", "−800", "0", "0"]
+  expect fates(tab) == ["0", "0", "−800", "0", "0"]
   expect short_lines_in(tab) == ["D"]
   expect tab.texts(css(".band [data-lap='0'] text"))
     == ["Lasting retreat", "Too little measured", "Steady"]
@@ -372,7 +372,7 @@ test "sand hasn't left the shore while a short line is in its reach" {
 test "a steady stretch says how much of it may still be down" {
   tab = open_to(with_b_at([2000, 1936, 1944]), "Feb 2021")
   expect tab.is_visible("The whole shore") and verdict_in(tab) == "Steady"
-  expect tab.texts(css(".net")) == ["−256 m³"] and tab.is_visible("give or take 720")
+  expect net(tab) == ["−256 m³"] and tab.is_visible("give or take 720")
   expect tab.texts(css(".band [data-lap='0'] text")) == ["Too early to say", "Steady"]
   expect tab.texts(css(".caution")) == ["But 200 m of this stretch may still be down."]
 }
