@@ -98,6 +98,30 @@ test "no way out of a form throws its typing away without asking" {
   }
 }
 
+test "a form's message goes at any change, but the readings form's only when its readings do" {
+  tab = open_with(small_islet())
+  for (form, field, entry) in [
+    ("Start a new islet", "Islet’s name", "Ours"),
+    ("Marker resets", "Line", "B"),
+  ] {
+    choose(tab, form)
+    tab.click("Save")
+    expect tab.count(css("form .alert")) == 1
+    tab.type(field, entry)
+    expect tab.count(css("form .alert")) == 0
+    tab.click("Cancel")
+    if form == "Start a new islet" { tab.click("Discard") }
+  }
+
+  tab.click("Enter readings")
+  tab.type("Distance and height, in meters", "0")
+  tab.click("Save")
+  tab.type("Line", "B")
+  expect tab.count(css("form .alert")) == 1
+  tab.type("Distance and height, in meters", "0 1")
+  expect tab.count(css("form .alert")) == 0
+}
+
 test "a damaged record is set aside, and the sample is shown" {
   tab = open_with(small_islet())
   tab.store(

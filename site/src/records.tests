@@ -2,9 +2,10 @@ import json
 import test_tabs { BrowserTab, becomes_true, css, open_blank_tab, open_tab, wait }
 import time { Date }
 import ./page_helpers {
-  add_year, choose, drop, is_unsaved, open_with, small_islet, stored_islet, years_shown,
+  add_year, choose, download_from, drop, is_unsaved, open_with, small_islet, stored_islet,
+  years_shown,
 }
-import ./rules/helpers { islet_of, sloping_islet, untied }
+import ./rules/helpers { islet_of, sloping_islet, untied, usual_islet }
 import ./words
 
 with test_tabs
@@ -244,6 +245,35 @@ test "Undo or Redo in a tab that missed another's save only brings it up to date
   tab.click(button)
   expect tab.stored(:local, "islet") == theirs and years_shown(tab) == ["2020", "2021", "2022"]
   expect tab.is_disabled("Undo") and tab.is_disabled("Redo")
+}
+
+test "Undo goes back just 30 steps" {
+  set_time_limit(120s)
+  tab = open_with(usual_islet())
+  for year in 1980..=2010 { add_year(tab, year) }
+  expect years_shown(tab).size == 33
+  for _ in 0..30 { tab.click("Undo") }
+  expect tab.is_disabled("Undo") and years_shown(tab) == ["1980", "2020", "2021"]
+}
+
+test "a tab that holds a refused change stores no more once another has saved, but can download" {
+  set_time_limit(120s)
+  (first, second) = (open_with(usual_islet()), open_tab("/"))
+  first.set_storage_full(true)
+  add_year(first, 2019)
+  first.set_storage_full(false)
+  add_year(second, 2022)
+  choose(first, "Edit the markers")
+  first.type("Islet’s name", "Ours")
+  first.click("Save")
+  expect years_shown(first) == ["2019", "2020", "2021"] and is_unsaved(first)
+
+  file = download_from(first)
+  expect file.name == "Ours.csv" and file.body.contains("2019-") and not file.body.contains("2022-")
+  first.reload()
+  expect first.browser_messages() == ["Leave site?"]
+  expect first.is_visible("Test islet: 300 m round, 3 lines, 3 surveys")
+  expect years_shown(first) == ["2020", "2021", "2022"]
 }
 
 // A frozen tab misses a save, so `unheard_save` is one that neither tab is told of.

@@ -84,20 +84,24 @@ pub fn sectors_without(
   )
 }
 
-// An islet of lines 100 m apart, surveyed each 12 February from 2020. Each line is typed at 0, 10,
-// 20, 30 and 40 m. It starts at these millimeters, and falls 0.5 m from each reading to the next.
+// Adds a survey in which each line is typed at 0, 10, 20, 30 and 40 m. It starts at these
+// millimeters, and falls 0.5 m from each reading to the next.
+pub fn add_slopes(edit islet: Islet, date: Str, starts: [Int]) {
+  for line, start in starts {
+    name = copy islet.lines[line].name
+    islet.record(day(date), name, every_ten_meters(List.filled_by(5, i => start - i * 500)))
+  }
+}
+
+// An islet of lines 100 m apart, which has such a survey each 12 February from 2020.
 pub fn sloping_islet(starts_by_year: [List<Int>]) -> Islet {
   var islet = islet_of(starts_by_year[0].map(_ => 100))
-  for year, starts in starts_by_year {
-    for line, start in starts {
-      name = copy islet.lines[line].name
-      profile = profile_of(List.filled_by(5, i => (i * 10, start - i * 500)))
-      islet.record(day("{2020 + year}-02-12"), name, profile)
-    }
-  }
-
+  for year, starts in starts_by_year { add_slopes(edit islet, "{2020 + year}-02-12", starts) }
   islet
 }
+
+// B drops 20 cm by 2021, which is −800 m³, give or take 360.
+pub fn usual_islet() -> Islet { sloping_islet([[3000, 3000, 3000], [3000, 2800, 3000]]) }
 
 // Three lines that start at 3 m in 2020 and 2021, but for B in 2021, which has these heights.
 pub fn islet_with_b(heights: [Int]) -> Islet {

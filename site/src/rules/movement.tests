@@ -1,5 +1,6 @@
 import ./helpers {
-  every_ten_meters, profile_of, sloping_islet, tied, untied, untied_islet, with_b_reset,
+  every_ten_meters, profile_of, sloping_islet, tied, untied, untied_islet, usual_islet,
+  with_b_reset,
 }
 import ./profile { Reading }
 
@@ -77,7 +78,7 @@ test "there's no figure across an untied reset or after one, but there is before
   expect b_moved(untied_islet(), 0, 1, mark: 3000) == :unknown(:untied_between)
   expect b_moved(untied_islet(), 1, 2, mark: 4000) == :unknown(:off_datum)
 
-  islet = sloping_islet([[3000, 3000, 3000], [3000, 2800, 3000]])
+  islet = usual_islet()
   expect b_moved(with_b_reset(islet, [untied("2021-02-13")]), 0, 1) == :inland(40)
 }
 

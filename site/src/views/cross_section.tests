@@ -2,7 +2,7 @@ import test_tabs { BrowserTab, css }
 import ../page_helpers { open_with, small_islet, x_of }
 import ../rules/helpers {
   add_survey, day, islet_of, profile_of, reset_islet, sloping_islet, tied, untied_islet,
-  with_b_reset,
+  usual_islet, with_b_reset,
 }
 
 with test_tabs
@@ -122,4 +122,30 @@ test "a section leaves out the surveys that aren't tied to its marker, and says 
   expect tab.count(css("dialog .before")) == 1 and tab.count(css("dialog .before circle")) == 0
   expect tab.count(css("dialog path.other[d='']")) == 1 and tab.count(css("dialog path.other")) == 3
   expect tab.attribute(css("dialog path.gain"), "d") == ""
+}
+
+test "ground inland of the marker has a hyphen, but for its edges, which have a minus sign" {
+  var islet = usual_islet()
+  for (date, start) in [("2020-02-12", 3000), ("2021-02-12", 2800)] {
+    islet.record(day(date), "B", profile_of(List.filled_by(5, i => (10 * i - 30, start - 500 * i))))
+  }
+
+  tab = open_with(islet)
+  tab.click("Open line B")
+  expect finding(tab)
+    == "The section lost 8.0 m² over the ground that both surveys measured: -30 to 10 m from the marker."
+  expect tab.texts(css("dialog .across"))[0] == "-30 m"
+  expect tab.texts(css("dialog li.edge"))
+    == ["Edge on 12 Feb 2020, at −10 m", "Edge on 12 Feb 2021, at −14 m"]
+  tab.click("Edit 12 Feb 2021")
+  expect tab.value("Distance and height, in meters").starts_with("-30 2.8\n")
+}
+
+test "a height below the datum has a hyphen on the axis, and a reset has one only in its form" {
+  tab = open_with(with_b_reset(usual_islet(), [tied("2021-01-01", -250, -1500)]))
+  tab.click("Open line B")
+  expect tab.texts(css("dialog .up"))[0] == "-1 m"
+  expect tab.texts(css(".resets span")) == ["1 Jan 2021: −2.5 m inland, −1.5 m higher"]
+  tab.click("Change B’s reset of 1 Jan 2021")
+  expect tab.value("Inland, m") == "-2.5" and tab.value("Higher, m") == "-1.5"
 }

@@ -3,7 +3,7 @@ import json
 import test_tabs { BrowserTab, becomes_true, css, open_tab, wait }
 import ../page_helpers { download_from, drop, net, open_with, small_islet, whole_shore }
 import ../rules/helpers {
-  day, islet_of, profile_of, reset_islet, retreating_islet, sloping_islet, untied_islet,
+  day, islet_of, profile_of, reset_islet, retreating_islet, untied_islet, usual_islet,
 }
 import ../rules/profile { Profile, Reading, TypedDistance, TypedHeight }
 
@@ -218,10 +218,7 @@ test "a file that doesn't give the markers' order is refused, until it has a row
 const columns_read =
   "The page reads line, to_next_m, bearing, date, distance_m, height_m, inland_m and higher_m."
 
-// B drops 20 cm, which is 800 m³.
-fn usual_file() -> Text {
-  sheet.write(sloping_islet([[3000, 3000, 3000], [3000, 2800, 3000]]))
-}
+fn usual_file() -> Text { sheet.write(usual_islet()) }
 
 fn with_column(text: Str, heading: Str, cell: Str) -> Text {
   rows = text.lines()
@@ -342,4 +339,28 @@ test "on a phone, the message can be dismissed however many columns it names" {
   (message, button) = (tab.bounding_box(css(".toast")), tab.bounding_box("Dismiss"))
   expect message.y >= 0.0 and message.overlaps(button)
   expect not tab.overflows_horizontally(css(".toast"))
+}
+
+test "a file may be separated by tabs, and have no name" {
+  tab = open_tab("/")
+  drop(tab, ".csv", with_column(usual_file(), "Note", "windy").replace(",", "\t"))
+  expect tab.is_visible("Unnamed islet: 300 m round, 3 lines, 2 surveys")
+  expect whole_shore(tab).starts_with("−800 m³, give or take 360,")
+  expect tab.is_visible(".csv was opened. One column was ignored: “Note”. {columns_read}")
+}
+
+test "a file is refused if it gives a line two spacings, or two columns one name" {
+  (text, said) = each(
+    (
+      "line,to_next_m,note\nA,100,\nB,100,\nC,100,\nA,120,windy\n",
+      "Two lines are named A. One column was ignored: “note”. {columns_read}",
+    ),
+    (
+      "line,to_next_m,note,note\nA,100,,\nB,100,,\nC,100,,\n",
+      "It isn’t a CSV file: two columns have the same name, on line 1.",
+    ),
+  )
+  tab = open_with(usual_islet())
+  drop(tab, "Mine.csv", text)
+  expect tab.is_visible("Mine.csv wasn’t opened. {said}") and tab.is_disabled("Undo")
 }

@@ -1,6 +1,6 @@
 import test_tabs { BrowserTab, css, open_tab }
 import ../page_helpers { choose, net, open_with, small_islet, stored_islet, whole_shore }
-import ../rules/helpers { add_survey, islet_of, reset_islet, untied_islet }
+import ../rules/helpers { add_survey, islet_of, reset_islet, untied_islet, usual_islet }
 import ../rules/marker_edit { RowEdit, effects_seen, lettered_islet, rows_after }
 
 with test_tabs
@@ -143,4 +143,31 @@ test "removing a line warns that its resets go too" {
     == ["Saving removes all the readings of B.", "Saving removes all the resets of B."]
   tab.click("Save")
   expect stored_islet(tab).resets.size == 0
+}
+
+test "adding a line takes the sectors beside it out of comparisons with earlier surveys" {
+  tab = open_with(usual_islet())
+  choose(tab, "Edit the markers")
+  tab.type(markers, "A, 50\nA2, 50\nB, 50\nB2, 50\nC, 100")
+  expect tab.texts(css("form .warning, form .renamed")) == []
+  tab.click("Save")
+  expect whole_shore(tab) == "0 m³, give or take 120, Too little measured"
+  expect tab.is_visible("This leaves out 200 m that couldn’t be compared.")
+  expect tab.texts(css(".totals .edges")) == [
+    "At the 2 m tide mark, A2 and B2 have no figure. Of the 3 lines with a figure, the edge at B went farthest back: 4.0 m inland.",
+  ]
+}
+
+test "a new islet's form keeps its typing if the old islet is kept, and asks before it closes" {
+  tab = open_with(usual_islet())
+  choose(tab, "Start a new islet")
+  typing = ["Ours", "N, 10\nE, 20\nW, 30"]
+  tab.type("Islet’s name", typing[0])
+  tab.type(markers, typing[1])
+  tab.click("Save")
+  tab.click("Keep it")
+  expect tab.value("Islet’s name") == typing[0] and tab.value(markers) == typing[1]
+  expect stored_islet(tab) == usual_islet()
+  tab.click("Cancel")
+  expect tab.is_visible("Discard these markers?")
 }

@@ -1,6 +1,6 @@
 import test_tabs { BrowserTab, css, open_tab, role, wait }
-import ../page_helpers { choose, net, open_with, small_islet, whole_shore }
-import ../rules/helpers { retreating_islet, tied, untied_islet, with_b_reset }
+import ../page_helpers { choose, net, open_with, small_islet, stored_islet, whole_shore }
+import ../rules/helpers { retreating_islet, tied, untied_islet, usual_islet, with_b_reset }
 
 with test_tabs
 
@@ -66,6 +66,7 @@ test "typing outlasts a change of line, and isn't thrown away without asking" {
   tab.click("Keep typing")
   expect tab.value(field) == "0 1\n5 1"
   tab.click("Cancel")
+  expect tab.is_visible("Discard these readings?")
   tab.click("Discard")
   expect tab.count(role(:dialog)) == 0 and tab.is_disabled("Undo")
 }
@@ -233,4 +234,18 @@ test "a reset outlasts its survey, and the limits on readings apply as they're t
   tab.reload()
   begin(tab, "2022-02-12", "B")
   expect tab.value(field) == "-100 20\n-95 20"
+}
+
+test "a year before 1900 is refused, and the message stays while the date is mended" {
+  tab = open_with(usual_islet())
+  begin(tab, "1899-12-31", "A")
+  tab.type(field, "0 3\n10 2")
+  tab.click("Save")
+  expect tab.texts(css("form .alert")) == ["Check the year of the survey."]
+  expect tab.value(field) == "0 3\n10 2" and stored_islet(tab) == usual_islet()
+  tab.type("Date", "1900-01-01")
+  expect tab.texts(css("form .alert")) == ["Check the year of the survey."]
+  tab.click("Save")
+  expect stored_islet(tab).surveys.map(it => "{it.date}")
+    == ["1900-01-01", "2020-02-12", "2021-02-12"]
 }

@@ -142,6 +142,7 @@ test "nothing throws the form's typing away without asking" {
   ]
   for way in ways {
     if way == "escape" { tab.press(way) } else { tab.click(way) }
+    expect tab.is_visible("Discard this reset?")
     tab.click("Keep typing")
     expect tab.value("Inland, m") == "12" and stored_islet(tab) == reset_islet()
   }

@@ -1,6 +1,8 @@
 import test_tabs { BrowserTab, css }
-import ../page_helpers { fates, net, open_with, scale_of, select, small_islet, x_of }
-import ../rules/helpers { Extent, add_survey, day, islet_of, profile_of, read_out_to }
+import ../page_helpers { fates, net, open_with, scale_of, select, small_islet, whole_shore, x_of }
+import ../rules/helpers {
+  Extent, add_slopes, add_survey, day, islet_of, profile_of, read_out_to, sloping_islet,
+}
 import ../rules/islet { Islet }
 
 with test_tabs
@@ -427,4 +429,24 @@ test "a narrow run says “Too little” where a line is short, and “No data�
   tab.resize(1280, 800)
   expect tab.texts(css(".band [data-lap='0'] [data-verdict=unmeasured] text"))
     == ["Too little", "No data"]
+}
+
+test "the seasons disagree when one is level and the other lost" {
+  var islet = sloping_islet([[3000, 3000, 3000], [3000, 3000, 3000]])
+  add_slopes(edit islet, "2020-08-12", [3000, 3000, 3000])
+  add_slopes(edit islet, "2021-08-12", [2800, 2800, 2800])
+  tab = open_with(islet)
+  expect whole_shore(tab) == "−2,400 m³, give or take 360, Seasons disagree"
+  expect tab.texts(css(".verdict p"))
+    == ["The same-season comparisons point different ways. Try two dates in the same season."]
+  expect checks_in(tab) == ["Feb 2020 to Feb 2021 0 m³ ±360", "Aug 2020 to Aug 2021 −2,400 m³ ±360"]
+}
+
+test "a recovery doesn't look at a later survey from another time of year" {
+  var islet = sloping_islet([[3000, 3000, 3000], [2800, 2800, 2800], [3000, 3000, 3000]])
+  add_slopes(edit islet, "2023-04-12", [2000, 2000, 2000])
+  tab = open_to(islet, "Feb 2021")
+  expect whole_shore(tab) == "−2,400 m³, give or take 360, Retreat, since recovered"
+  expect checks_in(tab) == ["Feb 2020 to Feb 2021 −2,400 m³ ±360", "Feb 2020 to Feb 2022 0 m³ ±360"]
+  expect not tab.has_text(css(".verdict"), "Apr")
 }
