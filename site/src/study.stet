@@ -3,12 +3,12 @@ import time { Date }
 import ./records
 import ./rules/budget { Budget }
 import ./rules/comparison { compare }
+import ./rules/evidence { Evidence, compare_in_season }
 import ./rules/islet { Survey }
 import ./rules/movement { line_movement }
 import ./rules/period { Period }
 import ./rules/runs { runs_of, worst_retreat }
 import ./rules/stretch { Stretch }
-import ./rules/verdict { Evidence, compare_in_season }
 import ./tide
 
 pub const longest_reach = 1000

@@ -1,9 +1,9 @@
 // A stretch's volume at each survey, against the survey that the period begins with.
 import time { Date }
 import ../rules/comparison { Comparison }
+import ../rules/evidence
 import ../rules/season { Season, season_of }
 import ../rules/stretch { Stretch }
-import ../rules/verdict
 import ./axis { Axis }
 import ./paths { Point }
 
@@ -24,7 +24,7 @@ pub fn Timeline.new(history: [Comparison], stretch: Stretch) -> Timeline {
   dots = history.filter(it => it.meters_compared(stretch) > 0).map(it => Dot {
     date: it.to,
     volume: it.volume(stretch),
-    is_partial: first is some(baseline) and not verdict.covers(it, baseline, stretch),
+    is_partial: first is some(baseline) and not evidence.covers(it, baseline, stretch),
   })
 
   days = history.map(it => Int(it.to.day_number()))

@@ -1,6 +1,7 @@
 import json
 import ./budget { Budget, Fate }
 import ./comparison { compare }
+import ./evidence { Evidence }
 import ./helpers {
   day, islet_of, profile_of, reset_islet, retreating_islet, sloping_islet, tied, untied,
   untied_islet, with_b_reset,
@@ -10,7 +11,6 @@ import ./movement
 import ./profile { Reading }
 import ./runs
 import ./stretch { Stretch }
-import ./verdict { Evidence }
 
 fn evidence_in(islet: Islet, from_year: Int, to_year: Int) -> Evidence {
   Evidence(islet, islet.surveys[from_year - 2020], islet.surveys[to_year - 2020])

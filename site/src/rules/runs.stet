@@ -1,8 +1,9 @@
 // Judges the shore sector by sector, and joins neighbors that get the same verdict.
 import ./comparison { Comparison, Sector }
+import ./evidence { Evidence }
 import ./islet { Islet, Survey }
 import ./stretch { Stretch }
-import ./verdict { Evidence, Judgment, Verdict }
+import ./verdict { Judgment, Verdict, judge }
 
 part proofs/runs
 
@@ -22,8 +23,8 @@ spec fn Run.is_true_of(self, sector: Sector, evidence: Evidence) -> Bool {
   own = stretch_of(sector, evidence.chosen.lap)
   sector.overlap(@stretch) == 0
     or (sector.overlap(@stretch) == sector.width
-      and evidence.judge(own) returns _
-      and evidence.judge(own).verdict == @verdict)
+      and judge(evidence, own) returns _
+      and judge(evidence, own).verdict == @verdict)
 }
 
 pub fn runs_of(evidence: Evidence) -> List<Run> {
@@ -72,7 +73,7 @@ pub fn runs_of(evidence: Evidence) -> List<Run> {
     }
 
     stretch = Stretch { start: sector.start, length: sector.width, lap: evidence.chosen.lap }
-    verdict = evidence.judge(stretch).verdict
+    verdict = judge(evidence, stretch).verdict
     if edit runs.last() is some(last) and last.verdict == verdict {
       last.stretch.length += sector.width
     } else {
@@ -104,7 +105,7 @@ pub proof fn a_lasting_run_takes_two_years(islet: Islet, from: Survey, to: Surve
   if Evidence(islet, from, to) returns evidence {
     prove every sector in evidence.chosen.sectors {
       own = stretch_of(sector, evidence.chosen.lap)
-      if evidence.judge(own) returns judgment {
+      if judge(evidence, own) returns judgment {
         judgment.verdict != :lasting or verdict.has_retreated(islet, own)
       }
     } by {
@@ -143,7 +144,7 @@ fn are_swings_but_for_returns(evidence: Evidence, runs: [Run], stretch: Stretch)
     for sector in evidence.chosen.sectors {
       if not sector.is_touched_by(run.stretch) or not sector.is_touched_by(stretch) { continue }
       own = Stretch { start: sector.start, length: sector.width, lap: evidence.chosen.lap }
-      if evidence.judge(own).unreturned != :change { return false }
+      if judge(evidence, own).unreturned != :change { return false }
     }
   }
 
@@ -153,7 +154,7 @@ fn are_swings_but_for_returns(evidence: Evidence, runs: [Run], stretch: Stretch)
 // A stretch that takes in both ends of a swing is level as a whole, but it's still a swing. If it
 // would be one but for its parts' returns, it's too early to say, as it is for them.
 pub fn judge_with_parts(evidence: Evidence, runs: [Run], stretch: Stretch) -> Judgment {
-  spec whole = evidence.judge(stretch)
+  spec whole = judge(evidence, stretch)
   claim result.checks == whole.checks and result.follow_ups == whole.follow_ups
   claim result == whole
     or (whole.verdict == :steady and result.verdict == :seasonal and result.unreturned is none)
@@ -168,7 +169,7 @@ pub fn judge_with_parts(evidence: Evidence, runs: [Run], stretch: Stretch) -> Ju
       == (swings > 0 and swings + meters_with(:steady, runs, stretch) == stretch.length)
   }
 
-  var judgment = evidence.judge(stretch)
+  var judgment = judge(evidence, stretch)
   if judgment.verdict != :steady { return judgment }
 
   (swinging, steady) = (meters_with(:seasonal, runs, stretch), meters_with(:steady, runs, stretch))
@@ -201,7 +202,7 @@ pub proof fn a_run_comes_back_only_if_it_lost_and_gained(islet: Islet, from: Siz
   if Evidence(islet, islet.surveys[from], islet.surveys[to]) returns evidence {
     prove every sector in evidence.chosen.sectors {
       own = stretch_of(sector, evidence.chosen.lap)
-      if evidence.judge(own) returns judgment {
+      if judge(evidence, own) returns judgment {
         judgment.verdict is not :seasonal | :recovered or verdict.has_lost_and_gained(islet, own)
       }
     } by {

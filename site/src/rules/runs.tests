@@ -30,8 +30,8 @@ test "a level stretch gets the verdict that a plain model gives from its sectors
   for start in [0, 100, 150, 300, 700] {
     for length in [200, 400, 550, 800] {
       stretch = Stretch { start, length, lap: 800 }
-      whole = evidence.judge(stretch).verdict
-      parts = sectors.filter(it => it.meters_in_common(stretch) > 0).map(it => evidence.judge(it))
+      whole = judge(evidence, stretch).verdict
+      parts = sectors.filter(it => it.meters_in_common(stretch) > 0).map(it => judge(evidence, it))
       expect judge_with_parts(evidence, runs, stretch).verdict
         == if whole == :steady { plain_verdict(parts) } else { whole }
     }

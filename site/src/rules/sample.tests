@@ -1,7 +1,11 @@
-import ./verdict { Evidence, Verdict }
+import ./evidence { Evidence }
+import ./verdict { Verdict, judge }
 
 fn verdict_on(site: Site, from: Int, to: Int) -> Verdict {
-  Evidence(sample, sample.surveys[from], sample.surveys[to]).judge(sample.sector(Int(site))).verdict
+  judge(
+    Evidence(sample, sample.surveys[from], sample.surveys[to]),
+    sample.sector(Int(site)),
+  ).verdict
 }
 
 test "the verdicts find the stories that the sample was made from" {

@@ -1,9 +1,15 @@
 // Tells a seasonal swing from a lasting retreat, by comparing each season only with itself.
 import time { Date }
 import ./comparison { Comparison, compare }
+import ./evidence {
+  Evidence, covers, is_from_two_surveys, is_from_two_years, may_be_check, may_be_return,
+  may_rest_on,
+}
 import ./islet { Islet, Survey }
 import ./season { is_same_season_later, months_between }
 import ./stretch { Stretch }
+
+part proofs/verdict
 
 pub table Verdict | label: Str                 | short_label: Str {
   lasting         | "Lasting retreat"          | "Retreat"
@@ -49,170 +55,6 @@ pub data Judgment {
   follow_ups: List<Finding> = [],
   unreturned: Unreturned? = none,
   outstanding: List<Finding> = [],
-}
-
-// The comparison of two chosen surveys, the same-season comparisons that bear on it, and the
-// comparisons from any seasons that might show the sand coming back.
-pub type Evidence {
-  pub readonly chosen: Comparison,
-  pub readonly yearly: List<Comparison>,
-  pub readonly possible_returns: List<Comparison>,
-}
-  claim every it in @yearly {
-    is_same_season_later(it.from, it.to) and have_same_lines(it, @chosen)
-  }
-
-  claim every it in @possible_returns { it.from < it.to and have_same_lines(it, @chosen) }
-
-// Whether this is what comes of comparing two of the islet's surveys, in the same season of
-// different years.
-pub spec fn is_from_two_years(comparison: Comparison, islet: Islet) -> Bool {
-  any earlier in islet.surveys {
-    any later in islet.surveys {
-      is_same_season_later(earlier.date, later.date)
-        and compare(islet, earlier, later) returns _
-        and compare(islet, earlier, later) == comparison
-    }
-  }
-}
-
-// Whether this is what comes of comparing one of the islet's surveys with a later one.
-pub spec fn is_from_two_surveys(comparison: Comparison, islet: Islet) -> Bool {
-  any earlier in islet.surveys {
-    any later in islet.surveys {
-      earlier.date < later.date
-        and compare(islet, earlier, later) returns _
-        and compare(islet, earlier, later) == comparison
-    }
-  }
-}
-
-pub fn Evidence.new(islet: Islet, from: Survey, to: Survey) -> Evidence {
-  claim compare(islet, from, to) returns _ and result.chosen == compare(islet, from, to)
-
-  // Each comparison has the figures of two of the islet's surveys, as well as their dates.
-  claim every it in result.yearly { is_from_two_years(it, islet) }
-  claim every it in result.possible_returns { is_from_two_surveys(it, islet) }
-
-  // No same-season pair is left out that begins on the first date, or in the second date's season.
-  claim every earlier in islet.surveys {
-    every later in islet.surveys {
-      if is_same_season_later(earlier.date, later.date)
-          and (earlier.date == from.date or is_same_season_later(earlier.date, to.date)) {
-        any it in result.yearly { it.from == earlier.date and it.to == later.date }
-      }
-    }
-  }
-
-  // Nor is any pair that might show a return.
-  claim every earlier in islet.surveys {
-    every later in islet.surveys {
-      if may_be_return(earlier.date, later.date, result.chosen, result.yearly) {
-        result.possible_returns.has(compare(islet, earlier, later))
-      }
-    }
-  }
-
-  var yearly = List<Comparison>()
-  for earlier in islet.surveys {
-    if earlier.date != from.date and not is_same_season_later(earlier.date, to.date) { continue }
-    for later in islet.surveys {
-      if is_same_season_later(earlier.date, later.date) {
-        yearly.push(compare(islet, earlier, later))
-      }
-    }
-  }
-
-  chosen = compare(islet, from, to)
-  Evidence { chosen, yearly, possible_returns: compare_for_returns(islet, chosen, yearly) }
-}
-
-// Whether a same-season pair of dates is near enough to the chosen ones to be one of the checks.
-fn may_be_check(earlier: Date, later: Date, from: Date, to: Date) -> Bool {
-  (earlier == from and (later >= to or months_between(later, to) < 12))
-    or (later == to and (earlier <= from or months_between(from, earlier) < 12))
-}
-
-// Whether the verdict on some stretch might rest on the survey of this date.
-fn may_rest_on(date: Date, chosen: Comparison, yearly: [Comparison]) -> Bool {
-  date == chosen.from or date == chosen.to or yearly.any(it => {
-    (date == it.from or date == it.to) and may_be_check(it.from, it.to, chosen.from, chosen.to)
-  })
-}
-
-// A swing's return is between two such surveys. A recovery's runs from the end of a check to a
-// survey that carries it on.
-fn may_be_return(earlier: Date, later: Date, chosen: Comparison, yearly: [Comparison]) -> Bool {
-  if earlier >= later or not may_rest_on(earlier, chosen, yearly) { return false }
-  may_rest_on(later, chosen, yearly)
-    or yearly.any(it => it.to == later and may_be_check(it.from, earlier, chosen.from, chosen.to))
-}
-
-// Each stretch has its own checks, so this compares the pairs that any stretch could need. Doing
-// that once is much quicker than doing it for each sector.
-fn compare_for_returns(islet: Islet, chosen: Comparison, yearly: [Comparison]) -> List<Comparison> {
-  claim every it in result { it.from < it.to and is_from_two_surveys(it, islet) }
-  claim every earlier in islet.surveys {
-    every later in islet.surveys {
-      if may_be_return(earlier.date, later.date, chosen, yearly) {
-        result.has(compare(islet, earlier, later))
-      }
-    }
-  }
-
-  var comparisons = List<Comparison>()
-  for earlier in islet.surveys {
-    for later in islet.surveys {
-      if may_be_return(earlier.date, later.date, chosen, yearly) {
-        comparisons.push(compare(islet, earlier, later))
-      }
-    }
-  }
-
-  comparisons
-}
-
-// Compares a survey with the earliest one from its time of year, which takes the swing out.
-pub fn compare_in_season(islet: Islet, survey: Survey) -> Comparison {
-  claim result.to == survey.date
-  claim result.from == survey.date or is_same_season_later(result.from, survey.date)
-
-  earliest: read Survey? =
-    islet.surveys.first_where(it => is_same_season_later(it.date, survey.date))
-  compare(islet, earliest else survey, survey)
-}
-
-spec fn have_same_lines(one: Comparison, other: Comparison) -> Bool {
-  one.lap == other.lap and one.sections.size == other.sections.size == other.sectors.size
-}
-
-// If `chosen` compared both of these lines, so did `other`, over three quarters of the same ground.
-spec fn takes_in(other: Comparison, chosen: Comparison, one: Int, next: Int) -> Bool {
-  (some(near), some(far)) = (chosen.sections[one], chosen.sections[next]) else return true
-  (some(other_near), some(other_far)) =
-    (other.sections[one], other.sections[next]) else return false
-  4 * (near.width_in_common(other_near) + far.width_in_common(other_far))
-    >= 3 * (near.width + far.width)
-}
-
-// A comparison can't speak for the chosen one if it missed a sector of the stretch, or took in less
-// than three quarters of the same ground there. The change might be on the ground that it left out.
-pub fn covers(other: Comparison, chosen: Comparison, stretch: Stretch) -> Bool {
-  claim if stretch.lap == chosen.lap and have_same_lines(other, chosen) {
-    result == every i, sector in chosen.sectors {
-      if sector.overlap(stretch) > 0 { takes_in(other, chosen, i, (i + 1) % chosen.sections.size) }
-    }
-  }
-
-  for i, sector in chosen.sectors {
-    if not sector.is_touched_by(stretch) { continue }
-    (some(near), some(far)) = chosen.ends_of(i) else continue
-    (some(other_near), some(other_far)) = other.ends_of(i) else return false
-    in_common = near.width_in_common(other_near) + far.width_in_common(other_far)
-    if in_common * 4 < (near.width + far.width) * 3 { return false }
-  }
-
-  true
 }
 
 // Takes the first date forward to its own season, and the second date back to its own. Each goes
@@ -290,20 +132,20 @@ fn weigh(change: Finding, checks: [Finding], follow_ups: [Finding]) -> Verdict {
   }
 }
 
-fn Evidence.findings_on(self, stretch: Stretch) -> List<Finding> {
+fn findings_on(evidence: Evidence, stretch: Stretch) -> List<Finding> {
   claim every found in result {
-    any it in @yearly {
-      found == Finding(it, stretch) and covers(it, @chosen, stretch)
+    any it in evidence.yearly {
+      found == Finding(it, stretch) and covers(it, evidence.chosen, stretch)
     }
   }
 
-  claim every it in @yearly {
-    if covers(it, @chosen, stretch) { result.has(Finding(it, stretch)) }
+  claim every it in evidence.yearly {
+    if covers(it, evidence.chosen, stretch) { result.has(Finding(it, stretch)) }
   }
 
   var findings = List<Finding>()
-  for comparison in @yearly {
-    if covers(comparison, @chosen, stretch) { findings.push(Finding(comparison, stretch)) }
+  for comparison in evidence.yearly {
+    if covers(comparison, evidence.chosen, stretch) { findings.push(Finding(comparison, stretch)) }
   }
 
   findings
@@ -329,15 +171,20 @@ pub spec fn is_swing_back(
     and against > back.margin(stretch)
 }
 
-fn Evidence.swings_back(self, checks: [Finding], stretch: Stretch) -> Bool {
-  claim result == any it in @possible_returns { is_swing_back(it, @chosen, checks, stretch) }
+fn swings_back(evidence: Evidence, checks: [Finding], stretch: Stretch) -> Bool {
+  claim result
+    == any it in evidence.possible_returns { is_swing_back(it, evidence.chosen, checks, stretch) }
 
-  has_fallen = @chosen.volume(stretch) < 0
-  for it in @possible_returns {
-    if not rests_on(it.from, @chosen, checks) or not rests_on(it.to, @chosen, checks) { continue }
+  has_fallen = evidence.chosen.volume(stretch) < 0
+  for it in evidence.possible_returns {
+    if not rests_on(it.from, evidence.chosen, checks)
+        or not rests_on(it.to, evidence.chosen, checks) {
+      continue
+    }
+
     back = Finding(it, stretch)
     goes_back = if has_fallen { back.is_gain() } else { back.is_loss() }
-    if goes_back and covers(it, @chosen, stretch) { return true }
+    if goes_back and covers(it, evidence.chosen, stretch) { return true }
   }
 
   false
@@ -358,58 +205,65 @@ pub spec fn is_recovery(
     and back.volume(stretch) > back.margin(stretch)
 }
 
-fn Evidence.recovers(self, check: Finding, follow_ups: [Finding], stretch: Stretch) -> Bool {
-  claim result
-    == any it in @possible_returns { is_recovery(it, @chosen, check, follow_ups, stretch) }
+fn recovers(evidence: Evidence, check: Finding, follow_ups: [Finding], stretch: Stretch) -> Bool {
+  claim result == any it in evidence.possible_returns {
+    is_recovery(it, evidence.chosen, check, follow_ups, stretch)
+  }
 
-  @possible_returns.any(it => {
+  evidence.possible_returns.any(it => {
     it.from == check.to
       and follow_ups.any(last => last.from == check.from and last.to == it.to)
       and Finding(it, stretch).is_gain()
-      and covers(it, @chosen, stretch)
+      and covers(it, evidence.chosen, stretch)
   })
 }
 
-fn Evidence.without_returns(
-  self,
+fn without_returns(
+  evidence: Evidence,
   checks: [Finding],
   follow_ups: [Finding],
   stretch: Stretch,
 ) -> List<Finding> {
   claim every check in result { checks.has(check) }
   claim result.is_empty() == every check in checks {
-    any it in @possible_returns { is_recovery(it, @chosen, check, follow_ups, stretch) }
+    any it in evidence.possible_returns {
+      is_recovery(it, evidence.chosen, check, follow_ups, stretch)
+    }
   }
 
   claim every check in result {
-    not any it in @possible_returns { is_recovery(it, @chosen, check, follow_ups, stretch) }
+    not any it in evidence.possible_returns {
+      is_recovery(it, evidence.chosen, check, follow_ups, stretch)
+    }
   }
 
   claim every check in checks {
-    result.has(check)
-      or any it in @possible_returns { is_recovery(it, @chosen, check, follow_ups, stretch) }
+    result.has(check) or any it in evidence.possible_returns {
+      is_recovery(it, evidence.chosen, check, follow_ups, stretch)
+    }
   }
 
   var lacking = List<Finding>()
   for check in checks {
-    if not @recovers(check, follow_ups, stretch) { lacking.push(check) }
+    if not recovers(evidence, check, follow_ups, stretch) { lacking.push(check) }
   }
 
   lacking
 }
 
 // Short lines can't give comfort, but a lasting retreat that shows on them is still a warning.
-pub fn Evidence.judge(self, stretch: Stretch) -> Judgment {
-  spec shown = @judge_shared_ground(stretch)
-  spec is_well_measured = @chosen.meters_well_measured(stretch) * 2 >= stretch.length
+pub fn judge(evidence: Evidence, stretch: Stretch) -> Judgment {
+  spec shown = judge_shared_ground(evidence, stretch)
+  spec is_well_measured = evidence.chosen.meters_well_measured(stretch) * 2 >= stretch.length
   claim if is_well_measured or shown.verdict == :lasting {
     result == shown
   } else {
     result == Judgment { verdict: :unmeasured }
   }
 
-  judgment = @judge_shared_ground(stretch)
-  if judgment.verdict == :lasting or @chosen.meters_well_measured(stretch) * 2 >= stretch.length {
+  judgment = judge_shared_ground(evidence, stretch)
+  if judgment.verdict == :lasting
+      or evidence.chosen.meters_well_measured(stretch) * 2 >= stretch.length {
     return judgment
   }
 
@@ -417,11 +271,11 @@ pub fn Evidence.judge(self, stretch: Stretch) -> Judgment {
 }
 
 // What the ground that the surveys share shows, however short its lines are.
-fn Evidence.judge_shared_ground(self, stretch: Stretch) -> Judgment {
+fn judge_shared_ground(evidence: Evidence, stretch: Stretch) -> Judgment {
   // Every check is a real comparison of this stretch, in the same season of different years.
   claim every check in result.checks {
-    is_same_season_later(check.from, check.to) and any it in @yearly {
-      check == Finding(it, stretch) and covers(it, @chosen, stretch)
+    is_same_season_later(check.from, check.to) and any it in evidence.yearly {
+      check == Finding(it, stretch) and covers(it, evidence.chosen, stretch)
     }
   }
 
@@ -432,17 +286,17 @@ fn Evidence.judge_shared_ground(self, stretch: Stretch) -> Judgment {
 
   // Nobody is told that a loss is only seasonal unless the checks span the dates and show no loss.
   claim if result.verdict is :seasonal | :steady {
-    (any check in result.checks { check.from <= @chosen.from })
-      and (any check in result.checks { check.to >= @chosen.to })
+    (any check in result.checks { check.from <= evidence.chosen.from })
+      and (any check in result.checks { check.to >= evidence.chosen.to })
       and every check in result.checks { check.volume >= -check.margin }
   }
 
   // There's a verdict just when half of the stretch was compared. It's too early to say just when
   // the checks don't reach both dates, or they do and a return is missing.
-  spec is_measured = @chosen.meters_compared(stretch) * 2 >= stretch.length
+  spec is_measured = evidence.chosen.meters_compared(stretch) * 2 >= stretch.length
   claim (result.verdict != :unmeasured) == is_measured
-  spec spans_dates = (any check in result.checks { check.from <= @chosen.from })
-    and any check in result.checks { check.to >= @chosen.to }
+  spec spans_dates = (any check in result.checks { check.from <= evidence.chosen.from })
+    and any check in result.checks { check.to >= evidence.chosen.to }
   claim if is_measured {
     (result.verdict == :too_early) == (not spans_dates or result.unreturned is not none)
   }
@@ -453,41 +307,41 @@ fn Evidence.judge_shared_ground(self, stretch: Stretch) -> Judgment {
   // years gained.
   claim (result.verdict == :steady)
     == (spans_dates
-      and @chosen.volume(stretch).abs() <= @chosen.margin(stretch)
+      and evidence.chosen.volume(stretch).abs() <= evidence.chosen.margin(stretch)
       and every check in result.checks { check.volume.abs() <= check.margin })
   claim (result.verdict == :building)
     == (spans_dates and every check in result.checks { check.volume > check.margin })
 
   // Where the dates differ and their years are level, it's a swing just when there's a return.
   spec looks_seasonal = spans_dates
-    and @chosen.volume(stretch).abs() > @chosen.margin(stretch)
+    and evidence.chosen.volume(stretch).abs() > evidence.chosen.margin(stretch)
     and every check in result.checks { check.volume.abs() <= check.margin }
-  spec has_swung_back = any it in @possible_returns {
-    is_swing_back(it, @chosen, result.checks, stretch)
+  spec has_swung_back = any it in evidence.possible_returns {
+    is_swing_back(it, evidence.chosen, result.checks, stretch)
   }
 
   claim (result.verdict == :seasonal) == (looks_seasonal and has_swung_back)
   claim (result.unreturned == :change) == (looks_seasonal and not has_swung_back)
   claim every check in result.checks {
-    may_be_check(check.from, check.to, @chosen.from, @chosen.to)
+    may_be_check(check.from, check.to, evidence.chosen.from, evidence.chosen.to)
   }
 
   // Each check that can be carried on is, and to the latest survey that it can be.
-  claim every it in @yearly {
-    if covers(it, @chosen, stretch) and carries_on(result.checks, it.from, it.to) {
+  claim every it in evidence.yearly {
+    if covers(it, evidence.chosen, stretch) and carries_on(result.checks, it.from, it.to) {
       any last in result.follow_ups { last.from == it.from }
     }
   }
 
   claim every last in result.follow_ups {
-    every it in @yearly {
-      if covers(it, @chosen, stretch) and it.from == last.from { it.to <= last.to }
+    every it in evidence.yearly {
+      if covers(it, evidence.chosen, stretch) and it.from == last.from { it.to <= last.to }
     }
   }
 
   claim every last in result.follow_ups {
-    carries_on(result.checks, last.from, last.to) and any it in @yearly {
-      last == Finding(it, stretch) and covers(it, @chosen, stretch)
+    carries_on(result.checks, last.from, last.to) and any it in evidence.yearly {
+      last == Finding(it, stretch) and covers(it, evidence.chosen, stretch)
     }
   }
 
@@ -500,7 +354,9 @@ fn Evidence.judge_shared_ground(self, stretch: Stretch) -> Judgment {
 
   // Otherwise it has recovered just when each check has its own return.
   spec has_recovered = every check in result.checks {
-    any it in @possible_returns { is_recovery(it, @chosen, check, result.follow_ups, stretch) }
+    any it in evidence.possible_returns {
+      is_recovery(it, evidence.chosen, check, result.follow_ups, stretch)
+    }
   }
 
   claim (result.verdict == :recovered) == (shows_retreat and has_filled_in and has_recovered)
@@ -513,8 +369,8 @@ fn Evidence.judge_shared_ground(self, stretch: Stretch) -> Judgment {
 
   claim if result.unreturned == :retreat {
     every check in result.checks {
-      result.outstanding.has(check) == not any it in @possible_returns {
-        is_recovery(it, @chosen, check, result.follow_ups, stretch)
+      result.outstanding.has(check) == not any it in evidence.possible_returns {
+        is_recovery(it, evidence.chosen, check, result.follow_ups, stretch)
       }
     }
   }
@@ -522,37 +378,39 @@ fn Evidence.judge_shared_ground(self, stretch: Stretch) -> Judgment {
   // A real retreat does get called lasting: one that shows in every year that covers the stretch,
   // when one of those runs from the first date to the second or beyond.
   claim if is_measured
-      and (any it in @yearly {
-        it.from == @chosen.from and it.to >= @chosen.to and covers(it, @chosen, stretch)
+      and (any it in evidence.yearly {
+        it.from == evidence.chosen.from
+          and it.to >= evidence.chosen.to
+          and covers(it, evidence.chosen, stretch)
       })
-      and every it in @yearly {
-        if covers(it, @chosen, stretch) { it.volume(stretch) < -it.margin(stretch) }
+      and every it in evidence.yearly {
+        if covers(it, evidence.chosen, stretch) { it.volume(stretch) < -it.margin(stretch) }
       } {
     result.verdict == :lasting
   }
 
-  if @chosen.meters_compared(stretch) * 2 < stretch.length {
+  if evidence.chosen.meters_compared(stretch) * 2 < stretch.length {
     return Judgment { verdict: :unmeasured }
   }
 
-  findings = @findings_on(stretch)
-  checks = choose_checks(findings, @chosen.from, @chosen.to)
+  findings = findings_on(evidence, stretch)
+  checks = choose_checks(findings, evidence.chosen.from, evidence.chosen.to)
   follow_ups = carry_on(findings, checks)
   prove if every it in findings { it.is_loss() } {
     every last in follow_ups { last.is_loss() }
   }
 
-  verdict = weigh(Finding(@chosen, stretch), checks, follow_ups)
+  verdict = weigh(Finding(evidence.chosen, stretch), checks, follow_ups)
   prove if verdict == :recovered { not follow_ups[0].is_loss() and findings.has(follow_ups[0]) }
   outstanding = if verdict == :recovered {
-    @without_returns(checks, follow_ups, stretch)
+    without_returns(evidence, checks, follow_ups, stretch)
   } else {
     []
   }
 
   // A year that's within its margin doesn't show that any sand came back. Only a return does.
   unreturned: Unreturned? = match verdict {
-    :seasonal if not @swings_back(checks, stretch) => :change
+    :seasonal if not swings_back(evidence, checks, stretch) => :change
     :recovered if not outstanding.is_empty() => :retreat
     else => none
   }
@@ -563,162 +421,5 @@ fn Evidence.judge_shared_ground(self, stretch: Stretch) -> Judgment {
     follow_ups,
     unreturned,
     outstanding,
-  }
-}
-
-// Whether two of the islet's surveys, in the same season of different years, show this stretch
-// losing more than its margin.
-pub spec fn has_retreated(islet: Islet, stretch: Stretch) -> Bool {
-  any it: Comparison {
-    is_from_two_years(it, islet) and it.volume(stretch) < -it.margin(stretch)
-  }
-}
-
-// This goes all the way from the islet's record to the verdict.
-pub proof fn lasting_takes_two_years(islet: Islet, from: Survey, to: Survey, stretch: Stretch) {
-  claim if Evidence(islet, from, to) returns evidence and evidence.judge(stretch) returns judgment {
-    if judgment.verdict == :lasting { has_retreated(islet, stretch) }
-  }
-}
-
-// Whether the islet's surveys show this stretch both losing and gaining more than their margins.
-pub spec fn has_lost_and_gained(islet: Islet, stretch: Stretch) -> Bool {
-  (any it: Comparison {
-    is_from_two_surveys(it, islet) and it.volume(stretch) < -it.margin(stretch)
-  })
-    and any it: Comparison {
-      is_from_two_surveys(it, islet) and it.volume(stretch) > it.margin(stretch)
-    }
-}
-
-// Nobody is told that sand comes back unless the record shows it going both ways.
-pub proof fn coming_back_takes_a_loss_and_a_gain(
-  islet: Islet,
-  from: Size,
-  to: Size,
-  stretch: Stretch,
-) {
-  require from < to < islet.surveys.size
-  claim if Evidence(islet, islet.surveys[from], islet.surveys[to]) returns evidence
-      and evidence.judge(stretch) returns judgment {
-    if judgment.verdict is :seasonal | :recovered { has_lost_and_gained(islet, stretch) }
-  }
-
-  if Evidence(islet, islet.surveys[from], islet.surveys[to]) returns evidence {
-    prove is_from_two_surveys(evidence.chosen, islet)
-    prove every it in evidence.yearly { is_from_two_surveys(it, islet) }
-  }
-}
-
-// Whether a later survey of the check's own season finds the stretch within the margin of where it
-// began, and more than the margin above where it ended.
-pub spec fn is_back_in(islet: Islet, check: Finding, stretch: Stretch) -> Bool {
-  any since: Comparison {
-    is_from_two_years(since, islet)
-      and since.from == check.from
-      and since.volume(stretch) >= -since.margin(stretch)
-      and any back: Comparison {
-        is_from_two_surveys(back, islet)
-          and back.from == check.to
-          and back.to == since.to
-          and back.volume(stretch) > back.margin(stretch)
-      }
-  }
-}
-
-// A retreat is never called recovered while a comparison that it rests on hasn't been made good.
-pub proof fn recovery_leaves_no_loss(islet: Islet, from: Survey, to: Survey, stretch: Stretch) {
-  claim if Evidence(islet, from, to) returns evidence and evidence.judge(stretch) returns judgment {
-    if judgment.verdict == :recovered {
-      judgment.checks.size > 0
-        and every check in judgment.checks { is_back_in(islet, check, stretch) }
-    }
-  }
-
-  if Evidence(islet, from, to) returns evidence
-      and evidence.judge(stretch) returns judgment
-      and judgment.verdict == :recovered {
-    prove every check in judgment.checks { is_back_in(islet, check, stretch) } by {
-      a_return_makes_good(islet, evidence, check, judgment.follow_ups, stretch)
-    }
-  }
-}
-
-proof fn a_return_makes_good(
-  islet: Islet,
-  evidence: Evidence,
-  check: Finding,
-  follow_ups: [Finding],
-  stretch: Stretch,
-) {
-  require every it in evidence.yearly { is_from_two_years(it, islet) }
-  require every it in evidence.possible_returns { is_from_two_surveys(it, islet) }
-  require every last in follow_ups {
-    last.volume >= -last.margin and any it in evidence.yearly { last == Finding(it, stretch) }
-  }
-
-  require any it in evidence.possible_returns {
-    is_recovery(it, evidence.chosen, check, follow_ups, stretch)
-  }
-
-  claim is_back_in(islet, check, stretch)
-}
-
-// Nobody is told that no survey shows a return when two of the islet's surveys do.
-pub proof fn no_return_is_missed(islet: Islet, from: Survey, to: Survey, stretch: Stretch) {
-  claim if Evidence(islet, from, to) returns evidence and evidence.judge(stretch) returns judgment {
-    every it: Comparison {
-      if is_from_two_surveys(it, islet) and judgment.unreturned == :change {
-        not is_swing_back(it, evidence.chosen, judgment.checks, stretch)
-      }
-    }
-  }
-
-  claim if Evidence(islet, from, to) returns evidence and evidence.judge(stretch) returns judgment {
-    every it: Comparison {
-      every check in judgment.outstanding {
-        if is_from_two_surveys(it, islet) {
-          not is_recovery(it, evidence.chosen, check, judgment.follow_ups, stretch)
-        }
-      }
-    }
-  }
-
-  if Evidence(islet, from, to) returns evidence and evidence.judge(stretch) returns judgment {
-    prove every date: Date {
-      if rests_on(date, evidence.chosen, judgment.checks) {
-        may_rest_on(date, evidence.chosen, evidence.yearly)
-      }
-    }
-
-    // A recovery's return runs from a check's end to the survey that carries it on.
-    prove every check in judgment.checks {
-      every last in judgment.follow_ups {
-        if last.from == check.from {
-          may_be_return(check.to, last.to, evidence.chosen, evidence.yearly)
-        }
-      }
-    }
-
-    prove every it: Comparison {
-      if is_from_two_surveys(it, islet)
-          and may_be_return(it.from, it.to, evidence.chosen, evidence.yearly) {
-        evidence.possible_returns.has(it)
-      }
-    }
-
-    prove every check in judgment.outstanding {
-      judgment.checks.has(check) and every it in evidence.possible_returns {
-        not is_recovery(it, evidence.chosen, check, judgment.follow_ups, stretch)
-      }
-    }
-
-    prove every it: Comparison {
-      every check in judgment.outstanding {
-        if is_recovery(it, evidence.chosen, check, judgment.follow_ups, stretch) {
-          may_be_return(it.from, it.to, evidence.chosen, evidence.yearly)
-        }
-      }
-    }
   }
 }

@@ -6,14 +6,14 @@ const dates: List<Text> = [
 
 // An islet that's surveyed every six months, and whose whole beach stands at these heights in
 // centimeters. Each centimeter is 30 m³, and the margin is 90 m³. A none skips that survey.
-fn surveyed(heights: [Int?]) -> Islet {
+pub fn surveyed(heights: [Int?]) -> Islet {
   var islet = islet_of([100, 100, 100])
   for i, height in heights { add_survey(edit islet, dates[i], [height, height, height]) }
   islet
 }
 
 fn judged(islet: Islet, from: Int, to: Int) -> Judgment {
-  Evidence(islet, islet.surveys[from], islet.surveys[to]).judge(Stretch.whole(300))
+  judge(Evidence(islet, islet.surveys[from], islet.surveys[to]), Stretch.whole(300))
 }
 
 fn verdict_on(heights: [Int?], from: Int, to: Int) -> Verdict {
@@ -152,7 +152,7 @@ test "each sector looks for its return in its own checks" {
   add_survey(edit islet, dates[2], [-2, -2, none])
   add_survey(edit islet, dates[4], [0, 0, 0])
   evidence = Evidence(islet, islet.surveys[0], islet.surveys[1])
-  expect [0, 1, 2].map(line => evidence.judge(islet.sector(line)).verdict)
+  expect [0, 1, 2].map(line => judge(evidence, islet.sector(line)).verdict)
     == [:too_early, :seasonal, :seasonal]
 }
 
@@ -210,7 +210,7 @@ test "a change within survey error is steady on any stretch, however the cursors
   evidence = Evidence(islet, islet.surveys[0], islet.surveys[1])
   for start in 0..300 {
     for length in [1, 2, 5, 33, 150, 299] {
-      expect evidence.judge(Stretch { start, length, lap: 300 }).verdict == :steady
+      expect judge(evidence, Stretch { start, length, lap: 300 }).verdict == :steady
     }
   }
 }
@@ -357,10 +357,4 @@ test "they agree too where a beach falls for two years, and then does anything" 
     level,
     is_partial: false,
   }))
-}
-
-test "a row that takes the seasons out goes back to the first survey of its season" {
-  islet = surveyed([0, -50, -10, -60, -30])
-  rows = islet.surveys.map(survey => compare_in_season(islet, survey))
-  expect rows.map(row => row.volume(Stretch.whole(300))) == [0, 0, -300, -300, -900]
 }
