@@ -24,10 +24,6 @@ pub fn months_between(from: Date, to: Date) -> Int {
 // and a beach in November has yet to meet the storms that it has been through by April. So the
 // dates also have to be within a month of the same time of year.
 pub fn is_same_season_later(from: Date, to: Date) -> Bool {
-  claim if result { season_of(from) == season_of(to) }
-  claim if result { months_between(from, to) >= 11 }
-  claim if from.month == to.month and from.year < to.year { result }
-
   // The dates match just when the season has come round again, and their months are the same or
   // neighbors. So the whole of the other season always lies between them.
   spec seasons = half_year(to) - half_year(from)

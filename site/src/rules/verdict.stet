@@ -57,6 +57,90 @@ pub data Judgment {
   outstanding: List<Finding> = [],
 }
 
+// Short lines can't give comfort, but a lasting retreat that shows on them is still a warning.
+pub fn judge(evidence: Evidence, stretch: Stretch) -> Judgment {
+  spec shown = judge_shared_ground(evidence, stretch)
+  spec is_well_measured = evidence.chosen.meters_well_measured(stretch) * 2 >= stretch.length
+  claim if is_well_measured or shown.verdict == :lasting {
+    result == shown
+  } else {
+    result == Judgment { verdict: :unmeasured }
+  }
+
+  judgment = judge_shared_ground(evidence, stretch)
+  if judgment.verdict == :lasting
+      or evidence.chosen.meters_well_measured(stretch) * 2 >= stretch.length {
+    return judgment
+  }
+
+  Judgment { verdict: :unmeasured }
+}
+
+// What the ground that the surveys share shows, however short its lines are. The claims about just
+// when each verdict is given are in proofs/verdict.stet.
+fn judge_shared_ground(evidence: Evidence, stretch: Stretch) -> Judgment {
+  chosen = evidence.chosen
+  if chosen.meters_compared(stretch) * 2 < stretch.length {
+    return Judgment { verdict: :unmeasured }
+  }
+
+  findings = findings_on(evidence, stretch)
+  checks = choose_checks(findings, chosen.from, chosen.to)
+  follow_ups = carry_on(findings, checks)
+
+  // It's too early to say until something more is shown.
+  var judgment = Judgment { verdict: :too_early, checks, follow_ups }
+  if not checks.any(it => it.from <= chosen.from) or not checks.any(it => it.to >= chosen.to) {
+    return judgment
+  }
+
+  if checks.all(it => it.is_loss()) {
+    if follow_ups.is_empty() or follow_ups.any(it => it.is_loss()) {
+      judgment.verdict = :lasting
+    } else {
+      judgment.outstanding = without_returns(evidence, checks, follow_ups, stretch)
+      if judgment.outstanding.is_empty() {
+        judgment.verdict = :recovered
+      } else {
+        judgment.unreturned = :retreat
+      }
+    }
+  } else if checks.all(it => it.is_gain()) {
+    judgment.verdict = :building
+  } else if not checks.all(it => it.is_level()) {
+    judgment.verdict = :mixed
+  } else if Finding(chosen, stretch).is_level() {
+    judgment.verdict = :steady
+  } else if swings_back(evidence, checks, stretch) {
+    judgment.verdict = :seasonal
+  } else {
+    // A year that's within its margin doesn't show that any sand came back. Only a return does.
+    judgment.unreturned = :change
+  }
+
+  judgment
+}
+
+// What each same-season comparison found, if it covers the stretch.
+fn findings_on(evidence: Evidence, stretch: Stretch) -> List<Finding> {
+  claim every found in result {
+    any it in evidence.yearly {
+      found == Finding(it, stretch) and covers(it, evidence.chosen, stretch)
+    }
+  }
+
+  claim every it in evidence.yearly {
+    if covers(it, evidence.chosen, stretch) { result.has(Finding(it, stretch)) }
+  }
+
+  var findings = List<Finding>()
+  for comparison in evidence.yearly {
+    if covers(comparison, evidence.chosen, stretch) { findings.push(Finding(comparison, stretch)) }
+  }
+
+  findings
+}
+
 // Takes the first date forward to its own season, and the second date back to its own. Each goes
 // just past the other date if it can, and otherwise has to come within a year of it.
 fn choose_checks(findings: [Finding], from: Date, to: Date) -> List<Finding> {
@@ -117,38 +201,66 @@ fn carry_on(findings: [Finding], checks: [Finding]) -> List<Finding> {
   follow_ups
 }
 
-fn weigh(change: Finding, checks: [Finding], follow_ups: [Finding]) -> Verdict {
-  spans_dates = checks.any(it => it.from <= change.from) and checks.any(it => it.to >= change.to)
-  if not spans_dates { return :too_early }
-
-  if checks.all(it => it.is_loss()) {
-    if follow_ups.is_empty() or follow_ups.any(it => it.is_loss()) { :lasting } else { :recovered }
-  } else if checks.all(it => it.is_gain()) {
-    :building
-  } else if checks.all(it => it.is_level()) {
-    if change.is_level() { :steady } else { :seasonal }
-  } else {
-    :mixed
-  }
+// A check's return runs from its own end to the survey that carries it on. It covers the chosen
+// dates' ground, and gains more than its own margin.
+pub spec fn is_recovery(
+  back: Comparison,
+  chosen: Comparison,
+  check: Finding,
+  follow_ups: [Finding],
+  stretch: Stretch,
+) -> Bool {
+  back.from == check.to
+    and (any last in follow_ups { last.from == check.from and last.to == back.to })
+    and covers(back, chosen, stretch)
+    and back.volume(stretch) > back.margin(stretch)
 }
 
-fn findings_on(evidence: Evidence, stretch: Stretch) -> List<Finding> {
-  claim every found in result {
-    any it in evidence.yearly {
-      found == Finding(it, stretch) and covers(it, evidence.chosen, stretch)
+fn recovers(evidence: Evidence, check: Finding, follow_ups: [Finding], stretch: Stretch) -> Bool {
+  claim result == any it in evidence.possible_returns {
+    is_recovery(it, evidence.chosen, check, follow_ups, stretch)
+  }
+
+  evidence.possible_returns.any(it => {
+    it.from == check.to
+      and follow_ups.any(last => last.from == check.from and last.to == it.to)
+      and Finding(it, stretch).is_gain()
+      and covers(it, evidence.chosen, stretch)
+  })
+}
+
+// The checks whose losses aren't shown to be made good.
+fn without_returns(
+  evidence: Evidence,
+  checks: [Finding],
+  follow_ups: [Finding],
+  stretch: Stretch,
+) -> List<Finding> {
+  claim every check in result { checks.has(check) }
+  claim result.is_empty() == every check in checks {
+    any it in evidence.possible_returns {
+      is_recovery(it, evidence.chosen, check, follow_ups, stretch)
     }
   }
 
-  claim every it in evidence.yearly {
-    if covers(it, evidence.chosen, stretch) { result.has(Finding(it, stretch)) }
+  claim every check in result {
+    not any it in evidence.possible_returns {
+      is_recovery(it, evidence.chosen, check, follow_ups, stretch)
+    }
   }
 
-  var findings = List<Finding>()
-  for comparison in evidence.yearly {
-    if covers(comparison, evidence.chosen, stretch) { findings.push(Finding(comparison, stretch)) }
+  claim every check in checks {
+    result.has(check) or any it in evidence.possible_returns {
+      is_recovery(it, evidence.chosen, check, follow_ups, stretch)
+    }
   }
 
-  findings
+  var lacking = List<Finding>()
+  for check in checks {
+    if not recovers(evidence, check, follow_ups, stretch) { lacking.push(check) }
+  }
+
+  lacking
 }
 
 // Whether this is the date of a chosen survey, or of one in the checks.
@@ -188,238 +300,4 @@ fn swings_back(evidence: Evidence, checks: [Finding], stretch: Stretch) -> Bool 
   }
 
   false
-}
-
-// A check's return runs from its own end to the survey that carries it on. It covers the chosen
-// dates' ground, and gains more than its own margin.
-pub spec fn is_recovery(
-  back: Comparison,
-  chosen: Comparison,
-  check: Finding,
-  follow_ups: [Finding],
-  stretch: Stretch,
-) -> Bool {
-  back.from == check.to
-    and (any last in follow_ups { last.from == check.from and last.to == back.to })
-    and covers(back, chosen, stretch)
-    and back.volume(stretch) > back.margin(stretch)
-}
-
-fn recovers(evidence: Evidence, check: Finding, follow_ups: [Finding], stretch: Stretch) -> Bool {
-  claim result == any it in evidence.possible_returns {
-    is_recovery(it, evidence.chosen, check, follow_ups, stretch)
-  }
-
-  evidence.possible_returns.any(it => {
-    it.from == check.to
-      and follow_ups.any(last => last.from == check.from and last.to == it.to)
-      and Finding(it, stretch).is_gain()
-      and covers(it, evidence.chosen, stretch)
-  })
-}
-
-fn without_returns(
-  evidence: Evidence,
-  checks: [Finding],
-  follow_ups: [Finding],
-  stretch: Stretch,
-) -> List<Finding> {
-  claim every check in result { checks.has(check) }
-  claim result.is_empty() == every check in checks {
-    any it in evidence.possible_returns {
-      is_recovery(it, evidence.chosen, check, follow_ups, stretch)
-    }
-  }
-
-  claim every check in result {
-    not any it in evidence.possible_returns {
-      is_recovery(it, evidence.chosen, check, follow_ups, stretch)
-    }
-  }
-
-  claim every check in checks {
-    result.has(check) or any it in evidence.possible_returns {
-      is_recovery(it, evidence.chosen, check, follow_ups, stretch)
-    }
-  }
-
-  var lacking = List<Finding>()
-  for check in checks {
-    if not recovers(evidence, check, follow_ups, stretch) { lacking.push(check) }
-  }
-
-  lacking
-}
-
-// Short lines can't give comfort, but a lasting retreat that shows on them is still a warning.
-pub fn judge(evidence: Evidence, stretch: Stretch) -> Judgment {
-  spec shown = judge_shared_ground(evidence, stretch)
-  spec is_well_measured = evidence.chosen.meters_well_measured(stretch) * 2 >= stretch.length
-  claim if is_well_measured or shown.verdict == :lasting {
-    result == shown
-  } else {
-    result == Judgment { verdict: :unmeasured }
-  }
-
-  judgment = judge_shared_ground(evidence, stretch)
-  if judgment.verdict == :lasting
-      or evidence.chosen.meters_well_measured(stretch) * 2 >= stretch.length {
-    return judgment
-  }
-
-  Judgment { verdict: :unmeasured }
-}
-
-// What the ground that the surveys share shows, however short its lines are.
-fn judge_shared_ground(evidence: Evidence, stretch: Stretch) -> Judgment {
-  // Every check is a real comparison of this stretch, in the same season of different years.
-  claim every check in result.checks {
-    is_same_season_later(check.from, check.to) and any it in evidence.yearly {
-      check == Finding(it, stretch) and covers(it, evidence.chosen, stretch)
-    }
-  }
-
-  // Retreat is called lasting only if there are such checks, and each lost more than its margin.
-  claim if result.verdict == :lasting {
-    result.checks.size > 0 and every check in result.checks { check.volume < -check.margin }
-  }
-
-  // Nobody is told that a loss is only seasonal unless the checks span the dates and show no loss.
-  claim if result.verdict is :seasonal | :steady {
-    (any check in result.checks { check.from <= evidence.chosen.from })
-      and (any check in result.checks { check.to >= evidence.chosen.to })
-      and every check in result.checks { check.volume >= -check.margin }
-  }
-
-  // There's a verdict just when half of the stretch was compared. It's too early to say just when
-  // the checks don't reach both dates, or they do and a return is missing.
-  spec is_measured = evidence.chosen.meters_compared(stretch) * 2 >= stretch.length
-  claim (result.verdict != :unmeasured) == is_measured
-  spec spans_dates = (any check in result.checks { check.from <= evidence.chosen.from })
-    and any check in result.checks { check.to >= evidence.chosen.to }
-  claim if is_measured {
-    (result.verdict == :too_early) == (not spans_dates or result.unreturned is not none)
-  }
-
-  claim if result.unreturned is not none { is_measured and spans_dates }
-
-  // It's steady just when the dates and all their years are level, and building just when all the
-  // years gained.
-  claim (result.verdict == :steady)
-    == (spans_dates
-      and evidence.chosen.volume(stretch).abs() <= evidence.chosen.margin(stretch)
-      and every check in result.checks { check.volume.abs() <= check.margin })
-  claim (result.verdict == :building)
-    == (spans_dates and every check in result.checks { check.volume > check.margin })
-
-  // Where the dates differ and their years are level, it's a swing just when there's a return.
-  spec looks_seasonal = spans_dates
-    and evidence.chosen.volume(stretch).abs() > evidence.chosen.margin(stretch)
-    and every check in result.checks { check.volume.abs() <= check.margin }
-  spec has_swung_back = any it in evidence.possible_returns {
-    is_swing_back(it, evidence.chosen, result.checks, stretch)
-  }
-
-  claim (result.verdict == :seasonal) == (looks_seasonal and has_swung_back)
-  claim (result.unreturned == :change) == (looks_seasonal and not has_swung_back)
-  claim every check in result.checks {
-    may_be_check(check.from, check.to, evidence.chosen.from, evidence.chosen.to)
-  }
-
-  // Each check that can be carried on is, and to the latest survey that it can be.
-  claim every it in evidence.yearly {
-    if covers(it, evidence.chosen, stretch) and carries_on(result.checks, it.from, it.to) {
-      any last in result.follow_ups { last.from == it.from }
-    }
-  }
-
-  claim every last in result.follow_ups {
-    every it in evidence.yearly {
-      if covers(it, evidence.chosen, stretch) and it.from == last.from { it.to <= last.to }
-    }
-  }
-
-  claim every last in result.follow_ups {
-    carries_on(result.checks, last.from, last.to) and any it in evidence.yearly {
-      last == Finding(it, stretch) and covers(it, evidence.chosen, stretch)
-    }
-  }
-
-  // A retreat is lasting just when nothing carries it on, or something that does still shows it. No
-  // return is asked.
-  spec shows_retreat = spans_dates and every check in result.checks { check.volume < -check.margin }
-  spec has_filled_in = result.follow_ups.size > 0
-    and every last in result.follow_ups { last.volume >= -last.margin }
-  claim (result.verdict == :lasting) == (shows_retreat and not has_filled_in)
-
-  // Otherwise it has recovered just when each check has its own return.
-  spec has_recovered = every check in result.checks {
-    any it in evidence.possible_returns {
-      is_recovery(it, evidence.chosen, check, result.follow_ups, stretch)
-    }
-  }
-
-  claim (result.verdict == :recovered) == (shows_retreat and has_filled_in and has_recovered)
-  claim (result.unreturned == :retreat) == (shows_retreat and has_filled_in and not has_recovered)
-
-  // If it hasn't, the checks that are named are just those that lack one.
-  claim every check in result.outstanding {
-    result.unreturned == :retreat and result.checks.has(check)
-  }
-
-  claim if result.unreturned == :retreat {
-    every check in result.checks {
-      result.outstanding.has(check) == not any it in evidence.possible_returns {
-        is_recovery(it, evidence.chosen, check, result.follow_ups, stretch)
-      }
-    }
-  }
-
-  // A real retreat does get called lasting: one that shows in every year that covers the stretch,
-  // when one of those runs from the first date to the second or beyond.
-  claim if is_measured
-      and (any it in evidence.yearly {
-        it.from == evidence.chosen.from
-          and it.to >= evidence.chosen.to
-          and covers(it, evidence.chosen, stretch)
-      })
-      and every it in evidence.yearly {
-        if covers(it, evidence.chosen, stretch) { it.volume(stretch) < -it.margin(stretch) }
-      } {
-    result.verdict == :lasting
-  }
-
-  if evidence.chosen.meters_compared(stretch) * 2 < stretch.length {
-    return Judgment { verdict: :unmeasured }
-  }
-
-  findings = findings_on(evidence, stretch)
-  checks = choose_checks(findings, evidence.chosen.from, evidence.chosen.to)
-  follow_ups = carry_on(findings, checks)
-  prove if every it in findings { it.is_loss() } {
-    every last in follow_ups { last.is_loss() }
-  }
-
-  verdict = weigh(Finding(evidence.chosen, stretch), checks, follow_ups)
-  prove if verdict == :recovered { not follow_ups[0].is_loss() and findings.has(follow_ups[0]) }
-  outstanding = if verdict == :recovered {
-    without_returns(evidence, checks, follow_ups, stretch)
-  } else {
-    []
-  }
-
-  // A year that's within its margin doesn't show that any sand came back. Only a return does.
-  unreturned: Unreturned? = match verdict {
-    :seasonal if not swings_back(evidence, checks, stretch) => :change
-    :recovered if not outstanding.is_empty() => :retreat
-    else => none
-  }
-
-  Judgment {
-    verdict: if unreturned is none { verdict } else { :too_early },
-    checks,
-    follow_ups,
-    unreturned,
-    outstanding,
-  }
 }
