@@ -1,6 +1,4 @@
 // The form that sets out an islet's markers, for a new islet or for this one.
-import router
-import widgets/dialog
 import ../drawing/outline { Outline }
 import ../drawing/paths
 import ../records
@@ -8,6 +6,7 @@ import ../rules/field_book
 import ../rules/islet { Islet, Lines }
 import ../rules/marker_edit
 import ../rules/stretch { Stretch }
+import ./editor { Editor, editing }
 import ./replacing
 
 table Purpose | title: Str {
@@ -15,41 +14,26 @@ table Purpose | title: Str {
   this_islet  | "Edit the markers"
 }
 
-var purpose: Purpose? = none
+var purpose = Purpose.new_islet
 var name = ""
 var text = ""
-var problem = ""
 
 // The name and the text as they were loaded, by which the form tells whether anything has been
 // typed.
 var loaded: (Text, Text) = ("", "")
 
 live recorded: (Text, Text) = (records.islet.name, field_book.write_lines(records.islet.lines))
-live has_typing = (@name, @text) != @loaded
 live lines: Lines? = field_book.read_lines(@text) catch _ { none }
+live form = editing("these markers", (@name, @text) != @loaded)
 
 pub fn open_new() { open(:new_islet, "", "") }
 
 pub fn open_current() { open(:this_islet, @recorded.0, @recorded.1) }
 
 fn open(chosen: Purpose, islet_name: Str, rows: Str) {
-  (@purpose, @name, @text, @problem) = (chosen, islet_name, rows, "")
+  (@purpose, @name, @text) = (chosen, islet_name, rows)
   @loaded = (islet_name, rows)
-}
-
-task guard_typing {
-  run while @purpose is not none and @has_typing
-
-  await router.ask_before_leaving("Discard these markers?")
-}
-
-action close() {
-  skip if running
-
-  if not @has_typing
-      or await dialog.confirm("Discard these markers?", accept: "Discard", decline: "Keep typing") {
-    @purpose = none
-  }
+  @form.open()
 }
 
 action save() {
@@ -59,7 +43,7 @@ action save() {
     name: field_book.read_name(@name),
     lines: field_book.read_lines(@text),
   } catch e {
-    @problem = e.message
+    @form.show_problem(e.message)
     return
   }
 
@@ -69,45 +53,35 @@ action save() {
     return
   }
 
-  @purpose = none
+  @form.close()
 }
 
 pub view MarkersForm() {
-  title = @purpose?.title else return
+  if not @form.is_open { return }
 
-  <dialog.Dialog class="editor" aria-label={title} on.close={close()}>
-    <form on.submit={save()} on.input={@problem = ""}>
-      <h2>{title}</h2>
-      <div class="fields">
-        <div class="stack">
-          <label>"Islet’s name" <input value={edit @name}/></label>
-          <label>
-            "Markers, clockwise"
-            <textarea
-              rows="10"
-              placeholder="North, 120, 0\nEast, 95, 90\nSouth, 130, 180\nWest, 80, 270"
-              value={edit @text}
-            ></textarea>
-          </label>
-        </div>
-        <div>
-          <Sketch/>
-          <p class="caption">
-            "Put one marker on each row: its line’s name, the meters of shore to the next marker, and the compass bearing that the line runs out on. The last marker’s distance leads back to the first. Bearings are optional, and only shape the map."
-          </p>
-          if @purpose == :this_islet { <Effects/> }
-          if @purpose == :this_islet and @recorded != @loaded {
-            <p class="warning">"Saving replaces the changes that another tab has just made."</p>
-          }
-        </div>
-      </div>
-      if not @problem.is_empty() { <p class="alert danger" role="alert">{@problem}</p> }
-      <footer>
-        <button type="button" on.click={close()}>"Cancel"</button>
-        <button class="primary">"Save"</button>
-      </footer>
-    </form>
-  </dialog.Dialog>
+  <Editor state={@form} title={@purpose.title} on.submit={save()} on.input={@form.clear_problem()}>
+    <div class="stack">
+      <label>"Islet’s name" <input value={edit @name}/></label>
+      <label>
+        "Markers, clockwise"
+        <textarea
+          rows="10"
+          placeholder="North, 120, 0\nEast, 95, 90\nSouth, 130, 180\nWest, 80, 270"
+          value={edit @text}
+        ></textarea>
+      </label>
+    </div>
+    <div>
+      <Sketch/>
+      <p class="caption">
+        "Put one marker on each row: its line’s name, the meters of shore to the next marker, and the compass bearing that the line runs out on. The last marker’s distance leads back to the first. Bearings are optional, and only shape the map."
+      </p>
+      if @purpose == :this_islet { <Effects/> }
+      if @purpose == :this_islet and @recorded != @loaded {
+        <p class="warning">"Saving replaces the changes that another tab has just made."</p>
+      }
+    </div>
+  </Editor>
 }
 
 view Sketch() {

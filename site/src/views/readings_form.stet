@@ -1,8 +1,6 @@
 // The form in which one line's readings are entered or corrected.
 import locale
-import router
 import time { Date }
-import widgets/dialog
 import widgets/toasts
 import ../drawing/section { Plot }
 import ../records
@@ -10,14 +8,13 @@ import ../rules/field_book
 import ../rules/profile { Profile }
 import ../rules/reset
 import ../words
+import ./editor { Editor, LinePicker, editing }
 import ./future_dates
 import ./profile_plot { Grid, Trace }
 
-var is_open = false
 var date: Date? = none
 var line = ""
 var text = ""
-var problem = ""
 
 // The text as it was loaded, by which the form tells whether anything has been typed.
 var loaded = ""
@@ -27,10 +24,12 @@ live saved = @survey?.profile(@line) else Profile { readings: [] }
 live resets = records.islet.resets_of(@line)
 live added_height = if @date is some(day) { reset.offset_on(@resets, day).higher } else { 0 }
 live has_typing = @text != @loaded and not @text.is_blank()
+live form = editing("these readings", @has_typing)
 
 pub fn open(day: Date?, name: Str) {
-  (@is_open, @date, @line) = (true, day, name)
+  (@date, @line) = (day, name)
   load()
+  @form.open()
 }
 
 pub fn open_for_today() {
@@ -39,7 +38,8 @@ pub fn open_for_today() {
 
 fn load() {
   @loaded = field_book.write_profile(@saved)
-  (@text, @problem) = (copy @loaded, "")
+  @text = copy @loaded
+  @form.clear_problem()
 }
 
 // Someone who has typed readings under the wrong date or line keeps them when they correct it.
@@ -47,28 +47,10 @@ fn follow_choice() {
   if not @has_typing { load() }
 }
 
-task guard_typing {
-  run while @is_open and @has_typing
-
-  await router.ask_before_leaving("Discard these readings?")
-}
-
-// Undo can't bring back what was only typed, so everything that would drop it asks first.
-fn may_discard() -> Bool {
-  not @has_typing
-    or await dialog.confirm("Discard these readings?", accept: "Discard", decline: "Keep typing")
-}
-
-action close() {
-  skip if running
-
-  if await may_discard() { @is_open = false }
-}
-
 action remove_readings(day: Date) {
   skip if running
 
-  if not await may_discard() { return }
+  if not await @form.may_discard() { return }
   records.erase(day, @line)
   load()
 }
@@ -76,9 +58,9 @@ action remove_readings(day: Date) {
 action remove_survey(day: Date) {
   skip if running
 
-  if not await may_discard() { return }
+  if not await @form.may_discard() { return }
   records.erase_survey(day)
-  @is_open = false
+  @form.close()
 }
 
 // Returns false if the person goes back to check the date.
@@ -110,13 +92,13 @@ action save(goes_on: Bool) {
   skip if running
 
   is_stored = await store() catch e {
-    @problem = e.message
+    @form.show_problem(e.message)
     return
   }
 
   if not is_stored { return }
   if not goes_on {
-    @is_open = false
+    @form.close()
   } else if records.islet.lines.find_where(it => it.name == @line) is some(index) {
     open(@date, records.islet.lines[records.islet.next_line(index)].name)
     Window.focus("readings")
@@ -124,47 +106,32 @@ action save(goes_on: Bool) {
 }
 
 pub view ReadingsForm() {
-  if not @is_open { return }
+  if not @form.is_open { return }
 
-  <dialog.Dialog class="editor" aria-label="Enter readings" on.close={close()}>
-    <form on.submit={save(false)}>
-      <h2>"Enter readings"</h2>
-      <div class="fields">
-        <div class="stack">
-          <div class="pair">
-            <label>"Date" <input type="date" value={edit @date} on.input={follow_choice()}/></label>
-            <label>
-              "Line"
-              <select value={edit @line} on.change={follow_choice()}>
-                for it in records.islet.lines key it.name {
-                  <option value={it.name}>{it.name}</option>
-                }
-              </select>
-            </label>
-          </div>
-          <MarkerNote/>
-          <label>
-            "Distance and height, in meters"
-            <textarea
-              id="readings"
-              rows="10"
-              placeholder="0 2.95\n4.5 2.61\n9 1.80"
-              value={edit @text}
-              on.input={@problem = ""}
-            ></textarea>
-          </label>
-        </div>
-        <Preview/>
+  <Editor state={@form} title="Enter readings" on.submit={save(false)}>
+    view before_cancel() { <Removals/> }
+    view after_cancel() {
+      <button type="button" on.click={save(true)}>"Save and next line"</button>
+    }
+    <div class="stack">
+      <div class="pair">
+        <label>"Date" <input type="date" value={edit @date} on.input={follow_choice()}/></label>
+        <LinePicker line={edit @line} on.change={follow_choice()}/>
       </div>
-      if not @problem.is_empty() { <p class="alert danger" role="alert">{@problem}</p> }
-      <footer>
-        <Removals/>
-        <button type="button" on.click={close()}>"Cancel"</button>
-        <button type="button" on.click={save(true)}>"Save and next line"</button>
-        <button class="primary">"Save"</button>
-      </footer>
-    </form>
-  </dialog.Dialog>
+      <MarkerNote/>
+      <label>
+        "Distance and height, in meters"
+        <textarea
+          id="readings"
+          rows="10"
+          placeholder="0 2.95\n4.5 2.61\n9 1.80"
+          value={edit @text}
+          on.input={@form.clear_problem()}
+        ></textarea>
+      </label>
+    </div>
+    <Preview/>
+  </Editor>
 }
 
 view MarkerNote() {

@@ -1,29 +1,28 @@
 // The form in which a marker that was lost and set again is recorded, and the list of such resets.
-import router
 import time { Date }
-import widgets/dialog
 import widgets/toasts
 import ../records
 import ../rules/field_book { mistake }
 import ../rules/reset { Reset }
 import ../rules/reset_edit
 import ../words
+import ./editor { Editor, LinePicker, editing }
 import ./future_dates
 
 data Entry { date: Date? = none, inland: Text = "", higher: Text = "", is_untied: Bool = false }
 
-var is_open = false
 var line = ""
 var entry = Entry {}
-var problem = ""
 
 // The reset that's being changed and its line, as they were loaded. It's none for a new one.
 var changed: (Text, Reset)? = none
 
-live has_typing = @is_open and match @changed {
+live is_edited = match @changed {
   some((name, was)) => @line != name or @entry != entry_for(was)
   none => @entry != Entry {}
 }
+
+live form = editing("this reset", @is_edited)
 
 fn entry_for(it: Reset) -> Entry {
   tie = it.tie else return Entry { date: it.date, is_untied: true }
@@ -31,47 +30,31 @@ fn entry_for(it: Reset) -> Entry {
 }
 
 pub fn open_new(name: Str) {
-  (@is_open, @line, @entry, @changed, @problem) = (true, name, Entry {}, none, "")
+  (@line, @entry, @changed) = (name, Entry {}, none)
+  @form.open()
 }
 
 action open_to_change(name: Text, it: Reset) {
   skip if running
 
-  if not await may_discard() { return }
+  if not await @form.may_discard() { return }
   open_new(name)
   (@entry, @changed) = (entry_for(it), (name, it))
-}
-
-task guard_typing {
-  run while @has_typing
-
-  await router.ask_before_leaving("Discard this reset?")
-}
-
-fn may_discard() -> Bool {
-  not @has_typing
-    or await dialog.confirm("Discard this reset?", accept: "Discard", decline: "Keep typing")
-}
-
-action close() {
-  skip if running
-
-  if await may_discard() { @is_open = false }
 }
 
 action remove(name: Text, date: Date) {
   skip if running
 
-  if @is_open
+  if @form.is_open
       and @changed is some((changed_line, was))
       and changed_line == name
       and was.date == date {
-    if not await may_discard() { return }
+    if not await @form.may_discard() { return }
     open_new(name)
   }
 
   records.erase_reset(name, date)
-  @problem = ""
+  @form.clear_problem()
 }
 
 fn read_entry() -> Reset {
@@ -111,48 +94,33 @@ action save() {
   skip if running
 
   is_stored = await store() catch e {
-    @problem = e.message
+    @form.show_problem(e.message)
     return
   }
 
-  if is_stored { @is_open = false }
+  if is_stored { @form.close() }
 }
 
 pub view ResetsForm() {
-  if not @is_open { return }
+  if not @form.is_open { return }
 
   title = if @changed is none { "Add a reset" } else { "Change a reset" }
 
-  <dialog.Dialog class="editor" aria-label={title} on.close={close()}>
-    <form on.submit={save()} on.input={@problem = ""}>
-      <h2>{title}</h2>
-      <div class="fields">
-        <div class="stack"><Fields/><Effects/></div>
-        <div>
-          <p class="caption">
-            "When a marker is lost and set again, say where the new one is from the one before it. Inland is meters back along the same line, and is negative toward the sea. Higher is 0 if you already put your heights on the datum. Go on typing readings as you take them, and the page corrects them."
-          </p>
-          <Recorded/>
-        </div>
-      </div>
-      if not @problem.is_empty() { <p class="alert danger" role="alert">{@problem}</p> }
-      <footer>
-        <button type="button" on.click={close()}>"Cancel"</button>
-        <button class="primary">"Save"</button>
-      </footer>
-    </form>
-  </dialog.Dialog>
+  <Editor state={@form} title={title} on.submit={save()} on.input={@form.clear_problem()}>
+    <div class="stack"><Fields/><Effects/></div>
+    <div>
+      <p class="caption">
+        "When a marker is lost and set again, say where the new one is from the one before it. Inland is meters back along the same line, and is negative toward the sea. Higher is 0 if you already put your heights on the datum. Go on typing readings as you take them, and the page corrects them."
+      </p>
+      <Recorded/>
+    </div>
+  </Editor>
 }
 
 view Fields() {
   <div class="pair">
     <label>"Date" <input type="date" value={edit @entry.date}/></label>
-    <label>
-      "Line"
-      <select value={edit @line}>
-        for it in records.islet.lines key it.name { <option value={it.name}>{it.name}</option> }
-      </select>
-    </label>
+    <LinePicker line={edit @line}/>
     <label>"Inland, m" <input disabled={@entry.is_untied} value={edit @entry.inland}/></label>
     <label>"Higher, m" <input disabled={@entry.is_untied} value={edit @entry.higher}/></label>
   </div>
