@@ -5,7 +5,7 @@ import time { Date }
 import extra/undo
 import ./rules/islet { Islet, Lines, Name }
 import ./rules/profile { Profile }
-import ./rules/reset { Reset }
+import ./rules/reset { LineReset }
 import ./rules/reset_edit
 import ./rules/sample { sample }
 import ./rules/sheet { Sheet }
@@ -48,8 +48,8 @@ pub fn record(date: Date, line: Str, profile: Profile) {
 pub fn erase(date: Date, line: Str) { change(it => it.erase(date, line)) }
 pub fn erase_survey(date: Date) { change(it => it.erase_survey(date)) }
 
-pub fn enter_reset(line: Str, entered: Reset, changed: (Text, Date)?) {
-  change(it => it.resets = reset_edit.resets_after(it, line, entered, changed))
+pub fn enter_reset(entered: LineReset, changed: LineReset?) {
+  change(it => reset_edit.enter(edit it, entered, changed))
 }
 
 pub fn erase_reset(line: Str, date: Date) { change(it => it.erase_reset(line, date)) }

@@ -37,8 +37,17 @@ pub fn read_tide_mark(text: Str) -> TideMark {
   read_height(text.trim())
 }
 
-// A year outside these is a slip of the finger.
-pub fn is_plausible(date: Date) -> Bool { 1900 <= date.year <= 2200 }
+// A year outside these is a slip of the finger. `subject` is what the mistake calls the date.
+pub fn check_year(date: Date, subject: Str) {
+  if not 1900 <= date.year <= 2200 { fail mistake("Check the year of {subject}.") }
+}
+
+// Takes what a form's date field holds. `subject` is what it's the date of, as in "the survey".
+pub fn read_date(entered: Date?, subject: Str) -> Date {
+  date = entered else fail mistake("Give {subject}’s date.")
+  check_year(date, subject)
+  date
+}
 
 // The readings may be in any order, since some observers work up from the water.
 pub fn profile_from(readings: [Reading]) -> Profile {

@@ -21,6 +21,9 @@ pub Tie is Json
 pub data Reset { key date: Date, tie: Tie? }
 pub Reset is Json
 
+// A reset, with the name of the line that it belongs to.
+pub data LineReset { line: Text, reset: Reset }
+
 // One line's resets.
 pub type Resets = List<Reset>
   where it.size <= most_resets and every later in 0..it.size {

@@ -94,7 +94,7 @@ fn Row.new(reader: csv.Reader, has_decimal_comma: Bool) -> Row {
 
 fn Row.day(self) -> Date {
   date = Date.parse(@date) else fail mistake("“{@date}” isn’t a date such as 2026-02-17.")
-  if not field_book.is_plausible(date) { fail mistake("Check the year of {date}.") }
+  field_book.check_year(date, @date)
   date
 }
 

@@ -65,9 +65,7 @@ action remove_survey(day: Date) {
 
 // Returns false if the person goes back to check the date.
 fn store() -> Bool {
-  day = @date else fail field_book.mistake("Give the survey’s date.")
-  if not field_book.is_plausible(day) { fail field_book.mistake("Check the year of the survey.") }
-
+  day = field_book.read_date(@date, "the survey")
   profile = field_book.read_profile(@text)
   if profile.slopes().is_empty() {
     fail field_book.mistake("Give at least two readings that are no more than 10 m apart.")

@@ -3,7 +3,7 @@ import time { Date }
 import widgets/toasts
 import ../records
 import ../rules/field_book { mistake }
-import ../rules/reset { Reset }
+import ../rules/reset { LineReset, Reset }
 import ../rules/reset_edit
 import ../words
 import ./editor { Editor, LinePicker, editing }
@@ -14,11 +14,11 @@ data Entry { date: Date? = none, inland: Text = "", higher: Text = "", is_untied
 var line = ""
 var entry = Entry {}
 
-// The reset that's being changed and its line, as they were loaded. It's none for a new one.
-var changed: (Text, Reset)? = none
+// The reset that's being changed, as it was loaded. It's none for a new one.
+var changed: LineReset? = none
 
 live is_edited = match @changed {
-  some((name, was)) => @line != name or @entry != entry_for(was)
+  some(was) => @line != was.line or @entry != entry_for(was.reset)
   none => @entry != Entry {}
 }
 
@@ -39,16 +39,13 @@ action open_to_change(name: Text, it: Reset) {
 
   if not await @form.may_discard() { return }
   open_new(name)
-  (@entry, @changed) = (entry_for(it), (name, it))
+  (@entry, @changed) = (entry_for(it), LineReset { line: name, reset: it })
 }
 
 action remove(name: Text, date: Date) {
   skip if running
 
-  if @form.is_open
-      and @changed is some((changed_line, was))
-      and changed_line == name
-      and was.date == date {
+  if @form.is_open and @changed is some(was) and was.line == name and was.reset.date == date {
     if not await @form.may_discard() { return }
     open_new(name)
   }
@@ -58,8 +55,7 @@ action remove(name: Text, date: Date) {
 }
 
 fn read_entry() -> Reset {
-  date = @entry.date else fail mistake("Give the reset’s date.")
-  if not field_book.is_plausible(date) { fail mistake("Check the year of the reset.") }
+  date = field_book.read_date(@entry.date, "the reset")
   if @entry.is_untied { return Reset { date, tie: none } }
 
   if @entry.inland.is_blank() or @entry.higher.is_blank() {
@@ -71,17 +67,17 @@ fn read_entry() -> Reset {
 
 // Returns false if the person goes back to check the date.
 fn store() -> Bool {
-  (entered, replaced) = (read_entry(), @changed.map(((name, was)) => (name, was.date)))
+  entered = LineReset { line: @line, reset: read_entry() }
 
   // A reset that would be refused isn't worth a question. Saving checks it again, since another tab
   // may change the islet meanwhile.
-  _ = reset_edit.resets_after(records.islet, @line, entered, replaced)
-  if not await future_dates.may_use([entered.date]) { return false }
+  reset_edit.check(records.islet, entered, @changed)
+  if not await future_dates.may_use([entered.reset.date]) { return false }
 
-  records.enter_reset(@line, entered, replaced)
+  records.enter_reset(entered, @changed)
   if not records.has_save_failed {
     toasts.show(
-      "Saved {@line}’s reset of {words.date(entered.date)}.",
+      "Saved {@line}’s reset of {words.date(entered.reset.date)}.",
       kind: :success,
       duration: 2s,
     )
@@ -137,7 +133,7 @@ view Effects() {
       "This reset applies to {count.with_noun("survey", "surveys")} of line {@line}."
     </p>
   }
-  if @changed is some((name, was)) and records.islet.reset_on(name, was.date) != was {
+  if @changed is some(was) and records.islet.reset_on(was.line, was.reset.date) != was.reset {
     <p class="warning">"Saving replaces the changes that another tab has just made."</p>
   }
 }
