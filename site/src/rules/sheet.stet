@@ -6,153 +6,155 @@ import time { Date }
 import ./field_book { Mistake, mistake }
 import ./islet { Islet, Line, Lines, Survey }
 import ./profile { Reading, TypedProfile }
-import ./reset { Reset, Tie }
+import ./reset { LineReset, Reset, Tie }
 
 // Browsers store about 5 MB, in which a reading takes 26 characters or more.
 pub const most_readings = 210_000
 
 pub fn too_large() -> Mistake { mistake("It’s too large to keep in this browser.") }
 
-// The columns that are written and read. Any others are ignored.
-pub const columns: List<Text> = [
-  "line", "to_next_m", "bearing", "date", "distance_m", "height_m", "inland_m", "higher_m",
-]
+// The columns that are written and read, in the order that they're written. Any others are ignored.
+table Column | is_number: Bool {
+  line       | false
+  to_next_m  | true
+  bearing    | true
+  date       | false
+  distance_m | true
+  height_m   | true
+  inland_m   | true
+  higher_m   | true
+}
+
+pub const columns: List<Text> = Column.all.map(it => Text(it.name))
 
 // An untied reset has this for both of its numbers.
 const unknown = "unknown"
 
-// `lines` is none for a file that sets out no markers. Each reset comes with its line's name.
-pub data Sheet { lines: Lines?, surveys: List<Survey>, resets: List<(Text, Reset)> }
+// `lines` is none for a file that sets out no markers.
+pub data Sheet { lines: Lines?, surveys: List<Survey>, resets: List<LineReset> }
+
+// A row has a cell for each column, which is empty until it's set.
+type Row { cells: List<Text> = List.filled(columns.size, "") }
+
+fn Row.get(self, column: Column) -> Str { @cells[Int(column)] }
+fn Row.has(self, column: Column) -> Bool { not @get(column).is_empty() }
+
+fn Row.set(edit self, column: Column, take cell: Text) { @cells[Int(column)] = cell }
 
 pub fn write(islet: Islet) -> Text {
   var out = csv.Writer.for_people(',', [:words])
   out.write_row(columns)
+  for line in islet.lines { write_marker(edit out, line) }
   for line in islet.lines {
-    bearing = line.bearing.map(it => "{it}") else ""
-    out.write_row([line.name, "{line.to_next}", bearing, "", "", "", "", ""])
+    for it in islet.resets_of(line.name) { write_reset(edit out, line.name, it) }
   }
 
-  for line in islet.lines {
-    for it in islet.resets_of(line.name) {
-      inland = it.tie.map(tie => field_book.inland_text(tie)) else unknown
-      higher = it.tie.map(tie => field_book.higher_text(tie)) else unknown
-      out.write_row([line.name, "", "", "{it.date}", "", "", inland, higher])
-    }
-  }
-
-  for survey in islet.surveys {
-    for name, profile in survey.profiles {
-      for reading in profile.readings {
-        out.write_row([
-          name,
-          "",
-          "",
-          "{survey.date}",
-          field_book.distance_text(reading),
-          field_book.height_text(reading),
-          "",
-          "",
-        ])
-      }
-    }
-  }
+  for survey in islet.surveys { write_survey(edit out, survey) }
 
   // Excel needs the byte-order mark to show letters such as ā.
   "\u{feff}{out.take_text()}"
 }
 
-data Row {
-  line: Text,
-  to_next: Text,
-  bearing: Text,
-  date: Text,
-  distance: Text,
-  height: Text,
-  inland: Text,
-  higher: Text,
+fn write_marker(edit out: csv.Writer, line: Line) {
+  var row = Row {}
+  row.set(:line, line.name)
+  row.set(:to_next_m, "{line.to_next}")
+  if line.bearing is some(it) { row.set(:bearing, "{it}") }
+  out.write_row(row.cells)
 }
 
-// Where cells are separated by semicolons, numbers are usually written with a decimal comma.
-fn Row.new(reader: csv.Reader, has_decimal_comma: Bool) -> Row {
-  numbers = ["to_next_m", "bearing", "distance_m", "height_m", "inland_m", "higher_m"].map(
-    column => {
-      cell(reader, column).replace(",", if has_decimal_comma { "." } else { "," })
-    }
-  )
+fn write_reset(edit out: csv.Writer, line: Str, it: Reset) {
+  var row = Row {}
+  row.set(:line, line)
+  row.set(:date, "{it.date}")
+  row.set(:inland_m, it.tie.map(tie => field_book.inland_text(tie)) else unknown)
+  row.set(:higher_m, it.tie.map(tie => field_book.higher_text(tie)) else unknown)
+  out.write_row(row.cells)
+}
 
-  Row {
-    line: cell(reader, "line"),
-    to_next: numbers[0],
-    bearing: numbers[1],
-    date: cell(reader, "date"),
-    distance: numbers[2],
-    height: numbers[3],
-    inland: numbers[4],
-    higher: numbers[5],
+fn write_survey(edit out: csv.Writer, survey: Survey) {
+  var row = Row {}
+  row.set(:date, "{survey.date}")
+  for line, profile in survey.profiles {
+    row.set(:line, line)
+    for reading in profile.readings {
+      row.set(:distance_m, field_book.distance_text(reading))
+      row.set(:height_m, field_book.height_text(reading))
+      out.write_row(row.cells)
+    }
   }
 }
 
+// Where cells are separated by semicolons, numbers are usually written with a decimal comma.
+fn Row.read(reader: csv.Reader, has_decimal_comma: Bool) -> Row {
+  cells = Column.all.map(column => {
+    cell = csv.unescape_formula((reader.get(column.name) else "").trim())
+    if column.is_number and has_decimal_comma { cell.replace(",", ".") } else { cell }
+  })
+
+  Row { cells }
+}
+
 fn Row.day(self) -> Date {
-  date = Date.parse(@date) else fail mistake("“{@date}” isn’t a date such as 2026-02-17.")
-  field_book.check_year(date, @date)
+  text = @get(:date)
+  date = Date.parse(text) else fail mistake("“{text}” isn’t a date such as 2026-02-17.")
+  field_book.check_year(date, text)
   date
 }
 
 fn Row.tie(self) -> Tie? {
-  match [@inland, @higher].count(it => it.equals_no_case_ascii(unknown)) {
-    0 => field_book.read_tie(@inland, @higher)
+  (inland, higher) = (@get(:inland_m), @get(:higher_m))
+  match [inland, higher].count(it => it.equals_no_case_ascii(unknown)) {
+    0 => field_book.read_tie(inland, higher)
     1 => fail mistake("An untied reset has {unknown} for both inland_m and higher_m.")
     else => none
   }
 }
 
-fn cell(reader: csv.Reader, column: Str) -> Text {
-  csv.unescape_formula((reader.get(column) else "").trim())
-}
-
-// What has been read so far, in the file's order. The readings are by date, and then by line.
-// `named` has the lines of the rows that had no reading or reset, and `marker_rows` has those whose
-// marker such a row set out.
+// What has been read so far, in the file's order. The readings are by date, and then by line. A row
+// that's neither a reading nor a reset puts its line in `marker_rows` if it sets out the marker,
+// and in `only_named` if it doesn't.
 type Draft {
   lines: List<Line> = [],
-  named: Set<Text> = Set(),
   marker_rows: Set<Text> = Set(),
+  only_named: Set<Text> = Set(),
   readings: Map<Date, Map<Text, List<Reading>>> = Map(),
   reading_count: Int = 0,
   resets: Map<(Text, Date), Reset> = Map(),
 }
 
 fn Draft.add(edit self, row: Row) {
-  if not row.to_next.is_empty() {
-    line = field_book.read_line(row.line, row.to_next, row.bearing)
+  if row.has(:to_next_m) {
+    line = field_book.read_line(row.get(:line), row.get(:to_next_m), row.get(:bearing))
     if not @lines.has(line) { @lines.push(line) }
   }
 
-  if not row.inland.is_empty() or not row.higher.is_empty() { return @add_reset(row) }
-
-  if row.date.is_empty() and row.distance.is_empty() and row.height.is_empty() {
-    if row.line.is_empty() { return }
-    name = field_book.read_name(row.line)
-    @named.add(name)
-    if not row.to_next.is_empty() { @marker_rows.add(name) }
-    return
+  if row.has(:inland_m) or row.has(:higher_m) {
+    @add_reset(row)
+  } else if row.has(:date) or row.has(:distance_m) or row.has(:height_m) {
+    @add_reading(row)
+  } else if row.has(:to_next_m) {
+    @marker_rows.add(field_book.read_name(row.get(:line)))
+  } else if row.has(:line) {
+    @only_named.add(field_book.read_name(row.get(:line)))
   }
+}
 
+fn Draft.add_reading(edit self, row: Row) {
   date = row.day()
-  reading = field_book.read_reading(row.distance, row.height)
-  @readings
-    .get_or_insert(date, Map())
-    .get_or_insert(field_book.read_name(row.line), [])
-    .push(reading)
+  reading = field_book.read_reading(row.get(:distance_m), row.get(:height_m))
+  line = field_book.read_name(row.get(:line))
+  @readings.get_or_insert(date, Map()).get_or_insert(line, []).push(reading)
   @reading_count += 1
 }
 
 fn Draft.add_reset(edit self, row: Row) {
-  if not row.distance.is_empty() or not row.height.is_empty() {
+  if row.has(:distance_m) or row.has(:height_m) {
     fail mistake("A row can’t be both a reset and a reading.")
   }
 
-  (line, added) = (field_book.read_name(row.line), Reset { date: row.day(), tie: row.tie() })
+  line = field_book.read_name(row.get(:line))
+  added = Reset { date: row.day(), tie: row.tie() }
   if @resets.get_or_insert((line, added.date), added) != added {
     fail mistake("{line} has two different resets on {added.date}.")
   }
@@ -161,14 +163,13 @@ fn Draft.add_reset(edit self, row: Row) {
 // Rows that leave out a line can't say where it goes. So the order comes from the markers' own rows
 // if those have every line, or else from the first survey that does.
 fn Draft.clockwise_lines(self) -> Lines {
+  // A mistake in the lines themselves is named first, since no order would mend it.
   lines = field_book.lines_from(@lines)
   orders = [@marker_rows.keys()] + @readings.map((_, by_line) => by_line.keys())
   order = orders.first_where(names => lines.all(line => names.has(line.name))) else fail mistake(
     "No survey has every line, so the markers’ order isn’t known. Add a row for each marker, in clockwise order, with its line and to_next_m and no date."
   )
-  field_book.lines_from(
-    lines.sorted_by(line => order.find(line.name) else panic("it has them all"))
-  )
+  lines.sorted_by(line => order.find(line.name) else panic("it has them all"))
 }
 
 fn Draft.finish(self) -> Sheet {
@@ -176,7 +177,7 @@ fn Draft.finish(self) -> Sheet {
     fail mistake("It has no markers and no readings.")
   }
 
-  for name in @named {
+  for name in @only_named {
     if not @lines.is_empty() and not @lines.any(line => line.name == name) {
       fail mistake("{name} has no to_next_m. The last marker’s leads back to the first.")
     }
@@ -197,7 +198,7 @@ fn Draft.finish(self) -> Sheet {
   Sheet {
     lines: if @lines.is_empty() { none } else { @clockwise_lines() },
     surveys,
-    resets: @resets.map(((line, _), it) => (line, it)),
+    resets: @resets.map(((line, _), it) => LineReset { line, reset: it }),
   }
 }
 
@@ -212,12 +213,12 @@ fn read_rows(text: Str) -> Draft {
   repaired = csv.repair(text, separator)
   var reader = csv.named_reader(repaired, separator), draft = Draft {}
   reader.rename_columns(column_name)
-  if not reader.names.has("line") {
+  if not reader.names.has(Column.line.name) {
     fail mistake("Its first row has to name the columns: line, date, distance_m and height_m.")
   }
 
   while reader.next() {
-    draft.add(Row(reader, separator == ';')) catch e { fail e.in_row(reader.line) }
+    draft.add(Row.read(reader, separator == ';')) catch e { fail e.in_row(reader.line) }
     if draft.reading_count > most_readings { fail too_large() }
   }
 
@@ -233,7 +234,7 @@ pub fn ignored_columns(text: Str) -> List<Text> {
   var reader = csv.reader(repaired, separator)
   _ = reader.next() catch _ { return [] }
   headings = reader.row.map(it => Text(it.trim()))
-  if not headings.any(it => column_name(it) == "line") { return [] }
+  if not headings.any(it => column_name(it) == Column.line.name) { return [] }
 
   var unfilled = Set<Int>()
   for i, heading in headings {
@@ -269,14 +270,20 @@ pub fn Sheet.add_to(self, edit islet: Islet) {
     for name, _ in survey.profiles { check_line(islet, name) }
   }
 
-  var trial = Islet { name: islet.name, lines: islet.lines, resets: islet.resets }
-  for (line, added) in @resets {
-    check_line(islet, line)
-    if not trial.set_reset(line, added) { fail field_book.too_many_resets(line) }
+  recorded = copy islet.resets
+  @add_resets_to(edit islet) catch e {
+    islet.resets = recorded
+    fail e
   }
 
-  islet.resets = trial.resets
   for survey in @surveys { islet.add_survey(survey) }
+}
+
+fn Sheet.add_resets_to(self, edit islet: Islet) {
+  for it in @resets {
+    check_line(islet, it.line)
+    if not islet.set_reset(it.line, it.reset) { fail field_book.too_many_resets(it.line) }
+  }
 }
 
 // How many of an islet's profiles would be changed by adding the sheet.
@@ -290,9 +297,9 @@ pub fn Sheet.profiles_replaced_in(self, islet: Islet) -> Int {
 }
 
 pub fn Sheet.resets_replaced_in(self, islet: Islet) -> Int {
-  @resets.count(((line, added)) => islet.reset_on(line, added.date) is some(it) and it != added)
+  @resets.count(it => islet.reset_on(it.line, it.reset.date) is some(was) and was != it.reset)
 }
 
 pub fn Sheet.dates(self) -> List<Date> {
-  @surveys.map(it => it.date) + @resets.map(((_, it)) => it.date)
+  @surveys.map(it => it.date) + @resets.map(it => it.reset.date)
 }

@@ -111,7 +111,8 @@ test "a reset is kept to the centimeter and the millimeter, and may be given twi
   sheet = read(
     "Line;Date;Inland_m;Higher_m\nB;2021-01-01;−4,567;0,1234\nB;2021-01-01;-4.57;0.123\nA;2021-01-01;Unknown;unknown"
   )
-  expect sheet.resets == [("B", tied("2021-01-01", -457, 123)), ("A", untied("2021-01-01"))]
+  expect sheet.resets.map(it => (it.line, it.reset))
+    == [("B", tied("2021-01-01", -457, 123)), ("A", untied("2021-01-01"))]
 }
 
 test "a mistake in a reset is named" {

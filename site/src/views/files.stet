@@ -85,7 +85,7 @@ fn may_replace(opened: Sheet) -> Bool {
 fn add_sheet(opened: Sheet) -> Bool {
   if not await may_replace(opened) { return false }
 
-  new_resets = opened.resets.count(((line, it)) => records.islet.reset_on(line, it.date) != it)
+  new_resets = opened.resets.count(it => records.islet.reset_on(it.line, it.reset.date) != it.reset)
   var added = List<Text>()
   if not opened.surveys.is_empty() {
     added.push("readings to {opened.surveys.size.with_noun("survey", "surveys")}")
