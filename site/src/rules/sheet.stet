@@ -202,36 +202,40 @@ fn Draft.finish(self) -> Sheet {
   }
 }
 
-pub fn read(text: Str) -> Sheet {
-  read_rows(text).finish() catch csv.ParseError(e) { fail mistake("It isn’t a CSV file: {e}.") }
+// A file's text, with the separator that it seems to use, and its line breaks mended.
+pub type Source { text: Text, separator: csv.Separator }
+
+pub fn Source.new(text: Str) -> Source {
+  separator = csv.guess_separator(text)
+  Source { text: csv.repair(text, separator), separator }
+}
+
+pub fn Source.read(self) -> Sheet {
+  @read_rows().finish() catch csv.ParseError(e) { fail mistake("It isn’t a CSV file: {e}.") }
 }
 
 fn column_name(heading: Str) -> Text { heading.trim().lower_ascii() }
 
-fn read_rows(text: Str) -> Draft {
-  separator = csv.guess_separator(text)
-  repaired = csv.repair(text, separator)
-  var reader = csv.named_reader(repaired, separator), draft = Draft {}
+fn Source.read_rows(self) -> Draft {
+  var reader = csv.named_reader(@text, @separator), draft = Draft {}
   reader.rename_columns(column_name)
   if not reader.names.has(Column.line.name) {
     fail mistake("Its first row has to name the columns: line, date, distance_m and height_m.")
   }
 
   while reader.next() {
-    draft.add(Row.read(reader, separator == ';')) catch e { fail e.in_row(reader.line) }
+    draft.add(Row.read(reader, @separator == ';')) catch e { fail e.in_row(reader.line) }
     if draft.reading_count > most_readings { fail too_large() }
   }
 
   draft
 }
 
-// Names each column that `read` ignores and that has anything in it. This goes on past a row that
-// `read` refuses, as far as the text is CSV. With no column of lines, the first row may not be
-// headings at all, so none is named.
-pub fn ignored_columns(text: Str) -> List<Text> {
-  separator = csv.guess_separator(text)
-  repaired = csv.repair(text, separator)
-  var reader = csv.reader(repaired, separator)
+// Names each column that `read` ignores and that has anything in it. This is a pass of its own, so
+// that it can go on past a row that `read` refuses, as far as the text is CSV. With no column of
+// lines, the first row may not be headings at all, so none is named.
+pub fn Source.ignored_columns(self) -> List<Text> {
+  var reader = csv.reader(@text, @separator)
   _ = reader.next() catch _ { return [] }
   headings = reader.row.map(it => Text(it.trim()))
   if not headings.any(it => column_name(it) == Column.line.name) { return [] }

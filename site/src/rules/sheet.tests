@@ -1,14 +1,16 @@
 import ./helpers { add_survey, day, islet_of, profile_of, tied, untied, with_b_reset }
 import ./sample { sample }
 
+fn sheet_in(text: Str) -> Sheet { Source(text).read() }
+
 fn problem_in(text: Str) -> Text {
   var islet = islet_of([10, 10, 10])
-  read(text).add_to(edit islet) catch e { return e.message }
+  sheet_in(text).add_to(edit islet) catch e { return e.message }
   ""
 }
 
 fn round_trip(islet: Islet) -> Islet {
-  sheet = read(write(islet))
+  sheet = sheet_in(write(islet))
   var again = Islet {
     ..islet,
     lines: sheet.lines else panic("it has markers"),
@@ -31,7 +33,7 @@ test "a line reads back even if a spreadsheet would take its name for something 
 }
 
 test "a file may have its own order, semicolons and decimal commas" {
-  sheet = read(
+  sheet = sheet_in(
     "Height_m; Date ;Line;Distance_m;Notes\n1,25;2024-02-01;A;4,5;\n;;;;\n2;2024-02-01;A;0;wet\n"
   )
   expect sheet.lines is none
@@ -39,10 +41,10 @@ test "a file may have its own order, semicolons and decimal commas" {
 }
 
 test "ignored columns are named as the file has them, in its order" {
-  expect ignored_columns("\u{feff}Line; DATE ;Wind;;Empty;Tide\rA;;;;;low\rA;;5;x; ;\r")
+  expect Source("\u{feff}Line; DATE ;Wind;;Empty;Tide\rA;;;;;low\rA;;5;x; ;\r").ignored_columns()
     == ["“Wind”", "column 4", "“Tide”"]
-  expect ignored_columns("line,a,b\nA,1,\nA,\"") == ["“a”"]
-  expect ["", "\"", "A,2024-02-01\nA,2024-02-01"].all(it => ignored_columns(it).is_empty())
+  expect Source("line,a,b\nA,1,\nA,\"").ignored_columns() == ["“a”"]
+  expect ["", "\"", "A,2024-02-01\nA,2024-02-01"].all(it => Source(it).ignored_columns().is_empty())
 }
 
 test "a mistake in a file is named" {
@@ -68,7 +70,7 @@ test "a marker whose distance was left blank isn't dropped" {
 }
 
 fn rows_read_from(text: Str) -> Int {
-  sheet = read(text)
+  sheet = sheet_in(text)
   readings = sheet.surveys.sum(survey => survey.profiles.values().sum(it => it.readings.size))
   (sheet.lines?.size else 0) + readings + sheet.resets.size
 }
@@ -108,7 +110,7 @@ test "any reset reads back as it was written, beside the readings as they were t
 }
 
 test "a reset is kept to the centimeter and the millimeter, and may be given twice" {
-  sheet = read(
+  sheet = sheet_in(
     "Line;Date;Inland_m;Higher_m\nB;2021-01-01;−4,567;0,1234\nB;2021-01-01;-4.57;0.123\nA;2021-01-01;Unknown;unknown"
   )
   expect sheet.resets.map(it => (it.line, it.reset))
@@ -139,9 +141,9 @@ test "a mistake in a reset is named" {
 test "a file may replace a line's 20th reset, and can't add a 21st" {
   var islet =
     with_b_reset(islet_of([10, 10, 10]), List.filled_by(20, i => untied("{2000 + i}-01-01")))
-  read(reset_header + "B,2019-01-01,1,0").add_to(edit islet)
+  sheet_in(reset_header + "B,2019-01-01,1,0").add_to(edit islet)
   expect islet.resets_of("B").last() == tied("2019-01-01", 100, 0)
-  expect read(reset_header + "A,2021-01-01,1,0\nB,2021-01-01,1,0")
+  expect sheet_in(reset_header + "A,2021-01-01,1,0\nB,2021-01-01,1,0")
     .add_to(edit islet) fails Mistake { message: "B can’t have more than 20 resets." }
   expect islet.resets_of("A") == []
 }
@@ -166,7 +168,7 @@ fn order_read_from(rows: [(Marker, Purpose)]) -> List<Text>? {
     }
   }
 
-  sheet = read(text) catch _ { return none }
+  sheet = sheet_in(text) catch _ { return none }
   sheet.lines.map(lines => lines.map(it => Text(it.name)))
 }
 
