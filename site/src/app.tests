@@ -14,39 +14,28 @@ test "the guide's example is a file that the page can open" {
   expect tab.is_visible("1 Jun 2026: 10 m inland, 0.2 m higher")
 }
 
-test "the guide says that a swing or a recovery needs a return" {
+test "the guide gives the page's rules" {
   tab = open_tab("/")
   tab.click("How it works")
-  expect tab.has_text(css(".guide"), "A swing or a recovery needs a return")
-}
 
-test "the guide gives the rules for recoveries, short lines, renaming, dates, resets and edges" {
-  tab = open_tab("/")
-  tab.click("How it works")
+  // These are in the guide's own order.
   rules = [
-    "carried on from its own start",
     "but under 20 m",
+    "carried on from its own start",
+    "A swing or a recovery needs a return",
     "may still be down",
-    "mend a name",
-    "after today",
-    "taken off each distance",
-    "the reset is untied",
     "drops below the tide mark",
     "with halves away from zero",
+    "always name the lines that have no figure",
     "no figure unless both surveys have an edge",
-  ]
-  expect rules.filter(it => not tab.has_text(css(".guide"), it)) == []
-}
-
-test "the guide gives the rules for taps, a file's order and columns, missing figures and Undo" {
-  tab = open_tab("/")
-  tab.click("How it works")
-  rules = [
+    "taken off each distance",
+    "the reset is untied",
     "A tap does just what a click does",
+    "after today",
     "the first survey in the file that has every line",
     "names each ignored column",
-    "always name the lines that have no figure",
     "keep what another tab has saved",
+    "mend a name",
   ]
   expect rules.filter(it => not tab.has_text(css(".guide"), it)) == []
 }

@@ -22,13 +22,25 @@ pub fn islet_of(spacings: [Int]) -> Islet {
   Islet { name: "Test islet", lines }
 }
 
+// Finds these lines level on this date, when they're read at these meters out.
+pub fn add_level(
+  edit islet: Islet,
+  date: Str,
+  millimeters: Int,
+  read_at: [Int] = [0, 10, 20, 30, 40],
+  lines: [Str] = ["A", "B", "C"],
+) {
+  profile = profile_of(read_at.map(it => (it, millimeters)))
+  for line in lines { islet.record(day(date), line, profile) }
+}
+
 // Adds a survey in which each line is a level beach 10 m wide, at this height in centimeters. So
 // between lines 100 m apart, each centimeter at both ends is 10 m³.
 pub fn add_survey(edit islet: Islet, date: Str, heights: [Int?]) {
   for line, height in heights {
     centimeters = height else continue
     name = copy islet.lines[line].name
-    islet.record(day(date), name, profile_of([(0, centimeters * 10), (10, centimeters * 10)]))
+    add_level(edit islet, date, millimeters: centimeters * 10, read_at: [0, 10], lines: [name])
   }
 }
 
@@ -51,16 +63,10 @@ pub fn read_out_to(extents: [(Extent, Extent)], rise: Int) -> Islet {
   var islet = islet_of(List.filled(extents.size, 100))
   for line, (first, second) in extents {
     name = copy islet.lines[line].name
-    islet.record(
-      day("2024-02-01"),
-      name,
-      profile_of(List.filled_by(first.meters + 1, at => (at, 0))),
-    )
-    islet.record(
-      day("2025-02-01"),
-      name,
-      profile_of(List.filled_by(second.meters + 1, at => (at, rise * 10))),
-    )
+    for (date, extent, height) in [("2024-02-01", first, 0), ("2025-02-01", second, rise * 10)] {
+      read_at = List.filled_by(extent.meters + 1, at => Int(at))
+      add_level(edit islet, date, millimeters: height, read_at: read_at, lines: [name])
+    }
   }
 
   islet

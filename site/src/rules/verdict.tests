@@ -1,4 +1,4 @@
-import ./helpers { add_survey, day, islet_of, profile_of }
+import ./helpers { add_level, add_survey, islet_of }
 
 const dates: List<Text> = [
   "2023-02-01", "2023-08-01", "2024-02-01", "2024-08-01", "2025-02-01", "2025-08-01",
@@ -85,55 +85,36 @@ test "a year whose survey missed part of the stretch is passed over" {
 
 test "a year whose lines stopped well short is passed over too" {
   var islet = surveyed([0, -50])
-  for line in ["A", "B", "C"] {
-    islet.record(day(dates[2]), line, profile_of([(0, 0), (7, 0)]))
-  }
-
+  add_level(edit islet, dates[2], millimeters: 0, read_at: [0, 7])
   expect judged(islet, 0, 1).verdict == :too_early
-  for line in ["A", "B", "C"] {
-    islet.record(day(dates[2]), line, profile_of([(0, 0), (8, 0)]))
-  }
-
+  add_level(edit islet, dates[2], millimeters: 0, read_at: [0, 8])
   expect judged(islet, 0, 1).verdict == :seasonal
 }
 
 test "a loss isn't called seasonal by a year that measured as much ground, but other ground" {
   var islet = islet_of([100, 100, 100])
-  for line in ["A", "B", "C"] {
-    islet.record(day(dates[0]), line, profile_of([(0, 0), (8, 0), (16, 0)]))
-    islet.record(day(dates[1]), line, profile_of([(0, -500), (8, -500)]))
-    islet.record(day(dates[2]), line, profile_of([(8, 0), (16, 0)]))
-  }
-
+  add_level(edit islet, dates[0], millimeters: 0, read_at: [0, 8, 16])
+  add_level(edit islet, dates[1], millimeters: -500, read_at: [0, 8])
+  add_level(edit islet, dates[2], millimeters: 0, read_at: [8, 16])
   expect judged(islet, 0, 1).verdict == :too_early
 
   // The two ends count together. Here they take in 8 and 4 m of the 16, and then 8 and 3 m.
-  for line in ["A", "B", "C"] {
-    islet.record(day(dates[2]), line, profile_of([(0, 0), (10, 0)]))
-  }
-
-  islet.record(day(dates[2]), "A", profile_of([(4, 0), (14, 0)]))
+  add_level(edit islet, dates[2], millimeters: 0, read_at: [0, 10])
+  add_level(edit islet, dates[2], millimeters: 0, read_at: [4, 14], lines: ["A"])
   expect judged(islet, 0, 1).verdict == :seasonal
-  islet.record(day(dates[2]), "A", profile_of([(5, 0), (15, 0)]))
+  add_level(edit islet, dates[2], millimeters: 0, read_at: [5, 15], lines: ["A"])
   expect judged(islet, 0, 1).verdict == :too_early
-}
-
-// Reads every line at these meters out, and finds it this many centimeters high.
-fn add_part(edit islet: Islet, date: Str, meters: [Int], height: Int) {
-  for line in ["A", "B", "C"] {
-    islet.record(day(date), line, profile_of(meters.map(it => (it, height * 10))))
-  }
 }
 
 test "a swing's return has to take in three quarters of the same ground" {
   // Only the middle two surveys show a gain. They share 15 m of the 20, and then 14.
   var islet = islet_of([100, 100, 100])
-  add_part(edit islet, dates[0], [0, 10, 20], 0)
-  add_part(edit islet, dates[1], [0, 10, 18], -50)
-  add_part(edit islet, dates[2], [3, 10, 20], 0)
-  add_part(edit islet, dates[3], [0, 10, 20], -50)
+  add_level(edit islet, dates[0], millimeters: 0, read_at: [0, 10, 20])
+  add_level(edit islet, dates[1], millimeters: -500, read_at: [0, 10, 18])
+  add_level(edit islet, dates[2], millimeters: 0, read_at: [3, 10, 20])
+  add_level(edit islet, dates[3], millimeters: -500, read_at: [0, 10, 20])
   expect judged(islet, 0, 3).verdict == :seasonal
-  add_part(edit islet, dates[2], [4, 10, 20], 0)
+  add_level(edit islet, dates[2], millimeters: 0, read_at: [4, 10, 20])
   judgment = judged(islet, 0, 3)
   expect judgment.verdict == :too_early and judgment.unreturned == :change
   expect judgment.checks.size == 2
@@ -179,12 +160,12 @@ test "a recovery runs from the end of the check that's carried on, and not from 
 test "a recovery's return has to take in three quarters of the same ground" {
   // The last two surveys share 15 m of the 20, and then 14.
   var islet = islet_of([100, 100, 100])
-  add_part(edit islet, dates[0], [0, 10, 20], 0)
-  add_part(edit islet, dates[1], [0, 10, 20], -50)
-  add_part(edit islet, dates[2], [0, 10, 18], -50)
-  add_part(edit islet, dates[4], [3, 10, 20], 0)
+  add_level(edit islet, dates[0], millimeters: 0, read_at: [0, 10, 20])
+  add_level(edit islet, dates[1], millimeters: -500, read_at: [0, 10, 20])
+  add_level(edit islet, dates[2], millimeters: -500, read_at: [0, 10, 18])
+  add_level(edit islet, dates[4], millimeters: 0, read_at: [3, 10, 20])
   expect judged(islet, 0, 1).verdict == :recovered
-  add_part(edit islet, dates[4], [4, 10, 20], 0)
+  add_level(edit islet, dates[4], millimeters: 0, read_at: [4, 10, 20])
   judgment = judged(islet, 0, 1)
   expect judgment.verdict == :too_early and judgment.unreturned == :retreat
 }
@@ -335,7 +316,8 @@ fn expect_plain_verdicts(visits: [Visit]) {
 
       expect judgment.verdict == plain_verdict(seen, seen[from], seen[to])
 
-      // What was a lasting retreat when only one check was carried on is never called less.
+      // Whatever the model says, a retreat is never called less than lasting while the latest
+      // survey to carry it on still finds the loss.
       if judgment.verdict == :recovered or judgment.unreturned == :retreat {
         expect not is_still_down(seen, plain_checks(seen, seen[from], seen[to]))
       }

@@ -1,6 +1,6 @@
 import test_tabs { BrowserTab, css }
 import ../page_helpers { fates, net, numbered_islet, open_untraced, open_with, select, small_islet }
-import ../rules/helpers { add_survey, day, islet_of, profile_of }
+import ../rules/helpers { add_level, add_survey, islet_of }
 
 with test_tabs
 
@@ -75,10 +75,7 @@ test "the ledger shows Untraced and Length without scrolling" {
 
 test "a six-figure volume fits its column beside Untraced" {
   var islet = islet_of([5000, 5000, 5000])
-  for line in ["A", "B", "C"] {
-    islet.record(day("2020-02-12"), line, profile_of([(0, 8888), (10, 8888)]))
-  }
-
+  add_level(edit islet, "2020-02-12", millimeters: 8888, read_at: [0, 10])
   add_survey(edit islet, "2021-02-12", [0, 0, none])
   tab = open_with(islet)
   tab.resize(1280, 800)

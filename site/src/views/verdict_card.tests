@@ -1,7 +1,7 @@
 import test_tabs { BrowserTab, css }
 import ../page_helpers { fates, net, open_with, scale_of, select, small_islet, whole_shore, x_of }
 import ../rules/helpers {
-  Extent, add_slopes, add_survey, day, islet_of, profile_of, read_out_to, sloping_islet,
+  Extent, add_level, add_slopes, add_survey, day, islet_of, profile_of, read_out_to, sloping_islet,
 }
 import ../rules/islet { Islet }
 
@@ -112,16 +112,11 @@ test "a level stretch isn't called a swing if it holds a retreat as well" {
   expect tab.count(css(".map [data-verdict=seasonal]")) == 1 and verdict_in(tab) == "Steady"
 }
 
-// Reads every line every 10 m, on the 12th of the month, and finds it this many millimeters high.
-fn add_readings(edit islet: Islet, month: Str, height: Int, out_to: Int = 40) {
-  profile = profile_of(List.filled_by(out_to / 10 + 1, i => (10 * i, height)))
-  for line in ["A", "B", "C"] { islet.record(day("{month}-12"), line, profile) }
-}
-
-// On the whole of this shore, each centimeter is 120 m³ and the margin is 360.
+// A level beach, 40 m wide, at these millimeters on the 12th of these months. On the whole of this
+// shore, each centimeter is 120 m³ and the margin is 360.
 fn beach_of(visits: [(Str, Int)]) -> Islet {
   var islet = islet_of([100, 100, 100])
-  for (month, height) in visits { add_readings(edit islet, month, height) }
+  for (month, height) in visits { add_level(edit islet, "{month}-12", millimeters: height) }
   islet
 }
 
@@ -172,9 +167,11 @@ test "a beach that only rises isn't a swing" {
   expect_no_return(open_with(half_yearly([2000, 2012, 2024, 2036])), "+432 m³")
 }
 
+fn tens_up_to(meters: Int) -> List<Int> { List.filled_by(meters / 10 + 1, i => 10 * i) }
+
 test "a beach that fell and stayed down isn't a swing, though a wider year hides the loss" {
   var islet = half_yearly([2000, 1900, 1900])
-  add_readings(edit islet, "2024-02", 2000, out_to: 160)
+  add_level(edit islet, "2024-02-12", millimeters: 2000, read_at: tens_up_to(160))
   stayed_down = profile_of(List.filled_by(17, i => (10 * i, if i <= 4 { 1900 } else { 2000 })))
   for line in ["A", "B", "C"] { islet.record(day("2025-02-12"), line, stayed_down) }
   tab = open_to(islet, "Aug 2024")
@@ -298,16 +295,10 @@ test "the card doesn't deny that the record has two surveys from one time of yea
   expect tab.has_text(css(".verdict p"), "can’t yet be compared with their own time of year")
 }
 
-// Reads these lines afresh in February 2021, and only at these meters out.
-fn stop_short(edit islet: Islet, lines: [Str], meters: [Int], height: Int = 2000) {
-  profile = profile_of(meters.map(it => (it, height)))
-  for line in lines { islet.record(day("2021-02-12"), line, profile) }
-}
-
 fn stopped_at(meters: [Int], height: Int = 2000, first_out_to: Int = 40) -> BrowserTab {
   var islet = islet_of([100, 100, 100])
-  add_readings(edit islet, "2020-02", 2000, out_to: first_out_to)
-  stop_short(edit islet, ["A", "B", "C"], meters, height: height)
+  add_level(edit islet, "2020-02-12", millimeters: 2000, read_at: tens_up_to(first_out_to))
+  add_level(edit islet, "2021-02-12", millimeters: height, read_at: meters)
   open_with(islet)
 }
 
@@ -334,15 +325,13 @@ test "a retreat on short lines is still lasting, but its sand is untraced" {
   expect tab.texts(css(".fates [data-fate=untraced] dd:not(.bar)")) == ["−60"]
 }
 
-// Six lines, of which B stands at these heights in each February from 2020.
+// Six lines, of which B stands at these millimeters in each February from 2020.
 fn with_b_at(heights: [Int]) -> Islet {
   var islet = islet_of(List.filled(6, 100))
   for i, height in heights {
-    for line in ["A", "B", "C", "D", "E", "F"] {
-      profile =
-        profile_of(List.filled_by(5, step => (10 * step, if line == "B" { height } else { 2000 })))
-      islet.record(day("{2020 + i}-02-12"), line, profile)
-    }
+    date = "{2020 + i}-02-12"
+    add_level(edit islet, date, millimeters: 2000, lines: ["A", "B", "C", "D", "E", "F"])
+    add_level(edit islet, date, millimeters: height, lines: ["B"])
   }
 
   islet
@@ -350,7 +339,7 @@ fn with_b_at(heights: [Int]) -> Islet {
 
 test "sand hasn't left the shore while a short line is in its reach" {
   var islet = with_b_at([2000, 1800])
-  stop_short(edit islet, ["D"], [0, 1])
+  add_level(edit islet, "2021-02-12", millimeters: 2000, read_at: [0, 1], lines: ["D"])
   tab = open_with(islet)
   tab.click("Whole shore")
   expect net(tab) == ["−800 m³"] and tab.is_visible("give or take 603")
