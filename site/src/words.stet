@@ -4,6 +4,7 @@ import ./rules/budget { Fate }
 import ./rules/islet { Islet }
 import ./rules/reset { Reset }
 import ./rules/stretch { Stretch }
+import ./rules/units { in_meters }
 
 const months: List<Text> = [
   "Jan", "Feb", "Mar", "Apr", "May", "Jun", "Jul", "Aug", "Sep", "Oct", "Nov", "Dec",
@@ -43,12 +44,6 @@ pub table fate_name(fate: Fate) -> Str {
   :arrived     => "Arrived from elsewhere"
 }
 
-// Writes a length that's kept in smaller units as meters, with no more decimals than it needs.
-pub fn meters(length: Int, units_per_meter: Int) -> Text { "{F64(length) / F64(units_per_meter)}" }
-
-pub fn height(millimeters: Int) -> Text { meters(millimeters, 1000).replace("-", "−") }
-pub fn distance(centimeters: Int) -> Text { meters(centimeters, 100).replace("-", "−") }
-
 // As in "4.0 m inland".
 pub fn move(tenths_inland: Int) -> Text {
   size = tenths_inland.abs()
@@ -58,8 +53,7 @@ pub fn move(tenths_inland: Int) -> Text {
 // As in "1 Jan 2021: 10 m inland, −0.3 m higher".
 pub fn reset(it: Reset) -> Text {
   tie = it.tie else return "{date(it.date)}: untied"
-  "{date(it.date)}: {meters(tie.inland, 100)} m inland, {meters(tie.higher, 1000)} m higher".replace(
-    "-",
-    "−",
-  )
+  inland = in_meters(tie.inland, :centimeters, :minus)
+  higher = in_meters(tie.higher, :millimeters, :minus)
+  "{date(it.date)}: {inland} m inland, {higher} m higher"
 }

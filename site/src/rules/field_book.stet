@@ -5,6 +5,7 @@ import ./edge { TideMark }
 import ./islet { Bearing, Line, Lines, Name, Spacing }
 import ./profile { Profile, Reading, TypedDistance, TypedHeight }
 import ./reset { Higher, Inland, Tie }
+import ./units { Unit, in_meters }
 
 // What's wrong with an entry, as a sentence for whoever made it.
 pub data Mistake { message: Text }
@@ -14,21 +15,24 @@ pub fn mistake(message: Str) -> Mistake { Mistake { message } }
 pub fn Mistake.in_row(self, row: Int) -> Mistake { mistake("Row {row}: {@message}") }
 
 // Reads a number, and rounds it to the nearest of these parts of its unit.
-fn read_number(text: Str, parts: Int) -> Int? {
+fn read_number(text: Str, parts: Int = 1) -> Int? {
   number = try text.trim().replace("−", "-").to_float()
   (number * F64(parts)).round().to_int()
 }
 
+// Reads meters, and keeps them in this unit.
+fn read_length(text: Str, unit: Unit) -> Int? { read_number(text, parts: unit.per_meter) }
+
 pub fn read_reading(distance: Str, height: Str) -> Reading {
   Reading {
-    distance: TypedDistance.of(read_number(distance, 100) else Int.max_value())
+    distance: TypedDistance.of(read_length(distance, :centimeters) else Int.max_value())
       else fail mistake("“{distance}” isn’t a distance from −100 to 500 m."),
     height: read_height(height),
   }
 }
 
 fn read_height(text: Str) -> TypedHeight {
-  TypedHeight.of(read_number(text, 1000) else Int.max_value())
+  TypedHeight.of(read_length(text, :millimeters) else Int.max_value())
     else fail mistake("“{text}” isn’t a height from −20 to 20 m.")
 }
 
@@ -54,7 +58,8 @@ pub fn profile_from(readings: [Reading]) -> Profile {
   sorted = readings.sorted_by(reading => reading.distance)
   for next in 1..sorted.size {
     if sorted[next - 1].distance == sorted[next].distance {
-      fail mistake("There are two readings at {distance_text(sorted[next])} m.")
+      distance = in_meters(sorted[next].distance, :centimeters, :hyphen)
+      fail mistake("There are two readings at {distance} m.")
     }
   }
 
@@ -101,24 +106,23 @@ pub fn read_draft(text: Str) -> Profile {
   Profile { readings: readings.sorted_by(reading => reading.distance) }
 }
 
-pub fn distance_text(reading: Reading) -> Text { "{F64(reading.distance) / 100.0}" }
-pub fn height_text(reading: Reading) -> Text { "{F64(reading.height) / 1000.0}" }
-
 pub fn write_profile(profile: Profile) -> Text {
-  profile.readings.map(reading => "{distance_text(reading)} {height_text(reading)}").join("\n")
+  rows = profile.readings.map(it => {
+    distance = in_meters(it.distance, :centimeters, :hyphen)
+    "{distance} {in_meters(it.height, :millimeters, :hyphen)}"
+  })
+
+  rows.join("\n")
 }
 
 pub fn read_tie(inland: Str, higher: Str) -> Tie {
   Tie {
-    inland: Inland.of(read_number(inland, 100) else Int.max_value())
+    inland: Inland.of(read_length(inland, :centimeters) else Int.max_value())
       else fail mistake("“{inland}” isn’t a distance inland from −100 to 100 m."),
-    higher: Higher.of(read_number(higher, 1000) else Int.max_value())
+    higher: Higher.of(read_length(higher, :millimeters) else Int.max_value())
       else fail mistake("“{higher}” isn’t a change in height from −5 to 5 m."),
   }
 }
-
-pub fn inland_text(tie: Tie) -> Text { "{F64(tie.inland) / 100.0}" }
-pub fn higher_text(tie: Tie) -> Text { "{F64(tie.higher) / 1000.0}" }
 
 pub fn too_many_resets(line: Str) -> Mistake {
   mistake("{line} can’t have more than {reset.most_resets} resets.")
@@ -135,14 +139,14 @@ pub fn read_line(name: Str, to_next: Str, bearing: Str) -> Line {
 
   Line {
     name: read_name(name),
-    to_next: Spacing.of(read_number(to_next, 1) else 0)
+    to_next: Spacing.of(read_number(to_next) else 0)
       else fail mistake("“{to_next.trim()}” isn’t a distance from 1 to 5,000 m."),
     bearing: if bearing.is_blank() { none } else { read_bearing(bearing) },
   }
 }
 
 fn read_bearing(text: Str) -> Bearing {
-  degrees = read_number(text, 1) else -1
+  degrees = read_number(text) else -1
   Bearing.of(if degrees == 360 { 0 } else { degrees })
     else fail mistake("“{text.trim()}” isn’t a bearing from 0 to 360.")
 }

@@ -7,6 +7,7 @@ import ./field_book { Mistake, mistake }
 import ./islet { Islet, Line, Lines, Survey }
 import ./profile { Reading, TypedProfile }
 import ./reset { LineReset, Reset, Tie }
+import ./units { in_meters }
 
 // Browsers store about 5 MB, in which a reading takes 26 characters or more.
 pub const most_readings = 210_000
@@ -67,8 +68,8 @@ fn write_reset(edit out: csv.Writer, line: Str, it: Reset) {
   var row = Row {}
   row.set(:line, line)
   row.set(:date, "{it.date}")
-  row.set(:inland_m, it.tie.map(tie => field_book.inland_text(tie)) else unknown)
-  row.set(:higher_m, it.tie.map(tie => field_book.higher_text(tie)) else unknown)
+  row.set(:inland_m, it.tie.map(tie => in_meters(tie.inland, :centimeters, :hyphen)) else unknown)
+  row.set(:higher_m, it.tie.map(tie => in_meters(tie.higher, :millimeters, :hyphen)) else unknown)
   out.write_row(row.cells)
 }
 
@@ -78,8 +79,8 @@ fn write_survey(edit out: csv.Writer, survey: Survey) {
   for line, profile in survey.profiles {
     row.set(:line, line)
     for reading in profile.readings {
-      row.set(:distance_m, field_book.distance_text(reading))
-      row.set(:height_m, field_book.height_text(reading))
+      row.set(:distance_m, in_meters(reading.distance, :centimeters, :hyphen))
+      row.set(:height_m, in_meters(reading.height, :millimeters, :hyphen))
       out.write_row(row.cells)
     }
   }

@@ -7,6 +7,7 @@ import ../rules/islet { Survey }
 import ../rules/movement { Movement }
 import ../rules/profile { Profile }
 import ../rules/reset { Resets }
+import ../rules/units { in_meters }
 import ../study
 import ../tide
 import ../words
@@ -141,6 +142,9 @@ fn describe(before: Profile, after: Profile) -> Text {
   change = profile.section_change(before, after)
     else return "These two surveys share no measured ground on this line, so it isn’t compared."
   area = (F64(change.area.abs()) / F64(profile.area_units_per_square_meter)).to_fixed(1)
-  spans = change.spans.map(it => "{words.meters(it.from, 100)} to {words.meters(it.to, 100)} m")
+  spans = change.spans.map(it => {
+    "{in_meters(it.from, :centimeters, :hyphen)} to {in_meters(it.to, :centimeters, :hyphen)} m"
+  })
+
   "The section {if change.area < 0 { "lost" } else { "gained" }} {area} m² over the ground that both surveys measured: {spans.join(" and ")} from the marker."
 }

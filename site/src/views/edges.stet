@@ -2,6 +2,7 @@
 import ../drawing/section { Plot }
 import ../rules/edge { Lack, Place }
 import ../rules/movement { Doubt, Move, Movement, Which }
+import ../rules/units { in_meters }
 import ../study
 import ../tide
 import ../words
@@ -55,12 +56,12 @@ pub view EdgeMarks(plot: Plot, movement: Movement) {
 
 pub view EdgeKey(movement: Movement) {
   <ul class="legend">
-    <li class="tide">"Tide mark, {words.height(tide.mark)} m"</li>
+    <li class="tide">"Tide mark, {in_meters(tide.mark, :millimeters, :minus)} m"</li>
     if movement.before is some(it) { <li class="edge first">{edge_name(:first, it)}</li> }
     if movement.after is some(it) { <li class="edge second">{edge_name(:second, it)}</li> }
   </ul>
 }
 
 fn edge_name(which: Which, place: Place) -> Text {
-  "Edge on {date_of(which)}, at {words.distance(place.nearest_centimeter())} m"
+  "Edge on {date_of(which)}, at {in_meters(place.nearest_centimeter(), :centimeters, :minus)} m"
 }

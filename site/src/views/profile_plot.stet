@@ -1,6 +1,7 @@
 // The parts of a cross section that the readings form draws too.
 import ../drawing/section { Plot }
 import ../rules/profile { Profile }
+import ../rules/units { in_meters }
 import ../words
 
 pub view Trace(plot: Plot, profile: Profile, is_dashed: Bool = false) {
@@ -18,12 +19,12 @@ pub view Grid(plot: Plot) {
     y = plot.up.pixel(tick)
     <line x1={plot.across.from_pixel} x2={plot.across.to_pixel} y1={y} y2={y}/>
     <text class="up" x={plot.across.from_pixel - 8.0} y={y + 4.0}>
-      "{words.meters(tick, 1000)} m"
+      "{in_meters(tick, :millimeters, :hyphen)} m"
     </text>
   }
   for tick in plot.across.ticks() {
     <text class="across" x={plot.across.pixel(tick)} y={section.height - 8.0}>
-      "{words.meters(tick, 100)} m"
+      "{in_meters(tick, :centimeters, :hyphen)} m"
     </text>
   }
 }

@@ -7,6 +7,7 @@ import ../records
 import ../rules/field_book
 import ../rules/profile { Profile }
 import ../rules/reset
+import ../rules/units { in_meters }
 import ../words
 import ./editor { Editor, LinePicker, editing }
 import ./future_dates
@@ -139,7 +140,7 @@ view MarkerNote() {
   <p class="marker-note">
     "{@line}’s marker was set on {words.date(latest.date)}. Type the readings as they were taken from it."
     if @added_height != 0 {
-      " The page makes them {words.meters(@added_height.abs(), 1000)} m {if @added_height < 0 { "lower" } else { "higher" }}, as the preview shows."
+      " The page makes them {in_meters(@added_height.abs(), :millimeters, :hyphen)} m {if @added_height < 0 { "lower" } else { "higher" }}, as the preview shows."
     }
   </p>
 }

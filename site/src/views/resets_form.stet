@@ -5,6 +5,7 @@ import ../records
 import ../rules/field_book { mistake }
 import ../rules/reset { LineReset, Reset }
 import ../rules/reset_edit
+import ../rules/units { in_meters }
 import ../words
 import ./editor { Editor, LinePicker, editing }
 import ./future_dates
@@ -26,7 +27,11 @@ live form = editing("this reset", @is_edited)
 
 fn entry_for(it: Reset) -> Entry {
   tie = it.tie else return Entry { date: it.date, is_untied: true }
-  Entry { date: it.date, inland: field_book.inland_text(tie), higher: field_book.higher_text(tie) }
+  Entry {
+    date: it.date,
+    inland: in_meters(tie.inland, :centimeters, :hyphen),
+    higher: in_meters(tie.higher, :millimeters, :hyphen),
+  }
 }
 
 pub fn open_new(name: Str) {

@@ -3,6 +3,7 @@ import ../records
 import ../rules/budget { Fate }
 import ../rules/movement { Farthest, Tally }
 import ../rules/reset
+import ../rules/units { in_meters }
 import ../study
 import ../tide
 import ../words
@@ -71,7 +72,7 @@ view Edges() {
   found = movement.tally(study.movements, study.comparison, study.stretch)
 
   <p class="edges">
-    "At the {words.height(tide.mark)} m tide mark, "
+    "At the {in_meters(tide.mark, :millimeters, :minus)} m tide mark, "
     if not found.without_figure.is_empty() {
       <NoFigure lines={found.without_figure}/>
       <OtherEdges found={found}/>
