@@ -13,7 +13,7 @@ pub data Block { fate: Fate, path: Text }
 pub data Arrow { shaft: Text, head: Text, thickness: F64 }
 
 // A bar's area stands for its volume, so its height is the volume for each meter of shore.
-pub data Chart { blocks: List<Block>, arrows: List<Arrow>, gaps: Text }
+pub data Chart { blocks: List<Block>, arrows: List<Arrow>, uncompared: Text }
 
 data Scales { across: F64, up: F64 }
 
@@ -21,7 +21,7 @@ pub fn Chart.new(budget: Budget, lap: Int, scale: F64) -> Chart {
   steepest =
     budget.entries.map(it => F64(it.sector.volume.abs()) / F64(it.sector.width)).max() else 0.0
   scales = Scales { across: scale, up: tallest / max(steepest, 1.0) }
-  gaps = budget.entries.filter(entry => not entry.sector.is_compared()).map(entry => {
+  uncompared = budget.entries.filter(entry => not entry.sector.is_compared()).map(entry => {
     scales.box(entry.sector, baseline - tallest, baseline + tallest)
   })
 
@@ -30,7 +30,7 @@ pub fn Chart.new(budget: Budget, lap: Int, scale: F64) -> Chart {
     arrows: budget.shifts
       .filter(shift => is_clear(shift, budget))
       .map(shift => arrow_for(shift, budget, F64(lap), scales)),
-    gaps: gaps.join(""),
+    uncompared: uncompared.join(""),
   }
 }
 

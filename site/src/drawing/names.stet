@@ -50,8 +50,8 @@ fn telling_parts(name: [Char], all: [List<Char>]) -> Text {
   var label = ""
   for i, letter in name {
     // An ellipsis is wider than one letter.
-    is_lone_gap = is_kept.get(i - 1) != false and is_kept.get(i + 1) != false
-    if is_kept[i] or is_lone_gap {
+    is_lone_letter = is_kept.get(i - 1) != false and is_kept.get(i + 1) != false
+    if is_kept[i] or is_lone_letter {
       label.push_char(letter)
     } else if is_kept.get(i - 1) != false {
       label.add("…")

@@ -9,8 +9,7 @@ pub const height = 28.0
 const middle = height / 2.0
 pub const tallest = middle - 1.0
 
-// `gaps` is the shore that wasn't compared.
-pub data Ribbon { bands: Bands = Bands {}, gaps: Text = "" }
+pub data Ribbon { bands: Bands = Bands {}, uncompared: Text = "" }
 
 // It takes at least five times the survey error to fill a row.
 const least_rise_cm = 5 * comparison.survey_error_cm
@@ -43,7 +42,7 @@ pub fn Ribbon.new(comparison: Comparison, scale: F64, square_meters: Int) -> Rib
         ),
       )
     } else {
-      ribbon.gaps += paths.box(left, 0.0, right, height)
+      ribbon.uncompared += paths.box(left, 0.0, right, height)
     }
   }
 

@@ -16,8 +16,9 @@ pub table Fate | sign: Int {
   arrived      | 1
 }
 
-// `paired` is how much of the sector's loss or gain is in a shift.
-pub data Entry { sector: Sector, paired: Amount, is_near_gap: Bool }
+// `paired` is how much of the sector's loss or gain is in a shift. Shore is unwatched if it wasn't
+// compared, or has a short line.
+pub data Entry { sector: Sector, paired: Amount, is_near_unwatched_shore: Bool }
   where 0 <= paired <= sector.volume.abs()
 
 pub data Budget { entries: List<Entry>, shifts: List<Shift> } where entries.size <= islet.most_lines
@@ -27,8 +28,8 @@ pub spec fn Entry.volume_of(self, fate: Fate) -> Int {
   (lost, gained) = (max(-@sector.volume, 0), max(@sector.volume, 0))
   match fate {
     :shifted_out => min(lost, @paired)
-    :left => if @is_near_gap { 0 } else { max(lost - @paired, 0) }
-    :untraced => if @is_near_gap { max(lost - @paired, 0) } else { 0 }
+    :left => if @is_near_unwatched_shore { 0 } else { max(lost - @paired, 0) }
+    :untraced => if @is_near_unwatched_shore { max(lost - @paired, 0) } else { 0 }
     :shifted_in => min(gained, @paired)
     :arrived => max(gained - @paired, 0)
   }
@@ -38,7 +39,7 @@ pub spec fn Entry.volume_of(self, fate: Fate) -> Int {
 pub spec fn is_watched(comparison: Comparison, sector: Size, reach: Size) -> Bool {
   every other, it in comparison.sectors {
     (it.ground > 0 and not it.has_short_line)
-      or (other != sector and pairing.gap(comparison, sector, other) > reach)
+      or (other != sector and pairing.shore_between(comparison, sector, other) > reach)
   }
 }
 
@@ -50,14 +51,14 @@ pub fn Budget.new(comparison: Comparison, reach: Size) -> Budget {
   claim every i, entry in result.entries {
     every other, sector in comparison.sectors {
       if entry.unpaired_fate() == :left
-          and (other == i or pairing.gap(comparison, i, other) <= reach) {
+          and (other == i or pairing.shore_between(comparison, i, other) <= reach) {
         sector.is_compared() and not sector.has_short_line
       }
     }
   }
 
   claim every i, entry in result.entries {
-    entry.is_near_gap == not is_watched(comparison, i, reach)
+    entry.is_near_unwatched_shore == not is_watched(comparison, i, reach)
   }
 
   // The sand that's counted as shifted is just what the pairing moved.
@@ -71,16 +72,16 @@ pub fn Budget.new(comparison: Comparison, reach: Size) -> Budget {
   entries = List.filled_by(comparison.sectors.size, i => Entry {
     sector: comparison.sectors[i],
     paired: (comparison.sectors[i].volume - found.unpaired[i]).abs(),
-    is_near_gap: is_near_gap(comparison, i, reach),
+    is_near_unwatched_shore: is_near_unwatched_shore(comparison, i, reach),
   })
 
   Budget { entries, shifts: found.shifts }
 }
 
-fn is_near_gap(comparison: Comparison, sector: Size, reach: Size) -> Bool {
+fn is_near_unwatched_shore(comparison: Comparison, sector: Size, reach: Size) -> Bool {
   for i, other in comparison.sectors {
     if other.is_well_measured() { continue }
-    if i == sector or pairing.gap(comparison, sector, i) <= reach { return true }
+    if i == sector or pairing.shore_between(comparison, sector, i) <= reach { return true }
   }
 
   false
@@ -96,7 +97,7 @@ pub fn Entry.unpaired_fate(self) -> Fate {
   claim result is :left | :untraced | :arrived
     and @volume_of(result) == @sector.volume.abs() - @paired
 
-  if @sector.volume >= 0 { :arrived } else if @is_near_gap { :untraced } else { :left }
+  if @sector.volume >= 0 { :arrived } else if @is_near_unwatched_shore { :untraced } else { :left }
 }
 
 // The paired sand is a share of the whole cubic meters before the position, and not of the

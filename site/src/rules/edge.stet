@@ -16,7 +16,7 @@ pub fn Place.is_within(self, from: Distance, to: Distance) -> Bool {
 }
 
 // Why a survey has no edge on a line.
-pub type Lack = missed | all_below | no_drop | drops_in_gap
+pub type Lack = missed | all_below | no_drop | drops_unmeasured
 
 pub type Edge = at(Place) | lacking(Lack)
 
@@ -62,7 +62,7 @@ pub fn edge_of(beach: Profile, mark: TideMark) -> Edge {
     if not far.height < mark <= near.height { continue }
 
     (run, fall) = (far.distance - near.distance, near.height - far.height)
-    if run > profile.longest_step { return :lacking(:drops_in_gap) }
+    if run > profile.longest_step { return :lacking(:drops_unmeasured) }
     return :at(Place {
       parts: near.distance * fall + run * (near.height - mark),
       per_centimeter: fall,

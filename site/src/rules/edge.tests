@@ -32,8 +32,8 @@ test "a beach that never drops below the mark has no edge" {
 }
 
 test "a drop on unmeasured ground is no edge, and a nearer drop doesn't stand in for it" {
-  expect edge_of(profile_of([(0, 3000), (11, 1000)]), 2000) == :lacking(:drops_in_gap)
+  expect edge_of(profile_of([(0, 3000), (11, 1000)]), 2000) == :lacking(:drops_unmeasured)
   expect edge_of(profile_of([(0, 3000), (5, 1000), (10, 3000), (21, 1000)]), 2000)
-    == :lacking(:drops_in_gap)
+    == :lacking(:drops_unmeasured)
   expect edge_of(profile_of([(0, 3000), (11, 1000), (15, 3000), (20, 1000)]), 2000) is :at(_)
 }

@@ -58,8 +58,8 @@ test "a comma inside a number isn't taken for the end of it" {
 fn spellings(number: Int) -> List<Text> { ["{number}", number.with_commas(), "{number},0"] }
 
 test "a marker is read as it was meant, or else refused" (to_next: Spacing, bearing: Bearing?) {
-  (meters, gap) = (each(spellings(to_next)), each("\t", ", ", " , "))
-  row = "L1{gap}{meters}" + (bearing.map(it => "{gap}{it}") else "")
+  (meters, separator) = (each(spellings(to_next)), each("\t", ", ", " , "))
+  row = "L1{separator}{meters}" + (bearing.map(it => "{separator}{it}") else "")
   line = read_lines("{row}\nB, 5\nC, 5")[0] catch _ {
     expect meters.has(',')
     return
@@ -71,8 +71,8 @@ test "a marker is read as it was meant, or else refused" (to_next: Spacing, bear
 type Meters = Int where -20 <= it <= 20
 
 test "a reading is read as it was meant, or else refused" (out: u8, up: Meters?) {
-  (meters, gap) = (each(spellings(out)), each("\t", ", ", " , "))
-  reading = read_reading_row("{meters}{gap}" + (up.map(it => "{it}") else "")) catch _ {
+  (meters, separator) = (each(spellings(out)), each("\t", ", ", " , "))
+  reading = read_reading_row("{meters}{separator}" + (up.map(it => "{it}") else "")) catch _ {
     expect meters.has(',') or up is none
     return
   }

@@ -20,10 +20,6 @@ pub type Doubt =
 // A figure is in tenths of a meter, and is negative for a move seaward.
 pub type Move = inland(Int) | unknown(Doubt)
 
-pub fn Move.tenths(self) -> Int? {
-  if self is :inland(tenths) { tenths } else { none }
-}
-
 // A line's two edges, where they're known, and the move from one to the other.
 pub data Movement { before: Place? = none, after: Place? = none, move: Move }
 

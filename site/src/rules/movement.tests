@@ -51,9 +51,9 @@ test "a bar that only one survey reached isn't taken for a move" {
   expect moved(barred[..3], barred) == :unknown(:edge_not_shared(:second))
 }
 
-test "an edge in the other survey's gap has no figure, but one at the end of its ground does" {
-  gapped = profile_of([(0, 3000), (10, 1000), (15, 900), (26, 800), (30, 700)])
-  expect movement_between(every_ten_meters(usual), gapped, 2000).move
+test "an edge on ground that the other survey skipped has no figure, but one at its end does" {
+  skipping = profile_of([(0, 3000), (10, 1000), (15, 900), (26, 800), (30, 700)])
+  expect movement_between(every_ten_meters(usual), skipping, 2000).move
     == :unknown(:edge_not_shared(:first))
   expect moved(usual, [3000, 2500, 1500]) == :inland(50)
 }
@@ -114,7 +114,7 @@ fn beach_of(steps: [(Stride, Level)]) -> Profile {
 }
 
 // Whether the beach is below a mark of 0 at this many 120ths of a meter, if it was read that far.
-// With `measured_only`, it's none in a gap too.
+// With `measured_only`, it's none on unmeasured ground too.
 fn is_plainly_below(beach: Profile, at: Int, measured_only: Bool) -> Bool? {
   for next in 1..beach.readings.size {
     (near, far) = (beach.readings[next - 1], beach.readings[next])
@@ -154,12 +154,16 @@ fn plain_move(before: Profile, after: Profile) -> Int? {
   (F64(from - to) / 12.0).round().to_int()
 }
 
+fn figure_of(move: Move) -> Int? {
+  if move is :inland(tenths) { tenths } else { none }
+}
+
 test "a move matches a model that walks along the line" (
   one: [(Stride, Level); 6],
   other: [(Stride, Level); 6],
 ) {
   (before, after) = (beach_of(one), beach_of(other))
-  expect movement_between(before, after, 0).move.tenths() == plain_move(before, after)
+  expect figure_of(movement_between(before, after, 0).move) == plain_move(before, after)
 }
 
 test "so it does where both surveys begin high and end low" (
@@ -168,5 +172,5 @@ test "so it does where both surveys begin high and end low" (
 ) {
   before = beach_of([(Stride(1), Level(3))] + one.list() + [(Stride(9), Level(-3))])
   after = beach_of([(Stride(1), Level(3))] + other.list() + [(Stride(9), Level(-3))])
-  expect movement_between(before, after, 0).move.tenths() == plain_move(before, after)
+  expect figure_of(movement_between(before, after, 0).move) == plain_move(before, after)
 }

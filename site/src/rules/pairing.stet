@@ -8,13 +8,13 @@ pub data Shift { from: Size, to: Size, volume: Amount } where volume > 0
 // `unpaired` is what remains of each sector's loss or gain.
 pub data Pairing { shifts: List<Shift>, unpaired: List<Amount> }
 
-fn clockwise_gap(from: Sector, to: Sector, lap: Size) -> Int {
-  gap = to.start - (from.start + from.width)
-  if gap < 0 { gap + lap } else { gap }
+fn shore_clockwise(from: Sector, to: Sector, lap: Size) -> Int {
+  meters = to.start - (from.start + from.width)
+  if meters < 0 { meters + lap } else { meters }
 }
 
 // The meters of shore between two sectors, by the shorter way round. It's 0 if they touch.
-pub fn gap(comparison: Comparison, one: Size, other: Size) -> Int {
+pub fn shore_between(comparison: Comparison, one: Size, other: Size) -> Int {
   spec low = comparison.sectors[min(one, other)]
   spec high = comparison.sectors[max(one, other)]
   claim one == other
@@ -22,19 +22,22 @@ pub fn gap(comparison: Comparison, one: Size, other: Size) -> Int {
   claim if other == (one + 1) % comparison.sectors.size { result == 0 }
 
   (first, second) = (comparison.sectors[one], comparison.sectors[other])
-  min(clockwise_gap(first, second, comparison.lap), clockwise_gap(second, first, comparison.lap))
+  min(
+    shore_clockwise(first, second, comparison.lap),
+    shore_clockwise(second, first, comparison.lap),
+  )
 }
 
 fn can_pair(comparison: Comparison, reach: Size, from: Size, to: Size) -> Bool {
   comparison.sectors[from].volume < 0 < comparison.sectors[to].volume
-    and gap(comparison, from, to) <= reach
+    and shore_between(comparison, from, to) <= reach
 }
 
 // Whether one pair has to go before another. It does if it's nearer, or as near with a larger loss,
 // or as near with as large a loss and a larger gain.
 spec fn outranks(comparison: Comparison, one: (Size, Size), other: (Size, Size)) -> Bool {
   sectors = comparison.sectors
-  nearer_by = gap(comparison, other.0, other.1) - gap(comparison, one.0, one.1)
+  nearer_by = shore_between(comparison, other.0, other.1) - shore_between(comparison, one.0, one.1)
   lost_more = sectors[one.0].volume.abs() - sectors[other.0].volume.abs()
   gained_more = sectors[one.1].volume - sectors[other.1].volume
   nearer_by > 0 or (nearer_by == 0 and (lost_more > 0 or (lost_more == 0 and gained_more > 0)))
@@ -65,7 +68,7 @@ fn candidates(comparison: Comparison, reach: Size) -> List<(Size, Size)> {
 
   pairs.sort_by(((from, to)) => {
     (loss, gain) = (sectors[from], sectors[to])
-    (gap(comparison, from, to), loss.volume, -gain.volume, loss.name[..], gain.name[..])
+    (shore_between(comparison, from, to), loss.volume, -gain.volume, loss.name[..], gain.name[..])
   })
 
   pairs
@@ -87,7 +90,7 @@ pub fn pair(comparison: Comparison, reach: Size) -> Pairing {
   // Sand only goes from a loss to a gain within reach.
   claim every shift in result.shifts {
     sectors[shift.from].volume < 0 < sectors[shift.to].volume
-      and gap(comparison, shift.from, shift.to) <= reach
+      and shore_between(comparison, shift.from, shift.to) <= reach
   }
 
   // Every cubic meter is either in a shift or unpaired.
@@ -103,7 +106,7 @@ pub fn pair(comparison: Comparison, reach: Size) -> Pairing {
   // No loss is left unpaired while a gain in its reach could still explain it.
   claim every from, loss in result.unpaired {
     every to, gain in result.unpaired {
-      if loss < 0 < gain { gap(comparison, from, to) > reach }
+      if loss < 0 < gain { shore_between(comparison, from, to) > reach }
     }
   }
 
@@ -111,10 +114,12 @@ pub fn pair(comparison: Comparison, reach: Size) -> Pairing {
   claim every shift in result.shifts {
     every other, rest in result.unpaired {
       (if rest > 0 {
-        gap(comparison, shift.from, other) >= gap(comparison, shift.from, shift.to)
+        shore_between(comparison, shift.from, other)
+          >= shore_between(comparison, shift.from, shift.to)
       })
         and if rest < 0 {
-          gap(comparison, other, shift.to) >= gap(comparison, shift.from, shift.to)
+          shore_between(comparison, other, shift.to)
+            >= shore_between(comparison, shift.from, shift.to)
         }
     }
   }

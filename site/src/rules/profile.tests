@@ -20,7 +20,7 @@ test "a survey that stopped short isn't taken for a loss" {
     == SectionChange { spans: [Span { from: 0, to: 500 }], width: 500, area: 0, is_short: true }
 }
 
-test "the ground in a gap between readings is left out" {
+test "the ground between readings that are far apart is left out" {
   before = profile_of([(0, 0), (10, 0), (20, 0), (30, 0)])
   after = profile_of([(0, 100), (5, 100), (16, 100), (26, 100)])
   ground = shared_ground(before, after).map(piece => (piece.from(), piece.to()))

@@ -183,7 +183,7 @@ fn all_found(islet: Islet) -> List<Text> {
 
       for it in islet.lines {
         move = movement.line_movement(islet, earlier, later, it.name, 2000).move
-        lines.push(move.tenths().map(tenths => "{tenths}") else "no figure")
+        lines.push(if move is :inland(tenths) { "{tenths}" } else { "no figure" })
       }
     }
   }

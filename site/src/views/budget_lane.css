@@ -2,7 +2,7 @@
 .budget { background: linear-gradient(var(--rule), var(--rule)) 0 86px / 100% 1px no-repeat }
 
 .block { fill: var(--fate); stroke: var(--panel) }
-.gap { fill: url(#hatch) }
+.uncompared { fill: url(#hatch) }
 .shaft { fill: none; stroke: var(--arrow); opacity: 0.8 }
 .head { fill: var(--arrow) }
 

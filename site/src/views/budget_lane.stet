@@ -12,7 +12,7 @@ pub view BudgetLane() {
   live chart = Chart(study.budget, records.islet.lap(), viewport.scale)
 
   <Lane class="budget" height={bars.height} aria-hidden="true">
-    <path class="gap" d={@chart.gaps}/>
+    <path class="uncompared" d={@chart.uncompared}/>
     for i, block in @chart.blocks key i {
       <path class="block" data-fate={block.fate} d={block.path}/>
     }

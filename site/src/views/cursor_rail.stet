@@ -94,6 +94,8 @@ view Handle(cursor: Cursor) {
   // A handle hangs outside the stretch, unless that would put it off the edge of the strip.
   live hangs_left = if cursor == :start { @x > 40.0 } else { @x > viewport.lens.width - 40.0 }
 
+  // The empty on.pointermove makes the handle keep the pointer when a drag strays off the rail. The
+  // moves still bubble to the rail, which follows them.
   <div
     class="handle"
     class.hangs-left={@hangs_left}

@@ -1,5 +1,5 @@
 import test_tabs { BrowserTab, css }
-import ../page_helpers { drag_by, open_with, select, small_islet, x_of }
+import ../page_helpers { drag_by, open_with, scale_of, select, small_islet, x_of }
 
 with test_tabs
 
@@ -17,6 +17,16 @@ test "a cursor is dragged to any meter, and snaps to a marker that's near" {
   drag_by(tab, "Start of the stretch", -120.0)
   tab.pointer_up()
   expect title(tab) == "F + 80 m to D + 50 m"
+}
+
+test "a cursor is still followed when its drag strays off the rail" {
+  tab = open_with(small_islet())
+  select(tab, 100, 400)
+  drag_by(tab, "End of the stretch", 0.0)
+  grip = tab.bounding_box("End of the stretch").x + 10.0 - tab.bounding_box(css(".budget")).x
+  tab.point_at(css(".budget"), grip + 50.0 * scale_of(tab), 60.0)
+  tab.pointer_up()
+  expect title(tab) == "B to D + 50 m"
 }
 
 test "Escape takes back a drag, and the pointer is then ignored" {

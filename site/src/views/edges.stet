@@ -35,10 +35,10 @@ fn explain(doubt: Doubt) -> Text {
 }
 
 table lack_text(lack: Lack) -> Str {
-  :missed       => "this line wasn’t surveyed"
-  :all_below    => "the beach was below the tide mark wherever it was measured"
-  :no_drop      => "the beach didn’t drop below the tide mark as far as it was measured"
-  :drops_in_gap => "the beach dropped below the tide mark between readings more than 10 m apart"
+  :missed           => "this line wasn’t surveyed"
+  :all_below        => "the beach was below the tide mark wherever it was measured"
+  :no_drop          => "the beach didn’t drop below the tide mark as far as it was measured"
+  :drops_unmeasured => "the beach dropped below the tide mark between readings more than 10 m apart"
 }
 
 // The first edge is the larger ring, so that both show when they're at one place.

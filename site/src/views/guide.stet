@@ -33,6 +33,9 @@ pub view Guide() {
       <EdgesAndMoves/>
       <LostMarkers/>
       <Controls/>
+      <OwnSurveys/>
+      <UndoAndOtherTabs/>
+      <EditingMarkers/>
     </dialog.Sheet>
   }
 }
@@ -114,6 +117,9 @@ view Controls() {
     </li>
     <li>"The arrow keys move a cursor from marker to marker, or by a meter with Shift."</li>
   </ul>
+}
+
+view OwnSurveys() {
   <h3>"Your own surveys"</h3>
   <p>
     "Choose Islet, then Start a new islet, or open a CSV file like this one. A file with no markers adds its readings and resets to the islet that’s open. The page asks before it takes a date that’s after today. Everything stays in this browser, so download a copy to keep."
@@ -128,9 +134,15 @@ view Controls() {
   <p>
     "The page reads the columns {words.list(sheet.columns)}. It ignores any others, and opens the file all the same. When a file is opened, or refused for what’s in its rows, a message names each ignored column that has anything in it, and stays until you dismiss it."
   </p>
+}
+
+view UndoAndOtherTabs() {
   <p>
     "Undo and Redo keep what another tab has saved, and are turned off once this tab shows that work. If the browser has refused a change, and another tab has saved since, this tab won’t store its changes over that work. Download them if you want to keep them, and then reload."
   </p>
+}
+
+view EditingMarkers() {
   <p>
     "When you edit the markers, readings and resets go by their line’s name. To mend a name and keep them, give its row a name that isn’t in use, and don’t add or remove rows. The form first says which lines would be renamed, and whose readings would be removed or moved along the shore. A line that’s removed takes its resets with it."
   </p>

@@ -35,7 +35,7 @@ fn row_path(row: Int, kind: Str) -> Text {
   css(".survey-row:nth-of-type({row}) [data-lap='0'] .{kind}")
 }
 
-test "a row draws its survey's gains and losses, and leaves a gap round a missed line" {
+test "a row draws its survey's gains and losses, and hatches the shore round a missed line" {
   tab = open_with(small_islet())
   scale = scale_of(tab)
 
@@ -43,8 +43,9 @@ test "a row draws its survey's gains and losses, and leaves a gap round a missed
   (loss, gain) = (tab.bounding_box(row_path(5, "loss")), tab.bounding_box(row_path(5, "gain")))
   expect loss.width.is_near(500.0 * scale, 0.2) and loss.height.is_near(13.0, 0.1)
   expect gain.width.is_near(300.0 * scale, 0.2) and gain.height.is_near(6.5, 0.1)
-  gap = tab.bounding_box(row_path(3, "gap"))
-  expect (gap.x - loss.x).is_near(100.0 * scale, 0.2) and gap.width.is_near(300.0 * scale, 0.2)
+  hatched = tab.bounding_box(row_path(3, "uncompared"))
+  expect (hatched.x - loss.x).is_near(100.0 * scale, 0.2)
+    and hatched.width.is_near(300.0 * scale, 0.2)
 
   tab.click("From 1 Aug 2024")
   expect tab.attribute(row_path(5, "gain"), "d") == ""
@@ -78,8 +79,8 @@ test "a loss near shore that wasn't compared isn't drawn as having left" {
 
 test "the reach on the slider is the one that's used, to the meter" {
   // A loss ends at B, and a gain begins at C, this far on.
-  (gap, reach, arrows) = each((1, "0", 0), (50, "50", 1), (51, "50", 0))
-  var islet = islet_of([100, gap, 100, 100, 500, 100])
+  (between, reach, arrows) = each((1, "0", 0), (50, "50", 1), (51, "50", 0))
+  var islet = islet_of([100, between, 100, 100, 500, 100])
   add_survey(edit islet, "2024-02-01", [0, 0, 0, 0, 0, 0])
   add_survey(edit islet, "2025-02-01", [-20, 0, 0, 20, 0, 0])
   tab = open_with(islet)

@@ -27,7 +27,7 @@
 
 .gain { fill: var(--new-sand) }
 .loss { fill: var(--sea) }
-.gap { fill: url(#hatch) }
+.uncompared { fill: url(#hatch) }
 
 .chosen { font-weight: 700 }
 

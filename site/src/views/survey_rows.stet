@@ -98,7 +98,7 @@ view SurveyRow(shape: Ribbon, is_baseline: Bool, children: view()) {
     <Lane class="ribbon" height={ribbon.height} aria-hidden="true">
       <path class="gain" d={shape.bands.above}/>
       <path class="loss" d={shape.bands.below}/>
-      <path class="gap" d={shape.gaps}/>
+      <path class="uncompared" d={shape.uncompared}/>
     </Lane>
     if is_baseline { <span class="baseline">"baseline"</span> }
     children()
