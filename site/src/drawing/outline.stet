@@ -1,6 +1,6 @@
 // Rolls the strip back up into a sketch of the islet, by walking the shore at right angles to the
 // lines' bearings.
-import ../rules/islet { Islet }
+import ../rules/islet { Lines }
 import ../rules/stretch { Stretch }
 import ./paths { Point }
 
@@ -19,30 +19,30 @@ pub type Outline { spots: List<Spot>, lap: F64, pub readonly has_compass: Bool }
 fn turn_between(from: F64, to: F64) -> F64 { (to - from + 180.0).floor_mod(360.0) - 180.0 }
 
 // The lines' bearings, if each has one and together they go once round clockwise.
-fn bearings_of(islet: Islet) -> List<F64>? {
+fn bearings_of(lines: Lines) -> List<F64>? {
   var bearings = List<F64>(), turned = 0.0
-  for line in islet.lines { bearings.push(F64(try line.bearing)) }
+  for line in lines { bearings.push(F64(try line.bearing)) }
   for i, bearing in bearings {
-    turned += turn_between(bearing, bearings[islet.next_line(i)])
+    turned += turn_between(bearing, bearings[lines.next_line(i)])
   }
 
   if turned.is_near(360.0, 1.0) { bearings } else { none }
 }
 
-fn bearing_at(islet: Islet, bearings: [F64], position: F64) -> F64 {
-  line = islet.line_before(position.floor().to_int_clamped())
-  along = (position - F64(islet.position(line))) / F64(islet.lines[line].to_next)
-  bearings[line] + along * turn_between(bearings[line], bearings[islet.next_line(line)])
+fn bearing_at(lines: Lines, bearings: [F64], position: F64) -> F64 {
+  line = lines.line_before(position.floor().to_int_clamped())
+  along = (position - F64(lines.position(line))) / F64(lines[line].to_next)
+  bearings[line] + along * turn_between(bearings[line], bearings[lines.next_line(line)])
 }
 
 // Without usable bearings, the islet is drawn as a circle.
-pub fn Outline.new(islet: Islet) -> Outline {
-  (lap, known) = (F64(islet.lap()), bearings_of(islet))
+pub fn Outline.new(lines: Lines) -> Outline {
+  (lap, known) = (F64(lines.lap()), bearings_of(lines))
   var spots = List<Spot>(), point = Point { x: 0.0, y: 0.0 }
   for step in 0..=steps {
     turn = F64(step % steps) / F64(steps)
     bearing = if known is some(bearings) {
-      bearing_at(islet, bearings, turn * lap)
+      bearing_at(lines, bearings, turn * lap)
     } else {
       turn * 360.0
     }

@@ -3,7 +3,7 @@ import ../rules/helpers { islet_of }
 fn facing(spacings: [Int], bearings: [Int]) -> Outline {
   var islet = islet_of(spacings)
   for i, bearing in bearings { islet.lines[i].bearing = bearing }
-  Outline(islet)
+  Outline(islet.lines)
 }
 
 test "the shore runs clockwise, with each line pointing along its bearing" {
@@ -20,7 +20,7 @@ test "bearings that are missing, or that go round the wrong way, give a plain ri
 }
 
 test "on a plain ring, halfway round is due south" {
-  outline = Outline(islet_of([100, 100, 200, 100, 100, 200]))
+  outline = Outline(islet_of([100, 100, 200, 100, 100, 200]).lines)
   expect [160.0, 175.0, 200.0].map(y => outline.position_near(Point { x: 130.0, y }))
     == [400.0, 400.0, 400.0]
 }

@@ -22,6 +22,27 @@ pub type Lines = List<Line>
     every earlier in 0..later { it[earlier].name != it[later].name }
   }
 
+// Where a line's marker is, in meters from the first.
+pub fn Lines.position(self, line: Size) -> Size {
+  require line <= @size
+
+  self[..line].sum(it => Int(it.to_next))
+}
+
+pub fn Lines.positions(self) -> List<Int> { List.filled_by(@size, line => Int(@position(line))) }
+
+pub fn Lines.lap(self) -> Size { @position(@size) }
+
+pub fn Lines.next_line(self, line: Size) -> Size {
+  if line + 1 < @size { line + 1 } else { 0 }
+}
+
+// The line at this position, or else the last one before it.
+pub fn Lines.line_before(self, position: Int) -> Size {
+  @positions().find_last_where(it => it <= position.floor_mod(@lap()))
+    else panic("the first is at 0")
+}
+
 // `profiles` is by the line's name, and leaves out the lines that were missed that day.
 pub data Survey { key date: Date, profiles: Map<Text, TypedProfile> }
 pub Survey is Json
@@ -49,32 +70,20 @@ pub data Islet {
 
 pub Islet is Json
 
-// Where a line's marker is, in meters from the first.
 pub fn Islet.position(self, line: Size) -> Size {
   require line <= @lines.size
 
-  @lines[..line].sum(it => Int(it.to_next))
+  @lines.position(line)
 }
 
-pub fn Islet.positions(self) -> List<Int> {
-  List.filled_by(@lines.size, line => Int(@position(line)))
-}
-
-pub fn Islet.lap(self) -> Size { @position(@lines.size) }
-
-pub fn Islet.next_line(self, line: Size) -> Size {
-  if line + 1 < @lines.size { line + 1 } else { 0 }
-}
+pub fn Islet.positions(self) -> List<Int> { @lines.positions() }
+pub fn Islet.lap(self) -> Size { @lines.lap() }
+pub fn Islet.next_line(self, line: Size) -> Size { @lines.next_line(line) }
+pub fn Islet.line_before(self, position: Int) -> Size { @lines.line_before(position) }
 
 // The shore from a line to the next. The last sector closes the ring.
 pub fn Islet.sector(self, line: Size) -> Stretch {
   Stretch { start: @position(line), length: @lines[line].to_next, lap: @lap() }
-}
-
-// The line at this position, or else the last one before it.
-pub fn Islet.line_before(self, position: Int) -> Size {
-  @positions().find_last_where(it => it <= position.floor_mod(@lap()))
-    else panic("the first is at 0")
 }
 
 pub fn Islet.nearest_line(self, position: Int) -> Size {

@@ -30,7 +30,7 @@ pub fn effects_of(islet: Islet, lines: Lines) -> Effects {
     }
   }
 
-  (kept, edited) = (islet.names_kept_by(lines), Islet { name: "Edited", lines })
+  kept = islet.names_kept_by(lines)
   var effects = Effects {}
   for i, line in islet.lines {
     row = kept.find(line.name) else {
@@ -43,7 +43,7 @@ pub fn effects_of(islet: Islet, lines: Lines) -> Effects {
       effects.renamed.push(Renaming { from: line.name, to: lines[row].name })
     }
 
-    if has_readings(islet, line.name) and edited.position(row) != islet.position(i) {
+    if has_readings(islet, line.name) and lines.position(row) != islet.position(i) {
       effects.moved.push(line.name)
     }
   }

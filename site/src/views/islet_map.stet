@@ -6,7 +6,7 @@ import ../records
 import ../study
 import ../viewport
 
-live shape = Outline(records.islet)
+live shape = Outline(records.islet.lines)
 
 pub view IsletMap() {
   var is_turning = false

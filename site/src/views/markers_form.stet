@@ -87,10 +87,9 @@ pub view MarkersForm() {
 view Sketch() {
   <svg viewBox="0 0 {outline.width} {outline.height}" role="img" aria-label="Preview of the islet">
     if @lines is some(ring) {
-      draft = Islet { name: "Draft", lines: ring }
-      shape = Outline(draft)
-      <path class="land" d="{shape.arc(Stretch.whole(draft.lap()), 0.0)}Z"/>
-      for position in draft.positions() {
+      shape = Outline(ring)
+      <path class="land" d="{shape.arc(Stretch.whole(ring.lap()), 0.0)}Z"/>
+      for position in ring.positions() {
         <path d={paths.line([shape.point(F64(position), -3.0), shape.point(F64(position), 12.0)])}/>
       }
     }
