@@ -14,6 +14,23 @@ test "the guide's example is a file that the page can open" {
   expect tab.is_visible("1 Jun 2026: 10 m inland, 0.2 m higher")
 }
 
+const readme: Str = embed "../../README.md"
+
+test "README.md's example gives the figures that it says" {
+  example = (readme.cut_text("```csv\n").1 else "").cut_text("```").0
+  tab = open_tab("/")
+  tab.add_file("Example.csv", "text/csv", example.bytes)
+  tab.type("Open CSV", "Example.csv")
+  expect tab.texts(css(".totals h2")) == ["A to C"]
+  tab.click("Whole shore")
+  said = tab.texts(css(".net, .margin, .verdict h2"))
+  expect said == ["−200 m³", "give or take 90", "Lasting retreat"]
+  tab.click("Open line B")
+  move = tab.texts(css("dialog .move"))
+  expect move == ["The edge moved 2.0 m inland."]
+  expect (said + move).all(it => readme.contains("**{it}**"))
+}
+
 test "the guide gives the page's rules" {
   tab = open_tab("/")
   tab.click("How it works")

@@ -129,6 +129,18 @@ pub proof fn when_it_is_steady_or_a_swing(evidence: Evidence, stretch: Stretch) 
   claim (judgment.unreturned == :change) == (are_years_level and has_changed and not has_swung_back)
 }
 
+// The seasons disagree just when the checks are neither all losses, nor all gains, nor all level.
+pub proof fn when_the_seasons_disagree(evidence: Evidence, stretch: Stretch) {
+  require judge_shared_ground(evidence, stretch) returns _
+
+  spec judgment = judge_shared_ground(evidence, stretch)
+  claim (judgment.verdict == :mixed)
+    == (reach_both_dates(judgment.checks, evidence.chosen)
+      and (any check in judgment.checks { check.volume >= -check.margin })
+      and (any check in judgment.checks { check.volume <= check.margin })
+      and any check in judgment.checks { check.volume.abs() > check.margin })
+}
+
 // A real retreat does get called lasting: one that shows in every year that covers the stretch,
 // when one of those runs from the first date to the second or beyond.
 pub proof fn no_retreat_is_missed(evidence: Evidence, stretch: Stretch) {
